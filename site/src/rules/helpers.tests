@@ -1,0 +1,21 @@
+import time
+import ./ledger { Ledger }
+import ./period { Cell, Count, Counts, Reading, Span, all_cells }
+
+// Hours from midnight in Tallinn on Monday 11 January 2027.
+pub fn hour(hours: Int) -> Moment {
+  (time.parse("2027-01-11T00:00:00+02:00") else panic("that's a time")) + 1h * hours
+}
+
+pub fn hours(from: Int, to: Int) -> Span { Span { from: hour(from), to: hour(to) } }
+
+pub fn reading(span: Span, cell: Cell, successes: Count, failures: Count) -> Reading {
+  Reading { span, cell, counts: Counts { successes, failures } }
+}
+
+// All six readings of a period, each with the same counts.
+pub fn whole_period(span: Span, successes: Count, failures: Count) -> List<Reading> {
+  all_cells.map(cell => reading(span, cell, successes, failures))
+}
+
+pub fn ledger_of(readings: [Reading]) -> Ledger { Ledger().after_pasting(readings) }

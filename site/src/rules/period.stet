@@ -1,0 +1,49 @@
+// A reporting period, and the six counts that it should have.
+import json { Json }
+
+pub table Method | label: Str | product: Str {
+  card           | "Card"     | "ID-card"
+  phone          | "Phone"    | "Mobile-ID"
+  app            | "App"      | "Smart-ID"
+}
+
+pub Method is Json
+
+pub table Version | label: Str {
+  stable          | "old"
+  update          | "new"
+}
+
+pub Version is Json
+
+// The limit is far above a country's sign-ins, and keeps every total inside an Int.
+pub type Count = Int where 0 <= it <= 1_000_000_000
+
+pub data Counts is Json { successes: Count, failures: Count }
+
+// A span includes its start and not its end, so one may begin just as another ends.
+pub data Span is Json { from: Moment, to: Moment } where from < to
+
+pub fn Span.overlaps(self, other: Span) -> Bool { @from < other.to and other.from < @to }
+
+pub type Cell = (Method, Version)
+
+pub const all_cells: List<Cell> = [
+  (:card, :stable), (:card, :update),
+  (:phone, :stable), (:phone, :update),
+  (:app, :stable), (:app, :update),
+]
+
+// A count that wasn't reported has no entry in `cells`. That is different from a count of zero.
+pub data Period is Json { span: Span, cells: Map<Cell, Counts> = Map() }
+
+pub fn Period.is_complete(self) -> Bool {
+  claim result == every method: Method {
+    @cells.has((method, :stable)) and @cells.has((method, :update))
+  }
+
+  all_cells.all(cell => @cells.has(cell))
+}
+
+// One line of a report. It has no counts if they were left blank.
+pub data Reading { span: Span, cell: Cell, counts: Counts? }
