@@ -1,0 +1,75 @@
+// The waiting time, which is measured in sign-ins and never by the clock.
+import ./period { Cell, Method, Period }
+
+pub data Tally { successes: Int = 0, failures: Int = 0 }
+
+pub fn Tally.sign_ins(self) -> Int { @successes + @failures }
+
+// One method's sign-ins on both versions, over the same periods.
+pub data Sample { stable: Tally = Tally {}, update: Tally = Tally {} }
+
+// A period that straddles the start of a stage is left out, since some of its sign-ins belong to
+// the stage before, and there's no telling which.
+pub fn counts_toward(period: Period, stage_start: Moment) -> Bool {
+  claim result == (period.is_complete() and period.span.from >= stage_start)
+
+  period.span.from >= stage_start and period.is_complete()
+}
+
+// What a period says of one cell. A missing count adds nothing.
+pub fn reported(period: Period, cell: Cell) -> Tally {
+  counts = period.cells.get(cell) else return Tally {}
+  Tally { successes: counts.successes, failures: counts.failures }
+}
+
+fn counted(period: Period, stage_start: Moment, cell: Cell) -> Tally {
+  if counts_toward(period, stage_start) { reported(period, cell) } else { Tally {} }
+}
+
+// How long a method has waited: its sign-ins on the update, in the stage's complete periods.
+pub spec fn waited(periods: [Period], stage_start: Moment, method: Method) -> Int {
+  periods.sum(period => match period.cells.get((method, :update)) {
+    some(counts) if period.is_complete() and period.span.from >= stage_start =>
+      counts.successes + counts.failures
+    else => 0
+  })
+}
+
+fn tally(periods: [Period], stage_start: Moment, cell: Cell) -> Tally {
+  Tally {
+    successes: periods.sum(period => counted(period, stage_start, cell).successes),
+    failures: periods.sum(period => counted(period, stage_start, cell).failures),
+  }
+}
+
+pub fn sample(periods: [Period], stage_start: Moment, method: Method) -> Sample {
+  claim result.update.sign_ins() == waited(periods, stage_start, method)
+
+  Sample {
+    stable: tally(periods, stage_start, (method, :stable)),
+    update: tally(periods, stage_start, (method, :update)),
+  }
+}
+
+// What the stage's incomplete periods would have added. It's only ever used to warn.
+pub fn left_out(periods: [Period], stage_start: Moment, cell: Cell) -> Tally {
+  incomplete = periods.filter(it => it.span.from >= stage_start and not it.is_complete())
+  Tally {
+    successes: incomplete.sum(period => reported(period, cell).successes),
+    failures: incomplete.sum(period => reported(period, cell).failures),
+  }
+}
+
+// Wherever a period with a missing count falls, the evidence is the same as without it.
+pub proof fn missing_data_adds_nothing(
+  earlier: [Period],
+  gappy: Period,
+  later: [Period],
+  stage_start: Moment,
+  method: Method,
+) {
+  require any cell: Cell { not gappy.cells.has(cell) }
+  require earlier.size + later.size < Size.max_items()
+  claim sample(earlier + [gappy] + later, stage_start, method)
+    == sample(earlier + later, stage_start, method)
+}
