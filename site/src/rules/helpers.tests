@@ -19,3 +19,7 @@ pub fn whole_period(span: Span, successes: Count, failures: Count) -> List<Readi
 }
 
 pub fn ledger_of(readings: [Reading]) -> Ledger { Ledger().after_pasting(readings) }
+
+pub fn january(day: Int) -> time.Date {
+  time.Date.of(2027, 1, day) else panic("January has that day")
+}
