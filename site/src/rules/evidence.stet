@@ -5,6 +5,10 @@ pub data Tally { successes: Int = 0, failures: Int = 0 }
 
 pub fn Tally.sign_ins(self) -> Int { @successes + @failures }
 
+pub fn Tally.plus(self, other: Tally) -> Tally {
+  Tally { successes: @successes + other.successes, failures: @failures + other.failures }
+}
+
 // One method's sign-ins on both versions, over the same periods.
 pub data Sample { stable: Tally = Tally {}, update: Tally = Tally {} }
 

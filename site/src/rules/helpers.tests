@@ -1,6 +1,6 @@
 import time
 import ./ledger { Ledger }
-import ./period { Cell, Count, Counts, Reading, Span, all_cells }
+import ./period { Cell, Count, Counts, Method, Reading, Span, all_cells }
 
 // Hours from midnight in Tallinn on Monday 11 January 2027.
 pub fn hour(hours: Int) -> Moment {
@@ -22,4 +22,13 @@ pub fn ledger_of(readings: [Reading]) -> Ledger { Ledger().after_pasting(reading
 
 pub fn january(day: Int) -> time.Date {
   time.Date.of(2027, 1, day) else panic("January has that day")
+}
+
+// A whole period with these sign-ins on the update, none of which failed, and nine times as many on
+// the stable version.
+pub fn traffic(span: Span, card: Int, phone: Int, app: Int) -> List<Reading> {
+  [(Method.card, card), (Method.phone, phone), (Method.app, app)].flat_map(((method, count)) => [
+    reading(span, (method, :stable), count * 9, 0),
+    reading(span, (method, :update), count, 0),
+  ])
 }

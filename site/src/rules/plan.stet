@@ -1,0 +1,48 @@
+// What the operator decides in advance: the stages, and how much proof each one needs.
+import json { Json }
+import ./intervals { Confidence }
+import ./period { Method }
+
+// A stage's share of users, in percent. Some always stay on the old version, to compare with.
+pub type Share = Int where 1 <= it <= 99, "A stage has from 1% to 99% of users."
+pub type Minimum = Int where 1 <= it <= 1_000_000_000, "A minimum is from 1 to a billion sign-ins."
+
+pub type Points = Decimal(2)
+pub type Tolerance = Points where 0.01 <= it <= 50, "Choose from 0.01 to 50 points."
+
+pub data Stage is Json { share: Share, card: Minimum, phone: Minimum, app: Minimum }
+
+// The sign-ins that a method needs on the update before this stage can pass.
+pub fn Stage.minimum(self, method: Method) -> Minimum {
+  match method {
+    :card => @card
+    :phone => @phone
+    :app => @app
+  }
+}
+
+// `tolerance` is the rise in a failure rate that's acceptable, in percentage points.
+pub data Standard is Json { tolerance: Tolerance, confidence: Confidence }
+
+// The tolerance as a fraction, which is how the intervals are measured.
+pub fn Standard.limit(self) -> F64 { F64(@tolerance.units) / 10_000.0 }
+
+pub fn are_widening(stages: [Stage]) -> Bool {
+  for i in 1..stages.size {
+    if stages[i - 1].share >= stages[i].share { return false }
+  }
+
+  not stages.is_empty()
+}
+
+pub data Plan is Json { stages: List<Stage>, standard: Standard } where are_widening(stages)
+
+pub const usual_plan = Plan {
+  stages: [
+    Stage { share: 2, card: 400, phone: 800, app: 2000 },
+    Stage { share: 10, card: 2500, phone: 4000, app: 10_000 },
+    Stage { share: 25, card: 6000, phone: 10_000, app: 25_000 },
+    Stage { share: 50, card: 12_000, phone: 20_000, app: 50_000 },
+  ],
+  standard: Standard { tolerance: 1.5, confidence: :ninety_nine },
+}

@@ -1,0 +1,90 @@
+// Whether to hold, widen or retreat.
+import ./evidence { Sample, waited }
+import ./intervals { Comparison }
+import ./period { Method, Period }
+import ./plan { Stage, Standard }
+
+// With fewer failures than this, one person who mistypes a PIN could end a rollout.
+pub const fewest_failures_to_retreat = 5
+
+// Where the interval for the rise in failures lies: below the tolerance, across it or above it.
+pub type Risk = within | unsure | beyond
+
+pub data Finding {
+  key method: Method,
+  minimum: Int,
+  sample: Sample,
+  comparison: Comparison?,
+  risk: Risk,
+}
+
+pub fn Finding.shortfall(self) -> Int { max(@minimum - @sample.update.sign_ins(), 0) }
+
+pub fn Finding.passes(self) -> Bool { @shortfall() == 0 and @risk == :within }
+
+pub type Verdict = hold | widen | retreat
+
+pub data Assessment { findings: List<Finding>, verdict: Verdict }
+
+pub fn risk(sample: Sample, standard: Standard) -> Risk {
+  comparison = intervals.compare(sample, standard.confidence) else return :unsure
+  if comparison.rise.high <= standard.limit() { return :within }
+
+  has_enough_failures = sample.update.failures >= fewest_failures_to_retreat
+  if comparison.rise.low > standard.limit() and has_enough_failures { :beyond } else { :unsure }
+}
+
+fn examine(sample: Sample, method: Method, stage: Stage, standard: Standard) -> Finding {
+  Finding {
+    method,
+    minimum: stage.minimum(method),
+    sample,
+    comparison: intervals.compare(sample, standard.confidence),
+    risk: risk(sample, standard),
+  }
+}
+
+// Judges a stage that began at `since`. It isn't told the time, so time alone can't pass a stage.
+pub fn assess(periods: [Period], since: Moment, stage: Stage, standard: Standard) -> Assessment {
+  spec has_waited = waited(periods, since, :card) >= stage.card
+    and waited(periods, since, :phone) >= stage.phone
+    and waited(periods, since, :app) >= stage.app
+  claim (result.verdict == :widen)
+    == (has_waited and every method: Method {
+      risk(evidence.sample(periods, since, method), standard) == :within
+    })
+
+  // One method is enough for a retreat, and it doesn't wait for any minimum.
+  claim (result.verdict == :retreat) == any method: Method {
+    risk(evidence.sample(periods, since, method), standard) == :beyond
+  }
+
+  // Nobody is moved to an update that their way of signing in has never been seen on.
+  claim if result.verdict == :widen {
+    every method: Method {
+      any period in periods { evidence.reported(period, (method, :update)).sign_ins() > 0 }
+    }
+  }
+
+  findings = Method.all.map(method => {
+    examine(evidence.sample(periods, since, method), method, stage, standard)
+  })
+
+  Assessment { findings, verdict: conclude(findings) }
+}
+
+fn conclude(findings: [Finding]) -> Verdict {
+  if findings.any(it => it.risk == :beyond) { return :retreat }
+  if findings.all(it => it.passes()) { :widen } else { :hold }
+}
+
+// The methods that look harmful in the periods that were left out for missing data. An update may
+// break sign-ins and their reporting at once, so the operator has to hear of these.
+pub fn suspects(periods: [Period], since: Moment, standard: Standard) -> List<Method> {
+  Method.all.filter(method => {
+    counted = evidence.sample(periods, since, method).stable
+    uncounted = evidence.left_out(periods, since, (method, :stable))
+    update = evidence.left_out(periods, since, (method, :update))
+    risk(Sample { stable: counted.plus(uncounted), update }, standard) == :beyond
+  })
+}
