@@ -1,0 +1,130 @@
+// One update's way from a few users to all of them, and the steps that may be recorded on it.
+import json { Json }
+import ./calendar { Calendar, Closure }
+import ./evidence { waited }
+import ./ledger { Ledger }
+import ./period { Method }
+import ./plan { Plan, Share, Stage, usual_plan }
+import ./tallinn
+import ./verdict
+
+// Who has the update.
+pub type Audience = nobody | share(Share) | everyone
+pub Audience is Json
+
+pub data Step is Json { at: Moment, to: Audience }
+
+pub type Rollout {
+  pub name: Text,
+  pub calendar: Calendar = Calendar {},
+  pub ledger: Ledger = Ledger(),
+  pub readonly plan: Plan,
+  pub readonly steps: List<Step> = [],
+}
+  claim every i in 1..@steps.size { @steps[i - 1].at <= @steps[i].at }
+
+pub Rollout is Json
+
+pub type Refusal =
+  | in_the_future
+  | before_last_step
+  | closed(Closure)
+  | not_passed
+  | already_started
+  | nothing_to_withdraw
+  | drops_running_stage(Share)
+
+pub data Running { stage: Stage, since: Moment }
+
+pub fn Rollout.new(name: Str) -> Rollout { Rollout { name, plan: usual_plan } }
+
+pub fn Rollout.audience(self) -> Audience { @steps.last()?.to else :nobody }
+
+pub fn Rollout.running(self) -> Running? {
+  step = try @steps.last()
+  stage = try @plan.stages.first_where(it => step.to == :share(it.share))
+  Running { stage, since: step.at }
+}
+
+// Who would have the update after one more step forward.
+pub fn Rollout.next_audience(self) -> Audience {
+  reached = match @audience() {
+    :nobody => 0
+    :share(share) => share
+    :everyone => 100
+  }
+
+  stage = @plan.stages.first_where(it => it.share > reached) else return :everyone
+  :share(stage.share)
+}
+
+// Begins the first stage, either for the first time or after a retreat.
+pub fn Rollout.start(edit self, at: Moment, now: Moment) {
+  claim if fails { identical(self, old self) }
+  claim if succeeds {
+    old @audience() == :nobody and @audience() == :share(@plan.stages[0].share)
+  }
+
+  claim if succeeds { not @calendar.is_blacked_out(tallinn.date(at)) }
+
+  if @audience() != :nobody { fail Refusal.already_started }
+  @check_time(at, now)
+  @step_forward(at)
+}
+
+pub fn Rollout.widen(edit self, at: Moment, now: Moment) {
+  claim if fails { identical(self, old self) }
+  claim if succeeds {
+    old @running() is some(running) and every method: Method {
+      waited(@ledger.periods, running.since, method) >= running.stage.minimum(method)
+    }
+  }
+
+  claim if succeeds { not @calendar.is_blacked_out(tallinn.date(at)) }
+
+  @check_time(at, now)
+  if not @had_passed_by(at) { fail Refusal.not_passed }
+  @step_forward(at)
+}
+
+pub fn Rollout.retreat(edit self, at: Moment, now: Moment) {
+  // Neither a blackout nor a lack of evidence ever keeps users on a bad update.
+  claim succeeds
+    == (old @steps.last() is some(last) and last.to != :nobody and last.at <= at <= now)
+  claim if succeeds { @audience() == :nobody } else { identical(self, old self) }
+
+  if @audience() == :nobody { fail Refusal.nothing_to_withdraw }
+  @check_time(at, now)
+  @steps.push(Step { at, to: :nobody })
+}
+
+pub fn Rollout.take_back_step(edit self) { _ = @steps.pop() }
+
+pub fn Rollout.replan(edit self, revised: Plan) {
+  if @audience() is :share(share) and not revised.stages.any(it => it.share == share) {
+    fail Refusal.drops_running_stage(share)
+  }
+
+  @plan = revised
+}
+
+// A step may be written down late. The stage must then have passed both on what was known at the
+// time, and on all that's known now.
+fn Rollout.had_passed_by(self, at: Moment) -> Bool {
+  Running { stage, since } = @running() else return false
+  known_then = @ledger.periods.filter(it => it.span.to <= at)
+  verdict.assess(known_then, since, stage, @plan.standard).verdict == :widen
+    and verdict.assess(@ledger.periods, since, stage, @plan.standard).verdict == :widen
+}
+
+fn Rollout.check_time(self, at: Moment, now: Moment) {
+  if at > now { fail Refusal.in_the_future }
+  if @steps.last() is some(last) and at < last.at { fail Refusal.before_last_step }
+}
+
+fn Rollout.step_forward(edit self, at: Moment) {
+  proved require if @steps.last() is some(last) { last.at <= at }
+
+  if @calendar.closure(tallinn.date(at)) is some(closure) { fail Refusal.closed(closure) }
+  @steps.push(Step { at, to: @next_audience() })
+}

@@ -1,0 +1,74 @@
+import ./calendar { Blackout }
+import ./helpers { hour, hours, january, traffic }
+
+const later = hour(1000)
+
+// A rollout whose first stage began at midnight, and had plenty of evidence an hour later.
+fn passed() -> Rollout {
+  var rollout = Rollout("4.2")
+  rollout.start(hour(0), later)
+  _ = rollout.ledger.paste(traffic(hours(0, 1), 90_000, 90_000, 90_000))
+  rollout
+}
+
+test "each stage has to earn its own evidence, all the way to everyone" {
+  var rollout = passed()
+  for stage in 1..=4 {
+    rollout.widen(hour(stage), later)
+    expect rollout.widen(hour(stage), later) fails Refusal.not_passed
+    _ = rollout.ledger.paste(traffic(hours(stage, stage + 1), 90_000, 90_000, 90_000))
+  }
+
+  expect rollout.steps.map(it => it.to)
+    == [:share(2), :share(10), :share(25), :share(50), :everyone]
+  expect rollout.widen(hour(9), later) fails Refusal.not_passed
+}
+
+test "a step can't be dated before its evidence, before the last step or in the future" {
+  var rollout = passed()
+  expect rollout.widen(hour(1) - 1m, later) fails Refusal.not_passed
+  expect rollout.retreat(hour(-1), later) fails Refusal.before_last_step
+  expect rollout.widen(hour(3), hour(2)) fails Refusal.in_the_future
+}
+
+test "a blackout stops a start or a widening from midnight in Tallinn, but not a retreat" {
+  var rollout = passed()
+  rollout.calendar.blackouts.push(Blackout {
+    reason: "Vote",
+    first: january(12),
+    last: january(12),
+  })
+
+  expect rollout.widen(hour(24), later) fails Refusal.closed(:blackout("Vote"))
+  rollout.retreat(hour(24), later)
+  expect rollout.start(hour(47), later) fails Refusal.closed(:blackout("Vote"))
+  rollout.start(hour(48), later)
+}
+
+test "after a retreat, the count starts again from nothing" {
+  var rollout = passed()
+  expect rollout.start(hour(2), later) fails Refusal.already_started
+  rollout.retreat(hour(2), later)
+  rollout.start(hour(3), later)
+  expect rollout.audience() == :share(2)
+  expect rollout.widen(hour(4), later) fails Refusal.not_passed
+}
+
+test "a new plan has to keep the stage that's running" {
+  var rollout = passed()
+  expect rollout.replan(Plan {
+    ..usual_plan,
+    stages: usual_plan.stages[1..],
+  }) fails Refusal.drops_running_stage(2)
+
+  rollout.replan(Plan { ..usual_plan, stages: usual_plan.stages[..1] })
+  expect rollout.next_audience() == :everyone
+}
+
+test "a rollout reads back from JSON, unless its periods have been made to overlap" {
+  var rollout = passed()
+  _ = rollout.ledger.paste(traffic(hours(2, 3), 1, 1, 1))
+  saved = json.encode(rollout)
+  expect json.try_decode<Rollout>(saved) == rollout
+  expect json.try_decode<Rollout>(saved.replace("{hour(2)}", "{hour(0)}")) is none
+}
