@@ -1,0 +1,124 @@
+// The text that the operator pastes: one line for each method and version in each period.
+import csv
+import unicode
+import ./period { Count, Counts, Method, Reading, Span, Version }
+import ./tallinn
+
+pub data Line { number: Int, reading: Reading }
+pub data Mistake { key number: Int, explanation: Text }
+pub data Report { lines: List<Line> = [], mistakes: List<Mistake> = [] }
+
+// This is their order in a report that has no header.
+type Column = from | to | method | version | successes | failures
+
+// A longer period is most likely a mistyped date, and would shut out every period inside it. This
+// is a week, with the extra hour that comes when the clocks go back.
+const longest_period = 169h
+
+const words_for_missing: List<Text> = ["", "-", "–", "—", "?", "na", "n/a", "null"]
+
+data BadLine { explanation: Text }
+
+// Each line stands or falls alone, so one mistake doesn't hold up the rest of a report.
+pub fn parse(text: Str, now: Moment) -> Report {
+  separator = csv.guess_separator(text)
+  var header: List<Text> = Column.all.map(it => it.name)
+  var report = Report {}
+  for index, line in text.lines() {
+    number = index + 1
+    {
+      cells = split(line, separator)
+      names = cells.map(it => it.lower_ascii())
+      if Column.all.all(it => names.has(it.name)) {
+        header = names
+      } else if cells.any(it => not it.is_empty()) {
+        report.lines.push(Line { number, reading: parse_row(header, cells, now) })
+      }
+    } catch e {
+      report.mistakes.push(Mistake { number, explanation: e.explanation })
+    }
+  }
+
+  report
+}
+
+fn split(line: Str, separator: csv.Separator) -> List<Text> {
+  rows = csv.rows(line, separator) catch _ { fail BadLine { explanation: "A quote is misplaced." } }
+  cells = rows.first() else return []
+  cells.map(it => unicode.trim(it))
+}
+
+fn parse_row(header: [Text], cells: [Text], now: Moment) -> Reading {
+  // An extra cell is usually the comma in a number such as 1,200, which shifts the counts along.
+  if cells.size != header.size {
+    found = cells.size.with_noun("column", "columns")
+    fail BadLine { explanation: "It has {found}, and should have {header.size}." }
+  }
+
+  row = Map.of(Column.all, column => {
+    (column, cells[header.find(column.name) else panic("a header names every column")])
+  })
+
+  Reading {
+    span: parse_span(row[:from], row[:to], now),
+    cell: (parse_method(row[:method]), parse_version(row[:version])),
+    counts: parse_counts(row[:successes], row[:failures]),
+  }
+}
+
+fn parse_span(start: Str, end: Str, now: Moment) -> Span {
+  from = parse_time(start)
+  to = parse_time(end)
+  if to <= from {
+    fail BadLine { explanation: "The period has to end after it begins." }
+  }
+
+  if to > now { fail BadLine { explanation: "The period hasn't ended yet." } }
+  if to - from > longest_period {
+    fail BadLine { explanation: "The period is longer than a week." }
+  }
+
+  Span { from, to }
+}
+
+fn parse_time(text: Str) -> Moment {
+  tallinn.parse(text) catch e { fail BadLine { explanation: "“{text}” {e.explanation}." } }
+}
+
+fn parse_method(text: Str) -> Method {
+  Method.all.first_where(it => [it.label, it.product].any(name => text.equals_no_case_ascii(name)))
+    else fail BadLine { explanation: "“{text}” isn't card, phone or app." }
+}
+
+fn parse_version(text: Str) -> Version {
+  Version.all.first_where(it => text.equals_no_case_ascii(it.label))
+    else fail BadLine { explanation: "“{text}” isn't old or new." }
+}
+
+// One count without the other gives no failure rate, so the pair is missing.
+fn parse_counts(successes: Str, failures: Str) -> Counts? {
+  (good, bad) = (parse_count(successes), parse_count(failures))
+  Counts { successes: try good, failures: try bad }
+}
+
+fn parse_count(text: Str) -> Count? {
+  if words_for_missing.has(text.lower_ascii()) { return none }
+
+  // In Estonia, thousands are set apart by spaces.
+  digits = text.replace(" ", "").replace("\u{a0}", "").replace("\u{202f}", "")
+  if digits.parse_digits(10) is some(number) and Count.of(number) is some(count) { return count }
+  fail BadLine { explanation: "“{text}” isn't a whole number from 0 to a billion." }
+}
+
+// Writes readings as a report. Each time has its offset, so that none can be read in two ways.
+pub fn write(readings: [Reading]) -> Text {
+  var text = Column.all.map(it => it.name).join(",") + "\n"
+  for reading in readings {
+    (method, version) = reading.cell
+    times = [reading.span.from, reading.span.to].map(it => tallinn.format("%FT%T%:z", it))
+    counts = reading.counts.map(it => "{it.successes},{it.failures}") else ","
+    text.add("{times.join(",")},{method.name},{version.label},{counts}\n")
+  }
+
+  text
+}
