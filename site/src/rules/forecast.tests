@@ -1,0 +1,62 @@
+import ./calendar { Blackout }
+import ./helpers { hour, hours, january, ledger_of, reading, whole_period }
+import ./period { Count, Reading }
+import ./plan { Stage }
+
+const stage = Stage { share: 10, card: 1000, phone: 1000, app: 1000 }
+const standard = Standard { tolerance: 1.0, confidence: :ninety_five }
+
+fn outlooks(readings: [Reading], since: Int) -> List<Outlook> {
+  periods = ledger_of(readings).periods
+  running = Running { stage, since: hour(since) }
+  findings = verdict.assess(periods, running.since, stage, standard).findings
+  findings.map(finding => outlook(periods, running, finding, standard))
+}
+
+// The card's goal with these counts on the update, when the old version has never failed.
+fn card_goal(successes: Count, failures: Count) -> Goal {
+  update = reading(hours(0, 1), (:card, :update), successes, failures)
+  outlooks([update] + whole_period(hours(0, 1), 1_000_000_000, 0), 0)[0].goal
+}
+
+test "a stage that begins at midnight has to wait for the morning" {
+  // On Monday, a tenth of the card traffic was 1 an hour until 08:00, and then 100 an hour.
+  monday =
+    helpers.traffic(hours(0, 8), 8, 16, 8000) + helpers.traffic(hours(8, 24), 1600, 3200, 16_000)
+  found = outlooks(monday, 24)
+  expect found.map(it => it.arrival) == [hour(24 + 18), hour(24 + 13), hour(24 + 1)]
+  expect ready_at(found, hour(24)) == hour(24 + 18)
+  expect ready_at(found, hour(99)) == hour(99)
+  expect not found[0].is_rough
+}
+
+test "the share that's seen replaces the share that was planned" {
+  // Half of the sign-ins are on the update, so the other 750 take 3 hours and not 15.
+  found = outlooks(whole_period(hours(0, 1), 250, 0), 0)
+  expect found[0].arrival == hour(4) and found[0].is_rough
+}
+
+test "nothing is promised with no reports, or for a method that nobody uses" {
+  expect ready_at(outlooks([], 0), hour(0)) is none
+  found = outlooks(helpers.traffic(hours(0, 1), 0, 5000, 5000), 0)
+  expect found.map(it => it.goal) == [:pass(1000), :reached, :reached]
+  expect ready_at(found, hour(1)) is none
+}
+
+// Wilson's interval leaves a limit L once n ≥ z²L(1 − L) / (p − L)², which is 0.03803 / (p − L)².
+test "the goal is as many sign-ins as the interval needs, if that's over the minimum" {
+  expect card_goal(992, 8) == :pass(9508)
+  expect card_goal(988, 12) == :retreat(9508)
+  expect card_goal(990, 10) == :too_close
+  expect card_goal(100, 0) == :pass(1000)
+}
+
+test "one early failure doesn't forecast a retreat" { expect card_goal(2, 1) == :pass(1000) }
+
+test "the step moves past a blackout and the weekend after it" {
+  vote = Blackout { reason: "Vote", first: january(12), last: january(15) }
+  calendar = Calendar { blackouts: [vote], skips_weekends: true }
+  expect opening(calendar, hour(23)) == Opening { ready: hour(23), day: january(11), detour: none }
+  expect opening(calendar, hour(24))
+    == Opening { ready: hour(24), day: january(18), detour: :blackout("Vote") }
+}
