@@ -1,0 +1,29 @@
+import ./verdict { Verdict }
+
+fn verdict_of(practice: Practice) -> Verdict? {
+  running = try practice.rollout.running()
+  standard = practice.rollout.plan.standard
+  verdict.assess(practice.rollout.ledger.periods, running.since, running.stage, standard).verdict
+}
+
+test "the example holds after its quiet night, and passes after a working day" {
+  var practice = Practice()
+  expect verdict_of(practice) == :hold
+  practice.skip(24)
+  expect verdict_of(practice) == :widen
+}
+
+test "broken phone sign-ins call for a retreat within hours" {
+  var practice = Practice()
+  practice.breaks_phones = true
+  practice.skip(6)
+  expect verdict_of(practice) == :retreat
+}
+
+test "the night has a gap, and the newest hour is still to be pasted" {
+  var practice = Practice()
+  night = practice.rollout.ledger.periods.filter(it => it.span.from >= february(11, 22))
+  expect night.filter(it => not it.is_complete()).map(it => it.span.from) == [february(12, 2)]
+  expect practice.rollout.ledger.paste(practice.report(hours_ago: 1)).all(it => it == :repeated)
+  expect practice.rollout.ledger.paste(practice.report()).all(it => it == :added)
+}
