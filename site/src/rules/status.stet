@@ -1,0 +1,47 @@
+// All that the page has to say about the stage that's running, at one moment.
+import ./evidence { waited }
+import ./forecast { Opening, Outlook }
+import ./period { Method }
+import ./rollout { Rollout, Running }
+import ./tallinn
+import ./verdict { Assessment, Verdict }
+
+// `advice` is the assessment's verdict, except that a stage that has passed holds on a closed day.
+pub data Status {
+  running: Running,
+  assessment: Assessment,
+  advice: Verdict,
+  outlooks: List<Outlook>,
+  opening: Opening?,
+  suspects: List<Method>,
+}
+
+pub fn of(rollout: Rollout, now: Moment) -> Status? {
+  claim result?.running == rollout.running()
+  claim if result is some(status) and status.advice == :widen {
+    not rollout.calendar.is_blacked_out(tallinn.date(now)) and every method: Method {
+      waited(rollout.ledger.periods, status.running.since, method)
+        >= status.running.stage.minimum(method)
+    }
+  }
+
+  claim if result is some(status) {
+    (status.advice == :retreat) == (status.assessment.verdict == :retreat)
+  }
+
+  running = try rollout.running()
+  periods = rollout.ledger.periods
+  standard = rollout.plan.standard
+  assessment = verdict.assess(periods, running.since, running.stage, standard)
+  must_wait = assessment.verdict == :widen and not rollout.calendar.is_open(tallinn.date(now))
+  outlooks = assessment.findings.map(it => forecast.outlook(periods, running, it, standard))
+  ready = forecast.ready_at(outlooks, now)
+  Status {
+    running,
+    assessment,
+    advice: if must_wait { :hold } else { assessment.verdict },
+    outlooks,
+    opening: if ready is some(moment) { forecast.opening(rollout.calendar, moment) } else { none },
+    suspects: verdict.suspects(periods, running.since, standard),
+  }
+}
