@@ -2,7 +2,7 @@
 // A forecast is only advice. It never decides whether a stage has passed.
 import time { Date }
 import ./calendar { Calendar, Closure }
-import ./evidence { Sample }
+import ./evidence { Sample, Tally }
 import ./intervals
 import ./period { Method, Period }
 import ./plan { Share, Standard }
@@ -30,20 +30,38 @@ pub data Outlook {
 pub fn goal(finding: Finding, standard: Standard) -> Goal {
   if finding.passes() { return :reached }
 
-  // A few failures say little about where the rate will settle.
-  is_early = finding.shortfall() > 0 and finding.sample.update.failures < fewest_failures_to_retreat
-  comparison = finding.comparison
-    else return if finding.shortfall() > 0 { :pass(finding.minimum) } else { :too_close }
-  looks_harmful = comparison.rise.estimate > standard.limit()
-  if is_early and looks_harmful { return :pass(finding.minimum) }
+  is_short = finding.shortfall() > 0
+  rise = finding.comparison?.rise
+    else return if is_short { :pass(finding.minimum) } else { :too_close }
 
-  settled = sign_ins_to_settle(finding.sample, standard) else return :too_close
-  if looks_harmful { :retreat(settled) } else { :pass(max(settled, finding.minimum)) }
+  // A night's few failures say little about where the rate will settle. So before the minimum, the
+  // update is expected to fail as often as the old version, unless it's plainly worse.
+  is_worse = rise.low > 0.0 and finding.sample.update.failures >= fewest_failures_to_retreat
+  is_early = is_short and not is_worse
+  expected = if is_early { with_equal_rates(finding.sample) } else { finding.sample }
+  settled =
+    sign_ins_to_settle(expected, standard, finding.sample.update.sign_ins()) else return :too_close
+
+  if not is_early and rise.estimate > standard.limit() { return :retreat(settled) }
+  :pass(max(settled, finding.minimum))
+}
+
+// The counts are made a thousand times larger, so that rounding hardly moves the rate.
+fn with_equal_rates(sample: Sample) -> Sample {
+  stable = Tally {
+    successes: sample.stable.successes * 1000,
+    failures: sample.stable.failures * 1000,
+  }
+
+  sign_ins = sample.update.sign_ins() * 1000
+  rate = F64(stable.failures) / F64(stable.sign_ins())
+  failures = (F64(sign_ins) * rate).round().to_int_clamped(0, sign_ins)
+  Sample { stable, update: Tally { successes: sign_ins - failures, failures } }
 }
 
 // The fewest sign-ins with which the interval would lie on one side of the tolerance.
-fn sign_ins_to_settle(sample: Sample, standard: Standard) -> Int? {
-  var low = sample.update.sign_ins(), high = low + 1_000_000_000
+fn sign_ins_to_settle(sample: Sample, standard: Standard, so_far: Int) -> Int? {
+  var low = so_far, high = so_far + 1_000_000_000
   if not settles(sample, standard, high) { return none }
   while low < high {
     middle = low + (high - low) / 2

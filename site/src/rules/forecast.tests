@@ -53,6 +53,14 @@ test "the goal is as many sign-ins as the interval needs, if that's over the min
 
 test "one early failure doesn't forecast a retreat" { expect card_goal(2, 1) == :pass(1000) }
 
+// With both versions failing 5% of the time, the limit is 6%, and n ≥ z² × 0.06 × 0.94 / 0.01².
+test "a night's chance failures don't move the goal" {
+  failures = each(1, 5, 6, 9)
+  night = reading(hours(0, 1), (:card, :update), 100 - failures, failures)
+  expect outlooks([night] + whole_period(hours(0, 1), 950_000_000, 50_000_000), 0)[0].goal
+    == :pass(2167)
+}
+
 test "the step moves past a blackout and the weekend after it" {
   vote = Blackout { reason: "Vote", first: january(12), last: january(15) }
   calendar = Calendar { blackouts: [vote], skips_weekends: true }
