@@ -1,0 +1,103 @@
+// The waiting room's board: what to do, why, and when that may change.
+import ../desk
+import ../rules/forecast { Opening }
+import ../rules/status { Status }
+import ../rules/tallinn
+import ../rules/verdict { Verdict }
+import ../words
+
+table headline(advice: Verdict) -> Str {
+  :hold    => "Hold"
+  :widen   => "Widen"
+  :retreat => "Retreat"
+}
+
+pub view Board(status: Status) {
+  <section class="board dark" aria-label="Advice">
+    <Signal lit={status.advice}/>
+    <div class="advice" aria-live="polite">
+      <h2 class={status.advice.name}>{headline(status.advice)}</h2>
+      <p id="reason">{reason(status)}</p>
+    </div>
+    <dl>
+      <Arrival status={status}/>
+      <NextStep opening={status.opening}/>
+    </dl>
+  </section>
+}
+
+view Signal(lit: Verdict?) {
+  <div class="signal" aria-hidden="true">
+    for lamp in [Verdict.retreat, Verdict.hold, Verdict.widen] {
+      <span class={lamp.name} class.lit={lit == lamp}></span>
+    }
+  </div>
+}
+
+view Arrival(status: Status) {
+  live text = arrival(status, desk.now)
+
+  <div id="arrival"><dt>"Enough evidence"</dt><dd>{@text.0}</dd><dd>{@text.1}</dd></div>
+}
+
+view NextStep(opening: Opening?) {
+  <div id="next-step">
+    <dt>"Next step, to {words.audience(desk.rollout.next_audience())}"</dt>
+    if opening is some(found) {
+      <dd>
+        if found.day == tallinn.date(desk.now) { "Today" } else { {words.day(found.day)} }
+      </dd>
+      <dd>
+        if found.detour is some(why) {
+          "{words.day(tallinn.date(found.ready))} is {words.closure(why)}."
+        } else {
+          "No blackout is in the way."
+        }
+      </dd>
+    } else {
+      <dd>"No date"</dd>
+    }
+  </div>
+}
+
+fn reason(status: Status) -> Text {
+  findings = status.assessment.findings
+  harmed = findings.filter(it => it.risk == :beyond).map(it => it.method)
+  short = findings.filter(it => it.shortfall() > 0).map(it => it.method)
+  unsure = findings.filter(it => it.risk == :unsure).map(it => it.method)
+  match status.assessment.verdict {
+    :retreat => "Failures of {words.methods(harmed)} sign-ins have risen by more than you tolerate."
+    :widen if status.advice == :hold => "The stage has passed, but today is closed to steps."
+    :widen => "Every method has reached its minimum, with failures inside your tolerance."
+    :hold if not short.is_empty() => "The new version needs more {words.methods(short)} sign-ins."
+    :hold => "Every minimum is met, but {words.methods(unsure)} failures could still be too high."
+  }
+}
+
+// A short answer, and a sentence that explains it.
+fn arrival(status: Status, now: Moment) -> (Text, Text) {
+  if status.assessment.verdict != :hold { return ("It's here", "There's no more to wait for.") }
+
+  ready = status.opening?.ready else return ("Can't tell yet", obstacle(status))
+  if ready <= now {
+    return ("Due by now", "Paste the latest counts to find out.")
+  }
+
+  slowest = status.outlooks.filter(it => it.arrival == ready).map(it => it.method)
+  note = if status.outlooks.any(it => it.is_rough) {
+    "This is rough until a whole day has been pasted."
+  } else {
+    "The longest wait is for {words.methods(slowest)} sign-ins."
+  }
+
+  ("About {words.moment(ready)}", note)
+}
+
+fn obstacle(status: Status) -> Text {
+  doubtful = status.outlooks.filter(it => it.goal is :retreat(_) | :too_close).map(it => it.method)
+  if doubtful.is_empty() {
+    return "Too few sign-ins have been reported to forecast from."
+  }
+
+  "At these failure rates, {words.methods(doubtful)} sign-ins won't pass."
+}

@@ -1,0 +1,35 @@
+// How times, rates and the rules' answers are put into words.
+import time { Date }
+import zone
+import ./rules/calendar { Closure }
+import ./rules/period { Method }
+import ./rules/rollout { Audience }
+import ./rules/tallinn
+
+pub fn day(date: Date) -> Text { zone.format("%a %-d %b", date.start_of_day()) }
+
+pub fn moment(at: Moment) -> Text { tallinn.format("%a %-d %b, %H:%M", at) }
+
+pub fn audience(who: Audience) -> Text {
+  match who {
+    :nobody => "nobody"
+    :share(share) => "{share}%"
+    :everyone => "everyone"
+  }
+}
+
+// Gives "card", "card and app" or "card, phone and app".
+pub fn methods(list: [Method]) -> Text {
+  names = list.map(it => it.name)
+  if names.size <= 2 { return names.join(" and ") }
+  "{names[..names.size - 1].join(", ")} and {names[names.size - 1]}"
+}
+
+// Finishes a sentence that begins "That day is".
+pub fn closure(why: Closure) -> Text {
+  match why {
+    :blackout(reason) => "blacked out for “{reason}”"
+    :lead_up(reason) => "too close to the blackout for “{reason}”"
+    :weekend => "on a weekend"
+  }
+}
