@@ -2,6 +2,7 @@ import icons { Icon }
 import ./desk
 import ./views/board { Board }
 import ./views/practice_bar { PracticeBar }
+import ./views/track { Track }
 import ./words
 
 view Page() {
@@ -17,7 +18,8 @@ view Page() {
           <p>"It's {words.moment(desk.now)} in Tallinn."</p>
         </hgroup>
       </header>
-      if desk.stage is some(status) { <Board status={status}/> }
+      <Track/>
+      <Board/>
     </main>
   </div>
 }

@@ -1,5 +1,6 @@
 // The page's state: the rollout that's open, and what time it is.
 import ./rules/practice { Practice }
+import ./rules/rollout { Rollout }
 import ./rules/status
 
 pub var example = Practice()
@@ -7,6 +8,10 @@ pub var example = Practice()
 pub live rollout = @example.rollout
 pub live now = @example.now
 pub live stage = status.of(@rollout, @now)
+
+pub fn change<E>(make_change: pure fn(edit Rollout) fails E) fails E {
+  make_change(edit @example.rollout)
+}
 
 pub fn skip_ahead(hours: Int) { @example.skip(hours) }
 

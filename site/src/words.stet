@@ -3,7 +3,7 @@ import time { Date }
 import zone
 import ./rules/calendar { Closure }
 import ./rules/period { Method }
-import ./rules/rollout { Audience }
+import ./rules/rollout { Audience, Refusal }
 import ./rules/tallinn
 
 pub fn day(date: Date) -> Text { zone.format("%a %-d %b", date.start_of_day()) }
@@ -31,5 +31,17 @@ pub fn closure(why: Closure) -> Text {
     :blackout(reason) => "blacked out for “{reason}”"
     :lead_up(reason) => "too close to the blackout for “{reason}”"
     :weekend => "on a weekend"
+  }
+}
+
+pub fn refusal(why: Refusal) -> Text {
+  match why {
+    :in_the_future => "That time hasn't come yet. Record a step once you've taken it."
+    :before_last_step => "That's before the last step."
+    :closed(closed) => "That day is {closure(closed)}."
+    :not_passed => "The stage hadn't passed by then."
+    :already_started => "The rollout has already started."
+    :nothing_to_withdraw => "Nobody has the update."
+    :drops_running_stage(share) => "The {share}% stage is running, so it has to stay in the plan."
   }
 }

@@ -78,12 +78,8 @@ pub fn Practice.report(self, hours_ago: Int = 0) -> List<Reading> {
 }
 
 fn Practice.expected_sign_ins(self, at: Moment, cell: Cell) -> F64 {
-  updated = match @rollout.steps.last_where(it => it.at <= at)?.to else :nobody {
-    :nobody => 0.0
-    :share(percent) => F64(percent) / 100.0
-    :everyone => 1.0
-  }
-
+  audience = @rollout.steps.last_where(it => it.at <= at)?.to else :nobody
+  updated = F64(audience.percent()) / 100.0
   local = tallinn.local(at)
   bustle =
     F64(daily_rhythm[local.time.hour]) / (if local.date.weekday() > 5 { 200.0 } else { 100.0 })

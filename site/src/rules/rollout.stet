@@ -12,6 +12,14 @@ import ./verdict
 pub type Audience = nobody | share(Share) | everyone
 pub Audience is Json
 
+pub fn Audience.percent(self) -> Int {
+  match self {
+    :nobody => 0
+    :share(share) => share
+    :everyone => 100
+  }
+}
+
 pub data Step is Json { at: Moment, to: Audience }
 
 pub type Rollout {
@@ -48,12 +56,7 @@ pub fn Rollout.running(self) -> Running? {
 
 // Who would have the update after one more step forward.
 pub fn Rollout.next_audience(self) -> Audience {
-  reached = match @audience() {
-    :nobody => 0
-    :share(share) => share
-    :everyone => 100
-  }
-
+  reached = @audience().percent()
   stage = @plan.stages.first_where(it => it.share > reached) else return :everyone
   :share(stage.share)
 }

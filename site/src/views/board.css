@@ -18,9 +18,13 @@
 .signal span { width: 2.1rem; aspect-ratio: 1; border-radius: 50%; background: var(--lamp); opacity: 0.13; transition: 0.4s }
 .signal .lit { opacity: 1; box-shadow: 0 0 1.4rem var(--lamp) }
 
-.advice { display: grid; gap: 0.6rem }
+.advice { display: grid; gap: 1rem }
 h2 { margin: 0; font-size: clamp(2.2rem, 6vw, 3.8rem); line-height: 1; letter-spacing: -0.03em; color: var(--lamp, inherit) }
-.advice p { margin: 0; font-size: 1.1rem; text-wrap: pretty }
+.advice p { margin: 0.6rem 0 0; font-size: 1.1rem; text-wrap: pretty }
+
+button { background: #ffffff1f; color: inherit }
+button.urged { background: var(--lamp, white); color: #081527; font-weight: 600 }
+button:hover { filter: brightness(1.15) }
 
 dl { display: grid; gap: 1.1rem; margin: 0; padding-left: 2rem; border-left: 1px solid #ffffff26 }
 dl div { display: block }

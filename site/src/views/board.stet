@@ -5,6 +5,7 @@ import ../rules/status { Status }
 import ../rules/tallinn
 import ../rules/verdict { Verdict }
 import ../words
+import ./step_dialog { Move, StepDialog, label }
 
 table headline(advice: Verdict) -> Str {
   :hold    => "Hold"
@@ -12,18 +13,57 @@ table headline(advice: Verdict) -> Str {
   :retreat => "Retreat"
 }
 
-pub view Board(status: Status) {
+pub view Board() {
+  var recording: Move? = none
+
   <section class="board dark" aria-label="Advice">
-    <Signal lit={status.advice}/>
-    <div class="advice" aria-live="polite">
-      <h2 class={status.advice.name}>{headline(status.advice)}</h2>
-      <p id="reason">{reason(status)}</p>
+    <Signal lit={desk.stage?.advice}/>
+    <div class="advice">
+      <div aria-live="polite"><Advice/></div>
+      <Moves on.choose={@recording = value}/>
     </div>
-    <dl>
-      <Arrival status={status}/>
-      <NextStep opening={status.opening}/>
-    </dl>
+    if desk.stage is some(status) {
+      <dl><Arrival status={status}/><NextStep opening={status.opening}/></dl>
+    } else if desk.rollout.audience() == :nobody {
+      <dl><NextStep opening={forecast.opening(desk.rollout.calendar, desk.now)}/></dl>
+    }
   </section>
+  if @recording is some(move) { <StepDialog move={move} on.close={@recording = none}/> }
+}
+
+view Advice() {
+  if desk.stage is some(status) {
+    <h2 class={status.advice.name}>{headline(status.advice)}</h2>
+    <p id="reason">{reason(status)}</p>
+  } else if desk.rollout.audience() == :everyone {
+    <h2 class="widen">"Complete"</h2>
+    <p id="reason">"Everyone has the update."</p>
+  } else if desk.rollout.steps.is_empty() {
+    <h2>"Not started"</h2>
+    <p id="reason">"Check the plan. Once the first users have the update, record the start."</p>
+  } else {
+    <h2>"Withdrawn"</h2>
+    <p id="reason">"Everyone is on the old version. A new try counts its sign-ins from zero."</p>
+  }
+}
+
+view Moves(on.choose: Move) {
+  live advice = desk.stage?.advice
+
+  <div class="row">
+    if desk.rollout.audience() == :nobody {
+      <button class="urged" on.click={on.choose(:start)}>{label(:start, desk.rollout)}</button>
+    } else {
+      if @advice == :widen {
+        <button class="urged widen" on.click={on.choose(:widen)}>
+          {label(:widen, desk.rollout)}
+        </button>
+      }
+      <button class="retreat" class.urged={@advice == :retreat} on.click={on.choose(:retreat)}>
+        {label(:retreat, desk.rollout)}
+      </button>
+    }
+  </div>
 }
 
 view Signal(lit: Verdict?) {

@@ -1,0 +1,57 @@
+// Records a step. The page moves no users itself, so it asks when the operator did.
+import widgets/dialog
+import ../desk
+import ../rules/rollout { Rollout }
+import ../rules/tallinn
+import ../words
+
+pub type Move = start | widen | retreat
+
+pub fn label(move: Move, rollout: Rollout) -> Text {
+  match move {
+    :start => "Start at {words.audience(rollout.next_audience())}"
+    :widen => "Widen to {words.audience(rollout.next_audience())}"
+    :retreat => "Withdraw the update"
+  }
+}
+
+pub view StepDialog(move: Move, on.close) {
+  var time = tallinn.format("%F %H:%M", desk.now)
+  var problem: Text? = none
+
+  fn record() {
+    at = tallinn.parse(@time.trim()) catch e {
+      @problem = "“{@time}” {e.explanation}."
+      return
+    }
+
+    now = desk.now
+    chosen = move
+    desk.change(it => match chosen {
+      :start => it.start(at, now)
+      :widen => it.widen(at, now)
+      :retreat => it.retreat(at, now)
+    }) catch e {
+      @problem = words.refusal(e)
+      return
+    }
+
+    on.close()
+  }
+
+  <dialog.Dialog aria-label="Record a step" on.close={on.close()}>
+    <form on.submit={record()}>
+      <h2>{label(move, desk.rollout)}</h2>
+      <p>
+        "Make the change in your own deployment tool, and record it here. "
+        "A stage only counts the periods that begin at or after its step."
+      </p>
+      <label>"When, in Tallinn time" <input value={edit @time}/></label>
+      if @problem is some(problem) { <p class="alert danger" role="alert">{problem}</p> }
+      <footer>
+        <button type="button" on.click={on.close()}>"Cancel"</button>
+        <button class="primary">"Record the step"</button>
+      </footer>
+    </form>
+  </dialog.Dialog>
+}
