@@ -1,17 +1,20 @@
-import icons { Icon }
 import ./desk
 import ./views/board { Board }
 import ./views/practice_bar { PracticeBar }
+import ./views/top_bar { TopBar }
 import ./views/track { Track }
 import ./words
 
 view Page() {
   <div class="shell">
-    <header>
-      <span class="brand"><Icon name={icons.hourglass}/>"Rollout Waiting Room"</span>
-    </header>
+    <TopBar/>
     <main class="flow">
-      <PracticeBar/>
+      if desk.is_practicing { <PracticeBar/> }
+      if desk.is_unreadable {
+        <p class="alert danger" role="alert">
+          "The rollout that's saved in this browser couldn't be read, so this is a blank one."
+        </p>
+      }
       <header>
         <hgroup>
           <h1>{desk.rollout.name}</h1>

@@ -1,4 +1,5 @@
 import test_tabs { css, open_tab }
+import ./page_helpers { advice, started }
 
 with test_tabs
 
@@ -73,4 +74,46 @@ test "an update can be withdrawn on a closed day, but not started again on one" 
   tab.click("Start at 2%")
   tab.click("Record the step")
   expect tab.is_visible("That day is too close to the blackout for “Tax returns open”.")
+}
+
+test "my rollout outlasts a reload, and practice leaves it alone" {
+  tab = started()
+  mine = tab.stored(:local, "rollout")
+  tab.click("Practice")
+  expect tab.is_disabled("Undo")
+  tab.click("Withdraw the update")
+  tab.click("Record the step")
+  tab.click("Reset")
+  expect advice(tab) == "Hold" and tab.stored(:local, "rollout") == mine
+  tab.reload()
+  expect tab.texts(css("h1, #track [aria-current]")) == ["Our next update", "2% of users, now"]
+}
+
+test "Undo takes back a change, but never another tab's" {
+  tab = started()
+  tab.click("Withdraw the update")
+  tab.click("Record the step")
+  tab.click("Undo")
+  expect advice(tab) == "Hold" and not tab.is_disabled("Undo")
+
+  other = open_tab("/")
+  other.click("Withdraw the update")
+  other.click("Record the step")
+  expect advice(tab) == "Withdrawn" and tab.is_disabled("Undo")
+}
+
+test "the page keeps Tallinn's time wherever it's opened" {
+  tab = test_tabs.open_blank_tab()
+  tab.set_time_zone("Asia/Tokyo")
+  tab.visit("/")
+  tab.click("My rollout")
+  test_tabs.wait(90m + 30s)
+  expect tab.is_visible("It's Mon 1 Mar, 12:30 in Tallinn.")
+}
+
+test "a saved rollout that can't be read is reported" {
+  tab = started()
+  tab.store(:local, "rollout", "[1, 2")
+  tab.reload()
+  expect advice(tab) == "Not started" and tab.has_text(css(".alert"), "couldn't be read")
 }

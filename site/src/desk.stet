@@ -1,18 +1,62 @@
 // The page's state: the rollout that's open, and what time it is.
+import storage
+import extra/undo
 import ./rules/practice { Practice }
 import ./rules/rollout { Rollout }
 import ./rules/status
 
+// Undo is forgotten when another tab saves, since it would otherwise erase that tab's work.
+live saved =
+  storage.slot("rollout", Rollout("Our next update"), on.outside_change: @history.clear())
+
+var history = undo.History<Rollout>.new(max_steps: 50)
+var real_time = Clock.now()
+
+// The practice rollout is never saved, so nothing done to it can touch the real one.
 pub var example = Practice()
+pub var is_practicing = @saved.found is none and not @saved.is_unreadable
 
-pub live rollout = @example.rollout
-pub live now = @example.now
+pub live rollout = if @is_practicing { @example.rollout } else { @saved.value }
+pub live now = if @is_practicing { @example.now } else { @real_time }
 pub live stage = status.of(@rollout, @now)
+pub live can_undo = @history.can_undo()
+pub live is_unreadable = @saved.is_unreadable and not @is_practicing
 
-pub fn change<E>(make_change: pure fn(edit Rollout) fails E) fails E {
-  make_change(edit @example.rollout)
+task keep_time {
+  loop {
+    await sleep(20s)
+    check_clock()
+  }
 }
 
-pub fn skip_ahead(hours: Int) { @example.skip(hours) }
+// A sleeping laptop stops the task above, so whatever judges a time calls this first.
+pub fn check_clock() { @real_time = Clock.now() }
+
+pub fn change<E>(make_change: pure fn(edit Rollout) fails E) fails E {
+  before = copy @rollout
+  if @is_practicing { make_change(edit @example.rollout) } else { @saved.change(make_change) }
+  if @rollout != before { @history.record(before) }
+}
+
+pub fn undo_change() {
+  var earlier = copy @rollout
+  if not @history.undo(edit earlier) { return }
+  if @is_practicing { @example.rollout = earlier } else { @saved.set(earlier) }
+}
+
+pub fn set_practicing(is_wanted: Bool) {
+  if is_wanted != @is_practicing { @history.clear() }
+  @is_practicing = is_wanted
+}
+
+pub fn skip_ahead(hours: Int) {
+  @example.skip(hours)
+  @history.clear()
+}
 
 pub fn break_phones(is_broken: Bool) { @example.breaks_phones = is_broken }
+
+pub fn restart_practice() {
+  @example = Practice()
+  @history.clear()
+}

@@ -20,7 +20,12 @@ pub view Board() {
     <Signal lit={desk.stage?.advice}/>
     <div class="advice">
       <div aria-live="polite"><Advice/></div>
-      <Moves on.choose={@recording = value}/>
+      <Moves
+        on.choose={
+          desk.check_clock()
+          @recording = value
+        }
+      />
     </div>
     if desk.stage is some(status) {
       <dl><Arrival status={status}/><NextStep opening={status.opening}/></dl>

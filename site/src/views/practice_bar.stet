@@ -20,5 +20,8 @@ pub view PracticeBar() {
     <button class="small" on.click={desk.skip_ahead(24)}>
       <Icon name={icons.fast_forward}/>"Skip a day"
     </button>
+    <button class="small" on.click={desk.restart_practice()}>
+      <Icon name={icons.rotate_ccw}/>"Reset"
+    </button>
   </aside>
 }

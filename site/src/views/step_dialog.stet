@@ -25,6 +25,7 @@ pub view StepDialog(move: Move, on.close) {
       return
     }
 
+    desk.check_clock()
     now = desk.now
     chosen = move
     desk.change(it => match chosen {
