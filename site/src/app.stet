@@ -1,11 +1,16 @@
+import icons { Icon }
+import widgets/toasts
 import ./desk
 import ./views/board { Board }
+import ./views/paste_dialog { PasteDialog }
 import ./views/practice_bar { PracticeBar }
 import ./views/top_bar { TopBar }
 import ./views/track { Track }
 import ./words
 
 view Page() {
+  var is_pasting = false
+
   <div class="shell">
     <TopBar/>
     <main class="flow">
@@ -20,9 +25,20 @@ view Page() {
           <h1>{desk.rollout.name}</h1>
           <p>"It's {words.moment(desk.now)} in Tallinn."</p>
         </hgroup>
+        <button
+          class="primary"
+          on.click={
+            desk.check_clock()
+            @is_pasting = true
+          }
+        >
+          <Icon name={icons.clipboard_paste}/>"Paste counts"
+        </button>
       </header>
       <Track/>
       <Board/>
     </main>
+    if @is_pasting { <PasteDialog on.close={@is_pasting = false}/> }
+    <toasts.ToastList/>
   </div>
 }

@@ -1,0 +1,75 @@
+import test_tabs { css, open_tab }
+import ./page_helpers { advice, hour_of, line, paste, started }
+
+with test_tabs
+
+// The first stage needs 400 card, 800 phone and 2,000 app sign-ins.
+test "one card sign-in short of the minimum holds, however often it's pasted" {
+  tab = started()
+  report = hour_of(8, "399,0", "9000,0", "9000,0")
+  paste(tab, report + report)
+  expect tab.texts(css("#reason")) == ["The new version needs more card sign-ins."]
+
+  tab.reload()
+  tab.click("Paste counts")
+  tab.type("Report", report)
+  expect tab.texts(css("#effect li"))
+    == ["0 lines of new counts", "6 lines seen before, which won't count again"]
+  expect tab.is_disabled("Add the counts")
+  tab.click("Cancel")
+
+  paste(tab, hour_of(9, "1,0", "0,0", "0,0"))
+  expect advice(tab) == "Widen"
+}
+
+test "a period with a gap counts only once the gap is filled" {
+  tab = started()
+  paste(tab, hour_of(8, "900,0", "9000,0", "9000,0").replace("app,old,48510,490", "app,old,,"))
+  expect advice(tab) == "Hold"
+  paste(tab, line(8, "app,old,48510,490"))
+  expect advice(tab) == "Widen"
+}
+
+test "the preview accounts for conflicts, overlaps, mistakes and gaps" {
+  tab = started()
+  paste(tab, hour_of(8, "10,0", "10,0", "10,0"))
+  tab.click("Paste counts")
+  overlap = "2027-03-01 08:30,2027-03-01 09:30,card,new,5,0\n"
+  tab.type(
+    "Report",
+    line(8, "card,new,11,0") + line(9, "fax,new,1,0") + overlap + line(9, "app,new,1,0"),
+  )
+  expect tab.texts(css("#effect li")) == [
+    "1 line of new counts",
+    "1 period with missing data, which won't count yet",
+    "3 lines refused",
+  ]
+
+  expect tab.texts(css("#refused li")) == [
+    "Line 1: Different counts were pasted before. To correct them, remove the period.",
+    "Line 2: “fax” isn't card, phone or app.",
+    "Line 3: It overlaps another period, so some sign-ins would be counted twice.",
+  ]
+}
+
+test "two tabs that have the same report ready count it once" {
+  tabs = [started(), open_tab("/")]
+  for i, tab in tabs {
+    tab.click("Paste counts")
+    tab.type(
+      "Report",
+      hour_of(8, "397,0", "9000,0", "9000,0") + hour_of(9 + i, "1,0", "0,0", "0,0"),
+    )
+  }
+
+  for tab in tabs { tab.click("Add the counts") }
+  for tab in tabs { expect advice(tab) == "Hold" }
+}
+
+test "the practice report has one new hour and one that's been seen" {
+  tab = open_tab("/")
+  tab.click("Paste counts")
+  tab.click("Use the last two hours")
+  expect tab.texts(css("#effect li"))
+    == ["6 lines of new counts", "6 lines seen before, which won't count again"]
+}

@@ -1,0 +1,42 @@
+// What pasting a report would do, which is found by pasting it into a copy of the ledger.
+import ./ledger { Ledger }
+import ./period { Reading }
+import ./report { Mistake }
+
+// `periods` counts those that would be new or changed, and `incomplete` those of them with a gap.
+pub data Preview {
+  readings: List<Reading>,
+  added: Int,
+  repeated: Int,
+  periods: Int,
+  incomplete: Int,
+  refused: List<Mistake>,
+}
+
+pub fn of(ledger: Ledger, text: Str, now: Moment) -> Preview {
+  parsed = report.parse(text, now)
+  readings = parsed.lines.map(it => it.reading)
+  var trial = copy ledger
+  outcomes = trial.paste(readings)
+  var refused = copy parsed.mistakes
+  for i, outcome in outcomes {
+    explanation = match outcome {
+      :conflicting => "Different counts were pasted before. To correct them, remove the period."
+      :overlapping => "It overlaps another period, so some sign-ins would be counted twice."
+      :added | :blank | :repeated => continue
+    }
+
+    refused.push(Mistake { number: parsed.lines[i].number, explanation })
+  }
+
+  known = Map.of(ledger.periods, it => (it.span, it.cells.size))
+  changed = trial.periods.filter(it => known.get(it.span) != it.cells.size)
+  Preview {
+    readings,
+    added: outcomes.count(it => it == :added),
+    repeated: outcomes.count(it => it == :repeated),
+    periods: changed.size,
+    incomplete: changed.count(it => not it.is_complete()),
+    refused: refused.sorted_by(it => it.number),
+  }
+}
