@@ -2,6 +2,7 @@ import icons { Icon }
 import widgets/toasts
 import ./desk
 import ./views/board { Board }
+import ./views/overview { Overview }
 import ./views/paste_dialog { PasteDialog }
 import ./views/practice_bar { PracticeBar }
 import ./views/top_bar { TopBar }
@@ -37,6 +38,7 @@ view Page() {
       </header>
       <Track/>
       <Board/>
+      <Overview/>
     </main>
     if @is_pasting { <PasteDialog on.close={@is_pasting = false}/> }
     <toasts.ToastList/>

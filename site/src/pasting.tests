@@ -63,7 +63,9 @@ test "two tabs that have the same report ready count it once" {
   }
 
   for tab in tabs { tab.click("Add the counts") }
-  for tab in tabs { expect advice(tab) == "Hold" }
+  for tab in tabs {
+    expect tab.texts(css("#method-card .count")) == ["399 of 400 sign-ins"]
+  }
 }
 
 test "the practice report has one new hour and one that's been seen" {

@@ -45,3 +45,10 @@ pub fn refusal(why: Refusal) -> Text {
     :drops_running_stage(share) => "The {share}% stage is running, so it has to stay in the plan."
   }
 }
+
+pub fn percent(fraction: F64) -> Text { "{(fraction * 100.0).to_fixed(2)}%" }
+
+// A difference between two rates, in percentage points and with its sign.
+pub fn points(fraction: F64) -> Text {
+  "{if fraction < 0.0 { "−" } else { "+" }}{(fraction.abs() * 100.0).to_fixed(2)}"
+}

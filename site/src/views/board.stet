@@ -40,6 +40,12 @@ view Advice() {
   if desk.stage is some(status) {
     <h2 class={status.advice.name}>{headline(status.advice)}</h2>
     <p id="reason">{reason(status)}</p>
+    if not status.suspects.is_empty() {
+      <p class="alert danger">
+        "Look into {words.methods(status.suspects)} sign-ins. They're failing too often in periods "
+        "that were left out for missing data."
+      </p>
+    }
   } else if desk.rollout.audience() == :everyone {
     <h2 class="widen">"Complete"</h2>
     <p id="reason">"Everyone has the update."</p>

@@ -1,0 +1,55 @@
+import test_tabs { BrowserTab, css }
+import ./page_helpers { advice, hour_of, paste, started }
+
+with test_tabs
+
+// The intervals for these counts were worked out apart from this program, at 99% confidence.
+fn mixed_hour() -> BrowserTab {
+  tab = started()
+  paste(tab, hour_of(10, "99,1", "980,20", "3800,200"))
+  tab
+}
+
+test "each card has its own method's count, state and outlook" {
+  tab = mixed_hour()
+  expect advice(tab) == "Retreat"
+  expect tab.texts(css("article .badge")) == ["Waiting", "Unclear", "Failing"]
+  expect tab.texts(css(".count"))
+    == ["100 of 400 sign-ins", "1,000 of 800 sign-ins", "4,000 of 2,000 sign-ins"]
+  expect tab.attribute(css("#method-card .gauge div"), "style") == "width: 25%;"
+  expect tab.texts(css(".outlook")) == [
+    "The interval needs about 720 sign-ins. Expect that by Mon 1 Mar, 18:00.",
+    "The interval needs about 6,516 sign-ins. Expect that by Mon 1 Mar, 17:00.",
+    "The whole interval is over your tolerance.",
+  ]
+}
+
+test "a card gives both failure rates, and draws the interval for their difference" {
+  tab = mixed_hour()
+  expect tab.texts(css("#method-phone dl div > *")) == [
+    "Old", "1.00%", "0.89%–1.12%", "490 of 49,000 failed",
+    "New", "2.00%", "1.14%–3.50%", "20 of 1,000 failed",
+  ]
+
+  expect tab.texts(css("figcaption strong"))
+    == ["−0.89 to +6.98 points", "+0.13 to +2.50 points", "+3.18 to +4.97 points"]
+  expect tab.attribute(css("#method-phone .interval"), "style") == "left: 42%; right: 27%;"
+  expect tab.attribute(css("#method-phone .estimate"), "style") == "left: 53%;"
+  expect tab.attribute(css("#method-phone .limit"), "style") == "left: 60%;"
+}
+
+test "the board forecasts from the slowest method, and asks for counts once they're due" {
+  tab = started()
+  expect tab.texts(css("#arrival dt + dd")) == ["Can't tell yet"]
+  paste(tab, hour_of(10, "99,1", "980,20", "4000,0"))
+  expect tab.texts(css("#arrival dd"))
+    == ["About Mon 1 Mar, 18:00", "This is rough until a whole day has been pasted."]
+  test_tabs.wait(7h + 1m)
+  expect advice(tab) == "Hold" and tab.texts(css("#arrival dt + dd")) == ["Due by now"]
+}
+
+test "harm in a period that was left out gets a warning" {
+  tab = started()
+  paste(tab, hour_of(8, "100,0", "500,500", ","))
+  expect advice(tab) == "Hold" and tab.has_text(css(".board .alert"), "Look into phone sign-ins.")
+}

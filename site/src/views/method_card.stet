@@ -1,0 +1,84 @@
+// One sign-in method's wait, and how its failure rate compares with the old version's.
+import icons { Icon }
+import ../desk
+import ../rules/evidence { Tally }
+import ../rules/forecast { Outlook }
+import ../rules/intervals { Interval }
+import ../rules/verdict { Finding }
+import ../words
+import ./rise_plot { RisePlot }
+
+pub view MethodCard(finding: Finding, outlook: Outlook) {
+  live sign_ins = finding.sample.update.sign_ins()
+
+  <article id="method-{finding.method.name}" class="card by-{finding.method.name}">
+    <header>
+      match finding.method {
+        :card => <Icon name={icons.id_card}/>
+        :phone => <Icon name={icons.card_sim}/>
+        :app => <Icon name={icons.smartphone}/>
+      }
+      <h3>"{finding.method.label} "<small class="muted">{finding.method.product}</small></h3>
+      <Badge finding={finding}/>
+    </header>
+    <div>
+      <p class="count">
+        <strong>{@sign_ins.with_commas()}</strong>" of {finding.minimum.with_commas()} sign-ins"
+      </p>
+      <div class="gauge">
+        <div style.width="{min(@sign_ins * 100 / finding.minimum, 100)}%"></div>
+      </div>
+      <p class="outlook muted">{expectation(outlook, finding, desk.now)}</p>
+    </div>
+    if finding.comparison is some(comparison) {
+      <RisePlot rise={comparison.rise} standard={desk.rollout.plan.standard}/>
+      <dl>
+        <Rate version="Old" tally={finding.sample.stable} rate={comparison.stable}/>
+        <Rate version="New" tally={finding.sample.update} rate={comparison.update}/>
+      </dl>
+    } else {
+      <p class="muted">"Failure rates are compared once both versions have had sign-ins."</p>
+    }
+  </article>
+}
+
+view Badge(finding: Finding) {
+  if finding.risk == :beyond {
+    <span class="badge danger">"Failing"</span>
+  } else if finding.passes() {
+    <span class="badge success">"Passed"</span>
+  } else if finding.shortfall() > 0 {
+    <span class="badge warning">"Waiting"</span>
+  } else {
+    <span class="badge warning">"Unclear"</span>
+  }
+}
+
+view Rate(version: Str, tally: Tally, rate: Interval) {
+  <div>
+    <dt>{version}</dt>
+    <dd><strong>{words.percent(rate.estimate)}</strong></dd>
+    <dd class="muted">"{words.percent(rate.low)}–{words.percent(rate.high)}"</dd>
+    <dd class="muted">
+      "{tally.failures.with_commas()} of {tally.sign_ins().with_commas()} failed"
+    </dd>
+  </div>
+}
+
+fn expectation(outlook: Outlook, finding: Finding, now: Moment) -> Text {
+  if finding.risk == :beyond { return "The whole interval is over your tolerance." }
+
+  timing = match outlook.arrival {
+    some(arrival) if arrival <= now => "That's due by now."
+    some(arrival) => "Expect that by {words.moment(arrival)}."
+    none => "There's too little traffic to say when."
+  }
+
+  match outlook.goal {
+    :reached => "It has all the evidence that it needs."
+    :pass(goal) if goal == finding.minimum => "It needs its minimum. {timing}"
+    :pass(goal) => "The interval needs about {goal.with_commas()} sign-ins. {timing}"
+    :retreat(goal) => "It's on course for a retreat at {goal.with_commas()} sign-ins. {timing}"
+    :too_close => "More sign-ins like these won't settle it."
+  }
+}
