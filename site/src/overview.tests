@@ -53,3 +53,21 @@ test "harm in a period that was left out gets a warning" {
   paste(tab, hour_of(8, "100,0", "500,500", ","))
   expect advice(tab) == "Hold" and tab.has_text(css(".board .alert"), "Look into phone sign-ins.")
 }
+
+// Cards come at 100 an hour and need 720, which takes until 17:00. So the chart is ten hours wide.
+test "the chart draws what was counted, the gap and the forecast" {
+  tab = started()
+  paste(
+    tab,
+    hour_of(8, "100,0", "800,0", "2000,0")
+      + hour_of(9, "300,0", ",", "1,0")
+      + hour_of(10, "100,0", "0,0", "0,0"),
+  )
+  expect tab.attribute(css(".by-card .seen"), "points") == "0,-0 10,-25 20,-25 30,-50"
+  expect tab.attribute(css(".by-app .seen"), "points") == "0,-0 10,-100 20,-100 30,-100"
+  expect tab.attribute(css(".by-card .dashed"), "points")
+    == "30,-50 40,-75 50,-100 60,-125 70,-150 80,-175 90,-200"
+  expect tab.attribute(css(".plot .gap"), "style") == "left: 10%; right: 80%;"
+  expect tab.attribute(css(".plot .now"), "style") == "right: 70%;"
+  expect tab.texts(css(".tick")) == ["09:00", "12:00", "15:00"]
+}

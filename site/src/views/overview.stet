@@ -1,5 +1,6 @@
 // The evidence behind the board's advice.
 import ../desk
+import ./chart { Chart }
 import ./method_card { MethodCard }
 
 pub view Overview() {
@@ -9,5 +10,6 @@ pub view Overview() {
         <MethodCard finding={finding} outlook={status.outlooks[i]}/>
       }
     </div>
+    <Chart status={status}/>
   }
 }
