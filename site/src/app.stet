@@ -1,5 +1,6 @@
 import icons { Icon }
 import widgets/toasts
+import widgets/tooltips
 import ./desk
 import ./views/board { Board }
 import ./views/overview { Overview }
@@ -42,5 +43,6 @@ view Page() {
     </main>
     if @is_pasting { <PasteDialog on.close={@is_pasting = false}/> }
     <toasts.ToastList/>
+    <tooltips.Tooltips/>
   </div>
 }

@@ -1,6 +1,7 @@
 // The page's state: the rollout that's open, and what time it is.
 import storage
 import extra/undo
+import ./rules/forecast
 import ./rules/practice { Practice }
 import ./rules/rollout { Rollout }
 import ./rules/status
@@ -19,6 +20,12 @@ pub var is_practicing = @saved.found is none and not @saved.is_unreadable
 pub live rollout = if @is_practicing { @example.rollout } else { @saved.value }
 pub live now = if @is_practicing { @example.now } else { @real_time }
 pub live stage = status.of(@rollout, @now)
+
+pub live opening = match @rollout.audience() {
+  :nobody => forecast.opening(@rollout.calendar, @now)
+  else => @stage?.opening
+}
+
 pub live can_undo = @history.can_undo()
 pub live is_unreadable = @saved.is_unreadable and not @is_practicing
 

@@ -71,3 +71,16 @@ test "the chart draws what was counted, the gap and the forecast" {
   expect tab.attribute(css(".plot .now"), "style") == "right: 70%;"
   expect tab.texts(css(".tick")) == ["09:00", "12:00", "15:00"]
 }
+
+test "the calendar marks each closed day, and the first open one" {
+  tab = test_tabs.open_tab("/")
+  for (kind, days) in [
+    ("today", "12"),
+    ("step", "18"),
+    ("blackout", "15 16 17 24 1 2 3 4 5 6 7"),
+    ("lead-up", "12 13 14 21 22 23 26 27 28"),
+    ("weekend", "20"),
+  ] {
+    expect tab.texts(css(".day.{kind} [aria-hidden]")).join(" ") == days
+  }
+}

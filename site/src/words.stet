@@ -1,12 +1,17 @@
 // How times, rates and the rules' answers are put into words.
 import time { Date }
 import zone
-import ./rules/calendar { Closure }
+import ./rules/calendar { Blackout, Closure }
 import ./rules/period { Method }
 import ./rules/rollout { Audience, Refusal }
 import ./rules/tallinn
 
 pub fn day(date: Date) -> Text { zone.format("%a %-d %b", date.start_of_day()) }
+
+pub fn days(blackout: Blackout) -> Text {
+  if blackout.first == blackout.last { return day(blackout.first) }
+  "{day(blackout.first)} to {day(blackout.last)}"
+}
 
 pub fn moment(at: Moment) -> Text { tallinn.format("%a %-d %b, %H:%M", at) }
 

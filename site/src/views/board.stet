@@ -30,7 +30,7 @@ pub view Board() {
     if desk.stage is some(status) {
       <dl><Arrival status={status}/><NextStep opening={status.opening}/></dl>
     } else if desk.rollout.audience() == :nobody {
-      <dl><NextStep opening={forecast.opening(desk.rollout.calendar, desk.now)}/></dl>
+      <dl><NextStep opening={desk.opening}/></dl>
     }
   </section>
   if @recording is some(move) { <StepDialog move={move} on.close={@recording = none}/> }
