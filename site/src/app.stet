@@ -1,16 +1,24 @@
 import icons { Icon }
+import widgets/tabs
 import widgets/toasts
 import widgets/tooltips
 import ./desk
 import ./views/board { Board }
 import ./views/overview { Overview }
 import ./views/paste_dialog { PasteDialog }
+import ./views/periods { Periods }
 import ./views/practice_bar { PracticeBar }
 import ./views/top_bar { TopBar }
 import ./views/track { Track }
 import ./words
 
+table Section | label: Str {
+  overview    | "Overview"
+  periods     | "Periods"
+}
+
 view Page() {
+  var section = Section.overview
   var is_pasting = false
 
   <div class="shell">
@@ -39,7 +47,22 @@ view Page() {
       </header>
       <Track/>
       <Board/>
-      <Overview/>
+      <tabs.Tabs
+        id="sections"
+        aria-label="Sections"
+        items={Section.all}
+        selected={@section}
+        on.select={@section = value}
+      >
+        view label(tab) { {tab.label} }
+      </tabs.Tabs>
+      // The key keeps a selection or a draft from following the person into the other rollout.
+      <tabs.Panel id="sections" class="stack" key={desk.is_practicing}>
+        match @section {
+          :overview => <Overview/>
+          :periods => <Periods/>
+        }
+      </tabs.Panel>
     </main>
     if @is_pasting { <PasteDialog on.close={@is_pasting = false}/> }
     <toasts.ToastList/>

@@ -75,3 +75,31 @@ test "the practice report has one new hour and one that's been seen" {
   expect tab.texts(css("#effect li"))
     == ["6 lines of new counts", "6 lines seen before, which won't count again"]
 }
+
+test "the table lists the newest period first, and says which ones count" {
+  tab = started()
+  tab.click("Periods")
+  expect tab.is_visible("No periods have been pasted yet.")
+  paste(
+    tab,
+    hour_of(8, "1,2", "3,4", "5,6")
+      + hour_of(9, "7,8", ",", "9,0")
+      + hour_of(7, "0,0", "0,0", "0,0"),
+  )
+  expect tab.texts(css("tbody .badge")) == ["Missing data", "Counted", "Began before stage"]
+  expect tab.texts(css("tbody tr:first-child > *"))[1..] == [
+    "Mon 1 Mar, 09:00–10:00", "Missing data",
+    "48,510 / 490", "7 / 8", "48,510 / 490", "missing", "48,510 / 490", "9 / 0",
+  ]
+}
+
+test "wrong counts are corrected by removing their period and pasting it again" {
+  tab = started()
+  paste(tab, hour_of(8, "300,0", "1,0", "1,0") + hour_of(9, "5,0", "1,0", "1,0"))
+  tab.click("Periods")
+  tab.click(css("tbody tr:last-child input"))
+  tab.click("Remove selected")
+  paste(tab, hour_of(8, "30,0", "1,0", "1,0"))
+  tab.click("Overview")
+  expect tab.texts(css("#method-card .count")) == ["35 of 400 sign-ins"]
+}

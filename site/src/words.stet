@@ -2,7 +2,7 @@
 import time { Date }
 import zone
 import ./rules/calendar { Blackout, Closure }
-import ./rules/period { Method }
+import ./rules/period { Method, Span }
 import ./rules/rollout { Audience, Refusal }
 import ./rules/tallinn
 
@@ -14,6 +14,16 @@ pub fn days(blackout: Blackout) -> Text {
 }
 
 pub fn moment(at: Moment) -> Text { tallinn.format("%a %-d %b, %H:%M", at) }
+
+pub fn span(times: Span) -> Text {
+  end = if times.to - times.from < 23h {
+    tallinn.format("%H:%M", times.to)
+  } else {
+    moment(times.to)
+  }
+
+  "{moment(times.from)}–{end}"
+}
 
 pub fn audience(who: Audience) -> Text {
   match who {

@@ -1,0 +1,88 @@
+// Every period that has been pasted, and whether it counts toward the stage that's running.
+import fields
+import extra/data_table
+import ../desk
+import ../rules/evidence { counts_toward }
+import ../rules/period { Cell, Period, all_cells }
+import ../words
+
+data Row { from: Moment, standing: Text, period: Period }
+Row is fields.Fields
+
+const counted = "Counted"
+const missing_data = "Missing data"
+
+fn standing(period: Period, stage_start: Moment?) -> Text {
+  if not period.is_complete() { return missing_data }
+  since = stage_start else return "No stage running"
+  if counts_toward(period, since) { counted } else { "Began before stage" }
+}
+
+fn heading(cell: Cell) -> Text { "{cell.0.label}, {cell.1.label}" }
+
+fn columns() -> List<data_table.Column> {
+  [data_table.column("from", "Period"), data_table.column("standing", "Status", filter: true)]
+    + all_cells.map(cell => {
+      data_table.column(
+        heading(cell),
+        heading(cell),
+        sortable: false,
+        numeric: true,
+        has_data: false,
+      )
+    })
+}
+
+pub view Periods() {
+  live rows = desk.rollout.ledger.periods.map(period => {
+    Row {
+      from: period.span.from,
+      standing: standing(period, desk.rollout.running()?.since),
+      period,
+    }
+  })
+
+  live table =
+    data_table.table(@rows, row => "{row.from}", columns(), default_sort: "-from", selectable: true)
+
+  fn remove_selected() {
+    spans = @table.selected_rows().map(row => row.period.span)
+    desk.change(it => {
+      for span in spans { it.ledger.remove(span) }
+    })
+
+    @table.clear_selection()
+  }
+
+  <div class="row">
+    <p class="muted">"Each cell has successes / failures."</p>
+    <div class="row end">
+      <data_table.Filter table={@table} field="standing"/>
+      <button disabled={@table.selected.size == 0} on.click={remove_selected()}>
+        "Remove selected"
+      </button>
+    </div>
+  </div>
+  <data_table.Table table={@table} label="Periods" empty="No periods have been pasted yet.">
+    view cell(row, field) {
+      if all_cells.first_where(it => heading(it) == field) is some(wanted) {
+        if row.period.cells.get(wanted) is some(counts) {
+          "{counts.successes.with_commas()} / {counts.failures.with_commas()}"
+        } else {
+          <span class="warning">"missing"</span>
+        }
+      } else if field == "from" {
+        {words.span(row.period.span)}
+      } else {
+        <span
+          class="badge"
+          class.success={row.standing == counted}
+          class.warning={row.standing == missing_data}
+        >
+          {row.standing}
+        </span>
+      }
+    }
+  </data_table.Table>
+  <data_table.Footer table={@table}/>
+}
