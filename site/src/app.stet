@@ -7,6 +7,7 @@ import ./views/board { Board }
 import ./views/overview { Overview }
 import ./views/paste_dialog { PasteDialog }
 import ./views/periods { Periods }
+import ./views/plan_form { PlanForm }
 import ./views/practice_bar { PracticeBar }
 import ./views/top_bar { TopBar }
 import ./views/track { Track }
@@ -15,6 +16,7 @@ import ./words
 table Section | label: Str {
   overview    | "Overview"
   periods     | "Periods"
+  plan        | "Plan"
 }
 
 view Page() {
@@ -61,7 +63,12 @@ view Page() {
         match @section {
           :overview => <Overview/>
           :periods => <Periods/>
+          :plan => {}
         }
+        // The plan is only hidden, so that what's typed in it survives a look at another section.
+        <div class="planning" hidden={@section != :plan}>
+          <PlanForm key={(desk.rollout.name, desk.rollout.plan)}/>
+        </div>
       </tabs.Panel>
     </main>
     if @is_pasting { <PasteDialog on.close={@is_pasting = false}/> }

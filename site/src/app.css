@@ -1,0 +1,1 @@
+.planning:not([hidden]) { display: flex; flex-wrap: wrap; gap: 1rem; align-items: start }

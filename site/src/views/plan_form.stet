@@ -1,0 +1,99 @@
+// The stages and their standard of proof. Nothing changes until the whole plan is saved, so a
+// half-typed minimum can't pass a stage.
+import icons { Icon }
+import ../desk
+import ../rules/draft { Draft, Flaw }
+import ../rules/intervals { Confidence }
+import ../rules/rollout { Refusal }
+import ../words
+
+pub view PlanForm() {
+  var name = copy desk.rollout.name
+  var form = Draft(desk.rollout.plan)
+  var problem: Text? = none
+  live is_changed = @name != desk.rollout.name or @form != Draft(desk.rollout.plan)
+
+  fn start_over() {
+    @name = copy desk.rollout.name
+    @form = Draft(desk.rollout.plan)
+    @problem = none
+  }
+
+  fn save() {
+    title: Text = @name.trim()
+    {
+      if title.is_empty() { fail Flaw.blank_field }
+      revised = @form.finish()
+      desk.change(it => {
+        it.replan(revised)
+        it.name = copy title
+      })
+
+      start_over()
+    } catch e {
+      @problem = match e {
+        Flaw(flaw) => flaw.explanation
+        Refusal(refusal) => words.refusal(refusal)
+      }
+    }
+  }
+
+  <form id="plan" class="card" aria-label="Stages and tolerance" on.submit={save()}>
+    <h2>"Stages and tolerance"</h2>
+    <label>"Name of the update" <input maxlength="80" value={edit @name}/></label>
+    <Stages form={edit @form}/>
+    <div class="pair">
+      <label>
+        "Tolerated rise in failures"
+        <input
+          aria-label="Tolerated rise in failures"
+          inputmode="decimal"
+          value={edit @form.tolerance}
+        />
+        <small>"In percentage points. At 1.5, a rate of 2% may become 3.5%."</small>
+      </label>
+      <label>
+        "Confidence"
+        <select aria-label="Confidence" value={edit @form.confidence}>
+          for choice in Confidence.all { <option value={choice.name}>"{choice.percent}%"</option> }
+        </select>
+        <small>"Each paste is another chance of a fluke, so keep this high."</small>
+      </label>
+    </div>
+    if @problem is some(problem) { <p class="alert danger" role="alert">{problem}</p> }
+    <div class="row">
+      <button class="primary" disabled={not @is_changed}>"Save the plan"</button>
+      if @is_changed {
+        <button type="button" on.click={start_over()}>"Discard changes"</button>
+        <span class="status warning">"Not saved yet"</span>
+      }
+    </div>
+  </form>
+}
+
+view Stages(edit form: Draft) {
+  <div class="stages" tabindex="-1">
+    for heading in ["% of users", "Card minimum", "Phone minimum", "App minimum", ""] {
+      <span aria-hidden="true">{heading}</span>
+    }
+    for i, row in @form.rows {
+      stage = "Stage {i + 1}"
+      <input inputmode="numeric" aria-label="{stage} share" value={edit @form.rows[i].share}/>
+      <input inputmode="numeric" aria-label="{stage} card" value={edit @form.rows[i].card}/>
+      <input inputmode="numeric" aria-label="{stage} phone" value={edit @form.rows[i].phone}/>
+      <input inputmode="numeric" aria-label="{stage} app" value={edit @form.rows[i].app}/>
+      <button
+        type="button"
+        class="ghost icon"
+        aria-label="Remove stage {i + 1}"
+        disabled={@form.rows.size == 1}
+        on.click={@form.remove_row(row.id)}
+      >
+        <Icon name={icons.x}/>
+      </button>
+    }
+    <button type="button" class="add" on.click={@form.add_row()}>
+      <Icon name={icons.plus}/>"Add a stage"
+    </button>
+  </div>
+}
