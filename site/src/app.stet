@@ -3,6 +3,7 @@ import widgets/tabs
 import widgets/toasts
 import widgets/tooltips
 import ./desk
+import ./views/blackouts { Blackouts }
 import ./views/board { Board }
 import ./views/overview { Overview }
 import ./views/paste_dialog { PasteDialog }
@@ -68,6 +69,7 @@ view Page() {
         // The plan is only hidden, so that what's typed in it survives a look at another section.
         <div class="planning" hidden={@section != :plan}>
           <PlanForm key={(desk.rollout.name, desk.rollout.plan)}/>
+          <Blackouts/>
         </div>
       </tabs.Panel>
     </main>

@@ -78,3 +78,36 @@ test "after the last stage, the update goes to everyone" {
   tab.click("Record the step")
   expect advice(tab) == "Complete"
 }
+
+fn add_blackout(tab: BrowserTab, reason: Str, first: Str, last: Str) {
+  tab.type("Reason", reason)
+  tab.type("First day", first)
+  tab.type("Last day, if later", last)
+  tab.click("Add a blackout")
+}
+
+fn next_step(tab: BrowserTab) -> List<Text> { tab.texts(css(".board h2, #next-step dt + dd")) }
+
+test "a blackout, its lead-up and the weekend each push the next step back" {
+  tab = planning()
+  add_blackout(tab, "Vote", "2027-03-03", "2027-03-05")
+  expect next_step(tab) == ["Widen", "Today"]
+  tab.type("Days to keep clear before each blackout", "2")
+  tab.press("enter")
+  expect next_step(tab) == ["Hold", "Sat 6 Mar"]
+  tab.click("Keep weekends clear")
+  expect next_step(tab) == ["Hold", "Mon 8 Mar"]
+  tab.click("Remove Vote")
+  expect next_step(tab) == ["Widen", "Today"]
+}
+
+test "a blackout needs only a first day, can't run backward and is listed once" {
+  tab = planning()
+  add_blackout(tab, "Vote", "", "2027-03-05")
+  expect tab.is_visible("Choose its first day.")
+  add_blackout(tab, "Vote", "2027-03-06", "2027-03-05")
+  expect tab.is_visible("Its last day can't be before its first.")
+  for _ in 0..2 { add_blackout(tab, "", "2027-03-01", "") }
+  expect tab.texts(css("#blackouts li small")) == ["Mon 1 Mar 2027"]
+  expect next_step(tab) == ["Hold", "Tue 2 Mar"]
+}

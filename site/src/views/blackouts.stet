@@ -1,0 +1,96 @@
+// The days on which no step forward may be taken.
+import icons { Icon }
+import time { Date }
+import ../desk
+import ../rules/calendar { Blackout }
+import ../words
+
+pub view Blackouts() {
+  live closed = desk.rollout.calendar
+
+  <section id="blackouts" class="card stack" tabindex="-1">
+    <h2>"Blackout dates"</h2>
+    <p class="muted">"No stage begins on these days. You can always retreat."</p>
+    <ul class="list">
+      for i, blackout in @closed.blackouts key i {
+        <li>
+          <div>{blackout.reason}<small>"{words.days(blackout)} {blackout.last.year}"</small></div>
+          <button
+            class="ghost icon"
+            aria-label="Remove {blackout.reason}"
+            on.click={remove(blackout)}
+          >
+            <Icon name={icons.x}/>
+          </button>
+        </li>
+      }
+    </ul>
+    <NewBlackout/>
+    <label>
+      "Days to keep clear before each blackout"
+      <input
+        inputmode="numeric"
+        value={@closed.lead_days}
+        on.change={desk.change(it => it.calendar.lead_days = value)}
+      />
+    </label>
+    <label>
+      <input
+        type="checkbox"
+        role="switch"
+        checked={@closed.skips_weekends}
+        on.change={desk.change(it => it.calendar.skips_weekends = checked)}
+      />
+      "Keep weekends clear"
+    </label>
+  </section>
+}
+
+view NewBlackout() {
+  var reason = ""
+  var first: Date? = none
+  var last: Date? = none
+  var problem: Text? = none
+
+  fn submit() {
+    from = @first else {
+      @problem = "Choose its first day."
+      return
+    }
+
+    to = @last else from
+    if to < from {
+      @problem = "Its last day can't be before its first."
+      return
+    }
+
+    add(Blackout {
+      reason: if @reason.is_blank() { "Freeze" } else { @reason.trim() },
+      first: from,
+      last: to,
+    })
+
+    (@reason, @first, @last, @problem) = ("", none, none, none)
+  }
+
+  <form aria-label="New blackout" on.submit={submit()}>
+    <label class="whole">
+      "Reason" <input maxlength="60" placeholder="Freeze" value={edit @reason}/>
+    </label>
+    <label>"First day" <input type="date" value={edit @first}/></label>
+    <label>"Last day, if later" <input type="date" value={edit @last}/></label>
+    if @problem is some(problem) { <p class="whole alert danger" role="alert">{problem}</p> }
+    <div class="whole"><button><Icon name={icons.plus}/>"Add a blackout"</button></div>
+  </form>
+}
+
+fn add(blackout: Blackout) {
+  desk.change(it => {
+    if not it.calendar.blackouts.has(blackout) { it.calendar.blackouts.push(blackout) }
+    it.calendar.blackouts.sort_by(other => other.first)
+  })
+}
+
+fn remove(blackout: Blackout) {
+  desk.change(it => it.calendar.blackouts.retain(other => other != blackout))
+}
