@@ -10,6 +10,7 @@ import ./views/paste_dialog { PasteDialog }
 import ./views/periods { Periods }
 import ./views/plan_form { PlanForm }
 import ./views/practice_bar { PracticeBar }
+import ./views/steps { Steps }
 import ./views/top_bar { TopBar }
 import ./views/track { Track }
 import ./words
@@ -17,6 +18,7 @@ import ./words
 table Section | label: Str {
   overview    | "Overview"
   periods     | "Periods"
+  steps       | "Steps"
   plan        | "Plan"
 }
 
@@ -64,6 +66,7 @@ view Page() {
         match @section {
           :overview => <Overview/>
           :periods => <Periods/>
+          :steps => <Steps/>
           :plan => {}
         }
         // The plan is only hidden, so that what's typed in it survives a look at another section.

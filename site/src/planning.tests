@@ -111,3 +111,25 @@ test "a blackout needs only a first day, can't run backward and is listed once" 
   expect tab.texts(css("#blackouts li small")) == ["Mon 1 Mar 2027"]
   expect next_step(tab) == ["Hold", "Tue 2 Mar"]
 }
+
+test "the log gives a step's evidence, and erasing a step returns to its stage" {
+  tab = planning()
+  tab.click("Widen to 10%")
+  tab.type("When, in Tallinn time", "2027-03-01 09:00")
+  tab.click("Record the step")
+  paste(tab, hour_of(9, "7,0", "7,0", "7,0"))
+  tab.click("Remove stage 1")
+  tab.click("Save the plan")
+  tab.click("Steps")
+  expect tab.texts(css("#steps strong, #steps small")) == [
+    "Widened to 10% on Mon 1 Mar, 09:00",
+    "Failures on the new version in the stage before: card 0 of 400, phone 0 of 800, app 0 of 2,000.",
+    "Started at 2% on Mon 1 Mar, 08:00",
+  ]
+
+  tab.click("Erase this step")
+  expect tab.is_visible("First put the 2% stage back in the plan.")
+  tab.click("Undo")
+  tab.click("Erase this step")
+  expect tab.is_visible("Widen to 10%")
+}

@@ -58,6 +58,7 @@ pub fn refusal(why: Refusal) -> Text {
     :already_started => "The rollout has already started."
     :nothing_to_withdraw => "Nobody has the update."
     :drops_running_stage(share) => "The {share}% stage is running, so it has to stay in the plan."
+    :stage_is_gone(share) => "First put the {share}% stage back in the plan."
   }
 }
 

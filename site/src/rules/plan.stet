@@ -37,6 +37,8 @@ pub fn are_widening(stages: [Stage]) -> Bool {
 
 pub data Plan is Json { stages: List<Stage>, standard: Standard } where are_widening(stages)
 
+pub fn Plan.has_stage(self, share: Share) -> Bool { @stages.any(it => it.share == share) }
+
 pub const usual_plan = Plan {
   stages: [
     Stage { share: 2, card: 400, phone: 800, app: 2000 },

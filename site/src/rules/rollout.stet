@@ -31,6 +31,9 @@ pub type Rollout {
 }
   claim every i in 1..@steps.size { @steps[i - 1].at <= @steps[i].at }
 
+  // While only some users have the update, there's a stage to judge it by.
+  claim if @steps.last() is some(step) and step.to is :share(share) { @plan.has_stage(share) }
+
 pub Rollout is Json
 
 pub type Refusal =
@@ -41,6 +44,7 @@ pub type Refusal =
   | already_started
   | nothing_to_withdraw
   | drops_running_stage(Share)
+  | stage_is_gone(Share)
 
 pub data Running { stage: Stage, since: Moment }
 
@@ -101,10 +105,18 @@ pub fn Rollout.retreat(edit self, at: Moment, now: Moment) {
   @steps.push(Step { at, to: :nobody })
 }
 
-pub fn Rollout.take_back_step(edit self) { _ = @steps.pop() }
+pub fn Rollout.take_back_step(edit self) {
+  if @steps.size >= 2
+      and @steps[@steps.size - 2].to is :share(share)
+      and not @plan.has_stage(share) {
+    fail Refusal.stage_is_gone(share)
+  }
+
+  _ = @steps.pop()
+}
 
 pub fn Rollout.replan(edit self, revised: Plan) {
-  if @audience() is :share(share) and not revised.stages.any(it => it.share == share) {
+  if @audience() is :share(share) and not revised.has_stage(share) {
     fail Refusal.drops_running_stage(share)
   }
 
