@@ -1,10 +1,12 @@
 import icons { Icon }
+import widgets/dialog
 import widgets/tabs
 import widgets/toasts
 import widgets/tooltips
 import ./desk
 import ./views/blackouts { Blackouts }
 import ./views/board { Board }
+import ./views/handover { Handover }
 import ./views/overview { Overview }
 import ./views/paste_dialog { PasteDialog }
 import ./views/periods { Periods }
@@ -40,6 +42,7 @@ view Page() {
           <h1>{desk.rollout.name}</h1>
           <p>"It's {words.moment(desk.now)} in Tallinn."</p>
         </hgroup>
+        if not desk.is_practicing { <Handover/> }
         <button
           class="primary"
           on.click={
@@ -77,6 +80,7 @@ view Page() {
       </tabs.Panel>
     </main>
     if @is_pasting { <PasteDialog on.close={@is_pasting = false}/> }
+    <dialog.ConfirmDialog/>
     <toasts.ToastList/>
     <tooltips.Tooltips/>
   </div>

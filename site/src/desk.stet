@@ -3,12 +3,11 @@ import storage
 import extra/undo
 import ./rules/forecast
 import ./rules/practice { Practice }
-import ./rules/rollout { Rollout }
+import ./rules/rollout { Rollout, unnamed }
 import ./rules/status
 
 // Undo is forgotten when another tab saves, since it would otherwise erase that tab's work.
-live saved =
-  storage.slot("rollout", Rollout("Our next update"), on.outside_change: @history.clear())
+live saved = storage.slot("rollout", Rollout(unnamed), on.outside_change: @history.clear())
 
 var history = undo.History<Rollout>.new(max_steps: 50)
 var real_time = Clock.now()

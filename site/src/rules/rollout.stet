@@ -48,7 +48,18 @@ pub type Refusal =
 
 pub data Running { stage: Stage, since: Moment }
 
+pub const unnamed = "Our next update"
+
 pub fn Rollout.new(name: Str) -> Rollout { Rollout { name, plan: usual_plan } }
+
+// Readies the same plan and calendar for another update.
+pub fn Rollout.start_afresh(edit self) {
+  self = Rollout { name: unnamed, calendar: @calendar, plan: @plan }
+}
+
+pub fn Rollout.runs_past(self, now: Moment) -> Bool {
+  @steps.any(it => it.at > now) or @ledger.periods.any(it => it.span.to > now)
+}
 
 pub fn Rollout.audience(self) -> Audience { @steps.last()?.to else :nobody }
 

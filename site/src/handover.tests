@@ -1,0 +1,56 @@
+import test_tabs { BrowserTab, css, open_tab }
+import ./page_helpers { advice, hour_of, paste, started }
+
+with test_tabs
+
+fn downloaded() -> Text {
+  tab = started()
+  paste(tab, hour_of(8, "100,0", "1,0", "1,0") + hour_of(9, "23,0", "1,0", "1,0"))
+  tab.click("File")
+  tab.click("Download this rollout")
+  expect tab.downloads()[0].name == "rollout-2027-03-01.json"
+  tab.downloads()[0].text()
+}
+
+fn opened_elsewhere(text: Str) -> BrowserTab {
+  tab = open_tab("/", browser: "colleague")
+  tab.click("My rollout")
+  tab.click("File")
+  tab.add_file("rollout.json", "application/json", text.bytes)
+  tab.type("Open a downloaded rollout", "rollout.json")
+  tab
+}
+
+test "a colleague carries on from a downloaded rollout" {
+  tab = opened_elsewhere(downloaded())
+  tab.click("Replace")
+  tab.reload()
+  expect tab.texts(css("#method-card .count")) == ["123 of 400 sign-ins"]
+}
+
+test "a file is refused if its periods overlap, or its running stage isn't planned" {
+  (sound, damaged) =
+    each((`"from":"2027-03-01T07`, `"from":"2027-03-01T06`), (`"share":2,`, `"share":3,`))
+  tab = opened_elsewhere(downloaded().replace(sound, damaged))
+  expect tab.is_visible("That file isn't a rollout, or it has been damaged.")
+}
+
+test "a file from the future is refused" {
+  tab = opened_elsewhere(downloaded().replace("2027", "2028"))
+  expect tab.is_visible("That rollout has times in the future. Check this computer's clock.")
+}
+
+test "the next rollout keeps the plan, and none of the evidence" {
+  tab = started()
+  paste(tab, hour_of(8, "400,0", "800,0", "2000,0"))
+  tab.click("Plan")
+  tab.type("Stage 1 card", "300")
+  tab.click("Save the plan")
+  for button in ["Overview", "File", "Begin the next rollout", "Clear and begin", "Start at 2%"] {
+    tab.click(button)
+  }
+
+  tab.type("When, in Tallinn time", "2027-03-01 08:00")
+  tab.click("Record the step")
+  expect tab.texts(css("#method-card .count")) == ["0 of 300 sign-ins"]
+}
