@@ -117,3 +117,13 @@ test "a saved rollout that can't be read is reported" {
   tab.reload()
   expect advice(tab) == "Not started" and tab.has_text(css(".alert"), "couldn't be read")
 }
+
+test "every section fits a phone" {
+  set_time_limit(120s)
+  tab = open_tab("/")
+  tab.resize(360, 740)
+  for section in ["Overview", "Periods", "Steps", "Plan", "My rollout"] {
+    tab.click(section)
+    expect not tab.overflows_horizontally(css("html"))
+  }
+}

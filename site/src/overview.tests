@@ -36,6 +36,10 @@ test "a card gives both failure rates, and draws the interval for their differen
   expect tab.attribute(css("#method-phone .interval"), "style") == "left: 42%; right: 27%;"
   expect tab.attribute(css("#method-phone .estimate"), "style") == "left: 53%;"
   expect tab.attribute(css("#method-phone .limit"), "style") == "left: 60%;"
+
+  // The app's rise of 4 points stretches its scale to 2.5 points a fifth.
+  expect tab.attribute(css("#method-app .interval"), "style") == "left: 65%; right: 20%;"
+  expect tab.attribute(css("#method-app .limit"), "style") == "left: 52%;"
 }
 
 test "the board forecasts from the slowest method, and asks for counts once they're due" {
@@ -69,6 +73,8 @@ test "the chart draws what was counted, the gap and the forecast" {
     == "30,-50 40,-75 50,-100 60,-125 70,-150 80,-175 90,-200"
   expect tab.attribute(css(".plot .gap"), "style") == "left: 10%; right: 80%;"
   expect tab.attribute(css(".plot .now"), "style") == "right: 70%;"
+  expect tab.attribute(css(".plot svg"), "viewBox") == "0 -125 100 125"
+  expect tab.attribute(css(".plot .minimum"), "style") == "bottom: 80%;"
   expect tab.texts(css(".tick")) == ["09:00", "12:00", "15:00"]
 }
 

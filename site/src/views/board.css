@@ -10,6 +10,8 @@
   color: #f2f6fb;
 }
 
+.board > * { margin: 0 }
+
 .hold { --lamp: #ffc247 }
 .widen { --lamp: #4be095 }
 .retreat { --lamp: #ff7a70 }

@@ -7,7 +7,7 @@ section > * { margin: 0 }
 
 .night { background: light-dark(#0d2c5214, #0008) }
 .gap { background: repeating-linear-gradient(135deg, #e0a01055 0 2px, transparent 2px 6px) }
-.minimum { inset: auto 0 80%; padding-left: 0.4rem; border-bottom: 1px solid var(--success) }
+.minimum { inset-inline: 0; padding-left: 0.4rem; border-bottom: 1px solid var(--success) }
 .plot > .minimum { color: var(--success) }
 .now { inset-block: 0; padding-right: 0.3rem; border-right: 1px solid }
 .tick { top: calc(100% + 0.3rem); translate: -50% }

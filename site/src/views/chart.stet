@@ -10,6 +10,7 @@ import ../words
 pub view Chart(status: Status) {
   live since = status.running.since
   live shown = timeline.window(status, desk.now)
+  live top = height(status)
 
   <section id="chart" class="card">
     <h2>"The wait, in sign-ins"</h2>
@@ -24,7 +25,9 @@ pub view Chart(status: Status) {
       for gap in timeline.gaps(desk.rollout.ledger.periods, @since) key gap.from {
         <Band class="gap" span={gap} shown={@shown}/>
       }
-      <span class="minimum">"Each method's minimum"</span>
+      <span class="minimum" style.bottom="{in_percent(100.0 / F64(@top))}%">
+        "Each method's minimum"
+      </span>
       <span class="now" style.right="{100.0 - across(desk.now, @shown)}%">"Now"</span>
       <Lines status={status} shown={@shown}/>
       for tick in timeline.ticks(@shown) {
@@ -52,7 +55,7 @@ view Band(span: Span, shown: Span, ...div) {
 
 // Heights are percentages of the minimum, and are negative because an SVG's y runs downward.
 view Lines(status: Status, shown: Span) {
-  <svg viewBox="0 -125 100 125" preserveAspectRatio="none">
+  <svg viewBox="0 -{height(status)} 100 {height(status)}" preserveAspectRatio="none">
     for outlook in status.outlooks {
       minimum = status.running.stage.minimum(outlook.method)
       seen = timeline.progress(desk.rollout.ledger.periods, status.running.since, outlook.method)
@@ -62,6 +65,12 @@ view Lines(status: Status, shown: Span) {
       </g>
     }
   </svg>
+}
+
+// The plot grows to keep the slowest method in sight. The others may run off its top.
+fn height(status: Status) -> Int {
+  percentages = status.assessment.findings.map(it => it.sample.update.sign_ins() * 100 / it.minimum)
+  max(125, (percentages.min() else 0) * 8 / 5)
 }
 
 fn coordinates(points: [Point], minimum: Int, shown: Span) -> Text {

@@ -76,9 +76,10 @@ fn expectation(outlook: Outlook, finding: Finding, now: Moment) -> Text {
 
   match outlook.goal {
     :reached => "It has all the evidence that it needs."
-    :pass(goal) if goal == finding.minimum => "It needs its minimum. {timing}"
-    :pass(goal) => "The interval needs about {goal.with_commas()} sign-ins. {timing}"
-    :retreat(goal) => "It's on course for a retreat at {goal.with_commas()} sign-ins. {timing}"
+    :pass(goal) if goal == finding.minimum =>
+      "It needs {finding.shortfall().with_commas()} more.\n{timing}"
+    :pass(goal) => "The interval needs about {goal.with_commas()} sign-ins.\n{timing}"
+    :retreat(goal) => "It's on course for a retreat at {goal.with_commas()} sign-ins.\n{timing}"
     :too_close => "More sign-ins like these won't settle it."
   }
 }

@@ -5,4 +5,8 @@ aside {
   background: color-mix(in srgb, var(--primary) 7%, var(--background));
 }
 
-p { margin: 0 }
+p { flex: auto; margin: 0 }
+
+@media (max-width: 36rem) {
+  label { width: 100% }
+}

@@ -5,7 +5,7 @@ import ../desk
 pub view PracticeBar() {
   <aside class="row" aria-label="Practice">
     <p><strong>"This is a practice rollout."</strong>" Let time pass, and see what it decides."</p>
-    <label class="end">
+    <label>
       <input
         type="checkbox"
         role="switch"

@@ -4,8 +4,10 @@ import ../rules/plan { Standard }
 import ../words
 
 pub view RisePlot(rise: Interval, standard: Standard) {
-  live low = position(rise.low, standard)
-  live high = position(rise.high, standard)
+  // A fifth of the width is one tolerance, unless that would put the estimate off the plot.
+  live unit = max(standard.limit(), rise.estimate.abs() / 1.6)
+  live low = position(rise.low, @unit)
+  live high = position(rise.high, @unit)
 
   <figure>
     <figcaption>
@@ -13,18 +15,17 @@ pub view RisePlot(rise: Interval, standard: Standard) {
       <strong>"{words.points(rise.low)} to {words.points(rise.high)} points"</strong>
     </figcaption>
     <div class="plot" aria-hidden="true">
-      <span class="mark" style.left="{position(0.0, standard)}%">"0"</span>
-      <span class="mark limit" style.left="{position(standard.limit(), standard)}%">
+      <span class="mark zero" style.right="{100 - position(0.0, @unit)}%">"0"</span>
+      <span class="mark limit" style.left="{position(standard.limit(), @unit)}%">
         "{words.points(standard.limit())} tolerated"
       </span>
       <span class="interval" style.left="{@low}%" style.right="{100 - @high}%"></span>
-      <span class="estimate" style.left="{position(rise.estimate, standard)}%"></span>
+      <span class="estimate" style.left="{position(rise.estimate, @unit)}%"></span>
     </div>
   </figure>
 }
 
-// A percentage of the plot's width. Every method has the same scale, on which a fifth of the width
-// is one tolerance, and whatever is off the scale stops at its edge.
-fn position(rise: F64, standard: Standard) -> Int {
-  (40.0 + 20.0 * rise / standard.limit()).round().to_int_clamped(0, 100)
+// A percentage of the plot's width. An end that's off the scale stops at the edge.
+fn position(rise: F64, unit: F64) -> Int {
+  (40.0 + 20.0 * rise / unit).round().to_int_clamped(0, 100)
 }
