@@ -33,6 +33,16 @@ test "breaking phone sign-ins brings a retreat" {
   expect tab.texts(css("#next-step dd")) == ["No date"]
 }
 
+test "a fresh fault stops a widening, though a week of good counts hides it in the totals" {
+  tab = open_tab("/")
+  for _ in 0..6 { tab.click("Skip a day") }
+  tab.click("Break phone sign-ins")
+  tab.click("Skip 3 hours")
+  expect tab.texts(css("#method-phone .badge")) == ["Worsening"]
+  expect tab.texts(css(".board h2, #reason, #next-step dd"))
+    == ["Hold", "Too many phone sign-ins have failed in the last few hours.", "No date"]
+}
+
 test "widening is only offered once it's advised, and begins the wait again" {
   tab = open_tab("/")
   for _ in 0..6 {

@@ -6,14 +6,17 @@ import ./rollout { Rollout, Running }
 import ./tallinn
 import ./verdict { Assessment, Verdict }
 
-// `advice` is the assessment's verdict, except that a stage that has passed holds on a closed day.
+// `advice` is the assessment's verdict, except that a stage that has passed holds on a closed day,
+// and while a method is worsening.
 pub data Status {
   running: Running,
+  reported_until: Moment,
   assessment: Assessment,
   advice: Verdict,
   outlooks: List<Outlook>,
   opening: Opening?,
   suspects: List<Method>,
+  worsening: List<Method>,
 }
 
 pub fn of(rollout: Rollout, now: Moment) -> Status? {
@@ -33,15 +36,18 @@ pub fn of(rollout: Rollout, now: Moment) -> Status? {
   periods = rollout.ledger.periods
   standard = rollout.plan.standard
   assessment = verdict.assess(periods, running.since, running.stage, standard)
-  must_wait = assessment.verdict == :widen and not rollout.calendar.is_open(tallinn.date(now))
+  worsening = verdict.worsening(periods, running.since, standard)
+  may_step = worsening.is_empty() and rollout.calendar.is_open(tallinn.date(now))
   outlooks = assessment.findings.map(it => forecast.outlook(periods, running, it, standard))
-  ready = forecast.ready_at(outlooks, now)
+  ready = if worsening.is_empty() { forecast.ready_at(outlooks, now) } else { none }
   Status {
     running,
+    reported_until: forecast.reported_until(periods, running.since),
     assessment,
-    advice: if must_wait { :hold } else { assessment.verdict },
+    advice: if assessment.verdict == :widen and not may_step { :hold } else { assessment.verdict },
     outlooks,
     opening: if ready is some(moment) { forecast.opening(rollout.calendar, moment) } else { none },
     suspects: verdict.suspects(periods, running.since, standard),
+    worsening,
   }
 }

@@ -88,3 +88,11 @@ pub fn suspects(periods: [Period], since: Moment, standard: Standard) -> List<Me
     risk(Sample { stable: counted.plus(uncounted), update }, standard) == :beyond
   })
 }
+
+// The methods that look harmful in the last three hours that were counted, taken alone. Days of
+// good counts can hide a fresh fault in a stage's totals.
+pub fn worsening(periods: [Period], since: Moment, standard: Standard) -> List<Method> {
+  latest = periods.last_where(it => it.is_complete()) else return []
+  recent = periods.filter(it => it.span.to > latest.span.to - 3h)
+  Method.all.filter(method => risk(evidence.sample(recent, since, method), standard) == :beyond)
+}

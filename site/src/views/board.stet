@@ -118,6 +118,8 @@ fn reason(status: Status) -> Text {
   unsure = findings.filter(it => it.risk == :unsure).map(it => it.method)
   match status.assessment.verdict {
     :retreat => "Failures of {words.methods(harmed)} sign-ins have risen by more than you tolerate."
+    :widen | :hold if not status.worsening.is_empty() =>
+      "Too many {words.methods(status.worsening)} sign-ins have failed in the last few hours."
     :widen if status.advice == :hold => "The stage has passed, but today is closed to steps."
     :widen => "Every method has reached its minimum, with failures inside your tolerance."
     :hold if not short.is_empty() => "The new version needs more {words.methods(short)} sign-ins."
@@ -127,7 +129,13 @@ fn reason(status: Status) -> Text {
 
 // A short answer, and a sentence that explains it.
 fn arrival(status: Status, now: Moment) -> (Text, Text) {
-  if status.assessment.verdict != :hold { return ("It's here", "There's no more to wait for.") }
+  if status.advice == :hold and not status.worsening.is_empty() {
+    return ("Can't tell yet", "The latest counts are worse than the stage's totals.")
+  }
+
+  if status.assessment.verdict != :hold {
+    return ("It's here", "Counts run to {words.moment(status.reported_until)}.")
+  }
 
   ready = status.opening?.ready else return ("Can't tell yet", obstacle(status))
   if ready <= now {

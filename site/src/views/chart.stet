@@ -15,8 +15,12 @@ pub view Chart(status: Status) {
   <section id="chart" class="card">
     <h2>"The wait, in sign-ins"</h2>
     <p class="muted">
-      "This stage began on {words.moment(@since)}. Counts run to "
-      "{words.moment(forecast.reported_until(desk.rollout.ledger.periods, @since))}."
+      "This stage began on {words.moment(@since)}. "
+      if status.reported_until > @since {
+        "Counts run to {words.moment(status.reported_until)}."
+      } else {
+        "It has no counts yet."
+      }
     </p>
     <div class="plot" role="img" aria-label="Each method's sign-ins over time, against its minimum">
       for night in timeline.nights(@shown) key night.from {

@@ -8,7 +8,7 @@ import ../rules/verdict { Finding }
 import ../words
 import ./rise_plot { RisePlot }
 
-pub view MethodCard(finding: Finding, outlook: Outlook) {
+pub view MethodCard(finding: Finding, outlook: Outlook, is_worsening: Bool) {
   live sign_ins = finding.sample.update.sign_ins()
 
   <article id="method-{finding.method.name}" class="card by-{finding.method.name}">
@@ -19,7 +19,7 @@ pub view MethodCard(finding: Finding, outlook: Outlook) {
         :app => <Icon name={icons.smartphone}/>
       }
       <h3>"{finding.method.label} "<small class="muted">{finding.method.product}</small></h3>
-      <Badge finding={finding}/>
+      <Badge finding={finding} is_worsening={is_worsening}/>
     </header>
     <div>
       <p class="count">
@@ -42,9 +42,11 @@ pub view MethodCard(finding: Finding, outlook: Outlook) {
   </article>
 }
 
-view Badge(finding: Finding) {
+view Badge(finding: Finding, is_worsening: Bool) {
   if finding.risk == :beyond {
     <span class="badge danger">"Failing"</span>
+  } else if is_worsening {
+    <span class="badge danger">"Worsening"</span>
   } else if finding.passes() {
     <span class="badge success">"Passed"</span>
   } else if finding.shortfall() > 0 {
@@ -75,7 +77,7 @@ fn expectation(outlook: Outlook, finding: Finding, now: Moment) -> Text {
   }
 
   match outlook.goal {
-    :reached => "It has all the evidence that it needs."
+    :reached => "The stage's totals are inside your tolerance."
     :pass(goal) if goal == finding.minimum =>
       "It needs {finding.shortfall().with_commas()} more.\n{timing}"
     :pass(goal) => "The interval needs about {goal.with_commas()} sign-ins.\n{timing}"

@@ -8,7 +8,11 @@ pub view Overview() {
   if desk.stage is some(status) {
     <div class="methods">
       for i, finding in status.assessment.findings {
-        <MethodCard finding={finding} outlook={status.outlooks[i]}/>
+        <MethodCard
+          finding={finding}
+          outlook={status.outlooks[i]}
+          is_worsening={status.worsening.has(finding.method)}
+        />
       }
     </div>
   }
