@@ -29,6 +29,6 @@ pub fn hour_of(hour: Int, card: Str, phone: Str, app: Str) -> Text {
 
 pub fn paste(tab: BrowserTab, report: Str) {
   tab.click("Paste counts")
-  tab.type("Report", report)
+  tab.paste("Report", report)
   tab.click("Add the counts")
 }
