@@ -1,4 +1,4 @@
-import test_tabs { BrowserTab, css }
+import test_tabs { BrowserTab, css, open_tab, wait }
 import ./page_helpers { advice, hour_of, paste, started }
 
 with test_tabs
@@ -48,7 +48,7 @@ test "the board forecasts from the slowest method, and asks for counts once they
   paste(tab, hour_of(10, "99,1", "980,20", "4000,0"))
   expect tab.texts(css("#arrival dd"))
     == ["About Mon 1 Mar, 18:00", "This is rough until a whole day has been pasted."]
-  test_tabs.wait(7h + 1m)
+  wait(7h + 1m)
   expect advice(tab) == "Hold" and tab.texts(css("#arrival dt + dd")) == ["Due by now"]
 }
 
@@ -79,7 +79,7 @@ test "the chart draws what was counted, the gap and the forecast" {
 }
 
 test "the calendar marks each closed day, and the first open one" {
-  tab = test_tabs.open_tab("/")
+  tab = open_tab("/")
   for (kind, days) in [
     ("today", "12"),
     ("step", "18"),
@@ -89,4 +89,27 @@ test "the calendar marks each closed day, and the first open one" {
   ] {
     expect tab.texts(css(".day.{kind} [aria-hidden]")).join(" ") == days
   }
+}
+
+// The night's counted periods have 57, 31, 8, 7, 2, 4, 11, 30 and 68 card sign-ins on the update.
+test "the board names the slowest method, and its card says how many it lacks" {
+  tab = open_tab("/")
+  expect tab.is_visible("The longest wait is for card sign-ins.")
+  expect tab.has_text(css("#method-card .outlook"), "It needs 2,282 more.")
+}
+
+test "no date is given for a stage that's heading for a retreat" {
+  tab = started()
+  expect tab.is_visible("Too few sign-ins have been reported to forecast from.")
+  paste(tab, hour_of(10, "900,0", "970,30", "4000,0"))
+  expect tab.texts(css("#arrival dd, #next-step dd"))
+    == ["Can't tell yet", "At these failure rates, phone sign-ins won't pass.", "No date"]
+}
+
+test "a blackout is listed as coming until its last day is over" {
+  tab = open_tab("/")
+  for _ in 0..5 { tab.click("Skip a day") }
+  expect tab.texts(css("#weeks p"))[0] == "Tax returns open Mon 15 Feb to Wed 17 Feb"
+  tab.click("Skip a day")
+  expect tab.texts(css("#weeks p"))[0] == "Independence Day Wed 24 Feb"
 }
