@@ -29,9 +29,7 @@ pub view Chart(status: Status) {
       for gap in timeline.gaps(desk.rollout.ledger.periods, @since) key gap.from {
         <Band class="gap" span={gap} shown={@shown}/>
       }
-      <span class="minimum" style.bottom="{in_percent(100.0 / F64(@top))}%">
-        "Each method's minimum"
-      </span>
+      <span class="minimum" style.bottom="{in_percent(100.0 / F64(@top))}%"></span>
       <span class="now" style.right="{100.0 - across(desk.now, @shown)}%">"Now"</span>
       <Lines status={status} shown={@shown}/>
       for tick in timeline.ticks(@shown) {
@@ -43,6 +41,7 @@ pub view Chart(status: Status) {
         <li><i class="line by-{method.name}"></i>{method.label}</li>
       }
       <li><i class="line dashed"></i>"Forecast"</li>
+      <li><i class="line goal"></i>"Each one's minimum"</li>
       <li><i class="night"></i>"Night"</li>
       <li><i class="gap"></i>"Not counted"</li>
     </ul>
