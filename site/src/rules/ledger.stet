@@ -70,6 +70,15 @@ pub fn Ledger.paste(edit self, readings: [Reading]) -> List<Outcome> {
     if old @has_heard(other) { @has_heard(other) }
   }
 
+  // No count is lost or replaced, and each new one is just as some line gave it.
+  claim every other: Reading {
+    if old @holds(other) { @holds(other) }
+  }
+
+  claim every other: Reading {
+    if @holds(other) { old @holds(other) or readings.has(other) }
+  }
+
   claim if every reading in readings { old @has_heard(reading) } { identical(self, old self) }
 
   var outcomes = List<Outcome>()

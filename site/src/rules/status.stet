@@ -29,8 +29,13 @@ pub fn of(rollout: Rollout, now: Moment) -> Status? {
   }
 
   claim if result is some(status) {
-    (status.advice == :retreat) == (status.assessment.verdict == :retreat)
+    (status.advice == :retreat) == any method: Method {
+      sample = evidence.sample(rollout.ledger.periods, status.running.since, method)
+      verdict.risk(sample, rollout.plan.standard) == :beyond
+    }
   }
+
+  claim if result?.opening is some(found) { not rollout.calendar.is_blacked_out(found.day) }
 
   running = try rollout.running()
   periods = rollout.ledger.periods
