@@ -40,6 +40,10 @@ pub fn methods(list: [Method]) -> Text {
   "{names[..names.size - 1].join(", ")} and {names[names.size - 1]}"
 }
 
+pub fn worsening(list: [Method]) -> Text {
+  "Too many {methods(list)} sign-ins have failed in the last few hours."
+}
+
 // Finishes a sentence that begins "That day is".
 pub fn closure(why: Closure) -> Text {
   match why {
@@ -54,7 +58,10 @@ pub fn refusal(why: Refusal) -> Text {
     :in_the_future => "That time hasn't come yet. Record a step once you've taken it."
     :before_last_step => "That's before the last step."
     :closed(closed) => "That day is {closure(closed)}."
+    :closed_today(closed) => "Hold for now. Today is {closure(closed)}."
     :not_passed => "The stage hadn't passed by then."
+    :worsening(list) => "Hold for now. {worsening(list)}"
+    :was_worsening(list) => "Too many {methods(list)} sign-ins had failed in the hours before then."
     :already_started => "The rollout has already started."
     :nothing_to_withdraw => "Nobody has the update."
     :drops_running_stage(share) => "The {share}% stage is running, so it has to stay in the plan."

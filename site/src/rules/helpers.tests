@@ -32,3 +32,9 @@ pub fn traffic(span: Span, card: Int, phone: Int, app: Int) -> List<Reading> {
     reading(span, (method, :update), count, 0),
   ])
 }
+
+// A whole period in which half of a method's 100 sign-ins on the update failed. The ledger keeps
+// the first counts that it's given, so these take the place of those in `traffic`.
+pub fn fault(span: Span, method: Method) -> List<Reading> {
+  [reading(span, (method, :update), 50, 50)] + traffic(span, 100, 100, 100)
+}

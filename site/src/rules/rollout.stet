@@ -40,7 +40,10 @@ pub type Refusal =
   | in_the_future
   | before_last_step
   | closed(Closure)
+  | closed_today(Closure)
   | not_passed
+  | worsening(List<Method>)
+  | was_worsening(List<Method>)
   | already_started
   | nothing_to_withdraw
   | drops_running_stage(Share)
@@ -87,9 +90,12 @@ pub fn Rollout.start(edit self, at: Moment, now: Moment) {
 
   if @audience() != :nobody { fail Refusal.already_started }
   @check_time(at, now)
-  @step_forward(at)
+  @check_day(at)
+  @steps.push(Step { at, to: @next_audience() })
 }
 
+// A step may be written down late, or from a dialog that was opened before the advice changed. So
+// it has to be right both on what was known at its time, and on all that's known now.
 pub fn Rollout.widen(edit self, at: Moment, now: Moment) {
   claim if fails { identical(self, old self) }
   claim if succeeds {
@@ -101,8 +107,10 @@ pub fn Rollout.widen(edit self, at: Moment, now: Moment) {
   claim if succeeds { not @calendar.is_blacked_out(tallinn.date(at)) }
 
   @check_time(at, now)
-  if not @had_passed_by(at) { fail Refusal.not_passed }
-  @step_forward(at)
+  @check_evidence(at)
+  @check_day(at)
+  if @calendar.closure(tallinn.date(now)) is some(closure) { fail Refusal.closed_today(closure) }
+  @steps.push(Step { at, to: @next_audience() })
 }
 
 pub fn Rollout.retreat(edit self, at: Moment, now: Moment) {
@@ -134,13 +142,18 @@ pub fn Rollout.replan(edit self, revised: Plan) {
   @plan = revised
 }
 
-// A step may be written down late. The stage must then have passed both on what was known at the
-// time, and on all that's known now.
-fn Rollout.had_passed_by(self, at: Moment) -> Bool {
-  Running { stage, since } = @running() else return false
+fn Rollout.check_evidence(self, at: Moment) {
+  Running { stage, since } = @running() else fail Refusal.not_passed
   known_then = @ledger.periods.filter(it => it.span.to <= at)
-  verdict.assess(known_then, since, stage, @plan.standard).verdict == :widen
-    and verdict.assess(@ledger.periods, since, stage, @plan.standard).verdict == :widen
+  if verdict.assess(known_then, since, stage, @plan.standard).verdict != :widen
+      or verdict.assess(@ledger.periods, since, stage, @plan.standard).verdict != :widen {
+    fail Refusal.not_passed
+  }
+
+  worsening_now = verdict.worsening(@ledger.periods, since, @plan.standard)
+  if not worsening_now.is_empty() { fail Refusal.worsening(worsening_now) }
+  worsening_then = verdict.worsening(known_then, since, @plan.standard)
+  if not worsening_then.is_empty() { fail Refusal.was_worsening(worsening_then) }
 }
 
 fn Rollout.check_time(self, at: Moment, now: Moment) {
@@ -148,9 +161,6 @@ fn Rollout.check_time(self, at: Moment, now: Moment) {
   if @steps.last() is some(last) and at < last.at { fail Refusal.before_last_step }
 }
 
-fn Rollout.step_forward(edit self, at: Moment) {
-  proved require if @steps.last() is some(last) { last.at <= at }
-
+fn Rollout.check_day(self, at: Moment) {
   if @calendar.closure(tallinn.date(at)) is some(closure) { fail Refusal.closed(closure) }
-  @steps.push(Step { at, to: @next_audience() })
 }

@@ -1,5 +1,5 @@
 import ./calendar { Blackout }
-import ./helpers { hour, hours, january, traffic }
+import ./helpers { fault, hour, hours, january, traffic }
 
 const later = hour(1000)
 
@@ -43,6 +43,18 @@ test "a blackout stops a start or a widening from midnight in Tallinn, but not a
   rollout.retreat(hour(24), later)
   expect rollout.start(hour(47), later) fails Refusal.closed(:blackout("Vote"))
   rollout.start(hour(48), later)
+}
+
+test "a widening can't be dated before a fresh fault, or to a time when one showed" {
+  method = each(Method.all)
+  var rollout = passed()
+  _ = rollout.ledger.paste(traffic(hours(1, 4), 10, 10, 10) + fault(hours(4, 5), method))
+  expect rollout.widen(hour(1), later) fails Refusal.worsening([method])
+  expect rollout.widen(hour(5), later) fails Refusal.worsening([method])
+
+  _ = rollout.ledger.paste(traffic(hours(5, 8), 9000, 9000, 9000))
+  expect rollout.widen(hour(7), later) fails Refusal.was_worsening([method])
+  expect rollout.widen(hour(8), later) succeeds
 }
 
 test "after a retreat, the count starts again from nothing" {

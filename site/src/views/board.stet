@@ -118,8 +118,7 @@ fn reason(status: Status) -> Text {
   unsure = findings.filter(it => it.risk == :unsure).map(it => it.method)
   match status.assessment.verdict {
     :retreat => "Failures of {words.methods(harmed)} sign-ins have risen by more than you tolerate."
-    :widen | :hold if not status.worsening.is_empty() =>
-      "Too many {words.methods(status.worsening)} sign-ins have failed in the last few hours."
+    :widen | :hold if not status.worsening.is_empty() => words.worsening(status.worsening)
     :widen if status.advice == :hold => "The stage has passed, but today is closed to steps."
     :widen => "Every method has reached its minimum, with failures inside your tolerance."
     :hold if not short.is_empty() => "The new version needs more {words.methods(short)} sign-ins."

@@ -1,0 +1,82 @@
+// The board's advice can change while a step's dialog is open.
+import test_tabs { BrowserTab, css, open_tab, wait }
+import ./page_helpers { advice, hour_of, paste, started }
+
+with test_tabs
+
+// The first stage has passed, on enough sign-ins that one bad hour doesn't show in its totals.
+// It's 13:00, unless the test waits longer.
+fn about_to_widen(after: Duration = 2h) -> BrowserTab {
+  // Hours pass cheaply in a blank tab, where no forecast follows the clock.
+  _ = test_tabs.open_blank_tab()
+  wait(after)
+  tab = started()
+  paste(tab, hour_of(8, "90000,0", "90000,0", "90000,0"))
+  paste(tab, [9, 10, 11].map(hour => hour_of(hour, "10,0", "10,0", "10,0")).join(""))
+  tab.click("Widen to 10%")
+  tab
+}
+
+fn expect_refusal(tab: BrowserTab, problem: Str) {
+  saved = tab.stored(:local, "rollout")
+  tab.click("Record the step")
+  expect tab.texts(css("dialog .alert")) == [problem]
+  expect tab.stored(:local, "rollout") == saved
+}
+
+test "a widening is refused once another tab's paste makes a method worsening" {
+  tab = about_to_widen()
+  paste(open_tab("/"), hour_of(12, "10,0", "50,50", "10,0"))
+  expect advice(tab) == "Hold"
+  expect_refusal(tab, "Hold for now. Too many phone sign-ins have failed in the last few hours.")
+  expect tab.texts(css("#track [aria-current]")) == ["2% of users, now"]
+}
+
+test "a widening is refused once another tab's paste makes a method unclear or failing" {
+  (phone, expected) = each(("0,2300", "Hold"), ("0,9000", "Retreat"))
+  tab = about_to_widen()
+  paste(open_tab("/"), hour_of(12, "10,0", phone, "10,0"))
+  expect advice(tab) == expected
+  expect_refusal(tab, "The stage hadn't passed by then.")
+}
+
+test "a widening is still recorded after another tab pastes a healthy hour" {
+  tab = about_to_widen()
+  paste(open_tab("/"), hour_of(12, "10,0", "100,0", "10,0"))
+  tab.click("Record the step")
+  expect tab.texts(css("#track [aria-current]")) == ["10% of users, now"]
+}
+
+test "a widening is refused if its dialog is left open into a blackout" {
+  tab = about_to_widen(after: 12h + 59m)
+  other = open_tab("/")
+  other.click("Plan")
+  other.type("First day", "2027-03-02")
+  other.click("Add a blackout")
+  other.close()
+  wait(2m)
+  expect tab.is_visible("It's Tue 2 Mar, 00:01 in Tallinn.") and advice(tab) == "Hold"
+  expect_refusal(tab, "Hold for now. Today is blacked out for “Freeze”.")
+}
+
+test "two tabs that record the same widening go forward one stage" {
+  tab = about_to_widen()
+  other = open_tab("/")
+  other.click("Widen to 10%")
+  other.click("Record the step")
+  expect_refusal(tab, "The stage hadn't passed by then.")
+  expect tab.texts(css("#track [aria-current]")) == ["10% of users, now"]
+}
+
+test "two tabs that record the same retreat, or the same start, record it once" {
+  tabs = [started(), open_tab("/")]
+  for (move, problem) in [
+    ("Withdraw the update", "Nobody has the update."),
+    ("Start at 2%", "The rollout has already started."),
+  ] {
+    for tab in tabs { tab.click(move) }
+    tabs[0].click("Record the step")
+    expect_refusal(tabs[1], problem)
+    tabs[1].click("Cancel")
+  }
+}
