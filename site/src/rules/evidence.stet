@@ -5,6 +5,11 @@ pub data Tally { successes: Int = 0, failures: Int = 0 }
 
 pub fn Tally.sign_ins(self) -> Int { @successes + @failures }
 
+pub spec fn Tally.is_silent(self) -> Bool { @successes + @failures <= 0 }
+
+// The share of sign-ins that failed.
+pub spec fn Tally.rate(self) -> F64 { F64(@failures) / F64(@sign_ins()) }
+
 pub fn Tally.plus(self, other: Tally) -> Tally {
   Tally { successes: @successes + other.successes, failures: @failures + other.failures }
 }

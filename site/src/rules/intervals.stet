@@ -19,6 +19,8 @@ pub data Comparison { stable: Interval, update: Interval, rise: Interval }
 // Returns none until both versions have had a sign-in. With a `scale`, it gives the intervals that
 // the same rates would have after that many times as many sign-ins.
 pub fn compare(sample: Sample, confidence: Confidence, scale: F64 = 1.0) -> Comparison? {
+  claim (result is none) == (sample.stable.is_silent() or sample.update.is_silent())
+
   stable = try failure_rate(sample.stable, confidence, scale)
   update = try failure_rate(sample.update, confidence, scale)
   Comparison { stable, update, rise: difference(update, stable) }
@@ -39,10 +41,16 @@ fn failure_rate(tally: Tally, confidence: Confidence, scale: F64) -> Interval? {
 
 // This is Newcombe's hybrid score interval for `a` minus `b`, method 10 in his paper of 1998.
 fn difference(a: Interval, b: Interval) -> Interval {
+  // Neither end is on the wrong side of the estimate.
+  claim not (result.low > result.estimate) and not (result.high < result.estimate)
+
   estimate = a.estimate - b.estimate
   Interval {
-    low: estimate - (a.estimate - a.low).hypot(b.high - b.estimate),
+    low: estimate - combined(a.estimate - a.low, b.high - b.estimate),
     estimate,
-    high: estimate + (a.high - a.estimate).hypot(b.estimate - b.low),
+    high: estimate + combined(a.high - a.estimate, b.estimate - b.low),
   }
 }
+
+// Two margins of error, taken together. This is `hypot`, written out so that proofs can follow it.
+fn combined(a: F64, b: F64) -> F64 { (a * a + b * b).sqrt() }

@@ -26,6 +26,13 @@ test "a difference's interval matches the published ones" {
   expect compare(Sample { stable, update }, :ninety_five).map(it => ends(it.rise)) == expected
 }
 
+// With no failures in n sign-ins, Wilson's interval ends at χ² / (n + χ²). Tables give χ² as
+// 2.7055, 3.8415 and 6.6349.
+test "each confidence has its own width" {
+  expect Confidence.all.filter_map(it => failure_rate(failed(0, 10), it, 1.0)).map(ends)
+    == ["0.0000 to 0.2129", "0.0000 to 0.2775", "0.0000 to 0.3989"]
+}
+
 test "there's no comparison with a version that nobody used" {
   expect compare(Sample { stable: failed(0, 0), update: failed(0, 900) }, :ninety) is none
   expect compare(Sample { stable: failed(9, 900), update: failed(0, 0) }, :ninety) is none

@@ -25,7 +25,12 @@ pub fn Stage.minimum(self, method: Method) -> Minimum {
 pub data Standard is Json { tolerance: Tolerance, confidence: Confidence }
 
 // The tolerance as a fraction, which is how the intervals are measured.
-pub fn Standard.limit(self) -> F64 { F64(@tolerance.units) / 10_000.0 }
+pub fn Standard.limit(self) -> F64 {
+  // A point is a hundredth, and the tolerance counts in hundredths of a point.
+  claim (result * 100.0 * 100.0 - F64(@tolerance.units)).abs() <= 1e-9
+
+  F64(@tolerance.units) / 10_000.0
+}
 
 pub fn are_widening(stages: [Stage]) -> Bool {
   for i in 1..stages.size {

@@ -27,6 +27,23 @@ pub type Verdict = hold | widen | retreat
 pub data Assessment { findings: List<Finding>, verdict: Verdict }
 
 pub fn risk(sample: Sample, standard: Standard) -> Risk {
+  spec rise = intervals.compare(sample, standard.confidence)?.rise
+  claim (result == :within) == (rise is some(it) and it.high <= standard.limit())
+  claim (result == :beyond)
+    == (rise is some(it) and it.low > standard.limit() and sample.update.failures >= 5)
+
+  // Silence on either version is taken neither for safety nor for harm.
+  claim if sample.update.is_silent() or sample.stable.is_silent() { result == :unsure }
+
+  // Whatever the intervals' widths, the judgment never goes against the rates that were seen.
+  claim if result == :within {
+    sample.update.rate() - sample.stable.rate() <= standard.limit()
+  }
+
+  claim if result == :beyond {
+    sample.update.rate() - sample.stable.rate() > standard.limit()
+  }
+
   comparison = intervals.compare(sample, standard.confidence) else return :unsure
   if comparison.rise.high <= standard.limit() { return :within }
 

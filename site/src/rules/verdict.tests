@@ -1,6 +1,6 @@
 import ./evidence { Tally }
 import ./helpers { hour, hours, ledger_of, reading, traffic }
-import ./period { Reading }
+import ./period { Reading, Version }
 
 const stage = Stage { share: 10, card: 1000, phone: 2000, app: 3000 }
 const standard = Standard { tolerance: 1, confidence: :ninety_five }
@@ -40,6 +40,13 @@ test "the minimums aren't enough while an interval crosses the tolerance" {
 test "a retreat needs five failures, but no minimum" {
   expect verdict_on(with_card(0, 4)) == :hold
   expect verdict_on(with_card(0, 5)) == :retreat
+}
+
+test "a version with no sign-ins leaves a method unclear, however well the other did" {
+  silent = reading(hours(0, 1), (:phone, each(Version.all)), 0, 0)
+  periods = ledger_of([silent] + traffic(hours(0, 1), 9000, 9000, 9000)).periods
+  found = assess(periods, hour(0), stage, standard)
+  expect found.findings.map(it => it.risk) == [:within, :unsure, :within] and found.verdict == :hold
 }
 
 test "an outage that hits both versions alike isn't blamed on the update" {
