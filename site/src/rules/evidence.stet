@@ -44,6 +44,13 @@ pub spec fn waited(periods: [Period], stage_start: Moment, method: Method) -> In
   })
 }
 
+// Whether a tally has all of a cell's counts from the stage's complete periods, and no others.
+spec fn Tally.is_total_of(self, periods: [Period], stage_start: Moment, cell: Cell) -> Bool {
+  whole = periods.filter(it => it.is_complete() and it.span.from >= stage_start)
+  @successes == whole.sum(it => it.cells.get(cell)?.successes else 0)
+    and @failures == whole.sum(it => it.cells.get(cell)?.failures else 0)
+}
+
 fn tally(periods: [Period], stage_start: Moment, cell: Cell) -> Tally {
   Tally {
     successes: periods.sum(period => counted(period, stage_start, cell).successes),
@@ -53,6 +60,8 @@ fn tally(periods: [Period], stage_start: Moment, cell: Cell) -> Tally {
 
 pub fn sample(periods: [Period], stage_start: Moment, method: Method) -> Sample {
   claim result.update.sign_ins() == waited(periods, stage_start, method)
+  claim result.stable.is_total_of(periods, stage_start, (method, :stable))
+  claim result.update.is_total_of(periods, stage_start, (method, :update))
 
   Sample {
     stable: tally(periods, stage_start, (method, :stable)),

@@ -83,6 +83,14 @@ pub fn assess(periods: [Period], since: Moment, stage: Stage, standard: Standard
     }
   }
 
+  // Each method has one finding, made from its own counts and its own minimum.
+  claim result.findings.map(it => it.method) == Method.all
+  claim every it in result.findings {
+    it.sample == evidence.sample(periods, since, it.method)
+      and it.minimum == stage.minimum(it.method)
+      and it.risk == risk(it.sample, standard)
+  }
+
   findings = Method.all.map(method => {
     examine(evidence.sample(periods, since, method), method, stage, standard)
   })
