@@ -3,6 +3,7 @@ import ./evidence { Sample, waited }
 import ./intervals { Comparison }
 import ./period { Method, Period }
 import ./plan { Stage, Standard }
+import ./recent
 
 // With fewer failures than this, one person who mistypes a PIN could end a rollout.
 pub const fewest_failures_to_retreat = 5
@@ -114,10 +115,26 @@ pub fn suspects(periods: [Period], since: Moment, standard: Standard) -> List<Me
   })
 }
 
-// The methods that look harmful in the last three hours that were counted, taken alone. Days of
-// good counts can hide a fresh fault in a stage's totals.
+// The methods that look harmful in the last three hours, taken alone. Days of good counts can hide
+// a fresh fault in a stage's totals. If there's a gap, those hours are measured in both ways, so
+// that missing data can't wait out a fault before it, and good counts before it can't hide one
+// after it.
 pub fn worsening(periods: [Period], since: Moment, standard: Standard) -> List<Method> {
-  latest = periods.last_where(it => it.is_complete()) else return []
-  recent = periods.filter(it => it.span.to > latest.span.to - 3h)
-  Method.all.filter(method => risk(evidence.sample(recent, since, method), standard) == :beyond)
+  claim every method: Method {
+    by_count = evidence.sample(recent.counted_hours(periods), since, method)
+    by_clock = evidence.sample(recent.clock_hours(periods), since, method)
+    result.has(method)
+      == (risk(by_count, standard) == :beyond or risk(by_clock, standard) == :beyond)
+  }
+
+  counted_hours = recent.counted_hours(periods)
+  clock_hours = recent.clock_hours(periods)
+  var found = List<Method>()
+  for method in Method.all {
+    by_count = risk(evidence.sample(counted_hours, since, method), standard)
+    by_clock = risk(evidence.sample(clock_hours, since, method), standard)
+    if by_count == :beyond or by_clock == :beyond { found.push(method) }
+  }
+
+  found
 }

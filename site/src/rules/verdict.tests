@@ -1,5 +1,5 @@
 import ./evidence { Tally }
-import ./helpers { hour, hours, ledger_of, reading, traffic }
+import ./helpers { fault, hour, hours, ledger_of, reading, traffic }
 import ./period { Reading, Version }
 
 const stage = Stage { share: 10, card: 1000, phone: 2000, app: 3000 }
@@ -60,4 +60,35 @@ test "failures in an incomplete period raise a warning, and leave the verdict al
   expect verdict_on(readings) == :widen
   expect suspects(ledger_of(readings).periods, hour(0), standard) == [:phone]
   expect suspects(ledger_of(healthy[1..]).periods, hour(0), standard) == []
+}
+
+fn worsening_in(readings: [Reading]) -> List<Method> {
+  worsening(ledger_of(readings).periods, hour(0), standard)
+}
+
+fn quiet(from: Int, to: Int) -> List<Reading> { traffic(hours(from, to), 10, 10, 10) }
+
+test "a method is worsening until three more hours have been counted" {
+  method = each(Method.all)
+  expect worsening_in(fault(hours(0, 1), method) + quiet(1, 3)) == [method]
+  expect worsening_in(fault(hours(0, 1), method) + quiet(1, 4)) == []
+}
+
+test "hours that have missing data, or were never pasted, don't wait out a fault" {
+  outage = if each(true, false) { quiet(1, 6)[1..] } else { [] }
+  readings = fault(hours(0, 1), :phone) + outage
+  expect worsening_in(readings) == [:phone]
+  expect worsening_in(readings + quiet(6, 8)) == [:phone]
+  expect worsening_in(readings + quiet(6, 9)) == []
+}
+
+test "good days before a gap don't hide a fault after it" {
+  good_days = traffic(hours(0, 100), 900_000, 900_000, 900_000)
+  expect worsening_in(good_days + fault(hours(102, 103), :app)) == [:app]
+}
+
+test "a fault from before the stage, or in an incomplete period, isn't worsening" {
+  expect worsening_in([]) == []
+  expect worsening_in(fault(hours(-1, 1), :card) + quiet(1, 2)) == []
+  expect worsening_in(quiet(0, 1) + fault(hours(1, 2), :card)[..6]) == []
 }
