@@ -24,6 +24,8 @@ fn Blackout.covers(self, day: Date, lead_days: LeadDays) -> Bool {
 
 // Why no step may be taken on a day, or none if one may.
 pub fn Calendar.closure(self, day: Date) -> Closure? {
+  claim (result is none) == not @is_closed(day)
+
   if @blackouts.first_where(it => it.covers(day, 0)) is some(blackout) {
     return :blackout(blackout.reason)
   }
@@ -41,7 +43,16 @@ pub spec fn Calendar.is_blacked_out(self, day: Date) -> Bool {
   }
 }
 
+pub spec fn Calendar.is_closed(self, day: Date) -> Bool {
+  is_lead_up = any blackout in @blackouts {
+    1 <= blackout.first.day_number() - day.day_number() <= @lead_days
+  }
+
+  @is_blacked_out(day) or is_lead_up or (@skips_weekends and day.weekday() is 6 | 7)
+}
+
 pub fn Calendar.is_open(self, day: Date) -> Bool {
+  claim result == not @is_closed(day)
   claim if @is_blacked_out(day) { not result }
   claim if @lead_days == 0 and not @skips_weekends { result == not @is_blacked_out(day) }
 

@@ -153,6 +153,20 @@ pub data Opening { ready: Moment, day: Date, detour: Closure? }
 pub fn opening(calendar: Calendar, ready: Moment) -> Opening? {
   claim if result is some(found) { not calendar.is_blacked_out(found.day) }
 
+  // The day is the first open one once the evidence is ready, and there's one if any day is open.
+  spec earliest = tallinn.date(ready).day_number()
+  claim if result is some(found) {
+    found.ready == ready
+      and found.day.day_number() >= earliest
+      and not calendar.is_closed(found.day)
+  }
+
+  claim every day: Date {
+    if day.day_number() >= earliest and not calendar.is_closed(day) {
+      result is some(found) and found.day.day_number() <= day.day_number()
+    }
+  }
+
   today = tallinn.date(ready)
   Opening { ready, day: try calendar.first_open_day(today), detour: calendar.closure(today) }
 }

@@ -18,7 +18,21 @@ expect parse("2027-07-01 12:00") == parse("2027-07-01T09:00Z")
 expect parse("2027-10-31 03:30") fails BadTime.ambiguous
 expect parse("2027-03-28 03:30") fails BadTime.skipped
 expect parse("2027-02-30 10:00") fails BadTime.unreadable
+expect parse("0027-01-11 14:00") fails BadTime.unreadable
 expect parse("11.01.27 14:00") fails BadTime.unreadable
 
 // At one in the morning it's still the day before in UTC.
 expect date(hour(1)) == january(11)
+
+// The claims about blackouts take this date on trust.
+test "a day begins at 22:00 UTC in winter, and at 21:00 in summer" {
+  (start, day) = each(
+    ("2027-03-27T22:00Z", "2027-03-28"),
+    ("2027-03-28T21:00Z", "2027-03-29"),
+    ("2027-10-30T21:00Z", "2027-10-31"),
+    ("2027-10-31T22:00Z", "2027-11-01"),
+  )
+
+  expect date(parse(start)) == Date.parse(day)
+  expect date(parse(start) - 1ms).plus_days(1) == Date.parse(day)
+}
