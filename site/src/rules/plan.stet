@@ -33,6 +33,11 @@ pub fn Standard.limit(self) -> F64 {
 }
 
 pub fn are_widening(stages: [Stage]) -> Bool {
+  claim result
+    == (stages.size > 0 and every later in 0..stages.size {
+      every earlier in 0..later { stages[earlier].share < stages[later].share }
+    })
+
   for i in 1..stages.size {
     if stages[i - 1].share >= stages[i].share { return false }
   }

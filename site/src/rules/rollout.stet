@@ -67,6 +67,14 @@ pub fn Rollout.runs_past(self, now: Moment) -> Bool {
 pub fn Rollout.audience(self) -> Audience { @steps.last()?.to else :nobody }
 
 pub fn Rollout.running(self) -> Running? {
+  claim (result is not none) == (@audience() is :share(_))
+
+  // The stage is the planned one that the last step began, and its wait runs from that step.
+  claim if result is some(it) {
+    @plan.stages.has(it.stage)
+      and @steps.last() == Step { at: it.since, to: :share(it.stage.share) }
+  }
+
   step = try @steps.last()
   stage = try @plan.stages.first_where(it => step.to == :share(it.share))
   Running { stage, since: step.at }

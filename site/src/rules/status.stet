@@ -28,6 +28,15 @@ pub fn of(rollout: Rollout, now: Moment) -> Status? {
     }
   }
 
+  // It says Widen whenever it should, and never while a method is unclear or worsening.
+  claim if result is some(status) {
+    Running { stage, since } = status.running
+    (status.advice == :widen)
+      == (verdict.has_passed(rollout.ledger.periods, since, stage, rollout.plan.standard)
+        and verdict.worsening(rollout.ledger.periods, since, rollout.plan.standard).is_empty()
+        and not rollout.calendar.is_closed(tallinn.date(now)))
+  }
+
   claim if result is some(status) {
     (status.advice == :retreat) == any method: Method {
       sample = evidence.sample(rollout.ledger.periods, status.running.since, method)
@@ -35,7 +44,9 @@ pub fn of(rollout: Rollout, now: Moment) -> Status? {
     }
   }
 
-  claim if result?.opening is some(found) { not rollout.calendar.is_blacked_out(found.day) }
+  claim if result?.opening is some(found) {
+    not rollout.calendar.is_closed(found.day) and found.ready >= now
+  }
 
   running = try rollout.running()
   periods = rollout.ledger.periods

@@ -1,5 +1,6 @@
 import ./calendar { Blackout }
-import ./helpers { hour, hours, january, traffic }
+import ./helpers { fault, hour, hours, january, reading, traffic }
+import ./period { Reading }
 
 test "a stage that has passed holds for as long as a blackout lasts" {
   var passed = Rollout("4.2")
@@ -10,4 +11,20 @@ test "a stage that has passed holds for as long as a blackout lasts" {
   expect [23, 24, 47, 48].filter_map(it => of(passed, hour(it))?.advice)
     == [:widen, :hold, :hold, :widen]
   expect of(passed, hour(24))?.opening?.day == january(13)
+}
+
+test "with every minimum met, one method that's unclear or worsening holds the stage" {
+  method = each(Method.all)
+  var running = Rollout("4.2")
+  running.start(hour(0), hour(0))
+  healthy = traffic(hours(0, 1), 9000, 9000, 9000) + traffic(hours(1, 4), 10, 10, 10)
+  at_the_tolerance: List<Reading> = [reading(hours(0, 1), (method, :update), 8865, 135)]
+  for (change, advice) in [
+    (traffic(hours(4, 5), 100, 100, 100), Verdict.widen),
+    (fault(hours(4, 5), method), Verdict.hold),
+    (at_the_tolerance, Verdict.hold),
+  ] {
+    running.ledger = helpers.ledger_of(change + healthy)
+    expect of(running, hour(5))?.advice == advice
+  }
 }

@@ -62,15 +62,19 @@ fn examine(sample: Sample, method: Method, stage: Stage, standard: Standard) -> 
   }
 }
 
-// Judges a stage that began at `since`. It isn't told the time, so time alone can't pass a stage.
-pub fn assess(periods: [Period], since: Moment, stage: Stage, standard: Standard) -> Assessment {
-  spec has_waited = waited(periods, since, :card) >= stage.card
+// Every method has its own minimum of sign-ins on the update, and is inside the tolerance.
+pub spec fn has_passed(periods: [Period], since: Moment, stage: Stage, standard: Standard) -> Bool {
+  waited(periods, since, :card) >= stage.card
     and waited(periods, since, :phone) >= stage.phone
     and waited(periods, since, :app) >= stage.app
-  claim (result.verdict == :widen)
-    == (has_waited and every method: Method {
+    and every method: Method {
       risk(evidence.sample(periods, since, method), standard) == :within
-    })
+    }
+}
+
+// Judges a stage that began at `since`. It isn't told the time, so time alone can't pass a stage.
+pub fn assess(periods: [Period], since: Moment, stage: Stage, standard: Standard) -> Assessment {
+  claim (result.verdict == :widen) == has_passed(periods, since, stage, standard)
 
   // One method is enough for a retreat, and it doesn't wait for any minimum.
   claim (result.verdict == :retreat) == any method: Method {
