@@ -3,7 +3,7 @@ import json { Json }
 import ./calendar { Calendar, Closure }
 import ./evidence { waited }
 import ./ledger { Ledger }
-import ./period { Method }
+import ./period { Method, Period }
 import ./plan { Plan, Share, Stage, usual_plan }
 import ./tallinn
 import ./verdict
@@ -82,9 +82,37 @@ pub fn Rollout.running(self) -> Running? {
 
 // Who would have the update after one more step forward.
 pub fn Rollout.next_audience(self) -> Audience {
+  claim @audience() == :everyone or result.percent() > @audience().percent()
+  claim if result is :share(share) { @plan.has_stage(share) } else { result == :everyone }
+
+  // No stage is skipped.
+  claim every it in @plan.stages { not (@audience().percent() < it.share < result.percent()) }
+
   reached = @audience().percent()
   stage = @plan.stages.first_where(it => it.share > reached) else return :everyone
   :share(stage.share)
+}
+
+// Whether this is `earlier` with one more step, and the same name, plan, blackouts and periods.
+spec fn Rollout.is_one_step_on(self, earlier: Rollout, step: Step) -> Bool {
+  @steps == earlier.steps + [step]
+    and @name == earlier.name
+    and @plan == earlier.plan
+    and @calendar == earlier.calendar
+    and identical(@ledger, earlier.ledger)
+}
+
+spec fn Rollout.is_in_order(self, at: Moment, now: Moment) -> Bool {
+  at <= now and if @steps.last() is some(last) { last.at <= at }
+}
+
+// Whether the running stage may be widened at a moment, going by these periods. The board's
+// advice and `widen` both claim to follow this, so they can't disagree.
+pub spec fn Rollout.may_widen(self, periods: [Period], at: Moment) -> Bool {
+  @running() is some(it)
+    and verdict.has_passed(periods, it.since, it.stage, @plan.standard)
+    and verdict.worsening(periods, it.since, @plan.standard).is_empty()
+    and not @calendar.is_closed(tallinn.date(at))
 }
 
 // Begins the first stage, either for the first time or after a retreat.
@@ -95,6 +123,14 @@ pub fn Rollout.start(edit self, at: Moment, now: Moment) {
   }
 
   claim if succeeds { not @calendar.is_blacked_out(tallinn.date(at)) }
+  claim if succeeds {
+    @is_one_step_on(old self, Step { at, to: :share(@plan.stages[0].share) })
+  }
+
+  claim succeeds
+    == old (@audience() == :nobody
+      and @is_in_order(at, now)
+      and not @calendar.is_closed(tallinn.date(at)))
 
   if @audience() != :nobody { fail Refusal.already_started }
   @check_time(at, now)
@@ -113,6 +149,14 @@ pub fn Rollout.widen(edit self, at: Moment, now: Moment) {
   }
 
   claim if succeeds { not @calendar.is_blacked_out(tallinn.date(at)) }
+  claim if succeeds {
+    @is_one_step_on(old self, Step { at, to: old @next_audience() })
+  }
+
+  claim succeeds
+    == old (@is_in_order(at, now)
+      and @may_widen(@ledger.periods.filter(it => it.span.to <= at), at)
+      and @may_widen(@ledger.periods, now))
 
   @check_time(at, now)
   @check_evidence(at)
@@ -126,6 +170,7 @@ pub fn Rollout.retreat(edit self, at: Moment, now: Moment) {
   claim succeeds
     == (old @steps.last() is some(last) and last.to != :nobody and last.at <= at <= now)
   claim if succeeds { @audience() == :nobody } else { identical(self, old self) }
+  claim if succeeds { @is_one_step_on(old self, Step { at, to: :nobody }) }
 
   if @audience() == :nobody { fail Refusal.nothing_to_withdraw }
   @check_time(at, now)

@@ -29,13 +29,7 @@ pub fn of(rollout: Rollout, now: Moment) -> Status? {
   }
 
   // It says Widen whenever it should, and never while a method is unclear or worsening.
-  claim if result is some(status) {
-    Running { stage, since } = status.running
-    (status.advice == :widen)
-      == (verdict.has_passed(rollout.ledger.periods, since, stage, rollout.plan.standard)
-        and verdict.worsening(rollout.ledger.periods, since, rollout.plan.standard).is_empty()
-        and not rollout.calendar.is_closed(tallinn.date(now)))
-  }
+  claim (result?.advice == :widen) == rollout.may_widen(rollout.ledger.periods, now)
 
   claim if result is some(status) {
     (status.advice == :retreat) == any method: Method {
