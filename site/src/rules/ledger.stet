@@ -27,6 +27,11 @@ pub spec fn Ledger.holds(self, reading: Reading) -> Bool {
   }
 }
 
+// Whether a ledger has room for only one of two readings.
+spec fn competes(a: Reading, b: Reading) -> Bool {
+  a.span.overlaps(b.span) and (a.span != b.span or a.cell == b.cell)
+}
+
 pub fn Ledger.record(edit self, reading: Reading) -> Outcome {
   claim @has_heard(reading)
   claim if old @has_heard(reading) { identical(self, old self) and result != :added }
@@ -35,6 +40,11 @@ pub fn Ledger.record(edit self, reading: Reading) -> Outcome {
   }
 
   claim if not old @has_heard(reading) and reading.counts is not none { result == :added }
+  claim every other: Reading {
+    if other.counts is not none and not competes(reading, other) {
+      @has_heard(other) == old @has_heard(other)
+    }
+  }
 
   // The ledger keeps every count that it had, and gains this one only if it says so.
   claim every other: Reading {
@@ -63,6 +73,14 @@ fn fill_in(edit period: Period, reading: Reading) -> Outcome {
   :added
 }
 
+// Whether a line has counts whose place is taken neither in the ledger nor by an earlier line.
+spec fn Ledger.is_news(self, readings: [Reading], line: Int) -> Bool {
+  reading = readings.get(line) else return false
+  reading.counts is not none
+    and not @has_heard(reading)
+    and every i in 0..line { not competes(readings[i], reading) }
+}
+
 pub fn Ledger.paste(edit self, readings: [Reading]) -> List<Outcome> {
   claim result.size == readings.size
   claim every reading in readings { @has_heard(reading) }
@@ -81,13 +99,29 @@ pub fn Ledger.paste(edit self, readings: [Reading]) -> List<Outcome> {
 
   claim if every reading in readings { old @has_heard(reading) } { identical(self, old self) }
 
+  // No line of new counts is dropped.
+  claim every i, reading in readings {
+    if old @is_news(readings, i) { @holds(reading) }
+  }
+
   var outcomes = List<Outcome>()
-  for reading in readings { outcomes.push(@record(reading)) }
+  for at, reading in readings {
+    invariant every i, it in readings {
+      if old @is_news(readings, i) {
+        if i < at { @holds(it) } else { not @has_heard(it) }
+      }
+    }
+
+    outcomes.push(@record(reading))
+  }
 
   outcomes
 }
 
 pub fn Ledger.remove(edit self, span: Span) {
+  // That period goes, and the others stay, in order and with all of their counts.
+  claim identical(@periods, (old @periods).filter(it => it.span != span))
+
   at = @periods.find_where(period => period.span == span) else return
   _ = @periods.remove(at)
 }

@@ -44,3 +44,10 @@ test "a removed period can be pasted afresh" {
   expect ledger == ledger_of(whole_period(hours(1, 2), 7, 0))
   expect ledger.record(reading(hours(0, 1), (:card, :stable), 6, 0)) == :added
 }
+
+test "removing a period that isn't there leaves those that it overlaps" {
+  report = whole_period(hours(0, 1), 5, 0) + whole_period(hours(1, 2), 7, 0)
+  var ledger = ledger_of(report)
+  ledger.remove(hours(0, 2))
+  expect ledger == ledger_of(report)
+}

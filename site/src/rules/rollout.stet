@@ -57,6 +57,9 @@ pub fn Rollout.new(name: Str) -> Rollout { Rollout { name, plan: usual_plan } }
 
 // Readies the same plan and calendar for another update.
 pub fn Rollout.start_afresh(edit self) {
+  claim @steps.is_empty() and @ledger.periods.is_empty()
+  claim @plan == old @plan and @calendar == old @calendar
+
   self = Rollout { name: unnamed, calendar: @calendar, plan: @plan }
 }
 
@@ -93,10 +96,12 @@ pub fn Rollout.next_audience(self) -> Audience {
   :share(stage.share)
 }
 
-// Whether this is `earlier` with one more step, and the same name, plan, blackouts and periods.
 spec fn Rollout.is_one_step_on(self, earlier: Rollout, step: Step) -> Bool {
-  @steps == earlier.steps + [step]
-    and @name == earlier.name
+  @steps == earlier.steps + [step] and @differs_only_in_steps(earlier)
+}
+
+spec fn Rollout.differs_only_in_steps(self, earlier: Rollout) -> Bool {
+  @name == earlier.name
     and @plan == earlier.plan
     and @calendar == earlier.calendar
     and identical(@ledger, earlier.ledger)
@@ -178,6 +183,14 @@ pub fn Rollout.retreat(edit self, at: Moment, now: Moment) {
 }
 
 pub fn Rollout.take_back_step(edit self) {
+  spec kept = (old @steps)[..max(old @steps.size - 1, 0)]
+  claim fails == (kept.last()?.to is some(:share(share)) and not @plan.has_stage(share))
+  claim if succeeds {
+    @steps == kept and @differs_only_in_steps(old self)
+  } else {
+    identical(self, old self)
+  }
+
   if @steps.size >= 2
       and @steps[@steps.size - 2].to is :share(share)
       and not @plan.has_stage(share) {
@@ -188,6 +201,13 @@ pub fn Rollout.take_back_step(edit self) {
 }
 
 pub fn Rollout.replan(edit self, revised: Plan) {
+  claim fails == (old @audience() is :share(share) and not revised.has_stage(share))
+  claim if succeeds {
+    identical(self, Rollout { ..old self, plan: revised })
+  } else {
+    identical(self, old self)
+  }
+
   if @audience() is :share(share) and not revised.has_stage(share) {
     fail Refusal.drops_running_stage(share)
   }
