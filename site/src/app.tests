@@ -17,6 +17,7 @@ test "the practice rollout holds after a quiet night, and steers round the tax b
     tab.click("Skip a day")
     expect tab.texts(css(".board h2, #reason"))
       == ["Hold", "The stage has passed, but today is closed to steps."]
+    expect tab.count(css(".lit")) == 1 and tab.count(css(".lit.hold")) == 1
   }
 
   tab.click("Skip a day")

@@ -98,6 +98,28 @@ test "the board names the slowest method, and its card says how many it lacks" {
   expect tab.has_text(css("#method-card .outlook"), "It needs 2,282 more.")
 }
 
+test "the slowest method is named, whichever it is" {
+  (slowest, phone, app) = each(("phone", "200,0", "1900,0"), ("app", "700,0", "500,0"))
+  tab = started()
+  yesterday = hour_of(0, "0,0", "0,0", "0,0").replace("2027-03-01 00:00", "2027-02-28 01:00")
+  paste(tab, yesterday + hour_of(10, "900,0", phone, app))
+  expect tab.texts(css("#arrival dd"))[1] == "The longest wait is for {slowest} sign-ins."
+}
+
+test "a method that's inside the tolerance still waits for its minimum" {
+  tab = started()
+  paste(tab, hour_of(8, "400,0", "799,0", "2000,0"))
+  expect tab.texts(css("article .badge")) == ["Passed", "Waiting", "Passed"]
+}
+
+test "no date is given for a rise that's right at the tolerance" {
+  tab = started()
+  paste(tab, hour_of(10, "900,0", "975,25", "4000,0"))
+  expect tab.texts(css("#arrival dd, #next-step dd"))
+    == ["Can't tell yet", "At these failure rates, phone sign-ins won't pass.", "No date"]
+  expect tab.texts(css("#method-phone .outlook")) == ["More sign-ins like these won't settle it."]
+}
+
 test "no date is given for a stage that's heading for a retreat" {
   tab = started()
   expect tab.is_visible("Too few sign-ins have been reported to forecast from.")

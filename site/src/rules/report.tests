@@ -62,6 +62,11 @@ test "each mistake is explained by its line, and the good line is still read" {
   ]
 }
 
+test "a period may be a week long, even when the clocks go back, and no longer" {
+  lines = ["00:00", "00:01"].map(end => "2026-10-19 00:00,2026-10-26 {end},app,new,1,2")
+  expect mistakes(lines.join("\n")) == ["2: The period is longer than a week."]
+}
+
 test "a period is the same however its times are spelled" {
   expect readings("2027-01-11T07:00:00Z,2027-01-11T09:00+01:00,app,new,1,2")
     == readings("{nine_to_ten},app,new,1,2")

@@ -1,5 +1,5 @@
 import ./evidence { Tally }
-import ./helpers { fault, hour, hours, ledger_of, reading, traffic }
+import ./helpers { fault, hour, hours, ledger_of, reading, traffic, whole_period }
 import ./period { Reading, Version }
 
 const stage = Stage { share: 10, card: 1000, phone: 2000, app: 3000 }
@@ -60,6 +60,15 @@ test "failures in an incomplete period raise a warning, and leave the verdict al
   expect verdict_on(readings) == :widen
   expect suspects(ledger_of(readings).periods, hour(0), standard) == [:phone]
   expect suspects(ledger_of(healthy[1..]).periods, hour(0), standard) == []
+}
+
+test "there's no warning for failures before the stage, or for those that both versions share" {
+  earlier = fault(hours(-1, 0), :card)[..6]
+  expect suspects(ledger_of(earlier).periods, hour(-1), standard) == [:card]
+  expect suspects(ledger_of(earlier).periods, hour(0), standard) == []
+
+  shared = whole_period(hours(0, 1), 500, 500)[1..]
+  expect suspects(ledger_of(shared).periods, hour(0), standard) == []
 }
 
 fn worsening_in(readings: [Reading]) -> List<Method> {
