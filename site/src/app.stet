@@ -4,6 +4,7 @@ import widgets/tabs
 import widgets/toasts
 import widgets/tooltips
 import ./desk
+import ./rules/rollout { Rollout }
 import ./views/blackouts { Blackouts }
 import ./views/board { Board }
 import ./views/handover { Handover }
@@ -16,6 +17,10 @@ import ./views/steps { Steps }
 import ./views/top_bar { TopBar }
 import ./views/track { Track }
 import ./words
+
+// Nothing on the page throws a rollout away without asking.
+claim before handover.replace_rollout(_) { dialog.confirm returned true }
+claim before Rollout.start_afresh(_) { dialog.confirm returned true }
 
 table Section | label: Str {
   overview    | "Overview"

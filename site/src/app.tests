@@ -113,6 +113,15 @@ test "Undo takes back a change, but never another tab's" {
   expect advice(tab) == "Withdrawn" and tab.is_disabled("Undo")
 }
 
+test "Undo doesn't reach back past a skip in practice, which would lose the hours skipped" {
+  tab = open_tab("/")
+  tab.click("Withdraw the update")
+  tab.click("Record the step")
+  expect not tab.is_disabled("Undo")
+  tab.click("Skip 3 hours")
+  expect tab.is_disabled("Undo")
+}
+
 test "the page keeps Tallinn's time wherever it's opened" {
   tab = test_tabs.open_blank_tab()
   tab.set_time_zone("Asia/Tokyo")

@@ -36,8 +36,24 @@ test "a file is refused if its periods overlap, or its running stage isn't plann
 }
 
 test "a file from the future is refused" {
-  tab = opened_elsewhere(downloaded().replace("2027", "2028"))
+  (past, future) = each(
+    ("2027", "2028"),
+    (`"at":"2027`, `"at":"2028`),
+    (`"to":"2027-03-01T08`, `"to":"2027-03-01T10`),
+  )
+
+  tab = opened_elsewhere(downloaded().replace(past, future))
   expect tab.is_visible("That rollout has times in the future. Check this computer's clock.")
+}
+
+test "a rollout is neither replaced nor cleared if the operator cancels" {
+  tab = opened_elsewhere(downloaded())
+  tab.click("Cancel")
+  expect advice(tab) == "Not started"
+
+  first = open_tab("/")
+  for button in ["File", "Begin the next rollout", "Cancel"] { first.click(button) }
+  expect first.texts(css("#method-card .count")) == ["123 of 400 sign-ins"]
 }
 
 test "the next rollout keeps the plan, and none of the evidence" {

@@ -103,3 +103,17 @@ test "wrong counts are corrected by removing their period and pasting it again" 
   tab.click("Overview")
   expect tab.texts(css("#method-card .count")) == ["35 of 400 sign-ins"]
 }
+
+test "every selected period is removed, and no other" {
+  tab = started()
+  for (hour, card) in [(8, "100,0"), (9, "20,0"), (10, "3,0")] {
+    paste(tab, hour_of(hour, card, "1,0", "1,0"))
+  }
+
+  tab.click("Periods")
+  tab.click(css("tbody tr:first-child input"))
+  tab.click(css("tbody tr:last-child input"))
+  tab.click("Remove selected")
+  tab.click("Overview")
+  expect tab.texts(css("#method-card .count")) == ["20 of 400 sign-ins"]
+}

@@ -47,15 +47,28 @@ test "a widening is still recorded after another tab pastes a healthy hour" {
   expect tab.texts(css("#track [aria-current]")) == ["10% of users, now"]
 }
 
-test "a widening is refused if its dialog is left open into a blackout" {
-  tab = about_to_widen(after: 12h + 59m)
+fn black_out_tomorrow() {
   other = open_tab("/")
   other.click("Plan")
   other.type("First day", "2027-03-02")
   other.click("Add a blackout")
   other.close()
+}
+
+test "a widening is refused if its dialog is left open into a blackout" {
+  tab = about_to_widen(after: 12h + 59m)
+  black_out_tomorrow()
   wait(2m)
   expect tab.is_visible("It's Tue 2 Mar, 00:01 in Tallinn.") and advice(tab) == "Hold"
+  expect_refusal(tab, "Hold for now. Today is blacked out for “Freeze”.")
+}
+
+// The page reads the clock every 20 seconds, so its next reading here would be at 00:00:15.
+test "a widening is refused in the first seconds of a blackout, before the board has noticed" {
+  tab = about_to_widen(after: 12h + 59m + 55s)
+  black_out_tomorrow()
+  wait(10s)
+  expect advice(tab) == "Widen"
   expect_refusal(tab, "Hold for now. Today is blacked out for “Freeze”.")
 }
 

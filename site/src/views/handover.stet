@@ -50,9 +50,11 @@ action open_file(file: File) {
 
   detail = "It replaces “{desk.rollout.name}” in this browser."
   if await dialog.confirm("Open “{opened.name}”?", detail: detail, accept: "Replace") {
-    desk.change(it => it = copy opened)
+    replace_rollout(opened)
   }
 }
+
+pub fn replace_rollout(opened: Rollout) { desk.change(it => it = copy opened) }
 
 action begin_next() {
   skip if running
