@@ -42,6 +42,17 @@ pub fn of(rollout: Rollout, now: Moment) -> Status? {
     not rollout.calendar.is_closed(found.day) and found.ready >= now
   }
 
+  // The reasons that it gives are the ones that it went by.
+  claim if result is some(status) {
+    Running { stage, since } = status.running
+    identical(
+      status.assessment,
+      verdict.assess(rollout.ledger.periods, since, stage, rollout.plan.standard),
+    )
+      and status.worsening
+        == verdict.worsening(rollout.ledger.periods, since, rollout.plan.standard)
+  }
+
   running = try rollout.running()
   periods = rollout.ledger.periods
   standard = rollout.plan.standard

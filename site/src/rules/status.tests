@@ -26,5 +26,6 @@ test "with every minimum met, one method that's unclear or worsening holds the s
   ] {
     running.ledger = helpers.ledger_of(change + healthy)
     expect of(running, hour(5))?.advice == advice
+    expect of(running, hour(5))?.opening?.day == if advice == :widen { january(11) } else { none }
   }
 }
