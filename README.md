@@ -39,8 +39,9 @@ one's, over the stage's periods (Wilson's intervals, combined by Newcombe's meth
   That waits for no minimum.
 - **Widen** if every method has its minimum of sign-ins on the new version, failed ones included,
   and every interval is at or under the tolerance.
-- **Hold** otherwise. A stage that has passed also holds on a closed day, and while its last three
-  counted hours would call for a retreat by themselves.
+- **Hold** otherwise. A stage that has passed also holds on a closed day, and while a method is
+  *worsening*: its last three hours would call for a retreat by themselves. If there's a gap, it
+  tries both the last three counted hours, and three by the clock up to the last complete period.
 
 The forecast learns each method's traffic by the hour, for weekdays and weekends, from the last two
 weeks that were pasted. It looks up to 90 days ahead, and never decides whether a stage has passed.
@@ -50,26 +51,52 @@ weeks that were pasted. It looks up to 90 days ahead, and never decides whether 
 These are **proved** of the functions in `site/src/rules`, for every input on which they return.
 
 - **A stage passes only when every method has reached its own minimum.** Until then, widening is
-  neither advised nor recorded. A stage does pass once it has those minimums and every method is
-  judged to be inside the tolerance, and one method that's judged over it means a retreat. Judging
-  a method by its interval is only tested.
+  neither advised nor recorded.
+- **The advice is Widen exactly when** the stage has those minimums, every method is judged to be
+  inside the tolerance, none is worsening and the day is open. It's Retreat exactly when some method
+  is judged to be over the tolerance.
+- **Each method is judged on its own counts,** from the stage's complete periods, by where its
+  interval lies. With no sign-ins on one of the versions, it's judged neither safe nor harmful. It's
+  never safe if the rise that was seen is over the tolerance, and never harmful unless it is.
+- **A widening is recorded exactly when the advice is Widen,** both now and at the step's own time,
+  going by the periods that had ended by then. That time can't be in the future or before the last
+  step. It goes forward one stage, and leaves the plan, the periods and the blackouts as they were.
 - **Pasting a period twice never counts it twice.** Pasting a report's lines again changes nothing,
-  whatever was pasted in between. No two periods overlap, and a paste never replaces a count.
-  Reading the lines from text, so that two spellings of a time are one period, is only tested.
+  whatever was pasted in between. No two periods overlap. A paste never replaces a count, and keeps
+  each one whose place is free. Removing a period leaves the others as they were.
 - **A period with missing data adds nothing to the wait,** for any method, until it has all six
-  pairs of counts.
-- **No step forward falls on a blackout date.** The suggested day is never one, widening isn't
-  advised on one, and neither a start nor a widening can be recorded on one. A blackout never stops
-  a retreat. Finding the date in Tallinn, and keeping lead-up days and weekends clear, are only
-  tested.
+  pairs of counts. Nor does it add to the last three counted hours.
+- **No step forward is recorded on a closed day,** which is a blackout date, or a lead-up day or
+  weekend that's kept clear. The suggested day is never one. A closed day never stops a retreat.
 
-The rest is **only tested**: the intervals (against Newcombe's published figures), the forecast,
-the warnings, saving, Undo, files, and all that the page shows.
+It's also proved, by Stet's experimental model of a page, that the two commands which discard a
+rollout, opening a file and beginning the next one, ask first.
+
+### Where the proofs stop
+
+These are **only tested**:
+
+- How wide an interval is, against Newcombe's published figures.
+- Reading pasted text, so that two spellings of a time are one period and a blank isn't a zero. A
+  plain model checks that from the text to the board's counts.
+- Finding the date in Tallinn, on which every rule about closed days rests.
+- The forecast, including whether a day is suggested at all, and the warning about missing data.
+- That the page gives the rules the right rollout and time, and shows what they answer. That covers
+  saving and the use of two tabs.
+- Undo and files. Both put back a whole rollout, without judging its steps again.
+
+When a saved rollout or a file is read, it's **checked at run time** that its periods don't overlap,
+its steps are in order and its running stage is planned. No recorded step is judged again if its
+periods are removed or a blackout is added, and erasing a retreat returns to the stage before it
+on any day.
 
 ## Choices and limits
 
 The brief leaves these open, so they're also questions for the service's owner.
 
+- A method stops worsening once three more hours have been counted, however quiet they were. So a
+  night can lift that hold without showing that the fault is gone, if the stage's totals still pass.
+- A widening that was made earlier can't be written down while the board says Hold.
 - A retreat withdraws the update from everyone, and doesn't go back one stage. A new try begins at
   the first stage.
 - Each stage counts from zero. A period that straddles a step counts for neither stage.
