@@ -84,3 +84,11 @@ test "a rollout reads back from JSON, unless its periods have been made to overl
   expect json.try_decode<Rollout>(saved) == rollout
   expect json.try_decode<Rollout>(saved.replace("{hour(2)}", "{hour(0)}")) is none
 }
+
+test "a rollout whose steps are out of order isn't read from JSON" {
+  var rollout = passed()
+  rollout.widen(hour(5), later)
+  saved = json.encode(rollout)
+  expect json.try_decode<Rollout>(saved.replace("{hour(5)}", "{hour(6)}")) is not none
+  expect json.try_decode<Rollout>(saved.replace("{hour(5)}", "{hour(-1)}")) is none
+}
