@@ -29,3 +29,16 @@ test "with every minimum met, one method that's unclear or worsening holds the s
     expect of(running, hour(5))?.opening?.day == if advice == :widen { january(11) } else { none }
   }
 }
+
+test "a quiet night doesn't lift the hold after an evening's fault" {
+  sign_ins = each(0, 3)
+  var running = Rollout("4.2")
+  running.start(hour(0), hour(0))
+  day = traffic(hours(0, 19), 90_000, 90_000, 90_000) + traffic(hours(19, 22), 100, 100, 100)
+  _ = running.ledger.paste(day + fault(hours(22, 23), :phone))
+  expect of(running, hour(23))?.advice == :hold
+
+  _ = running.ledger.paste(traffic(hours(23, 30), sign_ins, sign_ins, sign_ins))
+  expect of(running, hour(30))?.advice == :hold
+  expect running.widen(hour(30), hour(30)) fails rollout.Refusal.worsening([:phone])
+}
