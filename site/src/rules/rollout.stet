@@ -120,6 +120,22 @@ pub spec fn Rollout.may_widen(self, periods: [Period], at: Moment) -> Bool {
     and not @calendar.is_closed(tallinn.date(at))
 }
 
+// Time alone never clears a fault. However long ago a method showed one, nobody else gets the
+// update until that method has had its whole minimum of sign-ins since.
+pub proof fn no_fault_is_waited_out(
+  rollout: Rollout,
+  periods: [Period],
+  fault_end: Int,
+  method: Method,
+  at: Moment,
+) {
+  require 0 <= fault_end <= periods.size and rollout.may_widen(periods, at)
+  claim if rollout.running() is some(it)
+      and verdict.ends_in_fault(periods[..fault_end], it.since, method, rollout.plan.standard) {
+    waited(periods[fault_end..], it.since, method) >= it.stage.minimum(method)
+  }
+}
+
 // Begins the first stage, either for the first time or after a retreat.
 pub fn Rollout.start(edit self, at: Moment, now: Moment) {
   claim if fails { identical(self, old self) }

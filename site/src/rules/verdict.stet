@@ -119,6 +119,18 @@ pub fn suspects(periods: [Period], since: Moment, standard: Standard) -> List<Me
   })
 }
 
+// Whether the last three hours of these periods would call for a retreat by themselves.
+pub spec fn ends_in_fault(
+  periods: [Period],
+  since: Moment,
+  method: Method,
+  standard: Standard,
+) -> Bool {
+  by_count = evidence.sample(recent.counted_hours(periods), since, method)
+  by_clock = evidence.sample(recent.clock_hours(periods), since, method)
+  risk(by_count, standard) == :beyond or risk(by_clock, standard) == :beyond
+}
+
 // The methods that look harmful in the last three hours, taken alone. Days of good counts can hide
 // a fresh fault in a stage's totals. If there's a gap, those hours are measured in both ways, so
 // that missing data can't wait out a fault before it, and good counts before it can't hide one
