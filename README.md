@@ -40,8 +40,11 @@ one's, over the stage's periods (Wilson's intervals, combined by Newcombe's meth
 - **Widen** if every method has its minimum of sign-ins on the new version, failed ones included,
   and every interval is at or under the tolerance.
 - **Hold** otherwise. A stage that has passed also holds on a closed day, and while a method is
-  *worsening*: its last three hours would call for a retreat by themselves. If there's a gap, it
-  tries both the last three counted hours, and three by the clock up to the last complete period.
+  *worsening*.
+
+A method has a *fault* if any three hours of the stage would call for a retreat by themselves. Across
+a gap, that's tried with both three counted hours and three by the clock. The method is then
+worsening until its sign-ins since the fault pass the stage by themselves, minimum and all.
 
 The forecast learns each method's traffic by the hour, for weekdays and weekends, from the last two
 weeks that were pasted. It looks up to 90 days ahead, and never decides whether a stage has passed.
@@ -55,6 +58,8 @@ These are **proved** of the functions in `site/src/rules`, for every input on wh
 - **The advice is Widen exactly when** the stage has those minimums, every method is judged to be
   inside the tolerance, none is worsening and the day is open. It's Retreat exactly when some method
   is judged to be over the tolerance.
+- **Time alone never clears a fault.** However long ago a method had one in this stage, widening is
+  neither advised nor recorded until that method has had its whole minimum of sign-ins since.
 - **Each method is judged on its own counts,** from the stage's complete periods, by where its
   interval lies. With no sign-ins on one of the versions, it's judged neither safe nor harmful. It's
   never safe if the rise that was seen is over the tolerance, and never harmful unless it is.
@@ -65,7 +70,7 @@ These are **proved** of the functions in `site/src/rules`, for every input on wh
   whatever was pasted in between. No two periods overlap. A paste never replaces a count, and keeps
   each one whose place is free. Removing a period leaves the others as they were.
 - **A period with missing data adds nothing to the wait,** for any method, until it has all six
-  pairs of counts. Nor does it add to the last three counted hours.
+  pairs of counts. Nor does it help to clear a fault.
 - **No step forward is recorded on a closed day,** which is a blackout date, or a lead-up day or
   weekend that's kept clear. The suggested day is never one. A closed day never stops a retreat.
 
@@ -94,8 +99,8 @@ on any day.
 
 The brief leaves these open, so they're also questions for the service's owner.
 
-- A method stops worsening once three more hours have been counted, however quiet they were. So a
-  night can lift that hold without showing that the fault is gone, if the stage's totals still pass.
+- A fault costs a method its whole minimum again, even if it was one person's five failures at
+  night. No date is forecast until it's cleared.
 - A widening that was made earlier can't be written down while the board says Hold.
 - A retreat withdraws the update from everyone, and doesn't go back one stage. A new try begins at
   the first stage.

@@ -41,7 +41,7 @@ test "a fresh fault stops a widening, though a week of good counts hides it in t
   tab.click("Skip 3 hours")
   expect tab.texts(css("#method-phone .badge")) == ["Worsening"]
   expect tab.texts(css(".board h2, #reason, #next-step dd"))
-    == ["Hold", "Too many phone sign-ins have failed in the last few hours.", "No date"]
+    == ["Hold", "Too many phone sign-ins failed within a few hours.", "No date"]
 }
 
 test "widening is only offered once it's advised, and begins the wait again" {

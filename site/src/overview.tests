@@ -58,6 +58,23 @@ test "harm in a period that was left out gets a warning" {
   expect advice(tab) == "Hold" and tab.has_text(css(".board .alert"), "Look into phone sign-ins.")
 }
 
+test "after a fault, a card says what its method needs to be cleared" {
+  _ = test_tabs.open_blank_tab()
+  wait(12h)
+  tab = started()
+  quiet = [9, 10, 11, 13, 14].map(hour => hour_of(hour, "0,0", "0,0", "0,0")).join("")
+  paste(tab, hour_of(8, "900,0", "90000,0", "9000,0") + quiet + hour_of(12, "0,0", "0,90", "0,0"))
+  for (hour, phone, headline, badge, outlook) in [
+    (15, "30,0", "Hold", "Worsening", "Its count began again after a fault. It needs 770 more."),
+    (16, "750,20", "Hold", "Worsening", "Since its fault, its failures could still be too high."),
+    (17, "900,0", "Widen", "Passed", "The stage's totals are inside your tolerance."),
+  ] {
+    paste(tab, hour_of(hour, "0,0", phone, "0,0"))
+    expect tab.texts(css(".board h2, #method-phone .badge, #method-phone .outlook"))
+      == [headline, badge, outlook]
+  }
+}
+
 // Cards come at 100 an hour and need 720, which takes until 17:00. So the chart is ten hours wide.
 test "the chart draws what was counted, the gap and the forecast" {
   tab = started()

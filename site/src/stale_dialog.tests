@@ -28,7 +28,7 @@ test "a widening is refused once another tab's paste makes a method worsening" {
   tab = about_to_widen()
   paste(open_tab("/"), hour_of(12, "10,0", "50,50", "10,0"))
   expect advice(tab) == "Hold"
-  expect_refusal(tab, "Hold for now. Too many phone sign-ins have failed in the last few hours.")
+  expect_refusal(tab, "Hold for now. Too many phone sign-ins failed within a few hours.")
   expect tab.texts(css("#track [aria-current]")) == ["2% of users, now"]
 }
 

@@ -41,7 +41,7 @@ pub fn methods(list: [Method]) -> Text {
 }
 
 pub fn worsening(list: [Method]) -> Text {
-  "Too many {methods(list)} sign-ins have failed in the last few hours."
+  "Too many {methods(list)} sign-ins failed within a few hours."
 }
 
 // Finishes a sentence that begins "That day is".
@@ -61,7 +61,8 @@ pub fn refusal(why: Refusal) -> Text {
     :closed_today(closed) => "Hold for now. Today is {closure(closed)}."
     :not_passed => "The stage hadn't passed by then."
     :worsening(list) => "Hold for now. {worsening(list)}"
-    :was_worsening(list) => "Too many {methods(list)} sign-ins had failed in the hours before then."
+    :was_worsening(list) =>
+      "Too many {methods(list)} sign-ins had failed, and that wasn't cleared by then."
     :already_started => "The rollout has already started."
     :nothing_to_withdraw => "Nobody has the update."
     :drops_running_stage(share) => "The {share}% stage is running, so it has to stay in the plan."

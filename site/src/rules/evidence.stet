@@ -14,8 +14,16 @@ pub fn Tally.plus(self, other: Tally) -> Tally {
   Tally { successes: @successes + other.successes, failures: @failures + other.failures }
 }
 
+fn Tally.minus(self, other: Tally) -> Tally {
+  Tally { successes: @successes - other.successes, failures: @failures - other.failures }
+}
+
 // One method's sign-ins on both versions, over the same periods.
 pub data Sample { stable: Tally = Tally {}, update: Tally = Tally {} }
+
+pub fn Sample.minus(self, other: Sample) -> Sample {
+  Sample { stable: @stable.minus(other.stable), update: @update.minus(other.update) }
+}
 
 // A period that straddles the start of a stage is left out, since some of its sign-ins belong to
 // the stage before, and there's no telling which.
@@ -67,6 +75,57 @@ pub fn sample(periods: [Period], stage_start: Moment, method: Method) -> Sample 
     stable: tally(periods, stage_start, (method, :stable)),
     update: tally(periods, stage_start, (method, :update)),
   }
+}
+
+// The sample before each period, and after the last. Any run's sample is then one subtraction.
+pub fn running_totals(periods: [Period], stage_start: Moment, method: Method) -> List<Sample> {
+  claim result.size == periods.size + 1
+  claim every end in 0..=periods.size {
+    every start in 0..=end {
+      result[end].minus(result[start]) == sample(periods[start..end], stage_start, method)
+    }
+  }
+
+  stable = running_tallies(periods, stage_start, (method, :stable))
+  update = running_tallies(periods, stage_start, (method, :update))
+  List.filled_by(stable.size, i => Sample { stable: stable[i], update: update[i] })
+}
+
+fn running_tallies(periods: [Period], stage_start: Moment, cell: Cell) -> List<Tally> {
+  claim result.size == periods.size + 1
+  claim every end in 0..=periods.size {
+    every start in 0..=end {
+      result[end].minus(result[start]) == tally(periods[start..end], stage_start, cell)
+    }
+  }
+
+  var totals: List<Tally> = [Tally {}]
+  for i, period in periods {
+    invariant totals.size == i + 1
+    invariant every end in 0..=i {
+      totals[end].successes == periods[..end].sum(it => counted(it, stage_start, cell).successes)
+        and totals[end].failures
+          == periods[..end].sum(it => counted(it, stage_start, cell).failures)
+    }
+
+    totals.push(totals[i].plus(counted(period, stage_start, cell)))
+  }
+
+  totals
+}
+
+// A wait that began earlier is at least as long.
+pub proof fn waits_grow(
+  periods: [Period],
+  earlier: Int,
+  later: Int,
+  since: Moment,
+  method: Method,
+) {
+  require 0 <= earlier <= later <= periods.size
+  claim waited(periods[earlier..], since, method) >= waited(periods[later..], since, method)
+
+  prove identical(periods[earlier..], periods[earlier..later] + periods[later..])
 }
 
 // What the stage's incomplete periods would have added. It's only ever used to warn.

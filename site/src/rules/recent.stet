@@ -1,40 +1,116 @@
-// The periods that make up the last three hours. One that's partly in them is taken whole.
+// The three hours up to the end of each period. One that's partly in them is taken whole.
 import ./period { Period }
 
-const window = 3h
+const length = 3h
+
+// The periods `start..end` of a list.
+pub data Window { start: Int, end: Int }
+
+// Each complete period ends a window. If there's a gap it may end two, since the hours are measured
+// in both ways. So a gap can't split a fault, and good counts before it can't hide one after it.
+pub fn windows(periods: [Period]) -> List<Window> {
+  claim every it: Window {
+    result.has(it)
+      == (0 <= it.start < it.end <= periods.size
+        and periods[it.end - 1].is_complete()
+        and (it.start == starts_by_count(periods)[it.end - 1]
+          or it.start == starts_by_clock(periods)[it.end - 1]))
+  }
+
+  by_count = starts_by_count(periods)
+  by_clock = starts_by_clock(periods)
+  var found = List<Window>()
+  for last, period in periods {
+    invariant every it: Window {
+      found.has(it)
+        == (0 <= it.start < it.end <= last
+          and periods[it.end - 1].is_complete()
+          and (it.start == by_count[it.end - 1] or it.start == by_clock[it.end - 1]))
+    }
+
+    if not period.is_complete() { continue }
+    found.push(Window { start: by_count[last], end: last + 1 })
+    if by_clock[last] != by_count[last] {
+      found.push(Window { start: by_clock[last], end: last + 1 })
+    }
+  }
+
+  found
+}
 
 fn counted_ms(period: Period) -> Int {
   if period.is_complete() { period.span.to.ms() - period.span.from.ms() } else { 0 }
 }
 
-spec fn has_three_counted_hours(periods: [Period]) -> Bool {
+spec fn total_ms(periods: [Period]) -> Int {
   periods.sum(it => if it.is_complete() { it.span.to.ms() - it.span.from.ms() } else { 0 })
-    >= 3 * 60 * 60 * 1000
 }
 
-// Goes back just far enough to take in three hours of complete periods.
-pub fn counted_hours(periods: [Period]) -> [Period] {
-  claim result.size <= periods.size and identical(result, periods[periods.size - result.size..])
-  claim result.size == periods.size or has_three_counted_hours(result)
-  claim result.is_empty() or not has_three_counted_hours(result[1..])
-
-  var start: Int = periods.size, total = 0
-  while start > 0 and total < window.ms() {
-    start -= 1
-    total += counted_ms(periods[start])
-  }
-
-  periods[start..]
+spec fn is_start_by_count(periods: [Period], start: Int, last: Int) -> Bool {
+  0 <= start <= last < periods.size
+    and (start == 0 or total_ms(periods[start..last + 1]) >= 3 * 60 * 60 * 1000)
+    and total_ms(periods[start + 1..last + 1]) < 3 * 60 * 60 * 1000
 }
 
-// Goes back three hours by the clock, from the end of the last complete period.
-pub fn clock_hours(periods: [Period]) -> List<Period> {
-  claim if periods.last_where(it => it.is_complete()) is some(last) {
-    identical(result, periods.filter(it => it.span.to > last.span.to - 3h))
-  } else {
-    result.is_empty()
+// From each period, goes back just far enough to take in three hours of complete periods.
+fn starts_by_count(periods: [Period]) -> List<Int> {
+  claim result.size == periods.size
+  claim every last, start in result { is_start_by_count(periods, start, last) }
+
+  var starts = List<Int>(), start = 0, total = 0
+  for last, period in periods {
+    invariant 0 <= start <= last and total == total_ms(periods[start..last])
+    invariant start == 0 or total >= length.ms()
+    invariant every i, it in starts { is_start_by_count(periods, it, i) }
+
+    total += counted_ms(period)
+    while start < last and total - counted_ms(periods[start]) >= length.ms() {
+      invariant 0 <= start <= last and total == total_ms(periods[start..last + 1])
+      invariant start == 0 or total >= length.ms()
+
+      total -= counted_ms(periods[start])
+      start += 1
+    }
+
+    starts.push(start)
   }
 
-  latest = periods.last_where(it => it.is_complete()) else return []
-  periods.filter(it => it.span.to > latest.span.to - window)
+  starts
+}
+
+spec fn is_start_by_clock(periods: [Period], start: Int, last: Int) -> Bool {
+  0 <= start <= last < periods.size
+    and periods[start].span.to > periods[last].span.to - 3h
+    and (start == 0 or periods[start - 1].span.to <= periods[last].span.to - 3h)
+}
+
+// From each period's end, goes back three hours by the clock.
+fn starts_by_clock(periods: [Period]) -> List<Int> {
+  spec are_in_order = every i in 1..periods.size { periods[i - 1].span.to <= periods[i].span.from }
+  claim result.size == periods.size
+  claim every last, start in result {
+    0 <= start <= last and if are_in_order { is_start_by_clock(periods, start, last) }
+  }
+
+  var starts = List<Int>(), start = 0
+  for last, period in periods {
+    invariant 0 <= start <= last
+    invariant if are_in_order and last > 0 { is_start_by_clock(periods, start, last - 1) }
+    invariant every i, it in starts {
+      0 <= it <= i and if are_in_order { is_start_by_clock(periods, it, i) }
+    }
+
+    while start < last and periods[start].span.to <= period.span.to - length {
+      invariant 0 <= start <= last
+      invariant if are_in_order and start > 0 {
+        periods[start - 1].span.to <= period.span.to - length
+      }
+
+      start += 1
+    }
+
+    starts.push(start)
+  }
+
+  starts
 }

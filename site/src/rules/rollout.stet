@@ -116,24 +116,8 @@ spec fn Rollout.is_in_order(self, at: Moment, now: Moment) -> Bool {
 pub spec fn Rollout.may_widen(self, periods: [Period], at: Moment) -> Bool {
   @running() is some(it)
     and verdict.has_passed(periods, it.since, it.stage, @plan.standard)
-    and verdict.worsening(periods, it.since, @plan.standard).is_empty()
+    and verdict.worsening(periods, it.since, it.stage, @plan.standard).is_empty()
     and not @calendar.is_closed(tallinn.date(at))
-}
-
-// Time alone never clears a fault. However long ago a method showed one, nobody else gets the
-// update until that method has had its whole minimum of sign-ins since.
-pub proof fn no_fault_is_waited_out(
-  rollout: Rollout,
-  periods: [Period],
-  fault_end: Int,
-  method: Method,
-  at: Moment,
-) {
-  require 0 <= fault_end <= periods.size and rollout.may_widen(periods, at)
-  claim if rollout.running() is some(it)
-      and verdict.ends_in_fault(periods[..fault_end], it.since, method, rollout.plan.standard) {
-    waited(periods[fault_end..], it.since, method) >= it.stage.minimum(method)
-  }
 }
 
 // Begins the first stage, either for the first time or after a retreat.
@@ -167,6 +151,10 @@ pub fn Rollout.widen(edit self, at: Moment, now: Moment) {
     old @running() is some(running) and every method: Method {
       waited(@ledger.periods, running.since, method) >= running.stage.minimum(method)
     }
+  }
+
+  claim if succeeds and old @running() is some(it) {
+    verdict.no_fault_is_waited_out(old @ledger.periods, it.since, it.stage, old @plan.standard)
   }
 
   claim if succeeds { not @calendar.is_blacked_out(tallinn.date(at)) }
@@ -239,10 +227,12 @@ fn Rollout.check_evidence(self, at: Moment) {
     fail Refusal.not_passed
   }
 
-  worsening_now = verdict.worsening(@ledger.periods, since, @plan.standard)
-  if not worsening_now.is_empty() { fail Refusal.worsening(worsening_now) }
-  worsening_then = verdict.worsening(known_then, since, @plan.standard)
-  if not worsening_then.is_empty() { fail Refusal.was_worsening(worsening_then) }
+  worsening_now = verdict.worsening(@ledger.periods, since, stage, @plan.standard)
+  if not worsening_now.is_empty() { fail Refusal.worsening(worsening_now.map(it => it.method)) }
+  worsening_then = verdict.worsening(known_then, since, stage, @plan.standard)
+  if not worsening_then.is_empty() {
+    fail Refusal.was_worsening(worsening_then.map(it => it.method))
+  }
 }
 
 fn Rollout.check_time(self, at: Moment, now: Moment) {

@@ -4,7 +4,7 @@ import ./forecast { Opening, Outlook }
 import ./period { Method }
 import ./rollout { Rollout, Running }
 import ./tallinn
-import ./verdict { Assessment, Verdict }
+import ./verdict { Assessment, Finding, Verdict }
 
 // `advice` is the assessment's verdict, except that a stage that has passed holds on a closed day,
 // and while a method is worsening.
@@ -16,7 +16,7 @@ pub data Status {
   outlooks: List<Outlook>,
   opening: Opening?,
   suspects: List<Method>,
-  worsening: List<Method>,
+  worsening: List<Finding>,
 }
 
 pub fn of(rollout: Rollout, now: Moment) -> Status? {
@@ -26,6 +26,12 @@ pub fn of(rollout: Rollout, now: Moment) -> Status? {
       waited(rollout.ledger.periods, status.running.since, method)
         >= status.running.stage.minimum(method)
     }
+  }
+
+  claim if result?.advice == :widen and rollout.running() is some(it) {
+    verdict.no_fault_is_waited_out(
+      rollout.ledger.periods, it.since, it.stage, rollout.plan.standard,
+    )
   }
 
   // It says Widen whenever it should, and never while a method is unclear or worsening.
@@ -49,15 +55,17 @@ pub fn of(rollout: Rollout, now: Moment) -> Status? {
       status.assessment,
       verdict.assess(rollout.ledger.periods, since, stage, rollout.plan.standard),
     )
-      and status.worsening
-        == verdict.worsening(rollout.ledger.periods, since, rollout.plan.standard)
+      and identical(
+        status.worsening,
+        verdict.worsening(rollout.ledger.periods, since, stage, rollout.plan.standard),
+      )
   }
 
   running = try rollout.running()
   periods = rollout.ledger.periods
   standard = rollout.plan.standard
   assessment = verdict.assess(periods, running.since, running.stage, standard)
-  worsening = verdict.worsening(periods, running.since, standard)
+  worsening = verdict.worsening(periods, running.since, running.stage, standard)
   may_step = worsening.is_empty() and rollout.calendar.is_open(tallinn.date(now))
   outlooks = assessment.findings.map(it => forecast.outlook(periods, running, it, standard))
   ready = if worsening.is_empty() { forecast.ready_at(outlooks, now) } else { none }

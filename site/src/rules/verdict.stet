@@ -3,7 +3,7 @@ import ./evidence { Sample, waited }
 import ./intervals { Comparison }
 import ./period { Method, Period }
 import ./plan { Stage, Standard }
-import ./recent
+import ./recent { Window }
 
 // With fewer failures than this, one person who mistypes a PIN could end a rollout.
 pub const fewest_failures_to_retreat = 5
@@ -119,37 +119,109 @@ pub fn suspects(periods: [Period], since: Moment, standard: Standard) -> List<Me
   })
 }
 
-// Whether the last three hours of these periods would call for a retreat by themselves.
-pub spec fn ends_in_fault(
+// A fault is three hours that would call for a retreat by themselves. Days of good counts can hide
+// one in a stage's totals.
+spec fn is_fault(
+  window: Window,
   periods: [Period],
   since: Moment,
   method: Method,
   standard: Standard,
 ) -> Bool {
-  by_count = evidence.sample(recent.counted_hours(periods), since, method)
-  by_clock = evidence.sample(recent.clock_hours(periods), since, method)
-  risk(by_count, standard) == :beyond or risk(by_clock, standard) == :beyond
+  totals = evidence.running_totals(periods, since, method)
+  0 <= window.start <= window.end < totals.size
+    and window.end <= periods.size
+    and risk(totals[window.end].minus(totals[window.start]), standard) == :beyond
 }
 
-// The methods that look harmful in the last three hours, taken alone. Days of good counts can hide
-// a fresh fault in a stage's totals. If there's a gap, those hours are measured in both ways, so
-// that missing data can't wait out a fault before it, and good counts before it can't hide one
-// after it.
-pub fn worsening(periods: [Period], since: Moment, standard: Standard) -> List<Method> {
-  claim every method: Method {
-    by_count = evidence.sample(recent.counted_hours(periods), since, method)
-    by_clock = evidence.sample(recent.clock_hours(periods), since, method)
-    result.has(method)
-      == (risk(by_count, standard) == :beyond or risk(by_clock, standard) == :beyond)
+fn latest_fault(periods: [Period], since: Moment, method: Method, standard: Standard) -> Window? {
+  claim if result is some(latest) {
+    recent.windows(periods).has(latest) and is_fault(latest, periods, since, method, standard)
   }
 
-  counted_hours = recent.counted_hours(periods)
-  clock_hours = recent.clock_hours(periods)
-  var found = List<Method>()
+  claim every it in recent.windows(periods) {
+    if is_fault(it, periods, since, method, standard) {
+      result is some(latest) and it.end <= latest.end
+    }
+  }
+
+  totals = evidence.running_totals(periods, since, method)
+  recent.windows(periods)
+    .filter(it => risk(totals[it.end].minus(totals[it.start]), standard) == :beyond)
+    .max_by(it => it.end)
+}
+
+// However long ago a method had a fault, it has had its whole minimum of sign-ins since.
+pub spec fn no_fault_is_waited_out(
+  periods: [Period],
+  since: Moment,
+  stage: Stage,
+  standard: Standard,
+) -> Bool {
+  opaque
+  every method: Method {
+    every fault in recent.windows(periods) {
+      if is_fault(fault, periods, since, method, standard) {
+        waited(periods[fault.end..], since, method) >= stage.minimum(method)
+      }
+    }
+  }
+}
+
+// Judges a method on just the periods since its latest fault, if it has had one.
+fn recount(
+  periods: [Period],
+  since: Moment,
+  method: Method,
+  stage: Stage,
+  standard: Standard,
+) -> Finding? {
+  claim if latest_fault(periods, since, method, standard) is some(fault) {
+    result is some(it)
+      and it.method == method
+      and it.passes()
+        == (waited(periods[fault.end..], since, method) >= stage.minimum(method)
+          and risk(evidence.sample(periods[fault.end..], since, method), standard) == :within)
+  } else {
+    result is none
+  }
+
+  claim every fault in recent.windows(periods) {
+    if is_fault(fault, periods, since, method, standard)
+        and waited(periods[fault.end..], since, method) < stage.minimum(method) {
+      result is some(it) and not it.passes()
+    }
+  }
+
+  latest = try latest_fault(periods, since, method, standard)
+  prove every earlier in 0..=latest.end {
+    waited(periods[earlier..], since, method) >= waited(periods[latest.end..], since, method)
+  } by {
+    evidence.waits_grow(periods, earlier, latest.end, since, method)
+  }
+
+  examine(evidence.sample(periods[latest.end..], since, method), method, stage, standard)
+}
+
+// A method that has had a fault is worsening until its sign-ins since then pass the stage by
+// themselves. For each such method, this gives the finding on just those sign-ins.
+pub fn worsening(
+  periods: [Period],
+  since: Moment,
+  stage: Stage,
+  standard: Standard,
+) -> List<Finding> {
+  claim every method: Method {
+    result.any(it => it.method == method)
+      == (recount(periods, since, method, stage, standard) is some(it) and not it.passes())
+  }
+
+  claim if result.is_empty() { no_fault_is_waited_out(periods, since, stage, standard) }
+
+  var found = List<Finding>()
   for method in Method.all {
-    by_count = risk(evidence.sample(counted_hours, since, method), standard)
-    by_clock = risk(evidence.sample(clock_hours, since, method), standard)
-    if by_count == :beyond or by_clock == :beyond { found.push(method) }
+    finding = recount(periods, since, method, stage, standard) else continue
+    if not finding.passes() { found.push(finding) }
   }
 
   found

@@ -72,23 +72,42 @@ test "there's no warning for failures before the stage, or for those that both v
 }
 
 fn worsening_in(readings: [Reading]) -> List<Method> {
-  worsening(ledger_of(readings).periods, hour(0), standard)
+  worsening(ledger_of(readings).periods, hour(0), stage, standard).map(it => it.method)
 }
 
 fn quiet(from: Int, to: Int) -> List<Reading> { traffic(hours(from, to), 10, 10, 10) }
 
-test "a method is worsening until three more hours have been counted" {
-  method = each(Method.all)
-  expect worsening_in(fault(hours(0, 1), method) + quiet(1, 3)) == [method]
-  expect worsening_in(fault(hours(0, 1), method) + quiet(1, 4)) == []
+test "a method is worsening until it has had its own minimum since the fault" {
+  (method, card, phone, app) =
+    each((Method.card, 999, 0, 0), (Method.phone, 0, 1999, 0), (Method.app, 0, 0, 2999))
+  one_short = fault(hours(0, 1), method) + traffic(hours(1, 100), card, phone, app)
+  expect worsening_in(one_short) == [method]
+  expect worsening_in(one_short + traffic(hours(100, 101), 1, 1, 1)) == []
+}
+
+test "a fault isn't cleared by sign-ins that are unclear, or that came before another fault" {
+  first = fault(hours(0, 1), :card)
+  healthy = traffic(hours(1, 4), 1000, 0, 0)
+  expect worsening_in(first + healthy) == []
+  expect worsening_in(first + [reading(hours(1, 4), (:card, :update), 996, 4)] + healthy) == [:card]
+  expect worsening_in(first + healthy + fault(hours(9, 10), :card) + quiet(10, 20)) == [:card]
 }
 
 test "hours that have missing data, or were never pasted, don't wait out a fault" {
-  outage = if each(true, false) { quiet(1, 6)[1..] } else { [] }
+  outage = if each(true, false) { traffic(hours(1, 6), 9000, 9000, 9000)[1..] } else { [] }
   readings = fault(hours(0, 1), :phone) + outage
   expect worsening_in(readings) == [:phone]
   expect worsening_in(readings + quiet(6, 8)) == [:phone]
-  expect worsening_in(readings + quiet(6, 9)) == []
+  expect worsening_in(readings + traffic(hours(6, 9), 0, 2000, 0)) == []
+}
+
+test "a gap doesn't split a fault into halves that are too small to count" {
+  halves = [hours(0, 1), hours(9, 10)].map(span => {
+    [reading(span, (:app, :update), 0, 3)] + traffic(span, 100, 100, 100)
+  })
+
+  expect worsening_in(halves[0]) == [] and worsening_in(halves[1]) == []
+  expect worsening_in(halves[0] + halves[1]) == [:app]
 }
 
 test "good days before a gap don't hide a fault after it" {

@@ -118,7 +118,8 @@ fn reason(status: Status) -> Text {
   unsure = findings.filter(it => it.risk == :unsure).map(it => it.method)
   match status.assessment.verdict {
     :retreat => "Failures of {words.methods(harmed)} sign-ins have risen by more than you tolerate."
-    :widen | :hold if not status.worsening.is_empty() => words.worsening(status.worsening)
+    :widen | :hold if not status.worsening.is_empty() =>
+      words.worsening(status.worsening.map(it => it.method))
     :widen if status.advice == :hold => "The stage has passed, but today is closed to steps."
     :widen => "Every method has reached its minimum, with failures inside your tolerance."
     :hold if not short.is_empty() => "The new version needs more {words.methods(short)} sign-ins."
@@ -129,7 +130,7 @@ fn reason(status: Status) -> Text {
 // A short answer, and a sentence that explains it.
 fn arrival(status: Status, now: Moment) -> (Text, Text) {
   if status.advice == :hold and not status.worsening.is_empty() {
-    return ("Can't tell yet", "The latest counts are worse than the stage's totals.")
+    return ("Can't tell yet", "The sign-ins since that fault have to pass the stage by themselves.")
   }
 
   if status.assessment.verdict != :hold {

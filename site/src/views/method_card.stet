@@ -8,7 +8,8 @@ import ../rules/verdict { Finding }
 import ../words
 import ./rise_plot { RisePlot }
 
-pub view MethodCard(finding: Finding, outlook: Outlook, is_worsening: Bool) {
+// While the method is worsening, `recount` is the finding on its sign-ins since the fault.
+pub view MethodCard(finding: Finding, outlook: Outlook, recount: Finding?) {
   live sign_ins = finding.sample.update.sign_ins()
 
   <article id="method-{finding.method.name}" class="card by-{finding.method.name}">
@@ -19,7 +20,7 @@ pub view MethodCard(finding: Finding, outlook: Outlook, is_worsening: Bool) {
         :app => <Icon name={icons.smartphone}/>
       }
       <h3>"{finding.method.label} "<small class="muted">{finding.method.product}</small></h3>
-      <Badge finding={finding} is_worsening={is_worsening}/>
+      <Badge finding={finding} is_worsening={recount is not none}/>
     </header>
     <div>
       <p class="count">
@@ -28,7 +29,7 @@ pub view MethodCard(finding: Finding, outlook: Outlook, is_worsening: Bool) {
       <div class="gauge">
         <div style.width="{min(@sign_ins * 100 / finding.minimum, 100)}%"></div>
       </div>
-      <p class="outlook muted">{expectation(outlook, finding, desk.now)}</p>
+      <p class="outlook muted">{expectation(outlook, finding, recount, desk.now)}</p>
     </div>
     if finding.comparison is some(comparison) {
       <RisePlot rise={comparison.rise} standard={desk.rollout.plan.standard}/>
@@ -67,8 +68,15 @@ view Rate(version: Str, tally: Tally, rate: Interval) {
   </div>
 }
 
-fn expectation(outlook: Outlook, finding: Finding, now: Moment) -> Text {
+fn expectation(outlook: Outlook, finding: Finding, recount: Finding?, now: Moment) -> Text {
   if finding.risk == :beyond { return "The whole interval is over your tolerance." }
+  if recount is some(it) {
+    if it.shortfall() == 0 {
+      return "Since its fault, its failures could still be too high."
+    }
+
+    return "Its count began again after a fault.\nIt needs {it.shortfall().with_commas()} more."
+  }
 
   timing = match outlook.arrival {
     some(arrival) if arrival <= now => "That's due by now."

@@ -11,7 +11,7 @@ pub view Overview() {
         <MethodCard
           finding={finding}
           outlook={status.outlooks[i]}
-          is_worsening={status.worsening.has(finding.method)}
+          recount={status.worsening.first_where(it => it.method == finding.method)}
         />
       }
     </div>
