@@ -117,3 +117,14 @@ test "every selected period is removed, and no other" {
   tab.click("Overview")
   expect tab.texts(css("#method-card .count")) == ["20 of 400 sign-ins"]
 }
+
+// A third of the update's sign-ins fail. With the last two columns swapped, it would look better.
+test "counts aren't read in the usual order under a header that gives another" {
+  tab = started()
+  rows = ["card", "phone", "app"].map(
+    it => line(8, "{it},old,490,48510") + line(8, "{it},new,1000,2000")
+  )
+  tab.click("Paste counts")
+  tab.paste("Report", "start,end,method,version,failures,successes\n" + rows.join(""))
+  expect tab.texts(css("#effect li")) == ["0 lines of new counts", "7 lines refused"]
+}
