@@ -79,3 +79,48 @@ test "what is written reads back the same, in any season" (rows: List<(u16, Cell
 
   expect parse(write(written), hour(70_000)).lines.map(it => it.reading) == written
 }
+
+type Position = Int where 0 <= it <= 5
+type Naming = usual | shouted | synonym | estonian | twice
+
+// Each column's name, two other names for it, and its cell.
+const columns: List<(Text, Text, Text, Text)> = [
+  ("from", "start", "algus", "2027-01-11 09:00"),
+  ("to", "end", "lõpp", "2027-01-11 10:00"),
+  ("method", "kind", "meetod", "card"),
+  ("version", "build", "versioon", "new"),
+  ("successes", "2xx", "õnnestunud", "900"),
+  ("failures", "5xx", "vead", "100"),
+]
+
+test "whatever its header, a line is read as it was meant or not at all" (
+  swaps: List<(Position, Position)>,
+  naming: Naming,
+  exceptions: List<(Position, Naming)>,
+) {
+  var order = copy columns
+  if each(false, true) { order.swap(4, 5) }
+  for (a, b) in swaps { order.swap(a, b) }
+  var namings = List.filled(6, naming)
+  for (at, other) in exceptions { namings[at] = other }
+
+  var names = List<Text>(), cells = List<Text>()
+  for at, (name, synonym, estonian, cell) in order {
+    names.push(match namings[at] {
+      :usual => name
+      :shouted => name.upper_ascii()
+      :synonym => synonym
+      :estonian => estonian
+      :twice => "{name},{name}"
+    })
+
+    cells.push(if namings[at] == :twice { "0,{cell}" } else { cell })
+  }
+
+  found = readings("{names.join(",")}\n{cells.join(",")}")
+  if namings.all(it => it is :usual | :shouted) {
+    expect found == [reading(hours(9, 10), (:card, :update), 900, 100)]
+  } else {
+    expect found == []
+  }
+}
