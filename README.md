@@ -24,8 +24,9 @@ sign-ins. For real work, choose **My rollout**.
    2027-01-04 09:00,2027-01-04 10:00,card,new,48,1
    ```
 
-   Semicolons and tabs work too, and a header may reorder the columns. A blank count is missing,
-   but 0 is a count. Times are Tallinn's unless they give an offset.
+   Semicolons and tabs work too, and a header may reorder the columns. It has to use each of these
+   six names once, or the lines under it are refused. A blank count is missing, but 0 is a count.
+   Times are Tallinn's unless they give an offset.
 4. Do as the board says, and record each step.
 
 The rollout is saved only in this browser. **File** downloads it, or opens a colleague's.

@@ -19,7 +19,8 @@ const words_for_missing: List<Text> = ["", "-", "–", "—", "?", "na", "n/a", 
 
 data BadLine { explanation: Text }
 
-// Each line stands or falls alone, so one mistake doesn't hold up the rest of a report.
+// A mistake in a line of counts doesn't hold up the others. One in a header stops every line under
+// it, since a guess at their order could take failures for successes.
 pub fn parse(text: Str, now: Moment) -> Report {
   separator = csv.guess_separator(text)
   var header: List<Text> = Column.all.map(it => it.name)
@@ -29,8 +30,9 @@ pub fn parse(text: Str, now: Moment) -> Report {
     {
       cells = split(line, separator)
       names = cells.map(it => it.lower_ascii())
-      if Column.all.all(it => names.has(it.name)) {
+      if is_header(names) {
         header = names
+        check_header(header)
       } else if cells.any(it => not it.is_empty()) {
         report.lines.push(Line { number, reading: parse_row(header, cells, now) })
       }
@@ -48,7 +50,26 @@ fn split(line: Str, separator: csv.Separator) -> List<Text> {
   cells.map(it => unicode.trim(it))
 }
 
+// A header in other words is known by having more cells than a title, and no method, count or time.
+fn is_header(names: [Text]) -> Bool {
+  if names.has(Column.successes.name) and names.has(Column.failures.name) { return true }
+  names.count(it => not it.is_empty()) >= 5 and not names.any(it => is_data(it))
+}
+
+fn is_data(cell: Str) -> Bool {
+  if method_named(cell) is not none or cell.to_int() is not none { return true }
+  _ = tallinn.parse(cell) catch _ { return false }
+  true
+}
+
+fn check_header(header: [Text]) {
+  column = Column.all.first_where(it => header.count(name => name == it.name) != 1) else return
+  fail BadLine { explanation: "The header needs exactly one column named “{column.name}”." }
+}
+
 fn parse_row(header: [Text], cells: [Text], now: Moment) -> Reading {
+  check_header(header)
+
   // An extra cell is usually the comma in a number such as 1,200, which shifts the counts along.
   if cells.size != header.size {
     found = cells.size.with_noun("column", "columns")
@@ -85,9 +106,12 @@ fn parse_time(text: Str) -> Moment {
   tallinn.parse(text) catch e { fail BadLine { explanation: "“{text}” {e.explanation}." } }
 }
 
-fn parse_method(text: Str) -> Method {
+fn method_named(text: Str) -> Method? {
   Method.all.first_where(it => [it.label, it.product].any(name => text.equals_no_case_ascii(name)))
-    else fail BadLine { explanation: "“{text}” isn't card, phone or app." }
+}
+
+fn parse_method(text: Str) -> Method {
+  method_named(text) else fail BadLine { explanation: "“{text}” isn't card, phone or app." }
 }
 
 fn parse_version(text: Str) -> Version {

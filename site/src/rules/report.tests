@@ -23,6 +23,24 @@ test "a header may reorder the columns, add others and come again" {
   expect mistakes("\u{feff}{header}{line}\r\n{header}{line}") == []
 }
 
+test "a bad header stops its lines, as far as the next good one" {
+  row = "{nine_to_ten},card,new,1,2"
+  text = "from,to,method,version,failed,successes\n{row}\n{write([])}{row}"
+  expect parse(text, now).lines.map(it => it.number) == [4]
+  expect mistakes(text)
+    == [1, 2].map(it => "{it}: The header needs exactly one column named “failures”.")
+}
+
+test "a title, a total or a bad line isn't taken for a header" {
+  other = each(
+    "Sign-ins,Monday,,,,",
+    "Total,all,all,all,9,1",
+    "{nine_to_ten},fax,new,-,-",
+    "a,b,app,c,-,-",
+  )
+  expect readings("{other}\n{nine_to_ten},card,new,1,2").size == 1
+}
+
 test "a blank count is missing, but zero is a count" {
   expect readings("{nine_to_ten},card,new,{each(",", "5,", ",5", "-,-", "N/A,0")}")
     == [Reading { span: hours(9, 10), cell: (:card, :update), counts: none }]
