@@ -58,6 +58,13 @@ test "harm in a period that was left out gets a warning" {
   expect advice(tab) == "Hold" and tab.has_text(css(".board .alert"), "Look into phone sign-ins.")
 }
 
+test "the warning is given however long the data has been missing" {
+  tab = started()
+  healthy = [8, 9].map(hour => hour_of(hour, "100,0", "20000,0", ",")).join("")
+  paste(tab, healthy + hour_of(10, "100,0", "500,500", ","))
+  expect tab.has_text(css(".board"), "Look into phone sign-ins.")
+}
+
 test "after a fault, a card says what its method needs to be cleared" {
   _ = test_tabs.open_blank_tab()
   wait(12h)
