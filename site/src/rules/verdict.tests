@@ -71,6 +71,28 @@ test "there's no warning for failures before the stage, or for those that both v
   expect suspects(ledger_of(shared).periods, hour(0), standard) == []
 }
 
+type Row = Int where 0 <= it <= 5
+
+test "no healthy hours before it, whole or not, hide harm in an incomplete period" (
+  method: Method,
+  earlier: List<(u16, Row?)>,
+  quiet_hours: Row,
+) {
+  var readings = List<Reading>()
+  for at, (sign_ins, missing) in earlier {
+    var report = traffic(hours(at, at + 1), sign_ins, sign_ins, sign_ins)
+    if missing is some(row) { _ = report.remove(row) }
+    readings.append(report)
+  }
+
+  end = earlier.size + 1
+  var latest = fault(hours(end - 1, end), method)
+  for at in end..end + quiet_hours { latest.append(quiet(at, at + 1)) }
+  unreported = if method == :app { Method.card } else { Method.app }
+  readings.append(latest.filter(it => it.cell.0 != unreported))
+  expect suspects(ledger_of(readings).periods, hour(0), standard) == [method]
+}
+
 fn worsening_in(readings: [Reading]) -> List<Method> {
   worsening(ledger_of(readings).periods, hour(0), stage, standard).map(it => it.method)
 }
