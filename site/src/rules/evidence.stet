@@ -128,13 +128,18 @@ pub proof fn waits_grow(
   prove identical(periods[earlier..], periods[earlier..later] + periods[later..])
 }
 
-// What the stage's incomplete periods would have added. It's only ever used to warn.
-pub fn left_out(periods: [Period], stage_start: Moment, cell: Cell) -> Tally {
-  incomplete = periods.filter(it => it.span.from >= stage_start and not it.is_complete())
-  Tally {
-    successes: incomplete.sum(period => reported(period, cell).successes),
-    failures: incomplete.sum(period => reported(period, cell).failures),
+// What the stage's latest incomplete period would have added, then its latest two, and so on.
+// They're only ever used to warn.
+pub fn left_out(periods: [Period], stage_start: Moment, method: Method) -> List<Sample> {
+  var runs = List<Sample>(), run = Sample {}
+  for period in reverse periods {
+    if period.span.from < stage_start or period.is_complete() { continue }
+    run.stable = run.stable.plus(reported(period, (method, :stable)))
+    run.update = run.update.plus(reported(period, (method, :update)))
+    runs.push(run)
   }
+
+  runs
 }
 
 // Wherever a period with a missing count falls, the evidence is the same as without it.

@@ -109,13 +109,14 @@ fn conclude(findings: [Finding]) -> Verdict {
 }
 
 // The methods that look harmful in the periods that were left out for missing data. An update may
-// break sign-ins and their reporting at once, so the operator has to hear of these.
+// break sign-ins and their reporting at once, so the operator has to hear of these. Each run of the
+// latest such periods is judged, so that healthy ones before it can't hide it.
 pub fn suspects(periods: [Period], since: Moment, standard: Standard) -> List<Method> {
   Method.all.filter(method => {
     counted = evidence.sample(periods, since, method).stable
-    uncounted = evidence.left_out(periods, since, (method, :stable))
-    update = evidence.left_out(periods, since, (method, :update))
-    risk(Sample { stable: counted.plus(uncounted), update }, standard) == :beyond
+    evidence.left_out(periods, since, method).any(run => {
+      risk(Sample { stable: counted.plus(run.stable), update: run.update }, standard) == :beyond
+    })
   })
 }
 
