@@ -1,5 +1,5 @@
 // What has been typed stays until it's saved or discarded.
-import test_tabs { BrowserTab, css, open_tab }
+import test_tabs { BrowserTab, open_tab }
 import ./page_helpers { line, started }
 
 with test_tabs
@@ -21,4 +21,49 @@ test "a look at Practice doesn't lose a plan that's being typed" {
   expect tab.value("Stage 1 card") == "400"
   tab.click("My rollout")
   expect tab.value("Stage 1 card") == "999"
+}
+
+table Entry | opener: Str    | field: Str           | text: Str {
+  report    | "Paste counts" | "Report"             | "from,to"
+  name      | "Plan"         | "Name of the update" | "4.3"
+  minimum   | "Plan"         | "Stage 2 app"        | "999"
+  reason    | "Plan"         | "Reason"             | "Vote"
+  day       | "Plan"         | "First day"          | "2027-03-07"
+}
+
+fn half_typed(entry: Entry) -> BrowserTab {
+  tab = started()
+  save_minimum(tab, "401")
+  tab.click(entry.opener)
+  tab.type(entry.field, entry.text)
+  tab
+}
+
+fn save_minimum(tab: BrowserTab, minimum: Str) {
+  tab.click("Plan")
+  tab.type("Stage 1 card", minimum)
+  tab.click("Save the plan")
+}
+
+type Interruption = section | practice | undo | other_tab
+
+test "no interruption loses what's typed in any form" {
+  entry = each(Entry.all)
+  tab = half_typed(entry)
+  tab.press("escape")
+  match each(Interruption.all) {
+    :section => tab.click("Periods")
+    :practice => for button in ["Practice", "My rollout"] { tab.click(button) }
+    :undo => tab.click("Undo")
+    :other_tab => save_minimum(open_tab("/"), "402")
+  }
+
+  tab.click(entry.opener)
+  expect tab.value(entry.field) == entry.text
+}
+
+test "the browser asks before a reload loses what's typed in any form" {
+  tab = half_typed(each(Entry.all))
+  tab.reload()
+  expect tab.browser_messages() == ["Leave site?"]
 }
