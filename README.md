@@ -29,7 +29,9 @@ sign-ins. For real work, choose **My rollout**.
    Times are Tallinn's unless they give an offset.
 4. Do as the board says, and record each step.
 
-The rollout is saved only in this browser. **File** downloads it, or opens a colleague's.
+The rollout is saved only in this browser. **File** downloads it, or opens a colleague's. What's
+typed in the plan, a blackout or a report stays until it's saved or discarded, and the browser asks
+before a reload would lose it. Nothing in Practice is saved.
 
 ## How it decides
 

@@ -1,10 +1,13 @@
 import icons { Icon }
+import router
 import widgets/dialog
 import widgets/tabs
 import widgets/toasts
 import widgets/tooltips
 import ./desk
+import ./rules/draft { Draft }
 import ./rules/rollout { Rollout }
+import ./rules/typing { PlanEntry, Typing }
 import ./views/blackouts { Blackouts }
 import ./views/board { Board }
 import ./views/handover { Handover }
@@ -32,6 +35,18 @@ table Section | label: Str {
 view Page() {
   var section = Section.overview
   var is_pasting = false
+
+  // The forms come and go, so what's typed in them is kept here: the real rollout's, then
+  // Practice's.
+  var typed =
+    List.filled(2, Typing { plan: PlanEntry(Draft(desk.rollout.name, desk.rollout.plan)) })
+  live open = if desk.is_practicing { 1 } else { 0 }
+
+  task guard_typing {
+    run while not @typed[0].is_empty()
+
+    await router.ask_before_leaving("Leave without saving what you've typed?")
+  }
 
   <div class="shell">
     <TopBar/>
@@ -69,7 +84,7 @@ view Page() {
       >
         view label(tab) { {tab.label} }
       </tabs.Tabs>
-      // The key keeps a selection or a draft from following the person into the other rollout.
+      // The key keeps a selection from following the person into the other rollout.
       <tabs.Panel id="sections" class="stack" key={desk.is_practicing}>
         match @section {
           :overview => <Overview/>
@@ -77,14 +92,16 @@ view Page() {
           :steps => <Steps/>
           :plan => {}
         }
-        // The plan is only hidden, so that what's typed in it survives a look at another section.
+        // The plan is only hidden, so that its form keeps up with the saved plan.
         <div class="planning" hidden={@section != :plan}>
-          <PlanForm key={(desk.rollout.name, desk.rollout.plan)}/>
-          <Blackouts/>
+          <PlanForm entry={edit @typed[@open].plan}/>
+          <Blackouts entry={edit @typed[@open].blackout}/>
         </div>
       </tabs.Panel>
     </main>
-    if @is_pasting { <PasteDialog on.close={@is_pasting = false}/> }
+    if @is_pasting {
+      <PasteDialog text={edit @typed[@open].report} on.close={@is_pasting = false}/>
+    }
     <dialog.ConfirmDialog/>
     <toasts.ToastList/>
     <tooltips.Tooltips/>

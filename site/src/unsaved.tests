@@ -1,6 +1,6 @@
 // What has been typed stays until it's saved or discarded.
 import test_tabs { BrowserTab, open_tab }
-import ./page_helpers { line, started }
+import ./page_helpers { line, paste, started }
 
 with test_tabs
 
@@ -66,4 +66,36 @@ test "the browser asks before a reload loses what's typed in any form" {
   tab = half_typed(each(Entry.all))
   tab.reload()
   expect tab.browser_messages() == ["Leave site?"]
+}
+
+test "it doesn't ask about what has been saved, canceled or typed in Practice" {
+  tab = half_typed(:day)
+  tab.click("Add a blackout")
+  paste(tab, line(8, "card,new,48,1"))
+  for button in ["Paste counts", "Use a blank template", "Cancel", "Practice"] { tab.click(button) }
+  tab.type("Stage 1 card", "999")
+  tab.reload()
+  expect tab.browser_messages() == []
+}
+
+test "Practice's made-up report doesn't follow the operator into their own rollout" {
+  tab = open_tab("/")
+  for button in ["Paste counts", "Use the last two hours"] { tab.click(button) }
+  tab.press("escape")
+  for button in ["My rollout", "Paste counts"] { tab.click(button) }
+  expect tab.value("Report") == ""
+}
+
+test "a form follows another tab's plan, or warns that its own changes would replace it" {
+  warning = "The saved plan has changed since you began. Saving this one will replace it."
+  tab = started()
+  other = open_tab("/")
+  tab.click("Plan")
+  save_minimum(other, "402")
+  tab.type("Stage 2 app", "999")
+  expect tab.value("Stage 1 card") == "402" and not tab.is_visible(warning)
+  save_minimum(other, "403")
+  expect tab.value("Stage 1 card") == "402" and tab.is_visible(warning)
+  tab.click("Discard changes")
+  expect tab.value("Stage 1 card") == "403" and not tab.is_visible(warning)
 }

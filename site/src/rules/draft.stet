@@ -4,20 +4,20 @@ import ./plan { Minimum, Plan, Share, Stage, Standard, Tolerance, are_widening }
 
 pub data Row { key id: Int, share: Share?, card: Minimum?, phone: Minimum?, app: Minimum? }
 
-pub data Draft { rows: List<Row>, tolerance: Tolerance?, confidence: Confidence }
+pub data Draft { name: Text, rows: List<Row>, tolerance: Tolerance?, confidence: Confidence }
 
 pub table Flaw | explanation: Str {
   blank_field  | "Fill in every field."
   same_share   | "Give each stage a different share of users."
 }
 
-pub fn Draft.new(from: Plan) -> Draft {
+pub fn Draft.new(name: Str, from: Plan) -> Draft {
   rows = List.filled_by(from.stages.size, id => {
     Stage { share, card, phone, app } = from.stages[id]
     Row { id, share, card, phone, app }
   })
 
-  Draft { rows, tolerance: from.standard.tolerance, confidence: from.standard.confidence }
+  Draft { name, rows, tolerance: from.standard.tolerance, confidence: from.standard.confidence }
 }
 
 // A new stage begins with the last one's minimums.

@@ -1,11 +1,11 @@
 // The days on which no step forward may be taken.
 import icons { Icon }
-import time { Date }
 import ../desk
 import ../rules/calendar { Blackout }
+import ../rules/typing { BlackoutEntry }
 import ../words
 
-pub view Blackouts() {
+pub view Blackouts(edit entry: BlackoutEntry) {
   live closed = desk.rollout.calendar
 
   <section id="blackouts" class="card stack" tabindex="-1">
@@ -25,7 +25,7 @@ pub view Blackouts() {
         </li>
       }
     </ul>
-    <NewBlackout/>
+    <NewBlackout entry={edit @entry}/>
     <label>
       "Days to keep clear before each blackout"
       <input
@@ -46,39 +46,37 @@ pub view Blackouts() {
   </section>
 }
 
-view NewBlackout() {
-  var reason = ""
-  var first: Date? = none
-  var last: Date? = none
+view NewBlackout(edit entry: BlackoutEntry) {
   var problem: Text? = none
 
   fn submit() {
-    from = @first else {
+    from = @entry.first else {
       @problem = "Choose its first day."
       return
     }
 
-    to = @last else from
+    to = @entry.last else from
     if to < from {
       @problem = "Its last day can't be before its first."
       return
     }
 
     add(Blackout {
-      reason: if @reason.is_blank() { "Freeze" } else { @reason.trim() },
+      reason: if @entry.reason.is_blank() { "Freeze" } else { @entry.reason.trim() },
       first: from,
       last: to,
     })
 
-    (@reason, @first, @last, @problem) = ("", none, none, none)
+    @entry = BlackoutEntry {}
+    @problem = none
   }
 
   <form aria-label="New blackout" on.submit={submit()}>
     <label class="whole">
-      "Reason" <input maxlength="60" placeholder="Freeze" value={edit @reason}/>
+      "Reason" <input maxlength="60" placeholder="Freeze" value={edit @entry.reason}/>
     </label>
-    <label>"First day" <input type="date" value={edit @first}/></label>
-    <label>"Last day, if later" <input type="date" value={edit @last}/></label>
+    <label>"First day" <input type="date" value={edit @entry.first}/></label>
+    <label>"Last day, if later" <input type="date" value={edit @entry.last}/></label>
     if @problem is some(problem) { <p class="whole alert danger" role="alert">{problem}</p> }
     <div class="whole"><button><Icon name={icons.plus}/>"Add a blackout"</button></div>
   </form>

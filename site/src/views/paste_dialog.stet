@@ -9,18 +9,22 @@ import ../rules/traffic
 
 const most_mistakes_shown = 5
 
-pub view PasteDialog(on.close) {
-  var text = ""
+pub view PasteDialog(edit text: Text, on.close) {
   live effect = preview.of(desk.rollout.ledger, @text, desk.now)
 
   fn add() {
     Preview { readings, periods, .. } = copy @effect
     desk.change(it => { _ = it.ledger.paste(readings) })
     toasts.show("Pasted {periods.with_noun("period", "periods")}.", kind: :success)
+    clear_and_close()
+  }
+
+  fn clear_and_close() {
+    @text = ""
     on.close()
   }
 
-  // A click outside an AlertDialog does nothing, so a stray one can't lose the text.
+  // A click outside an AlertDialog does nothing, and Escape keeps the text for next time.
   <dialog.AlertDialog class="paste" aria-label="Paste a report" on.close={on.close()}>
     <form on.submit={add()}>
       <h2>"Paste a report"</h2>
@@ -45,7 +49,7 @@ pub view PasteDialog(on.close) {
             if desk.is_practicing { "Use the last two hours" } else { "Use a blank template" }
           </button>
         }
-        <button type="button" on.click={on.close()}>"Cancel"</button>
+        <button type="button" on.click={clear_and_close()}>"Cancel"</button>
         <button class="primary" disabled={@effect.periods == 0}>"Add the counts"</button>
       </footer>
     </form>

@@ -5,25 +5,30 @@ import ../desk
 import ../rules/draft { Draft, Flaw }
 import ../rules/intervals { Confidence }
 import ../rules/rollout { Refusal }
+import ../rules/typing { PlanEntry }
 import ../words
 
-pub view PlanForm() {
-  var name = copy desk.rollout.name
-  var form = Draft(desk.rollout.plan)
+pub view PlanForm(edit entry: PlanEntry) {
   var problem: Text? = none
-  live is_changed = @name != desk.rollout.name or @form != Draft(desk.rollout.plan)
+  live saved = Draft(desk.rollout.name, desk.rollout.plan)
+  live is_changed = @entry.is_changed()
+
+  task follow_saved_plan {
+    restart on @saved, @is_changed
+
+    @entry.follow(@saved)
+  }
 
   fn start_over() {
-    @name = copy desk.rollout.name
-    @form = Draft(desk.rollout.plan)
+    @entry = PlanEntry(@saved)
     @problem = none
   }
 
   fn save() {
-    title: Text = @name.trim()
+    title: Text = @entry.form.name.trim()
     {
       if title.is_empty() { fail Flaw.blank_field }
-      revised = @form.finish()
+      revised = @entry.form.finish()
       desk.change(it => {
         it.replan(revised)
         it.name = copy title
@@ -40,27 +45,32 @@ pub view PlanForm() {
 
   <form id="plan" class="card" aria-label="Stages and tolerance" on.submit={save()}>
     <h2>"Stages and tolerance"</h2>
-    <label>"Name of the update" <input maxlength="80" value={edit @name}/></label>
-    <Stages form={edit @form}/>
+    <label>"Name of the update" <input maxlength="80" value={edit @entry.form.name}/></label>
+    <Stages form={edit @entry.form}/>
     <div class="pair">
       <label>
         "Tolerated rise in failures"
         <input
           aria-label="Tolerated rise in failures"
           inputmode="decimal"
-          value={edit @form.tolerance}
+          value={edit @entry.form.tolerance}
         />
         <small>"In percentage points. At 1.5, a rate of 2% may become 3.5%."</small>
       </label>
       <label>
         "Confidence"
-        <select aria-label="Confidence" value={edit @form.confidence}>
+        <select aria-label="Confidence" value={edit @entry.form.confidence}>
           for choice in Confidence.all { <option value={choice.name}>"{choice.percent}%"</option> }
         </select>
         <small>"Each paste is another chance of a fluke, so keep this high."</small>
       </label>
     </div>
     if @problem is some(problem) { <p class="alert danger" role="alert">{problem}</p> }
+    if @is_changed and @entry.base != @saved {
+      <p class="alert warning" role="alert">
+        "The saved plan has changed since you began. Saving this one will replace it."
+      </p>
+    }
     <div class="row">
       <button class="primary" disabled={not @is_changed}>"Save the plan"</button>
       if @is_changed {
