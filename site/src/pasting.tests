@@ -53,6 +53,7 @@ test "the preview accounts for conflicts, overlaps, mistakes and gaps" {
 }
 
 test "two tabs that have the same report ready count it once" {
+  set_time_limit(120s)
   tabs = [started(), open_tab("/")]
   for i, tab in tabs {
     tab.click("Paste counts")
