@@ -112,6 +112,17 @@ test "a blackout needs only a first day, can't run backward and is listed once" 
   expect next_step(tab) == ["Hold", "Tue 2 Mar"]
 }
 
+test "a double click removes one blackout, and not the one that moves up into its place" {
+  tab = planning()
+  add_blackout(tab, "Drill", "2027-03-03", "")
+  add_blackout(tab, "Vote", "2027-03-07", "")
+
+  // Asking for a box moves the test to a browser with layout, where rows really move.
+  _ = tab.bounding_box("Remove Drill")
+  tab.double_click("Remove Drill")
+  expect tab.texts(css("#blackouts li small")) == ["Sun 7 Mar 2027"]
+}
+
 test "the log gives a step's evidence, and erasing a step returns to its stage" {
   tab = planning()
   tab.click("Widen to 10%")
