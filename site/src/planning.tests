@@ -123,6 +123,27 @@ test "a double click removes one blackout, and not the one that moves up into it
   expect tab.texts(css("#blackouts li small")) == ["Sun 7 Mar 2027"]
 }
 
+test "a double click removes just one row, in every list whose rows have a button for that" {
+  set_time_limit(120s)
+  (section, button, rows) = each(
+    ("Plan", "Remove stage 2", ".stages .icon.ghost"),
+    ("Steps", "Erase this step", "#steps li"),
+    ("Plan", "Remove Day 4", "#blackouts li"),
+  )
+
+  tab = planning()
+  for day in 3..=5 { add_blackout(tab, "Day {day}", "2027-03-0{day}", "") }
+  for move in ["Withdraw the update", "Start at 2%", "Withdraw the update"] {
+    tab.click(move)
+    tab.click("Record the step")
+  }
+
+  tab.click(section)
+  before = tab.bounding_boxes(css(rows)).size
+  tab.double_click(button)
+  expect tab.count(css(rows)) == before - 1
+}
+
 test "the log gives a step's evidence, and erasing a step returns to its stage" {
   tab = planning()
   tab.click("Widen to 10%")
