@@ -112,17 +112,6 @@ test "a blackout needs only a first day, can't run backward and is listed once" 
   expect next_step(tab) == ["Hold", "Tue 2 Mar"]
 }
 
-test "a double click removes one blackout, and not the one that moves up into its place" {
-  tab = planning()
-  add_blackout(tab, "Drill", "2027-03-03", "")
-  add_blackout(tab, "Vote", "2027-03-07", "")
-
-  // Asking for a box moves the test to a browser with layout, where rows really move.
-  _ = tab.bounding_box("Remove Drill")
-  tab.double_click("Remove Drill")
-  expect tab.texts(css("#blackouts li small")) == ["Sun 7 Mar 2027"]
-}
-
 test "a double click removes just one row, in every list whose rows have a button for that" {
   set_time_limit(120s)
   (section, button, rows) = each(
@@ -139,6 +128,8 @@ test "a double click removes just one row, in every list whose rows have a butto
   }
 
   tab.click(section)
+
+  // Asking for boxes moves the test to a browser with layout, where rows really move.
   before = tab.bounding_boxes(css(rows)).size
   tab.double_click(button)
   expect tab.count(css(rows)) == before - 1

@@ -12,7 +12,8 @@ pub view Blackouts(edit entry: BlackoutEntry) {
     <h2>"Blackout dates"</h2>
     <p class="muted">"No stage begins on these days. You can always retreat."</p>
     <ul class="list">
-      for i, blackout in @closed.blackouts key i {
+      // A row that moves up gets a new button, which ignores the rest of a double click.
+      for i, blackout in @closed.blackouts key (i, blackout) {
         <li>
           <div>{blackout.reason}<small>"{words.days(blackout)} {blackout.last.year}"</small></div>
           <button
