@@ -87,6 +87,13 @@ test "an update can be withdrawn on a closed day, but not started again on one" 
   expect tab.is_visible("That day is too close to the blackout for “Tax returns open”.")
 }
 
+test "on a closed day, the page doesn't tell the operator to start" {
+  tab = open_tab("/")
+  for button in ["Withdraw the update", "Record the step", "Start at 2%"] { tab.click(button) }
+  expect not tab.has_text(css("dialog"), "Make the change")
+  expect tab.count(css(".board .urged")) == 0
+}
+
 test "my rollout outlasts a reload, and practice leaves it alone" {
   tab = started()
   mine = tab.stored(:local, "rollout")
