@@ -47,17 +47,17 @@ test "a widening is still recorded after another tab pastes a healthy hour" {
   expect tab.texts(css("#track [aria-current]")) == ["10% of users, now"]
 }
 
-fn black_out_tomorrow() {
+fn black_out(day: Str) {
   other = open_tab("/")
   other.click("Plan")
-  other.type("First day", "2027-03-02")
+  other.type("First day", day)
   other.click("Add a blackout")
   other.close()
 }
 
 test "a widening is refused if its dialog is left open into a blackout" {
   tab = about_to_widen(after: 12h + 59m)
-  black_out_tomorrow()
+  black_out("2027-03-02")
   wait(2m)
   expect tab.is_visible("It's Tue 2 Mar, 00:01 in Tallinn.") and advice(tab) == "Hold"
   expect_refusal(tab, "Hold for now. Today is blacked out for “Freeze”.")
@@ -66,7 +66,7 @@ test "a widening is refused if its dialog is left open into a blackout" {
 // The page reads the clock every 20 seconds, so its next reading here would be at 00:00:15.
 test "a widening is refused in the first seconds of a blackout, before the board has noticed" {
   tab = about_to_widen(after: 12h + 59m + 55s)
-  black_out_tomorrow()
+  black_out("2027-03-02")
   wait(10s)
   expect advice(tab) == "Widen"
   expect_refusal(tab, "Hold for now. Today is blacked out for “Freeze”.")
@@ -92,4 +92,29 @@ test "two tabs that record the same retreat, or the same start, record it once" 
     expect_refusal(tabs[1], problem)
     tabs[1].click("Cancel")
   }
+}
+
+type Meanwhile = nothing | blackout | fault | same_step
+
+test "a dialog says to make a change exactly when it would then record it" {
+  move = each("Start at 2%", "Widen to 10%", "Withdraw the update")
+  tab = about_to_widen()
+  tab.click("Cancel")
+  if move == "Start at 2%" {
+    for button in ["Withdraw the update", "Record the step"] { tab.click(button) }
+  }
+
+  tab.click(move)
+  other = open_tab("/")
+  match each(Meanwhile.all) {
+    :nothing => {}
+    :blackout => black_out("2027-03-01")
+    :fault => paste(other, hour_of(12, "10,0", "50,50", "10,0"))
+    :same_step => for button in [move, "Record the step"] { other.click(button) }
+  }
+
+  is_asked_for = tab.has_text(css("dialog"), "Make the change")
+  saved = tab.stored(:local, "rollout")
+  tab.click("Record the step")
+  expect is_asked_for == (tab.stored(:local, "rollout") != saved)
 }
