@@ -5,7 +5,7 @@ import ../rules/status { Status }
 import ../rules/tallinn
 import ../rules/verdict { Verdict }
 import ../words
-import ./step_dialog { Move, StepDialog, label }
+import ./step_dialog { Move, StepDialog, label, may_make }
 
 table headline(advice: Verdict) -> Str {
   :hold    => "Hold"
@@ -63,7 +63,7 @@ view Moves(on.choose: Move) {
 
   <div class="row">
     if desk.rollout.audience() == :nobody {
-      <button class="urged" on.click={on.choose(:start)}>{label(:start, desk.rollout)}</button>
+      <button class.urged={may_make(:start)} on.click={on.choose(:start)}>{label(:start, desk.rollout)}</button>
     } else {
       if @advice == :widen {
         <button class="urged widen" on.click={on.choose(:widen)}>

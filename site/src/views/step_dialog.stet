@@ -15,6 +15,15 @@ pub fn label(move: Move, rollout: Rollout) -> Text {
   }
 }
 
+// Whether a move that was made now would be recorded.
+pub fn may_make(move: Move) -> Bool {
+  match move {
+    :start => desk.rollout.audience() == :nobody and desk.rollout.calendar.is_open(tallinn.date(desk.now))
+    :widen => desk.stage?.advice == :widen
+    :retreat => desk.rollout.audience() != :nobody
+  }
+}
+
 pub view StepDialog(move: Move, on.close) {
   var time = tallinn.format("%F %H:%M", desk.now)
   var problem: Text? = none
@@ -44,7 +53,11 @@ pub view StepDialog(move: Move, on.close) {
     <form on.submit={record()}>
       <h2>{label(move, desk.rollout)}</h2>
       <p>
-        "Make the change in your own deployment tool, and record it here. "
+        if may_make(move) {
+          "Make the change in your own deployment tool, and record it here. "
+        } else {
+          <strong>"Don't make this change now, since the board is against it. "</strong>
+        }
         "A stage only counts the periods that begin at or after its step."
       </p>
       <label>"When, in Tallinn time" <input value={edit @time}/></label>
