@@ -35,6 +35,11 @@ test "a file is refused if its periods overlap, or its running stage isn't plann
   expect tab.is_visible("That file isn't a rollout, or it has been damaged.")
 }
 
+test "a file is refused if a slip in a year has made a period far too long" {
+  tab = opened_elsewhere(downloaded().replace(`"from":"2027-03-01T06`, `"from":"2026-03-01T06`))
+  expect tab.is_visible("That file isn't a rollout, or it has been damaged.")
+}
+
 test "a file from the future is refused" {
   (past, future) = each(
     ("2027", "2028"),
