@@ -1,5 +1,5 @@
 import test_tabs { BrowserTab, css, open_tab }
-import ./page_helpers { advice, hour_of, paste, started }
+import ./page_helpers { advice, hour_of, line, paste, started }
 
 with test_tabs
 
@@ -38,6 +38,26 @@ test "a file is refused if its periods overlap, or its running stage isn't plann
 test "a file is refused if a slip in a year has made a period far too long" {
   tab = opened_elsewhere(downloaded().replace(`"from":"2027-03-01T06`, `"from":"2026-03-01T06`))
   expect tab.is_visible("That file isn't a rollout, or it has been damaged.")
+}
+
+// The limits fall between the first two starts, and between the two ends.
+test "a file may have just those periods that could be pasted" {
+  from = each(
+    "2027-02-22T07:00",
+    "2027-02-22T06:59",
+    "2027-03-01T07:00",
+    "2027-03-01T08:00",
+    "0027-03-01T07:00",
+  ) + ":00.000Z"
+  to = each("2027-03-01T08:00", "2027-03-01T10:00") + ":00.000Z"
+  tab = started()
+  paste(tab, line(3, "card,new,1,0"))
+  saved = tab.stored(:local, "rollout") else panic("a paste is saved")
+  file = saved.replace("2027-03-01T01:00:00.000Z", from).replace("2027-03-01T02:00:00.000Z", to)
+
+  for button in ["Undo", "Paste counts"] { tab.click(button) }
+  tab.paste("Report", "{from},{to},card,new,1,0")
+  expect opened_elsewhere(file).is_visible("Replace") == tab.is_enabled("Add the counts")
 }
 
 test "a file from the future is refused" {
