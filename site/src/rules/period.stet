@@ -26,6 +26,12 @@ pub data Span is Json { from: Moment, to: Moment } where from < to
 
 pub fn Span.overlaps(self, other: Span) -> Bool { @from < other.to and other.from < @to }
 
+// A longer period is most likely a mistyped date, and would shut out every period inside it. This
+// is a week, with the extra hour that comes when the clocks go back.
+const longest_period = 169h
+
+pub fn Span.is_too_long_for_a_period(self) -> Bool { @to - @from > longest_period }
+
 pub type Cell = (Method, Version)
 
 pub const all_cells: List<Cell> = [

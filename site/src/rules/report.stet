@@ -11,10 +11,6 @@ pub data Report { lines: List<Line> = [], mistakes: List<Mistake> = [] }
 // This is their order in a report that has no header.
 type Column = from | to | method | version | successes | failures
 
-// A longer period is most likely a mistyped date, and would shut out every period inside it. This
-// is a week, with the extra hour that comes when the clocks go back.
-const longest_period = 169h
-
 const words_for_missing: List<Text> = ["", "-", "–", "—", "?", "na", "n/a", "null"]
 
 data BadLine { explanation: Text }
@@ -95,11 +91,12 @@ fn parse_span(start: Str, end: Str, now: Moment) -> Span {
   }
 
   if to > now { fail BadLine { explanation: "The period hasn't ended yet." } }
-  if to - from > longest_period {
+  span = Span { from, to }
+  if span.is_too_long_for_a_period() {
     fail BadLine { explanation: "The period is longer than a week." }
   }
 
-  Span { from, to }
+  span
 }
 
 fn parse_time(text: Str) -> Moment {

@@ -33,12 +33,17 @@ fn download() {
   menus.close_popover()
 }
 
+fn decode(text: Str) -> Rollout? {
+  found = try json.try_decode<Rollout>(text)
+  if found.ledger.periods.any(it => it.span.is_too_long_for_a_period()) { none } else { found }
+}
+
 action open_file(file: File) {
   queue if running
 
   menus.close_popover()
   text = await Files.read_text(file) else ""
-  opened = json.try_decode<Rollout>(text) else {
+  opened = decode(text) else {
     toasts.show("That file isn't a rollout, or it has been damaged.", kind: :error)
     return
   }
