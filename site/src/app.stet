@@ -32,6 +32,7 @@ table Section | label: Str {
   plan        | "Plan"
 }
 
+// allow(old-index): the two items of `typed` never move.
 view Page() {
   var section = Section.overview
   var is_pasting = false
