@@ -63,7 +63,9 @@ view Moves(on.choose: Move) {
 
   <div class="row">
     if desk.rollout.audience() == :nobody {
-      <button class.urged={may_make(:start)} on.click={on.choose(:start)}>{label(:start, desk.rollout)}</button>
+      <button class.urged={may_make(:start)} on.click={on.choose(:start)}>
+        {label(:start, desk.rollout)}
+      </button>
     } else {
       if @advice == :widen {
         <button class="urged widen" on.click={on.choose(:widen)}>

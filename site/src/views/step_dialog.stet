@@ -18,7 +18,8 @@ pub fn label(move: Move, rollout: Rollout) -> Text {
 // Whether a move that was made now would be recorded.
 pub fn may_make(move: Move) -> Bool {
   match move {
-    :start => desk.rollout.audience() == :nobody and desk.rollout.calendar.is_open(tallinn.date(desk.now))
+    :start =>
+      desk.rollout.audience() == :nobody and desk.rollout.calendar.is_open(tallinn.date(desk.now))
     :widen => desk.stage?.advice == :widen
     :retreat => desk.rollout.audience() != :nobody
   }
