@@ -1,5 +1,7 @@
+import clock { FakeClock }
 import test_tabs { css, open_tab }
 import ./page_helpers { advice, started }
+import ./rules/tallinn
 
 with test_tabs
 
@@ -136,6 +138,17 @@ test "the page keeps Tallinn's time wherever it's opened" {
   tab.click("My rollout")
   test_tabs.wait(90m + 30s)
   expect tab.is_visible("It's Mon 1 Mar, 12:30 in Tallinn.")
+}
+
+test "an update can be withdrawn in the hour that comes twice" {
+  half_past_three = tallinn.parse("2027-10-31 03:30{each("+03:00", "+02:00")}")
+  var that_night = FakeClock { ms: half_past_three.ms() }
+  with Clock = edit that_night {
+    tab = started()
+    tab.click("Withdraw the update")
+    tab.click("Record the step")
+    expect advice(tab) == "Withdrawn"
+  }
 }
 
 test "a saved rollout that can't be read is reported" {
