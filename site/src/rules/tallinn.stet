@@ -35,3 +35,6 @@ pub fn parse(text: Str) -> Moment {
     :skipped(_, _) => fail BadTime.skipped
   }
 }
+
+// Writes a time to the minute, so that `parse` reads it back.
+pub fn write(moment: Moment) -> Text { format("%F %H:%M", moment) }

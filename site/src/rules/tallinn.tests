@@ -36,3 +36,10 @@ test "a day begins at 22:00 UTC in winter, and at 21:00 in summer" {
   expect date(parse(start)) == Date.parse(day)
   expect date(parse(start) - 1ms).plus_days(1) == Date.parse(day)
 }
+
+test "every half hour of a year reads back as it was written" {
+  for half_hours in 0..366 * 48 {
+    moment = hour(0) + 30m * half_hours
+    expect parse(write(moment)) == moment
+  }
+}

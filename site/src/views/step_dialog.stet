@@ -26,7 +26,7 @@ pub fn may_make(move: Move) -> Bool {
 }
 
 pub view StepDialog(move: Move, on.close) {
-  var time = tallinn.format("%F %H:%M", desk.now)
+  var time = tallinn.write(desk.now)
   var problem: Text? = none
 
   fn record() {
