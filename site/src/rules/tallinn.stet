@@ -36,5 +36,9 @@ pub fn parse(text: Str) -> Moment {
   }
 }
 
-// Writes a time to the minute, so that `parse` reads it back.
-pub fn write(moment: Moment) -> Text { format("%F %H:%M", moment) }
+// Writes a time to the minute, with its offset only if `parse` needs that to read it back.
+pub fn write(moment: Moment) -> Text {
+  plain = format("%F %H:%M", moment)
+  _ = parse(plain) catch _ { return format("%F %H:%M%:z", moment) }
+  plain
+}
