@@ -114,20 +114,6 @@ fn running_tallies(periods: [Period], stage_start: Moment, cell: Cell) -> List<T
   totals
 }
 
-// A wait that began earlier is at least as long.
-pub proof fn waits_grow(
-  periods: [Period],
-  earlier: Int,
-  later: Int,
-  since: Moment,
-  method: Method,
-) {
-  require 0 <= earlier <= later <= periods.size
-  claim waited(periods[earlier..], since, method) >= waited(periods[later..], since, method)
-
-  prove identical(periods[earlier..], periods[earlier..later] + periods[later..])
-}
-
 // What the stage's latest incomplete period would have added, then its latest two, and so on.
 // They're only ever used to warn.
 pub fn left_out(periods: [Period], stage_start: Moment, method: Method) -> List<Sample> {

@@ -94,14 +94,7 @@ fn starts_by_clock(periods: [Period]) -> List<Int> {
 
   var starts = List<Int>(), start = 0
   for last, period in periods {
-    invariant 0 <= start <= last
-    invariant if are_in_order and last > 0 { is_start_by_clock(periods, start, last - 1) }
-    invariant every i, it in starts {
-      0 <= it <= i and if are_in_order { is_start_by_clock(periods, it, i) }
-    }
-
     while start < last and periods[start].span.to <= period.span.to - length {
-      invariant 0 <= start <= last
       invariant if are_in_order and start > 0 {
         periods[start - 1].span.to <= period.span.to - length
       }

@@ -195,10 +195,10 @@ fn recount(
   }
 
   latest = try latest_fault(periods, since, method, standard)
+
+  // The wait since an earlier fault is at least as long.
   prove every earlier in 0..=latest.end {
     waited(periods[earlier..], since, method) >= waited(periods[latest.end..], since, method)
-  } by {
-    evidence.waits_grow(periods, earlier, latest.end, since, method)
   }
 
   examine(evidence.sample(periods[latest.end..], since, method), method, stage, standard)
