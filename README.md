@@ -45,9 +45,10 @@ one's, over the stage's periods (Wilson's intervals, combined by Newcombe's meth
 - **Hold** otherwise. A stage that has passed also holds on a closed day, and while a method is
   *worsening*.
 
-A method has a *fault* if any three hours of the stage would call for a retreat by themselves. Across
-a gap, that's tried with both three counted hours and three by the clock. The method is then
-worsening until its sign-ins since the fault pass the stage by themselves, minimum and all.
+A method has a *fault* if the three hours up to the end of any counted period would call for a
+retreat by themselves. A period that's partly in them is taken whole, and across a gap it tries both
+three counted hours and three by the clock. The method is then worsening until its sign-ins since
+the fault pass the stage by themselves, minimum and all.
 
 The forecast learns each method's traffic by the hour, for weekdays and weekends, from the last two
 weeks that were pasted. It looks up to 90 days ahead, and never decides whether a stage has passed.
@@ -74,7 +75,7 @@ These are **proved** of the functions in `site/src/rules`, for every input on wh
   each one whose place is free. Removing a period leaves the others as they were.
 - **A period with missing data adds nothing to the wait,** for any method, until it has all six
   pairs of counts. Nor does it help to clear a fault.
-- **No step forward is recorded on a closed day,** which is a blackout date, or a lead-up day or
+- **No step forward can be dated to a closed day,** which is a blackout date, or a lead-up day or
   weekend that's kept clear. The suggested day is never one. A closed day never stops a retreat.
 
 It's also proved, by Stet's experimental model of a page, that the two commands which discard a
@@ -90,32 +91,49 @@ These are **only tested**:
 - Finding the date in Tallinn, on which every rule about closed days rests.
 - The forecast, including whether a day is suggested at all, and the warning about missing data.
 - That the page gives the rules the right rollout and time, and shows what they answer. That covers
-  saving and the use of two tabs.
+  saving, unsaved typing and the use of two tabs.
 - Undo and files. Both put back a whole rollout, without judging its steps again.
 
 When a saved rollout or a file is read, it's **checked at run time** that its periods don't overlap,
-its steps are in order and its running stage is planned. No recorded step is judged again if its
-periods are removed or a blackout is added, and erasing a retreat returns to the stage before it
-on any day.
+its steps are in order and its running stage is planned. A file is also refused if it has a time in
+the future, or a period of over a week.
+
+## Questions for the owner
+
+The brief doesn't settle these. In the first four, the board says **Widen** for an update that may
+be harmful, and every proved rule is kept. So answer them before relying on the page.
+
+1. **Should harm in a period with missing data hold the stage?** It only raises a warning, which
+   can stand beside Widen. The alternative is to hold until that period is completed or removed.
+2. **Should failed sign-ins count toward a minimum?** They do. So if cards are down on both
+   versions, card passes without one successful sign-in. The alternative is to count successes.
+3. **Should the versions be compared period by period?** Their totals are compared. So an outage
+   in an hour when only the old version had sign-ins can pass an update that fails 8% of the time,
+   against 1%. The alternative is to weigh each period by the new version's sign-ins.
+4. **How old may the counts be?** A stage that passed a month ago still says Widen, with nothing
+   pasted since. The alternative is a limit in the plan.
+5. **Should a correction be judged, or leave a trace?** Neither happens. A looser plan or a removed
+   period can turn Retreat into Widen. Erasing or undoing a retreat returns to its stage even in a
+   blackout, and an edited file can skip stages. The alternative is to ask first, and keep a log.
+6. **Should a widening that was made against the advice be recordable?** It's refused, as is one
+   that's written down late while the board says Hold. The page then goes on judging the old stage.
+7. **Should the intervals allow for being looked at after every paste?** They don't, and they treat
+   one person's retries as separate sign-ins. Both make a fluke likelier than the stated confidence
+   suggests, which is why that starts at 99%. Wider intervals would mean longer waits.
 
 ## Choices and limits
 
-The brief leaves these open, so they're also questions for the service's owner.
-
 - A fault costs a method its whole minimum again, even if it was one person's five failures at
   night. No date is forecast until it's cleared.
-- A widening that was made earlier can't be written down while the board says Hold.
 - A retreat withdraws the update from everyone, and doesn't go back one stage. A new try begins at
   the first stage.
 - Each stage counts from zero. A period that straddles a step counts for neither stage.
 - Different counts for a known period are refused. To correct one, remove it under **Periods** and
   paste it again. A period is also refused if it hasn't ended, or is longer than a week.
-- Failures in periods with missing data raise a warning, but don't change the advice.
-- The plan can be changed while a stage runs, and the stage is then judged by the new plan.
-- The intervals aren't corrected for being looked at after every paste, and they treat one person's
-  retries as separate sign-ins. Both make a fluke likelier than the stated confidence suggests,
-  which is why that starts at 99%.
-- If two tabs save within a few milliseconds of each other, one's change may be lost.
+- The forecast says when the sign-ins should happen, and not when they'll be reported. With daily
+  reports, the evidence can come up to two days later.
+- If two tabs save within a few milliseconds of each other, one's change may be lost. So may the last
+  minute's saves, if the browser is killed.
 
 ## The code
 
