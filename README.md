@@ -13,8 +13,8 @@ It's a web page with no server, written in Stet, whose pages are experimental. S
 It first opens on **Practice**, a made-up service where you can skip ahead in time or break phone
 sign-ins. For real work, choose **My rollout**.
 
-1. Under **Plan**, set the stages, each method's minimum, the tolerated rise in failures and the
-   blackouts. The figures that it comes with are only examples.
+1. Under **Plan**, set the stages, each method's minimum, the tolerated rise in failures, the age
+   limit for counts and the blackouts. The figures that it comes with are only examples.
 2. Give the update to the first users with your own tools, and record the start.
 3. **Paste counts** as they come. A period has six lines, like these two:
 
@@ -40,15 +40,29 @@ one's, over the stage's periods (Wilson's intervals, combined by Newcombe's meth
 
 - **Retreat** if any method's whole interval is over the tolerance, with at least five failures.
   That waits for no minimum.
-- **Widen** if every method has its minimum of sign-ins on the new version, failed ones included,
-  and every interval is at or under the tolerance.
-- **Hold** otherwise. A stage that has passed also holds on a closed day, and while a method is
-  *worsening*.
+- **Widen** if every method has its minimum of *successful* sign-ins on the new version, and is
+  inside the tolerance twice over: its interval is at or under it, and so is its rise *like with
+  like*. Failure rates use all attempts.
+- **Hold** otherwise. A stage that has passed also holds on a closed day, while a method is
+  *worsening*, and while a method's counts are *stale*.
 
-A method has a *fault* if the three hours up to the end of any counted period would call for a
-retreat by themselves. A period that's partly in them is taken whole, and across a gap it tries both
-three counted hours and three by the clock. The method is then worsening until its sign-ins since
-the fault pass the stage by themselves, minimum and all.
+**Like with like,** the new version's attempts in each counted period are expected to fail at that
+period's old rate, or not at all if it had no old attempts. The rise is the new failures less those
+expected, divided by the new attempts.
+
+**Counts are stale** unless the method has a successful new-version sign-in in a counted period that
+ended no longer ago than the plan's age limit. That's from 1 to 720 whole hours, and starts at 24,
+also for older saves and files. Newer counts lift the hold, and the earlier ones still count.
+
+**A fault** makes a method worsening until its counted sign-ins since then pass the stage by
+themselves, minimum and all. There are two kinds:
+
+- The three hours up to the end of a counted period would call for a retreat by themselves. A period
+  that's partly in them is taken whole, and across a gap it tries both three counted hours and three
+  by the clock.
+- There's harm in periods that aren't counted, because they have missing data or straddle the
+  stage's start. The board warns of it until it's cleared. Healthy uncounted periods neither clear
+  it nor renew it, and a period that comes to be counted is judged as usual.
 
 The forecast learns each method's traffic by the hour, for weekdays and weekends, from the last two
 weeks that were pasted. It looks up to 90 days ahead, and never decides whether a stage has passed.
@@ -98,31 +112,16 @@ When a saved rollout or a file is read, it's **checked at run time** that its pe
 its steps are in order and its running stage is planned. A file is also refused if it has a time in
 the future, or a period of over a week.
 
-## Questions for the owner
-
-The brief doesn't settle these. In the first four, the board says **Widen** for an update that may
-be harmful, and every proved rule is kept. So answer them before relying on the page.
-
-1. **Should harm in a period with missing data hold the stage?** It only raises a warning, which
-   can stand beside Widen. The alternative is to hold until that period is completed or removed.
-2. **Should failed sign-ins count toward a minimum?** They do. So if cards are down on both
-   versions, card passes without one successful sign-in. The alternative is to count successes.
-3. **Should the versions be compared period by period?** Their totals are compared. So an outage
-   in an hour when only the old version had sign-ins can pass an update that fails 8% of the time,
-   against 1%. The alternative is to weigh each period by the new version's sign-ins.
-4. **How old may the counts be?** A stage that passed a month ago still says Widen, with nothing
-   pasted since. The alternative is a limit in the plan.
-5. **Should a correction be judged, or leave a trace?** Neither happens. A looser plan or a removed
-   period can turn Retreat into Widen. Erasing or undoing a retreat returns to its stage even in a
-   blackout, and an edited file can skip stages. The alternative is to ask first, and keep a log.
-6. **Should a widening that was made against the advice be recordable?** It's refused, as is one
-   that's written down late while the board says Hold. The page then goes on judging the old stage.
-7. **Should the intervals allow for being looked at after every paste?** They don't, and they treat
-   one person's retries as separate sign-ins. Both make a fluke likelier than the stated confidence
-   suggests, which is why that starts at 99%. Wider intervals would mean longer waits.
-
 ## Choices and limits
 
+- A correction is neither judged nor logged. A looser plan or a removed period can turn Retreat into
+  Widen. Erasing or undoing a retreat returns to its stage even in a blackout, and an edited file
+  can skip stages.
+- A widening that was made against the advice can't be recorded, nor can one that's written down
+  late while the board says Hold. The page then goes on judging the old stage.
+- The intervals don't allow for being looked at after every paste, and they treat one person's
+  retries as separate sign-ins. Both make a fluke likelier than the stated confidence suggests,
+  which is why that starts at 99%.
 - A fault costs a method its whole minimum again, even if it was one person's five failures at
   night. No date is forecast until it's cleared.
 - A retreat withdraws the update from everyone, and doesn't go back one stage. A new try begins at
