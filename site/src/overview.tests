@@ -15,11 +15,11 @@ test "each card has its own method's count, state and outlook" {
   expect advice(tab) == "Retreat"
   expect tab.texts(css("article .badge")) == ["Waiting", "Unclear", "Failing"]
   expect tab.texts(css(".count"))
-    == ["100 of 400 sign-ins", "1,000 of 800 sign-ins", "4,000 of 2,000 sign-ins"]
-  expect tab.attribute(css("#method-card .gauge div"), "style") == "width: 25%;"
+    == ["99 of 400 sign-ins", "980 of 800 sign-ins", "3,800 of 2,000 sign-ins"]
+  expect tab.attribute(css("#method-card .gauge div"), "style") == "width: 24%;"
   expect tab.texts(css(".outlook")) == [
-    "The interval needs about 720 sign-ins. Expect that by Mon 1 Mar, 18:00.",
-    "The interval needs about 6,516 sign-ins. Expect that by Mon 1 Mar, 17:00.",
+    "The interval needs about 720 attempts. Expect that by Mon 1 Mar, 18:00.",
+    "The interval needs about 6,516 attempts. Expect that by Mon 1 Mar, 17:00.",
     "The whole interval is over your tolerance.",
   ]
 }
@@ -73,7 +73,7 @@ test "after a fault, a card says what its method needs to be cleared" {
   paste(tab, hour_of(8, "900,0", "90000,0", "9000,0") + quiet + hour_of(12, "0,0", "0,90", "0,0"))
   for (hour, phone, headline, badge, outlook) in [
     (15, "30,0", "Hold", "Worsening", "Its count began again after a fault. It needs 770 more."),
-    (16, "750,20", "Hold", "Worsening", "Since its fault, its failures could still be too high."),
+    (16, "770,20", "Hold", "Worsening", "Since its fault, its failures could still be too high."),
     (17, "900,0", "Widen", "Passed", "The stage's totals are inside your tolerance."),
   ] {
     paste(tab, hour_of(hour, "0,0", phone, "0,0"))
@@ -115,11 +115,11 @@ test "the calendar marks each closed day, and the first open one" {
   }
 }
 
-// The night's counted periods have 57, 31, 8, 7, 2, 4, 11, 30 and 68 card sign-ins on the update.
+// The night's counted periods have 55, 30, 8, 7, 2, 4, 11, 29 and 66 card successes on the update.
 test "the board names the slowest method, and its card says how many it lacks" {
   tab = open_tab("/")
   expect tab.is_visible("The longest wait is for card sign-ins.")
-  expect tab.has_text(css("#method-card .outlook"), "It needs 2,282 more.")
+  expect tab.has_text(css("#method-card .outlook"), "It needs 2,288 more.")
 }
 
 test "the slowest method is named, whichever it is" {

@@ -1,11 +1,11 @@
 import test_tabs { BrowserTab, css, open_tab }
 
-// A test's clock starts at 11:00 in Tallinn on Monday 1 March 2027. This rollout began at 08:00.
-pub fn started() -> BrowserTab {
+// A test's clock starts at 11:00 in Tallinn on Monday 1 March 2027.
+pub fn started(at: Str = "2027-03-01 08:00") -> BrowserTab {
   tab = open_tab("/")
   tab.click("My rollout")
   tab.click("Start at 2%")
-  tab.type("When, in Tallinn time", "2027-03-01 08:00")
+  tab.type("When, in Tallinn time", at)
   tab.click("Record the step")
   tab
 }
@@ -31,4 +31,24 @@ pub fn paste(tab: BrowserTab, report: Str) {
   tab.click("Paste counts")
   tab.paste("Report", report)
   tab.click("Add the counts")
+}
+
+const cells: List<Text> = ["card,old", "card,new", "phone,old", "phone,new", "app,old", "app,new"]
+
+// A period's six lines. `changes` are like "card,new,0,900", and the other counts are healthy.
+pub fn report_of(from: Str, to: Str, changes: [Str] = []) -> Text {
+  cells
+    .map(cell => {
+      usual = if cell.ends_with("old") { "{cell},9800,200" } else { "{cell},2940,60" }
+      "{from},{to},{changes.first_where(it => it.starts_with(cell)) else usual}\n"
+    })
+    .join("")
+}
+
+pub fn on_sunday(hour: Int) -> Text { "2027-02-28 {hour.zero_pad(2)}:00" }
+
+pub fn on_monday(hour: Int) -> Text { "2027-03-01 {hour.zero_pad(2)}:00" }
+
+pub fn monday_hour(hour: Int, changes: [Str] = []) -> Text {
+  report_of(on_monday(hour), on_monday(hour + 1), changes)
 }

@@ -22,7 +22,7 @@ test "seven weeks of hourly reports go in at one paste, with the largest counts"
   spans = List.filled_by(7 * 7 * 24, i => hours(i, i + 1))
   paste(tab, report.write(spans.flat_map(it => whole_period(it, 1_000_000_000, 1_000_000_000))))
   tab.reload()
-  expect tab.texts(css("#method-app .count")) == ["2,352,000,000,000 of 2,000 sign-ins"]
+  expect tab.texts(css("#method-app .count")) == ["1,176,000,000,000 of 2,000 sign-ins"]
 }
 
 test "periods in which nobody signed in, or everybody failed, pass nothing" {

@@ -3,6 +3,7 @@ import ./period { Cell, Method, Period }
 
 pub data Tally { successes: Int = 0, failures: Int = 0 }
 
+// All attempts. Failure rates use these, but only the successes count toward a minimum.
 pub fn Tally.sign_ins(self) -> Int { @successes + @failures }
 
 pub spec fn Tally.is_silent(self) -> Bool { @successes + @failures <= 0 }
@@ -43,11 +44,10 @@ fn counted(period: Period, stage_start: Moment, cell: Cell) -> Tally {
   if counts_toward(period, stage_start) { reported(period, cell) } else { Tally {} }
 }
 
-// How long a method has waited: its sign-ins on the update, in the stage's complete periods.
+// How long a method has waited: its successes on the update, in the stage's complete periods.
 pub spec fn waited(periods: [Period], stage_start: Moment, method: Method) -> Int {
   periods.sum(period => match period.cells.get((method, :update)) {
-    some(counts) if period.is_complete() and period.span.from >= stage_start =>
-      counts.successes + counts.failures
+    some(counts) if period.is_complete() and period.span.from >= stage_start => counts.successes
     else => 0
   })
 }
@@ -67,7 +67,7 @@ fn tally(periods: [Period], stage_start: Moment, cell: Cell) -> Tally {
 }
 
 pub fn sample(periods: [Period], stage_start: Moment, method: Method) -> Sample {
-  claim result.update.sign_ins() == waited(periods, stage_start, method)
+  claim result.update.successes == waited(periods, stage_start, method)
   claim result.stable.is_total_of(periods, stage_start, (method, :stable))
   claim result.update.is_total_of(periods, stage_start, (method, :update))
 

@@ -13,12 +13,13 @@ import ./verdict { Finding, fewest_failures_to_retreat }
 
 pub const horizon_days = 90
 
-// How many sign-ins on the update will settle a method, if its failure rates stay as they are.
+// How many attempts on the update will settle a method, if its failure rates stay as they are. To
+// pass, it needs its minimum of successes too.
 pub type Goal = reached | pass(Int) | retreat(Int) | too_close
 
 pub data Point { at: Moment, sign_ins: F64 }
 
-// `path` has the sign-ins that are expected, hour by hour, up to the goal or the horizon.
+// `path` has the successes that are expected, hour by hour, up to the goal or the horizon.
 pub data Outlook {
   key method: Method,
   goal: Goal,
@@ -27,12 +28,18 @@ pub data Outlook {
   is_rough: Bool = false,
 }
 
+// What has still to come on the update.
+data Need { attempts: Int, successes: Int }
+
+// The share of all attempts that are on the update, and the share of those that succeed.
+data Pace { share: F64, success_rate: F64 }
+
 pub fn goal(finding: Finding, standard: Standard) -> Goal {
   if finding.passes() { return :reached }
 
   is_short = finding.shortfall() > 0
-  rise = finding.comparison?.rise
-    else return if is_short { :pass(finding.minimum) } else { :too_close }
+  fewest = finding.sample.update.sign_ins() + finding.shortfall()
+  rise = finding.comparison?.rise else return if is_short { :pass(fewest) } else { :too_close }
 
   // A night's few failures say little about where the rate will settle. So before the minimum, the
   // update is expected to fail as often as the old version, unless it's plainly worse.
@@ -43,7 +50,8 @@ pub fn goal(finding: Finding, standard: Standard) -> Goal {
     sign_ins_to_settle(expected, standard, finding.sample.update.sign_ins()) else return :too_close
 
   if not is_early and rise.estimate > standard.limit() { return :retreat(settled) }
-  :pass(max(settled, finding.minimum))
+  if success_rate(finding.sample.update) == 0.0 { return :too_close }
+  :pass(max(settled, fewest))
 }
 
 // The counts are made a thousand times larger, so that rounding hardly moves the rate.
@@ -86,19 +94,24 @@ pub fn outlook(
 ) -> Outlook {
   method = finding.method
   aim = goal(finding, standard)
-  target = match aim {
-    :pass(sign_ins) | :retreat(sign_ins) => F64(sign_ins)
+  so_far = finding.sample.update
+  need = match aim {
+    :pass(attempts) => Need {
+      attempts: attempts - so_far.sign_ins(),
+      successes: finding.shortfall(),
+    }
+    :retreat(attempts) => Need { attempts: attempts - so_far.sign_ins(), successes: 0 }
     :reached | :too_close => return Outlook { method, goal: aim }
   }
 
   pattern = traffic.learn(periods, method)
-  start = Point {
-    at: reported_until(periods, running.since),
-    sign_ins: F64(finding.sample.update.sign_ins()),
+  pace = Pace {
+    share: real_share(finding.sample, running.stage.share),
+    success_rate: success_rate(so_far) else success_rate(pattern.total) else 1.0,
   }
 
-  path = project(pattern, real_share(finding.sample, running.stage.share), start, target)
-  arrival = path.first_where(it => it.sign_ins >= target)?.at
+  start = Point { at: reported_until(periods, running.since), sign_ins: F64(so_far.successes) }
+  (path, arrival) = project(pattern, pace, start, need)
   Outlook { method, goal: aim, path, arrival, is_rough: not pattern.has_seen_every_hour() }
 }
 
@@ -115,15 +128,23 @@ fn real_share(sample: Sample, planned: Share) -> F64 {
   if total * share >= 50.0 { F64(sample.update.sign_ins()) / total } else { share }
 }
 
-fn project(pattern: Pattern, share: F64, start: Point, target: F64) -> List<Point> {
-  var point = start
+// It's none until there have been 50 attempts, since fewer say little.
+fn success_rate(tally: Tally) -> F64? {
+  if tally.sign_ins() >= 50 { F64(tally.successes) / F64(tally.sign_ins()) } else { none }
+}
+
+// The successes that are expected, and when the need is met, if that's within the horizon.
+fn project(pattern: Pattern, pace: Pace, start: Point, need: Need) -> (List<Point>, Moment?) {
+  var at = start.at, attempts = 0.0
   var path: List<Point> = [start]
-  while point.sign_ins < target and path.size <= horizon_days * 24 {
-    point = Point { at: point.at + 1h, sign_ins: point.sign_ins + pattern.rate(point.at) * share }
-    path.push(point)
+  while attempts < F64(need.attempts) or attempts * pace.success_rate < F64(need.successes) {
+    if path.size > horizon_days * 24 { return (path, none) }
+    attempts += pattern.rate(at) * pace.share
+    at += 1h
+    path.push(Point { at, sign_ins: start.sign_ins + attempts * pace.success_rate })
   }
 
-  path
+  (path, at)
 }
 
 // When the slowest method should pass, or `now` if that's later. It's none if any method isn't on

@@ -36,6 +36,17 @@ test "the share that's seen replaces the share that was planned" {
   expect found[0].arrival == hour(4) and found[0].is_rough
 }
 
+test "the wait is for successes, whether the failures were seen in the stage or before it" {
+  // A fifth fail on both versions, so 100 attempts an hour bring 80 successes.
+  loose = Standard { ..standard, tolerance: 50 }
+  since = each(0, 1)
+  old_card = reading(hours(0, 1), (:card, :stable), 720, 180)
+  periods = ledger_of([old_card] + whole_period(hours(0, 1), 80, 20)).periods
+  card = verdict.assess(periods, hour(since), stage, loose).findings[0]
+  found = outlook(periods, Running { stage, since: hour(since) }, card, loose)
+  expect found.arrival == hour(since + 13) and found.path.last()?.sign_ins == 1040.0
+}
+
 test "nothing is promised with no reports, or for a method that nobody uses" {
   expect ready_at(outlooks([], 0), hour(0)) is none
   found = outlooks(helpers.traffic(hours(0, 1), 0, 5000, 5000), 0)
@@ -51,7 +62,7 @@ test "the goal is as many sign-ins as the interval needs, if that's over the min
   expect card_goal(100, 0) == :pass(1000)
 }
 
-test "one early failure doesn't forecast a retreat" { expect card_goal(2, 1) == :pass(1000) }
+test "one early failure doesn't forecast a retreat" { expect card_goal(2, 1) == :pass(1001) }
 
 // With both versions failing 5% of the time, the limit is 6%, and n ≥ z² × 0.06 × 0.94 / 0.01².
 test "a night's chance failures don't move the goal" {

@@ -12,7 +12,7 @@ pub type Tolerance = Points where 0.01 <= it <= 50, "Choose from 0.01 to 50 poin
 
 pub data Stage is Json { share: Share, card: Minimum, phone: Minimum, app: Minimum }
 
-// The sign-ins that a method needs on the update before this stage can pass.
+// The successful sign-ins that a method needs on the update before this stage can pass.
 pub fn Stage.minimum(self, method: Method) -> Minimum {
   match method {
     :card => @card

@@ -13,14 +13,14 @@ pub fn window(status: Status, now: Moment) -> Span {
   Span { from, to: max(max(from + 6h, now), min(expected, now + 336h)) + 1h }
 }
 
-// The running total of a method's sign-ins on the update. It stays level between counted periods.
+// The running total of a method's successes on the update. It stays level between counted periods.
 pub fn progress(periods: [Period], since: Moment, method: Method) -> List<Point> {
   var point = Point { at: since, sign_ins: 0.0 }
   var points: List<Point> = [point]
   for period in periods {
     if not counts_toward(period, since) { continue }
     if period.span.from > point.at { points.push(Point { ..point, at: period.span.from }) }
-    gained = F64(reported(period, (method, :update)).sign_ins())
+    gained = F64(reported(period, (method, :update)).successes)
     point = Point { at: period.span.to, sign_ins: point.sign_ins + gained }
     points.push(point)
   }

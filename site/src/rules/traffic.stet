@@ -1,6 +1,6 @@
 // How busy a method usually is at each hour. A forecast made from the average alone would promise
 // evidence in the small hours that won't come until morning.
-import ./evidence { reported }
+import ./evidence { Tally, reported }
 import ./period { Method, Period, Span }
 import ./tallinn
 
@@ -10,7 +10,7 @@ const memory = 336h
 data Slot { sign_ins: F64 = 0.0, hours: F64 = 0.0 }
 
 // There's a slot for each hour of a weekday, and then for each hour of a weekend's day.
-pub type Pattern { slots: List<Slot> } where slots.size == 48
+pub type Pattern { slots: List<Slot>, pub readonly total: Tally = Tally {} } where slots.size == 48
 
 // Both versions count, since together they are all of the service's users.
 pub fn learn(periods: [Period], method: Method) -> Pattern {
@@ -20,6 +20,7 @@ pub fn learn(periods: [Period], method: Method) -> Pattern {
     if period.span.to <= latest.span.to - memory or not period.is_complete() { continue }
     total = reported(period, (method, :stable)).plus(reported(period, (method, :update)))
     pattern.spread(period.span, total.sign_ins())
+    pattern.total = pattern.total.plus(total)
   }
 
   pattern

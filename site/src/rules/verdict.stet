@@ -19,7 +19,7 @@ pub data Finding {
   risk: Risk,
 }
 
-pub fn Finding.shortfall(self) -> Int { max(@minimum - @sample.update.sign_ins(), 0) }
+pub fn Finding.shortfall(self) -> Int { max(@minimum - @sample.update.successes, 0) }
 
 pub fn Finding.passes(self) -> Bool { @shortfall() == 0 and @risk == :within }
 
@@ -62,7 +62,7 @@ fn examine(sample: Sample, method: Method, stage: Stage, standard: Standard) -> 
   }
 }
 
-// Every method has its own minimum of sign-ins on the update, and is inside the tolerance.
+// Every method has its own minimum of successes on the update, and is inside the tolerance.
 pub spec fn has_passed(periods: [Period], since: Moment, stage: Stage, standard: Standard) -> Bool {
   waited(periods, since, :card) >= stage.card
     and waited(periods, since, :phone) >= stage.phone
@@ -81,10 +81,10 @@ pub fn assess(periods: [Period], since: Moment, stage: Stage, standard: Standard
     risk(evidence.sample(periods, since, method), standard) == :beyond
   }
 
-  // Nobody is moved to an update that their way of signing in has never been seen on.
+  // Nobody is moved to an update that their way of signing in has never worked on.
   claim if result.verdict == :widen {
     every method: Method {
-      any period in periods { evidence.reported(period, (method, :update)).sign_ins() > 0 }
+      any period in periods { evidence.reported(period, (method, :update)).successes > 0 }
     }
   }
 
@@ -152,7 +152,7 @@ fn latest_fault(periods: [Period], since: Moment, method: Method, standard: Stan
     .max_by(it => it.end)
 }
 
-// However long ago a method had a fault, it has had its whole minimum of sign-ins since.
+// However long ago a method had a fault, it has had its whole minimum of successes since.
 pub spec fn no_fault_is_waited_out(
   periods: [Period],
   since: Moment,

@@ -30,11 +30,11 @@ fn with_card(successes: Int, failures: Int) -> List<Reading> {
 }
 
 test "the minimums aren't enough while an interval crosses the tolerance" {
-  // Against no failures, 3 in 1,000 is at most 0.88 points, and 17 is at least 1.06.
-  expect verdict_on(with_card(997, 3)) == :widen
-  expect verdict_on(with_card(996, 4)) == :hold
-  expect verdict_on(with_card(984, 16)) == :hold
-  expect verdict_on(with_card(983, 17)) == :retreat
+  // Against no failures, 3 in 1,003 is at most 0.88 points, and 17 in 1,017 is at least 1.04.
+  expect verdict_on(with_card(1000, 3)) == :widen
+  expect verdict_on(with_card(1000, 4)) == :hold
+  expect verdict_on(with_card(1000, 16)) == :hold
+  expect verdict_on(with_card(1000, 17)) == :retreat
 }
 
 test "a retreat needs five failures, but no minimum" {
@@ -107,11 +107,19 @@ test "a method is worsening until it has had its own minimum since the fault" {
   expect worsening_in(one_short + traffic(hours(100, 101), 1, 1, 1)) == []
 }
 
+test "only successes count toward the minimum that clears a fault" {
+  successes = each(999, 1000)
+  since_then =
+    [reading(hours(1, 5), (:card, :update), successes, 1)] + traffic(hours(1, 5), 1000, 0, 0)
+  expect worsening_in(fault(hours(0, 1), :card) + since_then).is_empty() == (successes == 1000)
+}
+
 test "a fault isn't cleared by sign-ins that are unclear, or that came before another fault" {
   first = fault(hours(0, 1), :card)
   healthy = traffic(hours(1, 4), 1000, 0, 0)
   expect worsening_in(first + healthy) == []
-  expect worsening_in(first + [reading(hours(1, 4), (:card, :update), 996, 4)] + healthy) == [:card]
+  expect worsening_in(first + [reading(hours(1, 4), (:card, :update), 1000, 4)] + healthy)
+    == [:card]
   expect worsening_in(first + healthy + fault(hours(9, 10), :card) + quiet(10, 20)) == [:card]
 }
 

@@ -1,9 +1,10 @@
 // The waiting room's board: what to do, why, and when that may change.
 import ../desk
 import ../rules/forecast { Opening }
+import ../rules/period { Method }
 import ../rules/status { Status }
 import ../rules/tallinn
-import ../rules/verdict { Verdict }
+import ../rules/verdict { Finding, Verdict }
 import ../words
 import ./step_dialog { Move, StepDialog, label, may_make }
 
@@ -115,18 +116,49 @@ view NextStep(opening: Opening?) {
 
 fn reason(status: Status) -> Text {
   findings = status.assessment.findings
-  harmed = findings.filter(it => it.risk == :beyond).map(it => it.method)
+  if status.advice == :retreat {
+    harmed = findings.filter(it => it.risk == :beyond).map(it => it.method)
+    return "Failures of {words.methods(harmed)} sign-ins have risen by more than you tolerate."
+  }
+
+  if status.advice == :widen {
+    return "Every method has reached its minimum, with failures inside your tolerance."
+  }
+
+  holds = reasons_to_hold(status)
+  if holds.is_empty() { return "The stage has passed, but today is closed to steps." }
+  holds.join(" ")
+}
+
+// The main thing that the stage is waiting for, and then each that its totals wouldn't show.
+fn reasons_to_hold(status: Status) -> List<Text> {
+  findings = status.assessment.findings
   short = findings.filter(it => it.shortfall() > 0).map(it => it.method)
   unsure = findings.filter(it => it.risk == :unsure).map(it => it.method)
-  match status.assessment.verdict {
-    :retreat => "Failures of {words.methods(harmed)} sign-ins have risen by more than you tolerate."
-    :widen | :hold if not status.worsening.is_empty() =>
-      words.worsening(status.worsening.map(it => it.method))
-    :widen if status.advice == :hold => "The stage has passed, but today is closed to steps."
-    :widen => "Every method has reached its minimum, with failures inside your tolerance."
-    :hold if not short.is_empty() => "The new version needs more {words.methods(short)} sign-ins."
-    :hold => "Every minimum is met, but {words.methods(unsure)} failures could still be too high."
+  var said = List<Text>()
+  if not status.worsening.is_empty() {
+    said.push(words.worsening(status.worsening.map(it => it.method)))
+  } else if not short.is_empty() {
+    said.push("The new version needs more {words.methods(short)} sign-ins.")
+  } else if not unsure.is_empty() {
+    said.push("Every minimum is met, but {words.methods(unsure)} failures could still be too high.")
   }
+
+  failed = methods_where(status, it => {
+    it.shortfall() > 0 and it.sample.update.sign_ins() >= it.minimum
+  })
+
+  if not failed.is_empty() {
+    said.push("Only successful {words.methods(failed)} sign-ins count toward a minimum.")
+  }
+
+  said
+}
+
+// Looks both at the stage's totals and at the sign-ins since a fault.
+fn methods_where(status: Status, is_so: fn(Finding) -> Bool) -> List<Method> {
+  findings = status.assessment.findings + status.worsening
+  Method.all.filter(method => findings.any(it => it.method == method and is_so(it)))
 }
 
 // A short answer, and a sentence that explains it.

@@ -13,7 +13,7 @@ pub view Chart(status: Status) {
   live top = height(status)
 
   <section id="chart" class="card">
-    <h2>"The wait, in sign-ins"</h2>
+    <h2>"The wait, in successful sign-ins"</h2>
     <p class="muted">
       "This stage began on {words.moment(@since)}. "
       if status.reported_until > @since {
@@ -22,7 +22,11 @@ pub view Chart(status: Status) {
         "It has no counts yet."
       }
     </p>
-    <div class="plot" role="img" aria-label="Each method's sign-ins over time, against its minimum">
+    <div
+      class="plot"
+      role="img"
+      aria-label="Each method's successes over time, against its minimum"
+    >
       for night in timeline.nights(@shown) key night.from {
         <Band class="night" span={night} shown={@shown}/>
       }
@@ -72,7 +76,7 @@ view Lines(status: Status, shown: Span) {
 
 // The plot grows to keep the slowest method in sight. The others may run off its top.
 fn height(status: Status) -> Int {
-  percentages = status.assessment.findings.map(it => it.sample.update.sign_ins() * 100 / it.minimum)
+  percentages = status.assessment.findings.map(it => it.sample.update.successes * 100 / it.minimum)
   max(125, (percentages.min() else 0) * 8 / 5)
 }
 

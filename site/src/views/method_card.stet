@@ -10,7 +10,7 @@ import ./rise_plot { RisePlot }
 
 // While the method is worsening, `recount` is the finding on its sign-ins since the fault.
 pub view MethodCard(finding: Finding, outlook: Outlook, recount: Finding?) {
-  live sign_ins = finding.sample.update.sign_ins()
+  live successes = finding.sample.update.successes
 
   <article id="method-{finding.method.name}" class="card by-{finding.method.name}">
     <header>
@@ -23,11 +23,12 @@ pub view MethodCard(finding: Finding, outlook: Outlook, recount: Finding?) {
       <Badge finding={finding} is_worsening={recount is not none}/>
     </header>
     <div>
+      <small class="muted">"Successful on the new version"</small>
       <p class="count">
-        <strong>{@sign_ins.with_commas()}</strong>" of {finding.minimum.with_commas()} sign-ins"
+        <strong>{@successes.with_commas()}</strong>" of {finding.minimum.with_commas()} sign-ins"
       </p>
       <div class="gauge">
-        <div style.width="{min(@sign_ins * 100 / finding.minimum, 100)}%"></div>
+        <div style.width="{min(@successes * 100 / finding.minimum, 100)}%"></div>
       </div>
       <p class="outlook muted">{expectation(outlook, finding, recount, desk.now)}</p>
     </div>
@@ -86,10 +87,10 @@ fn expectation(outlook: Outlook, finding: Finding, recount: Finding?, now: Momen
 
   match outlook.goal {
     :reached => "The stage's totals are inside your tolerance."
-    :pass(goal) if goal == finding.minimum =>
+    :pass(goal) if goal == finding.sample.update.sign_ins() + finding.shortfall() =>
       "It needs {finding.shortfall().with_commas()} more.\n{timing}"
-    :pass(goal) => "The interval needs about {goal.with_commas()} sign-ins.\n{timing}"
-    :retreat(goal) => "It's on course for a retreat at {goal.with_commas()} sign-ins.\n{timing}"
+    :pass(goal) => "The interval needs about {goal.with_commas()} attempts.\n{timing}"
+    :retreat(goal) => "It's on course for a retreat at {goal.with_commas()} attempts.\n{timing}"
     :too_close => "More sign-ins like these won't settle it."
   }
 }

@@ -1,0 +1,43 @@
+// Ways in which a harmful update could look as if it had passed.
+import test_tabs { BrowserTab, css }
+import ./page_helpers { monday_hour, on_monday, paste, started }
+
+with test_tabs
+
+// The advice, its reason, and each method's badge.
+fn board(tab: BrowserTab) -> List<Text> { tab.texts(css(".board h2, #reason, article .badge")) }
+
+const widen: List<Text> = [
+  "Widen",
+  "Every method has reached its minimum, with failures inside your tolerance.",
+  "Passed",
+  "Passed",
+  "Passed",
+]
+
+const card_lacks_successes: List<Text> = [
+  "Hold",
+  "The new version needs more card sign-ins. Only successful card sign-ins count toward a minimum.",
+  "Waiting",
+  "Passed",
+  "Passed",
+]
+
+test "cards that are down on both versions make no progress, and are promised none" {
+  tab = started(at: on_monday(10))
+  paste(tab, monday_hour(10, changes: ["card,old,0,40000", "card,new,0,900"]))
+  expect board(tab) == card_lacks_successes
+  expect tab.texts(css("#method-card .count")) == ["0 of 400 sign-ins"]
+  expect tab.attribute(css("#method-card .gauge div"), "style") == "width: 0%;"
+  expect tab.attribute(css(".by-card .seen"), "points") == "0,-0 14.29,-0"
+  expect tab.texts(css("#arrival dd"))
+    == ["Can't tell yet", "At these failure rates, card sign-ins won't pass."]
+}
+
+test "a failed sign-in doesn't make up the last of a minimum" {
+  successes = each(399, 400)
+  tab = started(at: on_monday(10))
+  paste(tab, monday_hour(10, changes: ["card,new,{successes},1"]))
+  expect tab.texts(css("#method-card .count")) == ["{successes} of 400 sign-ins"]
+  expect board(tab) == if successes == 400 { widen } else { card_lacks_successes }
+}
