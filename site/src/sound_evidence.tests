@@ -41,3 +41,28 @@ test "a failed sign-in doesn't make up the last of a minimum" {
   expect tab.texts(css("#method-card .count")) == ["{successes} of 400 sign-ins"]
   expect board(tab) == if successes == 400 { widen } else { card_lacks_successes }
 }
+
+// Ten failures are expected in 1,000 attempts, and the tolerance allows 15 more.
+test "an outage on the old version alone doesn't pass an update that fails more" {
+  failures = each(80, 26, 25, 24)
+  tab = started(at: on_monday(9))
+  paste(
+    tab,
+    monday_hour(9, changes: ["card,old,0,5000", "card,new,0,0"])
+      + monday_hour(10, changes: ["card,old,9900,100", "card,new,{1000 - failures},{failures}"]),
+  )
+
+  if failures <= 25 {
+    expect board(tab) == widen
+  } else {
+    expect board(tab) == [
+      "Hold",
+      "Compared like with like, card failures are over your tolerance.",
+      "Unclear",
+      "Passed",
+      "Passed",
+    ]
+    expect tab.texts(css("#method-card .outlook, #next-step dd"))
+      == ["No date", "Like with like, period by period, its failures are over your tolerance."]
+  }
+}

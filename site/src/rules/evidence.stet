@@ -19,11 +19,19 @@ fn Tally.minus(self, other: Tally) -> Tally {
   Tally { successes: @successes - other.successes, failures: @failures - other.failures }
 }
 
-// One method's sign-ins on both versions, over the same periods.
-pub data Sample { stable: Tally = Tally {}, update: Tally = Tally {} }
+// Expected failures are counted in whole parts of a failure, so that they add up without error.
+pub const parts_per_failure: i128 = 1_000_000_000_000_000_000
+
+// One method's sign-ins on both versions, over the same periods. `expected` is the failures that
+// the update would have had at each period's old rate, in parts.
+pub data Sample { stable: Tally = Tally {}, update: Tally = Tally {}, expected: i128 = 0 }
 
 pub fn Sample.minus(self, other: Sample) -> Sample {
-  Sample { stable: @stable.minus(other.stable), update: @update.minus(other.update) }
+  Sample {
+    stable: @stable.minus(other.stable),
+    update: @update.minus(other.update),
+    expected: @expected - other.expected,
+  }
 }
 
 // A period that straddles the start of a stage is left out, since some of its sign-ins belong to
@@ -42,6 +50,26 @@ pub fn reported(period: Period, cell: Cell) -> Tally {
 
 fn counted(period: Period, stage_start: Moment, cell: Cell) -> Tally {
   if counts_toward(period, stage_start) { reported(period, cell) } else { Tally {} }
+}
+
+// The update's attempts in a period, times that period's old failure rate. It's rounded up to a
+// whole part, so that a rise that's exactly at the tolerance is never taken to be over it.
+fn expected_in(period: Period, stage_start: Moment, method: Method) -> i128 {
+  spec old_ones = counted(period, stage_start, (method, :stable))
+  spec attempts = counted(period, stage_start, (method, :update)).sign_ins()
+  claim if old_ones.is_silent() {
+    result == 0
+  } else {
+    0
+      <= result * old_ones.sign_ins() - parts_per_failure * attempts * old_ones.failures
+      < old_ones.sign_ins()
+  }
+
+  if not counts_toward(period, stage_start) { return 0 }
+  stable = reported(period, (method, :stable))
+  if stable.sign_ins() == 0 { return 0 }
+  parts = parts_per_failure * reported(period, (method, :update)).sign_ins() * stable.failures
+  (parts + stable.sign_ins() - 1) / stable.sign_ins()
 }
 
 // How long a method has waited: its successes on the update, in the stage's complete periods.
@@ -70,10 +98,12 @@ pub fn sample(periods: [Period], stage_start: Moment, method: Method) -> Sample 
   claim result.update.successes == waited(periods, stage_start, method)
   claim result.stable.is_total_of(periods, stage_start, (method, :stable))
   claim result.update.is_total_of(periods, stage_start, (method, :update))
+  claim result.expected == periods.sum(it => expected_in(it, stage_start, method))
 
   Sample {
     stable: tally(periods, stage_start, (method, :stable)),
     update: tally(periods, stage_start, (method, :update)),
+    expected: periods.sum(it => expected_in(it, stage_start, method)),
   }
 }
 
@@ -88,7 +118,34 @@ pub fn running_totals(periods: [Period], stage_start: Moment, method: Method) ->
 
   stable = running_tallies(periods, stage_start, (method, :stable))
   update = running_tallies(periods, stage_start, (method, :update))
-  List.filled_by(stable.size, i => Sample { stable: stable[i], update: update[i] })
+  expected = running_expected(periods, stage_start, method)
+  List.filled_by(stable.size, i => Sample {
+    stable: stable[i],
+    update: update[i],
+    expected: expected[i],
+  })
+}
+
+fn running_expected(periods: [Period], stage_start: Moment, method: Method) -> List<i128> {
+  claim result.size == periods.size + 1
+  claim every end in 0..=periods.size {
+    every start in 0..=end {
+      result[end] - result[start]
+        == periods[start..end].sum(it => expected_in(it, stage_start, method))
+    }
+  }
+
+  var totals: List<i128> = [0]
+  for i, period in periods {
+    invariant totals.size == i + 1
+    invariant every end in 0..=i {
+      totals[end] == periods[..end].sum(it => expected_in(it, stage_start, method))
+    }
+
+    totals.push(totals[i] + expected_in(period, stage_start, method))
+  }
+
+  totals
 }
 
 fn running_tallies(periods: [Period], stage_start: Moment, cell: Cell) -> List<Tally> {

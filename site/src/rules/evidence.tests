@@ -12,9 +12,11 @@ test "each method and version is added up by itself" {
     ]
   )
 
+  // The failures that are expected are 101 × 1/101 and 45 × 4/34.
   expect sample(ledger.periods, hour(0), :phone) == Sample {
     stable: Tally { successes: 130, failures: 5 },
     update: Tally { successes: 140, failures: 6 },
+    expected: 6_294_117_647_058_823_530,
   }
 }
 

@@ -50,6 +50,7 @@ pub fn goal(finding: Finding, standard: Standard) -> Goal {
     sign_ins_to_settle(expected, standard, finding.sample.update.sign_ins()) else return :too_close
 
   if not is_early and rise.estimate > standard.limit() { return :retreat(settled) }
+  if not is_early and not finding.is_within_like_with_like { return :too_close }
   if success_rate(finding.sample.update) == 0.0 { return :too_close }
   :pass(max(settled, fewest))
 }

@@ -1,5 +1,5 @@
 // Whether to hold, widen or retreat.
-import ./evidence { Sample, waited }
+import ./evidence { Sample, parts_per_failure, waited }
 import ./intervals { Comparison }
 import ./period { Method, Period }
 import ./plan { Stage, Standard }
@@ -17,11 +17,19 @@ pub data Finding {
   sample: Sample,
   comparison: Comparison?,
   risk: Risk,
+  is_within_like_with_like: Bool,
 }
 
 pub fn Finding.shortfall(self) -> Int { max(@minimum - @sample.update.successes, 0) }
 
-pub fn Finding.passes(self) -> Bool { @shortfall() == 0 and @risk == :within }
+pub fn Finding.passes(self) -> Bool {
+  @shortfall() == 0 and @risk == :within and @is_within_like_with_like
+}
+
+// Before its minimum, a method's chance failures are often over the tolerance, which isn't news.
+pub fn Finding.is_held_like_with_like(self) -> Bool {
+  not @is_within_like_with_like and (@shortfall() == 0 or @risk == :within)
+}
 
 pub type Verdict = hold | widen | retreat
 
@@ -52,6 +60,18 @@ pub fn risk(sample: Sample, standard: Standard) -> Risk {
   if comparison.rise.low > standard.limit() and has_enough_failures { :beyond } else { :unsure }
 }
 
+// Whether the update's failures less those expected, divided by its attempts, are at or under the
+// tolerance. Unlike the totals, this gives no weight to an outage that the update wasn't there for.
+pub fn is_within_like_with_like(sample: Sample, standard: Standard) -> Bool {
+  // The tolerance counts in hundredths of a point.
+  excess = parts_per_failure * sample.update.failures - sample.expected
+  excess * 10_000 <= parts_per_failure * sample.update.sign_ins() * standard.tolerance.units
+}
+
+spec fn is_within_both_ways(sample: Sample, standard: Standard) -> Bool {
+  risk(sample, standard) == :within and is_within_like_with_like(sample, standard)
+}
+
 fn examine(sample: Sample, method: Method, stage: Stage, standard: Standard) -> Finding {
   Finding {
     method,
@@ -59,16 +79,18 @@ fn examine(sample: Sample, method: Method, stage: Stage, standard: Standard) -> 
     sample,
     comparison: intervals.compare(sample, standard.confidence),
     risk: risk(sample, standard),
+    is_within_like_with_like: is_within_like_with_like(sample, standard),
   }
 }
 
-// Every method has its own minimum of successes on the update, and is inside the tolerance.
+// Every method has its own minimum of successes on the update, and is inside the tolerance both in
+// total and like with like.
 pub spec fn has_passed(periods: [Period], since: Moment, stage: Stage, standard: Standard) -> Bool {
   waited(periods, since, :card) >= stage.card
     and waited(periods, since, :phone) >= stage.phone
     and waited(periods, since, :app) >= stage.app
     and every method: Method {
-      risk(evidence.sample(periods, since, method), standard) == :within
+      is_within_both_ways(evidence.sample(periods, since, method), standard)
     }
 }
 
@@ -94,6 +116,7 @@ pub fn assess(periods: [Period], since: Moment, stage: Stage, standard: Standard
     it.sample == evidence.sample(periods, since, it.method)
       and it.minimum == stage.minimum(it.method)
       and it.risk == risk(it.sample, standard)
+      and it.is_within_like_with_like == is_within_like_with_like(it.sample, standard)
   }
 
   findings = Method.all.map(method => {
@@ -182,7 +205,7 @@ fn recount(
       and it.method == method
       and it.passes()
         == (waited(periods[fault.end..], since, method) >= stage.minimum(method)
-          and risk(evidence.sample(periods[fault.end..], since, method), standard) == :within)
+          and is_within_both_ways(evidence.sample(periods[fault.end..], since, method), standard))
   } else {
     result is none
   }

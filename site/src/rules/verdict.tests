@@ -1,6 +1,6 @@
 import ./evidence { Tally }
 import ./helpers { fault, hour, hours, ledger_of, reading, traffic, whole_period }
-import ./period { Reading, Version }
+import ./period { Count, Reading, Version }
 
 const stage = Stage { share: 10, card: 1000, phone: 2000, app: 3000 }
 const standard = Standard { tolerance: 1, confidence: :ninety_five }
@@ -52,6 +52,51 @@ test "a version with no sign-ins leaves a method unclear, however well the other
 test "an outage that hits both versions alike isn't blamed on the update" {
   half_failed = Tally { successes: 50_000, failures: 50_000 }
   expect risk(Sample { stable: half_failed, update: half_failed }, standard) == :within
+}
+
+// An hour with these card counts, in which the other methods are healthy.
+fn card_hour(at: Int, stable: (Count, Count), update: (Count, Count)) -> List<Reading> {
+  span = hours(at, at + 1)
+  [
+    reading(span, (:card, :stable), stable.0, stable.1),
+    reading(span, (:card, :update), update.0, update.1),
+  ] + traffic(span, 0, 2000, 3000)
+}
+
+// This makes any update look good in the totals.
+fn outage(at: Int) -> List<Reading> { card_hour(at, (0, 1_000_000), (0, 0)) }
+
+test "a rise that's exactly at the tolerance passes like with like, though thirds don't add up" {
+  // Each hour expects 1,000/3 failures, and the tolerance allows 30 more in all.
+  failures = each(1030, 1031)
+  thirds = [1, 2].flat_map(at => card_hour(at, (2, 1), (660, 340)))
+    + card_hour(3, (2, 1), (1680 - failures, failures - 680))
+  expect verdict_on(outage(0) + thirds) == if failures == 1030 { :widen } else { :hold }
+}
+
+test "a period with no old attempts expects no failures" {
+  failures = each(10, 11)
+  alone = card_hour(1, (0, 0), (1000, failures))
+  expect verdict_on(outage(0) + alone) == if failures == 10 { :widen } else { :hold }
+}
+
+test "like with like agrees with a plain model" (counts: List<(u8, u8, u8, u8)>) {
+  var readings = List<Reading>(), excess = 0.0, attempts = 0.0
+  for at, (old_good, old_bad, new_good, new_bad) in counts {
+    readings.append(card_hour(at, (old_good, old_bad), (new_good, new_bad)))
+    old_rate = if old_bad == 0 { 0.0 } else { F64(old_bad) / (F64(old_good) + F64(old_bad)) }
+    attempts += F64(new_good) + F64(new_bad)
+    excess += F64(new_bad) - (F64(new_good) + F64(new_bad)) * old_rate
+  }
+
+  card = assess(ledger_of(readings).periods, hour(0), stage, standard).findings[0]
+  expect card.is_within_like_with_like == (excess <= attempts * 0.01 + 1e-9)
+}
+
+test "an outage on the old version doesn't clear a fault" {
+  failures = each(0, 12)
+  since_then = outage(5) + card_hour(6, (9000, 0), (1000, failures))
+  expect worsening_in(fault(hours(0, 1), :card) + since_then).is_empty() == (failures == 0)
 }
 
 test "failures in an incomplete period raise a warning, and leave the verdict alone" {
@@ -124,8 +169,8 @@ test "a fault isn't cleared by sign-ins that are unclear, or that came before an
 }
 
 test "hours that have missing data, or were never pasted, don't wait out a fault" {
-  outage = if each(true, false) { traffic(hours(1, 6), 9000, 9000, 9000)[1..] } else { [] }
-  readings = fault(hours(0, 1), :phone) + outage
+  gap = if each(true, false) { traffic(hours(1, 6), 9000, 9000, 9000)[1..] } else { [] }
+  readings = fault(hours(0, 1), :phone) + gap
   expect worsening_in(readings) == [:phone]
   expect worsening_in(readings + quiet(6, 8)) == [:phone]
   expect worsening_in(readings + traffic(hours(6, 9), 0, 2000, 0)) == []

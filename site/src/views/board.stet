@@ -152,6 +152,11 @@ fn reasons_to_hold(status: Status) -> List<Text> {
     said.push("Only successful {words.methods(failed)} sign-ins count toward a minimum.")
   }
 
+  unlike = methods_where(status, it => it.is_held_like_with_like())
+  if not unlike.is_empty() {
+    said.push("Compared like with like, {words.methods(unlike)} failures are over your tolerance.")
+  }
+
   said
 }
 

@@ -91,6 +91,8 @@ fn expectation(outlook: Outlook, finding: Finding, recount: Finding?, now: Momen
       "It needs {finding.shortfall().with_commas()} more.\n{timing}"
     :pass(goal) => "The interval needs about {goal.with_commas()} attempts.\n{timing}"
     :retreat(goal) => "It's on course for a retreat at {goal.with_commas()} attempts.\n{timing}"
+    :too_close if finding.risk == :within and not finding.is_within_like_with_like =>
+      "Like with like, period by period, its failures are over your tolerance."
     :too_close => "More sign-ins like these won't settle it."
   }
 }
