@@ -1,6 +1,6 @@
 // Ways in which a harmful update could look as if it had passed.
-import test_tabs { BrowserTab, css }
-import ./page_helpers { monday_hour, on_monday, paste, started }
+import test_tabs { BrowserTab, css, open_tab, wait }
+import ./page_helpers { advice, monday_hour, on_monday, on_sunday, paste, report_of, started }
 
 with test_tabs
 
@@ -64,5 +64,71 @@ test "an outage on the old version alone doesn't pass an update that fails more"
     ]
     expect tab.texts(css("#method-card .outlook, #next-step dd"))
       == ["No date", "Like with like, period by period, its failures are over your tolerance."]
+  }
+}
+
+fn set_age_limit(tab: BrowserTab, hours: Str) {
+  tab.click("Plan")
+  tab.type("Age limit for counts", hours)
+  tab.click("Save the plan")
+  tab.click("Overview")
+}
+
+// Its only period ended 25 hours ago.
+fn a_day_behind() -> BrowserTab {
+  tab = started(at: on_sunday(9))
+  paste(tab, report_of(on_sunday(9), on_sunday(10)))
+  tab
+}
+
+test "counts that are past the age limit hold the stage, until each method has a newer success" {
+  tab = a_day_behind()
+  expect board(tab) == [
+    "Hold",
+    "The last successful card, phone and app sign-ins are past the age limit, so paste newer counts.",
+    "Stale",
+    "Stale",
+    "Stale",
+  ]
+  expect tab.texts(css("#arrival dd")) == ["Due by now", "Paste the latest counts to find out."]
+  expect not tab.is_visible("Widen to 10%")
+
+  set_age_limit(tab, "25")
+  expect board(tab) == widen and tab.is_visible("Widen to 10%")
+
+  set_age_limit(tab, "24")
+  paste(tab, monday_hour(10, changes: ["card,new,0,0"]))
+  expect board(tab) == [
+    "Hold",
+    "The last successful card sign-ins are past the age limit, so paste newer counts.",
+    "Stale",
+    "Passed",
+    "Passed",
+  ]
+  expect tab.texts(css("#method-card .count, #method-card .outlook")) == [
+    "2,940 of 400 sign-ins",
+    "It needs a successful sign-in within the age limit. Expect that by Mon 1 Mar, 12:00.",
+  ]
+}
+
+test "a widening is refused once the counts go stale, even before the board has noticed" {
+  tab = a_day_behind()
+  set_age_limit(tab, "25")
+  tab.click("Widen to 10%")
+  wait(10s)
+  expect advice(tab) == "Widen"
+  tab.click("Record the step")
+  expect tab.has_text(css("dialog .alert"), "so paste newer counts.")
+  expect tab.texts(css("#track [aria-current], .board h2")) == ["2% of users, now", "Hold"]
+}
+
+test "the age limit is from 1 to 720 whole hours" {
+  tab = started()
+  for (typed, saved) in [("0", 24), ("721", 24), ("1.5", 24), ("", 24), ("1", 1), ("720", 720)] {
+    set_age_limit(tab, typed)
+    other = open_tab("/")
+    other.click("Plan")
+    expect other.value("Age limit for counts") == "{saved}"
+    other.close()
   }
 }

@@ -44,6 +44,10 @@ pub fn worsening(list: [Method]) -> Text {
   "Too many {methods(list)} sign-ins failed within a few hours."
 }
 
+pub fn stale(list: [Method]) -> Text {
+  "The last successful {methods(list)} sign-ins are past the age limit, so paste newer counts."
+}
+
 // Finishes a sentence that begins "That day is".
 pub fn closure(why: Closure) -> Text {
   match why {
@@ -63,6 +67,8 @@ pub fn refusal(why: Refusal) -> Text {
     :worsening(list) => "Hold for now. {worsening(list)}"
     :was_worsening(list) =>
       "Too many {methods(list)} sign-ins had failed, and that wasn't cleared by then."
+    :stale(list) => "Hold for now. {stale(list)}"
+    :was_stale(list) => "At that time, the last successful {methods(list)} sign-ins were past the age limit."
     :already_started => "The rollout has already started."
     :nothing_to_withdraw => "Nobody has the update."
     :drops_running_stage(share) => "The {share}% stage is running, so it has to stay in the plan."

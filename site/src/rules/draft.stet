@@ -1,10 +1,10 @@
 // A plan while it's being typed, when any of its numbers may be blank.
 import ./intervals { Confidence }
-import ./plan { Minimum, Plan, Share, Stage, Standard, Tolerance, are_widening }
+import ./plan { AgeLimit, Minimum, Plan, Share, Stage, Standard, Tolerance, are_widening }
 
 pub data Row { key id: Int, share: Share?, card: Minimum?, phone: Minimum?, app: Minimum? }
 
-pub data Draft { name: Text, rows: List<Row>, tolerance: Tolerance?, confidence: Confidence }
+pub data Draft { name: Text, rows: List<Row>, tolerance: Tolerance?, confidence: Confidence, age_limit: AgeLimit? }
 
 pub table Flaw | explanation: Str {
   blank_field  | "Fill in every field."
@@ -17,7 +17,7 @@ pub fn Draft.new(name: Str, from: Plan) -> Draft {
     Row { id, share, card, phone, app }
   })
 
-  Draft { name, rows, tolerance: from.standard.tolerance, confidence: from.standard.confidence }
+  Draft { name, rows, tolerance: from.standard.tolerance, confidence: from.standard.confidence, age_limit: from.age_limit }
 }
 
 // A new stage begins with the last one's minimums.
@@ -34,8 +34,9 @@ pub fn Draft.remove_row(edit self, id: Int) {
 pub fn Draft.finish(self) -> Plan {
   stages = @rows.map(row => row.stage() else fail Flaw.blank_field).sorted_by(it => it.share)
   tolerance = @tolerance else fail Flaw.blank_field
+  age_limit = @age_limit else fail Flaw.blank_field
   if not are_widening(stages) { fail Flaw.same_share }
-  Plan { stages, standard: Standard { tolerance, confidence: @confidence } }
+  Plan { stages, standard: Standard { tolerance, confidence: @confidence }, age_limit }
 }
 
 fn Row.stage(self) -> Stage? {

@@ -14,8 +14,9 @@ import ./verdict { Finding, fewest_failures_to_retreat }
 pub const horizon_days = 90
 
 // How many attempts on the update will settle a method, if its failure rates stay as they are. To
-// pass, it needs its minimum of successes too.
-pub type Goal = reached | pass(Int) | retreat(Int) | too_close
+// pass, it needs its minimum of successes too. One that has passed but is stale has to `refresh`,
+// which takes one success.
+pub type Goal = reached | refresh | pass(Int) | retreat(Int) | too_close
 
 pub data Point { at: Moment, sign_ins: F64 }
 
@@ -92,15 +93,17 @@ pub fn outlook(
   running: Running,
   finding: Finding,
   standard: Standard,
+  is_stale: Bool = false,
 ) -> Outlook {
   method = finding.method
-  aim = goal(finding, standard)
+  aim = if is_stale and finding.passes() { Goal.refresh } else { goal(finding, standard) }
   so_far = finding.sample.update
   need = match aim {
     :pass(attempts) => Need {
       attempts: attempts - so_far.sign_ins(),
       successes: finding.shortfall(),
     }
+    :refresh => Need { attempts: 0, successes: 1 }
     :retreat(attempts) => Need { attempts: attempts - so_far.sign_ins(), successes: 0 }
     :reached | :too_close => return Outlook { method, goal: aim }
   }
@@ -161,7 +164,7 @@ pub fn ready_at(outlooks: [Outlook], now: Moment) -> Moment? {
   for it in outlooks {
     match it.goal {
       :reached => {}
-      :pass(_) => latest = max(latest, try it.arrival)
+      :refresh | :pass(_) => latest = max(latest, try it.arrival)
       :retreat(_) | :too_close => return none
     }
   }

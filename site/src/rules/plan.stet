@@ -7,6 +7,9 @@ import ./period { Method }
 pub type Share = Int where 1 <= it <= 99, "A stage has from 1% to 99% of users."
 pub type Minimum = Int where 1 <= it <= 1_000_000_000, "A minimum is from 1 to a billion sign-ins."
 
+// How many hours after its period's end a sign-in still speaks for the present.
+pub type AgeLimit = Int where 1 <= it <= 720, "Choose from 1 to 720 whole hours."
+
 pub type Points = Decimal(2)
 pub type Tolerance = Points where 0.01 <= it <= 50, "Choose from 0.01 to 50 points."
 
@@ -45,7 +48,8 @@ pub fn are_widening(stages: [Stage]) -> Bool {
   not stages.is_empty()
 }
 
-pub data Plan is Json { stages: List<Stage>, standard: Standard } where are_widening(stages)
+pub data Plan is Json { stages: List<Stage>, standard: Standard, age_limit: AgeLimit = 24 }
+  where are_widening(stages)
 
 pub fn Plan.has_stage(self, share: Share) -> Bool { @stages.any(it => it.share == share) }
 

@@ -44,6 +44,8 @@ pub type Refusal =
   | not_passed
   | worsening(List<Method>)
   | was_worsening(List<Method>)
+  | stale(List<Method>)
+  | was_stale(List<Method>)
   | already_started
   | nothing_to_withdraw
   | drops_running_stage(Share)
@@ -118,6 +120,9 @@ pub spec fn Rollout.may_widen(self, periods: [Period], at: Moment) -> Bool {
     and verdict.has_passed(periods, it.since, it.stage, @plan.standard)
     and verdict.worsening(periods, it.since, it.stage, @plan.standard).is_empty()
     and not @calendar.is_closed(tallinn.date(at))
+    and every method: Method {
+      verdict.is_fresh(periods, it.since, method, @plan.age_limit, at)
+    }
 }
 
 // Begins the first stage, either for the first time or after a retreat.
@@ -171,6 +176,7 @@ pub fn Rollout.widen(edit self, at: Moment, now: Moment) {
   @check_evidence(at)
   @check_day(at)
   if @calendar.closure(tallinn.date(now)) is some(closure) { fail Refusal.closed_today(closure) }
+  @check_age(at, now)
   @steps.push(Step { at, to: @next_audience() })
 }
 
@@ -233,6 +239,15 @@ fn Rollout.check_evidence(self, at: Moment) {
   if not worsening_then.is_empty() {
     fail Refusal.was_worsening(worsening_then.map(it => it.method))
   }
+}
+
+fn Rollout.check_age(self, at: Moment, now: Moment) {
+  since = @running()?.since else fail Refusal.not_passed
+  stale_now = verdict.stale(@ledger.periods, since, @plan.age_limit, now)
+  if not stale_now.is_empty() { fail Refusal.stale(stale_now) }
+  known_then = @ledger.periods.filter(it => it.span.to <= at)
+  stale_then = verdict.stale(known_then, since, @plan.age_limit, at)
+  if not stale_then.is_empty() { fail Refusal.was_stale(stale_then) }
 }
 
 fn Rollout.check_time(self, at: Moment, now: Moment) {

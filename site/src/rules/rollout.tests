@@ -1,7 +1,7 @@
 import ./calendar { Blackout }
-import ./helpers { fault, hour, hours, january, traffic }
+import ./helpers { fault, hour, hours, january, reading, traffic }
 
-const later = hour(1000)
+const later = hour(20)
 
 // A rollout whose first stage began at midnight, and had plenty of evidence an hour later.
 fn passed() -> Rollout {
@@ -39,10 +39,10 @@ test "a blackout stops a start or a widening from midnight in Tallinn, but not a
     last: january(12),
   })
 
-  expect rollout.widen(hour(24), later) fails Refusal.closed(:blackout("Vote"))
-  rollout.retreat(hour(24), later)
-  expect rollout.start(hour(47), later) fails Refusal.closed(:blackout("Vote"))
-  rollout.start(hour(48), later)
+  expect rollout.widen(hour(24), hour(48)) fails Refusal.closed(:blackout("Vote"))
+  rollout.retreat(hour(24), hour(48))
+  expect rollout.start(hour(47), hour(48)) fails Refusal.closed(:blackout("Vote"))
+  rollout.start(hour(48), hour(48))
 }
 
 test "a widening can't be dated before a fresh fault, or to a time when one showed" {
@@ -55,6 +55,30 @@ test "a widening can't be dated before a fresh fault, or to a time when one show
   _ = rollout.ledger.paste(traffic(hours(5, 8), 9000, 9000, 9000))
   expect rollout.widen(hour(7), later) fails Refusal.was_worsening([method])
   expect rollout.widen(hour(8), later) succeeds
+}
+
+test "a widening needs a success within the age limit, both at its own time and now" {
+  var rollout = passed()
+  expect rollout.widen(hour(1), hour(25) + 1ms) fails Refusal.stale([:card, :phone, :app])
+
+  // Neither failures nor a period with missing data make a method fresh.
+  _ = rollout.ledger.paste(
+    [reading(hours(30, 31), (:app, :update), 0, 1)]
+      + traffic(hours(30, 31), 1, 1, 1)
+      + traffic(hours(31, 32), 9, 9, 9)[1..]
+  )
+  expect rollout.widen(hour(32), hour(32)) fails Refusal.stale([:app])
+
+  _ = rollout.ledger.paste(traffic(hours(32, 33), 0, 0, 1))
+  expect rollout.widen(hour(32), hour(33)) fails Refusal.was_stale([:app])
+  expect rollout.widen(hour(25), hour(33)) succeeds
+}
+
+test "a rollout that was saved without an age limit has one of 24 hours, and keeps its steps" {
+  var rollout = passed()
+  rollout.widen(hour(5), later)
+  older = json.encode(rollout).replace(`,"age_limit":24`, "")
+  expect not older.contains("age_limit") and json.try_decode<Rollout>(older) == rollout
 }
 
 test "after a retreat, the count starts again from nothing" {

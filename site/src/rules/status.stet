@@ -7,7 +7,7 @@ import ./tallinn
 import ./verdict { Assessment, Finding, Verdict }
 
 // `advice` is the assessment's verdict, except that a stage that has passed holds on a closed day,
-// and while a method is worsening.
+// and while a method is worsening or stale.
 pub data Status {
   running: Running,
   reported_until: Moment,
@@ -17,6 +17,7 @@ pub data Status {
   opening: Opening?,
   suspects: List<Method>,
   worsening: List<Finding>,
+  stale: List<Method>,
 }
 
 pub fn of(rollout: Rollout, now: Moment) -> Status? {
@@ -34,7 +35,7 @@ pub fn of(rollout: Rollout, now: Moment) -> Status? {
     )
   }
 
-  // It says Widen whenever it should, and never while a method is unclear or worsening.
+  // It says Widen whenever it should, and never while a method is unclear, worsening or stale.
   claim (result?.advice == :widen) == rollout.may_widen(rollout.ledger.periods, now)
 
   claim if result is some(status) {
@@ -59,6 +60,10 @@ pub fn of(rollout: Rollout, now: Moment) -> Status? {
         status.worsening,
         verdict.worsening(rollout.ledger.periods, since, stage, rollout.plan.standard),
       )
+      and identical(
+        status.stale,
+        verdict.stale(rollout.ledger.periods, since, rollout.plan.age_limit, now),
+      )
   }
 
   running = try rollout.running()
@@ -66,8 +71,13 @@ pub fn of(rollout: Rollout, now: Moment) -> Status? {
   standard = rollout.plan.standard
   assessment = verdict.assess(periods, running.since, running.stage, standard)
   worsening = verdict.worsening(periods, running.since, running.stage, standard)
-  may_step = worsening.is_empty() and rollout.calendar.is_open(tallinn.date(now))
-  outlooks = assessment.findings.map(it => forecast.outlook(periods, running, it, standard))
+  stale = verdict.stale(periods, running.since, rollout.plan.age_limit, now)
+  may_step =
+    worsening.is_empty() and stale.is_empty() and rollout.calendar.is_open(tallinn.date(now))
+  outlooks = assessment.findings.map(it => {
+    forecast.outlook(periods, running, it, standard, is_stale: stale.has(it.method))
+  })
+
   ready = if worsening.is_empty() { forecast.ready_at(outlooks, now) } else { none }
   Status {
     running,
@@ -78,5 +88,6 @@ pub fn of(rollout: Rollout, now: Moment) -> Status? {
     opening: if ready is some(moment) { forecast.opening(rollout.calendar, moment) } else { none },
     suspects: verdict.suspects(periods, running.since, standard),
     worsening,
+    stale,
   }
 }

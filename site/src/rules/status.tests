@@ -1,12 +1,14 @@
 import ./calendar { Blackout }
 import ./helpers { fault, hour, hours, january, reading, traffic }
 import ./period { Reading }
+import ./plan { Plan }
 
 test "a stage that has passed holds for as long as a blackout lasts" {
   var passed = Rollout("4.2")
   expect of(passed, hour(0)) is none
   passed.start(hour(0), hour(0))
   _ = passed.ledger.paste(traffic(hours(0, 1), 9000, 9000, 9000))
+  passed.replan(Plan { ..passed.plan, age_limit: 48 })
   passed.calendar.blackouts = [Blackout { reason: "Vote", first: january(12), last: january(12) }]
   expect [23, 24, 47, 48].filter_map(it => of(passed, hour(it))?.advice)
     == [:widen, :hold, :hold, :widen]

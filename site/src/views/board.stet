@@ -157,6 +157,10 @@ fn reasons_to_hold(status: Status) -> List<Text> {
     said.push("Compared like with like, {words.methods(unlike)} failures are over your tolerance.")
   }
 
+  stale = findings
+    .filter(it => status.stale.has(it.method) and it.sample.update.successes > 0)
+    .map(it => it.method)
+  if not stale.is_empty() { said.push(words.stale(stale)) }
   said
 }
 
@@ -172,7 +176,7 @@ fn arrival(status: Status, now: Moment) -> (Text, Text) {
     return ("Can't tell yet", "The sign-ins since that fault have to pass the stage by themselves.")
   }
 
-  if status.assessment.verdict != :hold {
+  if status.advice == :retreat or status.outlooks.all(it => it.goal == :reached) {
     return ("It's here", "Counts run to {words.moment(status.reported_until)}.")
   }
 

@@ -20,7 +20,7 @@ pub view MethodCard(finding: Finding, outlook: Outlook, recount: Finding?) {
         :app => <Icon name={icons.smartphone}/>
       }
       <h3>"{finding.method.label} "<small class="muted">{finding.method.product}</small></h3>
-      <Badge finding={finding} is_worsening={recount is not none}/>
+      <Badge finding={finding} is_worsening={recount is not none} is_stale={outlook.goal == :refresh}/>
     </header>
     <div>
       <small class="muted">"Successful on the new version"</small>
@@ -44,11 +44,13 @@ pub view MethodCard(finding: Finding, outlook: Outlook, recount: Finding?) {
   </article>
 }
 
-view Badge(finding: Finding, is_worsening: Bool) {
+view Badge(finding: Finding, is_worsening: Bool, is_stale: Bool) {
   if finding.risk == :beyond {
     <span class="badge danger">"Failing"</span>
   } else if is_worsening {
     <span class="badge danger">"Worsening"</span>
+  } else if is_stale {
+    <span class="badge warning">"Stale"</span>
   } else if finding.passes() {
     <span class="badge success">"Passed"</span>
   } else if finding.shortfall() > 0 {
@@ -87,6 +89,7 @@ fn expectation(outlook: Outlook, finding: Finding, recount: Finding?, now: Momen
 
   match outlook.goal {
     :reached => "The stage's totals are inside your tolerance."
+    :refresh => "It needs a successful sign-in within the age limit.\n{timing}"
     :pass(goal) if goal == finding.sample.update.sign_ins() + finding.shortfall() =>
       "It needs {finding.shortfall().with_commas()} more.\n{timing}"
     :pass(goal) => "The interval needs about {goal.with_commas()} attempts.\n{timing}"

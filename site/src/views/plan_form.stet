@@ -64,6 +64,11 @@ pub view PlanForm(edit entry: PlanEntry) {
         </select>
         <small>"Each paste is another chance of a fluke, so keep this high."</small>
       </label>
+      <label>
+        "Age limit for counts"
+        <input aria-label="Age limit for counts" inputmode="numeric" value={edit @entry.form.age_limit}/>
+        <small>"In hours. To widen, each method needs a successful sign-in this recent."</small>
+      </label>
     </div>
     if @problem is some(problem) { <p class="alert danger" role="alert">{problem}</p> }
     if @is_changed and @entry.base != @saved {
