@@ -1,6 +1,6 @@
 // Ways in which a harmful update could look as if it had passed.
 import test_tabs { BrowserTab, css, open_tab, wait }
-import ./page_helpers { advice, monday_hour, on_monday, on_sunday, paste, report_of, started }
+import ./page_helpers { advice, line, monday_hour, on_monday, on_sunday, paste, report_of, started }
 
 with test_tabs
 
@@ -131,4 +131,59 @@ test "the age limit is from 1 to 720 whole hours" {
     expect other.value("Age limit for counts") == "{saved}"
     other.close()
   }
+}
+
+const phone_is_worsening: List<Text> = [
+  "Hold",
+  "Too many phone sign-ins failed within a few hours.",
+  "Passed",
+  "Worsening",
+  "Passed",
+]
+
+fn warns_of_phone(tab: BrowserTab) -> Bool {
+  tab.has_text(css(".board"), "Look into phone sign-ins.")
+}
+
+fn harmed_with_missing_data() -> BrowserTab {
+  tab = started(at: on_monday(6))
+  paste(tab, monday_hour(6) + monday_hour(7, changes: ["card,old,,", "phone,new,0,300"]))
+  tab
+}
+
+test "harm in a period with missing data holds the stage, until counted sign-ins clear it" {
+  tab = harmed_with_missing_data()
+  expect board(tab) == phone_is_worsening and warns_of_phone(tab)
+  paste(tab, monday_hour(8, changes: ["card,old,,", "phone,new,98000,2000"]))
+  expect board(tab) == phone_is_worsening and warns_of_phone(tab)
+  paste(tab, monday_hour(9))
+  expect board(tab) == widen and not warns_of_phone(tab)
+}
+
+test "a harmful period is judged as usual once it's complete" {
+  tab = harmed_with_missing_data()
+  paste(tab, line(7, "card,old,9800,200"))
+  expect board(tab) == [
+    "Retreat",
+    "Failures of phone sign-ins have risen by more than you tolerate.",
+    "Passed",
+    "Failing",
+    "Passed",
+  ]
+  expect not warns_of_phone(tab)
+}
+
+test "harm in a period that straddles the stage's start holds it too" {
+  tab = started(at: on_sunday(10))
+  paste(tab, report_of(on_sunday(0), on_monday(0), changes: ["phone,new,0,900"]))
+  expect board(tab) == [
+    "Hold",
+    "Too many phone sign-ins failed within a few hours.",
+    "Waiting",
+    "Worsening",
+    "Waiting",
+  ]
+  expect warns_of_phone(tab)
+  paste(tab, monday_hour(10))
+  expect board(tab) == widen and not warns_of_phone(tab)
 }

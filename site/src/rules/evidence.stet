@@ -171,20 +171,6 @@ fn running_tallies(periods: [Period], stage_start: Moment, cell: Cell) -> List<T
   totals
 }
 
-// What the stage's latest incomplete period would have added, then its latest two, and so on.
-// They're only ever used to warn.
-pub fn left_out(periods: [Period], stage_start: Moment, method: Method) -> List<Sample> {
-  var runs = List<Sample>(), run = Sample {}
-  for period in reverse periods {
-    if period.span.from < stage_start or period.is_complete() { continue }
-    run.stable = run.stable.plus(reported(period, (method, :stable)))
-    run.update = run.update.plus(reported(period, (method, :update)))
-    runs.push(run)
-  }
-
-  runs
-}
-
 // Wherever a period with a missing count falls, the evidence is the same as without it.
 pub proof fn missing_data_adds_nothing(
   earlier: [Period],

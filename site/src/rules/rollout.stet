@@ -160,6 +160,7 @@ pub fn Rollout.widen(edit self, at: Moment, now: Moment) {
 
   claim if succeeds and old @running() is some(it) {
     verdict.no_fault_is_waited_out(old @ledger.periods, it.since, it.stage, old @plan.standard)
+      and verdict.no_harm_is_waited_out(old @ledger.periods, it.since, it.stage, old @plan.standard)
   }
 
   claim if succeeds { not @calendar.is_blacked_out(tallinn.date(at)) }

@@ -57,6 +57,16 @@ test "a widening can't be dated before a fresh fault, or to a time when one show
   expect rollout.widen(hour(8), later) succeeds
 }
 
+test "a widening isn't recorded over harm in an incomplete period" {
+  var rollout = passed()
+  _ = rollout.ledger.paste([reading(hours(1, 2), (:phone, :update), 0, 300)])
+  expect rollout.widen(hour(1), later) fails Refusal.worsening([:phone])
+
+  _ = rollout.ledger.paste(traffic(hours(2, 3), 0, 9000, 0))
+  expect rollout.widen(hour(2), later) fails Refusal.was_worsening([:phone])
+  expect rollout.widen(hour(3), later) succeeds
+}
+
 test "a widening needs a success within the age limit, both at its own time and now" {
   var rollout = passed()
   expect rollout.widen(hour(1), hour(25) + 1ms) fails Refusal.stale([:card, :phone, :app])

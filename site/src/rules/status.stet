@@ -33,6 +33,9 @@ pub fn of(rollout: Rollout, now: Moment) -> Status? {
     verdict.no_fault_is_waited_out(
       rollout.ledger.periods, it.since, it.stage, rollout.plan.standard,
     )
+      and verdict.no_harm_is_waited_out(
+        rollout.ledger.periods, it.since, it.stage, rollout.plan.standard,
+      )
   }
 
   // It says Widen whenever it should, and never while a method is unclear, worsening or stale.
@@ -86,7 +89,7 @@ pub fn of(rollout: Rollout, now: Moment) -> Status? {
     advice: if assessment.verdict == :widen and not may_step { :hold } else { assessment.verdict },
     outlooks,
     opening: if ready is some(moment) { forecast.opening(rollout.calendar, moment) } else { none },
-    suspects: verdict.suspects(periods, running.since, standard),
+    suspects: verdict.suspects(periods, running.since, running.stage, standard),
     worsening,
     stale,
   }

@@ -1,5 +1,6 @@
 // Whether to hold, widen or retreat.
 import ./evidence { Sample, parts_per_failure, waited }
+import ./harm
 import ./intervals { Comparison }
 import ./period { Method, Period }
 import ./plan { AgeLimit, Stage, Standard }
@@ -133,7 +134,13 @@ fn conclude(findings: [Finding]) -> Verdict {
 
 // Whether a method has a success on the update in a counted period that ended no more than the age
 // limit before `at`.
-pub spec fn is_fresh(periods: [Period], since: Moment, method: Method, age_limit: AgeLimit, at: Moment) -> Bool {
+pub spec fn is_fresh(
+  periods: [Period],
+  since: Moment,
+  method: Method,
+  age_limit: AgeLimit,
+  at: Moment,
+) -> Bool {
   any period in periods {
     period.is_complete()
       and period.span.from >= since
@@ -145,26 +152,18 @@ pub spec fn is_fresh(periods: [Period], since: Moment, method: Method, age_limit
 
 // The methods whose counts are too old to widen on, or that have no successes yet.
 pub fn stale(periods: [Period], since: Moment, age_limit: AgeLimit, at: Moment) -> List<Method> {
-  claim every method: Method { result.has(method) != is_fresh(periods, since, method, age_limit, at) }
-  claim result.is_empty() == every method: Method { is_fresh(periods, since, method, age_limit, at) }
+  claim every method: Method {
+    result.has(method) != is_fresh(periods, since, method, age_limit, at)
+  }
+
+  claim result.is_empty()
+    == every method: Method { is_fresh(periods, since, method, age_limit, at) }
 
   Method.all.filter(method => {
     not periods.any(it => {
       at.ms() - it.span.to.ms() <= age_limit * 1h.ms()
         and evidence.counts_toward(it, since)
         and evidence.reported(it, (method, :update)).successes > 0
-    })
-  })
-}
-
-// The methods that look harmful in the periods that were left out for missing data. An update may
-// break sign-ins and their reporting at once, so the operator has to hear of these. Each run of the
-// latest such periods is judged, so that healthy ones before it can't hide it.
-pub fn suspects(periods: [Period], since: Moment, standard: Standard) -> List<Method> {
-  Method.all.filter(method => {
-    counted = evidence.sample(periods, since, method).stable
-    evidence.left_out(periods, since, method).any(run => {
-      risk(Sample { stable: counted.plus(run.stable), update: run.update }, standard) == :beyond
     })
   })
 }
@@ -253,8 +252,70 @@ fn recount(
   examine(evidence.sample(periods[latest.end..], since, method), method, stage, standard)
 }
 
-// A method that has had a fault is worsening until its sign-ins since then pass the stage by
-// themselves. For each such method, this gives the finding on just those sign-ins.
+// However long ago a method was harmed in an uncounted period, and whatever other uncounted periods
+// there are, it has had its whole minimum of counted successes since.
+pub spec fn no_harm_is_waited_out(
+  periods: [Period],
+  since: Moment,
+  stage: Stage,
+  standard: Standard,
+) -> Bool {
+  opaque
+  every method: Method {
+    every at, period in periods {
+      if harm.is_plain_in(period, periods, since, method, standard) {
+        waited(periods[at + 1..], since, method) >= stage.minimum(method)
+      }
+    }
+  }
+}
+
+// Judges a method on just the periods since its latest harm that isn't cleared, if there's any. A
+// harm stays cleared if that was done before a counted fault, which has its own recount.
+fn recount_harm(
+  periods: [Period],
+  since: Moment,
+  method: Method,
+  stage: Stage,
+  standard: Standard,
+) -> Finding? {
+  claim if result is some(it) { it.method == method and not it.passes() }
+  claim if result is none {
+    every start in harm.ends(periods, since, method, standard) {
+      waited(periods[start..], since, method) >= stage.minimum(method)
+    }
+  }
+
+  harms = harm.ends(periods, since, method, standard)
+  if harms.is_empty() { return none }
+
+  totals = evidence.running_totals(periods, since, method)
+  fault_end = latest_fault(periods, since, method, standard)?.end else 0
+  for start in reverse harms {
+    finding = examine(totals[periods.size].minus(totals[start]), method, stage, standard)
+    if finding.passes() { continue }
+    was_cleared = start < fault_end and totals[start..fault_end].any(total => {
+      examine(total.minus(totals[start]), method, stage, standard).passes()
+    })
+
+    if not was_cleared { return finding }
+  }
+
+  none
+}
+
+// The methods that are worsening from harm in an uncounted period, which the board warns of.
+pub fn suspects(
+  periods: [Period],
+  since: Moment,
+  stage: Stage,
+  standard: Standard,
+) -> List<Method> {
+  Method.all.filter(method => recount_harm(periods, since, method, stage, standard) is not none)
+}
+
+// A method that has had a fault of either kind is worsening until its sign-ins since then pass the
+// stage by themselves. For each such method, this gives the finding on just those sign-ins.
 pub fn worsening(
   periods: [Period],
   since: Moment,
@@ -263,15 +324,25 @@ pub fn worsening(
 ) -> List<Finding> {
   claim every method: Method {
     result.any(it => it.method == method)
-      == (recount(periods, since, method, stage, standard) is some(it) and not it.passes())
+      == ((recount(periods, since, method, stage, standard) is some(it) and not it.passes())
+        or recount_harm(periods, since, method, stage, standard) is not none)
   }
 
   claim if result.is_empty() { no_fault_is_waited_out(periods, since, stage, standard) }
+  claim if result.is_empty() { no_harm_is_waited_out(periods, since, stage, standard) }
 
   var found = List<Finding>()
   for method in Method.all {
-    finding = recount(periods, since, method, stage, standard) else continue
-    if not finding.passes() { found.push(finding) }
+    after_harm = recount_harm(periods, since, method, stage, standard)
+
+    // With both kinds, the later fault has the longer way to go.
+    if recount(periods, since, method, stage, standard) is some(it)
+        and not it.passes()
+        and it.shortfall() >= (after_harm?.shortfall() else 0) {
+      found.push(it)
+    } else if after_harm is some(it) {
+      found.push(it)
+    }
   }
 
   found

@@ -99,21 +99,79 @@ test "an outage on the old version doesn't clear a fault" {
   expect worsening_in(fault(hours(0, 1), :card) + since_then).is_empty() == (failures == 0)
 }
 
-test "failures in an incomplete period raise a warning, and leave the verdict alone" {
+fn suspects_in(readings: [Reading], since: Int = 0) -> List<Method> {
+  suspects(ledger_of(readings).periods, hour(since), stage, standard)
+}
+
+test "failures in an incomplete period are a fault, but never call for a retreat" {
   healthy = traffic(hours(0, 1), 1000, 2000, 3000)
   readings = healthy + [reading(hours(1, 2), (:phone, :update), 100, 400)]
   expect verdict_on(readings) == :widen
-  expect suspects(ledger_of(readings).periods, hour(0), standard) == [:phone]
-  expect suspects(ledger_of(healthy[1..]).periods, hour(0), standard) == []
+  expect suspects_in(readings) == [:phone] and worsening_in(readings) == [:phone]
+  expect suspects_in(healthy[1..]) == []
 }
 
 test "there's no warning for failures before the stage, or for those that both versions share" {
   earlier = fault(hours(-1, 0), :card)[..6]
-  expect suspects(ledger_of(earlier).periods, hour(-1), standard) == [:card]
-  expect suspects(ledger_of(earlier).periods, hour(0), standard) == []
+  expect suspects_in(earlier, since: -1) == [:card]
+  expect suspects_in(earlier) == []
+  expect suspects_in(whole_period(hours(0, 1), 500, 500)[1..]) == []
+}
 
-  shared = whole_period(hours(0, 1), 500, 500)[1..]
-  expect suspects(ledger_of(shared).periods, hour(0), standard) == []
+// An hour in which only cards were reported.
+fn cards_only(at: Int, stable: (Count, Count), update: (Count, Count)) -> List<Reading> {
+  card_hour(at, stable, update)[..2]
+}
+
+fn harm_at(at: Int) -> List<Reading> { cards_only(at, (900, 0), (70, 30)) }
+
+fn enough_cards(at: Int) -> List<Reading> { card_hour(at, (9000, 0), (1000, 0)) }
+
+test "no other uncounted periods clear harm, before it or after" (
+  others: List<(u16, u16, u16, u16)>,
+  place: u8,
+) {
+  var readings = enough_cards(0) + harm_at(2 * Int(place) + 1)
+  for i, (old_good, old_bad, new_good, new_bad) in others {
+    readings.append(cards_only(2 * i + 2, (old_good, old_bad), (new_good, new_bad)))
+  }
+
+  expect suspects_in(readings) == [:card] and worsening_in(readings) == [:card]
+}
+
+test "harm that's spread over uncounted periods is a fault, which dates from the last of them" {
+  first = enough_cards(0) + cards_only(1, (90, 0), (0, 3))
+  spread = first + enough_cards(2) + cards_only(3, (90, 0), (0, 0)) + cards_only(4, (90, 0), (0, 3))
+  expect worsening_in(first) == []
+  expect worsening_in(spread + cards_only(5, (9000, 0), (9000, 0))) == [:card]
+  expect worsening_in(spread + enough_cards(5)) == []
+}
+
+test "a healthy uncounted period doesn't renew harm, even with a chance failure" {
+  healthy = cards_only(2, (900, 0), each((0, 0), (10, 0), (9, 1), (9000, 5)))
+  expect worsening_in(harm_at(0) + enough_cards(1) + healthy) == []
+  expect worsening_in(harm_at(0) + enough_cards(1) + harm_at(2)) == [:card]
+}
+
+test "an outage on the old version doesn't excuse harm, even where its old counts are missing" {
+  expect suspects_in(outage(0) + harm_at(1)) == [:card]
+  expect suspects_in(enough_cards(0) + harm_at(1)[1..] + outage(2)) == [:card]
+  expect suspects_in(harm_at(0)[1..] + cards_only(1, (9000, 0), (9000, 0))) == [:card]
+}
+
+test "later harm doesn't clear an earlier fault of either kind" {
+  earlier = if each(true, false) { harm_at(0) } else { fault(hours(0, 1), :card) }
+  unclear = card_hour(5, (9000, 0), (1000, 14))
+  expect worsening_in(harm_at(6) + enough_cards(7)) == []
+  expect worsening_in(earlier + quiet(1, 5) + unclear + harm_at(6) + enough_cards(7)) == [:card]
+}
+
+test "a counted fault neither ends the warning early nor brings it back" {
+  is_cleared = each(true, false)
+  between = if is_cleared { enough_cards(1) } else { quiet(1, 2) }
+  readings = harm_at(0) + between + fault(hours(2, 3), :card)
+  expect worsening_in(readings) == [:card]
+  expect suspects_in(readings).is_empty() == is_cleared
 }
 
 type Row = Int where 0 <= it <= 5
@@ -135,7 +193,7 @@ test "no healthy hours before it, whole or not, hide harm in an incomplete perio
   for at in end..end + quiet_hours { latest.append(quiet(at, at + 1)) }
   unreported = if method == :app { Method.card } else { Method.app }
   readings.append(latest.filter(it => it.cell.0 != unreported))
-  expect suspects(ledger_of(readings).periods, hour(0), standard) == [method]
+  expect suspects_in(readings) == [method]
 }
 
 fn worsening_in(readings: [Reading]) -> List<Method> {
@@ -190,8 +248,8 @@ test "good days before a gap don't hide a fault after it" {
   expect worsening_in(good_days + fault(hours(102, 103), :app)) == [:app]
 }
 
-test "a fault from before the stage, or in an incomplete period, isn't worsening" {
+test "a fault is worsening if it straddles the stage's start, but not if it ended by then" {
   expect worsening_in([]) == []
-  expect worsening_in(fault(hours(-1, 1), :card) + quiet(1, 2)) == []
-  expect worsening_in(quiet(0, 1) + fault(hours(1, 2), :card)[..6]) == []
+  expect worsening_in(fault(hours(-1, 0), :card) + quiet(1, 2)) == []
+  expect worsening_in(fault(hours(-1, 1), :card) + quiet(1, 2)) == [:card]
 }

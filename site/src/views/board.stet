@@ -43,8 +43,8 @@ view Advice() {
     <p id="reason">{reason(status)}</p>
     if not status.suspects.is_empty() {
       <p class="alert danger">
-        "Look into {words.methods(status.suspects)} sign-ins. They're failing too often in periods "
-        "that were left out for missing data."
+        "Look into {words.methods(status.suspects)} sign-ins. They failed too often in periods "
+        "that aren't counted, for missing data or for straddling the stage's start."
       </p>
     }
   } else if desk.rollout.audience() == :everyone {

@@ -1,0 +1,88 @@
+// Harm in the periods that a stage doesn't count. An update may break sign-ins and their reporting
+// at once, or break them in the very period in which its stage began.
+import ./evidence { Sample, Tally, counts_toward, reported }
+import ./intervals
+import ./period { Method, Period }
+import ./plan { Standard }
+import ./verdict { risk }
+
+// Whether an uncounted period would call for a retreat by itself, going by its own old counts or
+// by those and the stage's. No other uncounted period has any say in this.
+pub spec fn is_plain_in(
+  period: Period,
+  periods: [Period],
+  since: Moment,
+  method: Method,
+  standard: Standard,
+) -> Bool {
+  stable = reported(period, (method, :stable))
+  update = reported(period, (method, :update))
+  counted = evidence.sample(periods, since, method).stable
+  period.span.to > since
+    and (period.span.from < since or not period.is_complete())
+    and (risk(Sample { stable, update }, standard) == :beyond
+      or risk(Sample { stable: counted.plus(stable), update }, standard) == :beyond)
+}
+
+// The position just after each uncounted period at which harm showed, alone or with the uncounted
+// periods before it. The search then begins afresh, so one harm can't be found again later.
+pub fn ends(periods: [Period], since: Moment, method: Method, standard: Standard) -> List<Int> {
+  claim every end in result {
+    0 < end <= periods.size
+      and periods[end - 1].span.to > since
+      and not counts_toward(periods[end - 1], since)
+  }
+
+  claim every at, period in periods {
+    if is_plain_in(period, periods, since, method, standard) { result.has(at + 1) }
+  }
+
+  counted = evidence.sample(periods, since, method).stable
+  var nearest = first_old_counts(periods, since, method)
+  var found = List<Int>(), open = List<Sample>()
+  for at, period in periods {
+    if period.span.to <= since { continue }
+    stable = reported(period, (method, :stable))
+    if stable.sign_ins() > 0 { nearest = stable }
+    if counts_toward(period, since) { continue }
+
+    open.push(Sample { stable, update: reported(period, (method, :update)) })
+    if ends_in_harm(open, counted, nearest, standard) {
+      found.push(at + 1)
+      open.clear()
+    }
+  }
+
+  found
+}
+
+fn first_old_counts(periods: [Period], since: Moment, method: Method) -> Tally {
+  for period in periods {
+    stable = reported(period, (method, :stable))
+    if period.span.to > since and stable.sign_ins() > 0 { return stable }
+  }
+
+  Tally {}
+}
+
+// Tries the last sample, then the last two, and so on for as long as they fail more than is
+// tolerated. So healthy ones before the harm can't hide it, and a healthy one is never its end.
+fn ends_in_harm(samples: [Sample], counted: Tally, nearest: Tally, standard: Standard) -> Bool {
+  var stable = Tally {}, update = Tally {}
+  for sample in reverse samples {
+    stable = stable.plus(sample.stable)
+    update = update.plus(sample.update)
+
+    // The stage's old counts are many, but an outage among them would excuse anything.
+    pooled = Sample { stable: counted.plus(stable), update }
+    local = Sample { stable: if stable.sign_ins() > 0 { stable } else { nearest }, update }
+    if risk(pooled, standard) == :beyond or risk(local, standard) == :beyond { return true }
+    if not (has_risen(pooled, standard) or has_risen(local, standard)) { return false }
+  }
+
+  false
+}
+
+fn has_risen(sample: Sample, standard: Standard) -> Bool {
+  intervals.compare(sample, standard.confidence) is some(it) and it.rise.estimate > standard.limit()
+}
