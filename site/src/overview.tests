@@ -1,5 +1,5 @@
 import test_tabs { BrowserTab, css, open_tab, wait }
-import ./page_helpers { advice, hour_of, paste, started }
+import ./page_helpers { advice, hour_of, on_monday, on_sunday, paste, report_of, started }
 
 with test_tabs
 
@@ -50,6 +50,14 @@ test "the board forecasts from the slowest method, and asks for counts once they
     == ["About Mon 1 Mar, 18:00", "This is rough until a whole day has been pasted."]
   wait(7h + 1m)
   expect advice(tab) == "Hold" and tab.texts(css("#arrival dt + dd")) == ["Due by now"]
+}
+
+test "with daily reports, the evidence comes at the end of the stage's first whole day" {
+  tab = started(at: on_monday(10))
+  changes = ["card", "phone", "app"].flat_map(it => ["{it},old,980000,20000", "{it},new,0,0"])
+  paste(tab, report_of(on_sunday(0), on_monday(0), changes: changes))
+  expect tab.texts(css("#arrival dt + dd, #next-step dt + dd"))
+    == ["About Wed 3 Mar, 00:00", "Wed 3 Mar"]
 }
 
 test "harm in a period that was left out gets a warning" {
