@@ -1,6 +1,6 @@
 import ./calendar { Blackout }
 import ./helpers { hour, hours, january, ledger_of, reading, whole_period }
-import ./period { Count, Reading }
+import ./period { Count, Reading, Span }
 import ./plan { Stage }
 
 const stage = Stage { share: 10, card: 1000, phone: 1000, app: 1000 }
@@ -70,6 +70,47 @@ test "a night's chance failures don't move the goal" {
   night = reading(hours(0, 1), (:card, :update), 100 - failures, failures)
   expect outlooks([night] + whole_period(hours(0, 1), 950_000_000, 50_000_000), 0)[0].goal
     == :pass(2167)
+}
+
+type Minutes = Int where 5 <= it <= 3000
+type Few = Int where 0 <= it <= 6
+type PerPeriod = Int where 100 <= it <= 999
+
+// The stage begins `offset` minutes after the first period, which may be before, in or after the
+// last one pasted. If there's an `odd_one`, the last is incomplete and has that length.
+test "with steady traffic, the forecast is the end of the period with which the stage passes" (
+  length: Minutes,
+  offset: Minutes,
+  more_pasted: Few,
+  odd_one: Minutes?,
+  sign_ins: PerPeriod,
+) {
+  since = hour(0) + 1m * offset
+  var ledger = ledger_of([]), end = hour(0)
+  for _ in 0..=more_pasted {
+    _ = ledger.paste(steady(Span { from: end, to: end + 1m * length }, sign_ins))
+    end += 1m * length
+  }
+
+  if odd_one is some(minutes) {
+    _ = ledger.paste(steady(Span { from: end, to: end + 1m * minutes }, sign_ins)[1..])
+    end += 1m * minutes
+  }
+
+  card = verdict.assess(ledger.periods, since, stage, standard).findings[0]
+  if card.passes() { return }
+  promised = outlook(ledger.periods, Running { stage, since }, card, standard).arrival
+
+  while end < since or verdict.assess(ledger.periods, since, stage, standard).verdict != :widen {
+    _ = ledger.paste(steady(Span { from: end, to: end + 1m * length }, sign_ins))
+    end += 1m * length
+  }
+
+  expect promised == end
+}
+
+fn steady(span: Span, sign_ins: Int) -> List<Reading> {
+  helpers.traffic(span, sign_ins, sign_ins, sign_ins)
 }
 
 test "the step moves past a blackout and the weekend after it" {
