@@ -65,7 +65,10 @@ themselves, minimum and all. There are two kinds:
   it nor renew it, and a period that comes to be counted is judged as usual.
 
 The forecast learns each method's traffic by the hour, for weekdays and weekends, from the last two
-weeks that were pasted. It looks up to 90 days ahead, and never decides whether a stage has passed.
+weeks that were pasted. It assumes that periods go on from the latest one, each as long as the latest
+complete one, and that one which straddles the stage's start adds nothing. Evidence arrives at the
+end of the period that holds it. It looks up to 90 days ahead, and never decides whether a stage has
+passed.
 
 ## The rules that it keeps
 
@@ -129,8 +132,6 @@ the future, or a period of over a week.
 - Each stage counts from zero. A period that straddles a step counts for neither stage.
 - Different counts for a known period are refused. To correct one, remove it under **Periods** and
   paste it again. A period is also refused if it hasn't ended, or is longer than a week.
-- The forecast says when the sign-ins should happen, and not when they'll be reported. With daily
-  reports, the evidence can come up to two days later.
 - If two tabs save within a few milliseconds of each other, one's change may be lost. So may the last
   minute's saves, if the browser is killed.
 

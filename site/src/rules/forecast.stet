@@ -20,7 +20,7 @@ pub type Goal = reached | refresh | pass(Int) | retreat(Int) | too_close
 
 pub data Point { at: Moment, sign_ins: F64 }
 
-// `path` has the successes that are expected, hour by hour, up to the goal or the horizon.
+// `path` has the successes that are expected, hour by hour, up to the arrival or the horizon.
 pub data Outlook {
   key method: Method,
   goal: Goal,
@@ -34,6 +34,9 @@ data Need { attempts: Int, successes: Int }
 
 // The share of all attempts that are on the update, and the share of those that succeed.
 data Pace { share: F64, success_rate: F64 }
+
+// The periods that are still to come: one after another, from `start`.
+data Schedule { start: Moment, length: Duration }
 
 pub fn goal(finding: Finding, standard: Standard) -> Goal {
   if finding.passes() { return :reached }
@@ -115,13 +118,28 @@ pub fn outlook(
   }
 
   start = Point { at: reported_until(periods, running.since), sign_ins: F64(so_far.successes) }
-  (path, arrival) = project(pattern, pace, start, need)
+  (path, arrival) = project(pattern, pace, schedule(periods, running.since), start, need)
   Outlook { method, goal: aim, path, arrival, is_rough: not pattern.has_seen_every_hour() }
 }
 
 // The forecast takes over where the reports end, which may be well before now.
 pub fn reported_until(periods: [Period], since: Moment) -> Moment {
   max(periods.last()?.span.to else since, since)
+}
+
+// Periods go on from the latest one, each as long as the latest complete one. Those that begin
+// before the stage will add nothing, so the schedule starts after them.
+fn schedule(periods: [Period], since: Moment) -> Schedule {
+  span = periods.last_where(it => it.is_complete())?.span
+    else return Schedule { start: reported_until(periods, since), length: 1h }
+  coming = Schedule { start: periods[periods.size - 1].span.to, length: span.to - span.from }
+  Schedule { ..coming, start: coming.boundary_from(since) }
+}
+
+// The first start or end of a period that isn't before `at`.
+fn Schedule.boundary_from(self, at: Moment) -> Moment {
+  if at <= @start { return @start }
+  @start + @length * (at - @start).ms().ceil_div(max(@length.ms(), 1))
 }
 
 // A share of the users needn't make the same share of the sign-ins, so the real share is used as
@@ -137,18 +155,44 @@ fn success_rate(tally: Tally) -> F64? {
   if tally.sign_ins() >= 50 { F64(tally.successes) / F64(tally.sign_ins()) } else { none }
 }
 
-// The successes that are expected, and when the need is met, if that's within the horizon.
-fn project(pattern: Pattern, pace: Pace, start: Point, need: Need) -> (List<Point>, Moment?) {
-  var at = start.at, attempts = 0.0
+// The successes that are expected, and the end of the period in which the need is met, if that
+// happens within the horizon.
+fn project(
+  pattern: Pattern,
+  pace: Pace,
+  coming: Schedule,
+  start: Point,
+  need: Need,
+) -> (List<Point>, Moment?) {
   var path: List<Point> = [start]
-  while attempts < F64(need.attempts) or attempts * pace.success_rate < F64(need.successes) {
-    if path.size > horizon_days * 24 { return (path, none) }
-    attempts += pattern.rate(at) * pace.share
-    at += 1h
-    path.push(Point { at, sign_ins: start.sign_ins + attempts * pace.success_rate })
+  var missing = attempts_for(need, pace)
+  if missing <= 0.0 { return (path, start.at) }
+
+  var point = Point { ..start, at: coming.start }
+  if point.at > start.at { path.push(point) }
+  var arrival: Moment? = none
+  while point.at < (arrival else start.at + 24h * horizon_days) {
+    hourly = pattern.rate(point.at) * pace.share
+    hour_end = traffic.start_of_hour(point.at) + 1h
+    if arrival is none and hourly * traffic.in_hours(hour_end - point.at) >= missing {
+      wait_ms = (missing / hourly * F64(1h.ms())).to_int_clamped(1, 1h.ms())
+      arrival = coming.boundary_from(point.at + Duration.from_ms(wait_ms))
+    }
+
+    to = min(hour_end, arrival else hour_end)
+    attempts = hourly * traffic.in_hours(to - point.at)
+    missing -= attempts
+    point = Point { at: to, sign_ins: point.sign_ins + attempts * pace.success_rate }
+    path.push(point)
   }
 
-  (path, at)
+  (path, arrival)
+}
+
+// It's a hair short, so that rounding can't put off by a whole period a need that's met exactly.
+fn attempts_for(need: Need, pace: Pace) -> F64 {
+  for_successes = if need.successes > 0 { F64(need.successes) / pace.success_rate } else { 0.0 }
+  max(F64(need.attempts), for_successes) * (1.0 - 1e-9)
 }
 
 // When the slowest method should pass, or `now` if that's later. It's none if any method isn't on

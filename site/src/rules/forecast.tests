@@ -21,8 +21,9 @@ fn card_goal(successes: Count, failures: Count) -> Goal {
 
 test "a stage that begins at midnight has to wait for the morning" {
   // On Monday, a tenth of the card traffic was 1 an hour until 08:00, and then 100 an hour.
-  monday =
-    helpers.traffic(hours(0, 8), 8, 16, 8000) + helpers.traffic(hours(8, 24), 1600, 3200, 16_000)
+  monday = helpers.traffic(hours(0, 8), 8, 16, 8000)
+    + helpers.traffic(hours(8, 23), 1500, 3000, 15_000)
+    + helpers.traffic(hours(23, 24), 100, 200, 1000)
   found = outlooks(monday, 24)
   expect found.map(it => it.arrival) == [hour(24 + 18), hour(24 + 13), hour(24 + 1)]
   expect ready_at(found, hour(24)) == hour(24 + 18)

@@ -70,4 +70,4 @@ pub fn start_of_hour(moment: Moment) -> Moment {
   moment - Duration.from_ms(moment.ms().floor_mod(1h.ms()))
 }
 
-fn in_hours(duration: Duration) -> F64 { F64(duration.ms()) / F64(1h.ms()) }
+pub fn in_hours(duration: Duration) -> F64 { F64(duration.ms()) / F64(1h.ms()) }
