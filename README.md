@@ -67,8 +67,8 @@ themselves, minimum and all. There are two kinds:
 The forecast learns each method's traffic by the hour, for weekdays and weekends, from the last two
 weeks that were pasted. It assumes that periods go on from the latest one, each as long as the latest
 complete one, and that one which straddles the stage's start adds nothing. Evidence arrives at the
-end of the period that holds it. It looks up to 90 days ahead, and never decides whether a stage has
-passed.
+end of the period that holds it. A worsening method is forecast from its sign-ins since the fault.
+The forecast looks up to 90 days ahead, and never decides whether a stage has passed.
 
 ## The rules that it keeps
 
@@ -126,7 +126,8 @@ the future, or a period of over a week.
   retries as separate sign-ins. Both make a fluke likelier than the stated confidence suggests,
   which is why that starts at 99%.
 - A fault costs a method its whole minimum again, even if it was one person's five failures at
-  night. No date is forecast until it's cleared.
+  night. A counted fault can last until its hour has left the latest three, which the forecast
+  doesn't foresee.
 - A retreat withdraws the update from everyone, and doesn't go back one stage. A new try begins at
   the first stage.
 - Each stage counts from zero. A period that straddles a step counts for neither stage.

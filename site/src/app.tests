@@ -42,8 +42,8 @@ test "a fresh fault stops a widening, though a week of good counts hides it in t
   tab.click("Break phone sign-ins")
   tab.click("Skip 3 hours")
   expect tab.texts(css("#method-phone .badge")) == ["Worsening"]
-  expect tab.texts(css(".board h2, #reason, #next-step dd"))
-    == ["Hold", "Too many phone sign-ins failed within a few hours.", "No date"]
+  expect tab.texts(css(".board h2, #reason, #next-step dt + dd"))
+    == ["Hold", "Too many phone sign-ins failed within a few hours.", "Fri 19 Feb"]
 }
 
 test "widening is only offered once it's advised, and begins the wait again" {

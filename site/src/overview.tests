@@ -73,6 +73,7 @@ test "the warning is given however long the data has been missing" {
   expect tab.has_text(css(".board"), "Look into phone sign-ins.")
 }
 
+// The second rise is 1.44 points, which takes weeks to tell from the tolerance.
 test "after a fault, a card says what its method needs to be cleared" {
   _ = test_tabs.open_blank_tab()
   wait(12h)
@@ -80,8 +81,20 @@ test "after a fault, a card says what its method needs to be cleared" {
   quiet = [9, 10, 11, 13, 14].map(hour => hour_of(hour, "0,0", "0,0", "0,0")).join("")
   paste(tab, hour_of(8, "900,0", "90000,0", "9000,0") + quiet + hour_of(12, "0,0", "0,90", "0,0"))
   for (hour, phone, headline, badge, outlook) in [
-    (15, "30,0", "Hold", "Worsening", "Its count began again after a fault. It needs 770 more."),
-    (16, "770,20", "Hold", "Worsening", "Since its fault, its failures could still be too high."),
+    (
+      15,
+      "30,0",
+      "Hold",
+      "Worsening",
+      "Its count began again after a fault. It needs 770 more. It should pass by Tue 2 Mar, 13:00.",
+    ),
+    (
+      16,
+      "770,20",
+      "Hold",
+      "Worsening",
+      "Since its fault, its failures could still be too high. It should pass by Wed 7 Apr, 19:00.",
+    ),
     (17, "900,0", "Widen", "Passed", "The stage's totals are inside your tolerance."),
   ] {
     paste(tab, hour_of(hour, "0,0", phone, "0,0"))

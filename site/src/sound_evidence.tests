@@ -154,6 +154,7 @@ fn harmed_with_missing_data() -> BrowserTab {
 test "harm in a period with missing data holds the stage, until counted sign-ins clear it" {
   tab = harmed_with_missing_data()
   expect board(tab) == phone_is_worsening and warns_of_phone(tab)
+  expect tab.texts(css("#arrival dt + dd, #next-step dt + dd")) == ["Due by now", "Today"]
   paste(tab, monday_hour(8, changes: ["card,old,,", "phone,new,98000,2000"]))
   expect board(tab) == phone_is_worsening and warns_of_phone(tab)
   paste(tab, monday_hour(9))

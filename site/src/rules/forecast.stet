@@ -2,10 +2,10 @@
 // A forecast is only advice. It never decides whether a stage has passed.
 import time { Date }
 import ./calendar { Calendar, Closure }
-import ./evidence { Sample, Tally }
+import ./evidence { Sample, Tally, parts_per_failure }
 import ./intervals
 import ./period { Method, Period }
-import ./plan { Share, Standard }
+import ./plan { Standard }
 import ./rollout { Running }
 import ./tallinn
 import ./traffic { Pattern }
@@ -45,18 +45,58 @@ pub fn goal(finding: Finding, standard: Standard) -> Goal {
   fewest = finding.sample.update.sign_ins() + finding.shortfall()
   rise = finding.comparison?.rise else return if is_short { :pass(fewest) } else { :too_close }
 
-  // A night's few failures say little about where the rate will settle. So before the minimum, the
-  // update is expected to fail as often as the old version, unless it's plainly worse.
-  is_worse = rise.low > 0.0 and finding.sample.update.failures >= fewest_failures_to_retreat
-  is_early = is_short and not is_worse
+  is_early = is_too_early_to_tell(finding)
   expected = if is_early { with_equal_rates(finding.sample) } else { finding.sample }
-  settled =
-    sign_ins_to_settle(expected, standard, finding.sample.update.sign_ins()) else return :too_close
+  settled = fewest_from(finding.sample.update.sign_ins(), it => settles(expected, standard, it))
+    else return :too_close
 
   if not is_early and rise.estimate > standard.limit() { return :retreat(settled) }
   if not is_early and not finding.is_within_like_with_like { return :too_close }
   if success_rate(finding.sample.update) == 0.0 { return :too_close }
   :pass(max(settled, fewest))
+}
+
+// A night's few failures say little about where the rate will settle. So before the minimum, the
+// update is expected to fail as often as the old version, unless it's plainly worse.
+fn is_too_early_to_tell(finding: Finding) -> Bool {
+  rise = finding.comparison?.rise else return true
+  is_worse = rise.low > 0.0 and finding.sample.update.failures >= fewest_failures_to_retreat
+  finding.shortfall() > 0 and not is_worse
+}
+
+// A worsening method's goal counts from its fault. The stage's totals have to pass too, which can
+// take longer, since they have the fault in them.
+fn goal_after_fault(finding: Finding, recount: Finding, standard: Standard) -> Goal {
+  own = goal(recount, standard)
+  :pass(attempts) = own else return own
+  if finding.passes() or finding.comparison is none { return own }
+
+  trend = if is_too_early_to_tell(recount) { with_equal_rates(finding.sample) } else { recount.sample }
+  more = fewest_from(0, it => {
+    verdict.is_within_both_ways(extended(finding.sample, trend, it), standard)
+  }) else return :too_close
+
+  :pass(max(attempts, recount.sample.update.sign_ins() + more))
+}
+
+// A sample after this many more attempts on the update, if both versions go on as in `trend`.
+fn extended(sample: Sample, trend: Sample, attempts: Int) -> Sample {
+  scale = F64(attempts) / F64(trend.update.sign_ins())
+  old_rate = parts_per_failure * trend.stable.failures / trend.stable.sign_ins()
+  Sample {
+    stable: sample.stable.plus(scaled(trend.stable, scale)),
+    update: sample.update.plus(scaled(trend.update, scale)),
+    expected: sample.expected + old_rate * attempts,
+  }
+}
+
+fn scaled(tally: Tally, scale: F64) -> Tally {
+  // Both counts stop together, well inside an Int, so that their rate is kept.
+  factor = min(scale, 1e18 / F64(tally.sign_ins()))
+  Tally {
+    successes: (F64(tally.successes) * factor).round().to_int() else panic("it's under 1e18"),
+    failures: (F64(tally.failures) * factor).round().to_int() else panic("it's under 1e18"),
+  }
 }
 
 // The counts are made a thousand times larger, so that rounding hardly moves the rate.
@@ -72,18 +112,19 @@ fn with_equal_rates(sample: Sample) -> Sample {
   Sample { stable, update: Tally { successes: sign_ins - failures, failures } }
 }
 
-// The fewest sign-ins with which the interval would lie on one side of the tolerance.
-fn sign_ins_to_settle(sample: Sample, standard: Standard, so_far: Int) -> Int? {
+// The fewest attempts that are enough, if a billion more would be.
+fn fewest_from(so_far: Int, is_enough: fn(Int) -> Bool) -> Int? {
   var low = so_far, high = so_far + 1_000_000_000
-  if not settles(sample, standard, high) { return none }
+  if not is_enough(high) { return none }
   while low < high {
     middle = low + (high - low) / 2
-    if settles(sample, standard, middle) { high = middle } else { low = middle + 1 }
+    if is_enough(middle) { high = middle } else { low = middle + 1 }
   }
 
   high
 }
 
+// Whether the interval would lie on one side of the tolerance.
 fn settles(sample: Sample, standard: Standard, sign_ins: Int) -> Bool {
   scale = F64(sign_ins) / F64(sample.update.sign_ins())
   rise = intervals.compare(sample, standard.confidence, scale: scale)?.rise else return false
@@ -91,20 +132,27 @@ fn settles(sample: Sample, standard: Standard, sign_ins: Int) -> Bool {
   rise.high <= standard.limit() or (rise.low > standard.limit() and has_enough_failures)
 }
 
+// While the method is worsening, `recount` is the finding on its sign-ins since the fault.
 pub fn outlook(
   periods: [Period],
   running: Running,
   finding: Finding,
   standard: Standard,
+  recount: Finding? = none,
   is_stale: Bool = false,
 ) -> Outlook {
   method = finding.method
-  aim = if is_stale and finding.passes() { Goal.refresh } else { goal(finding, standard) }
-  so_far = finding.sample.update
+  (awaited, aim) = if recount is some(it) and finding.risk != :beyond {
+    (it, goal_after_fault(finding, it, standard))
+  } else {
+    (finding, if is_stale and finding.passes() { Goal.refresh } else { goal(finding, standard) })
+  }
+
+  so_far = awaited.sample.update
   need = match aim {
     :pass(attempts) => Need {
       attempts: attempts - so_far.sign_ins(),
-      successes: finding.shortfall(),
+      successes: awaited.shortfall(),
     }
     :refresh => Need { attempts: 0, successes: 1 }
     :retreat(attempts) => Need { attempts: attempts - so_far.sign_ins(), successes: 0 }
@@ -112,12 +160,13 @@ pub fn outlook(
   }
 
   pattern = traffic.learn(periods, method)
+  planned = F64(running.stage.share) / 100.0
   pace = Pace {
-    share: real_share(finding.sample, running.stage.share),
+    share: real_share(awaited.sample, planned) else real_share(finding.sample, planned) else planned,
     success_rate: success_rate(so_far) else success_rate(pattern.total) else 1.0,
   }
 
-  start = Point { at: reported_until(periods, running.since), sign_ins: F64(so_far.successes) }
+  start = Point { at: reported_until(periods, running.since), sign_ins: F64(finding.sample.update.successes) }
   (path, arrival) = project(pattern, pace, schedule(periods, running.since), start, need)
   Outlook { method, goal: aim, path, arrival, is_rough: not pattern.has_seen_every_hour() }
 }
@@ -144,10 +193,9 @@ fn Schedule.boundary_from(self, at: Moment) -> Moment {
 
 // A share of the users needn't make the same share of the sign-ins, so the real share is used as
 // soon as there have been enough sign-ins to expect 50 on the update.
-fn real_share(sample: Sample, planned: Share) -> F64 {
+fn real_share(sample: Sample, planned: F64) -> F64? {
   total = F64(sample.stable.sign_ins() + sample.update.sign_ins())
-  share = F64(planned) / 100.0
-  if total * share >= 50.0 { F64(sample.update.sign_ins()) / total } else { share }
+  if total * planned >= 50.0 { F64(sample.update.sign_ins()) / total } else { none }
 }
 
 // It's none until there have been 50 attempts, since fewer say little.

@@ -78,10 +78,18 @@ pub fn of(rollout: Rollout, now: Moment) -> Status? {
   may_step =
     worsening.is_empty() and stale.is_empty() and rollout.calendar.is_open(tallinn.date(now))
   outlooks = assessment.findings.map(it => {
-    forecast.outlook(periods, running, it, standard, is_stale: stale.has(it.method))
+    recount = worsening.first_where(other => other.method == it.method)
+    forecast.outlook(
+      periods,
+      running,
+      it,
+      standard,
+      recount: recount,
+      is_stale: stale.has(it.method),
+    )
   })
 
-  ready = if worsening.is_empty() { forecast.ready_at(outlooks, now) } else { none }
+  ready = forecast.ready_at(outlooks, now)
   Status {
     running,
     reported_until: forecast.reported_until(periods, running.since),

@@ -1,3 +1,4 @@
+import time
 import ./calendar { Blackout }
 import ./helpers { fault, hour, hours, january, reading, traffic }
 import ./period { Reading }
@@ -21,14 +22,15 @@ test "with every minimum met, one method that's unclear or worsening holds the s
   running.start(hour(0), hour(0))
   healthy = traffic(hours(0, 1), 9000, 9000, 9000) + traffic(hours(1, 4), 10, 10, 10)
   at_the_tolerance: List<Reading> = [reading(hours(0, 1), (method, :update), 8865, 135)]
-  for (change, advice) in [
-    (traffic(hours(4, 5), 100, 100, 100), Verdict.widen),
-    (fault(hours(4, 5), method), Verdict.hold),
-    (at_the_tolerance, Verdict.hold),
+  no_day: time.Date? = none
+  for (change, advice, day) in [
+    (traffic(hours(4, 5), 100, 100, 100), Verdict.widen, some(january(11))),
+    (fault(hours(4, 5), method), Verdict.hold, some(january(11))),
+    (at_the_tolerance, Verdict.hold, no_day),
   ] {
     running.ledger = helpers.ledger_of(change + healthy)
     expect of(running, hour(5))?.advice == advice
-    expect of(running, hour(5))?.opening?.day == if advice == :widen { january(11) } else { none }
+    expect of(running, hour(5))?.opening?.day == day
   }
 }
 
@@ -43,4 +45,45 @@ test "a quiet night doesn't lift the hold after an evening's fault" {
   _ = running.ledger.paste(traffic(hours(23, 30), sign_ins, sign_ins, sign_ins))
   expect of(running, hour(30))?.advice == :hold
   expect running.widen(hour(30), hour(30)) fails rollout.Refusal.worsening([:phone])
+}
+
+fn steady_hour(at: Int) -> List<Reading> { traffic(hours(at, at + 1), 900, 300, 900) }
+
+// Phones need 800 sign-ins after the fault, which takes three hours. If its 50 failures are
+// counted, the totals need about 4,700 too, which takes until 16:00.
+test "a worsening method is forecast to pass when it then does, totals and all" {
+  (is_counted, ready) = each((false, 12), (true, 16))
+  var running = Rollout("4.2")
+  running.start(hour(0), hour(0))
+  for at in 0..8 { _ = running.ledger.paste(steady_hour(at)) }
+  _ = running.ledger.paste([reading(hours(8, 9), (:phone, :update), 250, 50)])
+  if is_counted { _ = running.ledger.paste(steady_hour(8)) }
+
+  for now in 9..ready {
+    status = of(running, hour(now)) else panic("a stage is running")
+    expect status.advice == :hold
+    if now < 12 {
+      expect status.worsening.size == 1 and status.opening?.ready == hour(ready)
+    }
+
+    _ = running.ledger.paste(steady_hour(now))
+  }
+
+  expect of(running, hour(ready))?.advice == :widen
+}
+
+test "a worsening method gets no date if its sign-ins since the fault won't pass" {
+  var running = Rollout("4.2")
+  running.start(hour(0), hour(0))
+  _ = running.ledger.paste(
+    traffic(hours(0, 1), 90_000, 90_000, 90_000)
+      + [
+        reading(hours(1, 2), (:phone, :update), 0, 300),
+        reading(hours(2, 3), (:phone, :update), 980, 20),
+      ]
+      + steady_hour(2)
+  )
+
+  status = of(running, hour(3)) else panic("a stage is running")
+  expect status.outlooks[1].goal is :retreat(_) and status.opening is none
 }

@@ -69,7 +69,7 @@ pub fn is_within_like_with_like(sample: Sample, standard: Standard) -> Bool {
   excess * 10_000 <= parts_per_failure * sample.update.sign_ins() * standard.tolerance.units
 }
 
-spec fn is_within_both_ways(sample: Sample, standard: Standard) -> Bool {
+pub fn is_within_both_ways(sample: Sample, standard: Standard) -> Bool {
   risk(sample, standard) == :within and is_within_like_with_like(sample, standard)
 }
 

@@ -172,10 +172,6 @@ fn methods_where(status: Status, is_so: fn(Finding) -> Bool) -> List<Method> {
 
 // A short answer, and a sentence that explains it.
 fn arrival(status: Status, now: Moment) -> (Text, Text) {
-  if status.advice == :hold and not status.worsening.is_empty() {
-    return ("Can't tell yet", "The sign-ins since that fault have to pass the stage by themselves.")
-  }
-
   if status.advice == :retreat or status.outlooks.all(it => it.goal == :reached) {
     return ("It's here", "Counts run to {words.moment(status.reported_until)}.")
   }

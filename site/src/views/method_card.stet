@@ -73,18 +73,27 @@ view Rate(version: Str, tally: Tally, rate: Interval) {
 
 fn expectation(outlook: Outlook, finding: Finding, recount: Finding?, now: Moment) -> Text {
   if finding.risk == :beyond { return "The whole interval is over your tolerance." }
-  if recount is some(it) {
-    if it.shortfall() == 0 {
-      return "Since its fault, its failures could still be too high."
-    }
-
-    return "Its count began again after a fault.\nIt needs {it.shortfall().with_commas()} more."
-  }
-
   timing = match outlook.arrival {
     some(arrival) if arrival <= now => "That's due by now."
     some(arrival) => "Expect that by {words.moment(arrival)}."
     none => "There's too little traffic to say when."
+  }
+
+  if recount is some(it) {
+    state = if it.shortfall() == 0 {
+      "Since its fault, its failures could still be too high."
+    } else {
+      "Its count began again after a fault.\nIt needs {it.shortfall().with_commas()} more."
+    }
+
+    prospect = match outlook.arrival {
+      _ if outlook.goal is not :pass(_) => "At these failure rates, it won't pass."
+      some(arrival) if arrival > now => "It should pass by {words.moment(arrival)}."
+      some(_) => "It's due to pass by now."
+      none => timing
+    }
+
+    return "{state}\n{prospect}"
   }
 
   match outlook.goal {
