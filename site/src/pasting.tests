@@ -1,5 +1,5 @@
 import test_tabs { css, open_tab }
-import ./page_helpers { advice, hour_of, line, paste, started }
+import ./page_helpers { advice, hour_of, line, monday_hour, paste, started }
 
 with test_tabs
 
@@ -128,4 +128,12 @@ test "counts aren't read in the usual order under a header that gives another" {
   tab.click("Paste counts")
   tab.paste("Report", "start,end,method,version,failures,successes\n" + rows.join(""))
   expect tab.texts(css("#effect li")) == ["0 lines of new counts", "7 lines refused"]
+}
+
+test "with storage full, a paste says that its counts weren't saved" {
+  tab = started()
+  tab.set_storage_full(true)
+  paste(tab, monday_hour(9))
+  expect not tab.is_visible("Pasted 1 period.")
+  expect tab.has_text(css("body"), "The counts weren't saved")
 }
