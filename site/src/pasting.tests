@@ -1,4 +1,4 @@
-import test_tabs { css, open_tab }
+import test_tabs { css, open_tab, wait }
 import ./page_helpers { advice, hour_of, line, monday_hour, paste, started }
 
 with test_tabs
@@ -136,4 +136,24 @@ test "with storage full, a paste says that its counts weren't saved" {
   paste(tab, monday_hour(9))
   expect not tab.is_visible("Pasted 1 period.")
   expect tab.has_text(css("body"), "The counts weren't saved")
+}
+
+type Place = roomy | full | practice
+
+test "a paste reports success exactly when its counts are kept, whatever became of the last one" {
+  set_time_limit(120s)
+  tab = started()
+  for hour in [8, 9] {
+    place = each(Place.all)
+    tab.set_storage_full(place != :roomy)
+    tab.click(if place == :practice { "Practice" } else { "My rollout" })
+    before = tab.stored(:local, "rollout")
+    paste(tab, monday_hour(hour).replace("2027-03-01", "2027-02-01"))
+
+    // Practice promises to save nothing.
+    is_kept = place == :practice or tab.stored(:local, "rollout") != before
+    expect tab.count(css("[data-kind=success]")) == if is_kept { 1 } else { 0 }
+    expect tab.has_text(css("body"), "The counts weren't saved") != is_kept
+    wait(15s)
+  }
 }
