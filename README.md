@@ -133,6 +133,7 @@ the future, or a period of over a week.
 - Each stage counts from zero. A period that straddles a step counts for neither stage.
 - Different counts for a known period are refused. To correct one, remove it under **Periods** and
   paste it again. A period is also refused if it hasn't ended, or is longer than a week.
+- If the browser can't save, the page says so, and shows the unsaved change until it's reloaded.
 - If two tabs save within a few milliseconds of each other, one's change may be lost. So may the last
   minute's saves, if the browser is killed.
 

@@ -28,6 +28,9 @@ pub live opening = match @rollout.audience() {
 pub live can_undo = @history.can_undo()
 pub live is_unreadable = @saved.is_unreadable and not @is_practicing
 
+// After a failed save, the page shows changes that a reload would lose.
+pub live has_save_failed = @saved.has_failed and not @is_practicing
+
 task keep_time {
   loop {
     await sleep(20s)

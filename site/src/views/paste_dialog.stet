@@ -15,7 +15,13 @@ pub view PasteDialog(edit text: Text, on.close) {
   fn add() {
     Preview { readings, periods, .. } = copy @effect
     desk.change(it => { _ = it.ledger.paste(readings) })
-    toasts.show("Pasted {periods.with_noun("period", "periods")}.", kind: :success)
+    if desk.has_save_failed {
+      problem = "The counts weren't saved, so a reload will lose them. Download the rollout to keep them."
+      toasts.show(problem, kind: :error, duration: 10s)
+    } else {
+      toasts.show("Pasted {periods.with_noun("period", "periods")}.", kind: :success)
+    }
+
     clear_and_close()
   }
 
