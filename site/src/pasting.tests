@@ -157,3 +157,11 @@ test "a paste reports success exactly when its counts are kept, whatever became 
     wait(15s)
   }
 }
+
+test "a period's checkbox is named in Tallinn time, even if the period wasn't saved" {
+  tab = started()
+  tab.set_storage_full(true)
+  paste(tab, monday_hour(9))
+  tab.click("Periods")
+  expect tab.attribute(css("tbody input"), "aria-label") == "Select Mon 1 Mar, 09:00–10:00"
+}
