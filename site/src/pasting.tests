@@ -1,5 +1,7 @@
 import test_tabs { css, open_tab, wait }
-import ./page_helpers { advice, hour_of, line, monday_hour, paste, started }
+import ./page_helpers {
+  advice, hour_of, line, monday_hour, on_monday, on_sunday, paste, report_of, started,
+}
 
 with test_tabs
 
@@ -164,4 +166,26 @@ test "a period's checkbox is named in Tallinn time, even if the period wasn't sa
   paste(tab, monday_hour(9))
   tab.click("Periods")
   expect tab.attribute(css("tbody input"), "aria-label") == "Select Mon 1 Mar, 09:00–10:00"
+}
+
+test "every checkbox is named as its row shows, in winter and summer and in either order" {
+  tab = started()
+  paste(
+    tab,
+    monday_hour(9)
+      + report_of(on_sunday(0), on_monday(0))
+      + report_of("2026-07-01T21:30Z", "2026-07-01T21:45Z"),
+  )
+
+  tab.click("Periods")
+  for _ in 0..2 {
+    for row in 1..=3 {
+      shown = tab.texts(css("tbody tr:nth-child({row}) > *"))[1]
+      expect tab.attribute(css("tbody tr:nth-child({row}) input"), "aria-label") == "Select {shown}"
+    }
+
+    tab.click("Period")
+  }
+
+  expect tab.count(css("[aria-label*='.000Z']")) == 0
 }
