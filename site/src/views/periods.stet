@@ -64,25 +64,31 @@ pub view Periods() {
     </div>
   </div>
   <data_table.Table table={@table} label="Periods" empty="No periods have been pasted yet.">
-    view cell(row, field) {
-      if all_cells.first_where(it => heading(it) == field) is some(wanted) {
-        if row.period.cells.get(wanted) is some(counts) {
-          "{counts.successes.with_commas()} / {counts.failures.with_commas()}"
-        } else {
-          <span class="warning">"missing"</span>
-        }
-      } else if field == "from" {
-        {words.span(row.period.span)}
-      } else {
-        <span
-          class="badge"
-          class.success={row.standing == counted}
-          class.warning={row.standing == missing_data}
-        >
-          {row.standing}
-        </span>
-      }
+    // A row's label names its checkbox, and would otherwise be `from` in UTC.
+    view row(index, row) {
+      named = data_table.Row { ..row, label: words.span(row.record.period.span) }
+      <data_table.TableRow table={@table} index={index} row={named} cell={PeriodCell}/>
     }
   </data_table.Table>
   <data_table.Footer table={@table}/>
+}
+
+view PeriodCell(row: Row, field: Text) {
+  if all_cells.first_where(it => heading(it) == field) is some(wanted) {
+    if row.period.cells.get(wanted) is some(counts) {
+      "{counts.successes.with_commas()} / {counts.failures.with_commas()}"
+    } else {
+      <span class="warning">"missing"</span>
+    }
+  } else if field == "from" {
+    {words.span(row.period.span)}
+  } else {
+    <span
+      class="badge"
+      class.success={row.standing == counted}
+      class.warning={row.standing == missing_data}
+    >
+      {row.standing}
+    </span>
+  }
 }
