@@ -87,7 +87,7 @@ spec fn Tally.is_total_of(self, periods: [Period], stage_start: Moment, cell: Ce
     and @failures == whole.sum(it => it.cells.get(cell)?.failures else 0)
 }
 
-fn tally(periods: [Period], stage_start: Moment, cell: Cell) -> Tally {
+pub fn tally(periods: [Period], stage_start: Moment, cell: Cell) -> Tally {
   Tally {
     successes: periods.sum(period => counted(period, stage_start, cell).successes),
     failures: periods.sum(period => counted(period, stage_start, cell).failures),

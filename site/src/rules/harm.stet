@@ -1,7 +1,6 @@
 // Harm in the periods that a stage doesn't count. An update may break sign-ins and their reporting
 // at once, or break them in the very period in which its stage began.
 import ./evidence { Sample, Tally, counts_toward, reported }
-import ./intervals
 import ./period { Method, Period }
 import ./plan { Standard }
 import ./verdict { risk }
@@ -17,7 +16,7 @@ pub spec fn is_plain_in(
 ) -> Bool {
   stable = reported(period, (method, :stable))
   update = reported(period, (method, :update))
-  counted = evidence.sample(periods, since, method).stable
+  counted = evidence.tally(periods, since, (method, :stable))
   period.span.to > since
     and (period.span.from < since or not period.is_complete())
     and (risk(Sample { stable, update }, standard) == :beyond
@@ -37,7 +36,7 @@ pub fn ends(periods: [Period], since: Moment, method: Method, standard: Standard
     if is_plain_in(period, periods, since, method, standard) { result.has(at + 1) }
   }
 
-  counted = evidence.sample(periods, since, method).stable
+  counted = evidence.tally(periods, since, (method, :stable))
   var nearest = first_old_counts(periods, since, method)
   var found = List<Int>(), open = List<Sample>()
   for at, period in periods {
@@ -84,5 +83,8 @@ fn ends_in_harm(samples: [Sample], counted: Tally, nearest: Tally, standard: Sta
 }
 
 fn has_risen(sample: Sample, standard: Standard) -> Bool {
-  intervals.compare(sample, standard.confidence) is some(it) and it.rise.estimate > standard.limit()
+  Sample { stable, update, .. } = sample
+  if stable.sign_ins() == 0 or update.sign_ins() == 0 { return false }
+  F64(update.failures) / F64(update.sign_ins()) - F64(stable.failures) / F64(stable.sign_ins())
+    > standard.limit()
 }

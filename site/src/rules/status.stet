@@ -97,7 +97,11 @@ pub fn of(rollout: Rollout, now: Moment) -> Status? {
     advice: if assessment.verdict == :widen and not may_step { :hold } else { assessment.verdict },
     outlooks,
     opening: if ready is some(moment) { forecast.opening(rollout.calendar, moment) } else { none },
-    suspects: verdict.suspects(periods, running.since, running.stage, standard),
+    suspects: if worsening.is_empty() {
+      []
+    } else {
+      verdict.suspects(periods, running.since, running.stage, standard)
+    },
     worsening,
     stale,
   }
