@@ -68,7 +68,8 @@ pub fn refusal(why: Refusal) -> Text {
     :was_worsening(list) =>
       "Too many {methods(list)} sign-ins had failed, and that wasn't cleared by then."
     :stale(list) => "Hold for now. {stale(list)}"
-    :was_stale(list) => "At that time, the last successful {methods(list)} sign-ins were past the age limit."
+    :was_stale(list) =>
+      "At that time, the last successful {methods(list)} sign-ins were past the age limit."
     :already_started => "The rollout has already started."
     :nothing_to_withdraw => "Nobody has the update."
     :drops_running_stage(share) => "The {share}% stage is running, so it has to stay in the plan."

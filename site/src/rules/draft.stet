@@ -4,7 +4,13 @@ import ./plan { AgeLimit, Minimum, Plan, Share, Stage, Standard, Tolerance, are_
 
 pub data Row { key id: Int, share: Share?, card: Minimum?, phone: Minimum?, app: Minimum? }
 
-pub data Draft { name: Text, rows: List<Row>, tolerance: Tolerance?, confidence: Confidence, age_limit: AgeLimit? }
+pub data Draft {
+  name: Text,
+  rows: List<Row>,
+  tolerance: Tolerance?,
+  confidence: Confidence,
+  age_limit: AgeLimit?,
+}
 
 pub table Flaw | explanation: Str {
   blank_field  | "Fill in every field."
@@ -17,7 +23,13 @@ pub fn Draft.new(name: Str, from: Plan) -> Draft {
     Row { id, share, card, phone, app }
   })
 
-  Draft { name, rows, tolerance: from.standard.tolerance, confidence: from.standard.confidence, age_limit: from.age_limit }
+  Draft {
+    name,
+    rows,
+    tolerance: from.standard.tolerance,
+    confidence: from.standard.confidence,
+    age_limit: from.age_limit,
+  }
 }
 
 // A new stage begins with the last one's minimums.

@@ -80,6 +80,16 @@ pub spec fn waited(periods: [Period], stage_start: Moment, method: Method) -> In
   })
 }
 
+pub proof fn a_wait_needs_a_success(periods: [Period], stage_start: Moment, method: Method) {
+  claim if waited(periods, stage_start, method) > 0 {
+    any period in periods { reported(period, (method, :update)).successes > 0 }
+  }
+
+  if periods.size > 0 {
+    a_wait_needs_a_success(periods[..periods.size - 1], stage_start, method)
+  }
+}
+
 // Whether a tally has all of a cell's counts from the stage's complete periods, and no others.
 spec fn Tally.is_total_of(self, periods: [Period], stage_start: Moment, cell: Cell) -> Bool {
   whole = periods.filter(it => it.is_complete() and it.span.from >= stage_start)
@@ -114,6 +124,10 @@ pub fn running_totals(periods: [Period], stage_start: Moment, method: Method) ->
     every start in 0..=end {
       result[end].minus(result[start]) == sample(periods[start..end], stage_start, method)
     }
+  }
+
+  claim every end, total in result {
+    total.update.successes == waited(periods[..end], stage_start, method)
   }
 
   stable = running_tallies(periods, stage_start, (method, :stable))
@@ -154,6 +168,10 @@ fn running_tallies(periods: [Period], stage_start: Moment, cell: Cell) -> List<T
     every start in 0..=end {
       result[end].minus(result[start]) == tally(periods[start..end], stage_start, cell)
     }
+  }
+
+  claim every end, total in result {
+    total.successes == periods[..end].sum(it => counted(it, stage_start, cell).successes)
   }
 
   var totals: List<Tally> = [Tally {}]

@@ -71,7 +71,12 @@ fn goal_after_fault(finding: Finding, recount: Finding, standard: Standard) -> G
   :pass(attempts) = own else return own
   if finding.passes() or finding.comparison is none { return own }
 
-  trend = if is_too_early_to_tell(recount) { with_equal_rates(finding.sample) } else { recount.sample }
+  trend = if is_too_early_to_tell(recount) {
+    with_equal_rates(finding.sample)
+  } else {
+    recount.sample
+  }
+
   more = fewest_from(0, it => {
     verdict.is_within_both_ways(extended(finding.sample, trend, it), standard)
   }) else return :too_close
@@ -162,11 +167,17 @@ pub fn outlook(
   pattern = traffic.learn(periods, method)
   planned = F64(running.stage.share) / 100.0
   pace = Pace {
-    share: real_share(awaited.sample, planned) else real_share(finding.sample, planned) else planned,
+    share: real_share(awaited.sample, planned)
+      else real_share(finding.sample, planned)
+      else planned,
     success_rate: success_rate(so_far) else success_rate(pattern.total) else 1.0,
   }
 
-  start = Point { at: reported_until(periods, running.since), sign_ins: F64(finding.sample.update.successes) }
+  start = Point {
+    at: reported_until(periods, running.since),
+    sign_ins: F64(finding.sample.update.successes),
+  }
+
   (path, arrival) = project(pattern, pace, schedule(periods, running.since), start, need)
   Outlook { method, goal: aim, path, arrival, is_rough: not pattern.has_seen_every_hour() }
 }

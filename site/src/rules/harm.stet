@@ -40,6 +40,10 @@ pub fn ends(periods: [Period], since: Moment, method: Method, standard: Standard
   var nearest = first_old_counts(periods, since, method)
   var found = List<Int>(), open = List<Sample>()
   for at, period in periods {
+    invariant every i in 0..at {
+      if is_plain_in(periods[i], periods, since, method, standard) { found.has(i + 1) }
+    }
+
     if period.span.to <= since { continue }
     stable = reported(period, (method, :stable))
     if stable.sign_ins() > 0 { nearest = stable }
@@ -67,8 +71,20 @@ fn first_old_counts(periods: [Period], since: Moment, method: Method) -> Tally {
 // Tries the last sample, then the last two, and so on for as long as they fail more than is
 // tolerated. So healthy ones before the harm can't hide it, and a healthy one is never its end.
 fn ends_in_harm(samples: [Sample], counted: Tally, nearest: Tally, standard: Standard) -> Bool {
+  spec is_last_harmful = samples.last() is some(last)
+    and (risk(Sample { stable: last.stable, update: last.update }, standard) == :beyond
+      or risk(Sample { stable: counted.plus(last.stable), update: last.update }, standard)
+        == :beyond)
+  claim if is_last_harmful { result }
+
   var stable = Tally {}, update = Tally {}
-  for sample in reverse samples {
+  for i, sample in reverse samples {
+    invariant if i == samples.size {
+      stable == Tally {} and update == Tally {}
+    } else {
+      not is_last_harmful
+    }
+
     stable = stable.plus(sample.stable)
     update = update.plus(sample.update)
 

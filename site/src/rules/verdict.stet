@@ -120,6 +120,9 @@ pub fn assess(periods: [Period], since: Moment, stage: Stage, standard: Standard
       and it.is_within_like_with_like == is_within_like_with_like(it.sample, standard)
   }
 
+  proof evidence.a_wait_needs_a_success(periods, since, :card)
+  proof evidence.a_wait_needs_a_success(periods, since, :phone)
+  proof evidence.a_wait_needs_a_success(periods, since, :app)
   findings = Method.all.map(method => {
     examine(evidence.sample(periods, since, method), method, stage, standard)
   })
@@ -291,7 +294,20 @@ fn recount_harm(
 
   totals = evidence.running_totals(periods, since, method)
   fault_end = latest_fault(periods, since, method, standard)?.end else 0
-  for start in reverse harms {
+  for i, start in reverse harms {
+    invariant every later in harms[i..] {
+      waited(periods[later..], since, method) >= stage.minimum(method)
+    }
+
+    prove every end in start..=periods.size {
+      totals[end].minus(totals[start]).update.successes
+        == waited(periods[start..end], since, method)
+    }
+
+    prove every end in start..=periods.size {
+      waited(periods[start..end], since, method) <= waited(periods[start..], since, method)
+    }
+
     finding = examine(totals[periods.size].minus(totals[start]), method, stage, standard)
     if finding.passes() { continue }
     was_cleared = start < fault_end and totals[start..fault_end].any(total => {

@@ -20,7 +20,11 @@ pub view MethodCard(finding: Finding, outlook: Outlook, recount: Finding?) {
         :app => <Icon name={icons.smartphone}/>
       }
       <h3>"{finding.method.label} "<small class="muted">{finding.method.product}</small></h3>
-      <Badge finding={finding} is_worsening={recount is not none} is_stale={outlook.goal == :refresh}/>
+      <Badge
+        finding={finding}
+        is_worsening={recount is not none}
+        is_stale={outlook.goal == :refresh}
+      />
     </header>
     <div>
       <small class="muted">"Successful on the new version"</small>

@@ -66,7 +66,11 @@ pub view PlanForm(edit entry: PlanEntry) {
       </label>
       <label>
         "Age limit for counts"
-        <input aria-label="Age limit for counts" inputmode="numeric" value={edit @entry.form.age_limit}/>
+        <input
+          aria-label="Age limit for counts"
+          inputmode="numeric"
+          value={edit @entry.form.age_limit}
+        />
         <small>"In hours. To widen, each method needs a successful sign-in this recent."</small>
       </label>
     </div>
