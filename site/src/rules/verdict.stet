@@ -265,10 +265,21 @@ pub spec fn no_harm_is_waited_out(
 ) -> Bool {
   opaque
   every method: Method {
-    every at, period in periods {
-      if harm.is_plain_in(period, periods, since, method, standard) {
-        waited(periods[at + 1..], since, method) >= stage.minimum(method)
-      }
+    has_waited_after_harm(periods, since, method, stage, standard)
+  }
+}
+
+spec fn has_waited_after_harm(
+  periods: [Period],
+  since: Moment,
+  method: Method,
+  stage: Stage,
+  standard: Standard,
+) -> Bool {
+  opaque
+  every at, period in periods {
+    if harm.is_plain_in(period, periods, since, method, standard) {
+      waited(periods[at + 1..], since, method) >= stage.minimum(method)
     }
   }
 }
@@ -287,6 +298,10 @@ fn recount_harm(
     every start in harm.ends(periods, since, method, standard) {
       waited(periods[start..], since, method) >= stage.minimum(method)
     }
+  }
+
+  claim if result is none {
+    has_waited_after_harm(periods, since, method, stage, standard)
   }
 
   harms = harm.ends(periods, since, method, standard)
@@ -348,18 +363,38 @@ pub fn worsening(
   claim if result.is_empty() { no_harm_is_waited_out(periods, since, stage, standard) }
 
   var found = List<Finding>()
-  for method in Method.all {
-    after_harm = recount_harm(periods, since, method, stage, standard)
-
-    // With both kinds, the later fault has the longer way to go.
-    if recount(periods, since, method, stage, standard) is some(it)
-        and not it.passes()
-        and it.shortfall() >= (after_harm?.shortfall() else 0) {
-      found.push(it)
-    } else if after_harm is some(it) {
-      found.push(it)
+  for i, method in Method.all {
+    invariant every other: Method {
+      found.any(it => it.method == other)
+        == (Int(other) < i
+          and ((recount(periods, since, other, stage, standard) is some(it) and not it.passes())
+            or recount_harm(periods, since, other, stage, standard) is not none))
     }
+
+    invariant every other: Method {
+      if found.is_empty() and Int(other) < i {
+        has_waited_after_harm(periods, since, other, stage, standard)
+      }
+    }
+
+    after_fault = recount(periods, since, method, stage, standard)
+    after_harm = recount_harm(periods, since, method, stage, standard)
+    if further_from_passing(after_fault, after_harm) is some(it) { found.push(it) }
   }
 
   found
+}
+
+fn further_from_passing(a: Finding?, b: Finding?) -> Finding? {
+  claim if a is some(it) and not it.passes() {
+    result is not none and (identical(result, a) or identical(result, b))
+  } else {
+    identical(result, b)
+  }
+
+  if a is some(it) and not it.passes() and it.shortfall() >= (b?.shortfall() else 0) {
+    a
+  } else {
+    b
+  }
 }

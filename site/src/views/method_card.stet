@@ -90,11 +90,12 @@ fn expectation(outlook: Outlook, finding: Finding, recount: Finding?, now: Momen
       "Its count began again after a fault.\nIt needs {it.shortfall().with_commas()} more."
     }
 
-    prospect = match outlook.arrival {
-      _ if outlook.goal is not :pass(_) => "At these failure rates, it won't pass."
-      some(arrival) if arrival > now => "It should pass by {words.moment(arrival)}."
-      some(_) => "It's due to pass by now."
-      none => timing
+    prospect = if outlook.goal is not :pass(_) {
+      "At these failure rates, it won't pass."
+    } else if outlook.arrival is some(arrival) and arrival > now {
+      "It should pass by {words.moment(arrival)}."
+    } else {
+      timing
     }
 
     return "{state}\n{prospect}"

@@ -16,8 +16,7 @@ pub view PasteDialog(edit text: Text, on.close) {
     Preview { readings, periods, .. } = copy @effect
     desk.change(it => { _ = it.ledger.paste(readings) })
     if desk.has_save_failed {
-      problem =
-        "The counts weren't saved, so a reload will lose them. Download the rollout to keep them."
+      problem = "The counts weren't saved. Download the rollout to keep them."
       toasts.show(problem, kind: :error, duration: 10s)
     } else {
       toasts.show("Pasted {periods.with_noun("period", "periods")}.", kind: :success)
