@@ -61,8 +61,10 @@ themselves, minimum and all. There are two kinds:
   that's partly in them is taken whole, and across a gap it tries both three counted hours and three
   by the clock.
 - There's harm in periods that aren't counted, because they have missing data or straddle the
-  stage's start. The board warns of it until it's cleared. Healthy uncounted periods neither clear
-  it nor renew it, and a period that comes to be counted is judged as usual.
+  stage's start. That's one such period, or a run of them, that would call for a retreat. It's held
+  against its own old counts (or the nearest period's, if it has none), and against its own plus the
+  stage's, and either is enough. The board warns of it until it's cleared. Healthy uncounted periods
+  neither clear it nor renew it, and a period that comes to be counted is judged as usual.
 
 The forecast learns each method's traffic by the hour, for weekdays and weekends, from the last two
 weeks that were pasted. It assumes that periods go on from the latest one, each as long as the latest
@@ -74,13 +76,17 @@ The forecast looks up to 90 days ahead, and never decides whether a stage has pa
 
 These are **proved** of the functions in `site/src/rules`, for every input on which they return.
 
-- **A stage passes only when every method has reached its own minimum.** Until then, widening is
-  neither advised nor recorded.
-- **The advice is Widen exactly when** the stage has those minimums, every method is judged to be
-  inside the tolerance, none is worsening and the day is open. It's Retreat exactly when some method
-  is judged to be over the tolerance.
-- **Time alone never clears a fault.** However long ago a method had one in this stage, widening is
-  neither advised nor recorded until that method has had its whole minimum of sign-ins since.
+- **A stage passes only when every method has its own minimum of successful sign-ins.** Until then,
+  widening is neither advised nor recorded.
+- **The advice is Widen exactly when** the stage has those minimums, every method has a success
+  within the age limit and is judged to be inside the tolerance both in total and like with like,
+  none is worsening and the day is open. It's Retreat exactly when some method's totals are judged
+  to be over the tolerance.
+- **Time alone never clears a fault, and nor do uncounted periods.** However long ago a method had
+  one in this stage, widening is neither advised nor recorded until that method has had its whole
+  minimum of counted successes since. That covers faults in counted periods, and any one uncounted
+  period that would call for a retreat, against its own old counts or those plus the stage's.
+- **Each counted period expects failures at its own old rate,** and none if it had no old attempts.
 - **Each method is judged on its own counts,** from the stage's complete periods, by where its
   interval lies. With no sign-ins on one of the versions, it's judged neither safe nor harmful. It's
   never safe if the rise that was seen is over the tolerance, and never harmful unless it is.
@@ -103,10 +109,14 @@ rollout, opening a file and beginning the next one, ask first.
 These are **only tested**:
 
 - How wide an interval is, against Newcombe's published figures.
+- Holding the failures beyond those expected to the tolerance, against a plain model.
+- The rest of the rule on harm in uncounted periods: finding it when it's spread over several or
+  only shows against a nearby period, that healthy periods don't renew it, that clearing it also
+  takes being inside the tolerance, and that the hold and the warning then end.
 - Reading pasted text, so that two spellings of a time are one period and a blank isn't a zero. A
   plain model checks that from the text to the board's counts.
 - Finding the date in Tallinn, on which every rule about closed days rests.
-- The forecast, including whether a day is suggested at all, and the warning about missing data.
+- The forecast, including whether a day is suggested at all.
 - That the page gives the rules the right rollout and time, and shows what they answer. That covers
   saving, unsaved typing and the use of two tabs.
 - Undo and files. Both put back a whole rollout, without judging its steps again.
@@ -125,6 +135,15 @@ the future, or a period of over a week.
 - The intervals don't allow for being looked at after every paste, and they treat one person's
   retries as separate sign-ins. Both make a fluke likelier than the stated confidence suggests,
   which is why that starts at 99%.
+- **An outage can still hide harm.** While the old version is down, the new one's failures in that
+  period are expected, so they're excused. If the new one did better there, the difference also
+  offsets its failures in other periods. And like with like has no interval, while an outage on the
+  old version still flatters the one on the totals. So a harmful update can pass on a lucky minimum,
+  and one that ought to be withdrawn may only be held.
+- An outage that hits both versions in an uncounted period can be taken for harm. Completing a
+  period that had missing data settles it.
+- Harm that only shows over several uncounted periods is judged on all of them. So pasting a healthy
+  one between them later can dilute it.
 - A fault costs a method its whole minimum again, even if it was one person's five failures at
   night. A counted fault can last until its hour has left the latest three, which the forecast
   doesn't foresee.
@@ -133,6 +152,7 @@ the future, or a period of over a week.
 - Each stage counts from zero. A period that straddles a step counts for neither stage.
 - Different counts for a known period are refused. To correct one, remove it under **Periods** and
   paste it again. A period is also refused if it hasn't ended, or is longer than a week.
+- Thousands of uncounted periods in a row, every one a hair over the tolerance, make the page slow.
 - If the browser can't save, the page says so, and shows the unsaved change until it's reloaded.
 - If two tabs save within a few milliseconds of each other, one's change may be lost. So may the last
   minute's saves, if the browser is killed.
