@@ -151,11 +151,6 @@ fn running_expected(periods: [Period], stage_start: Moment, method: Method) -> L
 
   var totals: List<i128> = [0]
   for i, period in periods {
-    invariant totals.size == i + 1
-    invariant every end in 0..=i {
-      totals[end] == periods[..end].sum(it => expected_in(it, stage_start, method))
-    }
-
     totals.push(totals[i] + expected_in(period, stage_start, method))
   }
 

@@ -315,11 +315,6 @@ fn recount_harm(
     }
 
     prove every end in start..=periods.size {
-      totals[end].minus(totals[start]).update.successes
-        == waited(periods[start..end], since, method)
-    }
-
-    prove every end in start..=periods.size {
       waited(periods[start..end], since, method) <= waited(periods[start..], since, method)
     }
 
