@@ -10,11 +10,12 @@ It's a web page with no server, written in Stet, whose pages are experimental. S
 
 ## Using it
 
-It first opens on **Practice**, a made-up service where you can skip ahead in time or break phone
-sign-ins. For real work, choose **My rollout**.
+It first opens on **Practice**, a made-up service where you can skip ahead in time, break phone
+sign-ins or take card sign-ins down on both versions. For real work, choose **My rollout**.
 
 1. Under **Plan**, set the stages, each method's minimum, the tolerated rise in failures, the age
-   limit for counts and the blackouts. The figures that it comes with are only examples.
+   limit for counts and the blackouts. The figures that it comes with are only examples, and each
+   number's range is given beside it.
 2. Give the update to the first users with your own tools, and record the start.
 3. **Paste counts** as they come. A period has six lines, like these two:
 
@@ -27,11 +28,12 @@ sign-ins. For real work, choose **My rollout**.
    Semicolons and tabs work too, and a header may reorder the columns. It has to use each of these
    six names once, or the lines under it are refused. A blank count is missing, but 0 is a count.
    Times are Tallinn's unless they give an offset.
-4. Do as the board says, and record each step.
+4. If a provider goes down, mark it under **Outages**.
+5. Do as the board says, and record each step.
 
 The rollout is saved only in this browser. **File** downloads it, or opens a colleague's. What's
-typed in the plan, a blackout or a report stays until it's saved or discarded, and the browser asks
-before a reload would lose it. Nothing in Practice is saved.
+typed in the plan, a blackout, a new outage or a report stays until it's saved or discarded, and the
+browser asks before a reload would lose it. Nothing in Practice is saved.
 
 ## How it decides
 
@@ -44,7 +46,7 @@ one's, over the stage's periods (Wilson's intervals, combined by Newcombe's meth
   inside the tolerance twice over: its interval is at or under it, and so is its rise *like with
   like*. Failure rates use all attempts.
 - **Hold** otherwise. A stage that has passed also holds on a closed day, while a method is
-  *worsening*, and while a method's counts are *stale*.
+  *worsening*, while a method's counts are *stale*, and while an outage is going on.
 
 **Like with like,** the new version's attempts in each counted period are expected to fail at that
 period's old rate, or not at all if it had no old attempts. The rise is the new failures less those
@@ -60,17 +62,45 @@ themselves, minimum and all. There are two kinds:
 - The three hours up to the end of a counted period would call for a retreat by themselves. A period
   that's partly in them is taken whole, and across a gap it tries both three counted hours and three
   by the clock.
-- There's harm in periods that aren't counted, because they have missing data or straddle the
-  stage's start. That's one such period, or a run of them, that would call for a retreat. It's held
-  against its own old counts (or the nearest period's, if it has none), and against its own plus the
-  stage's, and either is enough. The board warns of it until it's cleared. Healthy uncounted periods
-  neither clear it nor renew it, and a period that comes to be counted is judged as usual.
+- There's harm in periods that aren't counted, because they have missing data, straddle the stage's
+  start or are set aside. That's one such period, or a run of them, that would call for a retreat.
+  Unless it's set aside, it's held against its own old counts (or the nearest period's, if it has
+  none), and against its own plus the stage's, and either is enough. The board warns of it until
+  it's cleared. Healthy uncounted periods neither clear it nor renew it, and a period that comes to
+  be counted is judged as usual.
 
 The forecast learns each method's traffic by the hour, for weekdays and weekends, from the last two
 weeks that were pasted. It assumes that periods go on from the latest one, each as long as the latest
-complete one, and that one which straddles the stage's start adds nothing. Evidence arrives at the
-end of the period that holds it. A worsening method is forecast from its sign-ins since the fault.
-The forecast looks up to 90 days ahead, and never decides whether a stage has passed.
+complete one, and that one which straddles the stage's start or will be set aside adds nothing.
+Evidence arrives at the end of the period that holds it. A worsening method is forecast from its
+sign-ins since the fault. The forecast looks up to 90 days ahead, and never decides whether a stage
+has passed.
+
+### Outages
+
+An outage has one or more methods, a reason, a start and, once it's over, a later end. Neither time
+can be in the future. Outages may overlap, and can be ended or removed. They're saved, undone and
+handed over with the rollout, and the next rollout keeps only those that are still going on.
+
+- **A period that overlaps one is set aside** for its methods, on both versions, whenever it's
+  pasted. Merely touching isn't overlapping. Its counts are kept, but for those methods it's
+  uncounted, like a period with missing data. The other methods count it as usual.
+- **It doesn't excuse doing worse than the old version.** A set-aside period, or a run of them, is
+  harm if it would call for a retreat against its own old counts. It isn't held against the stage's,
+  unless it has no old attempts, when it's judged as any other uncounted period is. A run that mixes
+  set-aside periods with other uncounted ones is held against its own old counts too, if each of
+  them was over the tolerance by itself.
+- **There's no widening during one.** While it's going on, the board names it, nothing is forecast
+  for any method, and no widening is recorded. Later, none can be dated from its start until just
+  before its end. Starting, with its suggested day, and withdrawing are as usual, and recorded steps
+  stand.
+- **Nothing is hidden.** If outages make the advice milder, the board says what it would be without
+  them. Periods, the cards and the chart show what's set aside. A card's figure is for the periods
+  that began in the stage, complete or not. Steps leaves them out of a stage's failures, and names
+  the outages that overlapped it.
+- **The board points out a possible one** where a counted period has at least 50 attempts on the old
+  version, and a quarter or more failed. It offers to fill in the method and times of each unbroken
+  run of these. That never changes the advice.
 
 ## The rules that it keeps
 
