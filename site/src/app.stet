@@ -11,6 +11,7 @@ import ./rules/typing { PlanEntry, Typing }
 import ./views/blackouts { Blackouts }
 import ./views/board { Board }
 import ./views/handover { Handover }
+import ./views/outages { Outages }
 import ./views/overview { Overview }
 import ./views/paste_dialog { PasteDialog }
 import ./views/periods { Periods }
@@ -28,6 +29,7 @@ claim before Rollout.start_afresh(_) { dialog.confirm returned true }
 table Section | label: Str {
   overview    | "Overview"
   periods     | "Periods"
+  outages     | "Outages"
   steps       | "Steps"
   plan        | "Plan"
 }
@@ -90,6 +92,7 @@ view Page() {
         match @section {
           :overview => <Overview/>
           :periods => <Periods/>
+          :outages => <Outages entry={edit @typed[@open].outage}/>
           :steps => <Steps/>
           :plan => {}
         }

@@ -162,7 +162,7 @@ test "every section fits a phone" {
   set_time_limit(120s)
   tab = open_tab("/")
   tab.resize(360, 740)
-  for section in ["Overview", "Periods", "Steps", "Plan", "My rollout"] {
+  for section in ["Overview", "Periods", "Outages", "Steps", "Plan", "My rollout"] {
     tab.click(section)
     expect not tab.overflows_horizontally(css("html"))
   }

@@ -1,5 +1,5 @@
 import test_tabs { BrowserTab, css, open_tab }
-import ./page_helpers { advice, hour_of, line, paste, started }
+import ./page_helpers { advice, hour_of, line, mark, paste, started }
 
 with test_tabs
 
@@ -94,4 +94,21 @@ test "the next rollout keeps the plan, and none of the evidence" {
   tab.type("When, in Tallinn time", "2027-03-01 08:00")
   tab.click("Record the step")
   expect tab.texts(css("#method-card .count")) == ["0 of 300 sign-ins"]
+}
+
+test "a file is refused if it has an outage that couldn't have been marked" {
+  damaged = "That file isn't a rollout, or it has been damaged."
+  early = "That rollout has times in the future. Check this computer's clock."
+  (sound, edited, problem) = each(
+    (`["card"]`, "[]", damaged),
+    ("Provider down", " ", damaged),
+    ("T07:40", "T07:20", damaged),
+    ("T07:40", "T09:40", early),
+    (`T07:20:00.000Z","to":"2027-03-01T07:40`, "T09:20", early),
+  )
+
+  tab = started()
+  mark(tab, "Card", "09:20", "09:40")
+  saved = tab.stored(:local, "rollout") else panic("an outage is saved")
+  expect opened_elsewhere(saved.replace(sound, edited)).is_visible(problem)
 }

@@ -52,3 +52,26 @@ pub fn on_monday(hour: Int) -> Text { "2027-03-01 {hour.zero_pad(2)}:00" }
 pub fn monday_hour(hour: Int, changes: [Str] = []) -> Text {
   report_of(on_monday(hour), on_monday(hour + 1), changes)
 }
+
+fn on_monday_at(time: Str) -> Text {
+  if time.is_empty() { "" } else { "2027-03-01 {time}" }
+}
+
+// Marks an outage on 1 March, for methods such as "Card Phone".
+pub fn mark(tab: BrowserTab, methods: Str, from: Str, to: Str, reason: Str = "Provider down") {
+  tab.click("Outages")
+  for method in methods.split(' ') {
+    if not method.is_empty() { tab.click(method) }
+  }
+
+  tab.type("Reason", reason)
+  tab.type("Start, in Tallinn time", on_monday_at(from))
+  tab.type("End, or blank if it's still going on", on_monday_at(to))
+  tab.click("Save the outage")
+}
+
+pub fn end_outage(tab: BrowserTab, time: Str) {
+  tab.click("End Provider down")
+  tab.type("When it ended, in Tallinn time", on_monday_at(time))
+  tab.click("End the outage")
+}

@@ -29,6 +29,7 @@ table Entry | opener: Str    | field: Str           | text: Str {
   minimum   | "Plan"         | "Stage 2 app"        | "999"
   reason    | "Plan"         | "Reason"             | "Vote"
   day       | "Plan"         | "First day"          | "2027-03-07"
+  outage    | "Outages"      | "Reason"             | "Down"
 }
 
 fn half_typed(entry: Entry) -> BrowserTab {

@@ -2,6 +2,7 @@
 import time { Date }
 import zone
 import ./rules/calendar { Blackout, Closure }
+import ./rules/outage { Outage }
 import ./rules/period { Method, Span }
 import ./rules/rollout { Audience, Refusal }
 import ./rules/tallinn
@@ -38,6 +39,12 @@ pub fn methods(list: [Method]) -> Text {
   names = list.map(it => it.name)
   if names.size <= 2 { return names.join(" and ") }
   "{names[..names.size - 1].join(", ")} and {names[names.size - 1]}"
+}
+
+// Gives an outage's methods and times, as in "card, since Mon 1 Mar, 10:15".
+pub fn extent(outage: Outage) -> Text {
+  to = outage.to else return "{methods(outage.methods)}, since {moment(outage.from)}"
+  "{methods(outage.methods)}, {span(Span { from: outage.from, to })}"
 }
 
 pub fn worsening(list: [Method]) -> Text {

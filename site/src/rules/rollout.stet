@@ -3,6 +3,7 @@ import json { Json }
 import ./calendar { Calendar, Closure }
 import ./evidence { waited }
 import ./ledger { Ledger }
+import ./outage { Flaw, Outage }
 import ./period { Method, Period }
 import ./plan { Plan, Share, Stage, usual_plan }
 import ./tallinn
@@ -26,6 +27,7 @@ pub type Rollout {
   pub name: Text,
   pub calendar: Calendar = Calendar {},
   pub ledger: Ledger = Ledger(),
+  pub outages: List<Outage> = [],
   pub readonly plan: Plan,
   pub readonly steps: List<Step> = [],
 }
@@ -57,16 +59,32 @@ pub const unnamed = "Our next update"
 
 pub fn Rollout.new(name: Str) -> Rollout { Rollout { name, plan: usual_plan } }
 
-// Readies the same plan and calendar for another update.
+// Readies the same plan and calendar for another update, with the outages that haven't ended.
 pub fn Rollout.start_afresh(edit self) {
   claim @steps.is_empty() and @ledger.periods.is_empty()
   claim @plan == old @plan and @calendar == old @calendar
+  claim @outages == (old @outages).filter(it => it.to is none)
 
-  self = Rollout { name: unnamed, calendar: @calendar, plan: @plan }
+  outages = @outages.filter(it => it.to is none)
+  self = Rollout { name: unnamed, calendar: @calendar, outages, plan: @plan }
 }
 
 pub fn Rollout.runs_past(self, now: Moment) -> Bool {
-  @steps.any(it => it.at > now) or @ledger.periods.any(it => it.span.to > now)
+  @steps.any(it => it.at > now)
+    or @ledger.periods.any(it => it.span.to > now)
+    or @outages.any(it => it.runs_past(now))
+}
+
+pub fn Rollout.mark_outage(edit self, outage: Outage) {
+  if not @outages.has(outage) { @outages.push(outage) }
+  @outages.sort_by(it => it.from)
+}
+
+pub fn Rollout.end_outage(edit self, outage: Outage, at: Moment, now: Moment) {
+  if not @outages.has(outage) { fail Flaw.has_changed }
+  ended = Outage(outage.methods, outage.reason, outage.from, at, now)
+  @outages.retain(it => it != outage)
+  @mark_outage(ended)
 }
 
 pub fn Rollout.audience(self) -> Audience { @steps.last()?.to else :nobody }
@@ -106,6 +124,7 @@ spec fn Rollout.differs_only_in_steps(self, earlier: Rollout) -> Bool {
   @name == earlier.name
     and @plan == earlier.plan
     and @calendar == earlier.calendar
+    and @outages == earlier.outages
     and identical(@ledger, earlier.ledger)
 }
 

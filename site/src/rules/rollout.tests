@@ -91,6 +91,11 @@ test "a rollout that was saved without an age limit has one of 24 hours, and kee
   expect not older.contains("age_limit") and json.try_decode<Rollout>(older) == rollout
 }
 
+test "a rollout that was saved before there were outages has none" {
+  older = json.encode(passed()).replace(`"outages":[],`, "")
+  expect not older.contains("outages") and json.try_decode<Rollout>(older) == passed()
+}
+
 test "after a retreat, the count starts again from nothing" {
   var rollout = passed()
   expect rollout.start(hour(2), later) fails Refusal.already_started

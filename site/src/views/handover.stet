@@ -65,7 +65,8 @@ action begin_next() {
   skip if running
 
   menus.close_popover()
-  detail = "The plan and the blackouts are kept. The steps and the periods are cleared."
+  detail = "The plan, the blackouts and any outage that's still going on are kept. "
+    + "The steps, the periods and the other outages are cleared."
   if await dialog.confirm(
     "Begin the next rollout?",
     detail: detail,
