@@ -18,6 +18,7 @@ pub var is_practicing = @saved.found is none and not @saved.is_unreadable
 
 pub live rollout = if @is_practicing { @example.rollout } else { @saved.value }
 pub live now = if @is_practicing { @example.now } else { @real_time }
+pub live periods = @rollout.periods()
 pub live stage = status.of(@rollout, @now)
 
 pub live opening = match @rollout.audience() {

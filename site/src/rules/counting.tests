@@ -1,6 +1,7 @@
 // The proofs begin once text has become readings. This follows pasted text all the way to the
 // counts that the board judges, beside a plain model that shares no code with the ledger.
-import ./helpers { hour }
+import ./helpers { down, hour, hours }
+import ./period { Method }
 import ./preview
 import ./rollout { Rollout }
 import ./status
@@ -12,6 +13,8 @@ type Row = Int where 0 <= it <= 5
 type Spelling = local | dotted | utc
 
 data Report { from: Start, length: Length, base: u8, blank: Row?, spelling: Spelling }
+
+data Mark { from: Start, length: Length, method: Method }
 
 const rows: List<Text> = ["card,old", "card,new", "phone,old", "phone,new", "app,old", "app,new"]
 const stage_start = 3
@@ -41,7 +44,7 @@ fn Report.text(self) -> Text {
 }
 
 // The first report to name an hour decides its period, and the first count for a row stands.
-fn expected_totals(reports: [Report]) -> List<(Int, Int)> {
+fn expected_totals(reports: [Report], marks: [Mark]) -> List<(Int, Int)> {
   var periods = Map<(Int, Int), Map<Int, (Int, Int)>>()
   for report in reports {
     (from, to) = (Int(report.from), Int(report.from) + report.length)
@@ -53,18 +56,35 @@ fn expected_totals(reports: [Report]) -> List<(Int, Int)> {
   }
 
   periods.retain((span, known) => span.0 >= stage_start and known.size == 6)
-  counted = periods.values()
-  List.filled_by(6, row => (counted.sum(it => it[row].0), counted.sum(it => it[row].1)))
+  List.filled_by(6, row => {
+    var total = (0, 0)
+    for (from, to), known in periods {
+      is_set_aside = marks.any(it => {
+        rows[row].starts_with(it.method.name) and max(from, it.from) < min(to, it.from + it.length)
+      })
+
+      if not is_set_aside { total = (total.0 + known[row].0, total.1 + known[row].1) }
+    }
+
+    total
+  })
 }
 
-test "the board's counts agree with a plain model after every paste" (reports: List<Report>) {
+test "the board's counts agree with a plain model after every paste" (
+  reports: List<Report>,
+  marks: List<Mark>,
+) {
   now = hour(24)
   var running = Rollout("4.2")
   running.start(hour(stage_start), now)
   for i, report in reports {
+    // An outage is marked before every other paste, so it may come before its periods or after.
+    marked = marks[..min((i + 1) / 2, marks.size)]
+    running.outages = marked.map(it => down(it.method, hours(it.from, it.from + it.length)))
     _ = running.ledger.paste(preview.of(running.ledger, report.text(), now).readings)
     board = status.of(running, now) else panic("a stage is running")
     tallies = board.assessment.findings.flat_map(it => [it.sample.stable, it.sample.update])
-    expect tallies.map(it => (it.successes, it.failures)) == expected_totals(reports[..i + 1])
+    expect tallies.map(it => (it.successes, it.failures))
+      == expected_totals(reports[..i + 1], marked)
   }
 }

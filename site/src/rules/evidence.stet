@@ -36,10 +36,10 @@ pub fn Sample.minus(self, other: Sample) -> Sample {
 
 // A period that straddles the start of a stage is left out, since some of its sign-ins belong to
 // the stage before, and there's no telling which.
-pub fn counts_toward(period: Period, stage_start: Moment) -> Bool {
-  claim result == (period.is_complete() and period.span.from >= stage_start)
+pub fn counts_toward(period: Period, stage_start: Moment, method: Method) -> Bool {
+  claim result == (period.speaks_for(method) and period.span.from >= stage_start)
 
-  period.span.from >= stage_start and period.is_complete()
+  period.span.from >= stage_start and period.speaks_for(method)
 }
 
 // What a period says of one cell. A missing count adds nothing.
@@ -49,7 +49,7 @@ pub fn reported(period: Period, cell: Cell) -> Tally {
 }
 
 fn counted(period: Period, stage_start: Moment, cell: Cell) -> Tally {
-  if counts_toward(period, stage_start) { reported(period, cell) } else { Tally {} }
+  if counts_toward(period, stage_start, cell.0) { reported(period, cell) } else { Tally {} }
 }
 
 // The update's attempts in a period, times that period's old failure rate. It's rounded up to a
@@ -65,17 +65,19 @@ fn expected_in(period: Period, stage_start: Moment, method: Method) -> i128 {
       < old_ones.sign_ins()
   }
 
-  if not counts_toward(period, stage_start) { return 0 }
+  if not counts_toward(period, stage_start, method) { return 0 }
   stable = reported(period, (method, :stable))
   if stable.sign_ins() == 0 { return 0 }
   parts = parts_per_failure * reported(period, (method, :update)).sign_ins() * stable.failures
   (parts + stable.sign_ins() - 1) / stable.sign_ins()
 }
 
-// How long a method has waited: its successes on the update, in the stage's complete periods.
+// How long a method has waited: its successes on the update, in the stage's complete periods that
+// aren't set aside for it.
 pub spec fn waited(periods: [Period], stage_start: Moment, method: Method) -> Int {
   periods.sum(period => match period.cells.get((method, :update)) {
-    some(counts) if period.is_complete() and period.span.from >= stage_start => counts.successes
+    some(counts) if period.speaks_for(method) and period.span.from >= stage_start =>
+      counts.successes
     else => 0
   })
 }
@@ -90,9 +92,9 @@ pub proof fn a_wait_needs_a_success(periods: [Period], stage_start: Moment, meth
   }
 }
 
-// Whether a tally has all of a cell's counts from the stage's complete periods, and no others.
+// Whether a tally has all of a cell's counts from the stage's counted periods, and no others.
 spec fn Tally.is_total_of(self, periods: [Period], stage_start: Moment, cell: Cell) -> Bool {
-  whole = periods.filter(it => it.is_complete() and it.span.from >= stage_start)
+  whole = periods.filter(it => it.speaks_for(cell.0) and it.span.from >= stage_start)
   @successes == whole.sum(it => it.cells.get(cell)?.successes else 0)
     and @failures == whole.sum(it => it.cells.get(cell)?.failures else 0)
 }

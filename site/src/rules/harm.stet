@@ -18,7 +18,7 @@ pub spec fn is_plain_in(
   update = reported(period, (method, :update))
   counted = evidence.tally(periods, since, (method, :stable))
   period.span.to > since
-    and (period.span.from < since or not period.is_complete())
+    and (period.span.from < since or not period.speaks_for(method))
     and (risk(Sample { stable, update }, standard) == :beyond
       or risk(Sample { stable: counted.plus(stable), update }, standard) == :beyond)
 }
@@ -29,7 +29,7 @@ pub fn ends(periods: [Period], since: Moment, method: Method, standard: Standard
   claim every end in result {
     0 < end <= periods.size
       and periods[end - 1].span.to > since
-      and not counts_toward(periods[end - 1], since)
+      and not counts_toward(periods[end - 1], since, method)
   }
 
   claim every at, period in periods {
@@ -47,7 +47,7 @@ pub fn ends(periods: [Period], since: Moment, method: Method, standard: Standard
     if period.span.to <= since { continue }
     stable = reported(period, (method, :stable))
     if stable.sign_ins() > 0 { nearest = stable }
-    if counts_toward(period, since) { continue }
+    if counts_toward(period, since, method) { continue }
 
     open.push(Sample { stable, update: reported(period, (method, :update)) })
     if ends_in_harm(open, counted, nearest, standard) {

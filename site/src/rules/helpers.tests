@@ -1,6 +1,7 @@
 import time
 import ./ledger { Ledger }
-import ./period { Cell, Count, Counts, Method, Reading, Span, all_cells }
+import ./outage { Outage }
+import ./period { Cell, Count, Counts, Method, Period, Reading, Span, all_cells }
 
 // Hours from midnight in Tallinn on Monday 11 January 2027.
 pub fn hour(hours: Int) -> Moment {
@@ -37,4 +38,12 @@ pub fn traffic(span: Span, card: Int, phone: Int, app: Int) -> List<Reading> {
 // the first counts that it's given, so these take the place of those in `traffic`.
 pub fn fault(span: Span, method: Method) -> List<Reading> {
   [reading(span, (method, :update), 50, 50)] + traffic(span, 100, 100, 100)
+}
+
+pub fn down(method: Method, span: Span) -> Outage {
+  Outage { methods: [method], reason: "Down", from: span.from, to: span.to }
+}
+
+pub fn periods_of(readings: [Reading], outages: [Outage]) -> List<Period> {
+  outage.set_aside(ledger_of(readings).periods, outages)
 }

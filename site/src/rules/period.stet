@@ -1,4 +1,5 @@
 // A reporting period, and the six counts that it should have.
+import fields
 import json { Json }
 
 pub table Method | label: Str | product: Str {
@@ -41,7 +42,11 @@ pub const all_cells: List<Cell> = [
 ]
 
 // A count that wasn't reported has no entry in `cells`. That is different from a count of zero.
-pub data Period is Json { span: Span, cells: Map<Cell, Counts> = Map() }
+// `set_aside` is never saved, and is empty in a ledger. `Rollout.periods` fills it in from the
+// outages, so it can't fall out of step with them.
+pub data Period { span: Span, cells: Map<Cell, Counts> = Map(), set_aside: List<Method> = [] }
+pub Period is Json { skip set_aside }
+pub Period is fields.Fields  // The table of periods needs this.
 
 pub fn Period.is_complete(self) -> Bool {
   claim result == every method: Method {
@@ -49,6 +54,13 @@ pub fn Period.is_complete(self) -> Bool {
   }
 
   all_cells.all(cell => @cells.has(cell))
+}
+
+// Whether the period can be counted for a method.
+pub fn Period.speaks_for(self, method: Method) -> Bool {
+  claim result == (@is_complete() and not @set_aside.has(method))
+
+  not @set_aside.has(method) and @is_complete()
 }
 
 // One line of a report. It has no counts if they were left blank.

@@ -1,8 +1,8 @@
-import ./helpers { hours, ledger_of, whole_period }
+import ./helpers { down, hours, ledger_of, periods_of, whole_period }
 import ./period { Reading }
 
 fn windows_of(readings: [Reading]) -> List<(Int, Int)> {
-  windows(ledger_of(readings).periods).map(it => (it.start, it.end))
+  windows(ledger_of(readings).periods, :card).map(it => (it.start, it.end))
 }
 
 fn whole(from: Int, to: Int) -> List<Reading> { whole_period(hours(from, to), 1, 0) }
@@ -15,4 +15,10 @@ test "a window slides along hourly periods, and takes a longer one whole" {
 
 test "a period after a gap ends two windows, and one with missing data ends none" {
   expect windows_of(whole(0, 1) + whole(1, 8)[1..] + whole(8, 9)) == [(0, 1), (0, 3), (1, 3)]
+}
+
+test "a period that's set aside is a gap, for that method alone" {
+  periods = periods_of(whole(0, 1) + whole(1, 8) + whole(8, 9), [down(:card, hours(2, 3))])
+  expect windows(periods, :card).map(it => (it.start, it.end)) == [(0, 1), (0, 3), (1, 3)]
+  expect windows(periods, :app).map(it => (it.start, it.end)) == [(0, 1), (1, 2), (1, 3)]
 }

@@ -75,17 +75,20 @@ pub fn Rollout.runs_past(self, now: Moment) -> Bool {
     or @outages.any(it => it.runs_past(now))
 }
 
-pub fn Rollout.mark_outage(edit self, outage: Outage) {
-  if not @outages.has(outage) { @outages.push(outage) }
+pub fn Rollout.mark_outage(edit self, marked: Outage) {
+  if not @outages.has(marked) { @outages.push(marked) }
   @outages.sort_by(it => it.from)
 }
 
-pub fn Rollout.end_outage(edit self, outage: Outage, at: Moment, now: Moment) {
-  if not @outages.has(outage) { fail Flaw.has_changed }
-  ended = Outage(outage.methods, outage.reason, outage.from, at, now)
-  @outages.retain(it => it != outage)
+pub fn Rollout.end_outage(edit self, marked: Outage, at: Moment, now: Moment) {
+  if not @outages.has(marked) { fail Flaw.has_changed }
+  ended = Outage(marked.methods, marked.reason, marked.from, at, now)
+  @outages.retain(it => it != marked)
   @mark_outage(ended)
 }
+
+// The periods as they're judged, with the outages' marks on them.
+pub fn Rollout.periods(self) -> List<Period> { outage.set_aside(@ledger.periods, @outages) }
 
 pub fn Rollout.audience(self) -> Audience { @steps.last()?.to else :nobody }
 
@@ -173,13 +176,13 @@ pub fn Rollout.widen(edit self, at: Moment, now: Moment) {
   claim if fails { identical(self, old self) }
   claim if succeeds {
     old @running() is some(running) and every method: Method {
-      waited(@ledger.periods, running.since, method) >= running.stage.minimum(method)
+      waited(@periods(), running.since, method) >= running.stage.minimum(method)
     }
   }
 
   claim if succeeds and old @running() is some(it) {
-    verdict.no_fault_is_waited_out(old @ledger.periods, it.since, it.stage, old @plan.standard)
-      and verdict.no_harm_is_waited_out(old @ledger.periods, it.since, it.stage, old @plan.standard)
+    verdict.no_fault_is_waited_out(old @periods(), it.since, it.stage, old @plan.standard)
+      and verdict.no_harm_is_waited_out(old @periods(), it.since, it.stage, old @plan.standard)
   }
 
   claim if succeeds { not @calendar.is_blacked_out(tallinn.date(at)) }
@@ -189,14 +192,15 @@ pub fn Rollout.widen(edit self, at: Moment, now: Moment) {
 
   claim succeeds
     == old (@is_in_order(at, now)
-      and @may_widen(@ledger.periods.filter(it => it.span.to <= at), at)
-      and @may_widen(@ledger.periods, now))
+      and @may_widen(@periods().filter(it => it.span.to <= at), at)
+      and @may_widen(@periods(), now))
 
   @check_time(at, now)
-  @check_evidence(at)
+  periods = @periods()
+  @check_evidence(periods, at)
   @check_day(at)
   if @calendar.closure(tallinn.date(now)) is some(closure) { fail Refusal.closed_today(closure) }
-  @check_age(at, now)
+  @check_age(periods, at, now)
   @steps.push(Step { at, to: @next_audience() })
 }
 
@@ -245,15 +249,15 @@ pub fn Rollout.replan(edit self, revised: Plan) {
   @plan = revised
 }
 
-fn Rollout.check_evidence(self, at: Moment) {
+fn Rollout.check_evidence(self, periods: [Period], at: Moment) {
   Running { stage, since } = @running() else fail Refusal.not_passed
-  known_then = @ledger.periods.filter(it => it.span.to <= at)
+  known_then = periods.filter(it => it.span.to <= at)
   if verdict.assess(known_then, since, stage, @plan.standard).verdict != :widen
-      or verdict.assess(@ledger.periods, since, stage, @plan.standard).verdict != :widen {
+      or verdict.assess(periods, since, stage, @plan.standard).verdict != :widen {
     fail Refusal.not_passed
   }
 
-  worsening_now = verdict.worsening(@ledger.periods, since, stage, @plan.standard)
+  worsening_now = verdict.worsening(periods, since, stage, @plan.standard)
   if not worsening_now.is_empty() { fail Refusal.worsening(worsening_now.map(it => it.method)) }
   worsening_then = verdict.worsening(known_then, since, stage, @plan.standard)
   if not worsening_then.is_empty() {
@@ -261,11 +265,11 @@ fn Rollout.check_evidence(self, at: Moment) {
   }
 }
 
-fn Rollout.check_age(self, at: Moment, now: Moment) {
+fn Rollout.check_age(self, periods: [Period], at: Moment, now: Moment) {
   since = @running()?.since else fail Refusal.not_passed
-  stale_now = verdict.stale(@ledger.periods, since, @plan.age_limit, now)
+  stale_now = verdict.stale(periods, since, @plan.age_limit, now)
   if not stale_now.is_empty() { fail Refusal.stale(stale_now) }
-  known_then = @ledger.periods.filter(it => it.span.to <= at)
+  known_then = periods.filter(it => it.span.to <= at)
   stale_then = verdict.stale(known_then, since, @plan.age_limit, at)
   if not stale_then.is_empty() { fail Refusal.was_stale(stale_then) }
 }

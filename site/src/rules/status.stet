@@ -24,26 +24,27 @@ pub fn of(rollout: Rollout, now: Moment) -> Status? {
   claim result?.running == rollout.running()
   claim if result is some(status) and status.advice == :widen {
     not rollout.calendar.is_blacked_out(tallinn.date(now)) and every method: Method {
-      waited(rollout.ledger.periods, status.running.since, method)
+      waited(rollout.periods(), status.running.since, method)
         >= status.running.stage.minimum(method)
     }
   }
 
   claim if result?.advice == :widen and rollout.running() is some(it) {
-    verdict.no_fault_is_waited_out(
-      rollout.ledger.periods, it.since, it.stage, rollout.plan.standard,
-    )
+    verdict.no_fault_is_waited_out(rollout.periods(), it.since, it.stage, rollout.plan.standard)
       and verdict.no_harm_is_waited_out(
-        rollout.ledger.periods, it.since, it.stage, rollout.plan.standard,
+        rollout.periods(),
+        it.since,
+        it.stage,
+        rollout.plan.standard,
       )
   }
 
   // It says Widen whenever it should, and never while a method is unclear, worsening or stale.
-  claim (result?.advice == :widen) == rollout.may_widen(rollout.ledger.periods, now)
+  claim (result?.advice == :widen) == rollout.may_widen(rollout.periods(), now)
 
   claim if result is some(status) {
     (status.advice == :retreat) == any method: Method {
-      sample = evidence.sample(rollout.ledger.periods, status.running.since, method)
+      sample = evidence.sample(rollout.periods(), status.running.since, method)
       verdict.risk(sample, rollout.plan.standard) == :beyond
     }
   }
@@ -57,20 +58,20 @@ pub fn of(rollout: Rollout, now: Moment) -> Status? {
     Running { stage, since } = status.running
     identical(
       status.assessment,
-      verdict.assess(rollout.ledger.periods, since, stage, rollout.plan.standard),
+      verdict.assess(rollout.periods(), since, stage, rollout.plan.standard),
     )
       and identical(
         status.worsening,
-        verdict.worsening(rollout.ledger.periods, since, stage, rollout.plan.standard),
+        verdict.worsening(rollout.periods(), since, stage, rollout.plan.standard),
       )
       and identical(
         status.stale,
-        verdict.stale(rollout.ledger.periods, since, rollout.plan.age_limit, now),
+        verdict.stale(rollout.periods(), since, rollout.plan.age_limit, now),
       )
   }
 
   running = try rollout.running()
-  periods = rollout.ledger.periods
+  periods = rollout.periods()
   standard = rollout.plan.standard
   assessment = verdict.assess(periods, running.since, running.stage, standard)
   worsening = verdict.worsening(periods, running.since, running.stage, standard)

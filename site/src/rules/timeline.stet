@@ -18,7 +18,7 @@ pub fn progress(periods: [Period], since: Moment, method: Method) -> List<Point>
   var point = Point { at: since, sign_ins: 0.0 }
   var points: List<Point> = [point]
   for period in periods {
-    if not counts_toward(period, since) { continue }
+    if not counts_toward(period, since, method) { continue }
     if period.span.from > point.at { points.push(Point { ..point, at: period.span.from }) }
     gained = F64(reported(period, (method, :update)).successes)
     point = Point { at: period.span.to, sign_ins: point.sign_ins + gained }
@@ -30,11 +30,12 @@ pub fn progress(periods: [Period], since: Moment, method: Method) -> List<Point>
   points
 }
 
-// The time that added nothing, up to the last report: periods that were left out or never pasted.
+// The time that added nothing for any method, up to the last report: periods that were left out or
+// never pasted.
 pub fn gaps(periods: [Period], since: Moment) -> List<Span> {
   var found = List<Span>(), from = since
   for period in periods {
-    if not counts_toward(period, since) { continue }
+    if not Method.all.any(it => counts_toward(period, since, it)) { continue }
     if from < period.span.from { found.push(Span { from, to: period.span.from }) }
     from = period.span.to
   }

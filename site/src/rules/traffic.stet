@@ -15,9 +15,9 @@ pub type Pattern { slots: List<Slot>, pub readonly total: Tally = Tally {} } whe
 // Both versions count, since together they are all of the service's users.
 pub fn learn(periods: [Period], method: Method) -> Pattern {
   var pattern = Pattern { slots: List.filled(48, Slot {}) }
-  latest = periods.last_where(it => it.is_complete()) else return pattern
+  latest = periods.last_where(it => it.speaks_for(method)) else return pattern
   for period in periods {
-    if period.span.to <= latest.span.to - memory or not period.is_complete() { continue }
+    if period.span.to <= latest.span.to - memory or not period.speaks_for(method) { continue }
     total = reported(period, (method, :stable)).plus(reported(period, (method, :update)))
     pattern.spread(period.span, total.sign_ins())
     pattern.total = pattern.total.plus(total)

@@ -1,4 +1,4 @@
-import ./helpers { hour, hours, ledger_of, reading, traffic }
+import ./helpers { down, hour, hours, ledger_of, periods_of, reading, traffic }
 import ./period { Reading }
 
 fn cards(readings: [Reading]) -> Pattern { learn(ledger_of(readings).periods, :card) }
@@ -31,4 +31,10 @@ test "incomplete periods and old ones teach nothing" {
   gappy = reading(hours(24 + 12, 24 + 13), (:card, :stable), 5, 0)
   expect cards(monday() + [gappy]).rate(hour(12)) == 1000.0
   expect cards(monday() + traffic(hours(15 * 24, 16 * 24), 24, 1, 1)).rate(hour(12)) == 10.0
+}
+
+test "a period that's set aside teaches nothing of that method, and doesn't age the others" {
+  late = hours(15 * 24, 16 * 24)
+  periods = periods_of(monday() + traffic(late, 24, 24, 24), [down(:card, late)])
+  expect [Method.card, Method.app].map(it => learn(periods, it).rate(hour(12))) == [1000.0, 10.0]
 }

@@ -19,7 +19,12 @@ pub fn PlanEntry.follow(edit self, saved: Draft) {
 
 pub data BlackoutEntry { reason: Text = "", first: Date? = none, last: Date? = none }
 
-pub data OutageEntry { methods: List<Method> = [], reason: Text = "", from: Text = "", to: Text = "" }
+pub data OutageEntry {
+  methods: List<Method> = [],
+  reason: Text = "",
+  from: Text = "",
+  to: Text = "",
+}
 
 pub data BadEntry { explanation: Text }
 
@@ -34,7 +39,9 @@ pub fn OutageEntry.finish(self, now: Moment) -> Outage {
 }
 
 fn parse_time(name: Str, text: Str) -> Moment {
-  tallinn.parse(text.trim()) catch e { fail BadEntry { explanation: "Its {name} {e.explanation}." } }
+  tallinn.parse(text.trim()) catch e {
+    fail BadEntry { explanation: "Its {name} {e.explanation}." }
+  }
 }
 
 pub data Typing {
@@ -45,5 +52,8 @@ pub data Typing {
 }
 
 pub fn Typing.is_empty(self) -> Bool {
-  not @plan.is_changed() and @blackout == BlackoutEntry {} and @outage == OutageEntry {} and @report.is_blank()
+  not @plan.is_changed()
+    and @blackout == BlackoutEntry {}
+    and @outage == OutageEntry {}
+    and @report.is_blank()
 }

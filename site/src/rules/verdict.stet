@@ -145,7 +145,7 @@ pub spec fn is_fresh(
   at: Moment,
 ) -> Bool {
   any period in periods {
-    period.is_complete()
+    period.speaks_for(method)
       and period.span.from >= since
       and at.ms() - period.span.to.ms() <= age_limit * 60 * 60 * 1000
       and period.cells.get((method, :update)) is some(counts)
@@ -165,7 +165,7 @@ pub fn stale(periods: [Period], since: Moment, age_limit: AgeLimit, at: Moment) 
   Method.all.filter(method => {
     not periods.any(it => {
       at.ms() - it.span.to.ms() <= age_limit * 1h.ms()
-        and evidence.counts_toward(it, since)
+        and evidence.counts_toward(it, since, method)
         and evidence.reported(it, (method, :update)).successes > 0
     })
   })
@@ -188,17 +188,18 @@ spec fn is_fault(
 
 fn latest_fault(periods: [Period], since: Moment, method: Method, standard: Standard) -> Window? {
   claim if result is some(latest) {
-    recent.windows(periods).has(latest) and is_fault(latest, periods, since, method, standard)
+    recent.windows(periods, method).has(latest)
+      and is_fault(latest, periods, since, method, standard)
   }
 
-  claim every it in recent.windows(periods) {
+  claim every it in recent.windows(periods, method) {
     if is_fault(it, periods, since, method, standard) {
       result is some(latest) and it.end <= latest.end
     }
   }
 
   totals = evidence.running_totals(periods, since, method)
-  recent.windows(periods)
+  recent.windows(periods, method)
     .filter(it => risk(totals[it.end].minus(totals[it.start]), standard) == :beyond)
     .max_by(it => it.end)
 }
@@ -212,7 +213,7 @@ pub spec fn no_fault_is_waited_out(
 ) -> Bool {
   opaque
   every method: Method {
-    every fault in recent.windows(periods) {
+    every fault in recent.windows(periods, method) {
       if is_fault(fault, periods, since, method, standard) {
         waited(periods[fault.end..], since, method) >= stage.minimum(method)
       }
@@ -238,7 +239,7 @@ fn recount(
     result is none
   }
 
-  claim every fault in recent.windows(periods) {
+  claim every fault in recent.windows(periods, method) {
     if is_fault(fault, periods, since, method, standard)
         and waited(periods[fault.end..], since, method) < stage.minimum(method) {
       result is some(it) and not it.passes()

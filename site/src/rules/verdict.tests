@@ -1,5 +1,5 @@
 import ./evidence { Tally }
-import ./helpers { fault, hour, hours, ledger_of, reading, traffic, whole_period }
+import ./helpers { down, fault, hour, hours, ledger_of, periods_of, reading, traffic, whole_period }
 import ./period { Count, Reading, Version }
 
 const stage = Stage { share: 10, card: 1000, phone: 2000, app: 3000 }
@@ -252,4 +252,11 @@ test "a fault is worsening if it straddles the stage's start, but not if it ende
   expect worsening_in([]) == []
   expect worsening_in(fault(hours(-1, 0), :card) + quiet(1, 2)) == []
   expect worsening_in(fault(hours(-1, 1), :card) + quiet(1, 2)) == [:card]
+}
+
+test "a period that's set aside doesn't clear a fault of either kind" {
+  earlier = if each(true, false) { harm_at(0) } else { fault(hours(0, 1), :card) }
+  method = each(Method.card, Method.phone)
+  periods = periods_of(earlier + traffic(hours(5, 8), 1000, 0, 0), [down(method, hours(5, 6))])
+  expect worsening(periods, hour(0), stage, standard).is_empty() == (method == :phone)
 }

@@ -30,7 +30,7 @@ pub view Chart(status: Status) {
       for night in timeline.nights(@shown) key night.from {
         <Band class="night" span={night} shown={@shown}/>
       }
-      for gap in timeline.gaps(desk.rollout.ledger.periods, @since) key gap.from {
+      for gap in timeline.gaps(desk.periods, @since) key gap.from {
         <Band class="gap" span={gap} shown={@shown}/>
       }
       <span class="minimum" style.bottom="{in_percent(100.0 / F64(@top))}%"></span>
@@ -65,7 +65,7 @@ view Lines(status: Status, shown: Span) {
   <svg viewBox="0 -{height(status)} 100 {height(status)}" preserveAspectRatio="none">
     for outlook in status.outlooks {
       minimum = status.running.stage.minimum(outlook.method)
-      seen = timeline.progress(desk.rollout.ledger.periods, status.running.since, outlook.method)
+      seen = timeline.progress(desk.periods, status.running.since, outlook.method)
       <g class="by-{outlook.method.name}">
         <polyline class="seen" points={coordinates(seen, minimum, shown)}/>
         <polyline class="dashed" points={coordinates(outlook.path, minimum, shown)}/>

@@ -14,7 +14,9 @@ pub view Outages(edit entry: OutageEntry) {
   <div class="outages">
     <section id="outages" class="card stack" tabindex="-1">
       <h2>"Marked outages"</h2>
-      <p class="muted">"A period that overlaps one is set aside for its methods, on both versions."</p>
+      <p class="muted">
+        "A period that overlaps one is set aside for its methods, on both versions."
+      </p>
       if desk.rollout.outages.is_empty() { <p class="empty">"No outages have been marked."</p> }
       <ul class="list">
         // A row that moves up gets new buttons, which ignore the rest of a double click.
@@ -139,4 +141,6 @@ view EndDialog(outage: Outage, on.close) {
   </dialog.Dialog>
 }
 
-fn remove(outage: Outage) { desk.change(it => it.outages.retain(other => other != outage)) }
+fn remove(outage: Outage) {
+  desk.change(it => it.outages.retain(other => other != outage))
+}

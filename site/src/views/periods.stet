@@ -3,7 +3,7 @@ import fields
 import extra/data_table
 import ../desk
 import ../rules/evidence { counts_toward }
-import ../rules/period { Cell, Period, all_cells }
+import ../rules/period { Cell, Method, Period, all_cells }
 import ../words
 
 data Row { from: Moment, standing: Text, period: Period }
@@ -15,7 +15,12 @@ const missing_data = "Missing data"
 fn standing(period: Period, stage_start: Moment?) -> Text {
   if not period.is_complete() { return missing_data }
   since = stage_start else return "No stage running"
-  if counts_toward(period, since) { counted } else { "Began before stage" }
+  if period.span.from < since { return "Began before stage" }
+  match Method.all.count(it => counts_toward(period, since, it)) {
+    0 => "Not counted"
+    1 | 2 => "Partly counted"
+    else => counted
+  }
 }
 
 fn heading(cell: Cell) -> Text { "{cell.0.label}, {cell.1.label}" }
@@ -34,7 +39,7 @@ fn columns() -> List<data_table.Column> {
 }
 
 pub view Periods() {
-  live rows = desk.rollout.ledger.periods.map(period => {
+  live rows = desk.periods.map(period => {
     Row {
       from: period.span.from,
       standing: standing(period, desk.rollout.running()?.since),
@@ -90,5 +95,8 @@ view PeriodCell(row: Row, field: Text) {
     >
       {row.standing}
     </span>
+    if not row.period.set_aside.is_empty() {
+      <small class="set-aside muted">"Set aside for {words.methods(row.period.set_aside)}"</small>
+    }
   }
 }

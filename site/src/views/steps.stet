@@ -17,7 +17,7 @@ pub view Steps() {
         <div>
           <strong>"{title(step, previous)} on {words.moment(step.at)}"</strong>
           if previous is some(before) and before.to is :share(_) {
-            <small>{grounds(desk.rollout.ledger.periods, before.at, step.at)}</small>
+            <small>{grounds(desk.periods, before.at, step.at)}</small>
           }
         </div>
         if i == @steps.size - 1 { <button on.click={take_back()}>"Erase this step"</button> }

@@ -1,0 +1,102 @@
+// What a marked outage does to the counts and the advice.
+import test_tabs { BrowserTab, css, open_tab }
+import ./page_helpers { advice, mark, monday_hour, on_monday, on_sunday, paste, report_of, started }
+
+with test_tabs
+
+// The advice, and then each method's count.
+fn counts(tab: BrowserTab) -> List<Text> {
+  tab.click("Overview")
+  tab.texts(css(".board h2, .count strong"))
+}
+
+// The advice, and then each method's badge.
+fn badges(tab: BrowserTab) -> List<Text> {
+  tab.click("Overview")
+  tab.texts(css(".board h2, article .badge"))
+}
+
+test "an outage sets a period aside for its own methods, until it's removed" {
+  report = monday_hour(9, changes: ["card,old,1000,9000", "card,new,300,2700"]) + monday_hour(10)
+  tab = started(at: on_monday(9))
+  paste(tab, report)
+  expect advice(tab) == "Hold"
+
+  mark(tab, "Card", "09:20", "09:40")
+  expect counts(tab) == ["Widen", "2,940", "5,880", "5,880"]
+
+  tab.click("Paste counts")
+  tab.paste("Report", report)
+  expect tab.is_disabled("Add the counts")
+  tab.click("Cancel")
+  expect counts(tab) == ["Widen", "2,940", "5,880", "5,880"]
+
+  for button in ["Outages", "Remove Provider down"] { tab.click(button) }
+  expect counts(tab) == ["Hold", "3,240", "5,880", "5,880"]
+}
+
+const old_cards_down = monday_hour(9, changes: ["card,old,0,5000", "card,new,92,8"])
+  + monday_hour(10, changes: ["card,old,9900,100", "card,new,920,80"])
+
+test "an outage that was marked before the paste stops the old version flattering the new" {
+  tab = started(at: on_monday(9))
+  mark(tab, "Card", "09:00", "10:00")
+  paste(tab, old_cards_down)
+  expect counts(tab) == ["Retreat", "920", "5,880", "5,880"]
+}
+
+test "a period that's set aside isn't fresh, after an undo, a reload or a handover" {
+  stale: List<Text> = ["Hold", "Stale", "Stale", "Passed"]
+  tab = started(at: on_sunday(9))
+  paste(tab, report_of(on_sunday(9), on_sunday(10)) + monday_hour(10))
+  expect advice(tab) == "Widen"
+  mark(tab, "Card Phone", "10:00", "10:30")
+  expect badges(tab) == stale
+  tab.click("Undo")
+  expect advice(tab) == "Widen"
+
+  mark(tab, "Card Phone", "10:00", "10:30")
+  tab.reload()
+  expect badges(tab) == stale
+
+  for button in ["File", "Download this rollout"] { tab.click(button) }
+  other = open_tab("/", browser: "colleague")
+  for button in ["My rollout", "File"] { other.click(button) }
+  other.add_file("rollout.json", "application/json", tab.downloads()[0].text().bytes)
+  other.type("Open a downloaded rollout", "rollout.json")
+  other.click("Replace")
+  expect badges(other) == stale
+}
+
+test "an outage's retries don't pass for traffic" {
+  tab = started(at: on_monday(9))
+  paste(
+    tab,
+    monday_hour(9, changes: ["card,old,0,98000", "card,new,0,2000"])
+      + monday_hour(10, changes: ["card,new,196,4"]),
+  )
+
+  expect tab.texts(css("#arrival dt + dd")) == ["About Mon 1 Mar, 14:00"]
+  mark(tab, "Card", "09:00", "10:00")
+  expect tab.texts(css("#arrival dt + dd")) == ["About Mon 1 Mar, 16:00"]
+}
+
+test "Periods says which methods each period is set aside for, and keeps its counts" {
+  tab = started(at: on_monday(7))
+  paste(
+    tab,
+    [6, 7, 8, 9].map(it => monday_hour(it)).join("") + monday_hour(10, changes: ["app,old,,"]),
+  )
+  mark(tab, "Card", "06:00", "07:00")
+  mark(tab, "Card App", "08:00", "10:01")
+  mark(tab, "Phone", "09:00", "10:00")
+  tab.click("Periods")
+  expect tab.texts(css("tbody .badge, tbody small")) == [
+    "Missing data", "Set aside for card and app",
+    "Not counted", "Set aside for card, phone and app",
+    "Partly counted", "Set aside for card and app",
+    "Counted",
+    "Began before stage", "Set aside for card",
+  ]
+  expect tab.texts(css("tbody tr:first-child > *"))[3..5] == ["9,800 / 200", "2,940 / 60"]
+}

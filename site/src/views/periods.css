@@ -1,0 +1,1 @@
+.set-aside { display: block }
