@@ -100,3 +100,35 @@ test "Periods says which methods each period is set aside for, and keeps its cou
   ]
   expect tab.texts(css("tbody tr:first-child > *"))[3..5] == ["9,800 / 200", "2,940 / 60"]
 }
+
+fn warns_of_phone(tab: BrowserTab) -> Bool {
+  tab.has_text(css(".board"), "Look into phone sign-ins.")
+}
+
+test "an outage doesn't excuse doing worse than the old version" {
+  tab = started(at: on_monday(8))
+  paste(tab, monday_hour(8) + monday_hour(9, changes: ["phone,new,0,300"]))
+  expect advice(tab) == "Retreat"
+  mark(tab, "Phone", "09:00", "10:00")
+  expect badges(tab) == ["Hold", "Passed", "Worsening", "Passed"] and warns_of_phone(tab)
+  paste(tab, monday_hour(10))
+  expect advice(tab) == "Widen" and not warns_of_phone(tab)
+}
+
+test "an outage explains failures in a period with missing data, if it has the old counts" {
+  blank = each("app,old,,", "card,old,,")
+  worsening: List<Text> = ["Hold", "Worsening", "Passed", "Passed"]
+  tab = started(at: on_monday(9))
+  paste(
+    tab,
+    monday_hour(9) + monday_hour(10, changes: [blank, "card,old,1000,9000", "card,new,30,270"]),
+  )
+
+  expect badges(tab) == worsening
+  mark(tab, "Card", "10:00", "11:00")
+  if blank == "app,old,," {
+    expect counts(tab) == ["Widen", "2,940", "2,940", "2,940"]
+  } else {
+    expect badges(tab) == worsening
+  }
+}

@@ -6,7 +6,8 @@ import ./plan { Standard }
 import ./verdict { risk }
 
 // Whether an uncounted period would call for a retreat by itself, going by its own old counts or
-// by those and the stage's. No other uncounted period has any say in this.
+// by those and the stage's. One that's set aside goes by its own alone, if it has any. No other
+// uncounted period has any say in this.
 pub spec fn is_plain_in(
   period: Period,
   periods: [Period],
@@ -20,7 +21,43 @@ pub spec fn is_plain_in(
   period.span.to > since
     and (period.span.from < since or not period.speaks_for(method))
     and (risk(Sample { stable, update }, standard) == :beyond
-      or risk(Sample { stable: counted.plus(stable), update }, standard) == :beyond)
+      or ((not period.set_aside.has(method) or stable.is_silent())
+        and risk(Sample { stable: counted.plus(stable), update }, standard) == :beyond))
+}
+
+// The uncounted periods since the last harm. `usual` are held against the stage's old counts too,
+// and `aside` only against their own. `risen` are the latest in a row, of either kind, that each
+// failed more than is tolerated. Mixing in any others would hold an outage's failures against the
+// old counts of a time when there was none.
+data Runs { usual: List<Sample> = [], aside: List<Sample> = [], risen: List<Sample> = [] }
+
+// Adds a period, and says whether harm shows at it. `nearest` is its own old counts, if it has any.
+fn Runs.add(
+  edit self,
+  sample: Sample,
+  is_set_aside: Bool,
+  counted: Tally,
+  nearest: Tally,
+  standard: Standard,
+) -> Bool {
+  if has_risen(Sample { stable: nearest, update: sample.update }, standard) {
+    @risen.push(sample)
+  } else if sample.update.sign_ins() > 0 {
+    @risen.clear()
+  }
+
+  if not is_set_aside or sample.stable.sign_ins() == 0 {
+    @usual.push(sample)
+    if ends_in_harm(@usual, counted, nearest, standard) { return true }
+  }
+
+  if is_set_aside {
+    @aside.push(sample)
+    if ends_in_harm(@aside, Tally {}, nearest, standard) { return true }
+  }
+
+  is_mixed = not @usual.is_empty() and not @aside.is_empty()
+  is_mixed and sample.update.sign_ins() > 0 and ends_in_harm(@risen, Tally {}, nearest, standard)
 }
 
 // The position just after each uncounted period at which harm showed, alone or with the uncounted
@@ -38,7 +75,7 @@ pub fn ends(periods: [Period], since: Moment, method: Method, standard: Standard
 
   counted = evidence.tally(periods, since, (method, :stable))
   var nearest = first_old_counts(periods, since, method)
-  var found = List<Int>(), open = List<Sample>()
+  var found = List<Int>(), open = Runs {}
   for at, period in periods {
     invariant every i in 0..at {
       if is_plain_in(periods[i], periods, since, method, standard) { found.has(i + 1) }
@@ -49,10 +86,10 @@ pub fn ends(periods: [Period], since: Moment, method: Method, standard: Standard
     if stable.sign_ins() > 0 { nearest = stable }
     if counts_toward(period, since, method) { continue }
 
-    open.push(Sample { stable, update: reported(period, (method, :update)) })
-    if ends_in_harm(open, counted, nearest, standard) {
+    sample = Sample { stable, update: reported(period, (method, :update)) }
+    if open.add(sample, period.set_aside.has(method), counted, nearest, standard) {
       found.push(at + 1)
-      open.clear()
+      open = Runs {}
     }
   }
 

@@ -1,5 +1,6 @@
 import ./evidence { Tally }
 import ./helpers { down, fault, hour, hours, ledger_of, periods_of, reading, traffic, whole_period }
+import ./outage { Outage }
 import ./period { Count, Reading, Version }
 
 const stage = Stage { share: 10, card: 1000, phone: 2000, app: 3000 }
@@ -259,4 +260,54 @@ test "a period that's set aside doesn't clear a fault of either kind" {
   method = each(Method.card, Method.phone)
   periods = periods_of(earlier + traffic(hours(5, 8), 1000, 0, 0), [down(method, hours(5, 6))])
   expect worsening(periods, hour(0), stage, standard).is_empty() == (method == :phone)
+}
+
+// The methods that are warned of when card is set aside in these hours.
+fn suspects_with(readings: [Reading], set_aside: [Int]) -> List<Method> {
+  outages = set_aside.map(it => down(:card, hours(it, it + 1)))
+  suspects(periods_of(enough_cards(0) + readings, outages), hour(0), stage, standard)
+}
+
+fn both_down(at: Int) -> List<Reading> { card_hour(at, (1000, 9000), (300, 2700)) }
+
+fn three_failures(at: Int) -> List<Reading> { cards_only(at, (90, 0), (0, 3)) }
+
+test "a period that's set aside is held against its own old counts, or the stage's if it has none" {
+  expect suspects_with(both_down(1), [1]) == []
+  expect suspects_with(card_hour(1, (1000, 9000), (0, 3000)), [1]) == [:card]
+  expect suspects_with(card_hour(1, (0, 0), (300, 2700)), [1]) == [:card]
+  expect suspects_with(both_down(1) + card_hour(2, (0, 0), (300, 2700)), [1, 2]) == [:card]
+}
+
+test "harm that's spread over two uncounted periods is a fault, whichever of them is set aside" {
+  set_aside: List<Int> = each([], [1], [3], [1, 3])
+  between = if each(true, false) { enough_cards(2) } else { cards_only(2, (90, 0), (0, 0)) }
+  expect suspects_with(three_failures(1) + between, set_aside) == []
+  expect suspects_with(three_failures(1) + between + three_failures(3), set_aside) == [:card]
+}
+
+test "a period of the other kind doesn't dilute spread harm" {
+  expect suspects_with(three_failures(1) + both_down(2) + three_failures(3), [2]) == [:card]
+  healthy = cards_only(2, (9000, 0), (9000, 0))
+  expect suspects_with(three_failures(1) + healthy + three_failures(3), [1, 3]) == [:card]
+}
+
+test "an outage's failures aren't held against the old counts of an uncounted period beside it" {
+  (outage_at, other_at) = each((1, 2), (2, 1))
+  by_chance = cards_only(other_at, (9800, 200), (96, 4))
+  expect suspects_with(both_down(outage_at) + by_chance, [outage_at]) == []
+}
+
+test "no other periods that are set aside hide harm in one" (
+  others: List<(u16, u16, u16, u16)>,
+  place: u8,
+) {
+  var readings = card_hour(2 * Int(place) + 1, (500, 500), (100, 900))
+  for i, (old_good, old_bad, new_good, new_bad) in others {
+    readings.append(card_hour(2 * i + 2, (old_good, old_bad), (new_good, new_bad)))
+  }
+
+  periods =
+    periods_of(enough_cards(0) + readings, [Outage { ..down(:card, hours(1, 2)), to: none }])
+  expect suspects(periods, hour(0), stage, standard) == [:card]
 }

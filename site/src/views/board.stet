@@ -44,7 +44,7 @@ view Advice() {
     if not status.suspects.is_empty() {
       <p class="alert danger">
         "Look into {words.methods(status.suspects)} sign-ins. They failed too often in periods "
-        "that aren't counted, for missing data or for straddling the stage's start."
+        "that aren't counted, for an outage, for missing data or for straddling the stage's start."
       </p>
     }
   } else if desk.rollout.audience() == :everyone {
