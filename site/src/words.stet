@@ -47,6 +47,8 @@ pub fn extent(outage: Outage) -> Text {
   "{methods(outage.methods)}, {span(Span { from: outage.from, to })}"
 }
 
+pub fn named(outage: Outage) -> Text { "“{outage.reason}” ({extent(outage)})" }
+
 pub fn worsening(list: [Method]) -> Text {
   "Too many {methods(list)} sign-ins failed within a few hours."
 }
@@ -70,6 +72,8 @@ pub fn refusal(why: Refusal) -> Text {
     :before_last_step => "That's before the last step."
     :closed(closed) => "That day is {closure(closed)}."
     :closed_today(closed) => "Hold for now. Today is {closure(closed)}."
+    :outage_going_on(it) => "Hold for now. An outage is going on: {named(it)}."
+    :inside_outage(it) => "That time is inside an outage: {named(it)}."
     :not_passed => "The stage hadn't passed by then."
     :worsening(list) => "Hold for now. {worsening(list)}"
     :was_worsening(list) =>

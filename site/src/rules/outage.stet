@@ -35,6 +35,11 @@ pub fn Outage.new(
 
 pub fn Outage.runs_past(self, now: Moment) -> Bool { (@to else @from) > now }
 
+pub fn Outage.covers(self, at: Moment) -> Bool { @from <= at and ends_after(@to, at) }
+
+// One with no end is going on even if this clock is behind the one that it was marked by.
+pub fn Outage.is_going_on(self, now: Moment) -> Bool { @to is none or @covers(now) }
+
 // Merely touching isn't overlapping.
 pub fn Outage.overlaps(self, from: Moment, to: Moment) -> Bool {
   @from < to and ends_after(@to, from)

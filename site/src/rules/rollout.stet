@@ -43,6 +43,8 @@ pub type Refusal =
   | before_last_step
   | closed(Closure)
   | closed_today(Closure)
+  | outage_going_on(Outage)
+  | inside_outage(Outage)
   | not_passed
   | worsening(List<Method>)
   | was_worsening(List<Method>)
@@ -90,6 +92,10 @@ pub fn Rollout.end_outage(edit self, marked: Outage, at: Moment, now: Moment) {
 // The periods as they're judged, with the outages' marks on them.
 pub fn Rollout.periods(self) -> List<Period> { outage.set_aside(@ledger.periods, @outages) }
 
+pub fn Rollout.outages_going_on(self, now: Moment) -> List<Outage> {
+  @outages.filter(it => it.is_going_on(now))
+}
+
 pub fn Rollout.audience(self) -> Audience { @steps.last()?.to else :nobody }
 
 pub fn Rollout.running(self) -> Running? {
@@ -135,6 +141,11 @@ spec fn Rollout.is_in_order(self, at: Moment, now: Moment) -> Bool {
   at <= now and if @steps.last() is some(last) { last.at <= at }
 }
 
+// Whether every outage has ended, and none has this moment in it.
+pub spec fn Rollout.is_clear_of_outages(self, at: Moment) -> Bool {
+  every it in @outages { it.to is some(end) and (at < it.from or at >= end) }
+}
+
 // Whether the running stage may be widened at a moment, going by these periods. The board's
 // advice and `widen` both claim to follow this, so they can't disagree.
 pub spec fn Rollout.may_widen(self, periods: [Period], at: Moment) -> Bool {
@@ -142,6 +153,7 @@ pub spec fn Rollout.may_widen(self, periods: [Period], at: Moment) -> Bool {
     and verdict.has_passed(periods, it.since, it.stage, @plan.standard)
     and verdict.worsening(periods, it.since, it.stage, @plan.standard).is_empty()
     and not @calendar.is_closed(tallinn.date(at))
+    and @is_clear_of_outages(at)
     and every method: Method {
       verdict.is_fresh(periods, it.since, method, @plan.age_limit, at)
     }
@@ -196,6 +208,7 @@ pub fn Rollout.widen(edit self, at: Moment, now: Moment) {
       and @may_widen(@periods(), now))
 
   @check_time(at, now)
+  @check_outages(at, now)
   periods = @periods()
   @check_evidence(periods, at)
   @check_day(at)
@@ -272,6 +285,14 @@ fn Rollout.check_age(self, periods: [Period], at: Moment, now: Moment) {
   known_then = periods.filter(it => it.span.to <= at)
   stale_then = verdict.stale(known_then, since, @plan.age_limit, at)
   if not stale_then.is_empty() { fail Refusal.was_stale(stale_then) }
+}
+
+fn Rollout.check_outages(self, at: Moment, now: Moment) {
+  if @outages.first_where(it => it.is_going_on(now)) is some(it) {
+    fail Refusal.outage_going_on(it)
+  }
+
+  if @outages.first_where(it => it.covers(at)) is some(it) { fail Refusal.inside_outage(it) }
 }
 
 fn Rollout.check_time(self, at: Moment, now: Moment) {

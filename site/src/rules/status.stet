@@ -7,7 +7,7 @@ import ./tallinn
 import ./verdict { Assessment, Finding, Verdict }
 
 // `advice` is the assessment's verdict, except that a stage that has passed holds on a closed day,
-// and while a method is worsening or stale.
+// during an outage, and while a method is worsening or stale.
 pub data Status {
   running: Running,
   reported_until: Moment,
@@ -18,6 +18,7 @@ pub data Status {
   suspects: List<Method>,
   worsening: List<Finding>,
   stale: List<Method>,
+  is_in_outage: Bool,
 }
 
 pub fn of(rollout: Rollout, now: Moment) -> Status? {
@@ -76,11 +77,14 @@ pub fn of(rollout: Rollout, now: Moment) -> Status? {
   assessment = verdict.assess(periods, running.since, running.stage, standard)
   worsening = verdict.worsening(periods, running.since, running.stage, standard)
   stale = verdict.stale(periods, running.since, rollout.plan.age_limit, now)
-  may_step =
-    worsening.is_empty() and stale.is_empty() and rollout.calendar.is_open(tallinn.date(now))
+  is_in_outage = rollout.outages.any(it => it.is_going_on(now))
+  may_step = not is_in_outage
+    and worsening.is_empty()
+    and stale.is_empty()
+    and rollout.calendar.is_open(tallinn.date(now))
   outlooks = assessment.findings.map(it => {
     recount = worsening.first_where(other => other.method == it.method)
-    forecast.outlook(
+    found = forecast.outlook(
       periods,
       running,
       it,
@@ -88,9 +92,12 @@ pub fn of(rollout: Rollout, now: Moment) -> Status? {
       recount: recount,
       is_stale: stale.has(it.method),
     )
+
+    // There's no telling when an outage will end.
+    if is_in_outage { Outlook { method: found.method, goal: found.goal } } else { found }
   })
 
-  ready = forecast.ready_at(outlooks, now)
+  ready = if is_in_outage { none } else { forecast.ready_at(outlooks, now) }
   Status {
     running,
     reported_until: forecast.reported_until(periods, running.since),
@@ -105,5 +112,6 @@ pub fn of(rollout: Rollout, now: Moment) -> Status? {
     },
     worsening,
     stale,
+    is_in_outage,
   }
 }

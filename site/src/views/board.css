@@ -22,7 +22,7 @@
 
 .advice { display: grid; gap: 1rem }
 h2 { margin: 0; font-size: clamp(2.2rem, 6vw, 3.8rem); line-height: 1; letter-spacing: -0.03em; color: var(--lamp, inherit) }
-.advice p { margin: 0.6rem 0 0; font-size: 1.1rem; text-wrap: pretty }
+.advice p { margin: 0.6rem 0 0; font-size: 1.1rem; text-wrap: pretty; overflow-wrap: anywhere }
 
 button { background: #ffffff1f; color: inherit }
 button.urged { background: var(--lamp, white); color: #081527; font-weight: 600 }

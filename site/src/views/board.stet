@@ -20,7 +20,12 @@ pub view Board() {
   <section class="board dark" aria-label="Advice">
     <Signal lit={desk.stage?.advice}/>
     <div class="advice">
-      <div aria-live="polite"><Advice/></div>
+      <div aria-live="polite">
+        <Advice/>
+        for i, outage in desk.rollout.outages_going_on(desk.now) key i {
+          <p class="going-on alert warning">"An outage is going on: {words.named(outage)}."</p>
+        }
+      </div>
       <Moves
         on.choose={
           desk.check_clock()
@@ -161,6 +166,7 @@ fn reasons_to_hold(status: Status) -> List<Text> {
     .filter(it => status.stale.has(it.method) and it.sample.update.successes > 0)
     .map(it => it.method)
   if not stale.is_empty() { said.push(words.stale(stale)) }
+  if status.is_in_outage { said.push("There's no widening during an outage.") }
   said
 }
 
@@ -172,6 +178,10 @@ fn methods_where(status: Status, is_so: fn(Finding) -> Bool) -> List<Method> {
 
 // A short answer, and a sentence that explains it.
 fn arrival(status: Status, now: Moment) -> (Text, Text) {
+  if status.is_in_outage and status.advice != :retreat {
+    return ("No date", "Nothing is forecast until the outage has ended.")
+  }
+
   if status.advice == :retreat or status.outlooks.all(it => it.goal == :reached) {
     return ("It's here", "Counts run to {words.moment(status.reported_until)}.")
   }

@@ -9,7 +9,7 @@ import ../words
 import ./rise_plot { RisePlot }
 
 // While the method is worsening, `recount` is the finding on its sign-ins since the fault.
-pub view MethodCard(finding: Finding, outlook: Outlook, recount: Finding?) {
+pub view MethodCard(finding: Finding, outlook: Outlook, recount: Finding?, is_in_outage: Bool) {
   live successes = finding.sample.update.successes
 
   <article id="method-{finding.method.name}" class="card by-{finding.method.name}">
@@ -34,7 +34,7 @@ pub view MethodCard(finding: Finding, outlook: Outlook, recount: Finding?) {
       <div class="gauge">
         <div style.width="{min(@successes * 100 / finding.minimum, 100)}%"></div>
       </div>
-      <p class="outlook muted">{expectation(outlook, finding, recount, desk.now)}</p>
+      <p class="outlook muted">{expectation(outlook, finding, recount, is_in_outage, desk.now)}</p>
     </div>
     if finding.comparison is some(comparison) {
       <RisePlot rise={comparison.rise} standard={desk.rollout.plan.standard}/>
@@ -75,11 +75,18 @@ view Rate(version: Str, tally: Tally, rate: Interval) {
   </div>
 }
 
-fn expectation(outlook: Outlook, finding: Finding, recount: Finding?, now: Moment) -> Text {
+fn expectation(
+  outlook: Outlook,
+  finding: Finding,
+  recount: Finding?,
+  is_in_outage: Bool,
+  now: Moment,
+) -> Text {
   if finding.risk == :beyond { return "The whole interval is over your tolerance." }
   timing = match outlook.arrival {
     some(arrival) if arrival <= now => "That's due by now."
     some(arrival) => "Expect that by {words.moment(arrival)}."
+    none if is_in_outage => "There's no date during an outage."
     none => "There's too little traffic to say when."
   }
 

@@ -12,6 +12,7 @@ pub view Overview() {
           finding={finding}
           outlook={status.outlooks[i]}
           recount={status.worsening.first_where(it => it.method == finding.method)}
+          is_in_outage={status.is_in_outage}
         />
       }
     </div>

@@ -1,0 +1,82 @@
+// There's no widening during an outage.
+import test_tabs { BrowserTab, css, open_tab }
+import ./page_helpers { advice, end_outage, mark, monday_hour, on_monday, paste, started }
+
+with test_tabs
+
+const going_on = "An outage is going on: “Provider down” (app, since Mon 1 Mar, 10:15)."
+
+fn record_at(tab: BrowserTab, time: Str) -> List<Text> {
+  tab.type("When, in Tallinn time", "2027-03-01 {time}")
+  tab.click("Record the step")
+  tab.texts(css("dialog .alert"))
+}
+
+fn passed() -> BrowserTab {
+  tab = started(at: on_monday(9))
+  paste(tab, monday_hour(9))
+  expect advice(tab) == "Widen"
+  tab
+}
+
+test "a stage that has passed holds with no dates, and can be withdrawn and started again" {
+  tab = passed()
+  mark(tab, "App", "10:15", "")
+  tab.click("Overview")
+  expect tab.texts(css(".board h2, .board p, .board dd")) == [
+    "Hold",
+    "There's no widening during an outage.",
+    going_on,
+    "No date",
+    "Nothing is forecast until the outage has ended.",
+    "No date",
+  ]
+  expect not tab.is_visible("Widen to 10%") and tab.count(css(".day.step")) == 0
+
+  tab.click("Withdraw the update")
+  expect record_at(tab, "10:20") == []
+  expect tab.texts(css(".board h2, .going-on, #next-step dt + dd"))
+    == ["Withdrawn", going_on, "Today"]
+  tab.click("Start at 2%")
+  expect record_at(tab, "10:30") == [] and advice(tab) == "Hold"
+}
+
+test "a widening isn't recorded during an outage, nor later dated inside it" {
+  tab = passed()
+  tab.click("Widen to 10%")
+  other = open_tab("/")
+  mark(other, "App", "10:15", "")
+  expect record_at(tab, "10:05") == ["Hold for now. {going_on}"]
+
+  end_outage(other, "10:45")
+  expect advice(tab) == "Widen" and tab.count(css(".going-on")) == 0
+  for time in ["10:15", "10:44"] {
+    expect record_at(tab, time)
+      == ["That time is inside an outage: “Provider down” (app, Mon 1 Mar, 10:15–10:45)."]
+  }
+
+  expect record_at(tab, each("10:14", "10:45")) == []
+  expect tab.texts(css("#track [aria-current]")) == ["10% of users, now"]
+}
+
+test "a step stands when an outage is marked over it" {
+  tab = passed()
+  tab.click("Widen to 10%")
+  expect record_at(tab, "10:30") == []
+  mark(tab, "App", "09:00", "")
+  tab.reload()
+  expect tab.texts(css("#track [aria-current]")) == ["10% of users, now"]
+}
+
+test "no card and no chart forecasts during an outage, and a retreat is still advised" {
+  tab = started(at: on_monday(9))
+  paste(tab, monday_hour(9, changes: ["card,new,99,1"]))
+  expect tab.has_text(css("#method-card .outlook"), "Expect that by")
+  mark(tab, "App", "10:15", "")
+  tab.click("Overview")
+  expect tab.has_text(css("#method-card .outlook"), "There's no date during an outage.")
+  expect tab.attribute(css(".by-card .dashed"), "points") == ""
+
+  paste(tab, monday_hour(10, changes: ["phone,new,0,900"]))
+  expect advice(tab) == "Retreat" and tab.is_visible(going_on)
+}
