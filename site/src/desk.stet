@@ -21,6 +21,12 @@ pub live now = if @is_practicing { @example.now } else { @real_time }
 pub live periods = @rollout.periods()
 pub live stage = status.of(@rollout, @now)
 
+pub live without_outages = if @stage is some(it) {
+  status.sterner_without_outages(@rollout, it.advice, @now)
+} else {
+  none
+}
+
 pub live opening = match @rollout.audience() {
   :nobody => forecast.opening(@rollout.calendar, @now)
   else => @stage?.opening

@@ -16,6 +16,10 @@ fn badges(tab: BrowserTab) -> List<Text> {
   tab.texts(css(".board h2, article .badge"))
 }
 
+fn expect_without_outages(tab: BrowserTab, sterner: Str) {
+  expect tab.texts(css("#without-outages")) == ["Without outages, it would be {sterner}."]
+}
+
 test "an outage sets a period aside for its own methods, until it's removed" {
   report = monday_hour(9, changes: ["card,old,1000,9000", "card,new,300,2700"]) + monday_hour(10)
   tab = started(at: on_monday(9))
@@ -24,6 +28,7 @@ test "an outage sets a period aside for its own methods, until it's removed" {
 
   mark(tab, "Card", "09:20", "09:40")
   expect counts(tab) == ["Widen", "2,940", "5,880", "5,880"]
+  expect_without_outages(tab, "Hold")
 
   tab.click("Paste counts")
   tab.paste("Report", report)
@@ -33,6 +38,7 @@ test "an outage sets a period aside for its own methods, until it's removed" {
 
   for button in ["Outages", "Remove Provider down"] { tab.click(button) }
   expect counts(tab) == ["Hold", "3,240", "5,880", "5,880"]
+  expect tab.count(css("#without-outages, .set-aside")) == 0
 }
 
 const old_cards_down = monday_hour(9, changes: ["card,old,0,5000", "card,new,92,8"])
@@ -111,8 +117,16 @@ test "an outage doesn't excuse doing worse than the old version" {
   expect advice(tab) == "Retreat"
   mark(tab, "Phone", "09:00", "10:00")
   expect badges(tab) == ["Hold", "Passed", "Worsening", "Passed"] and warns_of_phone(tab)
+  expect_without_outages(tab, "Retreat")
   paste(tab, monday_hour(10))
   expect advice(tab) == "Widen" and not warns_of_phone(tab)
+  expect_without_outages(tab, "Retreat")
+
+  for button in ["Widen to 10%", "Record the step", "Steps"] { tab.click(button) }
+  expect tab.texts(css("#steps small")) == [
+    "Failures on the new version in the stage before: card 180 of 9,000, phone 120 of 6,000, app 180 of 9,000.",
+    "Outages in that stage: “Provider down” (phone, Mon 1 Mar, 09:00–10:00).",
+  ]
 }
 
 test "an outage explains failures in a period with missing data, if it has the old counts" {
@@ -128,7 +142,49 @@ test "an outage explains failures in a period with missing data, if it has the o
   mark(tab, "Card", "10:00", "11:00")
   if blank == "app,old,," {
     expect counts(tab) == ["Widen", "2,940", "2,940", "2,940"]
+    expect_without_outages(tab, "Hold")
   } else {
     expect badges(tab) == worsening
   }
+}
+
+test "the board doesn't mention outages that leave the advice as it was, or make it sterner" {
+  (from, to, expected) = each(("09:00", "10:00", "Widen"), ("09:00", "11:00", "Hold"))
+  tab = started(at: on_monday(9))
+  paste(tab, monday_hour(9) + monday_hour(10))
+  mark(tab, "Card", from, to)
+  expect advice(tab) == expected and tab.count(css("#without-outages")) == 0
+}
+
+test "Steps names the outages that overlapped a stage, and not those that touched it" {
+  tab = started(at: on_monday(8))
+  mark(tab, "Card", "07:00", "08:00", reason: "Before")
+  mark(tab, "Card", "07:30", "08:01", reason: "Across")
+  mark(tab, "App", "10:59", "", reason: "Late")
+  mark(tab, "Phone", "11:00", "", reason: "After")
+  for button in ["Withdraw the update", "Record the step", "Steps"] { tab.click(button) }
+  expect tab.texts(css("#steps small"))[1]
+    == "Outages in that stage: “Across” (card, Mon 1 Mar, 07:30–08:01), “Late” (app, since Mon 1 Mar, 10:59)."
+}
+
+// The chart is seven hours wide.
+test "each card says how many of the stage's periods are set aside, and the chart follows" {
+  tab = started(at: on_monday(8))
+  paste(tab, [7, 8, 9, 10].map(it => monday_hour(it, changes: ["card,new,400,0"])).join(""))
+  mark(tab, "Card", "07:00", "10:00")
+  mark(tab, "Phone", "09:00", "10:00")
+  tab.click("Overview")
+  expect tab.texts(css(".set-aside")) == [
+    "2 periods are set aside in this stage.",
+    "1 period is set aside in this stage.",
+    "0 periods are set aside in this stage.",
+  ]
+  expect tab.attribute(css(".by-card .seen"), "points") == "0,-0 28.57,-0 42.86,-100"
+  expect tab.attribute(css(".by-app .seen"), "points") == "0,-0 14.29,-147 28.57,-294 42.86,-441"
+  expect tab.attribute(css(".aside.by-card"), "style") == "left: 0%; right: 71.43%;"
+  expect tab.count(css(".plot .aside")) == 2 and tab.count(css(".plot .gap")) == 0
+
+  mark(tab, "App", "09:00", "10:00")
+  tab.click("Overview")
+  expect tab.count(css(".plot .gap")) == 1
 }

@@ -1,5 +1,5 @@
 // The waiting time, which is measured in sign-ins and never by the clock.
-import ./period { Cell, Method, Period }
+import ./period { Cell, Method, Period, Span }
 
 pub data Tally { successes: Int = 0, failures: Int = 0 }
 
@@ -40,6 +40,11 @@ pub fn counts_toward(period: Period, stage_start: Moment, method: Method) -> Boo
   claim result == (period.speaks_for(method) and period.span.from >= stage_start)
 
   period.span.from >= stage_start and period.speaks_for(method)
+}
+
+// The stage's periods that are set aside for a method, whether or not they're complete.
+pub fn set_aside(periods: [Period], stage_start: Moment, method: Method) -> List<Span> {
+  periods.filter(it => it.span.from >= stage_start and it.set_aside.has(method)).map(it => it.span)
 }
 
 // What a period says of one cell. A missing count adds nothing.

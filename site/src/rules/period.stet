@@ -27,6 +27,20 @@ pub data Span is Json { from: Moment, to: Moment } where from < to
 
 pub fn Span.overlaps(self, other: Span) -> Bool { @from < other.to and other.from < @to }
 
+// Makes one span of each unbroken run, from spans that are in order.
+pub fn joined(spans: [Span]) -> List<Span> {
+  var runs = List<Span>()
+  for span in spans {
+    if edit runs.last() is some(run) and run.to == span.from {
+      run.to = span.to
+    } else {
+      runs.push(span)
+    }
+  }
+
+  runs
+}
+
 // A longer period is most likely a mistyped date, and would shut out every period inside it. This
 // is a week, with the extra hour that comes when the clocks go back.
 const longest_period = 169h

@@ -115,3 +115,11 @@ pub fn of(rollout: Rollout, now: Moment) -> Status? {
     is_in_outage,
   }
 }
+
+// What the advice would be with no outage marked, if they have made it milder.
+pub fn sterner_without_outages(rollout: Rollout, advice: Verdict, now: Moment) -> Verdict? {
+  if rollout.outages.is_empty() or advice == :retreat { return none }
+
+  unmarked = try of(rollout.without_outages(), now)?.advice
+  if unmarked == advice or unmarked == :widen { none } else { unmarked }
+}

@@ -46,6 +46,11 @@ view Advice() {
   if desk.stage is some(status) {
     <h2 class={status.advice.name}>{headline(status.advice)}</h2>
     <p id="reason">{reason(status)}</p>
+    if desk.without_outages is some(sterner) {
+      <p id="without-outages">
+        "Without outages, it would be "<strong>{headline(sterner)}</strong>"."
+      </p>
+    }
     if not status.suspects.is_empty() {
       <p class="alert danger">
         "Look into {words.methods(status.suspects)} sign-ins. They failed too often in periods "

@@ -1,7 +1,8 @@
 // Each method's way toward its minimum. A quiet night shows as a level stretch.
 import ../desk
+import ../rules/evidence
 import ../rules/forecast { Point }
-import ../rules/period { Method, Span }
+import ../rules/period { Method, Span, joined }
 import ../rules/status { Status }
 import ../rules/tallinn
 import ../rules/timeline
@@ -33,6 +34,11 @@ pub view Chart(status: Status) {
       for gap in timeline.gaps(desk.periods, @since) key gap.from {
         <Band class="gap" span={gap} shown={@shown}/>
       }
+      for method in Method.all {
+        for run in joined(evidence.set_aside(desk.periods, @since, method)) key run.from {
+          <Band class="aside by-{method.name}" span={run} shown={@shown}/>
+        }
+      }
       <span class="minimum" style.bottom="{in_percent(100.0 / F64(@top))}%"></span>
       <span class="now" style.right="{100.0 - across(desk.now, @shown)}%">"Now"</span>
       <Lines status={status} shown={@shown}/>
@@ -48,6 +54,7 @@ pub view Chart(status: Status) {
       <li><i class="line goal"></i>"Each one's minimum"</li>
       <li><i class="night"></i>"Night"</li>
       <li><i class="gap"></i>"Not counted"</li>
+      if not desk.rollout.outages.is_empty() { <li><i class="aside"></i>"Set aside"</li> }
     </ul>
   </section>
 }

@@ -9,7 +9,13 @@ import ../words
 import ./rise_plot { RisePlot }
 
 // While the method is worsening, `recount` is the finding on its sign-ins since the fault.
-pub view MethodCard(finding: Finding, outlook: Outlook, recount: Finding?, is_in_outage: Bool) {
+pub view MethodCard(
+  finding: Finding,
+  outlook: Outlook,
+  recount: Finding?,
+  set_aside: Int,
+  is_in_outage: Bool,
+) {
   live successes = finding.sample.update.successes
 
   <article id="method-{finding.method.name}" class="card by-{finding.method.name}">
@@ -35,6 +41,11 @@ pub view MethodCard(finding: Finding, outlook: Outlook, recount: Finding?, is_in
         <div style.width="{min(@successes * 100 / finding.minimum, 100)}%"></div>
       </div>
       <p class="outlook muted">{expectation(outlook, finding, recount, is_in_outage, desk.now)}</p>
+      if not desk.rollout.outages.is_empty() {
+        <p class="set-aside muted">
+          "{set_aside.with_noun("period is", "periods are")} set aside in this stage."
+        </p>
+      }
     </div>
     if finding.comparison is some(comparison) {
       <RisePlot rise={comparison.rise} standard={desk.rollout.plan.standard}/>

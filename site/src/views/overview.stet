@@ -1,5 +1,6 @@
 // The evidence behind the board's advice.
 import ../desk
+import ../rules/evidence
 import ./chart { Chart }
 import ./method_card { MethodCard }
 import ./weeks { Weeks }
@@ -12,6 +13,7 @@ pub view Overview() {
           finding={finding}
           outlook={status.outlooks[i]}
           recount={status.worsening.first_where(it => it.method == finding.method)}
+          set_aside={evidence.set_aside(desk.periods, status.running.since, finding.method).size}
           is_in_outage={status.is_in_outage}
         />
       }

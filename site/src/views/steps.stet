@@ -18,6 +18,10 @@ pub view Steps() {
           <strong>"{title(step, previous)} on {words.moment(step.at)}"</strong>
           if previous is some(before) and before.to is :share(_) {
             <small>{grounds(desk.periods, before.at, step.at)}</small>
+            outages = desk.rollout.outages.filter(it => it.overlaps(before.at, step.at))
+            if not outages.is_empty() {
+              <small>"Outages in that stage: {outages.map(words.named).join(", ")}."</small>
+            }
           }
         </div>
         if i == @steps.size - 1 { <button on.click={take_back()}>"Erase this step"</button> }

@@ -1,0 +1,1 @@
+li { overflow-wrap: anywhere }
