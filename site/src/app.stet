@@ -77,7 +77,13 @@ view Page() {
         </button>
       </header>
       <Track/>
-      <Board/>
+      <Board
+        on.mark={
+          @typed[@open].outage.fill_in(value)
+          @section = :outages
+          Window.focus("outage-reason")
+        }
+      />
       <tabs.Tabs
         id="sections"
         aria-label="Sections"

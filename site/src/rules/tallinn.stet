@@ -42,3 +42,8 @@ pub fn write(moment: Moment) -> Text {
   _ = parse(plain) catch _ { return format("%F %H:%M%:z", moment) }
   plain
 }
+
+// A period may begin or end between minutes, and rounding that would reach into its neighbor.
+pub fn write_exactly(moment: Moment) -> Text {
+  if moment.ms() % 1m.ms() == 0 { write(moment) } else { format("%F %T%.f%:z", moment) }
+}

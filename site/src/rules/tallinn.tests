@@ -43,3 +43,8 @@ test "every half hour of a year reads back as it was written" {
     expect parse(write(moment)) == moment
   }
 }
+
+test "a time between minutes reads back exactly" (ms: u32) {
+  moment = hour(0) + Duration.from_ms(ms)
+  expect parse(write_exactly(moment)) == moment
+}

@@ -3,6 +3,7 @@ import time { Date }
 import ./draft { Draft }
 import ./outage { Outage }
 import ./period { Method }
+import ./spotting { Sighting }
 import ./tallinn
 
 // `base` is the saved plan that the form began from.
@@ -30,6 +31,12 @@ pub data BadEntry { explanation: Text }
 
 pub fn OutageEntry.choose(edit self, method: Method, is_chosen: Bool) {
   @methods = Method.all.filter(it => if it == method { is_chosen } else { @methods.has(it) })
+}
+
+pub fn OutageEntry.fill_in(edit self, sighting: Sighting) {
+  @methods = [sighting.method]
+  @from = tallinn.write_exactly(sighting.span.from)
+  @to = tallinn.write_exactly(sighting.span.to)
 }
 
 pub fn OutageEntry.finish(self, now: Moment) -> Outage {

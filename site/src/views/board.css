@@ -33,6 +33,10 @@ dl div { display: block }
 dt, dd { margin: 0; color: #b4c6dc; font-size: 0.875rem }
 dt + dd { color: inherit; font-size: 1.35rem; font-weight: 600 }
 
+#sightings { grid-column: 1 / -1; max-height: 12rem; overflow: auto; padding: 0.75rem 0 0; border-top: 1px solid #ffffff26; list-style: none }
+#sightings li { display: flex; gap: 1rem; align-items: center; justify-content: space-between; margin: 0; padding: 0.3rem }
+#sightings button { flex: none }
+
 @media (max-width: 56rem) {
   .board { grid-template-columns: auto 1fr; gap: 1.25rem; padding: 1.25rem }
   .signal span { width: 1.4rem }

@@ -2,6 +2,7 @@
 import ../desk
 import ../rules/forecast { Opening }
 import ../rules/period { Method }
+import ../rules/spotting { Sighting }
 import ../rules/status { Status }
 import ../rules/tallinn
 import ../rules/verdict { Finding, Verdict }
@@ -14,7 +15,7 @@ table headline(advice: Verdict) -> Str {
   :retreat => "Retreat"
 }
 
-pub view Board() {
+pub view Board(on.mark: Sighting) {
   var recording: Move? = none
 
   <section class="board dark" aria-label="Advice">
@@ -38,6 +39,7 @@ pub view Board() {
     } else if desk.rollout.audience() == :nobody {
       <dl><NextStep opening={desk.opening}/></dl>
     }
+    <Sightings on.mark={on.mark(value)}/>
   </section>
   if @recording is some(move) { <StepDialog move={move} on.close={@recording = none}/> }
 }
@@ -66,6 +68,25 @@ view Advice() {
   } else {
     <h2>"Withdrawn"</h2>
     <p id="reason">"Everyone is on the old version. A new try counts its sign-ins from zero."</p>
+  }
+}
+
+view Sightings(on.mark: Sighting) {
+  live since = desk.rollout.running()?.since
+  live found = if @since is some(it) { spotting.possible_outages(desk.periods, it) } else { [] }
+
+  if not @found.is_empty() {
+    <ul id="sightings" aria-label="Possible outages">
+      for sighting in @found key sighting {
+        name = "{sighting.method.name} outage, {words.span(sighting.span)}"
+        <li>
+          <span>"Possible {name}. A quarter or more failed on the old version."</span>
+          <button class="small" aria-label="Mark it: {name}" on.click={on.mark(sighting)}>
+            "Mark it"
+          </button>
+        </li>
+      }
+    </ul>
   }
 }
 
