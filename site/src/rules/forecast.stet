@@ -4,7 +4,8 @@ import time { Date }
 import ./calendar { Calendar, Closure }
 import ./evidence { Sample, Tally, parts_per_failure }
 import ./intervals
-import ./period { Method, Period }
+import ./outage { Outage }
+import ./period { Method, Period, Span }
 import ./plan { Standard }
 import ./rollout { Running }
 import ./tallinn
@@ -145,6 +146,7 @@ pub fn outlook(
   standard: Standard,
   recount: Finding? = none,
   is_stale: Bool = false,
+  outages: [Outage] = [],
 ) -> Outlook {
   method = finding.method
   (awaited, aim) = if recount is some(it) and finding.risk != :beyond {
@@ -178,7 +180,9 @@ pub fn outlook(
     sign_ins: F64(finding.sample.update.successes),
   }
 
-  (path, arrival) = project(pattern, pace, schedule(periods, running.since), start, need)
+  coming = schedule(periods, running.since)
+  idle = outages.filter(it => it.methods.has(method)).filter_map(it => coming.set_aside_by(it))
+  (path, arrival) = project(pattern, pace, coming, idle, start, need)
   Outlook { method, goal: aim, path, arrival, is_rough: not pattern.has_seen_every_hour() }
 }
 
@@ -202,6 +206,14 @@ fn Schedule.boundary_from(self, at: Moment) -> Moment {
   @start + @length * (at - @start).ms().ceil_div(max(@length.ms(), 1))
 }
 
+// The coming periods that an outage overlaps, if it has ended.
+fn Schedule.set_aside_by(self, outage: Outage) -> Span? {
+  end = try outage.to
+  if end <= @start { return none }
+  first_end = @boundary_from(max(outage.from, @start) + 1ms)
+  Span { from: first_end - @length, to: @boundary_from(end) }
+}
+
 // A share of the users needn't make the same share of the sign-ins, so the real share is used as
 // soon as there have been enough sign-ins to expect 50 on the update.
 fn real_share(sample: Sample, planned: F64) -> F64? {
@@ -215,11 +227,12 @@ fn success_rate(tally: Tally) -> F64? {
 }
 
 // The successes that are expected, and the end of the period in which the need is met, if that
-// happens within the horizon.
+// happens within the horizon. The `idle` periods add nothing.
 fn project(
   pattern: Pattern,
   pace: Pace,
   coming: Schedule,
+  idle: [Span],
   start: Point,
   need: Need,
 ) -> (List<Point>, Moment?) {
@@ -231,14 +244,21 @@ fn project(
   if point.at > start.at { path.push(point) }
   var arrival: Moment? = none
   while point.at < (arrival else start.at + 24h * horizon_days) {
+    if idle.first_where(it => it.from <= point.at < it.to) is some(skipped) {
+      point.at = skipped.to
+      path.push(point)
+      continue
+    }
+
     hourly = pattern.rate(point.at) * pace.share
     hour_end = traffic.start_of_hour(point.at) + 1h
-    if arrival is none and hourly * traffic.in_hours(hour_end - point.at) >= missing {
+    step_end = idle.map(it => it.from).filter(it => point.at < it < hour_end).min() else hour_end
+    if arrival is none and hourly * traffic.in_hours(step_end - point.at) >= missing {
       wait_ms = (missing / hourly * F64(1h.ms())).to_int_clamped(1, 1h.ms())
       arrival = coming.boundary_from(point.at + Duration.from_ms(wait_ms))
     }
 
-    to = min(hour_end, arrival else hour_end)
+    to = min(step_end, arrival else step_end)
     attempts = hourly * traffic.in_hours(to - point.at)
     missing -= attempts
     point = Point { at: to, sign_ins: point.sign_ins + attempts * pace.success_rate }

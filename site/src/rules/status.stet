@@ -91,6 +91,7 @@ pub fn of(rollout: Rollout, now: Moment) -> Status? {
       standard,
       recount: recount,
       is_stale: stale.has(it.method),
+      outages: rollout.outages,
     )
 
     // There's no telling when an outage will end.

@@ -1,8 +1,8 @@
 import time
 import ./calendar { Blackout }
-import ./helpers { fault, hour, hours, january, reading, traffic }
-import ./period { Reading }
-import ./plan { Plan }
+import ./helpers { down, fault, hour, hours, january, reading, traffic }
+import ./period { Reading, Span }
+import ./plan { Plan, usual_plan }
 
 test "a stage that has passed holds for as long as a blackout lasts" {
   var passed = Rollout("4.2")
@@ -86,4 +86,32 @@ test "a worsening method gets no date if its sign-ins since the fault won't pass
 
   status = of(running, hour(3)) else panic("a stage is running")
   expect status.outlooks[1].goal is :retreat(_) and status.opening is none
+}
+
+type Minutes = Int where 10 <= it <= 300
+
+// One period of the 10% stage has been pasted, and the outages are in those that haven't.
+test "the forecast allows for coming periods that will be set aside" (
+  length: Minutes,
+  marks: List<(Method, Minutes, Minutes)>,
+) {
+  var running = Rollout("4.2")
+  running.replan(Plan { ..usual_plan, stages: usual_plan.stages[1..] })
+  running.start(hour(0), hour(0))
+  var end = hour(0) + 1m * length, now = end
+  _ = running.ledger.paste(traffic(Span { from: hour(0), to: end }, 700, 9000, 9000))
+  for (method, after, lasting) in marks {
+    from = end + 1m * (after - 10)
+    running.mark_outage(down(method, Span { from, to: from + 1m * lasting }))
+    now = max(now, from + 1m * lasting)
+  }
+
+  (stage, standard) = (usual_plan.stages[1], usual_plan.standard)
+  promised = of(running, now)?.outlooks[0].arrival
+  while not verdict.assess(running.periods(), hour(0), stage, standard).findings[0].passes() {
+    _ = running.ledger.paste(traffic(Span { from: end, to: end + 1m * length }, 700, 9000, 9000))
+    end += 1m * length
+  }
+
+  expect promised == end
 }
