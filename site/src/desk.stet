@@ -72,6 +72,8 @@ pub fn skip_ahead(hours: Int) {
 
 pub fn break_phones(is_broken: Bool) { @example.breaks_phones = is_broken }
 
+pub fn take_cards_down(is_down: Bool) { @example.are_cards_down = is_down }
+
 pub fn restart_practice() {
   @example = Practice()
   @history.clear()

@@ -57,3 +57,14 @@ test "the offer covers just its own periods, even if they begin between minutes"
   for button in ["Save the outage", "Periods"] { tab.click(button) }
   expect tab.texts(css("tbody .badge")) == ["Counted", "Partly counted", "Counted"]
 }
+
+test "in Practice, cards can be taken down, and the outage marked" {
+  tab = test_tabs.open_tab("/")
+  for button in ["Take card sign-ins down", "Skip 3 hours"] { tab.click(button) }
+  tab.click("Mark it: card outage, Fri 12 Feb, 08:00–11:00")
+  tab.type("Reason", "Certificates")
+  for button in ["Save the outage", "Overview"] { tab.click(button) }
+  expect tab.texts(css("#method-card .badge, #method-card .set-aside"))
+    == ["Waiting", "3 periods are set aside in this stage."]
+  expect sightings(tab) == [] and tab.stored(:local, "rollout") is none
+}

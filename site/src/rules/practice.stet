@@ -6,7 +6,12 @@ import ./period { Cell, Counts, Method, Reading, Span, all_cells }
 import ./rollout { Rollout }
 import ./tallinn
 
-pub data Practice { rollout: Rollout, now: Moment, breaks_phones: Bool = false }
+pub data Practice {
+  rollout: Rollout,
+  now: Moment,
+  breaks_phones: Bool = false,
+  are_cards_down: Bool = false,
+}
 
 table busiest_hour(method: Method) -> F64 {
   :card  => 2600.0
@@ -69,7 +74,10 @@ pub fn Practice.report(self, hours_ago: Int = 0) -> List<Reading> {
   hour_number = span.from.ms() / 1h.ms()
   var rng = random.new(hour_number)
   all_cells.map(cell => {
-    counts = draw(edit rng, @expected_sign_ins(span.from, cell), @failure_rate(cell))
+    var counts = draw(edit rng, @expected_sign_ins(span.from, cell), @failure_rate(cell))
+    if @are_cards_down and cell.0 == :card {
+      counts = Counts { successes: 0, failures: counts.successes + counts.failures }
+    }
 
     // Now and then, the phone operator's figures don't arrive.
     is_lost = cell.0 == :phone and hour_number % 41 == 13

@@ -27,3 +27,11 @@ test "the night has a gap, and the newest hour is still to be pasted" {
   expect practice.rollout.ledger.paste(practice.report(hours_ago: 1)).all(it => it == :repeated)
   expect practice.rollout.ledger.paste(practice.report()).all(it => it == :added)
 }
+
+test "taking cards down fails them on both versions, and leaves the other methods alone" {
+  var practice = Practice()
+  usual = practice.report()
+  practice.are_cards_down = true
+  expect practice.report()[..2].all(it => it.counts is some(Counts { successes: 0, failures: 1.. }))
+  expect practice.report()[2..] == usual[2..]
+}

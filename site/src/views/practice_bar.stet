@@ -14,6 +14,15 @@ pub view PracticeBar() {
       />
       "Break phone sign-ins"
     </label>
+    <label>
+      <input
+        type="checkbox"
+        role="switch"
+        checked={desk.example.are_cards_down}
+        on.change={desk.take_cards_down(checked)}
+      />
+      "Take card sign-ins down"
+    </label>
     <button class="small" on.click={desk.skip_ahead(3)}>
       <Icon name={icons.play}/>"Skip 3 hours"
     </button>
