@@ -69,6 +69,44 @@ test "a plan that's half filled, repeats a share or drops the running stage isn'
   expect tab.stored(:local, "rollout") == saved
 }
 
+test "a number that's out of range is refused with its range" {
+  tab = planning()
+  saved = tab.stored(:local, "rollout")
+  for (field, low, high, problem) in [
+    ("Stage 2 share", "0", "100", "A stage has from 1% to 99% of users."),
+    ("Stage 2 card", "0", "1000000001", "A minimum is from 1 to a billion sign-ins."),
+    ("Stage 3 phone", "-1", "1000000001", "A minimum is from 1 to a billion sign-ins."),
+    ("Stage 4 app", "0", "1000000001", "A minimum is from 1 to a billion sign-ins."),
+    (
+      "Tolerated rise in failures",
+      "0",
+      "50.01",
+      "The tolerated rise is from 0.01 to 50 percentage points.",
+    ),
+    ("Age limit for counts", "0", "721", "The age limit is from 1 to 720 whole hours."),
+  ] {
+    for text in [low, high] {
+      tab.type(field, text)
+      tab.click("Save the plan")
+      expect tab.texts(css("#plan .alert")) == [problem]
+      tab.click("Discard changes")
+    }
+  }
+
+  tab.type("Days to keep clear before each blackout", "31")
+  tab.press("enter")
+  expect tab.is_visible("Keep from 0 to 30 days clear before each blackout.")
+  expect tab.value("Days to keep clear before each blackout") == "0"
+  expect tab.stored(:local, "rollout") == saved
+}
+
+test "the plan gives each number's range before anything is typed" {
+  tab = planning()
+  for range in ["1% to 99%", "1 to a billion", "0.01 to 50", "1 to 720", "0 to 30"] {
+    expect tab.has_text(css(".planning"), range)
+  }
+}
+
 test "after the last stage, the update goes to everyone" {
   tab = planning()
   for _ in 0..3 { tab.click("Remove stage 2") }

@@ -1,20 +1,25 @@
-// A plan while it's being typed, when any of its numbers may be blank.
+// A plan while it's being typed, when any of its numbers may be blank or out of range. A field
+// that's tied to a type with a range would only say "This isn't valid."
 import ./intervals { Confidence }
-import ./plan { AgeLimit, Minimum, Plan, Share, Stage, Standard, Tolerance, are_widening }
+import ./plan { AgeLimit, Minimum, Plan, Points, Share, Stage, Standard, Tolerance, are_widening }
 
-pub data Row { key id: Int, share: Share?, card: Minimum?, phone: Minimum?, app: Minimum? }
+pub data Row { key id: Int, share: Int?, card: Int?, phone: Int?, app: Int? }
 
 pub data Draft {
   name: Text,
   rows: List<Row>,
-  tolerance: Tolerance?,
+  tolerance: Points?,
   confidence: Confidence,
-  age_limit: AgeLimit?,
+  age_limit: Int?,
 }
 
 pub table Flaw | explanation: Str {
   blank_field  | "Fill in every field."
   same_share   | "Give each stage a different share of users."
+  share        | "A stage has from 1% to 99% of users."
+  minimum      | "A minimum is from 1 to a billion sign-ins."
+  tolerance    | "The tolerated rise is from 0.01 to 50 percentage points."
+  age_limit    | "The age limit is from 1 to 720 whole hours."
 }
 
 pub fn Draft.new(name: Str, from: Plan) -> Draft {
@@ -44,13 +49,18 @@ pub fn Draft.remove_row(edit self, id: Int) {
 
 // The stages are put in order, so one can be added between two others.
 pub fn Draft.finish(self) -> Plan {
-  stages = @rows.map(row => row.stage() else fail Flaw.blank_field).sorted_by(it => it.share)
-  tolerance = @tolerance else fail Flaw.blank_field
-  age_limit = @age_limit else fail Flaw.blank_field
+  stages = @rows.map(row => row.stage()).sorted_by(it => it.share)
+  tolerance = Tolerance.of(filled(@tolerance)) else fail Flaw.tolerance
+  age_limit = AgeLimit.of(filled(@age_limit)) else fail Flaw.age_limit
   if not are_widening(stages) { fail Flaw.same_share }
   Plan { stages, standard: Standard { tolerance, confidence: @confidence }, age_limit }
 }
 
-fn Row.stage(self) -> Stage? {
-  Stage { share: try @share, card: try @card, phone: try @phone, app: try @app }
+fn Row.stage(self) -> Stage {
+  share = Share.of(filled(@share)) else fail Flaw.share
+  Stage { share, card: minimum(@card), phone: minimum(@phone), app: minimum(@app) }
 }
+
+fn minimum(field: Int?) -> Minimum { Minimum.of(filled(field)) else fail Flaw.minimum }
+
+fn filled<T: Copy>(field: T?) -> T { field else fail Flaw.blank_field }

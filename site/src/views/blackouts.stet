@@ -1,12 +1,16 @@
 // The days on which no step forward may be taken.
 import icons { Icon }
+import widgets/toasts
 import ../desk
-import ../rules/calendar { Blackout }
+import ../rules/calendar { Blackout, LeadDays }
 import ../rules/typing { BlackoutEntry }
 import ../words
 
 pub view Blackouts(edit entry: BlackoutEntry) {
   live closed = desk.rollout.calendar
+
+  // The field has a plain Int, so that a number that's out of range gets this far.
+  live lead_days: Int = @closed.lead_days
 
   <section id="blackouts" class="card stack" tabindex="-1">
     <h2>"Blackout dates"</h2>
@@ -30,10 +34,12 @@ pub view Blackouts(edit entry: BlackoutEntry) {
     <label>
       "Days to keep clear before each blackout"
       <input
+        aria-label="Days to keep clear before each blackout"
         inputmode="numeric"
-        value={@closed.lead_days}
-        on.change={desk.change(it => it.calendar.lead_days = value)}
+        value={@lead_days}
+        on.change={set_lead_days(value)}
       />
+      <small>"From 0 to 30 whole days."</small>
     </label>
     <label>
       <input
@@ -81,6 +87,15 @@ view NewBlackout(edit entry: BlackoutEntry) {
     if @problem is some(problem) { <p class="whole alert danger" role="alert">{problem}</p> }
     <div class="whole"><button><Icon name={icons.plus}/>"Add a blackout"</button></div>
   </form>
+}
+
+fn set_lead_days(typed: Int) {
+  days = LeadDays.of(typed) else {
+    toasts.show("Keep from 0 to 30 days clear before each blackout.", kind: :error)
+    return
+  }
+
+  desk.change(it => it.calendar.lead_days = days)
 }
 
 fn add(blackout: Blackout) {

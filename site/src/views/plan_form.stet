@@ -47,6 +47,7 @@ pub view PlanForm(edit entry: PlanEntry) {
     <h2>"Stages and tolerance"</h2>
     <label>"Name of the update" <input maxlength="80" value={edit @entry.form.name}/></label>
     <Stages form={edit @entry.form}/>
+    <small class="muted">"{Flaw.share.explanation} {Flaw.minimum.explanation}"</small>
     <div class="pair">
       <label>
         "Tolerated rise in failures"
@@ -55,7 +56,7 @@ pub view PlanForm(edit entry: PlanEntry) {
           inputmode="decimal"
           value={edit @entry.form.tolerance}
         />
-        <small>"In percentage points. At 1.5, a rate of 2% may become 3.5%."</small>
+        <small>"From 0.01 to 50 percentage points. At 1.5, a rate of 2% may become 3.5%."</small>
       </label>
       <label>
         "Confidence"
@@ -71,7 +72,9 @@ pub view PlanForm(edit entry: PlanEntry) {
           inputmode="numeric"
           value={edit @entry.form.age_limit}
         />
-        <small>"In hours. To widen, each method needs a successful sign-in this recent."</small>
+        <small>
+          "From 1 to 720 whole hours. To widen, each method needs a successful sign-in this recent."
+        </small>
       </label>
     </div>
     if @problem is some(problem) { <p class="alert danger" role="alert">{problem}</p> }
