@@ -1,6 +1,8 @@
 .outages { display: flex; flex-wrap: wrap; gap: 1rem; align-items: start }
 .card, .card > * { margin: 0 }
 li, h2 { overflow-wrap: anywhere }
+li div, li small { white-space: normal }
+fieldset .row { --gap: 1.25rem }
 
 section { flex: 3 1 30rem; min-width: 0 }
 ul:not(:has(li)) { display: none }

@@ -5,7 +5,8 @@ aside {
   background: color-mix(in srgb, var(--primary) 7%, var(--background));
 }
 
-p { flex: auto; margin: 0 }
+p { flex: 1 1 14rem; margin: 0 }
+label { margin-right: 0.5rem }
 
 @media (max-width: 36rem) {
   label { width: 100% }

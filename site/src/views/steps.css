@@ -1,1 +1,1 @@
-li { overflow-wrap: anywhere }
+li small { white-space: normal; overflow-wrap: anywhere }
