@@ -1,4 +1,5 @@
 // The waiting time, which is measured in sign-ins and never by the clock.
+import ./outage { Outage }
 import ./period { Cell, Method, Period, Span }
 
 pub data Tally { successes: Int = 0, failures: Int = 0 }
@@ -203,4 +204,73 @@ pub proof fn missing_data_adds_nothing(
   require earlier.size + later.size < Size.max_items()
   claim sample(earlier + [gappy] + later, stage_start, method)
     == sample(earlier + later, stage_start, method)
+}
+
+// Wherever a period that's set aside falls, that method's evidence is the same as without it.
+pub proof fn set_aside_adds_nothing(
+  earlier: [Period],
+  aside: Period,
+  later: [Period],
+  stage_start: Moment,
+  method: Method,
+) {
+  require aside.set_aside.has(method)
+  require earlier.size + later.size < Size.max_items()
+  claim sample(earlier + [aside] + later, stage_start, method)
+    == sample(earlier + later, stage_start, method)
+}
+
+// A method's evidence depends on no outages but those that name it.
+pub proof fn other_outages_change_nothing(
+  periods: [Period],
+  these: [Outage],
+  those: [Outage],
+  stage_start: Moment,
+  method: Method,
+) {
+  require every it in these { those.has(it) or not it.methods.has(method) }
+  require every it in those { these.has(it) or not it.methods.has(method) }
+  claim sample(outage.set_aside(periods, these), stage_start, method)
+    == sample(outage.set_aside(periods, those), stage_start, method)
+
+  spec a = outage.set_aside(periods, these)
+  spec b = outage.set_aside(periods, those)
+  prove every i in 0..periods.size { a[i].set_aside.has(method) == b[i].set_aside.has(method) }
+  same_marks_give_the_same_sample(a, b, stage_start, method)
+}
+
+proof fn same_marks_give_the_same_sample(
+  a: [Period],
+  b: [Period],
+  stage_start: Moment,
+  method: Method,
+) {
+  require a.size == b.size
+  require every i in 0..a.size {
+    a[i].span == b[i].span
+      and identical(a[i].cells, b[i].cells)
+      and a[i].set_aside.has(method) == b[i].set_aside.has(method)
+  }
+
+  claim tally(a, stage_start, (method, :stable)) == tally(b, stage_start, (method, :stable))
+  claim tally(a, stage_start, (method, :update)) == tally(b, stage_start, (method, :update))
+  claim a.sum(it => expected_in(it, stage_start, method))
+    == b.sum(it => expected_in(it, stage_start, method))
+
+  prove every i in 0..a.size { a[i].speaks_for(method) == b[i].speaks_for(method) }
+  prove every i in 0..a.size {
+    counted(a[i], stage_start, (method, :stable)) == counted(b[i], stage_start, (method, :stable))
+  }
+
+  prove every i in 0..a.size {
+    counted(a[i], stage_start, (method, :update)) == counted(b[i], stage_start, (method, :update))
+  }
+
+  prove every i in 0..a.size {
+    expected_in(a[i], stage_start, method) == expected_in(b[i], stage_start, method)
+  }
+
+  if a.size > 0 {
+    same_marks_give_the_same_sample(a[..a.size - 1], b[..a.size - 1], stage_start, method)
+  }
 }

@@ -25,6 +25,12 @@ pub fn Outage.new(
   to: Moment?,
   now: Moment,
 ) -> Outage {
+  claim succeeds
+    == (methods.size > 0
+      and not reason.is_blank()
+      and from <= now
+      and if to is some(end) { from < end <= now })
+
   if methods.is_empty() { fail Flaw.no_method }
   if reason.is_blank() { fail Flaw.no_reason }
   if not ends_after(to, from) { fail Flaw.ends_too_soon }
@@ -45,12 +51,28 @@ pub fn Outage.overlaps(self, from: Moment, to: Moment) -> Bool {
   @from < to and ends_after(@to, from)
 }
 
+// Whether some moment of a span is inside an outage of this method.
+pub spec fn is_down(span: Span, outages: [Outage], method: Method) -> Bool {
+  any it in outages {
+    it.methods.has(method) and max(it.from, span.from) < min(it.to else span.to, span.to)
+  }
+}
+
 // The periods, each with the methods that these outages set it aside for.
 pub fn set_aside(periods: [Period], outages: [Outage]) -> List<Period> {
+  claim result.size == periods.size
+  claim every i, it in result {
+    it.span == periods[i].span and identical(it.cells, periods[i].cells) and every method: Method {
+      it.set_aside.has(method) == is_down(it.span, outages, method)
+    }
+  }
+
   periods.map(period => Period { ..period, set_aside: methods_down(period.span, outages) })
 }
 
 fn methods_down(span: Span, outages: [Outage]) -> List<Method> {
+  claim every method: Method { result.has(method) == is_down(span, outages, method) }
+
   Method.all.filter(method => {
     outages.any(it => it.overlaps(span.from, span.to) and it.methods.has(method))
   })

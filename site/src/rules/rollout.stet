@@ -190,7 +190,7 @@ pub fn Rollout.widen(edit self, at: Moment, now: Moment) {
   claim if fails { identical(self, old self) }
   claim if succeeds {
     old @running() is some(running) and every method: Method {
-      waited(@periods(), running.since, method) >= running.stage.minimum(method)
+      waited(old @periods(), running.since, method) >= running.stage.minimum(method)
     }
   }
 
@@ -200,6 +200,7 @@ pub fn Rollout.widen(edit self, at: Moment, now: Moment) {
   }
 
   claim if succeeds { not @calendar.is_blacked_out(tallinn.date(at)) }
+  claim if succeeds { @is_clear_of_outages(at) and @is_clear_of_outages(now) }
   claim if succeeds {
     @is_one_step_on(old self, Step { at, to: old @next_audience() })
   }
@@ -210,12 +211,7 @@ pub fn Rollout.widen(edit self, at: Moment, now: Moment) {
       and @may_widen(@periods(), now))
 
   @check_time(at, now)
-  @check_outages(at, now)
-  periods = @periods()
-  @check_evidence(periods, at)
-  @check_day(at)
-  if @calendar.closure(tallinn.date(now)) is some(closure) { fail Refusal.closed_today(closure) }
-  @check_age(periods, at, now)
+  @check_advice(@periods(), at, now)
   @steps.push(Step { at, to: @next_audience() })
 }
 
@@ -264,6 +260,21 @@ pub fn Rollout.replan(edit self, revised: Plan) {
   @plan = revised
 }
 
+fn Rollout.check_advice(self, periods: [Period], at: Moment, now: Moment) {
+  claim succeeds
+    == (@may_widen(periods.filter(it => it.span.to <= at), at) and @may_widen(periods, now))
+  claim if succeeds and @running() is some(it) {
+    verdict.no_fault_is_waited_out(periods, it.since, it.stage, @plan.standard)
+      and verdict.no_harm_is_waited_out(periods, it.since, it.stage, @plan.standard)
+  }
+
+  @check_outages(at, now)
+  @check_evidence(periods, at)
+  @check_day(at)
+  if @calendar.closure(tallinn.date(now)) is some(closure) { fail Refusal.closed_today(closure) }
+  @check_age(periods, at, now)
+}
+
 fn Rollout.check_evidence(self, periods: [Period], at: Moment) {
   Running { stage, since } = @running() else fail Refusal.not_passed
   known_then = periods.filter(it => it.span.to <= at)
@@ -290,6 +301,8 @@ fn Rollout.check_age(self, periods: [Period], at: Moment, now: Moment) {
 }
 
 fn Rollout.check_outages(self, at: Moment, now: Moment) {
+  claim succeeds == (@is_clear_of_outages(at) and @is_clear_of_outages(now))
+
   if @outages.first_where(it => it.is_going_on(now)) is some(it) {
     fail Refusal.outage_going_on(it)
   }

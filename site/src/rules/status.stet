@@ -54,6 +54,13 @@ pub fn of(rollout: Rollout, now: Moment) -> Status? {
     not rollout.calendar.is_closed(found.day) and found.ready >= now
   }
 
+  // During an outage, it never says Widen and gives no dates.
+  claim if result is some(status) and not rollout.is_clear_of_outages(now) {
+    status.advice != :widen
+      and status.opening is none
+      and every it in status.outlooks { it.arrival is none }
+  }
+
   // The reasons that it gives are the ones that it went by.
   claim if result is some(status) {
     Running { stage, since } = status.running
@@ -119,6 +126,14 @@ pub fn of(rollout: Rollout, now: Moment) -> Status? {
 
 // What the advice would be with no outage marked, if they have made it milder.
 pub fn sterner_without_outages(rollout: Rollout, advice: Verdict, now: Moment) -> Verdict? {
+  spec plain = of(rollout.without_outages(), now)?.advice
+  claim if not rollout.outages.is_empty() {
+    result == match (plain, advice) {
+      (some(:retreat), :hold | :widen) | (some(:hold), :widen) => plain
+      else => none
+    }
+  }
+
   if rollout.outages.is_empty() or advice == :retreat { return none }
 
   unmarked = try of(rollout.without_outages(), now)?.advice

@@ -270,6 +270,26 @@ pub spec fn no_harm_is_waited_out(
   }
 }
 
+// That covers any period that's set aside and whose own counts would have the update withdrawn.
+pub proof fn an_outage_excuses_no_harm(
+  periods: [Period],
+  at: Int,
+  since: Moment,
+  method: Method,
+  stage: Stage,
+  standard: Standard,
+) {
+  require no_harm_is_waited_out(periods, since, stage, standard)
+  require 0 <= at < periods.size and periods[at].span.to > since
+  require periods[at].set_aside.has(method)
+
+  spec stable = evidence.reported(periods[at], (method, :stable))
+  spec update = evidence.reported(periods[at], (method, :update))
+  claim if risk(Sample { stable, update }, standard) == :beyond {
+    waited(periods[at + 1..], since, method) >= stage.minimum(method)
+  }
+}
+
 spec fn has_waited_after_harm(
   periods: [Period],
   since: Moment,
