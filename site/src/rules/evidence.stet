@@ -235,7 +235,6 @@ pub proof fn other_outages_change_nothing(
 
   spec a = outage.set_aside(periods, these)
   spec b = outage.set_aside(periods, those)
-  prove every i in 0..periods.size { a[i].set_aside.has(method) == b[i].set_aside.has(method) }
   same_marks_give_the_same_sample(a, b, stage_start, method)
 }
 
@@ -257,7 +256,6 @@ proof fn same_marks_give_the_same_sample(
   claim a.sum(it => expected_in(it, stage_start, method))
     == b.sum(it => expected_in(it, stage_start, method))
 
-  prove every i in 0..a.size { a[i].speaks_for(method) == b[i].speaks_for(method) }
   prove every i in 0..a.size {
     counted(a[i], stage_start, (method, :stable)) == counted(b[i], stage_start, (method, :stable))
   }

@@ -83,6 +83,12 @@ pub fn of(rollout: Rollout, now: Moment) -> Status? {
   standard = rollout.plan.standard
   assessment = verdict.assess(periods, running.since, running.stage, standard)
   worsening = verdict.worsening(periods, running.since, running.stage, standard)
+
+  // The claim on harm follows from this, and takes a long search without it.
+  prove if worsening.is_empty() {
+    verdict.no_harm_is_waited_out(periods, running.since, running.stage, standard)
+  }
+
   stale = verdict.stale(periods, running.since, rollout.plan.age_limit, now)
   is_in_outage = rollout.outages.any(it => it.is_going_on(now))
   may_step = not is_in_outage
