@@ -110,24 +110,34 @@ These are **proved** of the functions in `site/src/rules`, for every input on wh
   widening is neither advised nor recorded.
 - **The advice is Widen exactly when** the stage has those minimums, every method has a success
   within the age limit and is judged to be inside the tolerance both in total and like with like,
-  none is worsening and the day is open. It's Retreat exactly when some method's totals are judged
-  to be over the tolerance.
+  none is worsening, no outage is going on and the day is open. It's Retreat exactly when some
+  method's totals are judged to be over the tolerance.
 - **Time alone never clears a fault, and nor do uncounted periods.** However long ago a method had
   one in this stage, widening is neither advised nor recorded until that method has had its whole
   minimum of counted successes since. That covers faults in counted periods, and any one uncounted
-  period that would call for a retreat, against its own old counts or those plus the stage's.
+  period that would call for a retreat, against its own old counts or those plus the stage's. For a
+  set-aside period that has old attempts, it's against its own alone.
 - **Each counted period expects failures at its own old rate,** and none if it had no old attempts.
-- **Each method is judged on its own counts,** from the stage's complete periods, by where its
+- **Each method is judged on its own counts,** from the stage's counted periods, by where its
   interval lies. With no sign-ins on one of the versions, it's judged neither safe nor harmful. It's
   never safe if the rise that was seen is over the tolerance, and never harmful unless it is.
 - **A widening is recorded exactly when the advice is Widen,** both now and at the step's own time,
   going by the periods that had ended by then. That time can't be in the future or before the last
-  step. It goes forward one stage, and leaves the plan, the periods and the blackouts as they were.
+  step. It goes forward one stage, and leaves the plan, the periods, the outages and the blackouts
+  as they were.
 - **Pasting a period twice never counts it twice.** Pasting a report's lines again changes nothing,
   whatever was pasted in between. No two periods overlap. A paste never replaces a count, and keeps
   each one whose place is free. Removing a period leaves the others as they were.
 - **A period with missing data adds nothing to the wait,** for any method, until it has all six
   pairs of counts. Nor does it help to clear a fault.
+- **A period is set aside for a method exactly when it overlaps an outage of that method.** It then
+  adds nothing to that method's wait or its rates, and changes no other method's counts.
+- **An outage doesn't excuse doing worse than the old version.** If a set-aside period that ends in
+  this stage would call for a retreat on its own counts, widening is neither advised nor recorded
+  until that method has had its whole minimum of counted successes since.
+- **No widening is advised or recorded during an outage, or dated inside one.** Nor is there a
+  forecast date while it's going on.
+- **If outages make the advice milder, the advice without them is given too,** and otherwise not.
 - **No step forward can be dated to a closed day,** which is a blackout date, or a lead-up day or
   weekend that's kept clear. The suggested day is never one. A closed day never stops a retreat.
 
@@ -146,14 +156,16 @@ These are **only tested**:
 - Reading pasted text, so that two spellings of a time are one period and a blank isn't a zero. A
   plain model checks that from the text to the board's counts.
 - Finding the date in Tallinn, on which every rule about closed days rests.
+- Ending an outage, spotting a possible one, and the figures and names that show what's set aside.
 - The forecast, including whether a day is suggested at all.
 - That the page gives the rules the right rollout and time, and shows what they answer. That covers
   saving, unsaved typing and the use of two tabs.
 - Undo and files. Both put back a whole rollout, without judging its steps again.
 
 When a saved rollout or a file is read, it's **checked at run time** that its periods don't overlap,
-its steps are in order and its running stage is planned. A file is also refused if it has a time in
-the future, or a period of over a week.
+its steps are in order, its running stage is planned, and each outage has a method, a reason and its
+times in order. A file is also refused if it has a time in the future, or a period of over a
+week.
 
 ## Choices and limits
 
@@ -165,13 +177,23 @@ the future, or a period of over a week.
 - The intervals don't allow for being looked at after every paste, and they treat one person's
   retries as separate sign-ins. Both make a fluke likelier than the stated confidence suggests,
   which is why that starts at 99%.
-- **An outage can still hide harm.** While the old version is down, the new one's failures in that
+- **An unmarked outage can hide harm.** While the old version is down, the new one's failures in that
   period are expected, so they're excused. If the new one did better there, the difference also
   offsets its failures in other periods. And like with like has no interval, while an outage on the
   old version still flatters the one on the totals. So a harmful update can pass on a lucky minimum,
   and one that ought to be withdrawn may only be held.
-- An outage that hits both versions in an uncounted period can be taken for harm. Completing a
-  period that had missing data settles it.
+- **A wrong mark can still hide harm.** The page takes the operator's word that a provider was down.
+  - If the update itself broke both versions, say by overloading something that they share, a mark
+    excuses that with no warning.
+  - A rise that's too small to call for a retreat on the set-aside periods' own counts drops out of
+    the totals, and leaves no hold.
+  - A larger one only holds the stage, until the method has had its minimum again. So a fault that
+    comes and goes, and is marked each time, never brings a Retreat and can pass in between.
+  - The board's advice without outages is the safeguard, but it's only for the running stage. Steps
+    names a past stage's outages, until they're removed.
+- An outage that hits both versions in an uncounted period can be taken for harm. Marking it settles
+  that if the period has old attempts for the method, and so does completing one that had missing
+  data.
 - Harm that only shows over several uncounted periods is judged on all of them. So pasting a healthy
   one between them later can dilute it.
 - A fault costs a method its whole minimum again, even if it was one person's five failures at
@@ -195,4 +217,5 @@ the future, or a period of over a week.
 It uses Stet's look, icons, data table, file button, undo, dialogs, toasts, tabs, popover and
 tooltips. It leaves out `extra/sortable`, since stages are ordered by their shares. It also leaves
 out the data table's editing grid, which checks and commits a cell at a time: the stages are a few
-form fields that are saved together. Stet has no chart part, so the plots are drawn here.
+form fields that are saved together. An outage's methods are three checkboxes, which need none of
+`MultiSelect`'s searching. Stet has no chart part, so the plots are drawn here.
