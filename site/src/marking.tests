@@ -93,3 +93,16 @@ test "the next rollout keeps only the outages that are still going on" {
   for button in ["File", "Begin the next rollout", "Clear and begin"] { tab.click(button) }
   expect listed(tab) == ["For app, since Mon 1 Mar, 10:15"]
 }
+
+test "a double click removes just one outage" {
+  set_time_limit(120s)
+  tab = started()
+  for hour in 6..=8 {
+    mark(tab, "Card", "0{hour}:00", "09:00", reason: "Hour {hour}")
+  }
+
+  // Asking for boxes moves the test to a browser with layout, where rows really move.
+  expect tab.bounding_boxes(css("#outages li")).size == 3
+  tab.double_click("Remove Hour 7")
+  expect tab.count(css("#outages li")) == 2
+}

@@ -19,7 +19,7 @@ pub view Outages(edit entry: OutageEntry) {
       </p>
       if desk.rollout.outages.is_empty() { <p class="empty">"No outages have been marked."</p> }
       <ul class="list">
-        // A row that moves up gets new buttons, which ignore the rest of a double click.
+        // Each outage has its own buttons, so a double click can't go on to the row that moves up.
         for i, outage in reverse desk.rollout.outages key (i, outage) {
           <li>
             <div>{outage.reason}<small>"For {words.extent(outage)}"</small></div>
