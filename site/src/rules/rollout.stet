@@ -90,9 +90,17 @@ pub fn Rollout.end_outage(edit self, marked: Outage, at: Moment, now: Moment) {
 }
 
 // The periods as they're judged, with the outages' marks on them.
-pub fn Rollout.periods(self) -> List<Period> { outage.set_aside(@ledger.periods, @outages) }
+pub fn Rollout.periods(self) -> List<Period> {
+  claim identical(result, outage.set_aside(@ledger.periods, @outages))
 
-pub fn Rollout.without_outages(self) -> Rollout { Rollout { ..self, outages: [] } }
+  outage.set_aside(@ledger.periods, @outages)
+}
+
+pub fn Rollout.without_outages(self) -> Rollout {
+  claim result.outages.is_empty() and identical(Rollout { ..result, outages: @outages }, self)
+
+  Rollout { ..self, outages: [] }
+}
 
 pub fn Rollout.outages_going_on(self, now: Moment) -> List<Outage> {
   @outages.filter(it => it.is_going_on(now))

@@ -133,7 +133,9 @@ pub fn of(rollout: Rollout, now: Moment) -> Status? {
 // What the advice would be with no outage marked, if they have made it milder.
 pub fn sterner_without_outages(rollout: Rollout, advice: Verdict, now: Moment) -> Verdict? {
   spec plain = of(rollout.without_outages(), now)?.advice
-  claim if not rollout.outages.is_empty() {
+  claim if rollout.outages.is_empty() {
+    result is none
+  } else {
     result == match (plain, advice) {
       (some(:retreat), :hold | :widen) | (some(:hold), :widen) => plain
       else => none
