@@ -219,7 +219,14 @@ pub fn Rollout.widen(edit self, at: Moment, now: Moment) {
       and @may_widen(@periods(), now))
 
   @check_time(at, now)
-  @check_advice(@periods(), at, now)
+  periods = @periods()
+  @check_advice(periods, at, now)
+
+  // The claim on harm follows from this, and takes a long search without it.
+  prove if @running() is some(it) {
+    verdict.no_harm_is_waited_out(periods, it.since, it.stage, @plan.standard)
+  }
+
   @steps.push(Step { at, to: @next_audience() })
 }
 
