@@ -204,7 +204,10 @@ pub fn Rollout.widen(edit self, at: Moment, now: Moment) {
 
   claim if succeeds and old @running() is some(it) {
     verdict.no_fault_is_waited_out(old @periods(), it.since, it.stage, old @plan.standard)
-      and verdict.no_harm_is_waited_out(old @periods(), it.since, it.stage, old @plan.standard)
+  }
+
+  claim if succeeds and old @running() is some(it) {
+    verdict.no_harm_is_waited_out(old @periods(), it.since, it.stage, old @plan.standard)
   }
 
   claim if succeeds { not @calendar.is_blacked_out(tallinn.date(at)) }
@@ -219,14 +222,7 @@ pub fn Rollout.widen(edit self, at: Moment, now: Moment) {
       and @may_widen(@periods(), now))
 
   @check_time(at, now)
-  periods = @periods()
-  @check_advice(periods, at, now)
-
-  // The claim on harm follows from this, and takes a long search without it.
-  prove if @running() is some(it) {
-    verdict.no_harm_is_waited_out(periods, it.since, it.stage, @plan.standard)
-  }
-
+  @check_advice(@periods(), at, now)
   @steps.push(Step { at, to: @next_audience() })
 }
 
@@ -280,7 +276,10 @@ fn Rollout.check_advice(self, periods: [Period], at: Moment, now: Moment) {
     == (@may_widen(periods.filter(it => it.span.to <= at), at) and @may_widen(periods, now))
   claim if succeeds and @running() is some(it) {
     verdict.no_fault_is_waited_out(periods, it.since, it.stage, @plan.standard)
-      and verdict.no_harm_is_waited_out(periods, it.since, it.stage, @plan.standard)
+  }
+
+  claim if succeeds and @running() is some(it) {
+    verdict.no_harm_is_waited_out(periods, it.since, it.stage, @plan.standard)
   }
 
   @check_outages(at, now)
