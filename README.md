@@ -27,13 +27,33 @@ sign-ins or take card sign-ins down on both versions. For real work, choose **My
 
    Semicolons and tabs work too, and a header may reorder the columns. It has to use each of these
    six names once, or the lines under it are refused. A blank count is missing, but 0 is a count.
-   Times are Tallinn's unless they give an offset.
+   Times are Tallinn's unless they give an offset. If your report has no line for a method and
+   version that nobody used, tick **This report leaves out lines with no sign-ins** (see below).
 4. If a provider goes down, mark it under **Outages**.
 5. Do as the board says, and record each step.
 
 The rollout is saved only in this browser. **File** downloads it, or opens a colleague's. What's
 typed in the plan, a blackout, a new outage or a report stays until it's saved or discarded, and the
 browser asks before a reload would lose it. Nothing in Practice is saved.
+
+### Reports that leave out their zeros
+
+The paste dialog's checkbox starts unticked. For My rollout, this browser remembers how it was left,
+even if the paste was canceled. It's no part of the rollout, so Undo, files and the next rollout
+leave it alone. Practice has its own, which lasts until Reset or a reload.
+
+- **When it's ticked, the lines that a report leaves out of its periods are taken as 0 / 0.** That
+  includes a period that was pasted before, so pasting the same report again puts it right. A count
+  that the page already has stays, and no period is made up for a time that the report doesn't
+  mention.
+- **The dialog says how many first,** apart from the lines of new counts. They can be added even if
+  every line was seen before. From then on they're like pasted zeros, and one Undo takes back the
+  whole paste.
+- **A line with a blank count isn't left out,** so it's still missing.
+- **Nor is a line that was refused,** since it may hold failures. No zero is taken for a line that
+  it could be, going by whichever of its times, method and version can be read, and the dialog says
+  how many that holds back. A title or a total, with no date, time, method or version, holds back
+  none. A period that's refused gets no zeros.
 
 ## How it decides
 
