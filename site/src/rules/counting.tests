@@ -12,7 +12,15 @@ type Length = Int where 1 <= it <= 2
 type Row = Int where 0 <= it <= 5
 type Spelling = local | dotted | utc
 
-data Report { from: Start, length: Length, base: u8, blank: Row?, spelling: Spelling }
+data Report {
+  from: Start,
+  length: Length,
+  base: u8,
+  blank: Row?,
+  left_out: (Row?, Row?),
+  is_ticked: Bool,
+  spelling: Spelling,
+}
 
 data Mark { from: Start, length: Length, method: Method }
 
@@ -30,10 +38,13 @@ fn spelled(at: Int, spelling: Spelling) -> Text {
 // Each row has its own successes and failures, so that a mix-up shows.
 fn Report.counts(self, row: Int) -> (Int, Int) { (Int(@base) * 100 + row, Int(@base) + row * 7) }
 
+fn Report.leaves_out(self, row: Int) -> Bool { @left_out.0 == row or @left_out.1 == row }
+
 fn Report.text(self) -> Text {
   times = "{spelled(@from, @spelling)},{spelled(@from + @length, @spelling)}"
   var text = ""
   for row, name in rows {
+    if @leaves_out(row) { continue }
     (successes, failures) = @counts(row)
     text.add(
       if @blank == row { "{times},{name},,\n" } else { "{times},{name},{successes},{failures}\n" }
@@ -51,7 +62,12 @@ fn expected_totals(reports: [Report], marks: [Mark]) -> List<(Int, Int)> {
     if periods.any((span, _) => span != (from, to) and span.0 < to and from < span.1) { continue }
     edit known = periods.get_or_insert((from, to), Map())
     for row in 0..6 {
-      if report.blank != row and not known.has(row) { known[row] = report.counts(row) }
+      if known.has(row) { continue }
+      if report.leaves_out(row) {
+        if report.is_ticked { known[row] = (0, 0) }
+      } else if report.blank != row {
+        known[row] = report.counts(row)
+      }
     }
   }
 
@@ -81,7 +97,8 @@ test "the board's counts agree with a plain model after every paste" (
     // An outage is marked before every other paste, so it may come before its periods or after.
     marked = marks[..min((i + 1) / 2, marks.size)]
     running.outages = marked.map(it => down(it.method, hours(it.from, it.from + it.length)))
-    _ = running.ledger.paste(preview.of(running.ledger, report.text(), now).readings)
+    effect = preview.of(running.ledger, report.text(), now, leaves_out_zeros: report.is_ticked)
+    _ = running.ledger.paste(effect.readings)
     board = status.of(running, now) else panic("a stage is running")
     tallies = board.assessment.findings.flat_map(it => [it.sample.stable, it.sample.update])
     expect tallies.map(it => (it.successes, it.failures))

@@ -2,18 +2,21 @@
 import ./ledger { Ledger }
 import ./period { Reading }
 import ./report { Mistake }
+import ./zeros
 
+// `readings` is what to paste: the report's own lines, and then those that are taken as zero.
 // `periods` counts those that would be new or changed, and `incomplete` those of them with a gap.
 pub data Preview {
   readings: List<Reading>,
   added: Int,
   repeated: Int,
+  taken_as_zero: Int,
   periods: Int,
   incomplete: Int,
   refused: List<Mistake>,
 }
 
-pub fn of(ledger: Ledger, text: Str, now: Moment) -> Preview {
+pub fn of(ledger: Ledger, text: Str, now: Moment, leaves_out_zeros: Bool = false) -> Preview {
   parsed = report.parse(text, now)
   readings = parsed.lines.map(it => it.reading)
   var trial = copy ledger
@@ -29,12 +32,16 @@ pub fn of(ledger: Ledger, text: Str, now: Moment) -> Preview {
     refused.push(Mistake { number: parsed.lines[i].number, explanation })
   }
 
+  taken: List<Reading> = if leaves_out_zeros { zeros.left_out(trial, readings) } else { [] }
+  _ = trial.paste(taken)
+
   known = Map.of(ledger.periods, it => (it.span, it.cells.size))
   changed = trial.periods.filter(it => known.get(it.span) != it.cells.size)
   Preview {
-    readings,
+    readings: readings + taken,
     added: outcomes.count(it => it == :added),
     repeated: outcomes.count(it => it == :repeated),
+    taken_as_zero: taken.size,
     periods: changed.size,
     incomplete: changed.count(it => not it.is_complete()),
     refused: refused.sorted_by(it => it.number),
