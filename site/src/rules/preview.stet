@@ -1,16 +1,18 @@
 // What pasting a report would do, which is found by pasting it into a copy of the ledger.
 import ./ledger { Ledger }
 import ./period { Reading }
-import ./report { Mistake }
+import ./report { Clue, Mistake }
 import ./zeros
 
 // `readings` is what to paste: the report's own lines, and then those that are taken as zero.
+// `held_back` counts those that would be too, but for a refused line.
 // `periods` counts those that would be new or changed, and `incomplete` those of them with a gap.
 pub data Preview {
   readings: List<Reading>,
   added: Int,
   repeated: Int,
   taken_as_zero: Int,
+  held_back: Int,
   periods: Int,
   incomplete: Int,
   refused: List<Mistake>,
@@ -21,7 +23,7 @@ pub fn of(ledger: Ledger, text: Str, now: Moment, leaves_out_zeros: Bool = false
   readings = parsed.lines.map(it => it.reading)
   var trial = copy ledger
   outcomes = trial.paste(readings)
-  var refused = copy parsed.mistakes
+  var refused = copy parsed.mistakes, clues = copy parsed.clues
   for i, outcome in outcomes {
     explanation = match outcome {
       :conflicting => "Different counts were pasted before. To correct them, remove the period."
@@ -30,9 +32,12 @@ pub fn of(ledger: Ledger, text: Str, now: Moment, leaves_out_zeros: Bool = false
     }
 
     refused.push(Mistake { number: parsed.lines[i].number, explanation })
+    Reading { span, cell, .. } = readings[i]
+    clues.push(Clue { span, method: cell.0, version: cell.1 })
   }
 
-  taken: List<Reading> = if leaves_out_zeros { zeros.left_out(trial, readings) } else { [] }
+  gaps: List<Reading> = if leaves_out_zeros { zeros.left_out(trial, readings) } else { [] }
+  taken = zeros.beyond_doubt(trial, gaps, clues)
   _ = trial.paste(taken)
 
   known = Map.of(ledger.periods, it => (it.span, it.cells.size))
@@ -42,6 +47,7 @@ pub fn of(ledger: Ledger, text: Str, now: Moment, leaves_out_zeros: Bool = false
     added: outcomes.count(it => it == :added),
     repeated: outcomes.count(it => it == :repeated),
     taken_as_zero: taken.size,
+    held_back: gaps.size - taken.size,
     periods: changed.size,
     incomplete: changed.count(it => not it.is_complete()),
     refused: refused.sorted_by(it => it.number),

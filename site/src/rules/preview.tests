@@ -47,3 +47,78 @@ test "an empty report has no zeros" {
   effect = ticked(ledger_of(short(hours(9, 10))), each("", report.write([])))
   expect (effect.taken_as_zero, effect.periods) == (0, 0)
 }
+
+const nine_to_ten = "2027-01-11 09:00,2027-01-11 10:00"
+
+// Two hours that have no line for new card, and then one that's refused.
+fn with_refused(line: Str) -> Preview {
+  effect = ticked(Ledger(), report.write(short(hours(8, 9)) + short(hours(9, 10))) + line)
+  expect not effect.refused.is_empty() and effect.taken_as_zero + effect.held_back == 2
+  effect
+}
+
+test "a refused line isn't taken as zero, and other periods' lines still are" {
+  line = each(
+    "{nine_to_ten},card,new,1,200,900",
+    "{nine_to_ten},card,new,1O,900",
+    "{nine_to_ten},crad,new,10,900",
+    "{nine_to_ten},card,nwe,10,900",
+    "{nine_to_ten},new,10,900",
+    "{nine_to_ten},ca",
+    "2027-01-11 09:00,2027-01-11 09:30,card,new,10,900",
+    "2027-01-11 09:00,2027-11-11 10:00,card,new,10,900",
+  )
+  expect with_refused(line).zeros() == [card_zero(hours(8, 9))]
+}
+
+test "a refused line whose period can't be told holds back a zero in every period" {
+  line = each(
+    "2027-01-11 9h,2027-01-11 10:00,card,new,10,900",
+    "2027-01-11 09:00,2027-01-11 01:00,card,new,10,900",
+    "2027-01-11 10:00,card,new,10,900",
+    ",,card,new,10,900",
+    "2027-01-11 0",
+    "{nine_to_ten},\"card,new,10,900",
+    "{nine_to_ten},card,new,10,900".replace(",", ";"),
+    "{nine_to_ten},app,old,90,10{nine_to_ten},card,new,10,900",
+    "from,to,kind,version,successes,failures\n{nine_to_ten},card,new,10,900",
+  )
+  expect with_refused(line).zeros() == []
+}
+
+test "a refused line holds back no zero that it can't stand for" {
+  line = each(
+    "Sign-ins,Monday,,,,",
+    "Total,all,all,all,9000,1",
+    "(10 rows)",
+    "{nine_to_ten},phone,new,1,200,3",
+    "{nine_to_ten},phone,new,91,10",
+    "{nine_to_ten},bank,old,1,2",
+    "noon,2027-01-11 10:00,app,new,1,2",
+    "2027-01-11 07:00,2027-01-11 08:00,card,new,x,2",
+    "2027-01-11 10:00,2027-01-12 01:00,card,new,1,2",
+  )
+  expect with_refused(line).held_back == 0
+}
+
+test "a refused line is read by its header" {
+  header = "version,method,to,from,failures,successes\n"
+  expect with_refused("{header}new,card,2027-01-11 10:00,2027-01-11 09:00,900,x").zeros()
+    == [card_zero(hours(8, 9))]
+}
+
+type Place = Int where 0 <= it <= 999
+type Slip = drop | double | swap_for(Place)
+
+test "a slip that gets a line refused never turns its counts into zeros" (at: Place, slip: Slip) {
+  line = "{nine_to_ten},card,new,10,900"
+  i = at % line.size
+  typed = match slip {
+    :drop => ""
+    :double => line[i..i + 1].repeat(2)
+    :swap_for(key) => "{Char(u8(32 + key % 95))}"
+  }
+
+  effect = ticked(Ledger(), report.write(short(hours(9, 10))) + line[..i] + typed + line[i + 1..])
+  if not effect.refused.is_empty() { expect effect.zeros() == [] }
+}

@@ -6,7 +6,11 @@ import ./tallinn
 
 pub data Line { number: Int, reading: Reading }
 pub data Mistake { key number: Int, explanation: Text }
-pub data Report { lines: List<Line> = [], mistakes: List<Mistake> = [] }
+
+// What can be told of a refused line. A part that's none couldn't be read, so it may be anything.
+pub data Clue { span: Span? = none, method: Method? = none, version: Version? = none }
+
+pub data Report { lines: List<Line> = [], mistakes: List<Mistake> = [], clues: List<Clue> = [] }
 
 // This is their order in a report that has no header.
 type Column = from | to | method | version | successes | failures
@@ -34,6 +38,10 @@ pub fn parse(text: Str, now: Moment) -> Report {
       }
     } catch e {
       report.mistakes.push(Mistake { number, explanation: e.explanation })
+      clue = clue_in(line, separator, header)
+
+      // A title or a total has none of these.
+      if clue != Clue {} or has_date_or_time(line) { report.clues.push(clue) }
     }
   }
 
@@ -72,15 +80,45 @@ fn parse_row(header: [Text], cells: [Text], now: Moment) -> Reading {
     fail BadLine { explanation: "It has {found}, and should have {header.size}." }
   }
 
-  row = Map.of(Column.all, column => {
-    (column, cells[header.find(column.name) else panic("a header names every column")])
-  })
-
+  row = Map.of(Column.all, column => (column, cells[column.place_in(header)]))
   Reading {
     span: parse_span(row[:from], row[:to], now),
     cell: (parse_method(row[:method]), parse_version(row[:version])),
     counts: parse_counts(row[:successes], row[:failures]),
   }
+}
+
+fn clue_in(line: Str, separator: csv.Separator, header: [Text]) -> Clue {
+  check_header(header) catch _ { return Clue {} }
+  cells = split(line, separator) catch _ { return Clue {} }
+
+  // With this many cells, two lines may have run together.
+  if cells.size >= 2 * header.size - 1 { return Clue {} }
+  row = Map.of(Column.all, column => (column, cells.get(column.place_in(header)) else ""))
+  Clue {
+    span: span_between(row[:from], row[:to]),
+    method: method_named(row[:method]),
+    version: version_named(row[:version]),
+  }
+}
+
+fn Column.place_in(self, header: [Text]) -> Int {
+  header.find(@name) else panic("a header names every column")
+}
+
+fn span_between(start: Str, end: Str) -> Span? {
+  (from, to) = (tallinn.parse(start), tallinn.parse(end)) catch _ { return none }
+  if from < to { Span { from, to } } else { none }
+}
+
+fn has_date_or_time(line: Str) -> Bool {
+  for i in 2..line.size {
+    if line[i - 2].is_digit() and line[i - 1] is '-' | '.' | '/' | ':' and line[i].is_digit() {
+      return true
+    }
+  }
+
+  false
 }
 
 fn parse_span(start: Str, end: Str, now: Moment) -> Span {
@@ -111,9 +149,12 @@ fn parse_method(text: Str) -> Method {
   method_named(text) else fail BadLine { explanation: "“{text}” isn't card, phone or app." }
 }
 
-fn parse_version(text: Str) -> Version {
+fn version_named(text: Str) -> Version? {
   Version.all.first_where(it => text.equals_no_case_ascii(it.label))
-    else fail BadLine { explanation: "“{text}” isn't old or new." }
+}
+
+fn parse_version(text: Str) -> Version {
+  version_named(text) else fail BadLine { explanation: "“{text}” isn't old or new." }
 }
 
 // One count without the other gives no failure rate, so the pair is missing.
