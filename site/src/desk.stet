@@ -9,17 +9,24 @@ import ./rules/status
 // Undo is forgotten when another tab saves, since it would otherwise erase that tab's work.
 live saved = storage.slot("rollout", Rollout(unnamed), on.outside_change: @history.clear())
 
+// This is kept apart from the rollout, so that it's neither undone nor handed over.
+live saved_leaves_out_zeros = storage.slot("leaves_out_zeros", false)
+
 var history = undo.History<Rollout>.new(max_steps: 50)
 var real_time = Clock.now()
 
 // The practice rollout is never saved, so nothing done to it can touch the real one.
 pub var example = Practice()
+var example_leaves_out_zeros = false
 pub var is_practicing = @saved.found is none and not @saved.is_unreadable
 
 pub live rollout = if @is_practicing { @example.rollout } else { @saved.value }
 pub live now = if @is_practicing { @example.now } else { @real_time }
 pub live periods = @rollout.periods()
 pub live stage = status.of(@rollout, @now)
+
+pub live leaves_out_zeros =
+  if @is_practicing { @example_leaves_out_zeros } else { @saved_leaves_out_zeros.value }
 
 pub live without_outages = if @stage is some(it) {
   status.sterner_without_outages(@rollout, it.advice, @now)
@@ -65,6 +72,14 @@ pub fn set_practicing(is_wanted: Bool) {
   @is_practicing = is_wanted
 }
 
+pub fn set_leaves_out_zeros(is_ticked: Bool) {
+  if @is_practicing {
+    @example_leaves_out_zeros = is_ticked
+  } else {
+    @saved_leaves_out_zeros.set(is_ticked)
+  }
+}
+
 pub fn skip_ahead(hours: Int) {
   @example.skip(hours)
   @history.clear()
@@ -76,5 +91,6 @@ pub fn take_cards_down(is_down: Bool) { @example.are_cards_down = is_down }
 
 pub fn restart_practice() {
   @example = Practice()
+  @example_leaves_out_zeros = false
   @history.clear()
 }

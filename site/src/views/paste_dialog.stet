@@ -10,7 +10,7 @@ import ../rules/traffic
 const most_mistakes_shown = 5
 
 pub view PasteDialog(edit text: Text, on.close) {
-  live effect = preview.of(desk.rollout.ledger, @text, desk.now)
+  live effect = preview.of(desk.rollout.ledger, @text, desk.now, leaves_out_zeros: desk.leaves_out_zeros)
 
   fn add() {
     Preview { readings, periods, .. } = copy @effect
@@ -46,6 +46,14 @@ pub view PasteDialog(edit text: Text, on.close) {
         placeholder="from,to,method,version,successes,failures\n2027-01-11 09:00,2027-01-11 10:00,card,new,241,5"
         value={edit @text}
       ></textarea>
+      <label>
+        <input
+          type="checkbox"
+          checked={desk.leaves_out_zeros}
+          on.change={desk.set_leaves_out_zeros(checked)}
+        />
+        "This report leaves out lines with no sign-ins"
+      </label>
       <div aria-live="polite">
         if not @text.is_blank() { <Effect effect={@effect}/> }
       </div>
@@ -69,6 +77,16 @@ view Effect(effect: Preview) {
     <li class="status" class.success={effect.added > 0}>"{lines(effect.added)} of new counts"</li>
     if effect.repeated > 0 {
       <li class="status">"{lines(effect.repeated)} seen before, which won't count again"</li>
+    }
+    if desk.leaves_out_zeros {
+      <li class="status" class.success={effect.taken_as_zero > 0}>
+        "{lines(effect.taken_as_zero)} taken as zero"
+      </li>
+    }
+    if effect.held_back > 0 {
+      <li class="status warning">
+        "{lines(effect.held_back)} left missing, which may be among those refused"
+      </li>
     }
     if effect.incomplete > 0 {
       <li class="status warning">

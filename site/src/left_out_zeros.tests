@@ -1,0 +1,222 @@
+// Reports that have no line for a method and version that nobody used.
+import test_tabs { BrowserTab, css, open_tab }
+import ./page_helpers { advice, line, monday_hour, paste, started }
+
+with test_tabs
+
+const checkbox = "This report leaves out lines with no sign-ins"
+const eleven_seen = "11 lines seen before, which won't count again"
+
+fn without(report: Str, word: Str) -> Text {
+  report.lines().filter(it => not it.contains(word)).map(it => "{it}\n").join("")
+}
+
+fn short_report() -> Text { monday_hour(9) + without(monday_hour(10), "card,new") }
+
+fn offer_ticked(tab: BrowserTab, report: Str) {
+  tab.click("Paste counts")
+  tab.paste("Report", report)
+  if not tab.is_checked(checkbox) { tab.click(checkbox) }
+}
+
+fn paste_ticked(tab: BrowserTab, report: Str) {
+  offer_ticked(tab, report)
+  tab.click("Add the counts")
+}
+
+fn effect(tab: BrowserTab) -> List<Text> { tab.texts(css("#effect li")) }
+
+fn expect_board(tab: BrowserTab, expected: Str, card: Str, others: Str) {
+  expect advice(tab) == expected
+  expect ["card", "phone", "app"].flat_map(it => tab.texts(css("#method-{it} .count")))
+    == ["{card} of 400 sign-ins", "{others} of 800 sign-ins", "{others} of 2,000 sign-ins"]
+}
+
+test "unticked, a period that leaves out a line has missing data" {
+  tab = started("2027-03-01 09:00")
+  tab.click("Paste counts")
+  expect not tab.is_checked(checkbox)
+  tab.paste("Report", short_report())
+  expect effect(tab)
+    == ["11 lines of new counts", "1 period with missing data, which won't count yet"]
+  tab.click("Add the counts")
+  expect_board(tab, "Widen", "2,940", "2,940")
+}
+
+test "ticked, the line is taken as zero, and both it and the tick outlast a reload" {
+  tab = started("2027-03-01 09:00")
+  offer_ticked(tab, short_report())
+  expect effect(tab) == ["11 lines of new counts", "1 line taken as zero"]
+  tab.click("Add the counts")
+  for _ in 0..2 {
+    expect_board(tab, "Widen", "2,940", "5,880")
+    tab.click("Periods")
+    expect tab.texts(css("tbody tr:first-child > *"))[1..] == [
+      "Mon 1 Mar, 10:00–11:00", "Counted",
+      "9,800 / 200", "0 / 0", "9,800 / 200", "2,940 / 60", "9,800 / 200", "2,940 / 60",
+    ]
+
+    tab.reload()
+  }
+
+  tab.click("Paste counts")
+  expect tab.is_checked(checkbox)
+}
+
+test "pasting the same report again with the tick puts it right, once, and can be undone" {
+  tab = started("2027-03-01 09:00")
+  paste(tab, short_report())
+  offer_ticked(tab, short_report())
+  expect effect(tab) == ["0 lines of new counts", eleven_seen, "1 line taken as zero"]
+  tab.click("Add the counts")
+  expect_board(tab, "Widen", "2,940", "5,880")
+
+  offer_ticked(tab, short_report())
+  expect effect(tab) == ["0 lines of new counts", eleven_seen, "0 lines taken as zero"]
+  expect tab.is_disabled("Add the counts")
+  tab.click("Cancel")
+  tab.click("Undo")
+  expect_board(tab, "Widen", "2,940", "2,940")
+}
+
+test "different counts for a line that was taken as zero are refused" {
+  tab = started("2027-03-01 09:00")
+  paste_ticked(tab, short_report())
+  offer_ticked(tab, line(10, "card,new,5,0"))
+  expect tab.texts(css("#refused li"))
+    == ["Line 1: Different counts were pasted before. To correct them, remove the period."]
+  expect tab.is_disabled("Add the counts")
+}
+
+test "a method that's left out on both versions gets two zeros, and still has to wait" {
+  tab = started("2027-03-01 10:00")
+  offer_ticked(tab, without(monday_hour(10), "card"))
+  expect effect(tab) == ["4 lines of new counts", "2 lines taken as zero"]
+  tab.click("Add the counts")
+  expect_board(tab, "Hold", "0", "2,940")
+  expect ["card", "phone", "app"].map(it => tab.has_text(css("#method-{it} .badge"), "Passed"))
+    == [false, true, true]
+}
+
+test "no period is made up for an hour that the report doesn't mention" {
+  tab = started()
+  offer_ticked(tab, monday_hour(8) + monday_hour(10))
+  expect effect(tab) == ["12 lines of new counts", "0 lines taken as zero"]
+  tab.click("Add the counts")
+  expect_board(tab, "Widen", "5,880", "5,880")
+  tab.click("Periods")
+  expect tab.texts(css("tbody tr > :nth-child(2)"))
+    == ["Mon 1 Mar, 10:00–11:00", "Mon 1 Mar, 08:00–09:00"]
+}
+
+test "counts that the page has stay, with no complaint, when a report leaves them out" {
+  tab = started()
+  paste_ticked(tab, monday_hour(8) + monday_hour(10))
+  offer_ticked(tab, without(monday_hour(10), "new"))
+  expect effect(tab) == [
+    "0 lines of new counts",
+    "3 lines seen before, which won't count again",
+    "0 lines taken as zero",
+  ]
+
+  expect tab.is_disabled("Add the counts")
+  tab.click("Cancel")
+  expect_board(tab, "Widen", "5,880", "5,880")
+}
+
+test "the figures follow the checkbox both ways" {
+  tab = started()
+  paste(tab, short_report())
+  offer_ticked(tab, short_report())
+  expect tab.is_enabled("Add the counts")
+  tab.click(checkbox)
+  expect effect(tab) == ["0 lines of new counts", eleven_seen] and tab.is_disabled("Add the counts")
+}
+
+test "one Undo takes back the counts and the zeros, and leaves the tick" {
+  tab = started()
+  before = tab.stored(:local, "rollout")
+  paste_ticked(tab, short_report())
+  tab.click("Undo")
+  expect tab.stored(:local, "rollout") == before
+  tab.click("Paste counts")
+  expect tab.is_checked(checkbox)
+}
+
+test "a zero is handed over just like one that was pasted" {
+  tab = started()
+  paste_ticked(tab, short_report())
+  for button in ["File", "Download this rollout", "Undo", "Paste counts", checkbox] {
+    tab.click(button)
+  }
+
+  tab.paste("Report", short_report() + line(10, "card,new,0,0"))
+  for button in ["Add the counts", "File", "Download this rollout"] { tab.click(button) }
+  expect tab.downloads()[0].text() == tab.downloads()[1].text()
+}
+
+test "a mistyped line's failures aren't taken as zero, and count once it's corrected" {
+  tab = started()
+  offer_ticked(tab, short_report() + line(10, "card,new,10,1,900"))
+  expect effect(tab) == [
+    "11 lines of new counts",
+    "0 lines taken as zero",
+    "1 line left missing, which may be among those refused",
+    "1 period with missing data, which won't count yet",
+    "1 line refused",
+  ]
+
+  tab.click("Add the counts")
+  paste_ticked(tab, line(10, "card,new,10,1900"))
+  expect advice(tab) == "Retreat"
+}
+
+test "a count that another tab pastes meanwhile isn't replaced by a zero" {
+  tab = started()
+  offer_ticked(tab, short_report())
+  other = open_tab("/")
+  other.click("Paste counts")
+  other.paste("Report", monday_hour(10, ["card,new,5,0"]))
+  for it in [other, tab] { it.click("Add the counts") }
+  for it in [other, tab] { expect_board(it, "Widen", "2,945", "5,880") }
+}
+
+// Looks at the checkbox in one of the rollouts, and may click it before canceling.
+fn is_ticked_in(tab: BrowserTab, rollout: Str, then_click: Bool = false) -> Bool {
+  for button in [rollout, "Paste counts"] { tab.click(button) }
+  is_ticked = tab.is_checked(checkbox)
+  if then_click { tab.click(checkbox) }
+  tab.click("Cancel")
+  is_ticked
+}
+
+test "My rollout's checkbox is remembered as it was left, even with nothing pasted" {
+  tab = open_tab("/")
+  for expected in [false, true, false] {
+    expect is_ticked_in(tab, "My rollout", then_click: true) == expected
+    expect not is_ticked_in(tab, "Practice")
+    tab.reload()
+  }
+}
+
+test "Practice has its own checkbox, which isn't saved" {
+  tab = open_tab("/")
+  expect not is_ticked_in(tab, "Practice", then_click: true)
+  expect not is_ticked_in(tab, "My rollout") and is_ticked_in(tab, "Practice")
+  if each(true, false) { tab.reload() } else { tab.click("Reset") }
+  expect not is_ticked_in(tab, "Practice") and not is_ticked_in(tab, "My rollout")
+}
+
+test "another tab's tick doesn't cost this one its Undo" {
+  tab = started()
+  expect not is_ticked_in(open_tab("/"), "My rollout", then_click: true)
+  expect is_ticked_in(tab, "My rollout") and tab.is_enabled("Undo")
+}
+
+test "the checkbox still works when the browser can't save it" {
+  tab = started()
+  tab.set_storage_full(true)
+  offer_ticked(tab, short_report())
+  expect tab.is_checked(checkbox)
+  expect effect(tab) == ["11 lines of new counts", "1 line taken as zero"]
+}
