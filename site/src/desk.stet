@@ -25,8 +25,11 @@ pub live now = if @is_practicing { @example.now } else { @real_time }
 pub live periods = @rollout.periods()
 pub live stage = status.of(@rollout, @now)
 
-pub live leaves_out_zeros =
-  if @is_practicing { @example_leaves_out_zeros } else { @saved_leaves_out_zeros.value }
+pub live leaves_out_zeros = if @is_practicing {
+  @example_leaves_out_zeros
+} else {
+  @saved_leaves_out_zeros.value
+}
 
 pub live without_outages = if @stage is some(it) {
   status.sterner_without_outages(@rollout, it.advice, @now)

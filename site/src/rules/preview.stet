@@ -19,12 +19,28 @@ pub data Preview {
 }
 
 pub fn of(ledger: Ledger, text: Str, now: Moment, leaves_out_zeros: Bool = false) -> Preview {
+  spec own = report.parse(text, now).lines.map(it => it.reading)
+  claim result.readings.size == own.size + result.taken_as_zero
+  claim result.readings[..own.size] == own
+  claim if not leaves_out_zeros { result.readings == own and result.held_back == 0 }
+  claim every zero in result.readings[own.size..] {
+    zeros.is_left_out(zero, ledger.after_pasting(own), own)
+  }
+
+  claim if leaves_out_zeros and result.refused.is_empty() {
+    every zero: Reading {
+      if zeros.is_left_out(zero, ledger.after_pasting(own), own) { result.readings.has(zero) }
+    }
+  }
+
   parsed = report.parse(text, now)
   readings = parsed.lines.map(it => it.reading)
   var trial = copy ledger
   outcomes = trial.paste(readings)
   var refused = copy parsed.mistakes, clues = copy parsed.clues
   for i, outcome in outcomes {
+    invariant clues.size <= refused.size
+
     explanation = match outcome {
       :conflicting => "Different counts were pasted before. To correct them, remove the period."
       :overlapping => "It overlaps another period, so some sign-ins would be counted twice."

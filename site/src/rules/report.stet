@@ -22,6 +22,8 @@ data BadLine { explanation: Text }
 // A mistake in a line of counts doesn't hold up the others. One in a header stops every line under
 // it, since a guess at their order could take failures for successes.
 pub fn parse(text: Str, now: Moment) -> Report {
+  claim result.clues.size <= result.mistakes.size
+
   separator = csv.guess_separator(text)
   var header: List<Text> = Column.all.map(it => it.name)
   var report = Report {}

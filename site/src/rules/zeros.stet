@@ -1,26 +1,68 @@
 // The lines that a report leaves out because nobody signed in.
 import ./ledger { Ledger }
-import ./period { Cell, Counts, Reading, Span, all_cells }
+import ./period { Cell, Counts, Period, Reading, Span, all_cells }
 import ./report { Clue }
 
 const no_sign_ins = Counts { successes: 0, failures: 0 }
 
+// Whether a reading is 0/0 for a gap in one of a report's periods, and the report has no line
+// there.
+pub spec fn is_left_out(zero: Reading, ledger: Ledger, readings: [Reading]) -> Bool {
+  is_omitted(zero, readings) and any period in ledger.periods { fills_gap(zero, period) }
+}
+
+spec fn is_omitted(zero: Reading, readings: [Reading]) -> Bool {
+  (any it in readings { it.span == zero.span })
+    and every it in readings { it.span != zero.span or it.cell != zero.cell }
+}
+
+spec fn fills_gap(zero: Reading, period: Period) -> Bool {
+  zero.counts == Counts { successes: 0, failures: 0 }
+    and zero.span == period.span
+    and not period.cells.has(zero.cell)
+}
+
 // A zero for each gap in the report's periods that it has no line for, not even a blank one. The
 // report has been pasted into `ledger` already, so a period that was refused isn't there.
 pub fn left_out(ledger: Ledger, readings: [Reading]) -> List<Reading> {
+  claim every zero: Reading { result.has(zero) == is_left_out(zero, ledger, readings) }
+
   spans = Set.of(readings.map(it => it.span))
   given = Set.of(readings.map(it => (it.span, it.cell)))
-  ledger.periods
-    .filter(period => spans.has(period.span))
-    .flat_map(period => {
-      all_cells
-        .filter(cell => not period.cells.has(cell) and not given.has((period.span, cell)))
-        .map(cell => Reading { span: period.span, cell, counts: no_sign_ins })
-    })
+  found = gaps_in(ledger.periods.filter(it => spans.has(it.span)))
+  found.filter(it => not given.has((it.span, it.cell)))
+}
+
+fn gaps_in(periods: [Period]) -> List<Reading> {
+  claim every zero: Reading {
+    result.has(zero) == any period in periods { fills_gap(zero, period) }
+  }
+
+  var found = List<Reading>()
+  for at, period in periods {
+    invariant every zero: Reading {
+      found.has(zero) == any i in 0..at { fills_gap(zero, periods[i]) }
+    }
+
+    found.append(zeros_for(period))
+  }
+
+  found
+}
+
+fn zeros_for(period: Period) -> List<Reading> {
+  claim every zero: Reading { result.has(zero) == fills_gap(zero, period) }
+
+  all_cells
+    .filter(cell => not period.cells.has(cell))
+    .map(cell => Reading { span: period.span, cell, counts: no_sign_ins })
 }
 
 // Drops each zero that may stand for a refused line, whose failures it would hide.
 pub fn beyond_doubt(ledger: Ledger, gaps: [Reading], clues: [Clue]) -> List<Reading> {
+  claim every zero in result { gaps.has(zero) }
+  claim if clues.is_empty() { result == gaps }
+
   var doubted = Set<(Span, Cell)>()
   for clue in Set.of(clues) {
     cells = all_cells.filter(cell => may_be_for(clue, cell))
@@ -42,5 +84,6 @@ pub fn beyond_doubt(ledger: Ledger, gaps: [Reading], clues: [Clue]) -> List<Read
 }
 
 fn may_be_for(clue: Clue, cell: Cell) -> Bool {
-  (clue.method is none or clue.method == cell.0) and (clue.version is none or clue.version == cell.1)
+  (clue.method is none or clue.method == cell.0)
+    and (clue.version is none or clue.version == cell.1)
 }

@@ -10,7 +10,8 @@ import ../rules/traffic
 const most_mistakes_shown = 5
 
 pub view PasteDialog(edit text: Text, on.close) {
-  live effect = preview.of(desk.rollout.ledger, @text, desk.now, leaves_out_zeros: desk.leaves_out_zeros)
+  live effect =
+    preview.of(desk.rollout.ledger, @text, desk.now, leaves_out_zeros: desk.leaves_out_zeros)
 
   fn add() {
     Preview { readings, periods, .. } = copy @effect
