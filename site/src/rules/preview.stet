@@ -27,6 +27,11 @@ pub fn of(ledger: Ledger, text: Str, now: Moment, leaves_out_zeros: Bool = false
     zeros.is_left_out(zero, ledger.after_pasting(own), own)
   }
 
+  // No zero hides a line that couldn't be read.
+  claim every zero in result.readings[own.size..] {
+    every clue in report.parse(text, now).clues { not zeros.may_be(clue, zero) }
+  }
+
   claim if leaves_out_zeros and result.refused.is_empty() {
     every zero: Reading {
       if zeros.is_left_out(zero, ledger.after_pasting(own), own) { result.readings.has(zero) }
@@ -40,6 +45,7 @@ pub fn of(ledger: Ledger, text: Str, now: Moment, leaves_out_zeros: Bool = false
   var refused = copy parsed.mistakes, clues = copy parsed.clues
   for i, outcome in outcomes {
     invariant clues.size <= refused.size
+    invariant every it in parsed.clues { clues.has(it) }
 
     explanation = match outcome {
       :conflicting => "Different counts were pasted before. To correct them, remove the period."
@@ -53,7 +59,9 @@ pub fn of(ledger: Ledger, text: Str, now: Moment, leaves_out_zeros: Bool = false
   }
 
   gaps: List<Reading> = if leaves_out_zeros { zeros.left_out(trial, readings) } else { [] }
-  taken = zeros.beyond_doubt(trial, gaps, clues)
+
+  // A line that was refused isn't left out, and a zero in its place would hide its failures.
+  taken = gaps.filter(gap => not clues.any(clue => zeros.may_be(clue, gap)))
   _ = trial.paste(taken)
 
   known = Map.of(ledger.periods, it => (it.span, it.cells.size))

@@ -1,6 +1,6 @@
 // The lines that a report leaves out because nobody signed in.
 import ./ledger { Ledger }
-import ./period { Cell, Counts, Period, Reading, Span, all_cells }
+import ./period { Counts, Period, Reading, all_cells }
 import ./report { Clue }
 
 const no_sign_ins = Counts { successes: 0, failures: 0 }
@@ -58,32 +58,14 @@ fn zeros_for(period: Period) -> List<Reading> {
     .map(cell => Reading { span: period.span, cell, counts: no_sign_ins })
 }
 
-// Drops each zero that may stand for a refused line, whose failures it would hide.
-pub fn beyond_doubt(ledger: Ledger, gaps: [Reading], clues: [Clue]) -> List<Reading> {
-  claim every zero in result { gaps.has(zero) }
-  claim if clues.is_empty() { result == gaps }
+// Whether nothing that could be read of a refused line tells it apart from this one.
+pub fn may_be(clue: Clue, reading: Reading) -> Bool {
+  claim result
+    == ((if clue.span is some(it) { it.from < reading.span.to and reading.span.from < it.to })
+      and (if clue.method is some(it) { it == reading.cell.0 })
+      and (if clue.version is some(it) { it == reading.cell.1 }))
 
-  var doubted = Set<(Span, Cell)>()
-  for clue in Set.of(clues) {
-    cells = all_cells.filter(cell => may_be_for(clue, cell))
-    (first, end) = if clue.span is some(span) {
-      (
-        ledger.periods.partition_point(it => it.span.to <= span.from),
-        ledger.periods.partition_point(it => it.span.from < span.to),
-      )
-    } else {
-      (0, ledger.periods.size)
-    }
-
-    for i in first..end {
-      for cell in cells { doubted.add((ledger.periods[i].span, cell)) }
-    }
-  }
-
-  gaps.filter(it => not doubted.has((it.span, it.cell)))
-}
-
-fn may_be_for(clue: Clue, cell: Cell) -> Bool {
-  (clue.method is none or clue.method == cell.0)
-    and (clue.version is none or clue.version == cell.1)
+  if clue.span is some(span) and not span.overlaps(reading.span) { return false }
+  (clue.method is none or clue.method == reading.cell.0)
+    and (clue.version is none or clue.version == reading.cell.1)
 }
