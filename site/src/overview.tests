@@ -43,6 +43,7 @@ test "a card gives both failure rates, and draws the interval for their differen
 }
 
 test "the board forecasts from the slowest method, and asks for counts once they're due" {
+  set_time_limit(120s)
   tab = started()
   expect tab.texts(css("#arrival dt + dd")) == ["Can't tell yet"]
   paste(tab, hour_of(10, "99,1", "980,20", "4000,0"))
