@@ -1,6 +1,8 @@
 // Reports that have no line for a method and version that nobody used.
 import test_tabs { BrowserTab, css, open_tab }
 import ./page_helpers { advice, line, monday_hour, paste, started }
+import ./rules/helpers { hours, reading }
+import ./rules/report as reports
 
 with test_tabs
 
@@ -179,6 +181,17 @@ test "a count that another tab pastes meanwhile isn't replaced by a zero" {
   other.paste("Report", monday_hour(10, ["card,new,5,0"]))
   for it in [other, tab] { it.click("Add the counts") }
   for it in [other, tab] { expect_board(it, "Widen", "2,945", "5,880") }
+}
+
+test "seven weeks of hours that each have just one line are filled in at one paste" {
+  set_time_limit(120s)
+  tab = started("2027-01-11 00:00")
+  lines = List.filled_by(7 * 7 * 24, i => reading(hours(i, i + 1), (:card, :update), 2, 0))
+  offer_ticked(tab, reports.write(lines))
+  expect effect(tab) == ["1,176 lines of new counts", "5,880 lines taken as zero"]
+  tab.click("Add the counts")
+  tab.reload()
+  expect_board(tab, "Hold", "2,352", "0")
 }
 
 // Looks at the checkbox in one of the rollouts, and may click it before canceling.
