@@ -146,8 +146,14 @@ These are **proved** of the functions in `site/src/rules`, for every input on wh
   step. It goes forward one stage, and leaves the plan, the periods, the outages and the blackouts
   as they were.
 - **Pasting a period twice never counts it twice.** Pasting a report's lines again changes nothing,
-  whatever was pasted in between. No two periods overlap. A paste never replaces a count, and keeps
-  each one whose place is free. Removing a period leaves the others as they were.
+  whatever was pasted in between, though a tick may add zeros to them. No two periods overlap. A
+  paste never replaces a count, and keeps each one whose place is free. Removing a period leaves the
+  others as they were.
+- **With the checkbox unticked, just the report's own lines are pasted.**
+- **A line that's taken as zero never replaces a count.** It's 0 / 0, in a period that the report
+  names, where the page has no count and the report has no line, not even a blank one. Nor is it
+  where an unreadable line may be, going by what was made of that line. If the box is ticked and no
+  line is refused, every such place gets its zero.
 - **A period with missing data adds nothing to the wait,** for any method, until it has all six
   pairs of counts. Nor does it help to clear a fault.
 - **A period is set aside for a method exactly when it overlaps an outage of that method.** It then
@@ -175,11 +181,13 @@ These are **only tested**:
   takes being inside the tolerance, and that the hold and the warning then end.
 - Reading pasted text, so that two spellings of a time are one period and a blank isn't a zero. A
   plain model checks that from the text to the board's counts.
+- Telling what a refused line may have been, holding back a zero for one that overlaps another
+  period, and still taking the other zeros.
 - Finding the date in Tallinn, on which every rule about closed days rests.
 - Ending an outage, spotting a possible one, and the figures and names that show what's set aside.
 - The forecast, including whether a day is suggested at all.
 - That the page gives the rules the right rollout and time, and shows what they answer. That covers
-  saving, unsaved typing and the use of two tabs.
+  saving, unsaved typing, remembering the checkbox and the use of two tabs.
 - Undo and files. Both put back a whole rollout, without judging its steps again.
 
 When a saved rollout or a file is read, it's **checked at run time** that its periods don't overlap,
@@ -224,7 +232,11 @@ week.
 - Each stage counts from zero. A period that straddles a step counts for neither stage.
 - Different counts for a known period are refused. To correct one, remove it under **Periods** and
   paste it again. A period is also refused if it hasn't ended, or is longer than a week.
+- **A wrong tick can hide harm.** The page takes the operator's word that nobody used a line that's
+  left out. If a report was cut short or filtered, or a line's times were mistyped as another valid
+  period, the zero stands until the paste is undone or the period is removed.
 - Thousands of uncounted periods in a row, every one a hair over the tolerance, make the page slow.
+  So does a ticked report with many thousands of refused lines and as many gaps.
 - If the browser can't save, the page says so, and shows the unsaved change until it's reloaded.
 - If two tabs save within a few milliseconds of each other, one's change may be lost. So may the last
   minute's saves, if the browser is killed.
