@@ -45,13 +45,22 @@ view Page() {
     List.filled(2, Typing { plan: PlanEntry(Draft(desk.rollout.name, desk.rollout.plan)) })
   live open = if desk.is_practicing { 1 } else { 0 }
 
+  // A reload opens Overview, which may be too short for the old scroll position, and Stet keeps
+  // pulling the page back until it gets there. So the page opens with room to spare, for a moment.
+  var is_opening = true
+
+  task finish_opening {
+    await sleep(0s)
+    @is_opening = false
+  }
+
   task guard_typing {
     run while not @typed[0].is_empty()
 
     await router.ask_before_leaving("Leave without saving what you've typed?")
   }
 
-  <div class="shell">
+  <div class="shell" class.opening={@is_opening}>
     <TopBar/>
     <main class="flow">
       if desk.is_practicing { <PracticeBar/> }

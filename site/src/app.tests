@@ -167,3 +167,15 @@ test "every section fits a phone" {
     expect not tab.overflows_horizontally(css("html"))
   }
 }
+
+test "after a reload from the foot of a longer section, the page keeps its place but isn't stuck" {
+  set_time_limit(120s)
+  tab = started()
+  tab.click("Plan")
+  tab.resize(1280, 600)
+  tab.scroll_by(css("html"), 0, 5000)
+  tab.reload()
+  expect tab.bounding_box("Paste counts").y < 0 and tab.bounding_box(css("html")).height < 2000
+  tab.click("Paste counts")
+  expect tab.is_visible("Paste a report")
+}
