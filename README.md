@@ -132,12 +132,13 @@ These are **proved** of the functions in `site/src/rules`, for every input on wh
   within the age limit and is judged to be inside the tolerance both in total and like with like,
   none is worsening, no outage is going on and the day is open. It's Retreat exactly when some
   method's totals are judged to be over the tolerance.
-- **Time alone never clears a fault, and nor do uncounted periods.** However long ago a method had
-  one in this stage, widening is neither advised nor recorded until that method has had its whole
-  minimum of counted successes since. That covers faults in counted periods, and any one uncounted
-  period that would call for a retreat, against its own old counts or those plus the stage's. For a
-  set-aside period that has old attempts, it's against its own alone.
-- **Each counted period expects failures at its own old rate,** and none if it had no old attempts.
+- **Time alone never clears a fault.** While this stage's periods show one, however old, widening
+  is neither advised nor recorded until that method has had its whole minimum of counted successes
+  since. That's proved for a fault in counted periods, and for harm that shows in a single uncounted
+  period, against its own old counts or those plus the stage's. A set-aside period with old attempts
+  is held against its own alone.
+- **Like with like, the failures expected of the new version come from each period's own old rate.**
+  None are expected if the period had no old attempts.
 - **Each method is judged on its own counts,** from the stage's counted periods, by where its
   interval lies. With no sign-ins on one of the versions, it's judged neither safe nor harmful. It's
   never safe if the rise that was seen is over the tolerance, and never harmful unless it is.
@@ -147,20 +148,22 @@ These are **proved** of the functions in `site/src/rules`, for every input on wh
   as they were.
 - **Pasting a period twice never counts it twice.** Pasting a report's lines again changes nothing,
   whatever was pasted in between, though a tick may add zeros to them. No two periods overlap. A
-  paste never replaces a count, and keeps each one whose place is free. Removing a period leaves the
-  others as they were.
+  paste never replaces a count. It adds each one that clashes with nothing on the page or earlier in
+  the report. Removing a period leaves the others as they were.
 - **With the checkbox unticked, just the report's own lines are pasted.**
 - **A line that's taken as zero never replaces a count.** It's 0 / 0, in a period that the report
-  names, where the page has no count and the report has no line, not even a blank one. Nor is it
-  where an unreadable line may be, going by what was made of that line. If the box is ticked and no
-  line is refused, every such place gets its zero.
+  names, where the page has no count and the report has no line, not even a blank one. No zero goes
+  where an unreadable line seems to belong. If the box is ticked and no line is refused, every such
+  gap gets its zero. A line that was blank or refused in an earlier paste isn't remembered, so it
+  can become a zero.
 - **A period with missing data adds nothing to the wait,** for any method, until it has all six
-  pairs of counts. Nor does it help to clear a fault.
+  pairs of counts. That includes the wait after a fault.
 - **A period is set aside for a method exactly when it overlaps an outage of that method.** It then
   adds nothing to that method's wait or its rates, and changes no other method's counts.
 - **An outage doesn't excuse doing worse than the old version.** If a set-aside period that ends in
   this stage would call for a retreat on its own counts, widening is neither advised nor recorded
-  until that method has had its whole minimum of counted successes since.
+  until that method has had its whole minimum of counted successes since. A smaller rise isn't
+  covered.
 - **No widening is advised or recorded during an outage, or dated inside one.** Nor is there a
   forecast date while it's going on.
 - **If outages make the advice milder, the advice without them is given too,** and otherwise not.
@@ -172,15 +175,22 @@ rollout, opening a file and beginning the next one, ask first.
 
 ### Where the proofs stop
 
+**Faults aren't remembered,** but are worked out afresh from the periods and outages as they now
+stand. So one can vanish with no sign-ins since it, and the board may then say Widen. That can
+happen when an earlier period is pasted late, a period is completed (even by a zero) or removed, or
+an outage is marked. Harm in a period that ended before this stage began is never a fault, even if
+it's pasted after the widening.
+
 These are **only tested**:
 
 - How wide an interval is, against Newcombe's published figures.
-- Holding the failures beyond those expected to the tolerance, against a plain model.
+- Whether the rise, like with like, is inside the tolerance, against a plain model.
 - The rest of the rule on harm in uncounted periods: finding it when it's spread over several or
   only shows against a nearby period, that healthy periods don't renew it, that clearing it also
   takes being inside the tolerance, and that the hold and the warning then end.
-- Reading pasted text, so that two spellings of a time are one period and a blank isn't a zero. A
-  plain model checks that from the text to the board's counts.
+- Reading pasted text: which column is which, that two spellings of a time are one period, and that
+  a blank isn't a zero. Every rule above takes the counts as they were read. REVIEWS.md has a known
+  bug here, in which a refused header gets successes and failures swapped.
 - Telling what a refused line may have been, holding back a zero for one that overlaps another
   period, and still taking the other zeros.
 - Finding the date in Tallinn, on which every rule about closed days rests.
