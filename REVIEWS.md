@@ -1,5 +1,94 @@
 # Reviews
 
+## 8 January 2027, again, at aa364c8
+
+Three new bugs were found, and the header bug in the review below is still open. Every case was seen
+in Chromium, with the clock, the plan and the usual counts of that review. Times are Monday's.
+
+**Tried, with no bug found:** a tab that's frozen, or left and reached by Back, while another saves;
+a browser in Los Angeles; a save that's cut short; typing two-digit years, 31 April and half a date
+into a blackout; bad numbers of lead-up days; double clicks on Erase and on removing a stage; reports
+with a byte order mark, a title, `sep=;`, bars, dates alone or periods that end at :59:59; a new try
+after a withdrawal; markup and a long link in an outage's reason, on a phone; and 1,200 random steps
+from Periods, Outages and Steps. Six weeks of five-minute periods took 10 s to paste, and were handed
+over whole in a 4.9 MB file.
+
+### Bug 1: after a failed save, Undo erases what another tab has saved
+
+**Input.** Start at 08:00, paste 08:00–09:00, and open a second tab.
+
+1. In the first tab, paste a report that's too large to save. The seven weeks of five-minute periods
+   before 08:00 are enough. The page says that it couldn't save.
+2. In the second, paste 09:00–10:00 with new card at 0/3,000, and record the withdrawal that it
+   advises. Both are saved.
+3. In the first, press Undo to take back the large report. Reload both.
+
+In a test, a small paste between `set_storage_full(true)` and `set_storage_full(false)` does for
+step 1.
+
+**Right answer.** The harmful hour and the withdrawal are kept. README.md allows one tab to lose
+another's change only if they save within a few milliseconds, and the page otherwise turns Undo off
+once another tab has saved.
+
+**What it did.** Both were erased with no warning, and the second tab's Undo was turned off, so they
+couldn't be brought back. Both tabs said **Widen** at 2%, also after the reload. Before the Undo, the
+first tab had gone on saying Widen, with only its notice that it couldn't save.
+
+### Bug 2: until a stage has counts, the forecast ignores the tolerance
+
+**Input.** Save a tolerance of 0.2, and start at 10:00. Paste the 48 hours before that, as Overview
+suggests, with 0/0 on the new version. Each has old card 4,900/100, phone 49,000/1,000 and app
+98,000/2,000.
+
+**Right answer.** About 16 March, or else no date, or a warning that it's only the earliest. The page
+has the traffic and the old failure rate, and at that rate 400 card sign-ins can't pass. SPEC.md has
+it estimate when enough evidence will arrive, and the operator books the next step by that.
+
+**What it did.** It said "About **Mon 1 Mar, 15:00**" and "Next step: Today", and didn't call that
+rough. Then 10:00–11:00 was pasted with just the same traffic and failure rates, 2% of it on the new
+version. The forecast became "About **Tue 16 Mar, 14:00**". At the usual tolerance of 1.5 it also
+gives five hours, and such a stage took eleven to pass.
+
+### Bug 3: a fault that was cleared comes back, with no new fault
+
+**Input.** Start at 00:00, and paste these hours one after another.
+
+| Hour | New card | The board |
+|-|-|-|
+| 00:00–01:00 | 29,400/600 | |
+| 01:00–02:00, with no line for new app | 20/30 | Hold, with the warning |
+| 02:00–03:00 | 2,940/60 | Widen, with no warning |
+| 03:00–04:00 | 2,860/140 | **Hold, with the warning** |
+
+**Right answer.** Widen. README.md says that a method is worsening until its sign-ins since the fault
+pass the stage, and that the board warns of harm until it's cleared. That happened at 03:00. The last
+hour is no fault, and without the hour from 01:00 the same counts give Widen.
+
+**What it did.** Card was "Worsening" again, and the board said to look into failures in periods that
+aren't counted, though the change was in one that is. A cleared fault in counted periods comes back
+in the same way. This errs toward holding, so the owner may prefer to change README.md.
+
+### More input for the header bug
+
+A header with the right separator and six cells gets the counts swapped too, if one of its columns is
+named `app`. Over the rows of that bug, with commas, `start,end,app,version,failed,ok` gave Widen,
+though `start,end,type,version,failed,ok` has its rows refused. A header on two lines gave Widen too:
+`from,to,method,version,,` and then `,,,,failed,succeeded`.
+
+### For the owner to decide
+
+1. **A line that's refused for clashing never holds the stage, whatever it shows.** After a healthy
+   08:00–09:00, a report for 08:00–11:00 with new card at 2,940/6,060 is refused as overlapping, and
+   the board says Widen. So it does if a report has a line for each site, and only the second site's
+   shows harm. Should refused harm leave a warning on the board?
+2. **The real share is never checked against the stage's.** At 2%, a report with old and new swapped
+   had 98% of its sign-ins on the new version. The update failed 10% against 1%, and it said Widen.
+3. **A step's time is the time when its dialog was opened,** though the dialog says to go and make
+   the change first. Left open from 11:01 to 14:01, it recorded 11:01, so three hours at 2% would
+   count toward the 10% stage.
+4. **"Mark it" replaces the method and start of an outage that's being typed, and keeps its reason.**
+   A half-typed phone outage, "Mobile down", became a card outage with that reason.
+
 ## 8 January 2027, at eb1df83
 
 One bug was found. Every case here was seen on the page, on Mon 1 March 2027 at 11:00 with the plan
