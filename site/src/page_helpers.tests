@@ -12,6 +12,9 @@ pub fn started(at: Str = "2027-03-01 08:00") -> BrowserTab {
 
 pub fn advice(tab: BrowserTab) -> Text { tab.texts(css(".board h2")).join("") }
 
+// The successes that the cards show, for card, phone and app.
+pub fn successes(tab: BrowserTab) -> List<Text> { tab.texts(css("article .count strong")) }
+
 // One line of a report, for the hour that begins at `hour` on 1 March.
 pub fn line(hour: Int, rest: Str) -> Text {
   "2027-03-01 {hour.zero_pad(2)}:00,2027-03-01 {(hour + 1).zero_pad(2)}:00,{rest}\n"

@@ -1,0 +1,43 @@
+// Reports whose header gives another order than the usual one.
+import test_tabs { css }
+import ./page_helpers { advice, line, paste, started, successes }
+
+with test_tabs
+
+const failures_first = "from,to,method,version,failures,successes"
+
+// A third of the update's sign-ins fail. Read in the usual order, the stage would pass.
+fn rows() -> List<Text> {
+  ["card", "phone", "app"].flat_map(it => [
+    line(8, "{it},old,490,48510"),
+    line(8, "{it},new,2000,4000"),
+  ])
+}
+
+test "nothing is counted under a header that can't be read" {
+  (header, separator) = each(
+    (failures_first, ";"),
+    ("from to method version failures successes", ","),
+    ("from,to,method,version,failures,\"successes", ","),
+    ("start,end,app,version,failed,ok", ","),
+    ("from,to,method,version,,\n,,,,failed,succeeded", ","),
+    ("Sign-ins by method", ","),
+  )
+
+  tab = started()
+  tab.click("Paste counts")
+  tab.paste("Report", "{header}\n" + rows().join("").replace(",", separator))
+  expect tab.texts(css("#effect li"))
+    == ["0 lines of new counts", "{header.lines().size + 6} lines refused"]
+  expect tab.is_disabled("Add the counts")
+  tab.click("Cancel")
+  expect advice(tab) == "Hold" and successes(tab) == ["0", "0", "0"]
+}
+
+test "a title above a good header costs no line, and nor does a total under it" {
+  var lines = rows()
+  lines.insert(2, "Total,,,,2490,52510\n")
+  tab = started()
+  paste(tab, "Sign-ins by method\n{failures_first}\n{lines.join("")}")
+  expect advice(tab) == "Retreat" and successes(tab) == ["4,000", "4,000", "4,000"]
+}
