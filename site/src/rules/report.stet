@@ -24,6 +24,16 @@ data BadLine { explanation: Text }
 pub fn parse(text: Str, now: Moment) -> Report {
   claim result.clues.size <= result.mistakes.size
 
+  // Under a line of words, nothing is counted until there has been a good header.
+  spec all = text.lines()
+  claim every it in result.lines {
+    1 <= it.number <= all.size and every above in 0..it.number - 1 {
+      if has_letters_but_no_digit(all[above]) {
+        any i in above..it.number - 1 { gives_six_names(all[i], csv.guess_separator(text)) }
+      }
+    }
+  }
+
   separator = csv.guess_separator(text)
   var header: List<Text> = Column.all.map(it => it.name)
   var report = Report {}
@@ -54,6 +64,15 @@ fn split(line: Str, separator: csv.Separator) -> List<Text> {
   rows = csv.rows(line, separator) catch _ { fail BadLine { explanation: "A quote is misplaced." } }
   cells = rows.first() else return []
   cells.map(it => unicode.trim(it))
+}
+
+spec fn has_letters_but_no_digit(line: Str) -> Bool {
+  not line.chars.any(unicode.is_digit) and line.chars.any(unicode.is_letter)
+}
+
+spec fn gives_six_names(line: Str, separator: csv.Separator) -> Bool {
+  names = (split(line, separator) catch _ { return false }).map(it => it.lower_ascii())
+  every column: Column { names.count(it => it == column.name) == 1 }
 }
 
 // A header in other words is known by having more cells than a title, and no method, count or time.

@@ -142,3 +142,55 @@ test "whatever its header, a line is read as it was meant or not at all" (
     expect found == []
   }
 }
+
+type Separator = comma | semicolon | tab
+
+table Separator.text(self) -> Str {
+  :comma     => ","
+  :semicolon => ";"
+  :tab       => "\t"
+}
+
+// What may stand above some counts. Each but the first is a header that can't be read.
+type Heading =
+  | good
+  | separated_by(Separator)
+  | spaced
+  | quote_before(Position)
+  | renamed(Position)
+  | on_two_lines
+  | title(Position)
+
+const other_words: List<Text> = ["app", "Sign-ins by method", "Входы", "õ", "new", "n/a"]
+
+fn Heading.text(self, names: [Text], separator: Str) -> Text {
+  var cells: List<Text> = copy names
+  match self {
+    :good => {}
+    :separated_by(other) => return names.join(other.text())
+    :spaced => return names.join(" ")
+    :quote_before(at) => cells[at] = "\"{names[at]}"
+    :renamed(at) => cells[at] = other_words[at]
+    :on_two_lines =>
+      return "{names[..4].join(separator)}\n{separator.repeat(4)}{names[4..].join(separator)}"
+    :title(which) => return other_words[which]
+  }
+
+  cells.join(separator)
+}
+
+test "counts are read as their own header means them if it's good, and otherwise not at all" (
+  separator: Separator,
+  sections: List<(Heading, Bool, Position)>,
+) {
+  var text = "", expected = 0
+  for (heading, is_swapped, rows) in sections {
+    var order = copy columns
+    if is_swapped { order.swap(4, 5) }
+    text.add("{heading.text(order.map(it => it.0), separator.text())}\n")
+    text.add("{order.map(it => it.3).join(separator.text())}\n".repeat(rows))
+    if heading == :good or heading == :separated_by(separator) { expected += rows }
+  }
+
+  expect readings(text) == List.filled(expected, reading(hours(9, 10), (:card, :update), 900, 100))
+}
