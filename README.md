@@ -25,16 +25,23 @@ sign-ins or take card sign-ins down on both versions. For real work, choose **My
    2027-01-04 09:00,2027-01-04 10:00,card,new,48,1
    ```
 
-   Semicolons and tabs work too, and a header may reorder the columns. It has to use each of these
-   six names once, or the lines under it are refused. A blank count is missing, but 0 is a count.
-   Times are Tallinn's unless they give an offset. If your report has no line for a method and
-   version that nobody used, tick **This report leaves out lines with no sign-ins** (see below).
+   Semicolons and tabs work too, and a header may reorder the columns. A blank count is missing, but
+   0 is a count. Times are Tallinn's unless they give an offset. If your report has no line for a
+   method and version that nobody used, tick **This report leaves out lines with no sign-ins** (see
+   below).
 4. If a provider goes down, mark it under **Outages**.
 5. Do as the board says, and record each step.
 
 The rollout is saved only in this browser. **File** downloads it, or opens a colleague's. What's
 typed in the plan, a blackout, a new outage or a report stays until it's saved or discarded, and the
 browser asks before a reload would lose it. Nothing in Practice is saved.
+
+### Headers
+
+Any line with letters but no digit is a header, even if it was meant as a title. So is one that has
+columns named `successes` and `failures`, or five or more cells with no method, count or time among
+them. Unless it gives each of the six names once, separated as the counts are, the lines under it
+are refused, up to the next good header. The dialog then says how to put that right.
 
 ### Reports that leave out their zeros
 
@@ -150,6 +157,8 @@ These are **proved** of the functions in `site/src/rules`, for every input on wh
   whatever was pasted in between, though a tick may add zeros to them. No two periods overlap. A
   paste never replaces a count. It adds each one that clashes with nothing on the page or earlier in
   the report. Removing a period leaves the others as they were.
+- **Lines under a header that can't be read are never counted,** until a header gives each of the
+  six names once.
 - **With the checkbox unticked, just the report's own lines are pasted.**
 - **A line that's taken as zero never replaces a count.** It's 0 / 0, in a period that the report
   names, where the page has no count and the report has no line, not even a blank one. No zero goes
@@ -188,9 +197,9 @@ These are **only tested**:
 - The rest of the rule on harm in uncounted periods: finding it when it's spread over several or
   only shows against a nearby period, that healthy periods don't renew it, that clearing it also
   takes being inside the tolerance, and that the hold and the warning then end.
-- Reading pasted text: which column is which, that two spellings of a time are one period, and that
-  a blank isn't a zero. Every rule above takes the counts as they were read. REVIEWS.md has a known
-  bug here, in which a refused header gets successes and failures swapped.
+- Reading pasted text: telling which lines are headers, finding the separator, that the lines under
+  a good header are read and which column is which, that two spellings of a time are one period, and
+  that a blank isn't a zero. Every other rule above takes the counts as they were read.
 - Telling what a refused line may have been, holding back a zero for one that overlaps another
   period, and still taking the other zeros.
 - Finding the date in Tallinn, on which every rule about closed days rests.
@@ -242,6 +251,11 @@ week.
 - Each stage counts from zero. A period that straddles a step counts for neither stage.
 - Different counts for a known period are refused. To correct one, remove it under **Periods** and
   paste it again. A period is also refused if it hasn't ended, or is longer than a week.
+- **Failures can still be read as successes.** A report with no header is read in the usual order.
+  So is one whose header has a digit and isn't known for a header, such as
+  `from to method version 5xx 2xx`, or one with a digit and the wrong separator or a stray quote.
+  Under an earlier good header, they're read in that one's order. Nor can the page tell if a good
+  header's names are over the wrong columns.
 - **A wrong tick can hide harm.** The page takes the operator's word that nobody used a line that's
   left out. If a report was cut short or filtered, or a line's times were mistyped as another valid
   period, the zero stands until the paste is undone or the period is removed.

@@ -16,6 +16,7 @@ pub data Preview {
   periods: Int,
   incomplete: Int,
   refused: List<Mistake>,
+  needs_header: Bool,
 }
 
 pub fn of(ledger: Ledger, text: Str, now: Moment, leaves_out_zeros: Bool = false) -> Preview {
@@ -75,5 +76,6 @@ pub fn of(ledger: Ledger, text: Str, now: Moment, leaves_out_zeros: Bool = false
     periods: changed.size,
     incomplete: changed.count(it => not it.is_complete()),
     refused: refused.sorted_by(it => it.number),
+    needs_header: parsed.needs_header,
   }
 }

@@ -82,6 +82,9 @@ test "a refused line whose period can't be told holds back a zero in every perio
     "{nine_to_ten},card,new,10,900".replace(",", ";"),
     "{nine_to_ten},app,old,90,10{nine_to_ten},card,new,10,900",
     "from,to,kind,version,successes,failures\n{nine_to_ten},card,new,10,900",
+    "Sign-ins\n{nine_to_ten},app,old,10,900",
+    "Sign-ins\n,,card,new,10,900",
+    ",,card,new,,",
   )
   expect with_refused(line).zeros() == []
 }
@@ -89,6 +92,7 @@ test "a refused line whose period can't be told holds back a zero in every perio
 test "a refused line holds back no zero that it can't stand for" {
   line = each(
     "Sign-ins,Monday,,,,",
+    "Card",
     "Total,all,all,all,9000,1",
     "(10 rows)",
     "{nine_to_ten},phone,new,1,200,3",

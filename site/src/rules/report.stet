@@ -10,12 +10,21 @@ pub data Mistake { key number: Int, explanation: Text }
 // What can be told of a refused line. A part that's none couldn't be read, so it may be anything.
 pub data Clue { span: Span? = none, method: Method? = none, version: Version? = none }
 
-pub data Report { lines: List<Line> = [], mistakes: List<Mistake> = [], clues: List<Clue> = [] }
+// `needs_header` is whether any line was refused for the header above it.
+pub data Report {
+  lines: List<Line> = [],
+  mistakes: List<Mistake> = [],
+  clues: List<Clue> = [],
+  needs_header: Bool = false,
+}
 
 // This is their order in a report that has no header.
 type Column = from | to | method | version | successes | failures
 
 const words_for_missing: List<Text> = ["", "-", "–", "—", "?", "na", "n/a", "null"]
+
+// The last good header's names, and the line of a bad one if that has come since.
+data Header { names: List<Text>, bad_line: Int? = none }
 
 data BadLine { explanation: Text }
 
@@ -24,40 +33,86 @@ data BadLine { explanation: Text }
 pub fn parse(text: Str, now: Moment) -> Report {
   claim result.clues.size <= result.mistakes.size
 
-  // Under a line of words, nothing is counted until there has been a good header.
   spec all = text.lines()
   claim every it in result.lines {
-    1 <= it.number <= all.size and every above in 0..it.number - 1 {
-      if has_letters_but_no_digit(all[above]) {
-        any i in above..it.number - 1 { gives_six_names(all[i], csv.guess_separator(text)) }
-      }
-    }
+    1 <= it.number <= all.size and not is_under_bad_header(all, it.number, separator_in(text))
   }
 
-  separator = csv.guess_separator(text)
-  var header: List<Text> = Column.all.map(it => it.name)
+  separator = separator_in(text)
+  var header = Header { names: Column.all.map(it => it.name) }
   var report = Report {}
   for index, line in text.lines() {
+    invariant (header.bad_line is not none) == is_under_bad_header(all, index, separator)
+    invariant every it in report.lines {
+      1 <= it.number <= all.size and not is_under_bad_header(all, it.number, separator)
+    }
+
     number = index + 1
     {
-      cells = split(line, separator)
-      names = cells.map(it => it.lower_ascii())
-      if is_header(names) {
-        header = names
-        check_header(header)
-      } else if cells.any(it => not it.is_empty()) {
-        report.lines.push(Line { number, reading: parse_row(header, cells, now) })
+      cells = header.read(number, line, separator)
+      if cells.all(it => it.is_empty()) { continue }
+      if header.bad_line is some(above) {
+        report.needs_header = true
+        fail BadLine { explanation: "It's under the header on line {above}, which can't be read." }
       }
+
+      report.lines.push(Line { number, reading: parse_row(header.names, cells, now) })
     } catch e {
       report.mistakes.push(Mistake { number, explanation: e.explanation })
-      clue = clue_in(line, separator, header)
+      clue = clue_in(line, separator, header.names)
 
-      // A title or a total has none of these.
-      if clue != Clue {} or has_date_or_time(line) { report.clues.push(clue) }
+      // A title or a total has none of these. Under a bad header, no column can be trusted.
+      if clue != Clue {} or has_date_or_time(line) {
+        is_below = header.bad_line is some(above) and above < number
+        report.clues.push(if is_below { Clue {} } else { clue })
+      }
     }
   }
 
   report
+}
+
+// Whether the nearest header at or above a line is a bad one.
+spec fn is_under_bad_header(lines: [Str], number: Int, separator: csv.Separator) -> Bool {
+  1 <= number <= lines.size
+    and (is_bad_header(lines[number - 1], separator)
+      else is_under_bad_header(lines, number - 1, separator))
+}
+
+// Whether a header fails to give each of the six names once. It's none for any other line.
+spec fn is_bad_header(line: Str, separator: csv.Separator) -> Bool? {
+  cells = split(line, separator) catch _ {
+    return if has_letters_but_no_digit(line) { true } else { none }
+  }
+
+  names = cells.map(it => it.lower_ascii())
+  if not has_letters_but_no_digit(line) and not names_columns(names) { return none }
+  any column: Column { names.count(it => it == column.name) != 1 }
+}
+
+// Takes in a line that's a header, and gives the cells of any other.
+fn Header.read(edit self, number: Int, line: Str, separator: csv.Separator) -> List<Text> {
+  claim (@bad_line is not none) == (is_bad_header(line, separator) else (old @bad_line is not none))
+
+  // A header is bad until it has been read, since even splitting it may fail.
+  is_words = has_letters_but_no_digit(line)
+  if is_words { @bad_line = number }
+  cells = split(line, separator)
+  names = cells.map(it => it.lower_ascii())
+  if not is_words and not names_columns(names) { return cells }
+
+  @bad_line = number
+  check_header(names)
+  self = Header { names }
+  []
+}
+
+// If the guess would split none of the counts, a title or a bad header has misled it.
+fn separator_in(text: Str) -> csv.Separator {
+  guess = csv.guess_separator(text)
+  counts = text.lines().filter(it => not it.is_blank() and not has_letters_but_no_digit(it))
+  if counts.is_empty() or counts.any(it => it.has(guess)) { return guess }
+  csv.guess_separator(counts.join("\n"))
 }
 
 fn split(line: Str, separator: csv.Separator) -> List<Text> {
@@ -66,17 +121,14 @@ fn split(line: Str, separator: csv.Separator) -> List<Text> {
   cells.map(it => unicode.trim(it))
 }
 
-spec fn has_letters_but_no_digit(line: Str) -> Bool {
+// Such a line may only be a title, but there's no telling that from a header that's mistyped.
+fn has_letters_but_no_digit(line: Str) -> Bool {
   not line.chars.any(unicode.is_digit) and line.chars.any(unicode.is_letter)
 }
 
-spec fn gives_six_names(line: Str, separator: csv.Separator) -> Bool {
-  names = (split(line, separator) catch _ { return false }).map(it => it.lower_ascii())
-  every column: Column { names.count(it => it == column.name) == 1 }
-}
-
-// A header in other words is known by having more cells than a title, and no method, count or time.
-fn is_header(names: [Text]) -> Bool {
+// A header with a digit in it is known by the counts' two names, or by having more cells than a
+// title, and no method, count or time.
+fn names_columns(names: [Text]) -> Bool {
   if names.has(Column.successes.name) and names.has(Column.failures.name) { return true }
   names.count(it => not it.is_empty()) >= 5 and not names.any(it => is_data(it))
 }
@@ -89,12 +141,12 @@ fn is_data(cell: Str) -> Bool {
 
 fn check_header(header: [Text]) {
   column = Column.all.first_where(it => header.count(name => name == it.name) != 1) else return
-  fail BadLine { explanation: "The header needs exactly one column named “{column.name}”." }
+  fail BadLine {
+    explanation: "It's taken for a header, but doesn't have exactly one column named “{column.name}”.",
+  }
 }
 
 fn parse_row(header: [Text], cells: [Text], now: Moment) -> Reading {
-  check_header(header)
-
   // An extra cell is usually the comma in a number such as 1,200, which shifts the counts along.
   if cells.size != header.size {
     found = cells.size.with_noun("column", "columns")
@@ -110,7 +162,6 @@ fn parse_row(header: [Text], cells: [Text], now: Moment) -> Reading {
 }
 
 fn clue_in(line: Str, separator: csv.Separator, header: [Text]) -> Clue {
-  check_header(header) catch _ { return Clue {} }
   cells = split(line, separator) catch _ { return Clue {} }
 
   // With this many cells, two lines may have run together.

@@ -27,18 +27,36 @@ test "a bad header stops its lines, as far as the next good one" {
   row = "{nine_to_ten},card,new,1,2"
   text = "from,to,method,version,failed,successes\n{row}\n{write([])}{row}"
   expect parse(text, now).lines.map(it => it.number) == [4]
-  expect mistakes(text)
-    == [1, 2].map(it => "{it}: The header needs exactly one column named “failures”.")
+  expect mistakes(text) == [
+    "1: It's taken for a header, but doesn't have exactly one column named “failures”.",
+    "2: It's under the header on line 1, which can't be read.",
+  ]
 }
 
-test "a title, a total or a bad line isn't taken for a header" {
-  other = each(
-    "Sign-ins,Monday,,,,",
-    "Total,all,all,all,9,1",
-    "{nine_to_ten},fax,new,-,-",
-    "a,b,app,c,-,-",
+test "a title, a total or a bad line is taken for a header only if it has letters and no digit" {
+  (other, counted) = each(
+    ("Sign-ins,Monday,,,,", 0),
+    ("a,b,app,c,-,-", 0),
+    ("Sign-ins,1 March,,,,", 1),
+    ("Total,all,all,all,9,1", 1),
+    ("{nine_to_ten},fax,new,-,-", 1),
+    ("-----", 1),
   )
-  expect readings("{other}\n{nine_to_ten},card,new,1,2").size == 1
+  expect readings("{other}\n{nine_to_ten},card,new,1,2").size == counted
+}
+
+test "the separator is that of the counts, whatever stands above them" {
+  separator = each(";", "\t", "|")
+  above = each("Sign-ins", "\"Sign-ins", "a,b\nc,d\ne,f")
+  text = "{write([])}{nine_to_ten},card,new,1,2".replace(",", separator)
+  expect readings("{above}\n{text}") == [reading(hours(9, 10), (:card, :update), 1, 2)]
+}
+
+test "a new header is asked for only if a line was refused for the one above it" {
+  row = "{nine_to_ten},card,new,1,2\n"
+  expect parse("{write([])}{row.replace(",", ";")}", now).needs_header
+  expect not parse("Sign-ins\n{write([])}{row}End of report\n\n", now).needs_header
+  expect mistakes(write([]).replace(",", ";")) == []
 }
 
 test "a blank count is missing, but zero is a count" {

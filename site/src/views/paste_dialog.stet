@@ -104,6 +104,13 @@ view Effect(effect: Preview) {
     }
     if effect.refused.size > @shown { <li>"…and {effect.refused.size - @shown} more."</li> }
   </ul>
+  if effect.needs_header {
+    <p id="header-help" class="alert warning">
+      "Any line with letters but no digit is taken for a header. To put this right, replace it with "
+      "one line that names the columns in your report's own order, separated as its counts are. "
+      "The six names are from, to, method, version, successes and failures."
+    </p>
+  }
 }
 
 fn lines(count: Int) -> Text { count.with_noun("line", "lines") }
