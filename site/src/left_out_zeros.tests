@@ -9,6 +9,9 @@ with test_tabs
 const checkbox = "This report leaves out lines with no sign-ins"
 const eleven_seen = "11 lines seen before, which won't count again"
 
+const one_unrepeated =
+  "1 line left missing, since this report doesn't repeat all of its period's earlier counts"
+
 fn without(report: Str, word: Str) -> Text {
   report.lines().filter(it => not it.contains(word)).map(it => "{it}\n").join("")
 }
@@ -171,6 +174,58 @@ test "a mistyped line's failures aren't taken as zero, and count once it's corre
   tab.click("Add the counts")
   paste_ticked(tab, line(10, "card,new,10,1900"))
   expect advice(tab) == "Retreat"
+}
+
+test "when one of two blank lines comes late, the other isn't taken as zero" {
+  tab = started("2027-03-01 09:00")
+  paste_ticked(
+    tab,
+    monday_hour(9, ["card,new,198,2"]) + monday_hour(10, ["phone,new,,", "app,old,,"]),
+  )
+  expect_board(tab, "Hold", "198", "2,940")
+
+  offer_ticked(tab, line(10, "app,old,9800,200"))
+  expect effect(tab) == [
+    "1 line of new counts",
+    "0 lines taken as zero",
+    one_unrepeated,
+    "1 period with missing data, which won't count yet",
+  ]
+
+  tab.click("Add the counts")
+  expect_board(tab, "Hold", "198", "2,940")
+  paste_ticked(tab, line(10, "phone,new,0,300"))
+  expect advice(tab) == "Retreat"
+}
+
+test "correcting one of two refused lines doesn't turn the other into a zero" {
+  tab = started("2027-03-01 09:00")
+  paste_ticked(tab, monday_hour(9) + monday_hour(10, ["card,new,10,1,900", "phone,new,2,940,60"]))
+  paste_ticked(tab, line(10, "phone,new,2940,60"))
+  expect_board(tab, "Widen", "2,940", "2,940")
+  paste_ticked(tab, line(10, "card,new,10,1900"))
+  expect advice(tab) == "Retreat"
+}
+
+test "a known period gets its zero from the whole report, and not from a part of it" {
+  tab = started("2027-03-01 09:00")
+  paste(tab, short_report())
+  expect_board(tab, "Widen", "2,940", "2,940")
+
+  offer_ticked(tab, without(monday_hour(10), "new"))
+  expect effect(tab) == [
+    "0 lines of new counts",
+    "3 lines seen before, which won't count again",
+    "0 lines taken as zero",
+    one_unrepeated,
+  ]
+
+  expect tab.is_disabled("Add the counts")
+  tab.click("Cancel")
+  offer_ticked(tab, short_report())
+  expect effect(tab) == ["0 lines of new counts", eleven_seen, "1 line taken as zero"]
+  tab.click("Add the counts")
+  expect_board(tab, "Widen", "2,940", "5,880")
 }
 
 test "a count that another tab pastes meanwhile isn't replaced by a zero" {
