@@ -33,6 +33,9 @@ pub fn of(ledger: Ledger, text: Str, now: Moment, leaves_out_zeros: Bool = false
     every clue in report.parse(text, now).clues { not zeros.may_be(clue, zero) }
   }
 
+  // A report that leaves out a period's known sign-ins gives that period no zeros.
+  claim every zero in result.readings[own.size..] { zeros.is_repeated(zero.span, ledger, own) }
+
   claim if leaves_out_zeros and result.refused.is_empty() {
     every zero: Reading {
       if zeros.is_left_out(zero, ledger.after_pasting(own), own) { result.readings.has(zero) }

@@ -126,3 +126,37 @@ test "a slip that gets a line refused never turns its counts into zeros" (at: Pl
   effect = ticked(Ledger(), report.write(short(hours(9, 10))) + line[..i] + typed + line[i + 1..])
   if not effect.refused.is_empty() { expect effect.zeros() == [] }
 }
+
+// What the page has for a line, and what a later report has for it.
+type Earlier = nothing | blank | zero | only_failures | counted
+type Later = left_out | the_same | different | blanked
+
+test "a period gets its zeros exactly when the report repeats its known sign-ins" (
+  lines: List<(Earlier, Later)>,
+) {
+  span = hours(9, 10)
+  var known = List<Reading>(), given = List<Reading>(), gaps = List<Reading>(), is_whole = true
+  for i, cell in period.all_cells {
+    (earlier, later) = lines.get(i) else (Earlier.nothing, Later.left_out)
+    line = match earlier {
+      :nothing | :counted => reading(span, cell, 90, 10)
+      :blank => Reading { span, cell, counts: none }
+      :zero => reading(span, cell, 0, 0)
+      :only_failures => reading(span, cell, 0, 300)
+    }
+
+    if earlier != :nothing { known.push(line) }
+    if earlier is :only_failures | :counted and later != :the_same { is_whole = false }
+    match later {
+      :left_out => if earlier is :nothing | :blank { gaps.push(reading(span, cell, 0, 0)) }
+      :the_same => given.push(line)
+      :different => given.push(reading(span, cell, 91, 10))
+      :blanked => given.push(Reading { span, cell, counts: none })
+    }
+  }
+
+  // The hour before is new, so it gets its zero whatever becomes of this one.
+  effect = ticked(ledger_of(known), report.write(short(hours(8, 9)) + given))
+  if given.is_empty() or not is_whole { gaps.clear() }
+  expect effect.zeros() == [card_zero(hours(8, 9))] + gaps
+}

@@ -1,6 +1,6 @@
 // The lines that a report leaves out because nobody signed in.
 import ./ledger { Ledger }
-import ./period { Counts, Period, Reading, all_cells }
+import ./period { Counts, Period, Reading, Span, all_cells }
 import ./report { Clue }
 
 const no_sign_ins = Counts { successes: 0, failures: 0 }
@@ -20,6 +20,16 @@ spec fn fills_gap(zero: Reading, period: Period) -> Bool {
   zero.counts == Counts { successes: 0, failures: 0 }
     and zero.span == period.span
     and not period.cells.has(zero.cell)
+}
+
+// Whether a report repeats every count that the ledger has for a period, other than 0/0. If not,
+// it's only a part of that period's report, and what it leaves out needn't be zero.
+pub spec fn is_repeated(span: Span, ledger: Ledger, readings: [Reading]) -> Bool {
+  every known: Reading {
+    if known.span == span and ledger.holds(known) {
+      known.counts == Counts { successes: 0, failures: 0 } or readings.has(known)
+    }
+  }
 }
 
 // A zero for each gap in the report's periods that it has no line for, not even a blank one. The
