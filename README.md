@@ -49,10 +49,12 @@ The paste dialog's checkbox starts unticked. For My rollout, this browser rememb
 even if the paste was canceled. It's no part of the rollout, so Undo, files and the next rollout
 leave it alone. Practice has its own, which lasts until Reset or a reload.
 
-- **When it's ticked, the lines that a report leaves out of its periods are taken as 0 / 0.** That
-  includes a period that was pasted before, so pasting the same report again puts it right. A count
+- **When it's ticked, the lines that a report leaves out of its periods are taken as 0 / 0.** A count
   that the page already has stays, and no period is made up for a time that the report doesn't
   mention.
+- **A period that's already on the page gets zeros only from a report that repeats every count which
+  the page has for it,** other than 0 / 0. So pasting the whole report again puts it right, but a
+  late or corrected line by itself leaves the other gaps missing. The dialog says how many, and why.
 - **The dialog says how many first,** apart from the lines of new counts. They can be added even if
   every line was seen before. From then on they're like pasted zeros, and one Undo takes back the
   whole paste.
@@ -162,9 +164,9 @@ These are **proved** of the functions in `site/src/rules`, for every input on wh
 - **With the checkbox unticked, just the report's own lines are pasted.**
 - **A line that's taken as zero never replaces a count.** It's 0 / 0, in a period that the report
   names, where the page has no count and the report has no line, not even a blank one. No zero goes
-  where an unreadable line seems to belong. If the box is ticked and no line is refused, every such
-  gap gets its zero. A line that was blank or refused in an earlier paste isn't remembered, so it
-  can become a zero.
+  where an unreadable line seems to belong.
+- **A report that leaves out a period's known sign-ins gives that period no zeros.** If it repeats
+  them all, the box is ticked and no line is refused, every such gap in the period gets its zero.
 - **A period with missing data adds nothing to the wait,** for any method, until it has all six
   pairs of counts. That includes the wait after a fault.
 - **A period is set aside for a method exactly when it overlaps an outage of that method.** It then
@@ -258,7 +260,11 @@ week.
   header's names are over the wrong columns.
 - **A wrong tick can hide harm.** The page takes the operator's word that nobody used a line that's
   left out. If a report was cut short or filtered, or a line's times were mistyped as another valid
-  period, the zero stands until the paste is undone or the period is removed.
+  period or one that hasn't ended, the zero stands until the paste is undone or the period is
+  removed.
+- **A line that was blank or refused in an earlier paste isn't remembered.** It still becomes a zero
+  if a later report leaves it out and repeats the period's other counts. If the page has no counts
+  for the period, or only 0 / 0, any one line of that period is enough.
 - Thousands of uncounted periods in a row, every one a hair over the tolerance, make the page slow.
   So does a ticked report with many thousands of refused lines and as many gaps.
 - If the browser can't save, the page says so, and shows the unsaved change until it's reloaded.

@@ -10,7 +10,7 @@ const checkbox = "This report leaves out lines with no sign-ins"
 const eleven_seen = "11 lines seen before, which won't count again"
 
 const one_unrepeated =
-  "1 line left missing, since this report doesn't repeat all of its period's earlier counts"
+  "1 line left missing, since this report doesn't repeat all of the period's earlier counts"
 
 fn without(report: Str, word: Str) -> Text {
   report.lines().filter(it => not it.contains(word)).map(it => "{it}\n").join("")

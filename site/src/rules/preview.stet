@@ -1,11 +1,12 @@
 // What pasting a report would do, which is found by pasting it into a copy of the ledger.
 import ./ledger { Ledger }
-import ./period { Reading }
+import ./period { Reading, Span }
 import ./report { Clue, Mistake }
 import ./zeros
 
 // `readings` is what to paste: the report's own lines, and then those that are taken as zero.
-// `held_back` counts those that would be too, but for a refused line.
+// `held_back` counts those that would be too, but for a refused line, and `unrepeated` those that
+// would be if the report repeated their periods' known counts.
 // `periods` counts those that would be new or changed, and `incomplete` those of them with a gap.
 pub data Preview {
   readings: List<Reading>,
@@ -13,6 +14,7 @@ pub data Preview {
   repeated: Int,
   taken_as_zero: Int,
   held_back: Int,
+  unrepeated: Int,
   periods: Int,
   incomplete: Int,
   refused: List<Mistake>,
@@ -23,7 +25,10 @@ pub fn of(ledger: Ledger, text: Str, now: Moment, leaves_out_zeros: Bool = false
   spec own = report.parse(text, now).lines.map(it => it.reading)
   claim result.readings.size == own.size + result.taken_as_zero
   claim result.readings[..own.size] == own
-  claim if not leaves_out_zeros { result.readings == own and result.held_back == 0 }
+  claim if not leaves_out_zeros {
+    result.readings == own and result.held_back == 0 and result.unrepeated == 0
+  }
+
   claim every zero in result.readings[own.size..] {
     zeros.is_left_out(zero, ledger.after_pasting(own), own)
   }
@@ -38,7 +43,10 @@ pub fn of(ledger: Ledger, text: Str, now: Moment, leaves_out_zeros: Bool = false
 
   claim if leaves_out_zeros and result.refused.is_empty() {
     every zero: Reading {
-      if zeros.is_left_out(zero, ledger.after_pasting(own), own) { result.readings.has(zero) }
+      if zeros.is_left_out(zero, ledger.after_pasting(own), own)
+          and zeros.is_repeated(zero.span, ledger, own) {
+        result.readings.has(zero)
+      }
     }
   }
 
@@ -65,7 +73,9 @@ pub fn of(ledger: Ledger, text: Str, now: Moment, leaves_out_zeros: Bool = false
   gaps: List<Reading> = if leaves_out_zeros { zeros.left_out(trial, readings) } else { [] }
 
   // A line that was refused isn't left out, and a zero in its place would hide its failures.
-  taken = gaps.filter(gap => not clues.any(clue => zeros.may_be(clue, gap)))
+  omitted = gaps.filter(gap => not clues.any(clue => zeros.may_be(clue, gap)))
+  partial = if omitted.is_empty() { Set<Span>() } else { zeros.unrepeated(ledger, readings) }
+  taken = omitted.filter(gap => not partial.has(gap.span))
   _ = trial.paste(taken)
 
   known = Map.of(ledger.periods, it => (it.span, it.cells.size))
@@ -75,7 +85,8 @@ pub fn of(ledger: Ledger, text: Str, now: Moment, leaves_out_zeros: Bool = false
     added: outcomes.count(it => it == :added),
     repeated: outcomes.count(it => it == :repeated),
     taken_as_zero: taken.size,
-    held_back: gaps.size - taken.size,
+    held_back: gaps.size - omitted.size,
+    unrepeated: omitted.size - taken.size,
     periods: changed.size,
     incomplete: changed.count(it => not it.is_complete()),
     refused: refused.sorted_by(it => it.number),

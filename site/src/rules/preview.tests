@@ -157,6 +157,8 @@ test "a period gets its zeros exactly when the report repeats its known sign-ins
 
   // The hour before is new, so it gets its zero whatever becomes of this one.
   effect = ticked(ledger_of(known), report.write(short(hours(8, 9)) + given))
-  if given.is_empty() or not is_whole { gaps.clear() }
+  if given.is_empty() { gaps.clear() }
+  expect effect.held_back + effect.unrepeated == if is_whole { 0 } else { gaps.size }
+  if not is_whole { gaps.clear() }
   expect effect.zeros() == [card_zero(hours(8, 9))] + gaps
 }

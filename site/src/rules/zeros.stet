@@ -32,6 +32,40 @@ pub spec fn is_repeated(span: Span, ledger: Ledger, readings: [Reading]) -> Bool
   }
 }
 
+// The periods of which a report is only a part. It hasn't been pasted into `ledger` yet.
+pub fn unrepeated(ledger: Ledger, readings: [Reading]) -> Set<Span> {
+  claim every span: Span { result.has(span) != is_repeated(span, ledger, readings) }
+
+  given = Set.of(readings)
+  var found = Set<Span>()
+  for at, period in ledger.periods {
+    invariant every span: Span {
+      found.has(span) == any i in 0..at {
+        ledger.periods[i].span == span and not is_all_given(ledger.periods[i], given)
+      }
+    }
+
+    if not is_all_given(period, given) { found.add(period.span) }
+  }
+
+  found
+}
+
+fn is_all_given(period: Period, given: Set<Reading>) -> Bool {
+  claim result == every known: Reading {
+    if known.span == period.span
+        and known.counts is not none
+        and period.cells.get(known.cell) == known.counts {
+      known.counts == no_sign_ins or given.has(known)
+    }
+  }
+
+  all_cells.all(cell => {
+    counts = period.cells.get(cell) else return true
+    counts == no_sign_ins or given.has(Reading { span: period.span, cell, counts })
+  })
+}
+
 // A zero for each gap in the report's periods that it has no line for, not even a blank one. The
 // report has been pasted into `ledger` already, so a period that was refused isn't there.
 pub fn left_out(ledger: Ledger, readings: [Reading]) -> List<Reading> {

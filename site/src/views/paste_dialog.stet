@@ -89,6 +89,12 @@ view Effect(effect: Preview) {
         "{lines(effect.held_back)} left missing, which may be among those refused"
       </li>
     }
+    if effect.unrepeated > 0 {
+      <li class="status warning">
+        "{lines(effect.unrepeated)} left missing, since this report doesn't repeat all of the "
+        "period's earlier counts"
+      </li>
+    }
     if effect.incomplete > 0 {
       <li class="status warning">
         "{effect.incomplete.with_noun("period", "periods")} with missing data, which won't count yet"
