@@ -1,0 +1,36 @@
+// Undo, when there's another tab and the browser can't always save.
+import test_tabs { BrowserTab, css, open_tab }
+import ./page_helpers { advice, monday_hour, paste, started }
+
+with test_tabs
+
+fn undo_if_offered(tab: BrowserTab) {
+  if tab.is_enabled("Undo") { tab.click("Undo") }
+}
+
+fn paste_unsaved(tab: BrowserTab, report: Str) {
+  tab.set_storage_full(true)
+  paste(tab, report)
+  tab.set_storage_full(false)
+}
+
+fn periods(tab: BrowserTab) -> List<Text> {
+  tab.click("Periods")
+  tab.texts(css("tbody tr > :nth-child(2)"))
+}
+
+test "after a failed save, Undo keeps the harm and the withdrawal that another tab has saved" {
+  first = started()
+  paste(first, monday_hour(8))
+  second = open_tab("/")
+  paste_unsaved(first, monday_hour(7))
+  paste(second, monday_hour(9, ["card,new,0,3000"]))
+  for button in ["Withdraw the update", "Record the step"] { second.click(button) }
+
+  undo_if_offered(first)
+  for tab in [first, second] {
+    tab.reload()
+    expect advice(tab) == "Withdrawn"
+    expect periods(tab) == ["Mon 1 Mar, 09:00–10:00", "Mon 1 Mar, 08:00–09:00"]
+  }
+}
