@@ -34,3 +34,50 @@ test "after a failed save, Undo keeps the harm and the withdrawal that another t
     expect periods(tab) == ["Mon 1 Mar, 09:00–10:00", "Mon 1 Mar, 08:00–09:00"]
   }
 }
+
+type Move = nothing | saved_paste | unsaved_paste | unsaved_undo
+
+fn make(tab: BrowserTab, move: Move, hour: Int) {
+  match move {
+    :nothing => {}
+    :saved_paste => paste(tab, monday_hour(hour))
+    :unsaved_paste => paste_unsaved(tab, monday_hour(hour))
+    :unsaved_undo => {
+      tab.set_storage_full(true)
+      undo_if_offered(tab)
+      tab.set_storage_full(false)
+    }
+  }
+}
+
+test "whatever a tab did before and after another's save, Undo goes back no further than that" {
+  set_time_limit(120s)
+  first = started()
+  paste(first, monday_hour(8))
+  second = open_tab("/")
+  make(first, each(Move.all), 9)
+  for button in each(["Withdraw the update", "Record the step"], ["Steps", "Erase this step"]) {
+    second.click(button)
+  }
+
+  saved = second.stored(:local, "rollout")
+
+  make(first, each(Move.all), 10)
+  while first.is_enabled("Undo") {
+    first.click("Undo")
+    expect first.stored(:local, "rollout") == saved
+  }
+
+  expect first.stored(:local, "rollout") == saved
+}
+
+test "with no other tab, Undo takes back a change that couldn't be saved, and then earlier ones" {
+  tab = started()
+  paste(tab, monday_hour(8))
+  paste_unsaved(tab, monday_hour(9))
+  tab.click("Undo")
+  expect periods(tab) == ["Mon 1 Mar, 08:00–09:00"]
+  tab.click("Undo")
+  tab.reload()
+  expect advice(tab) == "Hold"
+}
