@@ -34,7 +34,8 @@ sign-ins or take card sign-ins down on both versions. For real work, choose **My
 
 The rollout is saved only in this browser. **File** downloads it, or opens a colleague's. What's
 typed in the plan, a blackout, a new outage or a report stays until it's saved or discarded, and the
-browser asks before a reload would lose it. Nothing in Practice is saved.
+browser asks before a reload would lose it. Nothing in Practice is saved. **Undo** never erases what
+another tab has saved, even after a failed save.
 
 ### Headers
 
@@ -267,7 +268,9 @@ week.
   for the period, or only 0 / 0, any one line of that period is enough.
 - Thousands of uncounted periods in a row, every one a hair over the tolerance, make the page slow.
   So does a ticked report with many thousands of refused lines and as many gaps.
-- If the browser can't save, the page says so, and shows the unsaved change until it's reloaded.
+- If the browser can't save, the page says so, and shows the unsaved change until it's reloaded. If
+  another tab saves meanwhile, this one doesn't show that, and can save nothing more, not even an
+  Undo. Its advice is then out of date, so reload it.
 - If two tabs save within a few milliseconds of each other, one's change may be lost. So may the last
   minute's saves, if the browser is killed.
 

@@ -59,15 +59,32 @@ task keep_time {
 pub fn check_clock() { @real_time = Clock.now() }
 
 pub fn change<E>(make_change: pure fn(edit Rollout) fails E) fails E {
-  before = copy @rollout
-  if @is_practicing { make_change(edit @example.rollout) } else { @saved.change(make_change) }
+  before = apply(make_change)
   if @rollout != before { @history.record(before) }
 }
 
 pub fn undo_change() {
-  var earlier = copy @rollout
+  shown = copy @rollout
+  var earlier = copy shown
   if not @history.undo(edit earlier) { return }
-  if @is_practicing { @example.rollout = earlier } else { @saved.set(earlier) }
+  _ = apply(it => if it == shown { it = copy earlier })
+}
+
+// Gives the rollout that the change was made to, which is newer than the one shown if another tab
+// has only just saved. The slot's `set` mustn't be used: a tab with unsaved changes doesn't hear of
+// other tabs' saves, and only `change` refuses to write over them.
+fn apply<E>(make_change: pure fn(edit Rollout) fails E) -> Rollout fails E {
+  if @is_practicing {
+    before = copy @example.rollout
+    make_change(edit @example.rollout)
+    return before
+  }
+
+  @saved.change(it => {
+    before = copy it
+    make_change(edit it)
+    before
+  })
 }
 
 pub fn set_practicing(is_wanted: Bool) {
