@@ -37,3 +37,42 @@ test "harm that's reported after a widening is warned of, until that method pass
   paste(tab, passing_hour())
   expect advice(tab) == "Widen" and warnings(tab) == []
 }
+
+// Each but the last would have stopped the widening, had it been known in time.
+type Late = retreat | counted_fault | missing_data | set_aside | healthy
+
+test "whatever would have stopped a widening is warned of afterward, until the update is withdrawn" {
+  set_time_limit(120s)
+  (late, method) = each(
+    (Late.retreat, "phone"),
+    (Late.counted_fault, "app"),
+    (Late.missing_data, "card"),
+    (Late.set_aside, "card"),
+    (Late.healthy, "card"),
+  )
+  next = each("10%", "everyone")
+  tab = started(on_monday(0))
+  if next == "everyone" {
+    tab.click("Plan")
+    for stage in [4, 3, 2] { tab.click("Remove stage {stage}") }
+    for button in ["Save the plan", "Overview"] { tab.click(button) }
+  }
+
+  paste(tab, monday_hour(0, ["{method},new,98000,2000"]))
+  record(tab, "Widen to {next}", 10)
+  if late == :set_aside { page_helpers.mark(tab, "Card", "09:10", "09:20") }
+  advised = advice(tab)
+  paste(tab, monday_hour(9, match late {
+    :retreat => ["{method},new,0,9000"]
+    :counted_fault | :set_aside => ["{method},new,20,30"]
+    :missing_data => ["{method},new,20,30", "app,new,,"]
+    :healthy => []
+  }))
+
+  expect advice(tab) == advised
+  expect warnings(tab) == if late == :healthy { [] } else { [warning(method)] }
+  record(tab, "Withdraw the update", 11)
+  expect advice(tab) == "Withdrawn" and warnings(tab) == []
+  record(tab, "Start at 2%", 11)
+  expect advice(tab) == "Hold" and warnings(tab) == []
+}
