@@ -99,6 +99,14 @@ themselves, minimum and all. There are two kinds:
   it's cleared. Healthy uncounted periods neither clear it nor renew it, and a period that comes to
   be counted is judged as usual.
 
+**After a widening,** the stage before it is judged again, on its periods as they now stand. Those
+are the ones that had ended by the widening, whenever they were pasted. If a method there calls for
+a retreat or is worsening, the board warns of it, naming the method and that stage. The warning
+shows until that method has its minimum in the running stage and is inside the tolerance there, and
+it stays once everyone has the update. A withdrawal ends it. It changes neither the advice nor the
+steps. If that stage has been taken out of the plan, it goes by the minimums of the next larger one,
+or else the last.
+
 The forecast learns each method's traffic by the hour, for weekdays and weekends, from the last two
 weeks that were pasted. It assumes that periods go on from the latest one, each as long as the latest
 complete one, and that one which straddles the stage's start or will be set aside adds nothing.
@@ -156,6 +164,9 @@ These are **proved** of the functions in `site/src/rules`, for every input on wh
   going by the periods that had ended by then. That time can't be in the future or before the last
   step. It goes forward one stage, and leaves the plan, the periods, the outages and the blackouts
   as they were.
+- **A method is warned of after a widening exactly when** it calls for a retreat or is worsening in
+  the stage before, and hasn't passed a running stage. There's no warning after a withdrawal. Finding
+  that stage and its periods is only tested.
 - **Pasting a period twice never counts it twice.** Pasting a report's lines again changes nothing,
   whatever was pasted in between, though a tick may add zeros to them. No two periods overlap. A
   paste never replaces a count. It adds each one that clashes with nothing on the page or earlier in
@@ -190,8 +201,8 @@ rollout, opening a file and beginning the next one, ask first.
 **Faults aren't remembered,** but are worked out afresh from the periods and outages as they now
 stand. So one can vanish with no sign-ins since it, and the board may then say Widen. That can
 happen when an earlier period is pasted late, a period is completed (even by a zero) or removed, or
-an outage is marked. Harm in a period that ended before this stage began is never a fault, even if
-it's pasted after the widening.
+an outage is marked. Harm in a period that ended before this stage began is never a fault of this
+stage. It gets the warning, but doesn't hold the next widening.
 
 These are **only tested**:
 
@@ -252,6 +263,9 @@ week.
 - A retreat withdraws the update from everyone, and doesn't go back one stage. A new try begins at
   the first stage.
 - Each stage counts from zero. A period that straddles a step counts for neither stage.
+- Late harm is only looked for in the stage before the latest widening. Harm in a period that
+  straddles a widening is a fault of the stage that follows, so nothing warns of it if that widening
+  was to everyone.
 - Different counts for a known period are refused. To correct one, remove it under **Periods** and
   paste it again. A period is also refused if it hasn't ended, or is longer than a week.
 - **Failures can still be read as successes.** A report with no header is read in the usual order.

@@ -2,6 +2,7 @@
 import storage
 import extra/undo
 import ./rules/forecast
+import ./rules/hindsight
 import ./rules/practice { Practice }
 import ./rules/rollout { Rollout, unnamed }
 import ./rules/status
@@ -24,6 +25,7 @@ pub live rollout = if @is_practicing { @example.rollout } else { @saved.value }
 pub live now = if @is_practicing { @example.now } else { @real_time }
 pub live periods = @rollout.periods()
 pub live stage = status.of(@rollout, @now)
+pub live late_harm = hindsight.warning(@rollout)
 
 pub live leaves_out_zeros = if @is_practicing {
   @example_leaves_out_zeros

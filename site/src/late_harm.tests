@@ -20,7 +20,7 @@ fn widened_at_ten() -> BrowserTab {
 fn warnings(tab: BrowserTab) -> List<Text> { tab.texts(css(".board .alert")) }
 
 fn warning(methods: Str) -> Text {
-  "Look into {methods} sign-ins. As its periods now stand, they failed too often in the 2% stage."
+  "Look into {methods} sign-ins. They failed too often in the 2% stage, as its counts now stand."
 }
 
 fn passing_hour() -> Text {

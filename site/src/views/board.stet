@@ -23,6 +23,12 @@ pub view Board(on.mark: Sighting) {
     <div class="advice">
       <div aria-live="polite">
         <Advice/>
+        if desk.late_harm is some(harm) {
+          <p class="alert danger">
+            "Look into {words.methods(harm.methods)} sign-ins. They failed too often in the "
+            "{harm.share}% stage, as its counts now stand."
+          </p>
+        }
         for i, outage in desk.rollout.outages_going_on(desk.now) key i {
           <p class="going-on alert warning">"An outage is going on: {words.named(outage)}."</p>
         }

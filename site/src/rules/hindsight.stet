@@ -1,0 +1,84 @@
+// Reports come late, so a stage may only show harm once it has been widened.
+import ./evidence { waited }
+import ./period { Method, Period }
+import ./plan { Plan, Share, Stage, Standard }
+import ./rollout { Rollout }
+import ./verdict { Finding }
+
+pub data Warning { share: Share, methods: List<Method> }
+
+// A stage that was ended by a widening.
+data Past { share: Share, since: Moment, until: Moment }
+
+// The methods that were harmed in the stage before the latest widening, and haven't passed since.
+pub fn warning(rollout: Rollout) -> Warning? {
+  claim every method: Method {
+    (result is some(it) and it.methods.has(method))
+      == (widened_stage(rollout) is some(past)
+        and harmed_in(rollout, past).has(method)
+        and not has_passed_running_stage(rollout, method))
+  }
+
+  claim if result is some(it) {
+    it.share == widened_stage(rollout)?.share and not it.methods.is_empty()
+  }
+
+  past = try widened_stage(rollout)
+  methods = harmed_in(rollout, past).filter(it => not has_passed_running_stage(rollout, it))
+  if methods.is_empty() { none } else { Warning { share: past.share, methods } }
+}
+
+fn widened_stage(rollout: Rollout) -> Past? {
+  claim if rollout.audience() == :nobody { result is none }
+
+  [.., began, ended] = rollout.steps[..] else return none
+  :share(share) = began.to else return none
+  if ended.to == :nobody { none } else { Past { share, since: began.at, until: ended.at } }
+}
+
+// The stage's periods are those that had ended by the widening, whenever they were pasted.
+fn harmed_in(rollout: Rollout, past: Past) -> List<Method> {
+  periods = rollout.periods().filter(it => it.span.to <= past.until)
+  harmed(periods, past.since, minimums_for(past.share, rollout.plan), rollout.plan.standard)
+}
+
+fn harmed(periods: [Period], since: Moment, stage: Stage, standard: Standard) -> List<Method> {
+  claim every method: Method {
+    result.has(method)
+      == (verdict.risk(evidence.sample(periods, since, method), standard) == :beyond
+        or verdict.worsening(periods, since, stage, standard).any(it => it.method == method))
+  }
+
+  findings = verdict.assess(periods, since, stage, standard).findings
+  worsening = verdict.worsening(periods, since, stage, standard)
+  methods_of(findings.filter(it => it.risk == :beyond) + worsening)
+}
+
+fn methods_of(findings: [Finding]) -> List<Method> {
+  claim every method: Method {
+    result.has(method) == findings.any(it => it.method == method)
+  }
+
+  Method.all.filter(method => findings.any(it => it.method == method))
+}
+
+// A stage that's over can be taken out of the plan, and that mustn't silence its warning.
+fn minimums_for(share: Share, plan: Plan) -> Stage {
+  claim if plan.has_stage(share) { result.share == share }
+
+  plan.stages.first_where(it => it.share >= share) else plan.stages[plan.stages.size - 1]
+}
+
+fn has_passed_running_stage(rollout: Rollout, method: Method) -> Bool {
+  claim result
+    == (rollout.running() is some(it)
+      and waited(rollout.periods(), it.since, method) >= it.stage.minimum(method)
+      and verdict.is_within_both_ways(
+        evidence.sample(rollout.periods(), it.since, method),
+        rollout.plan.standard,
+      ))
+
+  running = rollout.running() else return false
+  verdict.assess(rollout.periods(), running.since, running.stage, rollout.plan.standard).findings
+    .any(it => it.method == method and it.passes())
+}
