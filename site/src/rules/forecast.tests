@@ -121,3 +121,68 @@ test "the step moves past a blackout and the weekend after it" {
   expect opening(calendar, hour(24))
     == Opening { ready: hour(24), day: january(18), detour: :blackout("Vote") }
 }
+
+type Failures = Int where 0 <= it <= 20
+type Needed = Int where 1 <= it <= 3000
+type HalfPoints = Int where 1 <= it <= 10
+type Beginning = nothing_yet | one_hour | after_harm
+
+// For each percent of the users, an hour has the same successes and failures on either version.
+test "if both versions go on failing at the old rate, a method passes just when it's forecast to" (
+  share: plan.Share,
+  successes: PerPeriod,
+  failures: Failures,
+  minimum: Needed,
+  tolerance: HalfPoints,
+  beginning: Beginning,
+) {
+  planned = Stage { share, card: minimum, phone: minimum, app: minimum }
+  strict = Standard { ..standard, tolerance: plan.Points.units(50 * tolerance) }
+  var ledger = ledger_of(split_hour(0, 0, successes, failures))
+  _ = ledger.paste(match beginning {
+    :nothing_yet => []
+    :one_hour => split_hour(1, share, successes, failures)
+    :after_harm => [
+      reading(hours(1, 2), (:card, :stable), 900, 0),
+      reading(hours(1, 2), (:card, :update), 0, 900),
+    ]
+  })
+
+  var end = ledger.periods.size
+  since = hour(1)
+  card = verdict.assess(ledger.periods, since, planned, strict).findings[0]
+  if card.passes() { return }
+  recount = verdict.worsening(ledger.periods, since, planned, strict).first()
+  expect (recount is not none) == (beginning == :after_harm)
+  running = Running { stage: planned, since }
+  promised = outlook(ledger.periods, running, card, strict, recount: copy recount).arrival
+
+  while not verdict.assess(ledger.periods, since, planned, strict).findings[0].passes() {
+    _ = ledger.paste(split_hour(end, share, successes, failures))
+    end += 1
+  }
+
+  expect promised == hour(end)
+}
+
+fn split_hour(at: Int, share: Int, successes: Int, failures: Int) -> List<Reading> {
+  period.all_cells.map(cell => {
+    percent = if cell.1 == :update { share } else { 100 - share }
+    reading(hours(at, at + 1), cell, successes * percent, failures * percent)
+  })
+}
+
+test "an interval that's inside the tolerance already adds nothing to the goal" (
+  successes: PerPeriod,
+  failures: Few,
+  old_failures: Failures,
+) {
+  periods = ledger_of(
+    [reading(hours(0, 1), (:card, :update), successes, failures)]
+      + whole_period(hours(0, 1), 9000, 100 * old_failures)
+  ).periods
+  card = verdict.assess(periods, hour(0), stage, standard).findings[0]
+  if not verdict.is_within_both_ways(card.sample, standard) { return }
+  expect outlook(periods, Running { stage, since: hour(0) }, card, standard).goal
+    == :pass(stage.card + failures)
+}
