@@ -54,17 +54,23 @@ fn Report.text(self) -> Text {
   text
 }
 
-// The first report to name an hour decides its period, and the first count for a row stands.
+// The first report to name an hour decides its period, and the first count for a row stands. Only a
+// report that repeats a period's counts, other than 0/0, gives it zeros.
 fn expected_totals(reports: [Report], marks: [Mark]) -> List<(Int, Int)> {
   var periods = Map<(Int, Int), Map<Int, (Int, Int)>>()
   for report in reports {
     (from, to) = (Int(report.from), Int(report.from) + report.length)
     if periods.any((span, _) => span != (from, to) and span.0 < to and from < span.1) { continue }
     edit known = periods.get_or_insert((from, to), Map())
+    repeats_all = known.all((row, counts) => {
+      is_given = not report.leaves_out(row) and report.blank != row
+      counts == (0, 0) or (is_given and report.counts(row) == counts)
+    })
+
     for row in 0..6 {
       if known.has(row) { continue }
       if report.leaves_out(row) {
-        if report.is_ticked { known[row] = (0, 0) }
+        if report.is_ticked and repeats_all { known[row] = (0, 0) }
       } else if report.blank != row {
         known[row] = report.counts(row)
       }
