@@ -114,6 +114,11 @@ Evidence arrives at the end of the period that holds it. A worsening method is f
 sign-ins since the fault. The forecast looks up to 90 days ahead, and never decides whether a stage
 has passed.
 
+It allows for what the interval needs, as well as the minimum. Until a method has sign-ins on both
+versions, in the stage or since its fault, it expects both to fail at the old version's rate in the
+periods that it learns the traffic from. A method that lacks only its minimum is told, and forecast,
+by that alone, unless 50 or more attempts have all failed.
+
 ### Outages
 
 An outage has one or more methods, a reason, a start and, once it's over, a later end. Neither time

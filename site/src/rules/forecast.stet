@@ -6,7 +6,7 @@ import ./evidence { Sample, Tally, parts_per_failure }
 import ./intervals
 import ./outage { Outage }
 import ./period { Method, Period, Span }
-import ./plan { Standard }
+import ./plan { Share, Standard }
 import ./rollout { Running }
 import ./tallinn
 import ./traffic { Pattern }
@@ -39,12 +39,20 @@ data Pace { share: F64, success_rate: F64 }
 // The periods that are still to come: one after another, from `start`.
 data Schedule { start: Moment, length: Duration }
 
-pub fn goal(finding: Finding, standard: Standard) -> Goal {
+// `usual` stands in for the finding's sample until both versions have had a sign-in.
+pub fn goal(finding: Finding, standard: Standard, usual: Sample) -> Goal {
   if finding.passes() { return :reached }
 
   is_short = finding.shortfall() > 0
   fewest = finding.sample.update.sign_ins() + finding.shortfall()
-  rise = finding.comparison?.rise else return if is_short { :pass(fewest) } else { :too_close }
+  rise = finding.comparison?.rise else {
+    return if is_short { goal_before_counts(fewest, usual, standard) } else { :too_close }
+  }
+
+  // It lacks only its minimum.
+  if verdict.is_within_both_ways(finding.sample, standard) {
+    return if success_rate(finding.sample.update) == 0.0 { :too_close } else { :pass(fewest) }
+  }
 
   is_early = is_too_early_to_tell(finding)
   expected = if is_early { with_equal_rates(finding.sample) } else { finding.sample }
@@ -57,6 +65,18 @@ pub fn goal(finding: Finding, standard: Standard) -> Goal {
   :pass(max(settled, fewest))
 }
 
+fn goal_before_counts(fewest: Int, usual: Sample, standard: Standard) -> Goal {
+  // With no old rate to go by, only the minimum is known.
+  if usual.stable.sign_ins() == 0 { return :pass(fewest) }
+  settled = fewest_from(fewest, it => settles(usual, standard, it)) else return :too_close
+  :pass(settled)
+}
+
+// Both versions failing at the old one's rate, each with its planned share of the sign-ins.
+fn usual_sample(stable: Tally, share: Share) -> Sample {
+  Sample { stable: scaled(stable, F64(100 - share)), update: scaled(stable, F64(share)) }
+}
+
 // A night's few failures say little about where the rate will settle. So before the minimum, the
 // update is expected to fail as often as the old version, unless it's plainly worse.
 fn is_too_early_to_tell(finding: Finding) -> Bool {
@@ -67,10 +87,12 @@ fn is_too_early_to_tell(finding: Finding) -> Bool {
 
 // A worsening method's goal counts from its fault. The stage's totals have to pass too, which can
 // take longer, since they have the fault in them.
-fn goal_after_fault(finding: Finding, recount: Finding, standard: Standard) -> Goal {
-  own = goal(recount, standard)
+fn goal_after_fault(finding: Finding, recount: Finding, standard: Standard, usual: Sample) -> Goal {
+  own = goal(recount, standard, usual)
   :pass(attempts) = own else return own
-  if finding.passes() or finding.comparison is none { return own }
+  if finding.comparison is none or verdict.is_within_both_ways(finding.sample, standard) {
+    return own
+  }
 
   trend = if is_too_early_to_tell(recount) {
     with_equal_rates(finding.sample)
@@ -149,10 +171,14 @@ pub fn outlook(
   outages: [Outage] = [],
 ) -> Outlook {
   method = finding.method
+  pattern = traffic.learn(periods, method)
+  usual = usual_sample(pattern.stable, running.stage.share)
   (awaited, aim) = if recount is some(it) and finding.risk != :beyond {
-    (it, goal_after_fault(finding, it, standard))
+    (it, goal_after_fault(finding, it, standard, usual))
+  } else if is_stale and finding.passes() {
+    (finding, Goal.refresh)
   } else {
-    (finding, if is_stale and finding.passes() { Goal.refresh } else { goal(finding, standard) })
+    (finding, goal(finding, standard, usual))
   }
 
   so_far = awaited.sample.update
@@ -166,7 +192,6 @@ pub fn outlook(
     :reached | :too_close => return Outlook { method, goal: aim }
   }
 
-  pattern = traffic.learn(periods, method)
   planned = F64(running.stage.share) / 100.0
   pace = Pace {
     share: real_share(awaited.sample, planned)

@@ -66,11 +66,12 @@ test "the goal is as many sign-ins as the interval needs, if that's over the min
 test "one early failure doesn't forecast a retreat" { expect card_goal(2, 1) == :pass(1001) }
 
 // With both versions failing 5% of the time, the limit is 6%, and n ≥ z² × 0.06 × 0.94 / 0.01².
-test "a night's chance failures don't move the goal" {
-  failures = each(1, 5, 6, 9)
+// With just one failure the interval is inside the tolerance already, which leaves the minimum.
+test "a night's chance failures don't move what the interval needs" {
+  failures = each(1, 2, 5, 6, 9)
   night = reading(hours(0, 1), (:card, :update), 100 - failures, failures)
   expect outlooks([night] + whole_period(hours(0, 1), 950_000_000, 50_000_000), 0)[0].goal
-    == :pass(2167)
+    == :pass(if failures == 1 { 1001 } else { 2167 })
 }
 
 type Minutes = Int where 5 <= it <= 3000
@@ -185,4 +186,14 @@ test "an interval that's inside the tolerance already adds nothing to the goal" 
   if not verdict.is_within_both_ways(card.sample, standard) { return }
   expect outlook(periods, Running { stage, since: hour(0) }, card, standard).goal
     == :pass(stage.card + failures)
+}
+
+// The interval at 5% on both versions, with a tenth on the update, was worked out separately.
+test "until both versions have counts, the goal goes by the old rate in the learned periods alone" {
+  too_old = whole_period(hours(-400, -399), 5000, 5000)
+  incomplete = whole_period(hours(1, 2), 5000, 5000)[..5]
+  before = [reading(hours(0, 1), (:card, :stable), 950, 50)] + whole_period(hours(0, 1), 0, 700)
+  quiet = whole_period(hours(2, 3), 0, 0)
+  found = outlooks(too_old + before + incomplete + quiet[..each(0, 6)], 2)
+  expect found[0].goal == :pass(2345)
 }

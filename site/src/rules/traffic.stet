@@ -10,7 +10,12 @@ const memory = 336h
 data Slot { sign_ins: F64 = 0.0, hours: F64 = 0.0 }
 
 // There's a slot for each hour of a weekday, and then for each hour of a weekend's day.
-pub type Pattern { slots: List<Slot>, pub readonly total: Tally = Tally {} } where slots.size == 48
+// `total` has the sign-ins that it was learned from, and `stable` those on the old version.
+pub type Pattern {
+  slots: List<Slot>,
+  pub readonly total: Tally = Tally {},
+  pub readonly stable: Tally = Tally {},
+} where slots.size == 48
 
 // Both versions count, since together they are all of the service's users.
 pub fn learn(periods: [Period], method: Method) -> Pattern {
@@ -18,9 +23,11 @@ pub fn learn(periods: [Period], method: Method) -> Pattern {
   latest = periods.last_where(it => it.speaks_for(method)) else return pattern
   for period in periods {
     if period.span.to <= latest.span.to - memory or not period.speaks_for(method) { continue }
-    total = reported(period, (method, :stable)).plus(reported(period, (method, :update)))
+    stable = reported(period, (method, :stable))
+    total = stable.plus(reported(period, (method, :update)))
     pattern.spread(period.span, total.sign_ins())
     pattern.total = pattern.total.plus(total)
+    pattern.stable = pattern.stable.plus(stable)
   }
 
   pattern
