@@ -86,7 +86,7 @@ expected, divided by the new attempts.
 ended no longer ago than the plan's age limit. That's from 1 to 720 whole hours, and starts at 24,
 also for older saves and files. Newer counts lift the hold, and the earlier ones still count.
 
-**A fault** makes a method worsening until its counted sign-ins since then pass the stage by
+**A fault** makes a method worsening whenever its counted sign-ins since then don't pass the stage by
 themselves, minimum and all. There are two kinds:
 
 - The three hours up to the end of a counted period would call for a retreat by themselves. A period
@@ -265,6 +265,22 @@ week.
 - A fault costs a method its whole minimum again, even if it was one person's five failures at
   night. A counted fault can last until its hour has left the latest three, which the forecast
   doesn't foresee.
+- **A fault that was cleared can come back,** with its warning, if later counts take the sign-ins
+  since the fault out of the tolerance again, though they're no fault themselves. That errs toward
+  holding.
+- A counted period of three hours or more shows no fault if it has no old attempts, however many
+  fail on the new version. They only go into the stage's totals.
+- **A line that's refused never holds the stage,** whatever it shows. Harm in one that overlaps a
+  known period, or gives different counts for it, leaves no warning on the board. So a report with a
+  line for each site has to be added up first.
+- **If only one of a line's two counts is blank, both are missing.** So its failures show no harm,
+  though a pivot table may leave the successes blank when every sign-in fails.
+- **The real share of sign-ins is never checked against the stage's.** A report with old and new
+  swapped isn't noticed, and can pass a harmful update.
+- A step's time starts as the time when its dialog was opened. If the change is made later, correct
+  it, or the hours in between count toward the new stage.
+- **Mark it** replaces the methods and times of an outage that's being typed, and keeps its reason.
+- A look at Practice empties Undo, so a rollout that was just cleared can't then be brought back.
 - A retreat withdraws the update from everyone, and doesn't go back one stage. A new try begins at
   the first stage.
 - Each stage counts from zero. A period that straddles a step counts for neither stage.
@@ -290,6 +306,8 @@ week.
 - If the browser can't save, the page says so, and shows the unsaved change until it's reloaded. If
   another tab saves meanwhile, this one doesn't show that, and can save nothing more, not even an
   Undo. Its advice is then out of date, so reload it.
+- After a failed save, pasting the same report again is "seen before" and saves nothing, even once
+  there's room. Undo it or reload first.
 - If two tabs save within a few milliseconds of each other, one's change may be lost. So may the last
   minute's saves, if the browser is killed.
 
