@@ -63,7 +63,7 @@ leave it alone. Practice has its own, which lasts until Reset or a reload.
 - **Nor is a line that was refused,** since it may hold failures. No zero is taken for a line that
   it could be, going by whichever of its times, method and version can be read, and the dialog says
   how many that holds back. A title or a total, with no date, time, method or version, holds back
-  none. A period that's refused gets no zeros.
+  none. A period that's refused for overlapping another gets no zeros.
 
 ## How it decides
 

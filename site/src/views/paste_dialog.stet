@@ -104,12 +104,6 @@ view Effect(effect: Preview) {
       <li class="status danger">"{lines(effect.refused.size)} refused"</li>
     }
   </ul>
-  <ul id="refused">
-    for mistake in effect.refused[..@shown] {
-      <li>"Line {mistake.number}: {mistake.explanation}"</li>
-    }
-    if effect.refused.size > @shown { <li>"…and {effect.refused.size - @shown} more."</li> }
-  </ul>
   if effect.needs_header {
     <p id="header-help" class="alert warning">
       "Any line with letters but no digit is taken for a header. To put this right, replace it with "
@@ -117,6 +111,12 @@ view Effect(effect: Preview) {
       "The six names are from, to, method, version, successes and failures."
     </p>
   }
+  <ul id="refused">
+    for mistake in effect.refused[..@shown] {
+      <li>"Line {mistake.number}: {mistake.explanation}"</li>
+    }
+    if effect.refused.size > @shown { <li>"…and {effect.refused.size - @shown} more."</li> }
+  </ul>
 }
 
 fn lines(count: Int) -> Text { count.with_noun("line", "lines") }
