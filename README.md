@@ -50,8 +50,8 @@ The paste dialog's checkbox starts unticked. For My rollout, this browser rememb
 even if the paste was canceled. It's no part of the rollout, so Undo, files and the next rollout
 leave it alone. Practice has its own, which lasts until Reset or a reload.
 
-- **When it's ticked, the lines that a report leaves out of its periods are taken as 0 / 0.** A count
-  that the page already has stays, and no period is made up for a time that the report doesn't
+- **When it's ticked, the lines that a report leaves out of its periods are taken as 0 / 0.** A
+  count that the page already has stays, and no period is made up for a time that the report doesn't
   mention.
 - **A period that's already on the page gets zeros only from a report that repeats every count which
   the page has for it,** other than 0 / 0. So pasting the whole report again puts it right, but a
@@ -86,8 +86,8 @@ expected, divided by the new attempts.
 ended no longer ago than the plan's age limit. That's from 1 to 720 whole hours, and starts at 24,
 also for older saves and files. Newer counts lift the hold, and the earlier ones still count.
 
-**A fault** makes a method worsening whenever its counted sign-ins since then don't pass the stage by
-themselves, minimum and all. There are two kinds:
+**A fault** makes a method worsening whenever its counted sign-ins since then don't pass the stage
+by themselves, minimum and all. There are two kinds:
 
 - The three hours up to the end of a counted period would call for a retreat by themselves. A period
   that's partly in them is taken whole, and across a gap it tries both three counted hours and three
@@ -170,8 +170,8 @@ These are **proved** of the functions in `site/src/rules`, for every input on wh
   step. It goes forward one stage, and leaves the plan, the periods, the outages and the blackouts
   as they were.
 - **A method is warned of after a widening exactly when** it calls for a retreat or is worsening in
-  the stage before, and hasn't passed a running stage. There's no warning after a withdrawal. Finding
-  that stage and its periods is only tested.
+  the stage before, and hasn't passed a running stage. There's no warning after a withdrawal.
+  Finding that stage and its periods is only tested.
 - **Pasting a period twice never counts it twice.** Pasting a report's lines again changes nothing,
   whatever was pasted in between, though a tick may add zeros to them. No two periods overlap. A
   paste never replaces a count. It adds each one that clashes with nothing on the page or earlier in
@@ -207,7 +207,7 @@ rollout, opening a file and beginning the next one, ask first.
 stand. So one can vanish with no sign-ins since it, and the board may then say Widen. That can
 happen when an earlier period is pasted late, a period is completed (even by a zero) or removed, or
 an outage is marked. Harm in a period that ended before this stage began is never a fault of this
-stage. It gets the warning, but doesn't hold the next widening.
+stage. If it's in the stage before, it gets the warning, which doesn't hold the next widening.
 
 These are **only tested**:
 
