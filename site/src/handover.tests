@@ -1,11 +1,15 @@
 import test_tabs { BrowserTab, css, open_tab }
-import ./page_helpers { advice, hour_of, line, mark, paste, started }
+import ./page_helpers { advice, against_1_percent, line, mark, monday_hour, paste, started }
 
 with test_tabs
 
 fn downloaded() -> Text {
   tab = started()
-  paste(tab, hour_of(8, "100,0", "1,0", "1,0") + hour_of(9, "23,0", "1,0", "1,0"))
+  paste(
+    tab,
+    monday_hour(8, against_1_percent("100,0", "1,0", "1,0"))
+      + monday_hour(9, against_1_percent("23,0", "1,0", "1,0")),
+  )
   tab.click("File")
   tab.click("Download this rollout")
   expect tab.downloads()[0].name == "rollout-2027-03-01.json"
@@ -83,7 +87,7 @@ test "a rollout is neither replaced nor cleared if the operator cancels" {
 
 test "the next rollout keeps the plan, and none of the evidence" {
   tab = started()
-  paste(tab, hour_of(8, "400,0", "800,0", "2000,0"))
+  paste(tab, monday_hour(8, against_1_percent("400,0", "800,0", "2000,0")))
   tab.click("Plan")
   tab.type("Stage 1 card", "300")
   tab.click("Save the plan")

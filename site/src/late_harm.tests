@@ -1,6 +1,6 @@
 // Harm in a stage that's only reported once it has been widened.
 import test_tabs { BrowserTab, css }
-import ./page_helpers { advice, monday_hour, on_monday, paste, started, successes }
+import ./page_helpers { advice, mark, monday_hour, on_monday, paste, started, successes }
 
 with test_tabs
 
@@ -60,7 +60,7 @@ test "whatever would have stopped a widening is warned of afterward, until the u
 
   paste(tab, monday_hour(0, ["{method},new,98000,2000"]))
   record(tab, "Widen to {next}", 10)
-  if late == :set_aside { page_helpers.mark(tab, "Card", "09:10", "09:20") }
+  if late == :set_aside { mark(tab, "Card", "09:10", "09:20") }
   advised = advice(tab)
   paste(tab, monday_hour(9, match late {
     :retreat => ["{method},new,0,9000"]

@@ -1,12 +1,14 @@
 import test_tabs { BrowserTab, css, open_tab, wait }
-import ./page_helpers { advice, hour_of, on_monday, on_sunday, paste, report_of, started }
+import ./page_helpers {
+  advice, against_1_percent, monday_hour, on_monday, on_sunday, paste, report_of, started,
+}
 
 with test_tabs
 
 // The intervals for these counts were worked out apart from this program, at 99% confidence.
 fn mixed_hour() -> BrowserTab {
   tab = started()
-  paste(tab, hour_of(10, "99,1", "980,20", "3800,200"))
+  paste(tab, monday_hour(10, against_1_percent("99,1", "980,20", "3800,200")))
   tab
 }
 
@@ -46,7 +48,7 @@ test "the board forecasts from the slowest method, and asks for counts once they
   set_time_limit(120s)
   tab = started()
   expect tab.texts(css("#arrival dt + dd")) == ["Can't tell yet"]
-  paste(tab, hour_of(10, "99,1", "980,20", "4000,0"))
+  paste(tab, monday_hour(10, against_1_percent("99,1", "980,20", "4000,0")))
   expect tab.texts(css("#arrival dd"))
     == ["About Mon 1 Mar, 18:00", "This is rough until a whole day has been pasted."]
   wait(7h + 1m)
@@ -56,21 +58,22 @@ test "the board forecasts from the slowest method, and asks for counts once they
 test "with daily reports, the evidence comes at the end of the stage's first whole day" {
   tab = started(at: on_monday(10))
   changes = ["card", "phone", "app"].flat_map(it => ["{it},old,980000,20000", "{it},new,0,0"])
-  paste(tab, report_of(on_sunday(0), on_monday(0), changes: changes))
+  paste(tab, report_of(on_sunday(0), on_monday(0), changes))
   expect tab.texts(css("#arrival dt + dd, #next-step dt + dd"))
     == ["About Wed 3 Mar, 00:00", "Wed 3 Mar"]
 }
 
 test "harm in a period that was left out gets a warning" {
   tab = started()
-  paste(tab, hour_of(8, "100,0", "500,500", ","))
+  paste(tab, monday_hour(8, against_1_percent("100,0", "500,500", ",")))
   expect advice(tab) == "Hold" and tab.has_text(css(".board .alert"), "Look into phone sign-ins.")
 }
 
 test "the warning is given however long the data has been missing" {
   tab = started()
-  healthy = [8, 9].map(hour => hour_of(hour, "100,0", "20000,0", ",")).join("")
-  paste(tab, healthy + hour_of(10, "100,0", "500,500", ","))
+  healthy =
+    [8, 9].map(hour => monday_hour(hour, against_1_percent("100,0", "20000,0", ","))).join("")
+  paste(tab, healthy + monday_hour(10, against_1_percent("100,0", "500,500", ",")))
   expect tab.has_text(css(".board"), "Look into phone sign-ins.")
 }
 
@@ -79,8 +82,15 @@ test "after a fault, a card says what its method needs to be cleared" {
   _ = test_tabs.open_blank_tab()
   wait(12h)
   tab = started()
-  quiet = [9, 10, 11, 13, 14].map(hour => hour_of(hour, "0,0", "0,0", "0,0")).join("")
-  paste(tab, hour_of(8, "900,0", "90000,0", "9000,0") + quiet + hour_of(12, "0,0", "0,90", "0,0"))
+  quiet = [9, 10, 11, 13, 14]
+    .map(hour => monday_hour(hour, against_1_percent("0,0", "0,0", "0,0")))
+    .join("")
+  paste(
+    tab,
+    monday_hour(8, against_1_percent("900,0", "90000,0", "9000,0"))
+      + quiet
+      + monday_hour(12, against_1_percent("0,0", "0,90", "0,0")),
+  )
   for (hour, phone, headline, badge, outlook) in [
     (
       15,
@@ -98,7 +108,7 @@ test "after a fault, a card says what its method needs to be cleared" {
     ),
     (17, "900,0", "Widen", "Passed", "The stage's totals are inside your tolerance."),
   ] {
-    paste(tab, hour_of(hour, "0,0", phone, "0,0"))
+    paste(tab, monday_hour(hour, against_1_percent("0,0", phone, "0,0")))
     expect tab.texts(css(".board h2, #method-phone .badge, #method-phone .outlook"))
       == [headline, badge, outlook]
   }
@@ -109,9 +119,9 @@ test "the chart draws what was counted, the gap and the forecast" {
   tab = started()
   paste(
     tab,
-    hour_of(8, "100,0", "800,0", "2000,0")
-      + hour_of(9, "300,0", ",", "1,0")
-      + hour_of(10, "100,0", "0,0", "0,0"),
+    monday_hour(8, against_1_percent("100,0", "800,0", "2000,0"))
+      + monday_hour(9, against_1_percent("300,0", ",", "1,0"))
+      + monday_hour(10, against_1_percent("100,0", "0,0", "0,0")),
   )
   expect tab.attribute(css(".by-card .seen"), "points") == "0,-0 10,-25 20,-25 30,-50"
   expect tab.attribute(css(".by-app .seen"), "points") == "0,-0 10,-100 20,-100 30,-100"
@@ -147,20 +157,21 @@ test "the board names the slowest method, and its card says how many it lacks" {
 test "the slowest method is named, whichever it is" {
   (slowest, phone, app) = each(("phone", "200,0", "1900,0"), ("app", "700,0", "500,0"))
   tab = started()
-  yesterday = hour_of(0, "0,0", "0,0", "0,0").replace("2027-03-01 00:00", "2027-02-28 01:00")
-  paste(tab, yesterday + hour_of(10, "900,0", phone, app))
+  yesterday = monday_hour(0, against_1_percent("0,0", "0,0", "0,0"))
+    .replace("2027-03-01 00:00", "2027-02-28 01:00")
+  paste(tab, yesterday + monday_hour(10, against_1_percent("900,0", phone, app)))
   expect tab.texts(css("#arrival dd"))[1] == "The longest wait is for {slowest} sign-ins."
 }
 
 test "a method that's inside the tolerance still waits for its minimum" {
   tab = started()
-  paste(tab, hour_of(8, "400,0", "799,0", "2000,0"))
+  paste(tab, monday_hour(8, against_1_percent("400,0", "799,0", "2000,0")))
   expect tab.texts(css("article .badge")) == ["Passed", "Waiting", "Passed"]
 }
 
 test "no date is given for a rise that's right at the tolerance" {
   tab = started()
-  paste(tab, hour_of(10, "900,0", "975,25", "4000,0"))
+  paste(tab, monday_hour(10, against_1_percent("900,0", "975,25", "4000,0")))
   expect tab.texts(css("#arrival dd, #next-step dd"))
     == ["Can't tell yet", "At these failure rates, phone sign-ins won't pass.", "No date"]
   expect tab.texts(css("#method-phone .outlook")) == ["More sign-ins like these won't settle it."]
@@ -169,7 +180,7 @@ test "no date is given for a rise that's right at the tolerance" {
 test "no date is given for a stage that's heading for a retreat" {
   tab = started()
   expect tab.is_visible("Too few sign-ins have been reported to forecast from.")
-  paste(tab, hour_of(10, "900,0", "970,30", "4000,0"))
+  paste(tab, monday_hour(10, against_1_percent("900,0", "970,30", "4000,0")))
   expect tab.texts(css("#arrival dd, #next-step dd"))
     == ["Can't tell yet", "At these failure rates, phone sign-ins won't pass.", "No date"]
 }

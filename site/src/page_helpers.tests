@@ -20,16 +20,6 @@ pub fn line(hour: Int, rest: Str) -> Text {
   "2027-03-01 {hour.zero_pad(2)}:00,2027-03-01 {(hour + 1).zero_pad(2)}:00,{rest}\n"
 }
 
-// An hour's report with these counts on the new version. On the old, 1% of 49,000 sign-ins fail.
-pub fn hour_of(hour: Int, card: Str, phone: Str, app: Str) -> Text {
-  [("card", card), ("phone", phone), ("app", app)]
-    .map(
-      ((method, counts)) => line(hour, "{method},old,48510,490")
-        + line(hour, "{method},new,{counts}")
-    )
-    .join("")
-}
-
 pub fn paste(tab: BrowserTab, report: Str) {
   tab.click("Paste counts")
   tab.paste("Report", report)
@@ -38,7 +28,8 @@ pub fn paste(tab: BrowserTab, report: Str) {
 
 const cells: List<Text> = ["card,old", "card,new", "phone,old", "phone,new", "app,old", "app,new"]
 
-// A period's six lines. `changes` are like "card,new,0,900", and the other counts are healthy.
+// A period's six lines. `changes` are like "card,new,0,900". Any other line has 9,800 / 200 on the
+// old version, or 2,940 / 60 on the new.
 pub fn report_of(from: Str, to: Str, changes: [Str] = []) -> Text {
   cells
     .map(cell => {
@@ -54,6 +45,14 @@ pub fn on_monday(hour: Int) -> Text { "2027-03-01 {hour.zero_pad(2)}:00" }
 
 pub fn monday_hour(hour: Int, changes: [Str] = []) -> Text {
   report_of(on_monday(hour), on_monday(hour + 1), changes)
+}
+
+// Changes that give the new version these counts, while 1% of 49,000 sign-ins fail on the old.
+pub fn against_1_percent(card: Str, phone: Str, app: Str) -> List<Text> {
+  [("card", card), ("phone", phone), ("app", app)].flat_map(((method, counts)) => [
+    "{method},old,48510,490",
+    "{method},new,{counts}",
+  ])
 }
 
 fn on_monday_at(time: Str) -> Text {

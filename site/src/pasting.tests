@@ -1,6 +1,6 @@
 import test_tabs { css, open_tab, wait }
 import ./page_helpers {
-  advice, hour_of, line, monday_hour, on_monday, on_sunday, paste, report_of, started,
+  advice, against_1_percent, line, monday_hour, on_monday, on_sunday, paste, report_of, started,
 }
 
 with test_tabs
@@ -8,7 +8,7 @@ with test_tabs
 // The first stage needs 400 card, 800 phone and 2,000 app sign-ins.
 test "one card sign-in short of the minimum holds, however often it's pasted" {
   tab = started()
-  report = hour_of(8, "399,0", "9000,0", "9000,0")
+  report = monday_hour(8, against_1_percent("399,0", "9000,0", "9000,0"))
   paste(tab, report + report)
   expect tab.texts(css("#reason")) == ["The new version needs more card sign-ins."]
 
@@ -20,13 +20,17 @@ test "one card sign-in short of the minimum holds, however often it's pasted" {
   expect tab.is_disabled("Add the counts")
   tab.click("Cancel")
 
-  paste(tab, hour_of(9, "1,0", "0,0", "0,0"))
+  paste(tab, monday_hour(9, against_1_percent("1,0", "0,0", "0,0")))
   expect advice(tab) == "Widen"
 }
 
 test "a period with a gap counts only once the gap is filled" {
   tab = started()
-  paste(tab, hour_of(8, "900,0", "9000,0", "9000,0").replace("app,old,48510,490", "app,old,,"))
+  paste(
+    tab,
+    monday_hour(8, against_1_percent("900,0", "9000,0", "9000,0"))
+      .replace("app,old,48510,490", "app,old,,"),
+  )
   expect advice(tab) == "Hold"
   paste(tab, line(8, "app,old,48510,490"))
   expect advice(tab) == "Widen"
@@ -34,7 +38,7 @@ test "a period with a gap counts only once the gap is filled" {
 
 test "the preview accounts for conflicts, overlaps, mistakes and gaps" {
   tab = started()
-  paste(tab, hour_of(8, "10,0", "10,0", "10,0"))
+  paste(tab, monday_hour(8, against_1_percent("10,0", "10,0", "10,0")))
   tab.click("Paste counts")
   overlap = "2027-03-01 08:30,2027-03-01 09:30,card,new,5,0\n"
   tab.type(
@@ -61,7 +65,8 @@ test "two tabs that have the same report ready count it once" {
     tab.click("Paste counts")
     tab.type(
       "Report",
-      hour_of(8, "397,0", "9000,0", "9000,0") + hour_of(9 + i, "1,0", "0,0", "0,0"),
+      monday_hour(8, against_1_percent("397,0", "9000,0", "9000,0"))
+        + monday_hour(9 + i, against_1_percent("1,0", "0,0", "0,0")),
     )
   }
 
@@ -85,9 +90,9 @@ test "the table lists the newest period first, and says which ones count" {
   expect tab.is_visible("No periods have been pasted yet.")
   paste(
     tab,
-    hour_of(8, "1,2", "3,4", "5,6")
-      + hour_of(9, "7,8", ",", "9,0")
-      + hour_of(7, "0,0", "0,0", "0,0"),
+    monday_hour(8, against_1_percent("1,2", "3,4", "5,6"))
+      + monday_hour(9, against_1_percent("7,8", ",", "9,0"))
+      + monday_hour(7, against_1_percent("0,0", "0,0", "0,0")),
   )
   expect tab.texts(css("tbody .badge")) == ["Missing data", "Counted", "Began before stage"]
   expect tab.texts(css("tbody tr:first-child > *"))[1..] == [
@@ -98,11 +103,15 @@ test "the table lists the newest period first, and says which ones count" {
 
 test "wrong counts are corrected by removing their period and pasting it again" {
   tab = started()
-  paste(tab, hour_of(8, "300,0", "1,0", "1,0") + hour_of(9, "5,0", "1,0", "1,0"))
+  paste(
+    tab,
+    monday_hour(8, against_1_percent("300,0", "1,0", "1,0"))
+      + monday_hour(9, against_1_percent("5,0", "1,0", "1,0")),
+  )
   tab.click("Periods")
   tab.click(css("tbody tr:last-child input"))
   tab.click("Remove selected")
-  paste(tab, hour_of(8, "30,0", "1,0", "1,0"))
+  paste(tab, monday_hour(8, against_1_percent("30,0", "1,0", "1,0")))
   tab.click("Overview")
   expect tab.texts(css("#method-card .count")) == ["35 of 400 sign-ins"]
 }
@@ -110,7 +119,7 @@ test "wrong counts are corrected by removing their period and pasting it again" 
 test "every selected period is removed, and no other" {
   tab = started()
   for (hour, card) in [(8, "100,0"), (9, "20,0"), (10, "3,0")] {
-    paste(tab, hour_of(hour, card, "1,0", "1,0"))
+    paste(tab, monday_hour(hour, against_1_percent(card, "1,0", "1,0")))
   }
 
   tab.click("Periods")

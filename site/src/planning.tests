@@ -1,12 +1,12 @@
 import test_tabs { BrowserTab, css }
-import ./page_helpers { advice, hour_of, paste, started }
+import ./page_helpers { advice, against_1_percent, monday_hour, paste, started }
 
 with test_tabs
 
 // The first stage has just passed, and the plan is open.
 fn planning() -> BrowserTab {
   tab = started()
-  paste(tab, hour_of(8, "400,0", "800,0", "2000,0"))
+  paste(tab, monday_hour(8, against_1_percent("400,0", "800,0", "2000,0")))
   tab.click("Plan")
   expect advice(tab) == "Widen"
   tab
@@ -178,7 +178,7 @@ test "the log gives a step's evidence, and erasing a step returns to its stage" 
   tab.click("Widen to 10%")
   tab.type("When, in Tallinn time", "2027-03-01 09:00")
   tab.click("Record the step")
-  paste(tab, hour_of(9, "7,0", "7,0", "7,0"))
+  paste(tab, monday_hour(9, against_1_percent("7,0", "7,0", "7,0")))
   tab.click("Remove stage 1")
   tab.click("Save the plan")
   tab.click("Steps")

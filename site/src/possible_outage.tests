@@ -11,13 +11,13 @@ fn sightings(tab: BrowserTab) -> List<Text> { tab.texts(css("#sightings span")) 
 test "it takes 50 old attempts and a quarter failing, and never changes the advice" {
   (counts, expected) = each(("39,13", 1), ("38,12", 0), ("36,13", 0), ("37,13", 1))
   tab = started(at: on_monday(10))
-  paste(tab, monday_hour(10, changes: ["app,old,{counts}"]))
+  paste(tab, monday_hour(10, ["app,old,{counts}"]))
   expect sightings(tab).size == expected and advice(tab) == "Widen"
 }
 
 test "it's no longer pointed out once it's marked" {
   tab = started(at: on_monday(9))
-  paste(tab, monday_hour(9, changes: ["card,old,1000,9000", "card,new,300,2700"]) + monday_hour(10))
+  paste(tab, monday_hour(9, ["card,old,1000,9000", "card,new,300,2700"]) + monday_hour(10))
   expect sightings(tab) == [
     "Possible card outage, Mon 1 Mar, 09:00–10:00. A quarter or more failed on the old version.",
   ]
@@ -29,8 +29,8 @@ test "the offer fills in the method and times, and leaves the reason to the oper
   tab = started(at: on_monday(9))
   paste(
     tab,
-    monday_hour(9, changes: ["card,old,0,5000", "card,new,92,8"])
-      + monday_hour(10, changes: ["card,old,9900,100", "card,new,920,80"]),
+    monday_hour(9, ["card,old,0,5000", "card,new,92,8"])
+      + monday_hour(10, ["card,old,9900,100", "card,new,920,80"]),
   )
 
   tab.click(offer)
@@ -48,7 +48,7 @@ test "the offer covers just its own periods, even if they begin between minutes"
   paste(
     tab,
     report_of(on_monday(8), from)
-      + report_of(from, to, changes: ["card,old,0,5000"])
+      + report_of(from, to, ["card,old,0,5000"])
       + report_of(to, on_monday(11)),
   )
 

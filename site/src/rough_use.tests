@@ -1,5 +1,5 @@
 import test_tabs { css, open_tab }
-import ./page_helpers { advice, hour_of, paste, started }
+import ./page_helpers { advice, against_1_percent, monday_hour, paste, started }
 import ./rules/helpers { hours, whole_period }
 import ./rules/report
 
@@ -28,6 +28,6 @@ test "seven weeks of hourly reports go in at one paste, with the largest counts"
 test "periods in which nobody signed in, or everybody failed, pass nothing" {
   (counts, expected) = each(("0,0", "Hold"), ("0,4", "Hold"), ("0,5", "Retreat"))
   tab = started()
-  paste(tab, hour_of(8, counts, counts, counts))
+  paste(tab, monday_hour(8, against_1_percent(counts, counts, counts)))
   expect advice(tab) == expected
 }

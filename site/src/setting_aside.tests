@@ -21,7 +21,7 @@ fn expect_without_outages(tab: BrowserTab, sterner: Str) {
 }
 
 test "an outage sets a period aside for its own methods, until it's removed" {
-  report = monday_hour(9, changes: ["card,old,1000,9000", "card,new,300,2700"]) + monday_hour(10)
+  report = monday_hour(9, ["card,old,1000,9000", "card,new,300,2700"]) + monday_hour(10)
   tab = started(at: on_monday(9))
   paste(tab, report)
   expect advice(tab) == "Hold"
@@ -41,8 +41,8 @@ test "an outage sets a period aside for its own methods, until it's removed" {
   expect tab.count(css("#without-outages, .set-aside")) == 0
 }
 
-const old_cards_down = monday_hour(9, changes: ["card,old,0,5000", "card,new,92,8"])
-  + monday_hour(10, changes: ["card,old,9900,100", "card,new,920,80"])
+const old_cards_down = monday_hour(9, ["card,old,0,5000", "card,new,92,8"])
+  + monday_hour(10, ["card,old,9900,100", "card,new,920,80"])
 
 test "an outage that was marked before the paste stops the old version flattering the new" {
   tab = started(at: on_monday(9))
@@ -78,8 +78,7 @@ test "an outage's retries don't pass for traffic" {
   tab = started(at: on_monday(9))
   paste(
     tab,
-    monday_hour(9, changes: ["card,old,0,98000", "card,new,0,2000"])
-      + monday_hour(10, changes: ["card,new,196,4"]),
+    monday_hour(9, ["card,old,0,98000", "card,new,0,2000"]) + monday_hour(10, ["card,new,196,4"]),
   )
 
   expect tab.texts(css("#arrival dt + dd")) == ["About Mon 1 Mar, 14:00"]
@@ -89,10 +88,7 @@ test "an outage's retries don't pass for traffic" {
 
 test "Periods says which methods each period is set aside for, and keeps its counts" {
   tab = started(at: on_monday(7))
-  paste(
-    tab,
-    [6, 7, 8, 9].map(it => monday_hour(it)).join("") + monday_hour(10, changes: ["app,old,,"]),
-  )
+  paste(tab, [6, 7, 8, 9].map(it => monday_hour(it)).join("") + monday_hour(10, ["app,old,,"]))
   mark(tab, "Card", "06:00", "07:00")
   mark(tab, "Card App", "08:00", "10:01")
   mark(tab, "Phone", "09:00", "10:00")
@@ -113,7 +109,7 @@ fn warns_of_phone(tab: BrowserTab) -> Bool {
 
 test "an outage doesn't excuse doing worse than the old version" {
   tab = started(at: on_monday(8))
-  paste(tab, monday_hour(8) + monday_hour(9, changes: ["phone,new,0,300"]))
+  paste(tab, monday_hour(8) + monday_hour(9, ["phone,new,0,300"]))
   expect advice(tab) == "Retreat"
   mark(tab, "Phone", "09:00", "10:00")
   expect badges(tab) == ["Hold", "Passed", "Worsening", "Passed"] and warns_of_phone(tab)
@@ -133,10 +129,7 @@ test "an outage explains failures in a period with missing data, if it has the o
   blank = each("app,old,,", "card,old,,")
   worsening: List<Text> = ["Hold", "Worsening", "Passed", "Passed"]
   tab = started(at: on_monday(9))
-  paste(
-    tab,
-    monday_hour(9) + monday_hour(10, changes: [blank, "card,old,1000,9000", "card,new,30,270"]),
-  )
+  paste(tab, monday_hour(9) + monday_hour(10, [blank, "card,old,1000,9000", "card,new,30,270"]))
 
   expect badges(tab) == worsening
   mark(tab, "Card", "10:00", "11:00")
@@ -170,7 +163,7 @@ test "Steps names the outages that overlapped a stage, and not those that touche
 // The chart is seven hours wide.
 test "each card says how many of the stage's periods are set aside, and the chart follows" {
   tab = started(at: on_monday(8))
-  paste(tab, [7, 8, 9, 10].map(it => monday_hour(it, changes: ["card,new,400,0"])).join(""))
+  paste(tab, [7, 8, 9, 10].map(it => monday_hour(it, ["card,new,400,0"])).join(""))
   mark(tab, "Card", "07:00", "10:00")
   mark(tab, "Phone", "09:00", "10:00")
   tab.click("Overview")

@@ -25,7 +25,7 @@ const card_lacks_successes: List<Text> = [
 
 test "cards that are down on both versions make no progress, and are promised none" {
   tab = started(at: on_monday(10))
-  paste(tab, monday_hour(10, changes: ["card,old,0,40000", "card,new,0,900"]))
+  paste(tab, monday_hour(10, ["card,old,0,40000", "card,new,0,900"]))
   expect board(tab) == card_lacks_successes
   expect tab.texts(css("#method-card .count")) == ["0 of 400 sign-ins"]
   expect tab.attribute(css("#method-card .gauge div"), "style") == "width: 0%;"
@@ -37,7 +37,7 @@ test "cards that are down on both versions make no progress, and are promised no
 test "a failed sign-in doesn't make up the last of a minimum" {
   successes = each(399, 400)
   tab = started(at: on_monday(10))
-  paste(tab, monday_hour(10, changes: ["card,new,{successes},1"]))
+  paste(tab, monday_hour(10, ["card,new,{successes},1"]))
   expect tab.texts(css("#method-card .count")) == ["{successes} of 400 sign-ins"]
   expect board(tab) == if successes == 400 { widen } else { card_lacks_successes }
 }
@@ -48,8 +48,8 @@ test "an outage on the old version alone doesn't pass an update that fails more"
   tab = started(at: on_monday(9))
   paste(
     tab,
-    monday_hour(9, changes: ["card,old,0,5000", "card,new,0,0"])
-      + monday_hour(10, changes: ["card,old,9900,100", "card,new,{1000 - failures},{failures}"]),
+    monday_hour(9, ["card,old,0,5000", "card,new,0,0"])
+      + monday_hour(10, ["card,old,9900,100", "card,new,{1000 - failures},{failures}"]),
   )
 
   if failures <= 25 {
@@ -97,7 +97,7 @@ test "counts that are past the age limit hold the stage, until each method has a
   expect board(tab) == widen and tab.is_visible("Widen to 10%")
 
   set_age_limit(tab, "24")
-  paste(tab, monday_hour(10, changes: ["card,new,0,0"]))
+  paste(tab, monday_hour(10, ["card,new,0,0"]))
   expect board(tab) == [
     "Hold",
     "The last successful card sign-ins are past the age limit, so paste newer counts.",
@@ -147,7 +147,7 @@ fn warns_of_phone(tab: BrowserTab) -> Bool {
 
 fn harmed_with_missing_data() -> BrowserTab {
   tab = started(at: on_monday(6))
-  paste(tab, monday_hour(6) + monday_hour(7, changes: ["card,old,,", "phone,new,0,300"]))
+  paste(tab, monday_hour(6) + monday_hour(7, ["card,old,,", "phone,new,0,300"]))
   tab
 }
 
@@ -155,7 +155,7 @@ test "harm in a period with missing data holds the stage, until counted sign-ins
   tab = harmed_with_missing_data()
   expect board(tab) == phone_is_worsening and warns_of_phone(tab)
   expect tab.texts(css("#arrival dt + dd, #next-step dt + dd")) == ["Due by now", "Today"]
-  paste(tab, monday_hour(8, changes: ["card,old,,", "phone,new,98000,2000"]))
+  paste(tab, monday_hour(8, ["card,old,,", "phone,new,98000,2000"]))
   expect board(tab) == phone_is_worsening and warns_of_phone(tab)
   paste(tab, monday_hour(9))
   expect board(tab) == widen and not warns_of_phone(tab)
@@ -176,7 +176,7 @@ test "a harmful period is judged as usual once it's complete" {
 
 test "harm in a period that straddles the stage's start holds it too" {
   tab = started(at: on_sunday(10))
-  paste(tab, report_of(on_sunday(0), on_monday(0), changes: ["phone,new,0,900"]))
+  paste(tab, report_of(on_sunday(0), on_monday(0), ["phone,new,0,900"]))
   expect board(tab) == [
     "Hold",
     "Too many phone sign-ins failed within a few hours.",

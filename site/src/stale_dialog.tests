@@ -1,6 +1,6 @@
 // The board's advice can change while a step's dialog is open.
 import test_tabs { BrowserTab, css, open_tab, wait }
-import ./page_helpers { advice, hour_of, paste, started }
+import ./page_helpers { advice, against_1_percent, monday_hour, paste, started }
 
 with test_tabs
 
@@ -11,8 +11,11 @@ fn about_to_widen(after: Duration = 2h) -> BrowserTab {
   _ = test_tabs.open_blank_tab()
   wait(after)
   tab = started()
-  paste(tab, hour_of(8, "90000,0", "90000,0", "90000,0"))
-  paste(tab, [9, 10, 11].map(hour => hour_of(hour, "10,0", "10,0", "10,0")).join(""))
+  paste(tab, monday_hour(8, against_1_percent("90000,0", "90000,0", "90000,0")))
+  paste(
+    tab,
+    [9, 10, 11].map(hour => monday_hour(hour, against_1_percent("10,0", "10,0", "10,0"))).join(""),
+  )
   tab.click("Widen to 10%")
   tab
 }
@@ -26,7 +29,7 @@ fn expect_refusal(tab: BrowserTab, problem: Str) {
 
 test "a widening is refused once another tab's paste makes a method worsening" {
   tab = about_to_widen()
-  paste(open_tab("/"), hour_of(12, "10,0", "50,50", "10,0"))
+  paste(open_tab("/"), monday_hour(12, against_1_percent("10,0", "50,50", "10,0")))
   expect advice(tab) == "Hold"
   expect_refusal(tab, "Hold for now. Too many phone sign-ins failed within a few hours.")
   expect tab.texts(css("#track [aria-current]")) == ["2% of users, now"]
@@ -35,14 +38,14 @@ test "a widening is refused once another tab's paste makes a method worsening" {
 test "a widening is refused once another tab's paste makes a method unclear or failing" {
   (phone, expected) = each(("0,2300", "Hold"), ("0,9000", "Retreat"))
   tab = about_to_widen()
-  paste(open_tab("/"), hour_of(12, "10,0", phone, "10,0"))
+  paste(open_tab("/"), monday_hour(12, against_1_percent("10,0", phone, "10,0")))
   expect advice(tab) == expected
   expect_refusal(tab, "The stage hadn't passed by then.")
 }
 
 test "a widening is still recorded after another tab pastes a healthy hour" {
   tab = about_to_widen()
-  paste(open_tab("/"), hour_of(12, "10,0", "100,0", "10,0"))
+  paste(open_tab("/"), monday_hour(12, against_1_percent("10,0", "100,0", "10,0")))
   tab.click("Record the step")
   expect tab.texts(css("#track [aria-current]")) == ["10% of users, now"]
 }
@@ -109,7 +112,7 @@ test "a dialog says to make a change exactly when it would then record it" {
   match each(Meanwhile.all) {
     :nothing => {}
     :blackout => black_out("2027-03-01")
-    :fault => paste(other, hour_of(12, "10,0", "50,50", "10,0"))
+    :fault => paste(other, monday_hour(12, against_1_percent("10,0", "50,50", "10,0")))
     :same_step => for button in [move, "Record the step"] { other.click(button) }
   }
 
