@@ -1,14 +1,14 @@
 import clock { FakeClock }
 import test_tabs { css, open_tab }
-import ./page_helpers { advice, started }
+import ./page_helpers { advice, reason, started }
 import ./rules/tallinn
 
 with test_tabs
 
 test "the practice rollout holds after a quiet night, and steers round the tax blackout" {
   tab = open_tab("/")
-  expect tab.texts(css(".board h2, #reason"))
-    == ["Hold", "The new version needs more card, phone and app sign-ins."]
+  expect advice(tab) == "Hold"
+  expect reason(tab) == "The new version needs more card, phone and app sign-ins."
   expect tab.texts(css("#next-step > *")) == [
     "Next step, to 25%",
     "Thu 18 Feb",
@@ -17,13 +17,13 @@ test "the practice rollout holds after a quiet night, and steers round the tax b
 
   for _ in 0..5 {
     tab.click("Skip a day")
-    expect tab.texts(css(".board h2, #reason"))
-      == ["Hold", "The stage has passed, but today is closed to steps."]
+    expect advice(tab) == "Hold"
+    expect reason(tab) == "The stage has passed, but today is closed to steps."
     expect tab.count(css(".lit")) == 1 and tab.count(css(".lit.hold")) == 1
   }
 
   tab.click("Skip a day")
-  expect tab.texts(css(".board h2")) == ["Widen"] and tab.count(css(".lit.widen")) == 1
+  expect advice(tab) == "Widen" and tab.count(css(".lit.widen")) == 1
   expect tab.texts(css("#next-step dd")) == ["Today", "No blackout is in the way."]
 }
 
@@ -31,8 +31,8 @@ test "breaking phone sign-ins brings a retreat" {
   tab = open_tab("/")
   tab.click("Break phone sign-ins")
   tab.click("Skip 3 hours")
-  expect tab.texts(css(".board h2, #reason"))
-    == ["Retreat", "Failures of phone sign-ins have risen by more than you tolerate."]
+  expect advice(tab) == "Retreat"
+  expect reason(tab) == "Failures of phone sign-ins have risen by more than you tolerate."
   expect tab.texts(css("#next-step dd")) == ["No date"]
 }
 

@@ -1,6 +1,6 @@
 // Reports whose header gives another order than the usual one.
 import test_tabs { css }
-import ./page_helpers { advice, line, started, successes }
+import ./page_helpers { advice, counts, effect, in_first_stage, line, started }
 
 with test_tabs
 
@@ -27,12 +27,11 @@ test "nothing is counted under a header that can't be read" {
   tab = started()
   tab.click("Paste counts")
   tab.paste("Report", "{header}\n" + rows().join("").replace(",", separator))
-  expect tab.texts(css("#effect li"))
-    == ["0 lines of new counts", "{header.lines().size + 6} lines refused"]
+  expect effect(tab) == ["0 lines of new counts", "{header.lines().size + 6} lines refused"]
   expect tab.has_text(css("#header-help"), "names the columns in your report's own order")
   expect tab.is_disabled("Add the counts")
   tab.click("Cancel")
-  expect advice(tab) == "Hold" and successes(tab) == ["0", "0", "0"]
+  expect advice(tab) == "Hold" and counts(tab) == in_first_stage("0", "0", "0")
 }
 
 test "a title above a good header costs no line, and nor does a total under it" {
@@ -41,8 +40,8 @@ test "a title above a good header costs no line, and nor does a total under it" 
   tab = started()
   tab.click("Paste counts")
   tab.paste("Report", "Sign-ins by method\n{failures_first}\n{lines.join("")}")
-  expect tab.texts(css("#effect li")) == ["6 lines of new counts", "2 lines refused"]
+  expect effect(tab) == ["6 lines of new counts", "2 lines refused"]
   expect tab.count(css("#header-help")) == 0
   tab.click("Add the counts")
-  expect advice(tab) == "Retreat" and successes(tab) == ["4,000", "4,000", "4,000"]
+  expect advice(tab) == "Retreat" and counts(tab) == in_first_stage("4,000", "4,000", "4,000")
 }

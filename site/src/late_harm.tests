@@ -1,6 +1,6 @@
 // Harm in a stage that's only reported once it has been widened.
-import test_tabs { BrowserTab, css }
-import ./page_helpers { advice, mark, monday_hour, on_monday, paste, started, successes }
+import test_tabs { BrowserTab }
+import ./page_helpers { advice, counts, mark, monday_hour, on_monday, paste, started, warnings }
 
 with test_tabs
 
@@ -17,8 +17,6 @@ fn widened_at_ten() -> BrowserTab {
   tab
 }
 
-fn warnings(tab: BrowserTab) -> List<Text> { tab.texts(css(".board .alert")) }
-
 fn warning(methods: Str) -> Text {
   "Look into {methods} sign-ins. They failed too often in the 2% stage, as its counts now stand."
 }
@@ -31,7 +29,8 @@ test "harm that's reported after a widening is warned of, until that method pass
   is_harmed = each(true, false)
   tab = widened_at_ten()
   paste(tab, monday_hour(9, if is_harmed { ["card,new,0,3000"] } else { [] }))
-  expect advice(tab) == "Hold" and successes(tab) == ["0", "0", "0"]
+  expect advice(tab) == "Hold"
+  expect counts(tab) == ["0 of 2,500 sign-ins", "0 of 4,000 sign-ins", "0 of 10,000 sign-ins"]
   expect warnings(tab) == if is_harmed { [warning("card")] } else { [] }
 
   paste(tab, passing_hour())

@@ -1,6 +1,8 @@
 // Reports that have no line for a method and version that nobody used.
 import test_tabs { BrowserTab, css, open_tab }
-import ./page_helpers { advice, line, monday_hour, paste, started }
+import ./page_helpers {
+  advice, counts, effect, in_first_stage, line, monday_hour, paste, periods, started,
+}
 import ./rules/helpers { hours, reading }
 import ./rules/report as reports
 
@@ -29,14 +31,6 @@ fn paste_ticked(tab: BrowserTab, report: Str) {
   tab.click("Add the counts")
 }
 
-fn effect(tab: BrowserTab) -> List<Text> { tab.texts(css("#effect li")) }
-
-fn expect_board(tab: BrowserTab, expected: Str, card: Str, others: Str) {
-  expect advice(tab) == expected
-  expect ["card", "phone", "app"].flat_map(it => tab.texts(css("#method-{it} .count")))
-    == ["{card} of 400 sign-ins", "{others} of 800 sign-ins", "{others} of 2,000 sign-ins"]
-}
-
 test "unticked, a period that leaves out a line has missing data" {
   tab = started("2027-03-01 09:00")
   tab.click("Paste counts")
@@ -45,7 +39,7 @@ test "unticked, a period that leaves out a line has missing data" {
   expect effect(tab)
     == ["11 lines of new counts", "1 period with missing data, which won't count yet"]
   tab.click("Add the counts")
-  expect_board(tab, "Widen", "2,940", "2,940")
+  expect advice(tab) == "Widen" and counts(tab) == in_first_stage("2,940", "2,940", "2,940")
 }
 
 test "ticked, the line is taken as zero, and both it and the tick outlast a reload" {
@@ -54,7 +48,7 @@ test "ticked, the line is taken as zero, and both it and the tick outlast a relo
   expect effect(tab) == ["11 lines of new counts", "1 line taken as zero"]
   tab.click("Add the counts")
   for _ in 0..2 {
-    expect_board(tab, "Widen", "2,940", "5,880")
+    expect advice(tab) == "Widen" and counts(tab) == in_first_stage("2,940", "5,880", "5,880")
     tab.click("Periods")
     expect tab.texts(css("tbody tr:first-child > *"))[1..] == [
       "Mon 1 Mar, 10:00–11:00", "Counted",
@@ -74,14 +68,14 @@ test "pasting the same report again with the tick puts it right, once, and can b
   offer_ticked(tab, short_report())
   expect effect(tab) == ["0 lines of new counts", eleven_seen, "1 line taken as zero"]
   tab.click("Add the counts")
-  expect_board(tab, "Widen", "2,940", "5,880")
+  expect advice(tab) == "Widen" and counts(tab) == in_first_stage("2,940", "5,880", "5,880")
 
   offer_ticked(tab, short_report())
   expect effect(tab) == ["0 lines of new counts", eleven_seen, "0 lines taken as zero"]
   expect tab.is_disabled("Add the counts")
   tab.click("Cancel")
   tab.click("Undo")
-  expect_board(tab, "Widen", "2,940", "2,940")
+  expect advice(tab) == "Widen" and counts(tab) == in_first_stage("2,940", "2,940", "2,940")
 }
 
 test "different counts for a line that was taken as zero are refused" {
@@ -98,7 +92,7 @@ test "a method that's left out on both versions gets two zeros, and still has to
   offer_ticked(tab, without(monday_hour(10), "card"))
   expect effect(tab) == ["4 lines of new counts", "2 lines taken as zero"]
   tab.click("Add the counts")
-  expect_board(tab, "Hold", "0", "2,940")
+  expect advice(tab) == "Hold" and counts(tab) == in_first_stage("0", "2,940", "2,940")
   expect ["card", "phone", "app"].map(it => tab.has_text(css("#method-{it} .badge"), "Passed"))
     == [false, true, true]
 }
@@ -108,10 +102,8 @@ test "no period is made up for an hour that the report doesn't mention" {
   offer_ticked(tab, monday_hour(8) + monday_hour(10))
   expect effect(tab) == ["12 lines of new counts", "0 lines taken as zero"]
   tab.click("Add the counts")
-  expect_board(tab, "Widen", "5,880", "5,880")
-  tab.click("Periods")
-  expect tab.texts(css("tbody tr > :nth-child(2)"))
-    == ["Mon 1 Mar, 10:00–11:00", "Mon 1 Mar, 08:00–09:00"]
+  expect advice(tab) == "Widen" and counts(tab) == in_first_stage("5,880", "5,880", "5,880")
+  expect periods(tab) == ["Mon 1 Mar, 10:00–11:00", "Mon 1 Mar, 08:00–09:00"]
 }
 
 test "counts that the page has stay, with no complaint, when a report leaves them out" {
@@ -126,7 +118,7 @@ test "counts that the page has stay, with no complaint, when a report leaves the
 
   expect tab.is_disabled("Add the counts")
   tab.click("Cancel")
-  expect_board(tab, "Widen", "5,880", "5,880")
+  expect advice(tab) == "Widen" and counts(tab) == in_first_stage("5,880", "5,880", "5,880")
 }
 
 test "the figures follow the checkbox both ways" {
@@ -182,7 +174,7 @@ test "when one of two blank lines comes late, the other isn't taken as zero" {
     tab,
     monday_hour(9, ["card,new,198,2"]) + monday_hour(10, ["phone,new,,", "app,old,,"]),
   )
-  expect_board(tab, "Hold", "198", "2,940")
+  expect advice(tab) == "Hold" and counts(tab) == in_first_stage("198", "2,940", "2,940")
 
   offer_ticked(tab, line(10, "app,old,9800,200"))
   expect effect(tab) == [
@@ -193,7 +185,7 @@ test "when one of two blank lines comes late, the other isn't taken as zero" {
   ]
 
   tab.click("Add the counts")
-  expect_board(tab, "Hold", "198", "2,940")
+  expect advice(tab) == "Hold" and counts(tab) == in_first_stage("198", "2,940", "2,940")
   paste_ticked(tab, line(10, "phone,new,0,300"))
   expect advice(tab) == "Retreat"
 }
@@ -202,7 +194,7 @@ test "correcting one of two refused lines doesn't turn the other into a zero" {
   tab = started("2027-03-01 09:00")
   paste_ticked(tab, monday_hour(9) + monday_hour(10, ["card,new,10,1,900", "phone,new,2,940,60"]))
   paste_ticked(tab, line(10, "phone,new,2940,60"))
-  expect_board(tab, "Widen", "2,940", "2,940")
+  expect advice(tab) == "Widen" and counts(tab) == in_first_stage("2,940", "2,940", "2,940")
   paste_ticked(tab, line(10, "card,new,10,1900"))
   expect advice(tab) == "Retreat"
 }
@@ -210,7 +202,7 @@ test "correcting one of two refused lines doesn't turn the other into a zero" {
 test "a known period gets its zero from the whole report, and not from a part of it" {
   tab = started("2027-03-01 09:00")
   paste(tab, short_report())
-  expect_board(tab, "Widen", "2,940", "2,940")
+  expect advice(tab) == "Widen" and counts(tab) == in_first_stage("2,940", "2,940", "2,940")
 
   offer_ticked(tab, without(monday_hour(10), "new"))
   expect effect(tab) == [
@@ -225,7 +217,7 @@ test "a known period gets its zero from the whole report, and not from a part of
   offer_ticked(tab, short_report())
   expect effect(tab) == ["0 lines of new counts", eleven_seen, "1 line taken as zero"]
   tab.click("Add the counts")
-  expect_board(tab, "Widen", "2,940", "5,880")
+  expect advice(tab) == "Widen" and counts(tab) == in_first_stage("2,940", "5,880", "5,880")
 }
 
 test "a count that another tab pastes meanwhile isn't replaced by a zero" {
@@ -235,7 +227,9 @@ test "a count that another tab pastes meanwhile isn't replaced by a zero" {
   other.click("Paste counts")
   other.paste("Report", monday_hour(10, ["card,new,5,0"]))
   for it in [other, tab] { it.click("Add the counts") }
-  for it in [other, tab] { expect_board(it, "Widen", "2,945", "5,880") }
+  for it in [other, tab] {
+    expect advice(it) == "Widen" and counts(it) == in_first_stage("2,945", "5,880", "5,880")
+  }
 }
 
 test "seven weeks of hours that each have just one line are filled in at one paste" {
@@ -246,7 +240,7 @@ test "seven weeks of hours that each have just one line are filled in at one pas
   expect effect(tab) == ["1,176 lines of new counts", "5,880 lines taken as zero"]
   tab.click("Add the counts")
   tab.reload()
-  expect_board(tab, "Hold", "2,352", "0")
+  expect advice(tab) == "Hold" and counts(tab) == in_first_stage("2,352", "0", "0")
 }
 
 // Looks at the checkbox in one of the rollouts, and may click it before canceling.

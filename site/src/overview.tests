@@ -1,6 +1,7 @@
 import test_tabs { BrowserTab, css, open_tab, wait }
 import ./page_helpers {
-  advice, against_1_percent, monday_hour, on_monday, on_sunday, paste, report_of, started,
+  advice, against_1_percent, badges, counts, in_first_stage, monday_hour, on_monday, on_sunday,
+  paste, report_of, started, warns_of,
 }
 
 with test_tabs
@@ -15,9 +16,8 @@ fn mixed_hour() -> BrowserTab {
 test "each card has its own method's count, state and outlook" {
   tab = mixed_hour()
   expect advice(tab) == "Retreat"
-  expect tab.texts(css("article .badge")) == ["Waiting", "Unclear", "Failing"]
-  expect tab.texts(css(".count"))
-    == ["99 of 400 sign-ins", "980 of 800 sign-ins", "3,800 of 2,000 sign-ins"]
+  expect badges(tab) == ["Waiting", "Unclear", "Failing"]
+  expect counts(tab) == in_first_stage("99", "980", "3,800")
   expect tab.attribute(css("#method-card .gauge div"), "style") == "width: 24%;"
   expect tab.texts(css(".outlook")) == [
     "The interval needs about 720 attempts. Expect that by Mon 1 Mar, 18:00.",
@@ -74,7 +74,7 @@ test "the warning is given however long the data has been missing" {
   healthy =
     [8, 9].map(hour => monday_hour(hour, against_1_percent("100,0", "20000,0", ","))).join("")
   paste(tab, healthy + monday_hour(10, against_1_percent("100,0", "500,500", ",")))
-  expect tab.has_text(css(".board"), "Look into phone sign-ins.")
+  expect warns_of(tab, "phone")
 }
 
 // The second rise is 1.44 points, which takes weeks to tell from the tolerance.
@@ -166,7 +166,7 @@ test "the slowest method is named, whichever it is" {
 test "a method that's inside the tolerance still waits for its minimum" {
   tab = started()
   paste(tab, monday_hour(8, against_1_percent("400,0", "799,0", "2000,0")))
-  expect tab.texts(css("article .badge")) == ["Passed", "Waiting", "Passed"]
+  expect badges(tab) == ["Passed", "Waiting", "Passed"]
 }
 
 test "no date is given for a rise that's right at the tolerance" {

@@ -12,8 +12,42 @@ pub fn started(at: Str = "2027-03-01 08:00") -> BrowserTab {
 
 pub fn advice(tab: BrowserTab) -> Text { tab.texts(css(".board h2")).join("") }
 
-// The successes that the cards show, for card, phone and app.
-pub fn successes(tab: BrowserTab) -> List<Text> { tab.texts(css("article .count strong")) }
+pub fn reason(tab: BrowserTab) -> Text { tab.texts(css("#reason")).join("") }
+
+pub fn warnings(tab: BrowserTab) -> List<Text> { tab.texts(css(".board .alert")) }
+
+pub fn warns_of(tab: BrowserTab, methods: Str) -> Bool {
+  tab.has_text(css(".board"), "Look into {methods} sign-ins.")
+}
+
+// The cards are under Overview, and come in the order card, phone, app.
+fn on_cards(tab: BrowserTab, part: Str) -> List<Text> {
+  tab.click("Overview")
+  ["card", "phone", "app"].flat_map(it => tab.texts(css("#method-{it} {part}")))
+}
+
+pub fn badges(tab: BrowserTab) -> List<Text> { on_cards(tab, ".badge") }
+
+pub fn counts(tab: BrowserTab) -> List<Text> { on_cards(tab, ".count") }
+
+// What `counts` gives for these successes, in the first stage of the plan that the page comes with.
+pub fn in_first_stage(card: Str, phone: Str, app: Str) -> List<Text> {
+  ["{card} of 400 sign-ins", "{phone} of 800 sign-ins", "{app} of 2,000 sign-ins"]
+}
+
+pub fn expect_all_passed(tab: BrowserTab) {
+  expect advice(tab) == "Widen" and badges(tab) == ["Passed", "Passed", "Passed"]
+  expect reason(tab) == "Every method has reached its minimum, with failures inside your tolerance."
+}
+
+// The times of the periods that are listed, the latest first.
+pub fn periods(tab: BrowserTab) -> List<Text> {
+  tab.click("Periods")
+  tab.texts(css("tbody tr > :nth-child(2)"))
+}
+
+// What the paste dialog says that a report would do.
+pub fn effect(tab: BrowserTab) -> List<Text> { tab.texts(css("#effect li")) }
 
 // One line of a report, for the hour that begins at `hour` on 1 March.
 pub fn line(hour: Int, rest: Str) -> Text {
@@ -49,9 +83,9 @@ pub fn monday_hour(hour: Int, changes: [Str] = []) -> Text {
 
 // Changes that give the new version these counts, while 1% of 49,000 sign-ins fail on the old.
 pub fn against_1_percent(card: Str, phone: Str, app: Str) -> List<Text> {
-  [("card", card), ("phone", phone), ("app", app)].flat_map(((method, counts)) => [
+  [("card", card), ("phone", phone), ("app", app)].flat_map(((method, new)) => [
     "{method},old,48510,490",
-    "{method},new,{counts}",
+    "{method},new,{new}",
   ])
 }
 

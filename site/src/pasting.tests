@@ -1,6 +1,7 @@
 import test_tabs { css, open_tab, wait }
 import ./page_helpers {
-  advice, against_1_percent, line, monday_hour, on_monday, on_sunday, paste, report_of, started,
+  advice, against_1_percent, effect, line, monday_hour, on_monday, on_sunday, paste, reason,
+  report_of, started,
 }
 
 with test_tabs
@@ -10,13 +11,12 @@ test "one card sign-in short of the minimum holds, however often it's pasted" {
   tab = started()
   report = monday_hour(8, against_1_percent("399,0", "9000,0", "9000,0"))
   paste(tab, report + report)
-  expect tab.texts(css("#reason")) == ["The new version needs more card sign-ins."]
+  expect reason(tab) == "The new version needs more card sign-ins."
 
   tab.reload()
   tab.click("Paste counts")
   tab.type("Report", report)
-  expect tab.texts(css("#effect li"))
-    == ["0 lines of new counts", "6 lines seen before, which won't count again"]
+  expect effect(tab) == ["0 lines of new counts", "6 lines seen before, which won't count again"]
   expect tab.is_disabled("Add the counts")
   tab.click("Cancel")
 
@@ -45,7 +45,7 @@ test "the preview accounts for conflicts, overlaps, mistakes and gaps" {
     "Report",
     line(8, "card,new,11,0") + line(9, "fax,new,1,0") + overlap + line(9, "app,new,1,0"),
   )
-  expect tab.texts(css("#effect li")) == [
+  expect effect(tab) == [
     "1 line of new counts",
     "1 period with missing data, which won't count yet",
     "3 lines refused",
@@ -80,8 +80,7 @@ test "the practice report has one new hour and one that's been seen" {
   tab = open_tab("/")
   tab.click("Paste counts")
   tab.click("Use the last two hours")
-  expect tab.texts(css("#effect li"))
-    == ["6 lines of new counts", "6 lines seen before, which won't count again"]
+  expect effect(tab) == ["6 lines of new counts", "6 lines seen before, which won't count again"]
 }
 
 test "the table lists the newest period first, and says which ones count" {
@@ -138,7 +137,7 @@ test "counts aren't read in the usual order under a header that gives another" {
   )
   tab.click("Paste counts")
   tab.paste("Report", "start,end,method,version,failures,successes\n" + rows.join(""))
-  expect tab.texts(css("#effect li")) == ["0 lines of new counts", "7 lines refused"]
+  expect effect(tab) == ["0 lines of new counts", "7 lines refused"]
 }
 
 test "with storage full, a paste says that its counts weren't saved" {

@@ -1,5 +1,5 @@
 import test_tabs { BrowserTab, css }
-import ./page_helpers { advice, against_1_percent, monday_hour, paste, started }
+import ./page_helpers { advice, against_1_percent, monday_hour, paste, reason, started }
 
 with test_tabs
 
@@ -20,7 +20,7 @@ test "each method's minimum is its own, and applies once it's saved" {
   expect advice(tab) == "Widen"
   tab.click("Plan")
   tab.click("Save the plan")
-  expect tab.texts(css("#reason")) == ["The new version needs more {field} sign-ins."]
+  expect reason(tab) == "The new version needs more {field} sign-ins."
   tab.click("Undo")
   expect advice(tab) == "Widen" and tab.value("Stage 1 {field}") != minimum
 }
@@ -30,8 +30,7 @@ test "the tolerance and the confidence both bear on the advice" {
   tab = planning()
   tab.type("Tolerated rise in failures", "0.5")
   tab.click("Save the plan")
-  expect tab.texts(css("#reason"))
-    == ["Every minimum is met, but card failures could still be too high."]
+  expect reason(tab) == "Every minimum is met, but card failures could still be too high."
   tab.type("Confidence", "90%")
   tab.click("Save the plan")
   expect advice(tab) == "Widen"

@@ -1,20 +1,11 @@
 // What a marked outage does to the counts and the advice.
 import test_tabs { BrowserTab, css, open_tab }
-import ./page_helpers { advice, mark, monday_hour, on_monday, on_sunday, paste, report_of, started }
+import ./page_helpers {
+  advice, badges, counts, in_first_stage, mark, monday_hour, on_monday, on_sunday, paste, report_of,
+  started, warns_of,
+}
 
 with test_tabs
-
-// The advice, and then each method's count.
-fn counts(tab: BrowserTab) -> List<Text> {
-  tab.click("Overview")
-  tab.texts(css(".board h2, .count strong"))
-}
-
-// The advice, and then each method's badge.
-fn badges(tab: BrowserTab) -> List<Text> {
-  tab.click("Overview")
-  tab.texts(css(".board h2, article .badge"))
-}
 
 fn expect_without_outages(tab: BrowserTab, sterner: Str) {
   expect tab.texts(css("#without-outages")) == ["Without outages, it would be {sterner}."]
@@ -27,17 +18,17 @@ test "an outage sets a period aside for its own methods, until it's removed" {
   expect advice(tab) == "Hold"
 
   mark(tab, "Card", "09:20", "09:40")
-  expect counts(tab) == ["Widen", "2,940", "5,880", "5,880"]
+  expect advice(tab) == "Widen" and counts(tab) == in_first_stage("2,940", "5,880", "5,880")
   expect_without_outages(tab, "Hold")
 
   tab.click("Paste counts")
   tab.paste("Report", report)
   expect tab.is_disabled("Add the counts")
   tab.click("Cancel")
-  expect counts(tab) == ["Widen", "2,940", "5,880", "5,880"]
+  expect advice(tab) == "Widen" and counts(tab) == in_first_stage("2,940", "5,880", "5,880")
 
   for button in ["Outages", "Remove Provider down"] { tab.click(button) }
-  expect counts(tab) == ["Hold", "3,240", "5,880", "5,880"]
+  expect advice(tab) == "Hold" and counts(tab) == in_first_stage("3,240", "5,880", "5,880")
   expect tab.count(css("#without-outages, .set-aside")) == 0
 }
 
@@ -48,22 +39,22 @@ test "an outage that was marked before the paste stops the old version flatterin
   tab = started(at: on_monday(9))
   mark(tab, "Card", "09:00", "10:00")
   paste(tab, old_cards_down)
-  expect counts(tab) == ["Retreat", "920", "5,880", "5,880"]
+  expect advice(tab) == "Retreat" and counts(tab) == in_first_stage("920", "5,880", "5,880")
 }
 
 test "a period that's set aside isn't fresh, after an undo, a reload or a handover" {
-  stale: List<Text> = ["Hold", "Stale", "Stale", "Passed"]
+  stale: List<Text> = ["Stale", "Stale", "Passed"]
   tab = started(at: on_sunday(9))
   paste(tab, report_of(on_sunday(9), on_sunday(10)) + monday_hour(10))
   expect advice(tab) == "Widen"
   mark(tab, "Card Phone", "10:00", "10:30")
-  expect badges(tab) == stale
+  expect advice(tab) == "Hold" and badges(tab) == stale
   tab.click("Undo")
   expect advice(tab) == "Widen"
 
   mark(tab, "Card Phone", "10:00", "10:30")
   tab.reload()
-  expect badges(tab) == stale
+  expect advice(tab) == "Hold" and badges(tab) == stale
 
   for button in ["File", "Download this rollout"] { tab.click(button) }
   other = open_tab("/", browser: "colleague")
@@ -71,7 +62,7 @@ test "a period that's set aside isn't fresh, after an undo, a reload or a handov
   other.add_file("rollout.json", "application/json", tab.downloads()[0].text().bytes)
   other.type("Open a downloaded rollout", "rollout.json")
   other.click("Replace")
-  expect badges(other) == stale
+  expect advice(other) == "Hold" and badges(other) == stale
 }
 
 test "an outage's retries don't pass for traffic" {
@@ -103,19 +94,16 @@ test "Periods says which methods each period is set aside for, and keeps its cou
   expect tab.texts(css("tbody tr:first-child > *"))[3..5] == ["9,800 / 200", "2,940 / 60"]
 }
 
-fn warns_of_phone(tab: BrowserTab) -> Bool {
-  tab.has_text(css(".board"), "Look into phone sign-ins.")
-}
-
 test "an outage doesn't excuse doing worse than the old version" {
   tab = started(at: on_monday(8))
   paste(tab, monday_hour(8) + monday_hour(9, ["phone,new,0,300"]))
   expect advice(tab) == "Retreat"
   mark(tab, "Phone", "09:00", "10:00")
-  expect badges(tab) == ["Hold", "Passed", "Worsening", "Passed"] and warns_of_phone(tab)
+  expect advice(tab) == "Hold" and badges(tab) == ["Passed", "Worsening", "Passed"]
+  expect warns_of(tab, "phone")
   expect_without_outages(tab, "Retreat")
   paste(tab, monday_hour(10))
-  expect advice(tab) == "Widen" and not warns_of_phone(tab)
+  expect advice(tab) == "Widen" and not warns_of(tab, "phone")
   expect_without_outages(tab, "Retreat")
 
   for button in ["Widen to 10%", "Record the step", "Steps"] { tab.click(button) }
@@ -127,17 +115,17 @@ test "an outage doesn't excuse doing worse than the old version" {
 
 test "an outage explains failures in a period with missing data, if it has the old counts" {
   blank = each("app,old,,", "card,old,,")
-  worsening: List<Text> = ["Hold", "Worsening", "Passed", "Passed"]
+  worsening: List<Text> = ["Worsening", "Passed", "Passed"]
   tab = started(at: on_monday(9))
   paste(tab, monday_hour(9) + monday_hour(10, [blank, "card,old,1000,9000", "card,new,30,270"]))
 
-  expect badges(tab) == worsening
+  expect advice(tab) == "Hold" and badges(tab) == worsening
   mark(tab, "Card", "10:00", "11:00")
   if blank == "app,old,," {
-    expect counts(tab) == ["Widen", "2,940", "2,940", "2,940"]
+    expect advice(tab) == "Widen" and counts(tab) == in_first_stage("2,940", "2,940", "2,940")
     expect_without_outages(tab, "Hold")
   } else {
-    expect badges(tab) == worsening
+    expect advice(tab) == "Hold" and badges(tab) == worsening
   }
 }
 

@@ -1,32 +1,22 @@
 // Ways in which a harmful update could look as if it had passed.
 import test_tabs { BrowserTab, css, open_tab, wait }
-import ./page_helpers { advice, line, monday_hour, on_monday, on_sunday, paste, report_of, started }
+import ./page_helpers {
+  advice, badges, expect_all_passed, line, monday_hour, on_monday, on_sunday, paste, reason,
+  report_of, started, warns_of,
+}
 
 with test_tabs
 
-// The advice, its reason, and each method's badge.
-fn board(tab: BrowserTab) -> List<Text> { tab.texts(css(".board h2, #reason, article .badge")) }
-
-const widen: List<Text> = [
-  "Widen",
-  "Every method has reached its minimum, with failures inside your tolerance.",
-  "Passed",
-  "Passed",
-  "Passed",
-]
-
-const card_lacks_successes: List<Text> = [
-  "Hold",
-  "The new version needs more card sign-ins. Only successful card sign-ins count toward a minimum.",
-  "Waiting",
-  "Passed",
-  "Passed",
-]
+fn expect_card_lacks_successes(tab: BrowserTab) {
+  expect advice(tab) == "Hold" and badges(tab) == ["Waiting", "Passed", "Passed"]
+  expect reason(tab)
+    == "The new version needs more card sign-ins. Only successful card sign-ins count toward a minimum."
+}
 
 test "cards that are down on both versions make no progress, and are promised none" {
   tab = started(at: on_monday(10))
   paste(tab, monday_hour(10, ["card,old,0,40000", "card,new,0,900"]))
-  expect board(tab) == card_lacks_successes
+  expect_card_lacks_successes(tab)
   expect tab.texts(css("#method-card .count")) == ["0 of 400 sign-ins"]
   expect tab.attribute(css("#method-card .gauge div"), "style") == "width: 0%;"
   expect tab.attribute(css(".by-card .seen"), "points") == "0,-0 14.29,-0"
@@ -39,7 +29,7 @@ test "a failed sign-in doesn't make up the last of a minimum" {
   tab = started(at: on_monday(10))
   paste(tab, monday_hour(10, ["card,new,{successes},1"]))
   expect tab.texts(css("#method-card .count")) == ["{successes} of 400 sign-ins"]
-  expect board(tab) == if successes == 400 { widen } else { card_lacks_successes }
+  if successes == 400 { expect_all_passed(tab) } else { expect_card_lacks_successes(tab) }
 }
 
 // Ten failures are expected in 1,000 attempts, and the tolerance allows 15 more.
@@ -53,15 +43,10 @@ test "an outage on the old version alone doesn't pass an update that fails more"
   )
 
   if failures <= 25 {
-    expect board(tab) == widen
+    expect_all_passed(tab)
   } else {
-    expect board(tab) == [
-      "Hold",
-      "Compared like with like, card failures are over your tolerance.",
-      "Unclear",
-      "Passed",
-      "Passed",
-    ]
+    expect advice(tab) == "Hold" and badges(tab) == ["Unclear", "Passed", "Passed"]
+    expect reason(tab) == "Compared like with like, card failures are over your tolerance."
     expect tab.texts(css("#method-card .outlook, #next-step dd"))
       == ["No date", "Like with like, period by period, its failures are over your tolerance."]
   }
@@ -83,28 +68,21 @@ fn a_day_behind() -> BrowserTab {
 
 test "counts that are past the age limit hold the stage, until each method has a newer success" {
   tab = a_day_behind()
-  expect board(tab) == [
-    "Hold",
-    "The last successful card, phone and app sign-ins are past the age limit, so paste newer counts.",
-    "Stale",
-    "Stale",
-    "Stale",
-  ]
+  expect advice(tab) == "Hold" and badges(tab) == ["Stale", "Stale", "Stale"]
+  expect reason(tab)
+    == "The last successful card, phone and app sign-ins are past the age limit, so paste newer counts."
   expect tab.texts(css("#arrival dd")) == ["Due by now", "Paste the latest counts to find out."]
   expect not tab.is_visible("Widen to 10%")
 
   set_age_limit(tab, "25")
-  expect board(tab) == widen and tab.is_visible("Widen to 10%")
+  expect_all_passed(tab)
+  expect tab.is_visible("Widen to 10%")
 
   set_age_limit(tab, "24")
   paste(tab, monday_hour(10, ["card,new,0,0"]))
-  expect board(tab) == [
-    "Hold",
-    "The last successful card sign-ins are past the age limit, so paste newer counts.",
-    "Stale",
-    "Passed",
-    "Passed",
-  ]
+  expect advice(tab) == "Hold" and badges(tab) == ["Stale", "Passed", "Passed"]
+  expect reason(tab)
+    == "The last successful card sign-ins are past the age limit, so paste newer counts."
   expect tab.texts(css("#method-card .count, #method-card .outlook")) == [
     "2,940 of 400 sign-ins",
     "It needs a successful sign-in within the age limit. Expect that by Mon 1 Mar, 12:00.",
@@ -133,16 +111,9 @@ test "the age limit is from 1 to 720 whole hours" {
   }
 }
 
-const phone_is_worsening: List<Text> = [
-  "Hold",
-  "Too many phone sign-ins failed within a few hours.",
-  "Passed",
-  "Worsening",
-  "Passed",
-]
-
-fn warns_of_phone(tab: BrowserTab) -> Bool {
-  tab.has_text(css(".board"), "Look into phone sign-ins.")
+fn expect_phone_is_worsening(tab: BrowserTab) {
+  expect advice(tab) == "Hold" and badges(tab) == ["Passed", "Worsening", "Passed"]
+  expect reason(tab) == "Too many phone sign-ins failed within a few hours."
 }
 
 fn harmed_with_missing_data() -> BrowserTab {
@@ -153,38 +124,32 @@ fn harmed_with_missing_data() -> BrowserTab {
 
 test "harm in a period with missing data holds the stage, until counted sign-ins clear it" {
   tab = harmed_with_missing_data()
-  expect board(tab) == phone_is_worsening and warns_of_phone(tab)
+  expect_phone_is_worsening(tab)
+  expect warns_of(tab, "phone")
   expect tab.texts(css("#arrival dt + dd, #next-step dt + dd")) == ["Due by now", "Today"]
   paste(tab, monday_hour(8, ["card,old,,", "phone,new,98000,2000"]))
-  expect board(tab) == phone_is_worsening and warns_of_phone(tab)
+  expect_phone_is_worsening(tab)
+  expect warns_of(tab, "phone")
   paste(tab, monday_hour(9))
-  expect board(tab) == widen and not warns_of_phone(tab)
+  expect_all_passed(tab)
+  expect not warns_of(tab, "phone")
 }
 
 test "a harmful period is judged as usual once it's complete" {
   tab = harmed_with_missing_data()
   paste(tab, line(7, "card,old,9800,200"))
-  expect board(tab) == [
-    "Retreat",
-    "Failures of phone sign-ins have risen by more than you tolerate.",
-    "Passed",
-    "Failing",
-    "Passed",
-  ]
-  expect not warns_of_phone(tab)
+  expect advice(tab) == "Retreat" and badges(tab) == ["Passed", "Failing", "Passed"]
+  expect reason(tab) == "Failures of phone sign-ins have risen by more than you tolerate."
+  expect not warns_of(tab, "phone")
 }
 
 test "harm in a period that straddles the stage's start holds it too" {
   tab = started(at: on_sunday(10))
   paste(tab, report_of(on_sunday(0), on_monday(0), ["phone,new,0,900"]))
-  expect board(tab) == [
-    "Hold",
-    "Too many phone sign-ins failed within a few hours.",
-    "Waiting",
-    "Worsening",
-    "Waiting",
-  ]
-  expect warns_of_phone(tab)
+  expect advice(tab) == "Hold" and badges(tab) == ["Waiting", "Worsening", "Waiting"]
+  expect reason(tab) == "Too many phone sign-ins failed within a few hours."
+  expect warns_of(tab, "phone")
   paste(tab, monday_hour(10))
-  expect board(tab) == widen and not warns_of_phone(tab)
+  expect_all_passed(tab)
+  expect not warns_of(tab, "phone")
 }

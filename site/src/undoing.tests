@@ -1,6 +1,6 @@
 // Undo, when there's another tab and the browser can't always save.
-import test_tabs { BrowserTab, css, open_tab }
-import ./page_helpers { advice, monday_hour, paste, started }
+import test_tabs { BrowserTab, open_tab }
+import ./page_helpers { advice, monday_hour, paste, periods, started }
 
 with test_tabs
 
@@ -12,11 +12,6 @@ fn paste_unsaved(tab: BrowserTab, report: Str) {
   tab.set_storage_full(true)
   paste(tab, report)
   tab.set_storage_full(false)
-}
-
-fn periods(tab: BrowserTab) -> List<Text> {
-  tab.click("Periods")
-  tab.texts(css("tbody tr > :nth-child(2)"))
 }
 
 test "after a failed save, Undo keeps the harm and the withdrawal that another tab has saved" {
