@@ -1,6 +1,6 @@
 import clock { FakeClock }
 import test_tabs { css, open_tab }
-import ./page_helpers { advice, reason, started }
+import ./page_helpers { advice, reason, record, started, submit_step }
 import ./rules/tallinn
 
 with test_tabs
@@ -53,8 +53,7 @@ test "widening is only offered once it's advised, and begins the wait again" {
     tab.click("Skip a day")
   }
 
-  tab.click("Widen to 25%")
-  tab.click("Record the step")
+  record(tab, "Widen to 25%")
   expect tab.texts(css("#track .behind")) == ["2%", "10%"]
   expect tab.texts(css("#track [aria-current], .board h2")) == ["25% of users, now", "Hold"]
 }
@@ -70,9 +69,7 @@ test "a step's time is checked, and the dialog says what's wrong with it" {
     ("2027-02-11 23:00", "The stage hadn't passed by then."),
     ("2027-02-11 21:00", "That's before the last step."),
   ] {
-    tab.type("When, in Tallinn time", time)
-    tab.click("Record the step")
-    expect tab.texts(css("dialog .alert")) == [problem]
+    expect submit_step(tab, at: time) == [problem]
   }
 
   tab.click("Cancel")
@@ -81,17 +78,16 @@ test "a step's time is checked, and the dialog says what's wrong with it" {
 
 test "an update can be withdrawn on a closed day, but not started again on one" {
   tab = open_tab("/")
-  tab.click("Withdraw the update")
-  tab.click("Record the step")
+  record(tab, "Withdraw the update")
   expect tab.texts(css(".board h2, #next-step dt + dd")) == ["Withdrawn", "Thu 18 Feb"]
-  tab.click("Start at 2%")
-  tab.click("Record the step")
+  record(tab, "Start at 2%")
   expect tab.is_visible("That day is too close to the blackout for “Tax returns open”.")
 }
 
 test "on a closed day, the page doesn't tell the operator to start" {
   tab = open_tab("/")
-  for button in ["Withdraw the update", "Record the step", "Start at 2%"] { tab.click(button) }
+  record(tab, "Withdraw the update")
+  tab.click("Start at 2%")
   expect not tab.has_text(css("dialog"), "Make the change")
   expect tab.count(css(".board .urged")) == 0
 }
@@ -101,8 +97,7 @@ test "my rollout outlasts a reload, and practice leaves it alone" {
   mine = tab.stored(:local, "rollout")
   tab.click("Practice")
   expect tab.is_disabled("Undo")
-  tab.click("Withdraw the update")
-  tab.click("Record the step")
+  record(tab, "Withdraw the update")
   tab.click("Reset")
   expect advice(tab) == "Hold" and tab.stored(:local, "rollout") == mine
   tab.reload()
@@ -111,21 +106,18 @@ test "my rollout outlasts a reload, and practice leaves it alone" {
 
 test "Undo takes back a change, but never another tab's" {
   tab = started()
-  tab.click("Withdraw the update")
-  tab.click("Record the step")
+  record(tab, "Withdraw the update")
   tab.click("Undo")
   expect advice(tab) == "Hold" and not tab.is_disabled("Undo")
 
   other = open_tab("/")
-  other.click("Withdraw the update")
-  other.click("Record the step")
+  record(other, "Withdraw the update")
   expect advice(tab) == "Withdrawn" and tab.is_disabled("Undo")
 }
 
 test "Undo doesn't reach back past a skip in practice, which would lose the hours skipped" {
   tab = open_tab("/")
-  tab.click("Withdraw the update")
-  tab.click("Record the step")
+  record(tab, "Withdraw the update")
   expect not tab.is_disabled("Undo")
   tab.click("Skip 3 hours")
   expect tab.is_disabled("Undo")
@@ -145,8 +137,7 @@ test "an update can be withdrawn in the hour that comes twice" {
   var that_night = FakeClock { ms: half_past_three.ms() }
   with Clock = edit that_night {
     tab = started()
-    tab.click("Withdraw the update")
-    tab.click("Record the step")
+    record(tab, "Withdraw the update")
     expect advice(tab) == "Withdrawn"
   }
 }

@@ -1,6 +1,6 @@
 // What the forecast says that a method's interval needs.
 import test_tabs { BrowserTab, css }
-import ./page_helpers { advice, monday_hour, on_monday, paste, report_of, started }
+import ./page_helpers { advice, monday_hour, on_monday, paste, report_of, save_plan, started }
 import ./rules/tallinn
 
 with test_tabs
@@ -24,9 +24,8 @@ test "before a stage has counts, the forecast allows for the interval" {
     each(("1.5", "1,005", "Mon 1 Mar, 21:00"), ("0.2", "36,316", "Tue 16 Mar, 14:00"))
   tab = started(on_monday(10))
   if tolerance != "1.5" {
-    tab.click("Plan")
-    tab.type("Tolerated rise in failures", tolerance)
-    for button in ["Save the plan", "Overview"] { tab.click(button) }
+    save_plan(tab, "Tolerated rise in failures", tolerance)
+    tab.click("Overview")
   }
 
   paste(tab, two_days_before_ten())

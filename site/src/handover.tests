@@ -1,5 +1,8 @@
-import test_tabs { BrowserTab, css, open_tab }
-import ./page_helpers { advice, against_1_percent, line, mark, monday_hour, paste, started }
+import test_tabs { css, open_tab }
+import ./page_helpers {
+  advice, against_1_percent, download, line, mark, monday_hour, offer, on_monday, opened_elsewhere,
+  paste, record, save_plan, started,
+}
 
 with test_tabs
 
@@ -10,19 +13,9 @@ fn downloaded() -> Text {
     monday_hour(8, against_1_percent("100,0", "1,0", "1,0"))
       + monday_hour(9, against_1_percent("23,0", "1,0", "1,0")),
   )
-  tab.click("File")
-  tab.click("Download this rollout")
+  file = download(tab)
   expect tab.downloads()[0].name == "rollout-2027-03-01.json"
-  tab.downloads()[0].text()
-}
-
-fn opened_elsewhere(text: Str) -> BrowserTab {
-  tab = open_tab("/", browser: "colleague")
-  tab.click("My rollout")
-  tab.click("File")
-  tab.add_file("rollout.json", "application/json", text.bytes)
-  tab.type("Open a downloaded rollout", "rollout.json")
-  tab
+  file
 }
 
 test "a colleague carries on from a downloaded rollout" {
@@ -59,8 +52,8 @@ test "a file may have just those periods that could be pasted" {
   saved = tab.stored(:local, "rollout") else panic("a paste is saved")
   file = saved.replace("2027-03-01T01:00:00.000Z", from).replace("2027-03-01T02:00:00.000Z", to)
 
-  for button in ["Undo", "Paste counts"] { tab.click(button) }
-  tab.paste("Report", "{from},{to},card,new,1,0")
+  tab.click("Undo")
+  offer(tab, "{from},{to},card,new,1,0")
   expect opened_elsewhere(file).is_visible("Replace") == tab.is_enabled("Add the counts")
 }
 
@@ -88,15 +81,12 @@ test "a rollout is neither replaced nor cleared if the operator cancels" {
 test "the next rollout keeps the plan, and none of the evidence" {
   tab = started()
   paste(tab, monday_hour(8, against_1_percent("400,0", "800,0", "2000,0")))
-  tab.click("Plan")
-  tab.type("Stage 1 card", "300")
-  tab.click("Save the plan")
-  for button in ["Overview", "File", "Begin the next rollout", "Clear and begin", "Start at 2%"] {
+  save_plan(tab, "Stage 1 card", "300")
+  for button in ["Overview", "File", "Begin the next rollout", "Clear and begin"] {
     tab.click(button)
   }
 
-  tab.type("When, in Tallinn time", "2027-03-01 08:00")
-  tab.click("Record the step")
+  record(tab, "Start at 2%", at: on_monday(8))
   expect tab.texts(css("#method-card .count")) == ["0 of 300 sign-ins"]
 }
 

@@ -1,6 +1,6 @@
 // Reports whose header gives another order than the usual one.
 import test_tabs { css }
-import ./page_helpers { advice, counts, effect, in_first_stage, line, started }
+import ./page_helpers { advice, counts, effect, in_first_stage, line, offer, started }
 
 with test_tabs
 
@@ -25,8 +25,7 @@ test "nothing is counted under a header that can't be read" {
   )
 
   tab = started()
-  tab.click("Paste counts")
-  tab.paste("Report", "{header}\n" + rows().join("").replace(",", separator))
+  offer(tab, "{header}\n" + rows().join("").replace(",", separator))
   expect effect(tab) == ["0 lines of new counts", "{header.lines().size + 6} lines refused"]
   expect tab.has_text(css("#header-help"), "names the columns in your report's own order")
   expect tab.is_disabled("Add the counts")
@@ -38,8 +37,7 @@ test "a title above a good header costs no line, and nor does a total under it" 
   var lines = rows()
   lines.insert(2, "Total,,,,2490,52510\n")
   tab = started()
-  tab.click("Paste counts")
-  tab.paste("Report", "Sign-ins by method\n{failures_first}\n{lines.join("")}")
+  offer(tab, "Sign-ins by method\n{failures_first}\n{lines.join("")}")
   expect effect(tab) == ["6 lines of new counts", "2 lines refused"]
   expect tab.count(css("#header-help")) == 0
   tab.click("Add the counts")

@@ -1,19 +1,15 @@
 // Harm in a stage that's only reported once it has been widened.
 import test_tabs { BrowserTab }
-import ./page_helpers { advice, counts, mark, monday_hour, on_monday, paste, started, warnings }
+import ./page_helpers {
+  advice, counts, mark, monday_hour, on_monday, paste, record, started, warnings,
+}
 
 with test_tabs
-
-fn record(tab: BrowserTab, step: Str, hour: Int) {
-  tab.click(step)
-  tab.type("When, in Tallinn time", on_monday(hour))
-  tab.click("Record the step")
-}
 
 fn widened_at_ten() -> BrowserTab {
   tab = started()
   paste(tab, monday_hour(8))
-  record(tab, "Widen to 10%", 10)
+  record(tab, "Widen to 10%", at: on_monday(10))
   tab
 }
 
@@ -58,7 +54,7 @@ test "whatever would have stopped a widening is warned of afterward, until the u
   }
 
   paste(tab, monday_hour(0, ["{method},new,98000,2000"]))
-  record(tab, "Widen to {next}", 10)
+  record(tab, "Widen to {next}", at: on_monday(10))
   if late == :set_aside { mark(tab, "Card", "09:10", "09:20") }
   advised = advice(tab)
   paste(tab, monday_hour(9, match late {
@@ -70,8 +66,8 @@ test "whatever would have stopped a widening is warned of afterward, until the u
 
   expect advice(tab) == advised
   expect warnings(tab) == if late == :healthy { [] } else { [warning(method)] }
-  record(tab, "Withdraw the update", 11)
+  record(tab, "Withdraw the update", at: on_monday(11))
   expect advice(tab) == "Withdrawn" and warnings(tab) == []
-  record(tab, "Start at 2%", 11)
+  record(tab, "Start at 2%", at: on_monday(11))
   expect advice(tab) == "Hold" and warnings(tab) == []
 }

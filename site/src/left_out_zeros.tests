@@ -1,40 +1,25 @@
 // Reports that have no line for a method and version that nobody used.
 import test_tabs { BrowserTab, css, open_tab }
 import ./page_helpers {
-  advice, counts, effect, in_first_stage, line, monday_hour, paste, periods, started,
+  advice, counts, download, effect, in_first_stage, line, monday_hour, offer, paste, periods,
+  started, without, zeros_checkbox,
 }
 import ./rules/helpers { hours, reading }
 import ./rules/report as reports
 
 with test_tabs
 
-const checkbox = "This report leaves out lines with no sign-ins"
 const eleven_seen = "11 lines seen before, which won't count again"
 
 const one_unrepeated =
   "1 line left missing, since this report doesn't repeat all of the period's earlier counts"
 
-fn without(report: Str, word: Str) -> Text {
-  report.lines().filter(it => not it.contains(word)).map(it => "{it}\n").join("")
-}
-
 fn short_report() -> Text { monday_hour(9) + without(monday_hour(10), "card,new") }
-
-fn offer_ticked(tab: BrowserTab, report: Str) {
-  tab.click("Paste counts")
-  tab.paste("Report", report)
-  if not tab.is_checked(checkbox) { tab.click(checkbox) }
-}
-
-fn paste_ticked(tab: BrowserTab, report: Str) {
-  offer_ticked(tab, report)
-  tab.click("Add the counts")
-}
 
 test "unticked, a period that leaves out a line has missing data" {
   tab = started("2027-03-01 09:00")
   tab.click("Paste counts")
-  expect not tab.is_checked(checkbox)
+  expect not tab.is_checked(zeros_checkbox)
   tab.paste("Report", short_report())
   expect effect(tab)
     == ["11 lines of new counts", "1 period with missing data, which won't count yet"]
@@ -44,7 +29,7 @@ test "unticked, a period that leaves out a line has missing data" {
 
 test "ticked, the line is taken as zero, and both it and the tick outlast a reload" {
   tab = started("2027-03-01 09:00")
-  offer_ticked(tab, short_report())
+  offer(tab, short_report(), ticked: true)
   expect effect(tab) == ["11 lines of new counts", "1 line taken as zero"]
   tab.click("Add the counts")
   for _ in 0..2 {
@@ -59,18 +44,18 @@ test "ticked, the line is taken as zero, and both it and the tick outlast a relo
   }
 
   tab.click("Paste counts")
-  expect tab.is_checked(checkbox)
+  expect tab.is_checked(zeros_checkbox)
 }
 
 test "pasting the same report again with the tick puts it right, once, and can be undone" {
   tab = started("2027-03-01 09:00")
   paste(tab, short_report())
-  offer_ticked(tab, short_report())
+  offer(tab, short_report(), ticked: true)
   expect effect(tab) == ["0 lines of new counts", eleven_seen, "1 line taken as zero"]
   tab.click("Add the counts")
   expect advice(tab) == "Widen" and counts(tab) == in_first_stage("2,940", "5,880", "5,880")
 
-  offer_ticked(tab, short_report())
+  offer(tab, short_report(), ticked: true)
   expect effect(tab) == ["0 lines of new counts", eleven_seen, "0 lines taken as zero"]
   expect tab.is_disabled("Add the counts")
   tab.click("Cancel")
@@ -80,8 +65,8 @@ test "pasting the same report again with the tick puts it right, once, and can b
 
 test "different counts for a line that was taken as zero are refused" {
   tab = started("2027-03-01 09:00")
-  paste_ticked(tab, short_report())
-  offer_ticked(tab, line(10, "card,new,5,0"))
+  paste(tab, short_report(), ticked: true)
+  offer(tab, line(10, "card,new,5,0"), ticked: true)
   expect tab.texts(css("#refused li"))
     == ["Line 1: Different counts were pasted before. To correct them, remove the period."]
   expect tab.is_disabled("Add the counts")
@@ -89,7 +74,7 @@ test "different counts for a line that was taken as zero are refused" {
 
 test "a method that's left out on both versions gets two zeros, and still has to wait" {
   tab = started("2027-03-01 10:00")
-  offer_ticked(tab, without(monday_hour(10), "card"))
+  offer(tab, without(monday_hour(10), "card"), ticked: true)
   expect effect(tab) == ["4 lines of new counts", "2 lines taken as zero"]
   tab.click("Add the counts")
   expect advice(tab) == "Hold" and counts(tab) == in_first_stage("0", "2,940", "2,940")
@@ -99,7 +84,7 @@ test "a method that's left out on both versions gets two zeros, and still has to
 
 test "no period is made up for an hour that the report doesn't mention" {
   tab = started()
-  offer_ticked(tab, monday_hour(8) + monday_hour(10))
+  offer(tab, monday_hour(8) + monday_hour(10), ticked: true)
   expect effect(tab) == ["12 lines of new counts", "0 lines taken as zero"]
   tab.click("Add the counts")
   expect advice(tab) == "Widen" and counts(tab) == in_first_stage("5,880", "5,880", "5,880")
@@ -108,8 +93,8 @@ test "no period is made up for an hour that the report doesn't mention" {
 
 test "counts that the page has stay, with no complaint, when a report leaves them out" {
   tab = started()
-  paste_ticked(tab, monday_hour(8) + monday_hour(10))
-  offer_ticked(tab, without(monday_hour(10), "new"))
+  paste(tab, monday_hour(8) + monday_hour(10), ticked: true)
+  offer(tab, without(monday_hour(10), "new"), ticked: true)
   expect effect(tab) == [
     "0 lines of new counts",
     "3 lines seen before, which won't count again",
@@ -124,37 +109,35 @@ test "counts that the page has stay, with no complaint, when a report leaves the
 test "the figures follow the checkbox both ways" {
   tab = started()
   paste(tab, short_report())
-  offer_ticked(tab, short_report())
+  offer(tab, short_report(), ticked: true)
   expect tab.is_enabled("Add the counts")
-  tab.click(checkbox)
+  tab.click(zeros_checkbox)
   expect effect(tab) == ["0 lines of new counts", eleven_seen] and tab.is_disabled("Add the counts")
 }
 
 test "one Undo takes back the counts and the zeros, and leaves the tick" {
   tab = started()
   before = tab.stored(:local, "rollout")
-  paste_ticked(tab, short_report())
+  paste(tab, short_report(), ticked: true)
   tab.click("Undo")
   expect tab.stored(:local, "rollout") == before
   tab.click("Paste counts")
-  expect tab.is_checked(checkbox)
+  expect tab.is_checked(zeros_checkbox)
 }
 
 test "a zero is handed over just like one that was pasted" {
   tab = started()
-  paste_ticked(tab, short_report())
-  for button in ["File", "Download this rollout", "Undo", "Paste counts", checkbox] {
-    tab.click(button)
-  }
-
+  paste(tab, short_report(), ticked: true)
+  with_zero_taken = download(tab)
+  for button in ["Undo", "Paste counts", zeros_checkbox] { tab.click(button) }
   tab.paste("Report", short_report() + line(10, "card,new,0,0"))
-  for button in ["Add the counts", "File", "Download this rollout"] { tab.click(button) }
-  expect tab.downloads()[0].text() == tab.downloads()[1].text()
+  tab.click("Add the counts")
+  expect download(tab) == with_zero_taken and tab.downloads().size == 2
 }
 
 test "a mistyped line's failures aren't taken as zero, and count once it's corrected" {
   tab = started()
-  offer_ticked(tab, short_report() + line(10, "card,new,10,1,900"))
+  offer(tab, short_report() + line(10, "card,new,10,1,900"), ticked: true)
   expect effect(tab) == [
     "11 lines of new counts",
     "0 lines taken as zero",
@@ -164,19 +147,20 @@ test "a mistyped line's failures aren't taken as zero, and count once it's corre
   ]
 
   tab.click("Add the counts")
-  paste_ticked(tab, line(10, "card,new,10,1900"))
+  paste(tab, line(10, "card,new,10,1900"), ticked: true)
   expect advice(tab) == "Retreat"
 }
 
 test "when one of two blank lines comes late, the other isn't taken as zero" {
   tab = started("2027-03-01 09:00")
-  paste_ticked(
+  paste(
     tab,
     monday_hour(9, ["card,new,198,2"]) + monday_hour(10, ["phone,new,,", "app,old,,"]),
+    ticked: true,
   )
   expect advice(tab) == "Hold" and counts(tab) == in_first_stage("198", "2,940", "2,940")
 
-  offer_ticked(tab, line(10, "app,old,9800,200"))
+  offer(tab, line(10, "app,old,9800,200"), ticked: true)
   expect effect(tab) == [
     "1 line of new counts",
     "0 lines taken as zero",
@@ -186,16 +170,20 @@ test "when one of two blank lines comes late, the other isn't taken as zero" {
 
   tab.click("Add the counts")
   expect advice(tab) == "Hold" and counts(tab) == in_first_stage("198", "2,940", "2,940")
-  paste_ticked(tab, line(10, "phone,new,0,300"))
+  paste(tab, line(10, "phone,new,0,300"), ticked: true)
   expect advice(tab) == "Retreat"
 }
 
 test "correcting one of two refused lines doesn't turn the other into a zero" {
   tab = started("2027-03-01 09:00")
-  paste_ticked(tab, monday_hour(9) + monday_hour(10, ["card,new,10,1,900", "phone,new,2,940,60"]))
-  paste_ticked(tab, line(10, "phone,new,2940,60"))
+  paste(
+    tab,
+    monday_hour(9) + monday_hour(10, ["card,new,10,1,900", "phone,new,2,940,60"]),
+    ticked: true,
+  )
+  paste(tab, line(10, "phone,new,2940,60"), ticked: true)
   expect advice(tab) == "Widen" and counts(tab) == in_first_stage("2,940", "2,940", "2,940")
-  paste_ticked(tab, line(10, "card,new,10,1900"))
+  paste(tab, line(10, "card,new,10,1900"), ticked: true)
   expect advice(tab) == "Retreat"
 }
 
@@ -204,7 +192,7 @@ test "a known period gets its zero from the whole report, and not from a part of
   paste(tab, short_report())
   expect advice(tab) == "Widen" and counts(tab) == in_first_stage("2,940", "2,940", "2,940")
 
-  offer_ticked(tab, without(monday_hour(10), "new"))
+  offer(tab, without(monday_hour(10), "new"), ticked: true)
   expect effect(tab) == [
     "0 lines of new counts",
     "3 lines seen before, which won't count again",
@@ -214,7 +202,7 @@ test "a known period gets its zero from the whole report, and not from a part of
 
   expect tab.is_disabled("Add the counts")
   tab.click("Cancel")
-  offer_ticked(tab, short_report())
+  offer(tab, short_report(), ticked: true)
   expect effect(tab) == ["0 lines of new counts", eleven_seen, "1 line taken as zero"]
   tab.click("Add the counts")
   expect advice(tab) == "Widen" and counts(tab) == in_first_stage("2,940", "5,880", "5,880")
@@ -222,10 +210,9 @@ test "a known period gets its zero from the whole report, and not from a part of
 
 test "a count that another tab pastes meanwhile isn't replaced by a zero" {
   tab = started()
-  offer_ticked(tab, short_report())
+  offer(tab, short_report(), ticked: true)
   other = open_tab("/")
-  other.click("Paste counts")
-  other.paste("Report", monday_hour(10, ["card,new,5,0"]))
+  offer(other, monday_hour(10, ["card,new,5,0"]))
   for it in [other, tab] { it.click("Add the counts") }
   for it in [other, tab] {
     expect advice(it) == "Widen" and counts(it) == in_first_stage("2,945", "5,880", "5,880")
@@ -236,7 +223,7 @@ test "seven weeks of hours that each have just one line are filled in at one pas
   set_time_limit(120s)
   tab = started("2027-01-11 00:00")
   lines = List.filled_by(7 * 7 * 24, i => reading(hours(i, i + 1), (:card, :update), 2, 0))
-  offer_ticked(tab, reports.write(lines))
+  offer(tab, reports.write(lines), ticked: true)
   expect effect(tab) == ["1,176 lines of new counts", "5,880 lines taken as zero"]
   tab.click("Add the counts")
   tab.reload()
@@ -246,8 +233,8 @@ test "seven weeks of hours that each have just one line are filled in at one pas
 // Looks at the checkbox in one of the rollouts, and may click it before canceling.
 fn is_ticked_in(tab: BrowserTab, rollout: Str, then_click: Bool = false) -> Bool {
   for button in [rollout, "Paste counts"] { tab.click(button) }
-  is_ticked = tab.is_checked(checkbox)
-  if then_click { tab.click(checkbox) }
+  is_ticked = tab.is_checked(zeros_checkbox)
+  if then_click { tab.click(zeros_checkbox) }
   tab.click("Cancel")
   is_ticked
 }
@@ -278,7 +265,7 @@ test "another tab's tick doesn't cost this one its Undo" {
 test "the checkbox still works when the browser can't save it" {
   tab = started()
   tab.set_storage_full(true)
-  offer_ticked(tab, short_report())
-  expect tab.is_checked(checkbox)
+  offer(tab, short_report(), ticked: true)
+  expect tab.is_checked(zeros_checkbox)
   expect effect(tab) == ["11 lines of new counts", "1 line taken as zero"]
 }

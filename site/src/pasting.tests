@@ -1,6 +1,6 @@
 import test_tabs { css, open_tab, wait }
 import ./page_helpers {
-  advice, against_1_percent, effect, line, monday_hour, on_monday, on_sunday, paste, reason,
+  advice, against_1_percent, effect, line, monday_hour, offer, on_monday, on_sunday, paste, reason,
   report_of, started,
 }
 
@@ -135,8 +135,7 @@ test "counts aren't read in the usual order under a header that gives another" {
   rows = ["card", "phone", "app"].map(
     it => line(8, "{it},old,490,48510") + line(8, "{it},new,1000,2000")
   )
-  tab.click("Paste counts")
-  tab.paste("Report", "start,end,method,version,failures,successes\n" + rows.join(""))
+  offer(tab, "start,end,method,version,failures,successes\n" + rows.join(""))
   expect effect(tab) == ["0 lines of new counts", "7 lines refused"]
 }
 

@@ -1,5 +1,7 @@
 import test_tabs { BrowserTab, css }
-import ./page_helpers { advice, against_1_percent, monday_hour, paste, reason, started }
+import ./page_helpers {
+  add_blackout, advice, against_1_percent, monday_hour, paste, reason, record, save_plan, started,
+}
 
 with test_tabs
 
@@ -28,11 +30,9 @@ test "each method's minimum is its own, and applies once it's saved" {
 // With no failures in 400, the card's interval ends at +0.64 points at 99%, and at −0.32 at 90%.
 test "the tolerance and the confidence both bear on the advice" {
   tab = planning()
-  tab.type("Tolerated rise in failures", "0.5")
-  tab.click("Save the plan")
+  save_plan(tab, "Tolerated rise in failures", "0.5")
   expect reason(tab) == "Every minimum is met, but card failures could still be too high."
-  tab.type("Confidence", "90%")
-  tab.click("Save the plan")
+  save_plan(tab, "Confidence", "90%")
   expect advice(tab) == "Widen"
 }
 
@@ -57,14 +57,12 @@ test "a plan that's half filled, repeats a share or drops the running stage isn'
     ("Stage 2 share", "50", "Give each stage a different share of users."),
     ("Stage 1 share", "3", "The 2% stage is running, so it has to stay in the plan."),
   ] {
-    tab.type(field, text)
-    tab.click("Save the plan")
+    save_plan(tab, field, text)
     expect tab.texts(css("#plan .alert")) == [problem]
     tab.click("Discard changes")
   }
 
-  tab.type("Stage 1 card", "0")
-  tab.click("Save the plan")
+  save_plan(tab, "Stage 1 card", "0")
   expect tab.stored(:local, "rollout") == saved
 }
 
@@ -85,8 +83,7 @@ test "a number that's out of range is refused with its range" {
     ("Age limit for counts", "0", "721", "The age limit is from 1 to 720 whole hours."),
   ] {
     for text in [low, high] {
-      tab.type(field, text)
-      tab.click("Save the plan")
+      save_plan(tab, field, text)
       expect tab.texts(css("#plan .alert")) == [problem]
       tab.click("Discard changes")
     }
@@ -111,16 +108,8 @@ test "after the last stage, the update goes to everyone" {
   for _ in 0..3 { tab.click("Remove stage 2") }
   expect tab.is_disabled("Remove stage 1")
   tab.click("Save the plan")
-  tab.click("Widen to everyone")
-  tab.click("Record the step")
+  record(tab, "Widen to everyone")
   expect advice(tab) == "Complete"
-}
-
-fn add_blackout(tab: BrowserTab, reason: Str, first: Str, last: Str) {
-  tab.type("Reason", reason)
-  tab.type("First day", first)
-  tab.type("Last day, if later", last)
-  tab.click("Add a blackout")
 }
 
 fn next_step(tab: BrowserTab) -> List<Text> { tab.texts(css(".board h2, #next-step dt + dd")) }
@@ -159,11 +148,7 @@ test "a double click removes just one row, in every list whose rows have a butto
 
   tab = planning()
   for day in 3..=5 { add_blackout(tab, "Day {day}", "2027-03-0{day}", "") }
-  for move in ["Withdraw the update", "Start at 2%", "Withdraw the update"] {
-    tab.click(move)
-    tab.click("Record the step")
-  }
-
+  for move in ["Withdraw the update", "Start at 2%", "Withdraw the update"] { record(tab, move) }
   tab.click(section)
 
   // Asking for boxes moves the test to a browser with layout, where rows really move.
@@ -174,9 +159,7 @@ test "a double click removes just one row, in every list whose rows have a butto
 
 test "the log gives a step's evidence, and erasing a step returns to its stage" {
   tab = planning()
-  tab.click("Widen to 10%")
-  tab.type("When, in Tallinn time", "2027-03-01 09:00")
-  tab.click("Record the step")
+  record(tab, "Widen to 10%", at: "2027-03-01 09:00")
   paste(tab, monday_hour(9, against_1_percent("7,0", "7,0", "7,0")))
   tab.click("Remove stage 1")
   tab.click("Save the plan")

@@ -14,11 +14,7 @@ test "clicking and typing at random never breaks the page" {
 
 test "seven weeks of hourly reports go in at one paste, with the largest counts" {
   set_time_limit(120s)
-  tab = open_tab("/")
-  tab.click("My rollout")
-  tab.click("Start at 2%")
-  tab.type("When, in Tallinn time", "2027-01-11 00:00")
-  tab.click("Record the step")
+  tab = started(at: "2027-01-11 00:00")
   spans = List.filled_by(7 * 7 * 24, i => hours(i, i + 1))
   paste(tab, report.write(spans.flat_map(it => whole_period(it, 1_000_000_000, 1_000_000_000))))
   tab.reload()

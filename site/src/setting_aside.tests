@@ -1,8 +1,8 @@
 // What a marked outage does to the counts and the advice.
-import test_tabs { BrowserTab, css, open_tab }
+import test_tabs { BrowserTab, css }
 import ./page_helpers {
-  advice, badges, counts, in_first_stage, mark, monday_hour, on_monday, on_sunday, paste, report_of,
-  started, warns_of,
+  advice, badges, counts, download, in_first_stage, mark, monday_hour, offer, on_monday, on_sunday,
+  opened_elsewhere, paste, record, report_of, started, warns_of,
 }
 
 with test_tabs
@@ -21,8 +21,7 @@ test "an outage sets a period aside for its own methods, until it's removed" {
   expect advice(tab) == "Widen" and counts(tab) == in_first_stage("2,940", "5,880", "5,880")
   expect_without_outages(tab, "Hold")
 
-  tab.click("Paste counts")
-  tab.paste("Report", report)
+  offer(tab, report)
   expect tab.is_disabled("Add the counts")
   tab.click("Cancel")
   expect advice(tab) == "Widen" and counts(tab) == in_first_stage("2,940", "5,880", "5,880")
@@ -56,11 +55,7 @@ test "a period that's set aside isn't fresh, after an undo, a reload or a handov
   tab.reload()
   expect advice(tab) == "Hold" and badges(tab) == stale
 
-  for button in ["File", "Download this rollout"] { tab.click(button) }
-  other = open_tab("/", browser: "colleague")
-  for button in ["My rollout", "File"] { other.click(button) }
-  other.add_file("rollout.json", "application/json", tab.downloads()[0].text().bytes)
-  other.type("Open a downloaded rollout", "rollout.json")
+  other = opened_elsewhere(download(tab))
   other.click("Replace")
   expect advice(other) == "Hold" and badges(other) == stale
 }
@@ -106,7 +101,8 @@ test "an outage doesn't excuse doing worse than the old version" {
   expect advice(tab) == "Widen" and not warns_of(tab, "phone")
   expect_without_outages(tab, "Retreat")
 
-  for button in ["Widen to 10%", "Record the step", "Steps"] { tab.click(button) }
+  record(tab, "Widen to 10%")
+  tab.click("Steps")
   expect tab.texts(css("#steps small")) == [
     "Failures on the new version in the stage before: card 180 of 9,000, phone 120 of 6,000, app 180 of 9,000.",
     "Outages in that stage: “Provider down” (phone, Mon 1 Mar, 09:00–10:00).",
@@ -143,7 +139,8 @@ test "Steps names the outages that overlapped a stage, and not those that touche
   mark(tab, "Card", "07:30", "08:01", reason: "Across")
   mark(tab, "App", "10:59", "", reason: "Late")
   mark(tab, "Phone", "11:00", "", reason: "After")
-  for button in ["Withdraw the update", "Record the step", "Steps"] { tab.click(button) }
+  record(tab, "Withdraw the update")
+  tab.click("Steps")
   expect tab.texts(css("#steps small"))[1]
     == "Outages in that stage: “Across” (card, Mon 1 Mar, 07:30–08:01), “Late” (app, since Mon 1 Mar, 10:59)."
 }

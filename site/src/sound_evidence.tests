@@ -2,7 +2,7 @@
 import test_tabs { BrowserTab, css, open_tab, wait }
 import ./page_helpers {
   advice, badges, expect_all_passed, line, monday_hour, on_monday, on_sunday, paste, reason,
-  report_of, started, warns_of,
+  report_of, save_plan, started, submit_step, warns_of,
 }
 
 with test_tabs
@@ -52,13 +52,6 @@ test "an outage on the old version alone doesn't pass an update that fails more"
   }
 }
 
-fn set_age_limit(tab: BrowserTab, hours: Str) {
-  tab.click("Plan")
-  tab.type("Age limit for counts", hours)
-  tab.click("Save the plan")
-  tab.click("Overview")
-}
-
 // Its only period ended 25 hours ago.
 fn a_day_behind() -> BrowserTab {
   tab = started(at: on_sunday(9))
@@ -74,11 +67,11 @@ test "counts that are past the age limit hold the stage, until each method has a
   expect tab.texts(css("#arrival dd")) == ["Due by now", "Paste the latest counts to find out."]
   expect not tab.is_visible("Widen to 10%")
 
-  set_age_limit(tab, "25")
+  save_plan(tab, "Age limit for counts", "25")
   expect_all_passed(tab)
   expect tab.is_visible("Widen to 10%")
 
-  set_age_limit(tab, "24")
+  save_plan(tab, "Age limit for counts", "24")
   paste(tab, monday_hour(10, ["card,new,0,0"]))
   expect advice(tab) == "Hold" and badges(tab) == ["Stale", "Passed", "Passed"]
   expect reason(tab)
@@ -91,19 +84,18 @@ test "counts that are past the age limit hold the stage, until each method has a
 
 test "a widening is refused once the counts go stale, even before the board has noticed" {
   tab = a_day_behind()
-  set_age_limit(tab, "25")
+  save_plan(tab, "Age limit for counts", "25")
   tab.click("Widen to 10%")
   wait(10s)
   expect advice(tab) == "Widen"
-  tab.click("Record the step")
-  expect tab.has_text(css("dialog .alert"), "so paste newer counts.")
+  expect submit_step(tab).any(it => it.contains("so paste newer counts."))
   expect tab.texts(css("#track [aria-current], .board h2")) == ["2% of users, now", "Hold"]
 }
 
 test "the age limit is from 1 to 720 whole hours" {
   tab = started()
   for (typed, saved) in [("0", 24), ("721", 24), ("1.5", 24), ("", 24), ("1", 1), ("720", 720)] {
-    set_age_limit(tab, typed)
+    save_plan(tab, "Age limit for counts", typed)
     other = open_tab("/")
     other.click("Plan")
     expect other.value("Age limit for counts") == "{saved}"

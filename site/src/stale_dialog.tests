@@ -1,6 +1,8 @@
 // The board's advice can change while a step's dialog is open.
 import test_tabs { BrowserTab, css, open_tab, wait }
-import ./page_helpers { advice, against_1_percent, monday_hour, paste, started }
+import ./page_helpers {
+  add_blackout, advice, against_1_percent, monday_hour, paste, record, started, submit_step,
+}
 
 with test_tabs
 
@@ -22,8 +24,7 @@ fn about_to_widen(after: Duration = 2h) -> BrowserTab {
 
 fn expect_refusal(tab: BrowserTab, problem: Str) {
   saved = tab.stored(:local, "rollout")
-  tab.click("Record the step")
-  expect tab.texts(css("dialog .alert")) == [problem]
+  expect submit_step(tab) == [problem]
   expect tab.stored(:local, "rollout") == saved
 }
 
@@ -46,15 +47,13 @@ test "a widening is refused once another tab's paste makes a method unclear or f
 test "a widening is still recorded after another tab pastes a healthy hour" {
   tab = about_to_widen()
   paste(open_tab("/"), monday_hour(12, against_1_percent("10,0", "100,0", "10,0")))
-  tab.click("Record the step")
+  _ = submit_step(tab)
   expect tab.texts(css("#track [aria-current]")) == ["10% of users, now"]
 }
 
 fn black_out(day: Str) {
   other = open_tab("/")
-  other.click("Plan")
-  other.type("First day", day)
-  other.click("Add a blackout")
+  add_blackout(other, "", day, "")
   other.close()
 }
 
@@ -78,8 +77,7 @@ test "a widening is refused in the first seconds of a blackout, before the board
 test "two tabs that record the same widening go forward one stage" {
   tab = about_to_widen()
   other = open_tab("/")
-  other.click("Widen to 10%")
-  other.click("Record the step")
+  record(other, "Widen to 10%")
   expect_refusal(tab, "The stage hadn't passed by then.")
   expect tab.texts(css("#track [aria-current]")) == ["10% of users, now"]
 }
@@ -91,7 +89,7 @@ test "two tabs that record the same retreat, or the same start, record it once" 
     ("Start at 2%", "The rollout has already started."),
   ] {
     for tab in tabs { tab.click(move) }
-    tabs[0].click("Record the step")
+    _ = submit_step(tabs[0])
     expect_refusal(tabs[1], problem)
     tabs[1].click("Cancel")
   }
@@ -103,21 +101,18 @@ test "a dialog says to make a change exactly when it would then record it" {
   move = each("Start at 2%", "Widen to 10%", "Withdraw the update")
   tab = about_to_widen()
   tab.click("Cancel")
-  if move == "Start at 2%" {
-    for button in ["Withdraw the update", "Record the step"] { tab.click(button) }
-  }
-
+  if move == "Start at 2%" { record(tab, "Withdraw the update") }
   tab.click(move)
   other = open_tab("/")
   match each(Meanwhile.all) {
     :nothing => {}
     :blackout => black_out("2027-03-01")
     :fault => paste(other, monday_hour(12, against_1_percent("10,0", "50,50", "10,0")))
-    :same_step => for button in [move, "Record the step"] { other.click(button) }
+    :same_step => record(other, move)
   }
 
   is_asked_for = tab.has_text(css("dialog"), "Make the change")
   saved = tab.stored(:local, "rollout")
-  tab.click("Record the step")
+  _ = submit_step(tab)
   expect is_asked_for == (tab.stored(:local, "rollout") != saved)
 }

@@ -1,6 +1,6 @@
 // Undo, when there's another tab and the browser can't always save.
 import test_tabs { BrowserTab, open_tab }
-import ./page_helpers { advice, monday_hour, paste, periods, started }
+import ./page_helpers { advice, monday_hour, paste, periods, record, started }
 
 with test_tabs
 
@@ -20,7 +20,7 @@ test "after a failed save, Undo keeps the harm and the withdrawal that another t
   second = open_tab("/")
   paste_unsaved(first, monday_hour(7))
   paste(second, monday_hour(9, ["card,new,0,3000"]))
-  for button in ["Withdraw the update", "Record the step"] { second.click(button) }
+  record(second, "Withdraw the update")
 
   undo_if_offered(first)
   for tab in [first, second] {
@@ -51,8 +51,10 @@ test "whatever a tab did before and after another's save, Undo goes back no furt
   paste(first, monday_hour(8))
   second = open_tab("/")
   make(first, each(Move.all), 9)
-  for button in each(["Withdraw the update", "Record the step"], ["Steps", "Erase this step"]) {
-    second.click(button)
+  if each(true, false) {
+    record(second, "Withdraw the update")
+  } else {
+    for button in ["Steps", "Erase this step"] { second.click(button) }
   }
 
   saved = second.stored(:local, "rollout")

@@ -1,6 +1,6 @@
 // What has been typed stays until it's saved or discarded.
 import test_tabs { BrowserTab, open_tab }
-import ./page_helpers { line, paste, started }
+import ./page_helpers { line, paste, save_plan, started }
 
 with test_tabs
 
@@ -34,16 +34,10 @@ table Entry | opener: Str    | field: Str           | text: Str {
 
 fn half_typed(entry: Entry) -> BrowserTab {
   tab = started()
-  save_minimum(tab, "401")
+  save_plan(tab, "Stage 1 card", "401")
   tab.click(entry.opener)
   tab.type(entry.field, entry.text)
   tab
-}
-
-fn save_minimum(tab: BrowserTab, minimum: Str) {
-  tab.click("Plan")
-  tab.type("Stage 1 card", minimum)
-  tab.click("Save the plan")
 }
 
 type Interruption = section | practice | undo | other_tab
@@ -56,7 +50,7 @@ test "no interruption loses what's typed in any form" {
     :section => tab.click("Periods")
     :practice => for button in ["Practice", "My rollout"] { tab.click(button) }
     :undo => tab.click("Undo")
-    :other_tab => save_minimum(open_tab("/"), "402")
+    :other_tab => save_plan(open_tab("/"), "Stage 1 card", "402")
   }
 
   tab.click(entry.opener)
@@ -92,10 +86,10 @@ test "a form follows another tab's plan, or warns that its own changes would rep
   tab = started()
   other = open_tab("/")
   tab.click("Plan")
-  save_minimum(other, "402")
+  save_plan(other, "Stage 1 card", "402")
   tab.type("Stage 2 app", "999")
   expect tab.value("Stage 1 card") == "402" and not tab.is_visible(warning)
-  save_minimum(other, "403")
+  save_plan(other, "Stage 1 card", "403")
   expect tab.value("Stage 1 card") == "402" and tab.is_visible(warning)
   tab.click("Discard changes")
   expect tab.value("Stage 1 card") == "403" and not tab.is_visible(warning)
