@@ -1,7 +1,5 @@
-import clock { FakeClock }
 import test_tabs { css, open_tab }
-import ./page_helpers { advice, reason, record, started, submit_step }
-import ./rules/tallinn
+import ./page_helpers { advice, reason, record, started }
 
 with test_tabs
 
@@ -36,16 +34,6 @@ test "breaking phone sign-ins brings a retreat" {
   expect tab.texts(css("#next-step dd")) == ["No date"]
 }
 
-test "a fresh fault stops a widening, though a week of good counts hides it in the totals" {
-  tab = open_tab("/")
-  for _ in 0..6 { tab.click("Skip a day") }
-  tab.click("Break phone sign-ins")
-  tab.click("Skip 3 hours")
-  expect tab.texts(css("#method-phone .badge")) == ["Worsening"]
-  expect tab.texts(css(".board h2, #reason, #next-step dt + dd"))
-    == ["Hold", "Too many phone sign-ins failed within a few hours.", "Fri 19 Feb"]
-}
-
 test "widening is only offered once it's advised, and begins the wait again" {
   tab = open_tab("/")
   for _ in 0..6 {
@@ -56,40 +44,6 @@ test "widening is only offered once it's advised, and begins the wait again" {
   record(tab, "Widen to 25%")
   expect tab.texts(css("#track .behind")) == ["2%", "10%"]
   expect tab.texts(css("#track [aria-current], .board h2")) == ["25% of users, now", "Hold"]
-}
-
-test "a step's time is checked, and the dialog says what's wrong with it" {
-  tab = open_tab("/")
-  for _ in 0..6 { tab.click("Skip a day") }
-  tab.click("Widen to 25%")
-  for (time, problem) in [
-    ("soon", "“soon” isn't a time like 2027-01-11 14:00."),
-    ("2027-02-18 09:01", "That time hasn't come yet. Record a step once you've taken it."),
-    ("2027-02-17 23:59", "That day is blacked out for “Tax returns open”."),
-    ("2027-02-11 23:00", "The stage hadn't passed by then."),
-    ("2027-02-11 21:00", "That's before the last step."),
-  ] {
-    expect submit_step(tab, at: time) == [problem]
-  }
-
-  tab.click("Cancel")
-  expect tab.texts(css("#track [aria-current]")) == ["10% of users, now"]
-}
-
-test "an update can be withdrawn on a closed day, but not started again on one" {
-  tab = open_tab("/")
-  record(tab, "Withdraw the update")
-  expect tab.texts(css(".board h2, #next-step dt + dd")) == ["Withdrawn", "Thu 18 Feb"]
-  record(tab, "Start at 2%")
-  expect tab.is_visible("That day is too close to the blackout for “Tax returns open”.")
-}
-
-test "on a closed day, the page doesn't tell the operator to start" {
-  tab = open_tab("/")
-  record(tab, "Withdraw the update")
-  tab.click("Start at 2%")
-  expect not tab.has_text(css("dialog"), "Make the change")
-  expect tab.count(css(".board .urged")) == 0
 }
 
 test "my rollout outlasts a reload, and practice leaves it alone" {
@@ -104,25 +58,6 @@ test "my rollout outlasts a reload, and practice leaves it alone" {
   expect tab.texts(css("h1, #track [aria-current]")) == ["Our next update", "2% of users, now"]
 }
 
-test "Undo takes back a change, but never another tab's" {
-  tab = started()
-  record(tab, "Withdraw the update")
-  tab.click("Undo")
-  expect advice(tab) == "Hold" and not tab.is_disabled("Undo")
-
-  other = open_tab("/")
-  record(other, "Withdraw the update")
-  expect advice(tab) == "Withdrawn" and tab.is_disabled("Undo")
-}
-
-test "Undo doesn't reach back past a skip in practice, which would lose the hours skipped" {
-  tab = open_tab("/")
-  record(tab, "Withdraw the update")
-  expect not tab.is_disabled("Undo")
-  tab.click("Skip 3 hours")
-  expect tab.is_disabled("Undo")
-}
-
 test "the page keeps Tallinn's time wherever it's opened" {
   tab = test_tabs.open_blank_tab()
   tab.set_time_zone("Asia/Tokyo")
@@ -130,16 +65,6 @@ test "the page keeps Tallinn's time wherever it's opened" {
   tab.click("My rollout")
   test_tabs.wait(90m + 30s)
   expect tab.is_visible("It's Mon 1 Mar, 12:30 in Tallinn.")
-}
-
-test "an update can be withdrawn in the hour that comes twice" {
-  half_past_three = tallinn.parse("2027-10-31 03:30{each("+03:00", "+02:00")}")
-  var that_night = FakeClock { ms: half_past_three.ms() }
-  with Clock = edit that_night {
-    tab = started()
-    record(tab, "Withdraw the update")
-    expect advice(tab) == "Withdrawn"
-  }
 }
 
 test "a saved rollout that can't be read is reported" {

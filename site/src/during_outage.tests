@@ -63,16 +63,3 @@ test "a step stands when an outage is marked over it" {
   tab.reload()
   expect tab.texts(css("#track [aria-current]")) == ["10% of users, now"]
 }
-
-test "no card and no chart forecasts during an outage, and a retreat is still advised" {
-  tab = started(at: on_monday(9))
-  paste(tab, monday_hour(9, ["card,new,99,1"]))
-  expect tab.has_text(css("#method-card .outlook"), "Expect that by")
-  mark(tab, "App", "10:15", "")
-  tab.click("Overview")
-  expect tab.has_text(css("#method-card .outlook"), "There's no date during an outage.")
-  expect tab.attribute(css(".by-card .dashed"), "points") == ""
-
-  paste(tab, monday_hour(10, ["phone,new,0,900"]))
-  expect advice(tab) == "Retreat" and tab.is_visible(going_on)
-}

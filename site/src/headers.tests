@@ -43,3 +43,13 @@ test "a title above a good header costs no line, and nor does a total under it" 
   tab.click("Add the counts")
   expect advice(tab) == "Retreat" and counts(tab) == in_first_stage("4,000", "4,000", "4,000")
 }
+
+// A third of the update's sign-ins fail. With the last two columns swapped, it would look better.
+test "counts aren't read in the usual order under a header that gives another" {
+  tab = started()
+  rows = ["card", "phone", "app"].map(
+    it => line(8, "{it},old,490,48510") + line(8, "{it},new,1000,2000")
+  )
+  offer(tab, "start,end,method,version,failures,successes\n" + rows.join(""))
+  expect effect(tab) == ["0 lines of new counts", "7 lines refused"]
+}

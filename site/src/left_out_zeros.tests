@@ -1,8 +1,8 @@
 // Reports that have no line for a method and version that nobody used.
-import test_tabs { BrowserTab, css, open_tab }
+import test_tabs { css, open_tab }
 import ./page_helpers {
-  advice, counts, download, effect, in_first_stage, line, monday_hour, offer, paste, periods,
-  started, without, zeros_checkbox,
+  advice, counts, download, effect, in_first_stage, is_ticked_in, line, monday_hour, offer, paste,
+  periods, short_report, started, without, zeros_checkbox,
 }
 import ./rules/helpers { hours, reading }
 import ./rules/report as reports
@@ -13,8 +13,6 @@ const eleven_seen = "11 lines seen before, which won't count again"
 
 const one_unrepeated =
   "1 line left missing, since this report doesn't repeat all of the period's earlier counts"
-
-fn short_report() -> Text { monday_hour(9) + without(monday_hour(10), "card,new") }
 
 test "unticked, a period that leaves out a line has missing data" {
   tab = started("2027-03-01 09:00")
@@ -113,16 +111,6 @@ test "the figures follow the checkbox both ways" {
   expect tab.is_enabled("Add the counts")
   tab.click(zeros_checkbox)
   expect effect(tab) == ["0 lines of new counts", eleven_seen] and tab.is_disabled("Add the counts")
-}
-
-test "one Undo takes back the counts and the zeros, and leaves the tick" {
-  tab = started()
-  before = tab.stored(:local, "rollout")
-  paste(tab, short_report(), ticked: true)
-  tab.click("Undo")
-  expect tab.stored(:local, "rollout") == before
-  tab.click("Paste counts")
-  expect tab.is_checked(zeros_checkbox)
 }
 
 test "a zero is handed over just like one that was pasted" {
@@ -230,15 +218,6 @@ test "seven weeks of hours that each have just one line are filled in at one pas
   expect advice(tab) == "Hold" and counts(tab) == in_first_stage("2,352", "0", "0")
 }
 
-// Looks at the checkbox in one of the rollouts, and may click it before canceling.
-fn is_ticked_in(tab: BrowserTab, rollout: Str, then_click: Bool = false) -> Bool {
-  for button in [rollout, "Paste counts"] { tab.click(button) }
-  is_ticked = tab.is_checked(zeros_checkbox)
-  if then_click { tab.click(zeros_checkbox) }
-  tab.click("Cancel")
-  is_ticked
-}
-
 test "My rollout's checkbox is remembered as it was left, even with nothing pasted" {
   tab = open_tab("/")
   for expected in [false, true, false] {
@@ -254,12 +233,6 @@ test "Practice has its own checkbox, which isn't saved" {
   expect not is_ticked_in(tab, "My rollout") and is_ticked_in(tab, "Practice")
   if each(true, false) { tab.reload() } else { tab.click("Reset") }
   expect not is_ticked_in(tab, "Practice") and not is_ticked_in(tab, "My rollout")
-}
-
-test "another tab's tick doesn't cost this one its Undo" {
-  tab = started()
-  expect not is_ticked_in(open_tab("/"), "My rollout", then_click: true)
-  expect is_ticked_in(tab, "My rollout") and tab.is_enabled("Undo")
 }
 
 test "the checkbox still works when the browser can't save it" {

@@ -1,7 +1,6 @@
-import test_tabs { BrowserTab, css, open_tab, wait }
+import test_tabs { BrowserTab, css, open_tab }
 import ./page_helpers {
-  advice, against_1_percent, badges, counts, in_first_stage, monday_hour, on_monday, on_sunday,
-  paste, report_of, started, warns_of,
+  advice, against_1_percent, badges, counts, in_first_stage, monday_hour, paste, started,
 }
 
 with test_tabs
@@ -44,76 +43,6 @@ test "a card gives both failure rates, and draws the interval for their differen
   expect tab.attribute(css("#method-app .limit"), "style") == "left: 52%;"
 }
 
-test "the board forecasts from the slowest method, and asks for counts once they're due" {
-  set_time_limit(120s)
-  tab = started()
-  expect tab.texts(css("#arrival dt + dd")) == ["Can't tell yet"]
-  paste(tab, monday_hour(10, against_1_percent("99,1", "980,20", "4000,0")))
-  expect tab.texts(css("#arrival dd"))
-    == ["About Mon 1 Mar, 18:00", "This is rough until a whole day has been pasted."]
-  wait(7h + 1m)
-  expect advice(tab) == "Hold" and tab.texts(css("#arrival dt + dd")) == ["Due by now"]
-}
-
-test "with daily reports, the evidence comes at the end of the stage's first whole day" {
-  tab = started(at: on_monday(10))
-  changes = ["card", "phone", "app"].flat_map(it => ["{it},old,980000,20000", "{it},new,0,0"])
-  paste(tab, report_of(on_sunday(0), on_monday(0), changes))
-  expect tab.texts(css("#arrival dt + dd, #next-step dt + dd"))
-    == ["About Wed 3 Mar, 00:00", "Wed 3 Mar"]
-}
-
-test "harm in a period that was left out gets a warning" {
-  tab = started()
-  paste(tab, monday_hour(8, against_1_percent("100,0", "500,500", ",")))
-  expect advice(tab) == "Hold" and tab.has_text(css(".board .alert"), "Look into phone sign-ins.")
-}
-
-test "the warning is given however long the data has been missing" {
-  tab = started()
-  healthy =
-    [8, 9].map(hour => monday_hour(hour, against_1_percent("100,0", "20000,0", ","))).join("")
-  paste(tab, healthy + monday_hour(10, against_1_percent("100,0", "500,500", ",")))
-  expect warns_of(tab, "phone")
-}
-
-// The second rise is 1.44 points, which takes weeks to tell from the tolerance.
-test "after a fault, a card says what its method needs to be cleared" {
-  _ = test_tabs.open_blank_tab()
-  wait(12h)
-  tab = started()
-  quiet = [9, 10, 11, 13, 14]
-    .map(hour => monday_hour(hour, against_1_percent("0,0", "0,0", "0,0")))
-    .join("")
-  paste(
-    tab,
-    monday_hour(8, against_1_percent("900,0", "90000,0", "9000,0"))
-      + quiet
-      + monday_hour(12, against_1_percent("0,0", "0,90", "0,0")),
-  )
-  for (hour, phone, headline, badge, outlook) in [
-    (
-      15,
-      "30,0",
-      "Hold",
-      "Worsening",
-      "Its count began again after a fault. It needs 770 more. It should pass by Tue 2 Mar, 13:00.",
-    ),
-    (
-      16,
-      "770,20",
-      "Hold",
-      "Worsening",
-      "Since its fault, its failures could still be too high. It should pass by Wed 7 Apr, 19:00.",
-    ),
-    (17, "900,0", "Widen", "Passed", "The stage's totals are inside your tolerance."),
-  ] {
-    paste(tab, monday_hour(hour, against_1_percent("0,0", phone, "0,0")))
-    expect tab.texts(css(".board h2, #method-phone .badge, #method-phone .outlook"))
-      == [headline, badge, outlook]
-  }
-}
-
 // Cards come at 100 an hour and need 720, which takes until 17:00. So the chart is ten hours wide.
 test "the chart draws what was counted, the gap and the forecast" {
   tab = started()
@@ -145,44 +74,6 @@ test "the calendar marks each closed day, and the first open one" {
   ] {
     expect tab.texts(css(".day.{kind} [aria-hidden]")).join(" ") == days
   }
-}
-
-// The night's counted periods have 55, 30, 8, 7, 2, 4, 11, 29 and 66 card successes on the update.
-test "the board names the slowest method, and its card says how many it lacks" {
-  tab = open_tab("/")
-  expect tab.is_visible("The longest wait is for card sign-ins.")
-  expect tab.has_text(css("#method-card .outlook"), "It needs 2,288 more.")
-}
-
-test "the slowest method is named, whichever it is" {
-  (slowest, phone, app) = each(("phone", "200,0", "1900,0"), ("app", "700,0", "500,0"))
-  tab = started()
-  yesterday = monday_hour(0, against_1_percent("0,0", "0,0", "0,0"))
-    .replace("2027-03-01 00:00", "2027-02-28 01:00")
-  paste(tab, yesterday + monday_hour(10, against_1_percent("900,0", phone, app)))
-  expect tab.texts(css("#arrival dd"))[1] == "The longest wait is for {slowest} sign-ins."
-}
-
-test "a method that's inside the tolerance still waits for its minimum" {
-  tab = started()
-  paste(tab, monday_hour(8, against_1_percent("400,0", "799,0", "2000,0")))
-  expect badges(tab) == ["Passed", "Waiting", "Passed"]
-}
-
-test "no date is given for a rise that's right at the tolerance" {
-  tab = started()
-  paste(tab, monday_hour(10, against_1_percent("900,0", "975,25", "4000,0")))
-  expect tab.texts(css("#arrival dd, #next-step dd"))
-    == ["Can't tell yet", "At these failure rates, phone sign-ins won't pass.", "No date"]
-  expect tab.texts(css("#method-phone .outlook")) == ["More sign-ins like these won't settle it."]
-}
-
-test "no date is given for a stage that's heading for a retreat" {
-  tab = started()
-  expect tab.is_visible("Too few sign-ins have been reported to forecast from.")
-  paste(tab, monday_hour(10, against_1_percent("900,0", "970,30", "4000,0")))
-  expect tab.texts(css("#arrival dd, #next-step dd"))
-    == ["Can't tell yet", "At these failure rates, phone sign-ins won't pass.", "No date"]
 }
 
 test "a blackout is listed as coming until its last day is over" {

@@ -44,6 +44,9 @@ pub fn without(report: Str, word: Str) -> Text {
   report.lines().filter(it => not it.contains(word)).map(it => "{it}\n").join("")
 }
 
+// Two hours from 09:00, of which the second has no line for new card.
+pub fn short_report() -> Text { monday_hour(9) + without(monday_hour(10), "card,new") }
+
 pub fn my_rollout(browser: Str? = none) -> BrowserTab {
   tab = if browser is some(name) { open_tab("/", browser: name) } else { open_tab("/") }
   tab.click("My rollout")
@@ -81,6 +84,15 @@ pub fn offer(tab: BrowserTab, report: Str, ticked: Bool = false) {
 pub fn paste(tab: BrowserTab, report: Str, ticked: Bool = false) {
   offer(tab, report, ticked: ticked)
   tab.click("Add the counts")
+}
+
+// Looks at the checkbox in one of the rollouts, and may click it before canceling.
+pub fn is_ticked_in(tab: BrowserTab, rollout: Str, then_click: Bool = false) -> Bool {
+  for button in [rollout, "Paste counts"] { tab.click(button) }
+  is_ticked = tab.is_checked(zeros_checkbox)
+  if then_click { tab.click(zeros_checkbox) }
+  tab.click("Cancel")
+  is_ticked
 }
 
 // Changes one of the plan's fields, and saves the plan.

@@ -1,6 +1,6 @@
 import test_tabs { css, open_tab, wait }
 import ./page_helpers {
-  advice, against_1_percent, effect, line, monday_hour, offer, on_monday, on_sunday, paste, reason,
+  advice, against_1_percent, effect, line, monday_hour, on_monday, on_sunday, paste, reason,
   report_of, started,
 }
 
@@ -127,16 +127,6 @@ test "every selected period is removed, and no other" {
   tab.click("Remove selected")
   tab.click("Overview")
   expect tab.texts(css("#method-card .count")) == ["20 of 400 sign-ins"]
-}
-
-// A third of the update's sign-ins fail. With the last two columns swapped, it would look better.
-test "counts aren't read in the usual order under a header that gives another" {
-  tab = started()
-  rows = ["card", "phone", "app"].map(
-    it => line(8, "{it},old,490,48510") + line(8, "{it},new,1000,2000")
-  )
-  offer(tab, "start,end,method,version,failures,successes\n" + rows.join(""))
-  expect effect(tab) == ["0 lines of new counts", "7 lines refused"]
 }
 
 test "with storage full, a paste says that its counts weren't saved" {

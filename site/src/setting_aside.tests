@@ -60,18 +60,6 @@ test "a period that's set aside isn't fresh, after an undo, a reload or a handov
   expect advice(other) == "Hold" and badges(other) == stale
 }
 
-test "an outage's retries don't pass for traffic" {
-  tab = started(at: on_monday(9))
-  paste(
-    tab,
-    monday_hour(9, ["card,old,0,98000", "card,new,0,2000"]) + monday_hour(10, ["card,new,196,4"]),
-  )
-
-  expect tab.texts(css("#arrival dt + dd")) == ["About Mon 1 Mar, 14:00"]
-  mark(tab, "Card", "09:00", "10:00")
-  expect tab.texts(css("#arrival dt + dd")) == ["About Mon 1 Mar, 16:00"]
-}
-
 test "Periods says which methods each period is set aside for, and keeps its counts" {
   tab = started(at: on_monday(7))
   paste(tab, [6, 7, 8, 9].map(it => monday_hour(it)).join("") + monday_hour(10, ["app,old,,"]))

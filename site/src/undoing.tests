@@ -1,6 +1,8 @@
-// Undo, when there's another tab and the browser can't always save.
+// What Undo takes back, even when there's another tab or the browser can't save.
 import test_tabs { BrowserTab, open_tab }
-import ./page_helpers { advice, monday_hour, paste, periods, record, started }
+import ./page_helpers {
+  advice, is_ticked_in, monday_hour, paste, periods, record, short_report, started, zeros_checkbox,
+}
 
 with test_tabs
 
@@ -77,4 +79,39 @@ test "with no other tab, Undo takes back a change that couldn't be saved, and th
   tab.click("Undo")
   tab.reload()
   expect advice(tab) == "Hold"
+}
+
+test "Undo takes back a change, but never another tab's" {
+  tab = started()
+  record(tab, "Withdraw the update")
+  tab.click("Undo")
+  expect advice(tab) == "Hold" and not tab.is_disabled("Undo")
+
+  other = open_tab("/")
+  record(other, "Withdraw the update")
+  expect advice(tab) == "Withdrawn" and tab.is_disabled("Undo")
+}
+
+test "Undo doesn't reach back past a skip in practice, which would lose the hours skipped" {
+  tab = open_tab("/")
+  record(tab, "Withdraw the update")
+  expect not tab.is_disabled("Undo")
+  tab.click("Skip 3 hours")
+  expect tab.is_disabled("Undo")
+}
+
+test "one Undo takes back the counts and the zeros, and leaves the tick" {
+  tab = started()
+  before = tab.stored(:local, "rollout")
+  paste(tab, short_report(), ticked: true)
+  tab.click("Undo")
+  expect tab.stored(:local, "rollout") == before
+  tab.click("Paste counts")
+  expect tab.is_checked(zeros_checkbox)
+}
+
+test "another tab's tick doesn't cost this one its Undo" {
+  tab = started()
+  expect not is_ticked_in(open_tab("/"), "My rollout", then_click: true)
+  expect is_ticked_in(tab, "My rollout") and tab.is_enabled("Undo")
 }

@@ -1,8 +1,10 @@
-// The board's advice can change while a step's dialog is open.
+// Recording a step, even when the board's advice changes while its dialog is open.
+import clock { FakeClock }
 import test_tabs { BrowserTab, css, open_tab, wait }
 import ./page_helpers {
   add_blackout, advice, against_1_percent, monday_hour, paste, record, started, submit_step,
 }
+import ./rules/tallinn
 
 with test_tabs
 
@@ -115,4 +117,48 @@ test "a dialog says to make a change exactly when it would then record it" {
   saved = tab.stored(:local, "rollout")
   _ = submit_step(tab)
   expect is_asked_for == (tab.stored(:local, "rollout") != saved)
+}
+
+test "a step's time is checked, and the dialog says what's wrong with it" {
+  tab = open_tab("/")
+  for _ in 0..6 { tab.click("Skip a day") }
+  tab.click("Widen to 25%")
+  for (time, problem) in [
+    ("soon", "“soon” isn't a time like 2027-01-11 14:00."),
+    ("2027-02-18 09:01", "That time hasn't come yet. Record a step once you've taken it."),
+    ("2027-02-17 23:59", "That day is blacked out for “Tax returns open”."),
+    ("2027-02-11 23:00", "The stage hadn't passed by then."),
+    ("2027-02-11 21:00", "That's before the last step."),
+  ] {
+    expect submit_step(tab, at: time) == [problem]
+  }
+
+  tab.click("Cancel")
+  expect tab.texts(css("#track [aria-current]")) == ["10% of users, now"]
+}
+
+test "an update can be withdrawn on a closed day, but not started again on one" {
+  tab = open_tab("/")
+  record(tab, "Withdraw the update")
+  expect tab.texts(css(".board h2, #next-step dt + dd")) == ["Withdrawn", "Thu 18 Feb"]
+  record(tab, "Start at 2%")
+  expect tab.is_visible("That day is too close to the blackout for “Tax returns open”.")
+}
+
+test "on a closed day, the page doesn't tell the operator to start" {
+  tab = open_tab("/")
+  record(tab, "Withdraw the update")
+  tab.click("Start at 2%")
+  expect not tab.has_text(css("dialog"), "Make the change")
+  expect tab.count(css(".board .urged")) == 0
+}
+
+test "an update can be withdrawn in the hour that comes twice" {
+  half_past_three = tallinn.parse("2027-10-31 03:30{each("+03:00", "+02:00")}")
+  var that_night = FakeClock { ms: half_past_three.ms() }
+  with Clock = edit that_night {
+    tab = started()
+    record(tab, "Withdraw the update")
+    expect advice(tab) == "Withdrawn"
+  }
 }
