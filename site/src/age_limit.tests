@@ -1,8 +1,8 @@
 // Counts that are past the age limit are stale, and hold the stage.
 import test_tabs { BrowserTab, css, open_tab, wait }
 import ./page_helpers {
-  advice, badges, expect_all_passed, monday_hour, on_sunday, paste, reason, report_of, save_plan,
-  started, submit_step,
+  advice, badges, counts, expect_all_passed, monday_hour, on_monday, on_monday_at, on_sunday, paste,
+  reason, report_of, save_plan, started, submit_step,
 }
 
 with test_tabs
@@ -56,4 +56,19 @@ test "the age limit is from 1 to 720 whole hours" {
     expect other.value("Age limit for counts") == "{saved}"
     other.close()
   }
+}
+
+test "a widening can't be dated to a time when the counts were past the age limit" {
+  tab = started(on_monday(7))
+  save_plan(tab, "Age limit for counts", "1")
+  paste(tab, monday_hour(7) + monday_hour(10))
+  expect advice(tab) == "Widen"
+
+  tab.click("Widen to 10%")
+  expect submit_step(tab, at: on_monday_at("09:01"))
+    == ["At that time, the last successful card, phone and app sign-ins were past the age limit."]
+  expect submit_step(tab, at: on_monday(9)) == []
+  expect advice(tab) == "Hold" and badges(tab) == ["Passed", "Waiting", "Waiting"]
+  expect counts(tab)
+    == ["2,940 of 2,500 sign-ins", "2,940 of 4,000 sign-ins", "2,940 of 10,000 sign-ins"]
 }

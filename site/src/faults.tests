@@ -2,7 +2,7 @@
 import test_tabs { BrowserTab, css, open_tab }
 import ./page_helpers {
   advice, against_1_percent, badges, expect_all_passed, line, monday_hour, on_monday, on_sunday,
-  paste, reason, report_of, started, warns_of,
+  paste, reason, report_of, started, submit_step, warns_of,
 }
 
 with test_tabs
@@ -72,4 +72,18 @@ test "the warning is given however long the data has been missing" {
     [8, 9].map(hour => monday_hour(hour, against_1_percent("100,0", "20000,0", ","))).join("")
   paste(tab, healthy + monday_hour(10, against_1_percent("100,0", "500,500", ",")))
   expect warns_of(tab, "phone")
+}
+
+test "once a fault is cleared, a widening can't be dated to before that" {
+  tab = started(on_monday(7))
+  paste(tab, monday_hour(7) + monday_hour(8, ["phone,new,0,300", "app,old,,"]) + monday_hour(9))
+  expect advice(tab) == "Widen"
+  expect tab.texts(css("#arrival > *"))
+    == ["Enough evidence", "It's here", "Counts run to Mon 1 Mar, 10:00."]
+
+  tab.click("Widen to 10%")
+  expect submit_step(tab, at: on_monday(9))
+    == ["Too many phone sign-ins had failed, and that wasn't cleared by then."]
+  expect submit_step(tab, at: on_monday(10)) == []
+  expect tab.texts(css("#track [aria-current]")) == ["10% of users, now"]
 }

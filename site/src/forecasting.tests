@@ -1,8 +1,8 @@
 // What each method is said to need, and when that should arrive.
 import test_tabs { BrowserTab, css, open_tab, wait }
 import ./page_helpers {
-  advice, against_1_percent, mark, monday_hour, on_monday, on_sunday, paste, report_of, save_plan,
-  started,
+  advice, against_1_percent, badges, mark, monday_hour, on_monday, on_sunday, paste, report_of,
+  save_plan, started,
 }
 import ./rules/tallinn
 
@@ -163,4 +163,20 @@ test "no card and no chart forecasts during an outage, and a retreat is still ad
   paste(tab, monday_hour(10, ["phone,new,0,900"]))
   expect advice(tab) == "Retreat"
   expect tab.is_visible("An outage is going on: “Provider down” (app, since Mon 1 Mar, 10:15).")
+}
+
+test "a card that's on course for a retreat says at how many attempts, and when" {
+  tab = started(on_monday(10))
+  paste(tab, monday_hour(10, ["card,new,955,45"]))
+  expect advice(tab) == "Hold" and badges(tab)[0] == "Unclear"
+  expect tab.texts(css("#method-card .outlook"))
+    == ["It's on course for a retreat at 2,406 attempts. Expect that by Mon 1 Mar, 13:00."]
+}
+
+test "a method that nobody uses is told its minimum, and gets no date" {
+  tab = started(on_monday(10))
+  paste(tab, monday_hour(10, ["card,old,0,0", "card,new,0,0"]))
+  expect advice(tab) == "Hold" and badges(tab)[0] == "Waiting"
+  expect tab.texts(css("#method-card .outlook"))
+    == ["It needs 400 more. There's too little traffic to say when."]
 }

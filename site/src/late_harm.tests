@@ -1,7 +1,7 @@
 // Harm in a stage that's only reported once it has been widened.
 import test_tabs { BrowserTab }
 import ./page_helpers {
-  advice, counts, mark, monday_hour, on_monday, paste, record, started, warnings,
+  advice, counts, mark, monday_hour, on_monday, paste, reason, record, started, warnings,
 }
 
 with test_tabs
@@ -70,4 +70,30 @@ test "whatever would have stopped a widening is warned of afterward, until the u
   expect advice(tab) == "Withdrawn" and warnings(tab) == []
   record(tab, "Start at 2%", at: on_monday(11))
   expect advice(tab) == "Hold" and warnings(tab) == []
+}
+
+test "a fault of this stage is warned of before harm in the last, and outlasts erasing the step" {
+  tab = started(on_monday(7))
+  paste(tab, monday_hour(7))
+  record(tab, "Widen to 10%", at: on_monday(9))
+  paste(tab, monday_hour(8, ["card,new,0,3000"]) + monday_hour(9, ["phone,new,0,300", "app,old,,"]))
+  of_phone = "Look into phone sign-ins. They failed too often in periods that aren't counted, "
+    + "for an outage, for missing data or for straddling the stage's start."
+  expect advice(tab) == "Hold" and warnings(tab) == [of_phone, warning("card")]
+
+  for button in ["Steps", "Erase this step"] { tab.click(button) }
+  expect advice(tab) == "Retreat" and warnings(tab) == [of_phone]
+  expect reason(tab) == "Failures of card sign-ins have risen by more than you tolerate."
+}
+
+test "marking an outage that explains the late failures ends the warning, until it's undone" {
+  tab = started(on_monday(7))
+  paste(tab, monday_hour(7))
+  record(tab, "Widen to 10%", at: on_monday(9))
+  paste(tab, monday_hour(8, ["card,old,1000,9000", "card,new,300,2700", "app,old,,"]))
+  expect advice(tab) == "Hold" and warnings(tab) == [warning("card")]
+  mark(tab, "Card", "08:00", "09:00")
+  expect advice(tab) == "Hold" and warnings(tab) == []
+  tab.click("Undo")
+  expect advice(tab) == "Hold" and warnings(tab) == [warning("card")]
 }

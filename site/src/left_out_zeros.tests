@@ -196,6 +196,27 @@ test "a known period gets its zero from the whole report, and not from a part of
   expect advice(tab) == "Widen" and counts(tab) == in_first_stage("2,940", "5,880", "5,880")
 }
 
+test "one report may give a zero to one period, and leave a gap in others for each reason" {
+  tab = started()
+  paste(tab, without(monday_hour(8), "card,new"))
+  report = line(8, "card,old,9800,200")
+    + monday_hour(9, ["phone,new,x,5"])
+    + without(monday_hour(10), "app,new")
+  offer(tab, report, ticked: true)
+  expect effect(tab) == [
+    "10 lines of new counts",
+    "1 line seen before, which won't count again",
+    "1 line taken as zero",
+    "1 line left missing, which may be among those refused",
+    one_unrepeated,
+    "1 period with missing data, which won't count yet",
+    "1 line refused",
+  ]
+
+  tab.click("Add the counts")
+  expect advice(tab) == "Hold" and counts(tab) == in_first_stage("2,940", "2,940", "0")
+}
+
 test "a count that another tab pastes meanwhile isn't replaced by a zero" {
   tab = started()
   offer(tab, short_report(), ticked: true)

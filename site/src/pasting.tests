@@ -1,7 +1,7 @@
 import test_tabs { css, open_tab, wait }
 import ./page_helpers {
-  advice, against_1_percent, effect, line, monday_hour, on_monday, on_sunday, paste, reason,
-  report_of, started,
+  advice, against_1_percent, effect, line, monday_hour, my_rollout, on_monday, on_sunday, paste,
+  periods, reason, record, report_of, started,
 }
 
 with test_tabs
@@ -98,6 +98,22 @@ test "the table lists the newest period first, and says which ones count" {
     "Mon 1 Mar, 09:00–10:00", "Missing data",
     "48,510 / 490", "7 / 8", "48,510 / 490", "missing", "48,510 / 490", "9 / 0",
   ]
+}
+
+test "a blank template's period has missing data, and counts once it's filled in and in a stage" {
+  tab = my_rollout()
+  for button in ["Periods", "Paste counts", "Use a blank template"] { tab.click(button) }
+  blanks = ["card", "phone", "app"].flat_map(method => ["{method},old,,", "{method},new,,"])
+  lines = blanks.map(it => "2027-03-01T10:00:00+02:00,2027-03-01T11:00:00+02:00,{it}\n")
+  expect tab.value("Report") == "from,to,method,version,successes,failures\n" + lines.join("")
+
+  tab.click("Add the counts")
+  expect periods(tab) == ["Mon 1 Mar, 10:00–11:00"]
+  expect tab.texts(css("tbody .badge")) == ["Missing data"]
+  paste(tab, monday_hour(10))
+  expect tab.texts(css("tbody .badge")) == ["No stage running"]
+  record(tab, "Start at 2%", at: on_monday(10))
+  expect tab.texts(css("tbody .badge")) == ["Counted"] and advice(tab) == "Widen"
 }
 
 test "wrong counts are corrected by removing their period and pasting it again" {
