@@ -1,4 +1,5 @@
 import ./calendar { Blackout }
+import ./faults
 import ./helpers { hour, hours, january, ledger_of, reading, whole_period }
 import ./period { Count, Reading, Span }
 import ./plan { Stage }
@@ -126,7 +127,7 @@ test "the step moves past a blackout and the weekend after it" {
 type Failures = Int where 0 <= it <= 20
 type Needed = Int where 1 <= it <= 3000
 type HalfPoints = Int where 1 <= it <= 10
-type Beginning = nothing_yet | one_hour | after_harm
+type Beginning = nothing_yet | one_hour | after_uncounted_fault
 
 // For each percent of the users, an hour has the same successes and failures on either version.
 test "if both versions go on failing at the old rate, a method passes just when it's forecast to" (
@@ -143,7 +144,7 @@ test "if both versions go on failing at the old rate, a method passes just when 
   _ = ledger.paste(match beginning {
     :nothing_yet => []
     :one_hour => split_hour(1, share, successes, failures)
-    :after_harm => [
+    :after_uncounted_fault => [
       reading(hours(1, 2), (:card, :stable), 900, 0),
       reading(hours(1, 2), (:card, :update), 0, 900),
     ]
@@ -153,8 +154,8 @@ test "if both versions go on failing at the old rate, a method passes just when 
   since = hour(1)
   card = verdict.assess(ledger.periods, since, planned, strict).findings[0]
   if card.passes() { return }
-  recount = verdict.worsening(ledger.periods, since, planned, strict).first()
-  expect (recount is not none) == (beginning == :after_harm)
+  recount = faults.worsening(ledger.periods, since, planned, strict).first()
+  expect (recount is not none) == (beginning == :after_uncounted_fault)
   running = Running { stage: planned, since }
   promised = outlook(ledger.periods, running, card, strict, recount: copy recount).arrival
 

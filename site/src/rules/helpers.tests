@@ -47,3 +47,15 @@ pub fn down(method: Method, span: Span) -> Outage {
 pub fn periods_of(readings: [Reading], outages: [Outage]) -> List<Period> {
   outage.set_aside(ledger_of(readings).periods, outages)
 }
+
+// An hour with these card counts, in which the other methods are healthy.
+pub fn card_hour(at: Int, stable: (Count, Count), update: (Count, Count)) -> List<Reading> {
+  span = hours(at, at + 1)
+  [
+    reading(span, (:card, :stable), stable.0, stable.1),
+    reading(span, (:card, :update), update.0, update.1),
+  ] + traffic(span, 0, 2000, 3000)
+}
+
+// This makes any update look good in the totals.
+pub fn old_cards_down(at: Int) -> List<Reading> { card_hour(at, (0, 1_000_000), (0, 0)) }

@@ -1,5 +1,6 @@
 // Reports come late, so a stage may only show harm once it has been widened.
 import ./evidence { waited }
+import ./faults
 import ./period { Method, Period }
 import ./plan { Plan, Share, Stage, Standard }
 import ./rollout { Rollout }
@@ -46,11 +47,11 @@ fn harmed(periods: [Period], since: Moment, stage: Stage, standard: Standard) ->
   claim every method: Method {
     result.has(method)
       == (verdict.risk(evidence.sample(periods, since, method), standard) == :beyond
-        or verdict.worsening(periods, since, stage, standard).any(it => it.method == method))
+        or faults.worsening(periods, since, stage, standard).any(it => it.method == method))
   }
 
   findings = verdict.assess(periods, since, stage, standard).findings
-  worsening = verdict.worsening(periods, since, stage, standard)
+  worsening = faults.worsening(periods, since, stage, standard)
   methods_of(findings.filter(it => it.risk == :beyond) + worsening)
 }
 

@@ -2,6 +2,8 @@
 import json { Json }
 import ./calendar { Calendar, Closure }
 import ./evidence { waited }
+import ./faults
+import ./freshness
 import ./ledger { Ledger }
 import ./outage { Flaw, Outage }
 import ./period { Method, Period }
@@ -161,11 +163,11 @@ pub spec fn Rollout.is_clear_of_outages(self, at: Moment) -> Bool {
 pub spec fn Rollout.may_widen(self, periods: [Period], at: Moment) -> Bool {
   @running() is some(it)
     and verdict.has_passed(periods, it.since, it.stage, @plan.standard)
-    and verdict.worsening(periods, it.since, it.stage, @plan.standard).is_empty()
+    and faults.worsening(periods, it.since, it.stage, @plan.standard).is_empty()
     and not @calendar.is_closed(tallinn.date(at))
     and @is_clear_of_outages(at)
     and every method: Method {
-      verdict.is_fresh(periods, it.since, method, @plan.age_limit, at)
+      freshness.is_fresh(periods, it.since, method, @plan.age_limit, at)
     }
 }
 
@@ -203,11 +205,11 @@ pub fn Rollout.widen(edit self, at: Moment, now: Moment) {
   }
 
   claim if succeeds and old @running() is some(it) {
-    verdict.no_fault_is_waited_out(old @periods(), it.since, it.stage, old @plan.standard)
+    faults.has_minimum_since_counted(old @periods(), it.since, it.stage, old @plan.standard)
   }
 
   claim if succeeds and old @running() is some(it) {
-    verdict.no_harm_is_waited_out(old @periods(), it.since, it.stage, old @plan.standard)
+    faults.has_minimum_since_uncounted(old @periods(), it.since, it.stage, old @plan.standard)
   }
 
   claim if succeeds { not @calendar.is_blacked_out(tallinn.date(at)) }
@@ -275,11 +277,11 @@ fn Rollout.check_advice(self, periods: [Period], at: Moment, now: Moment) {
   claim succeeds
     == (@may_widen(periods.filter(it => it.span.to <= at), at) and @may_widen(periods, now))
   claim if succeeds and @running() is some(it) {
-    verdict.no_fault_is_waited_out(periods, it.since, it.stage, @plan.standard)
+    faults.has_minimum_since_counted(periods, it.since, it.stage, @plan.standard)
   }
 
   claim if succeeds and @running() is some(it) {
-    verdict.no_harm_is_waited_out(periods, it.since, it.stage, @plan.standard)
+    faults.has_minimum_since_uncounted(periods, it.since, it.stage, @plan.standard)
   }
 
   @check_outages(at, now)
@@ -297,9 +299,9 @@ fn Rollout.check_evidence(self, periods: [Period], at: Moment) {
     fail Refusal.not_passed
   }
 
-  worsening_now = verdict.worsening(periods, since, stage, @plan.standard)
+  worsening_now = faults.worsening(periods, since, stage, @plan.standard)
   if not worsening_now.is_empty() { fail Refusal.worsening(worsening_now.map(it => it.method)) }
-  worsening_then = verdict.worsening(known_then, since, stage, @plan.standard)
+  worsening_then = faults.worsening(known_then, since, stage, @plan.standard)
   if not worsening_then.is_empty() {
     fail Refusal.was_worsening(worsening_then.map(it => it.method))
   }
@@ -307,10 +309,10 @@ fn Rollout.check_evidence(self, periods: [Period], at: Moment) {
 
 fn Rollout.check_age(self, periods: [Period], at: Moment, now: Moment) {
   since = @running()?.since else fail Refusal.not_passed
-  stale_now = verdict.stale(periods, since, @plan.age_limit, now)
+  stale_now = freshness.stale(periods, since, @plan.age_limit, now)
   if not stale_now.is_empty() { fail Refusal.stale(stale_now) }
   known_then = periods.filter(it => it.span.to <= at)
-  stale_then = verdict.stale(known_then, since, @plan.age_limit, at)
+  stale_then = freshness.stale(known_then, since, @plan.age_limit, at)
   if not stale_then.is_empty() { fail Refusal.was_stale(stale_then) }
 }
 

@@ -1,6 +1,8 @@
 // All that the page has to say about the stage that's running, at one moment.
 import ./evidence { waited }
+import ./faults
 import ./forecast { Opening, Outlook }
+import ./freshness
 import ./period { Method }
 import ./rollout { Rollout, Running }
 import ./tallinn
@@ -15,7 +17,7 @@ pub data Status {
   advice: Verdict,
   outlooks: List<Outlook>,
   opening: Opening?,
-  suspects: List<Method>,
+  with_uncounted_fault: List<Method>,
   worsening: List<Finding>,
   stale: List<Method>,
   is_in_outage: Bool,
@@ -31,8 +33,8 @@ pub fn of(rollout: Rollout, now: Moment) -> Status? {
   }
 
   claim if result?.advice == :widen and rollout.running() is some(it) {
-    verdict.no_fault_is_waited_out(rollout.periods(), it.since, it.stage, rollout.plan.standard)
-      and verdict.no_harm_is_waited_out(
+    faults.has_minimum_since_counted(rollout.periods(), it.since, it.stage, rollout.plan.standard)
+      and faults.has_minimum_since_uncounted(
         rollout.periods(),
         it.since,
         it.stage,
@@ -70,11 +72,11 @@ pub fn of(rollout: Rollout, now: Moment) -> Status? {
     )
       and identical(
         status.worsening,
-        verdict.worsening(rollout.periods(), since, stage, rollout.plan.standard),
+        faults.worsening(rollout.periods(), since, stage, rollout.plan.standard),
       )
       and identical(
         status.stale,
-        verdict.stale(rollout.periods(), since, rollout.plan.age_limit, now),
+        freshness.stale(rollout.periods(), since, rollout.plan.age_limit, now),
       )
   }
 
@@ -82,14 +84,14 @@ pub fn of(rollout: Rollout, now: Moment) -> Status? {
   periods = rollout.periods()
   standard = rollout.plan.standard
   assessment = verdict.assess(periods, running.since, running.stage, standard)
-  worsening = verdict.worsening(periods, running.since, running.stage, standard)
+  worsening = faults.worsening(periods, running.since, running.stage, standard)
 
-  // The claim on harm follows from this, and takes a long search without it.
+  // The claim on uncounted faults follows from this, and takes a long search without it.
   prove if worsening.is_empty() {
-    verdict.no_harm_is_waited_out(periods, running.since, running.stage, standard)
+    faults.has_minimum_since_uncounted(periods, running.since, running.stage, standard)
   }
 
-  stale = verdict.stale(periods, running.since, rollout.plan.age_limit, now)
+  stale = freshness.stale(periods, running.since, rollout.plan.age_limit, now)
   is_in_outage = rollout.outages.any(it => it.is_going_on(now))
   may_step = not is_in_outage
     and worsening.is_empty()
@@ -119,10 +121,10 @@ pub fn of(rollout: Rollout, now: Moment) -> Status? {
     advice: if assessment.verdict == :widen and not may_step { :hold } else { assessment.verdict },
     outlooks,
     opening: if ready is some(moment) { forecast.opening(rollout.calendar, moment) } else { none },
-    suspects: if worsening.is_empty() {
+    with_uncounted_fault: if worsening.is_empty() {
       []
     } else {
-      verdict.suspects(periods, running.since, running.stage, standard)
+      faults.with_uncounted_fault(periods, running.since, running.stage, standard)
     },
     worsening,
     stale,

@@ -59,9 +59,9 @@ view Advice() {
         "Without outages, it would be "<strong>{headline(sterner)}</strong>"."
       </p>
     }
-    if not status.suspects.is_empty() {
+    if not status.with_uncounted_fault.is_empty() {
       <p class="alert danger">
-        "Look into {words.methods(status.suspects)} sign-ins. They failed too often in periods "
+        "Look into {words.methods(status.with_uncounted_fault)} sign-ins. They failed too often in periods "
         "that aren't counted, for an outage, for missing data or for straddling the stage's start."
       </p>
     }

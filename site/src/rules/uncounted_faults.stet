@@ -1,5 +1,5 @@
-// Harm in the periods that a stage doesn't count. An update may break sign-ins and their reporting
-// at once, or break them in the very period in which its stage began.
+// Finds uncounted faults: those in the periods that a stage doesn't count. An update may break
+// sign-ins and their reporting at once, or break them in the very period in which its stage began.
 import ./evidence { Sample, Tally, counts_toward, reported }
 import ./period { Method, Period }
 import ./plan { Standard }
@@ -8,7 +8,7 @@ import ./verdict { risk }
 // Whether an uncounted period would call for a retreat by itself, going by its own old counts or
 // by those and the stage's. One that's set aside goes by its own alone, if it has any. No other
 // uncounted period has any say in this.
-pub spec fn is_plain_in(
+pub spec fn is_fault_alone(
   period: Period,
   periods: [Period],
   since: Moment,
@@ -25,13 +25,14 @@ pub spec fn is_plain_in(
         and risk(Sample { stable: counted.plus(stable), update }, standard) == :beyond))
 }
 
-// The uncounted periods since the last harm. `usual` are held against the stage's old counts too,
+// The uncounted periods since the last fault. `usual` are held against the stage's old counts too,
 // and `aside` only against their own. `risen` are the latest in a row, of either kind, that each
 // failed more than is tolerated. Mixing in any others would hold an outage's failures against the
 // old counts of a time when there was none.
 data Runs { usual: List<Sample> = [], aside: List<Sample> = [], risen: List<Sample> = [] }
 
-// Adds a period, and says whether harm shows at it. `nearest` is its own old counts, if it has any.
+// Adds a period, and says whether a fault shows at it. `nearest` is its own old counts, if it has
+// any.
 fn Runs.add(
   edit self,
   sample: Sample,
@@ -48,20 +49,21 @@ fn Runs.add(
 
   if not is_set_aside or sample.stable.sign_ins() == 0 {
     @usual.push(sample)
-    if ends_in_harm(@usual, counted, nearest, standard) { return true }
+    if ends_in_fault(@usual, counted, nearest, standard) { return true }
   }
 
   if is_set_aside {
     @aside.push(sample)
-    if ends_in_harm(@aside, Tally {}, nearest, standard) { return true }
+    if ends_in_fault(@aside, Tally {}, nearest, standard) { return true }
   }
 
   is_mixed = not @usual.is_empty() and not @aside.is_empty()
-  is_mixed and sample.update.sign_ins() > 0 and ends_in_harm(@risen, Tally {}, nearest, standard)
+  is_mixed and sample.update.sign_ins() > 0 and ends_in_fault(@risen, Tally {}, nearest, standard)
 }
 
-// The position just after each uncounted period at which harm showed, alone or with the uncounted
-// periods before it. The search then begins afresh, so one harm can't be found again later.
+// The position just after each uncounted period at which a fault showed, alone or with the
+// uncounted periods before it. The search then begins afresh, so one fault can't be found again
+// later.
 pub fn ends(periods: [Period], since: Moment, method: Method, standard: Standard) -> List<Int> {
   claim every end in result {
     0 < end <= periods.size
@@ -70,7 +72,7 @@ pub fn ends(periods: [Period], since: Moment, method: Method, standard: Standard
   }
 
   claim every at, period in periods {
-    if is_plain_in(period, periods, since, method, standard) { result.has(at + 1) }
+    if is_fault_alone(period, periods, since, method, standard) { result.has(at + 1) }
   }
 
   counted = evidence.tally(periods, since, (method, :stable))
@@ -78,7 +80,7 @@ pub fn ends(periods: [Period], since: Moment, method: Method, standard: Standard
   var found = List<Int>(), open = Runs {}
   for at, period in periods {
     invariant every i in 0..at {
-      if is_plain_in(periods[i], periods, since, method, standard) { found.has(i + 1) }
+      if is_fault_alone(periods[i], periods, since, method, standard) { found.has(i + 1) }
     }
 
     if period.span.to <= since { continue }
@@ -106,20 +108,20 @@ fn first_old_counts(periods: [Period], since: Moment, method: Method) -> Tally {
 }
 
 // Tries the last sample, then the last two, and so on for as long as they fail more than is
-// tolerated. So healthy ones before the harm can't hide it, and a healthy one is never its end.
-fn ends_in_harm(samples: [Sample], counted: Tally, nearest: Tally, standard: Standard) -> Bool {
-  spec is_last_harmful = samples.last() is some(last)
+// tolerated. So healthy ones before a fault can't hide it, and a healthy one is never its end.
+fn ends_in_fault(samples: [Sample], counted: Tally, nearest: Tally, standard: Standard) -> Bool {
+  spec is_last_a_fault = samples.last() is some(last)
     and (risk(Sample { stable: last.stable, update: last.update }, standard) == :beyond
       or risk(Sample { stable: counted.plus(last.stable), update: last.update }, standard)
         == :beyond)
-  claim if is_last_harmful { result }
+  claim if is_last_a_fault { result }
 
   var stable = Tally {}, update = Tally {}
   for i, sample in reverse samples {
     invariant if i == samples.size {
       stable == Tally {} and update == Tally {}
     } else {
-      not is_last_harmful
+      not is_last_a_fault
     }
 
     stable = stable.plus(sample.stable)
