@@ -37,15 +37,15 @@ pub fn Sample.minus(self, other: Sample) -> Sample {
 
 // A period that straddles the start of a stage is left out, since some of its sign-ins belong to
 // the stage before, and there's no telling which.
-pub fn counts_toward(period: Period, stage_start: Moment, method: Method) -> Bool {
-  claim result == (period.speaks_for(method) and period.span.from >= stage_start)
+pub fn counts_toward(period: Period, since: Moment, method: Method) -> Bool {
+  claim result == (period.speaks_for(method) and period.span.from >= since)
 
-  period.span.from >= stage_start and period.speaks_for(method)
+  period.span.from >= since and period.speaks_for(method)
 }
 
 // The stage's periods that are set aside for a method, whether or not they're complete.
-pub fn set_aside(periods: [Period], stage_start: Moment, method: Method) -> List<Span> {
-  periods.filter(it => it.span.from >= stage_start and it.set_aside.has(method)).map(it => it.span)
+pub fn set_aside(periods: [Period], since: Moment, method: Method) -> List<Span> {
+  periods.filter(it => it.span.from >= since and it.set_aside.has(method)).map(it => it.span)
 }
 
 // What a period says of one cell. A missing count adds nothing.
@@ -54,15 +54,15 @@ pub fn reported(period: Period, cell: Cell) -> Tally {
   Tally { successes: counts.successes, failures: counts.failures }
 }
 
-fn counted(period: Period, stage_start: Moment, cell: Cell) -> Tally {
-  if counts_toward(period, stage_start, cell.0) { reported(period, cell) } else { Tally {} }
+fn counted(period: Period, since: Moment, cell: Cell) -> Tally {
+  if counts_toward(period, since, cell.0) { reported(period, cell) } else { Tally {} }
 }
 
 // The update's attempts in a period, times that period's old failure rate. It's rounded up to a
 // whole part, so that a rise that's exactly at the tolerance is never taken to be over it.
-fn expected_in(period: Period, stage_start: Moment, method: Method) -> i128 {
-  spec old_ones = counted(period, stage_start, (method, :stable))
-  spec attempts = counted(period, stage_start, (method, :update)).sign_ins()
+fn expected_in(period: Period, since: Moment, method: Method) -> i128 {
+  spec old_ones = counted(period, since, (method, :stable))
+  spec attempts = counted(period, since, (method, :update)).sign_ins()
   claim if old_ones.is_silent() {
     result == 0
   } else {
@@ -71,7 +71,7 @@ fn expected_in(period: Period, stage_start: Moment, method: Method) -> i128 {
       < old_ones.sign_ins()
   }
 
-  if not counts_toward(period, stage_start, method) { return 0 }
+  if not counts_toward(period, since, method) { return 0 }
   stable = reported(period, (method, :stable))
   if stable.sign_ins() == 0 { return 0 }
   parts = parts_per_failure * reported(period, (method, :update)).sign_ins() * stable.failures
@@ -80,67 +80,66 @@ fn expected_in(period: Period, stage_start: Moment, method: Method) -> i128 {
 
 // How long a method has waited: its successes on the update, in the stage's complete periods that
 // aren't set aside for it.
-pub spec fn waited(periods: [Period], stage_start: Moment, method: Method) -> Int {
+pub spec fn waited(periods: [Period], since: Moment, method: Method) -> Int {
   periods.sum(period => match period.cells.get((method, :update)) {
-    some(counts) if period.speaks_for(method) and period.span.from >= stage_start =>
-      counts.successes
+    some(counts) if period.speaks_for(method) and period.span.from >= since => counts.successes
     else => 0
   })
 }
 
-pub proof fn a_wait_needs_a_success(periods: [Period], stage_start: Moment, method: Method) {
-  claim if waited(periods, stage_start, method) > 0 {
+pub proof fn a_wait_needs_a_success(periods: [Period], since: Moment, method: Method) {
+  claim if waited(periods, since, method) > 0 {
     any period in periods { reported(period, (method, :update)).successes > 0 }
   }
 
   if periods.size > 0 {
-    a_wait_needs_a_success(periods[..periods.size - 1], stage_start, method)
+    a_wait_needs_a_success(periods[..periods.size - 1], since, method)
   }
 }
 
 // Whether a tally has all of a cell's counts from the stage's counted periods, and no others.
-spec fn Tally.is_total_of(self, periods: [Period], stage_start: Moment, cell: Cell) -> Bool {
-  whole = periods.filter(it => it.speaks_for(cell.0) and it.span.from >= stage_start)
+spec fn Tally.is_total_of(self, periods: [Period], since: Moment, cell: Cell) -> Bool {
+  whole = periods.filter(it => it.speaks_for(cell.0) and it.span.from >= since)
   @successes == whole.sum(it => it.cells.get(cell)?.successes else 0)
     and @failures == whole.sum(it => it.cells.get(cell)?.failures else 0)
 }
 
-pub fn tally(periods: [Period], stage_start: Moment, cell: Cell) -> Tally {
+pub fn tally(periods: [Period], since: Moment, cell: Cell) -> Tally {
   Tally {
-    successes: periods.sum(period => counted(period, stage_start, cell).successes),
-    failures: periods.sum(period => counted(period, stage_start, cell).failures),
+    successes: periods.sum(period => counted(period, since, cell).successes),
+    failures: periods.sum(period => counted(period, since, cell).failures),
   }
 }
 
-pub fn sample(periods: [Period], stage_start: Moment, method: Method) -> Sample {
-  claim result.update.successes == waited(periods, stage_start, method)
-  claim result.stable.is_total_of(periods, stage_start, (method, :stable))
-  claim result.update.is_total_of(periods, stage_start, (method, :update))
-  claim result.expected == periods.sum(it => expected_in(it, stage_start, method))
+pub fn sample(periods: [Period], since: Moment, method: Method) -> Sample {
+  claim result.update.successes == waited(periods, since, method)
+  claim result.stable.is_total_of(periods, since, (method, :stable))
+  claim result.update.is_total_of(periods, since, (method, :update))
+  claim result.expected == periods.sum(it => expected_in(it, since, method))
 
   Sample {
-    stable: tally(periods, stage_start, (method, :stable)),
-    update: tally(periods, stage_start, (method, :update)),
-    expected: periods.sum(it => expected_in(it, stage_start, method)),
+    stable: tally(periods, since, (method, :stable)),
+    update: tally(periods, since, (method, :update)),
+    expected: periods.sum(it => expected_in(it, since, method)),
   }
 }
 
 // The sample before each period, and after the last. Any run's sample is then one subtraction.
-pub fn running_totals(periods: [Period], stage_start: Moment, method: Method) -> List<Sample> {
+pub fn running_totals(periods: [Period], since: Moment, method: Method) -> List<Sample> {
   claim result.size == periods.size + 1
   claim every end in 0..=periods.size {
     every start in 0..=end {
-      result[end].minus(result[start]) == sample(periods[start..end], stage_start, method)
+      result[end].minus(result[start]) == sample(periods[start..end], since, method)
     }
   }
 
   claim every end, total in result {
-    total.update.successes == waited(periods[..end], stage_start, method)
+    total.update.successes == waited(periods[..end], since, method)
   }
 
-  stable = running_tallies(periods, stage_start, (method, :stable))
-  update = running_tallies(periods, stage_start, (method, :update))
-  expected = running_expected(periods, stage_start, method)
+  stable = running_tallies(periods, since, (method, :stable))
+  update = running_tallies(periods, since, (method, :update))
+  expected = running_expected(periods, since, method)
   List.filled_by(stable.size, i => Sample {
     stable: stable[i],
     update: update[i],
@@ -148,45 +147,41 @@ pub fn running_totals(periods: [Period], stage_start: Moment, method: Method) ->
   })
 }
 
-fn running_expected(periods: [Period], stage_start: Moment, method: Method) -> List<i128> {
+fn running_expected(periods: [Period], since: Moment, method: Method) -> List<i128> {
   claim result.size == periods.size + 1
   claim every end in 0..=periods.size {
     every start in 0..=end {
-      result[end] - result[start]
-        == periods[start..end].sum(it => expected_in(it, stage_start, method))
+      result[end] - result[start] == periods[start..end].sum(it => expected_in(it, since, method))
     }
   }
 
   var totals: List<i128> = [0]
-  for i, period in periods {
-    totals.push(totals[i] + expected_in(period, stage_start, method))
-  }
+  for i, period in periods { totals.push(totals[i] + expected_in(period, since, method)) }
 
   totals
 }
 
-fn running_tallies(periods: [Period], stage_start: Moment, cell: Cell) -> List<Tally> {
+fn running_tallies(periods: [Period], since: Moment, cell: Cell) -> List<Tally> {
   claim result.size == periods.size + 1
   claim every end in 0..=periods.size {
     every start in 0..=end {
-      result[end].minus(result[start]) == tally(periods[start..end], stage_start, cell)
+      result[end].minus(result[start]) == tally(periods[start..end], since, cell)
     }
   }
 
   claim every end, total in result {
-    total.successes == periods[..end].sum(it => counted(it, stage_start, cell).successes)
+    total.successes == periods[..end].sum(it => counted(it, since, cell).successes)
   }
 
   var totals: List<Tally> = [Tally {}]
   for i, period in periods {
     invariant totals.size == i + 1
     invariant every end in 0..=i {
-      totals[end].successes == periods[..end].sum(it => counted(it, stage_start, cell).successes)
-        and totals[end].failures
-          == periods[..end].sum(it => counted(it, stage_start, cell).failures)
+      totals[end].successes == periods[..end].sum(it => counted(it, since, cell).successes)
+        and totals[end].failures == periods[..end].sum(it => counted(it, since, cell).failures)
     }
 
-    totals.push(totals[i].plus(counted(period, stage_start, cell)))
+    totals.push(totals[i].plus(counted(period, since, cell)))
   }
 
   totals
@@ -197,13 +192,12 @@ pub proof fn missing_data_adds_nothing(
   earlier: [Period],
   gappy: Period,
   later: [Period],
-  stage_start: Moment,
+  since: Moment,
   method: Method,
 ) {
   require any cell: Cell { not gappy.cells.has(cell) }
   require earlier.size + later.size < Size.max_items()
-  claim sample(earlier + [gappy] + later, stage_start, method)
-    == sample(earlier + later, stage_start, method)
+  claim sample(earlier + [gappy] + later, since, method) == sample(earlier + later, since, method)
 }
 
 // Wherever a period that's set aside falls, that method's evidence is the same as without it.
@@ -211,13 +205,12 @@ pub proof fn set_aside_adds_nothing(
   earlier: [Period],
   aside: Period,
   later: [Period],
-  stage_start: Moment,
+  since: Moment,
   method: Method,
 ) {
   require aside.set_aside.has(method)
   require earlier.size + later.size < Size.max_items()
-  claim sample(earlier + [aside] + later, stage_start, method)
-    == sample(earlier + later, stage_start, method)
+  claim sample(earlier + [aside] + later, since, method) == sample(earlier + later, since, method)
 }
 
 // A method's evidence depends on no outages but those that name it.
@@ -225,25 +218,20 @@ pub proof fn other_outages_change_nothing(
   periods: [Period],
   these: [Outage],
   those: [Outage],
-  stage_start: Moment,
+  since: Moment,
   method: Method,
 ) {
   require every it in these { those.has(it) or not it.methods.has(method) }
   require every it in those { these.has(it) or not it.methods.has(method) }
-  claim sample(outage.set_aside(periods, these), stage_start, method)
-    == sample(outage.set_aside(periods, those), stage_start, method)
+  claim sample(outage.set_aside(periods, these), since, method)
+    == sample(outage.set_aside(periods, those), since, method)
 
   spec a = outage.set_aside(periods, these)
   spec b = outage.set_aside(periods, those)
-  same_marks_give_the_same_sample(a, b, stage_start, method)
+  same_marks_give_the_same_sample(a, b, since, method)
 }
 
-proof fn same_marks_give_the_same_sample(
-  a: [Period],
-  b: [Period],
-  stage_start: Moment,
-  method: Method,
-) {
+proof fn same_marks_give_the_same_sample(a: [Period], b: [Period], since: Moment, method: Method) {
   require a.size == b.size
   require every i in 0..a.size {
     a[i].span == b[i].span
@@ -251,24 +239,23 @@ proof fn same_marks_give_the_same_sample(
       and a[i].set_aside.has(method) == b[i].set_aside.has(method)
   }
 
-  claim tally(a, stage_start, (method, :stable)) == tally(b, stage_start, (method, :stable))
-  claim tally(a, stage_start, (method, :update)) == tally(b, stage_start, (method, :update))
-  claim a.sum(it => expected_in(it, stage_start, method))
-    == b.sum(it => expected_in(it, stage_start, method))
+  claim tally(a, since, (method, :stable)) == tally(b, since, (method, :stable))
+  claim tally(a, since, (method, :update)) == tally(b, since, (method, :update))
+  claim a.sum(it => expected_in(it, since, method)) == b.sum(it => expected_in(it, since, method))
 
   prove every i in 0..a.size {
-    counted(a[i], stage_start, (method, :stable)) == counted(b[i], stage_start, (method, :stable))
+    counted(a[i], since, (method, :stable)) == counted(b[i], since, (method, :stable))
   }
 
   prove every i in 0..a.size {
-    counted(a[i], stage_start, (method, :update)) == counted(b[i], stage_start, (method, :update))
+    counted(a[i], since, (method, :update)) == counted(b[i], since, (method, :update))
   }
 
   prove every i in 0..a.size {
-    expected_in(a[i], stage_start, method) == expected_in(b[i], stage_start, method)
+    expected_in(a[i], since, method) == expected_in(b[i], since, method)
   }
 
   if a.size > 0 {
-    same_marks_give_the_same_sample(a[..a.size - 1], b[..a.size - 1], stage_start, method)
+    same_marks_give_the_same_sample(a[..a.size - 1], b[..a.size - 1], since, method)
   }
 }

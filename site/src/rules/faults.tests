@@ -3,10 +3,13 @@ import ./helpers {
   whole_period,
 }
 import ./outage { Outage }
-import ./period { Count, Reading }
+import ./period { Count, Period, Reading }
+import ./plan { Stage, Standard }
 
 const stage = Stage { share: 10, card: 1000, phone: 2000, app: 3000 }
 const standard = Standard { tolerance: 1, confidence: :ninety_five }
+
+fn trial_of(periods: [Period]) -> Trial { Trial { periods, since: hour(0), stage, standard } }
 
 test "an outage on the old version doesn't clear a fault" {
   failures = each(0, 12)
@@ -15,13 +18,14 @@ test "an outage on the old version doesn't clear a fault" {
 }
 
 fn warned_of(readings: [Reading], since: Int = 0) -> List<Method> {
-  with_uncounted_fault(ledger_of(readings).periods, hour(since), stage, standard)
+  periods = ledger_of(readings).periods
+  with_uncounted_fault(Trial { periods, since: hour(since), stage, standard })
 }
 
 test "failures in an incomplete period are a fault, but never call for a retreat" {
   healthy = traffic(hours(0, 1), 1000, 2000, 3000)
   readings = healthy + [reading(hours(1, 2), (:phone, :update), 100, 400)]
-  expect verdict.assess(ledger_of(readings).periods, hour(0), stage, standard).verdict == :widen
+  expect verdict.assess(trial_of(ledger_of(readings).periods)).verdict == :widen
   expect warned_of(readings) == [:phone] and worsening_in(readings) == [:phone]
   expect warned_of(healthy[1..]) == []
 }
@@ -113,7 +117,7 @@ test "no healthy hours before it, whole or not, hide harm in an incomplete perio
 }
 
 fn worsening_in(readings: [Reading]) -> List<Method> {
-  worsening(ledger_of(readings).periods, hour(0), stage, standard).map(it => it.method)
+  worsening(trial_of(ledger_of(readings).periods)).map(it => it.method)
 }
 
 fn quiet(from: Int, to: Int) -> List<Reading> { traffic(hours(from, to), 10, 10, 10) }
@@ -174,13 +178,13 @@ test "a period that's set aside doesn't clear a fault of either kind" {
   earlier = if each(true, false) { uncounted_fault(0) } else { fault(hours(0, 1), :card) }
   method = each(Method.card, Method.phone)
   periods = periods_of(earlier + traffic(hours(5, 8), 1000, 0, 0), [down(method, hours(5, 6))])
-  expect worsening(periods, hour(0), stage, standard).is_empty() == (method == :phone)
+  expect worsening(trial_of(periods)).is_empty() == (method == :phone)
 }
 
 // The methods that are warned of when card is set aside in these hours.
 fn warned_of_with(readings: [Reading], set_aside: [Int]) -> List<Method> {
   outages = set_aside.map(it => down(:card, hours(it, it + 1)))
-  with_uncounted_fault(periods_of(enough_cards(0) + readings, outages), hour(0), stage, standard)
+  with_uncounted_fault(trial_of(periods_of(enough_cards(0) + readings, outages)))
 }
 
 fn both_down(at: Int) -> List<Reading> { card_hour(at, (1000, 9000), (300, 2700)) }
@@ -224,5 +228,5 @@ test "no other periods that are set aside hide harm in one" (
 
   periods =
     periods_of(enough_cards(0) + readings, [Outage { ..down(:card, hours(1, 2)), to: none }])
-  expect with_uncounted_fault(periods, hour(0), stage, standard) == [:card]
+  expect with_uncounted_fault(trial_of(periods)) == [:card]
 }

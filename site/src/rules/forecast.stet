@@ -7,9 +7,9 @@ import ./intervals
 import ./outage { Outage }
 import ./period { Method, Period, Span }
 import ./plan { Share, Standard }
-import ./rollout { Running }
 import ./tallinn
 import ./traffic { Pattern }
+import ./trial { Trial }
 import ./verdict { Finding, fewest_failures_to_retreat }
 
 pub const horizon_days = 90
@@ -162,17 +162,16 @@ fn settles(sample: Sample, standard: Standard, sign_ins: Int) -> Bool {
 
 // While the method is worsening, `recount` is the finding on its sign-ins since the fault.
 pub fn outlook(
-  periods: [Period],
-  running: Running,
+  trial: Trial,
   finding: Finding,
-  standard: Standard,
   recount: Finding? = none,
   is_stale: Bool = false,
   outages: [Outage] = [],
 ) -> Outlook {
+  Trial { periods, since, stage, standard } = trial
   method = finding.method
   pattern = traffic.learn(periods, method)
-  usual = usual_sample(pattern.stable, running.stage.share)
+  usual = usual_sample(pattern.stable, stage.share)
   (awaited, aim) = if recount is some(it) and finding.risk != :beyond {
     (it, goal_after_fault(finding, it, standard, usual))
   } else if is_stale and finding.passes() {
@@ -192,7 +191,7 @@ pub fn outlook(
     :reached | :too_close => return Outlook { method, goal: aim }
   }
 
-  planned = F64(running.stage.share) / 100.0
+  planned = F64(stage.share) / 100.0
   pace = Pace {
     share: real_share(awaited.sample, planned)
       else real_share(finding.sample, planned)
@@ -201,11 +200,11 @@ pub fn outlook(
   }
 
   start = Point {
-    at: reported_until(periods, running.since),
+    at: reported_until(periods, since),
     sign_ins: F64(finding.sample.update.successes),
   }
 
-  coming = schedule(periods, running.since)
+  coming = schedule(periods, since)
   idle = outages.filter(it => it.methods.has(method)).filter_map(it => coming.set_aside_by(it))
   (path, arrival) = project(pattern, pace, coming, idle, start, need)
   Outlook { method, goal: aim, path, arrival, is_rough: not pattern.has_seen_every_hour() }

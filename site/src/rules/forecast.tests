@@ -1,6 +1,7 @@
 import ./calendar { Blackout }
 import ./faults
 import ./helpers { hour, hours, january, ledger_of, reading, whole_period }
+import ./ledger { Ledger }
 import ./period { Count, Reading, Span }
 import ./plan { Stage }
 
@@ -9,9 +10,8 @@ const standard = Standard { tolerance: 1.0, confidence: :ninety_five }
 
 fn outlooks(readings: [Reading], since: Int) -> List<Outlook> {
   periods = ledger_of(readings).periods
-  running = Running { stage, since: hour(since) }
-  findings = verdict.assess(periods, running.since, stage, standard).findings
-  findings.map(finding => outlook(periods, running, finding, standard))
+  trial = Trial { periods, since: hour(since), stage, standard }
+  verdict.assess(trial).findings.map(finding => outlook(trial, finding))
 }
 
 // The card's goal with these counts on the update, when the old version has never failed.
@@ -44,8 +44,8 @@ test "the wait is for successes, whether the failures were seen in the stage or 
   since = each(0, 1)
   old_card = reading(hours(0, 1), (:card, :stable), 720, 180)
   periods = ledger_of([old_card] + whole_period(hours(0, 1), 80, 20)).periods
-  card = verdict.assess(periods, hour(since), stage, loose).findings[0]
-  found = outlook(periods, Running { stage, since: hour(since) }, card, loose)
+  trial = Trial { periods, since: hour(since), stage, standard: loose }
+  found = outlook(trial, verdict.assess(trial).findings[0])
   expect found.arrival == hour(since + 13) and found.path.last()?.sign_ins == 1040.0
 }
 
@@ -100,16 +100,26 @@ test "with steady traffic, the forecast is the end of the period with which the 
     end += 1m * minutes
   }
 
-  card = verdict.assess(ledger.periods, since, stage, standard).findings[0]
+  trial = Trial { periods: ledger.periods, since, stage, standard }
+  card = verdict.assess(trial).findings[0]
   if card.passes() { return }
-  promised = outlook(ledger.periods, Running { stage, since }, card, standard).arrival
+  promised = outlook(trial, card).arrival
 
-  while end < since or verdict.assess(ledger.periods, since, stage, standard).verdict != :widen {
+  while end < since or assessed(ledger, since, stage, standard).verdict != :widen {
     _ = ledger.paste(steady(Span { from: end, to: end + 1m * length }, sign_ins))
     end += 1m * length
   }
 
   expect promised == end
+}
+
+fn assessed(
+  ledger: Ledger,
+  since: Moment,
+  planned: Stage,
+  held_to: Standard,
+) -> verdict.Assessment {
+  verdict.assess(Trial { periods: ledger.periods, since, stage: planned, standard: held_to })
 }
 
 fn steady(span: Span, sign_ins: Int) -> List<Reading> {
@@ -152,14 +162,14 @@ test "if both versions go on failing at the old rate, a method passes just when 
 
   var end = ledger.periods.size
   since = hour(1)
-  card = verdict.assess(ledger.periods, since, planned, strict).findings[0]
+  trial = Trial { periods: ledger.periods, since, stage: planned, standard: strict }
+  card = verdict.assess(trial).findings[0]
   if card.passes() { return }
-  recount = faults.worsening(ledger.periods, since, planned, strict).first()
+  recount = faults.worsening(trial).first()
   expect (recount is not none) == (beginning == :after_uncounted_fault)
-  running = Running { stage: planned, since }
-  promised = outlook(ledger.periods, running, card, strict, recount: copy recount).arrival
+  promised = outlook(trial, card, recount: copy recount).arrival
 
-  while not verdict.assess(ledger.periods, since, planned, strict).findings[0].passes() {
+  while not assessed(ledger, since, planned, strict).findings[0].passes() {
     _ = ledger.paste(split_hour(end, share, successes, failures))
     end += 1
   }
@@ -183,10 +193,10 @@ test "an interval that's inside the tolerance already adds nothing to the goal" 
     [reading(hours(0, 1), (:card, :update), successes, failures)]
       + whole_period(hours(0, 1), 9000, 100 * old_failures)
   ).periods
-  card = verdict.assess(periods, hour(0), stage, standard).findings[0]
+  trial = Trial { periods, since: hour(0), stage, standard }
+  card = verdict.assess(trial).findings[0]
   if not verdict.is_within_both_ways(card.sample, standard) { return }
-  expect outlook(periods, Running { stage, since: hour(0) }, card, standard).goal
-    == :pass(stage.card + failures)
+  expect outlook(trial, card).goal == :pass(stage.card + failures)
 }
 
 // The interval at 5% on both versions, with a tenth on the update, was worked out separately.

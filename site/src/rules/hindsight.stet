@@ -1,9 +1,10 @@
 // Reports come late, so a stage may only show harm once it has been widened.
 import ./evidence { waited }
 import ./faults
-import ./period { Method, Period }
-import ./plan { Plan, Share, Stage, Standard }
-import ./rollout { Rollout }
+import ./period { Method, ended_by }
+import ./plan { Plan, Share, Stage }
+import ./rollout { Rollout, Running }
+import ./trial { Trial }
 import ./verdict { Finding }
 
 pub data Warning { share: Share, methods: List<Method> }
@@ -37,21 +38,22 @@ fn widened_stage(rollout: Rollout) -> Past? {
   if ended.to == :nobody { none } else { Past { share, since: began.at, until: ended.at } }
 }
 
-// The stage's periods are those that had ended by the widening, whenever they were pasted.
 fn harmed_in(rollout: Rollout, past: Past) -> List<Method> {
-  periods = rollout.periods().filter(it => it.span.to <= past.until)
-  harmed(periods, past.since, minimums_for(past.share, rollout.plan), rollout.plan.standard)
+  periods = ended_by(rollout.periods(), past.until)
+  stage = minimums_for(past.share, rollout.plan)
+  harmed(Trial { periods, since: past.since, stage, standard: rollout.plan.standard })
 }
 
-fn harmed(periods: [Period], since: Moment, stage: Stage, standard: Standard) -> List<Method> {
+// A method is harmed if its totals call for a retreat, or it has a fault that isn't cleared.
+fn harmed(trial: Trial) -> List<Method> {
   claim every method: Method {
     result.has(method)
-      == (verdict.risk(evidence.sample(periods, since, method), standard) == :beyond
-        or faults.worsening(periods, since, stage, standard).any(it => it.method == method))
+      == (verdict.risk(trial.sample(method), trial.standard) == :beyond
+        or faults.worsening(trial).any(it => it.method == method))
   }
 
-  findings = verdict.assess(periods, since, stage, standard).findings
-  worsening = faults.worsening(periods, since, stage, standard)
+  findings = verdict.assess(trial).findings
+  worsening = faults.worsening(trial)
   methods_of(findings.filter(it => it.risk == :beyond) + worsening)
 }
 
@@ -79,7 +81,8 @@ fn has_passed_running_stage(rollout: Rollout, method: Method) -> Bool {
         rollout.plan.standard,
       ))
 
-  running = rollout.running() else return false
-  verdict.assess(rollout.periods(), running.since, running.stage, rollout.plan.standard).findings
-    .any(it => it.method == method and it.passes())
+  Running { stage, since } = rollout.running() else return false
+  periods = rollout.periods()
+  trial = Trial { periods, since, stage, standard: rollout.plan.standard }
+  verdict.assess(trial).findings.any(it => it.method == method and it.passes())
 }

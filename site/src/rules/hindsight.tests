@@ -1,6 +1,6 @@
 import ./helpers { fault, hour, hours, reading, traffic }
 import ./period { Reading }
-import ./plan { usual_plan }
+import ./plan { Standard, usual_plan }
 
 // The 2% stage passes in its first hour, and is widened at 10:00. Then these are pasted.
 fn widened(late: [Reading]) -> Rollout {

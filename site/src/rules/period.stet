@@ -77,5 +77,10 @@ pub fn Period.speaks_for(self, method: Method) -> Bool {
   not @set_aside.has(method) and @is_complete()
 }
 
+// The periods that had ended by a moment, whenever they were pasted.
+pub fn ended_by(periods: [Period], at: Moment) -> List<Period> {
+  periods.filter(it => it.span.to <= at)
+}
+
 // One line of a report. It has no counts if they were left blank.
 pub data Reading { span: Span, cell: Cell, counts: Counts? }

@@ -1,9 +1,7 @@
 import ./verdict { Verdict }
 
 fn verdict_of(practice: Practice) -> Verdict? {
-  running = try practice.rollout.running()
-  standard = practice.rollout.plan.standard
-  verdict.assess(practice.rollout.ledger.periods, running.since, running.stage, standard).verdict
+  verdict.assess(try practice.rollout.trial(practice.rollout.ledger.periods)).verdict
 }
 
 test "the example holds after its quiet night, and passes after a working day" {

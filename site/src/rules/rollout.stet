@@ -6,9 +6,10 @@ import ./faults
 import ./freshness
 import ./ledger { Ledger }
 import ./outage { Flaw, Outage }
-import ./period { Method, Period }
+import ./period { Method, Period, ended_by }
 import ./plan { Plan, Share, Stage, usual_plan }
 import ./tallinn
+import ./trial { Trial }
 import ./verdict
 
 // Who has the update.
@@ -124,6 +125,18 @@ pub fn Rollout.running(self) -> Running? {
   Running { stage, since: step.at }
 }
 
+// The running stage, to be judged on these periods.
+pub fn Rollout.trial(self, periods: [Period]) -> Trial? {
+  claim if @running() is some(it) {
+    identical(result, Trial { periods, since: it.since, stage: it.stage, standard: @plan.standard })
+  } else {
+    result is none
+  }
+
+  Running { stage, since } = try @running()
+  Trial { periods, since, stage, standard: @plan.standard }
+}
+
 // Who would have the update after one more step forward.
 pub fn Rollout.next_audience(self) -> Audience {
   claim @audience() == :everyone or result.percent() > @audience().percent()
@@ -161,14 +174,12 @@ pub spec fn Rollout.is_clear_of_outages(self, at: Moment) -> Bool {
 // Whether the running stage may be widened at a moment, going by these periods. The board's
 // advice and `widen` both claim to follow this, so they can't disagree.
 pub spec fn Rollout.may_widen(self, periods: [Period], at: Moment) -> Bool {
-  @running() is some(it)
-    and verdict.has_passed(periods, it.since, it.stage, @plan.standard)
-    and faults.worsening(periods, it.since, it.stage, @plan.standard).is_empty()
+  @trial(periods) is some(it)
+    and verdict.has_passed(it)
+    and faults.worsening(it).is_empty()
     and not @calendar.is_closed(tallinn.date(at))
     and @is_clear_of_outages(at)
-    and every method: Method {
-      freshness.is_fresh(periods, it.since, method, @plan.age_limit, at)
-    }
+    and every method: Method { freshness.is_fresh(it, method, @plan.age_limit, at) }
 }
 
 // Begins the first stage, either for the first time or after a retreat.
@@ -204,14 +215,7 @@ pub fn Rollout.widen(edit self, at: Moment, now: Moment) {
     }
   }
 
-  claim if succeeds and old @running() is some(it) {
-    faults.has_minimum_since_counted(old @periods(), it.since, it.stage, old @plan.standard)
-  }
-
-  claim if succeeds and old @running() is some(it) {
-    faults.has_minimum_since_uncounted(old @periods(), it.since, it.stage, old @plan.standard)
-  }
-
+  claim if succeeds and old @trial(@periods()) is some(it) { faults.has_minimum_since_faults(it) }
   claim if succeeds { not @calendar.is_blacked_out(tallinn.date(at)) }
   claim if succeeds { @is_clear_of_outages(at) and @is_clear_of_outages(now) }
   claim if succeeds {
@@ -276,43 +280,35 @@ pub fn Rollout.replan(edit self, revised: Plan) {
 fn Rollout.check_advice(self, periods: [Period], at: Moment, now: Moment) {
   claim succeeds
     == (@may_widen(periods.filter(it => it.span.to <= at), at) and @may_widen(periods, now))
-  claim if succeeds and @running() is some(it) {
-    faults.has_minimum_since_counted(periods, it.since, it.stage, @plan.standard)
-  }
-
-  claim if succeeds and @running() is some(it) {
-    faults.has_minimum_since_uncounted(periods, it.since, it.stage, @plan.standard)
-  }
+  claim if succeeds and @trial(periods) is some(it) { faults.has_minimum_since_faults(it) }
 
   @check_outages(at, now)
-  @check_evidence(periods, at)
+  known_now = @trial(periods) else fail Refusal.not_passed
+  ended = ended_by(periods, at)
+  known_then = Trial { ..known_now, periods: ended }
+  check_evidence(known_then, known_now)
   @check_day(at)
   if @calendar.closure(tallinn.date(now)) is some(closure) { fail Refusal.closed_today(closure) }
-  @check_age(periods, at, now)
+  @check_age(known_then, known_now, at, now)
 }
 
-fn Rollout.check_evidence(self, periods: [Period], at: Moment) {
-  Running { stage, since } = @running() else fail Refusal.not_passed
-  known_then = periods.filter(it => it.span.to <= at)
-  if verdict.assess(known_then, since, stage, @plan.standard).verdict != :widen
-      or verdict.assess(periods, since, stage, @plan.standard).verdict != :widen {
+fn check_evidence(known_then: Trial, known_now: Trial) {
+  if verdict.assess(known_then).verdict != :widen or verdict.assess(known_now).verdict != :widen {
     fail Refusal.not_passed
   }
 
-  worsening_now = faults.worsening(periods, since, stage, @plan.standard)
+  worsening_now = faults.worsening(known_now)
   if not worsening_now.is_empty() { fail Refusal.worsening(worsening_now.map(it => it.method)) }
-  worsening_then = faults.worsening(known_then, since, stage, @plan.standard)
+  worsening_then = faults.worsening(known_then)
   if not worsening_then.is_empty() {
     fail Refusal.was_worsening(worsening_then.map(it => it.method))
   }
 }
 
-fn Rollout.check_age(self, periods: [Period], at: Moment, now: Moment) {
-  since = @running()?.since else fail Refusal.not_passed
-  stale_now = freshness.stale(periods, since, @plan.age_limit, now)
+fn Rollout.check_age(self, known_then: Trial, known_now: Trial, at: Moment, now: Moment) {
+  stale_now = freshness.stale(known_now, @plan.age_limit, now)
   if not stale_now.is_empty() { fail Refusal.stale(stale_now) }
-  known_then = periods.filter(it => it.span.to <= at)
-  stale_then = freshness.stale(known_then, since, @plan.age_limit, at)
+  stale_then = freshness.stale(known_then, @plan.age_limit, at)
   if not stale_then.is_empty() { fail Refusal.was_stale(stale_then) }
 }
 

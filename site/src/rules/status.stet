@@ -32,14 +32,8 @@ pub fn of(rollout: Rollout, now: Moment) -> Status? {
     }
   }
 
-  claim if result?.advice == :widen and rollout.running() is some(it) {
-    faults.has_minimum_since_counted(rollout.periods(), it.since, it.stage, rollout.plan.standard)
-      and faults.has_minimum_since_uncounted(
-        rollout.periods(),
-        it.since,
-        it.stage,
-        rollout.plan.standard,
-      )
+  claim if result?.advice == :widen and rollout.trial(rollout.periods()) is some(it) {
+    faults.has_minimum_since_faults(it)
   }
 
   // It says Widen whenever it should, and never while a method is unclear, worsening or stale.
@@ -64,34 +58,18 @@ pub fn of(rollout: Rollout, now: Moment) -> Status? {
   }
 
   // The reasons that it gives are the ones that it went by.
-  claim if result is some(status) {
-    Running { stage, since } = status.running
-    identical(
-      status.assessment,
-      verdict.assess(rollout.periods(), since, stage, rollout.plan.standard),
-    )
-      and identical(
-        status.worsening,
-        faults.worsening(rollout.periods(), since, stage, rollout.plan.standard),
-      )
-      and identical(
-        status.stale,
-        freshness.stale(rollout.periods(), since, rollout.plan.age_limit, now),
-      )
+  claim if result is some(status) and rollout.trial(rollout.periods()) is some(it) {
+    identical(status.assessment, verdict.assess(it))
+      and identical(status.worsening, faults.worsening(it))
+      and identical(status.stale, freshness.stale(it, rollout.plan.age_limit, now))
   }
 
   running = try rollout.running()
   periods = rollout.periods()
-  standard = rollout.plan.standard
-  assessment = verdict.assess(periods, running.since, running.stage, standard)
-  worsening = faults.worsening(periods, running.since, running.stage, standard)
-
-  // The claim on uncounted faults follows from this, and takes a long search without it.
-  prove if worsening.is_empty() {
-    faults.has_minimum_since_uncounted(periods, running.since, running.stage, standard)
-  }
-
-  stale = freshness.stale(periods, running.since, rollout.plan.age_limit, now)
+  trial = try rollout.trial(periods)
+  assessment = verdict.assess(trial)
+  worsening = faults.worsening(trial)
+  stale = freshness.stale(trial, rollout.plan.age_limit, now)
   is_in_outage = rollout.outages.any(it => it.is_going_on(now))
   may_step = not is_in_outage
     and worsening.is_empty()
@@ -100,10 +78,8 @@ pub fn of(rollout: Rollout, now: Moment) -> Status? {
   outlooks = assessment.findings.map(it => {
     recount = worsening.first_where(other => other.method == it.method)
     found = forecast.outlook(
-      periods,
-      running,
+      trial,
       it,
-      standard,
       recount: recount,
       is_stale: stale.has(it.method),
       outages: rollout.outages,
@@ -124,7 +100,7 @@ pub fn of(rollout: Rollout, now: Moment) -> Status? {
     with_uncounted_fault: if worsening.is_empty() {
       []
     } else {
-      faults.with_uncounted_fault(periods, running.since, running.stage, standard)
+      faults.with_uncounted_fault(trial)
     },
     worsening,
     stale,

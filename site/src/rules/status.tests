@@ -3,6 +3,7 @@ import ./calendar { Blackout }
 import ./helpers { down, fault, hour, hours, january, reading, traffic }
 import ./period { Reading, Span }
 import ./plan { Plan, usual_plan }
+import ./trial { Trial }
 
 test "a stage that has passed holds for as long as a blackout lasts" {
   var passed = Rollout("4.2")
@@ -88,6 +89,12 @@ test "a worsening method gets no date if its sign-ins since the fault won't pass
   expect status.outlooks[1].goal is :retreat(_) and status.opening is none
 }
 
+fn has_card_passed(rollout: Rollout) -> Bool {
+  (stage, standard) = (usual_plan.stages[1], usual_plan.standard)
+  periods = rollout.periods()
+  verdict.assess(Trial { periods, since: hour(0), stage, standard }).findings[0].passes()
+}
+
 type Minutes = Int where 10 <= it <= 300
 
 // One period of the 10% stage has been pasted, and the outages are in those that haven't.
@@ -106,9 +113,8 @@ test "the forecast allows for coming periods that will be set aside" (
     now = max(now, from + 1m * lasting)
   }
 
-  (stage, standard) = (usual_plan.stages[1], usual_plan.standard)
   promised = of(running, now)?.outlooks[0].arrival
-  while not verdict.assess(running.periods(), hour(0), stage, standard).findings[0].passes() {
+  while not has_card_passed(running) {
     _ = running.ledger.paste(traffic(Span { from: end, to: end + 1m * length }, 700, 9000, 9000))
     end += 1m * length
   }

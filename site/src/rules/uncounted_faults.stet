@@ -3,26 +3,21 @@
 import ./evidence { Sample, Tally, counts_toward, reported }
 import ./period { Method, Period }
 import ./plan { Standard }
+import ./trial { Trial }
 import ./verdict { risk }
 
 // Whether an uncounted period would call for a retreat by itself, going by its own old counts or
 // by those and the stage's. One that's set aside goes by its own alone, if it has any. No other
 // uncounted period has any say in this.
-pub spec fn is_fault_alone(
-  period: Period,
-  periods: [Period],
-  since: Moment,
-  method: Method,
-  standard: Standard,
-) -> Bool {
+pub spec fn is_fault_alone(period: Period, trial: Trial, method: Method) -> Bool {
   stable = reported(period, (method, :stable))
   update = reported(period, (method, :update))
-  counted = evidence.tally(periods, since, (method, :stable))
-  period.span.to > since
-    and (period.span.from < since or not period.speaks_for(method))
-    and (risk(Sample { stable, update }, standard) == :beyond
+  counted = evidence.tally(trial.periods, trial.since, (method, :stable))
+  period.span.to > trial.since
+    and (period.span.from < trial.since or not period.speaks_for(method))
+    and (risk(Sample { stable, update }, trial.standard) == :beyond
       or ((not period.set_aside.has(method) or stable.is_silent())
-        and risk(Sample { stable: counted.plus(stable), update }, standard) == :beyond))
+        and risk(Sample { stable: counted.plus(stable), update }, trial.standard) == :beyond))
 }
 
 // The uncounted periods since the last fault. `usual` are held against the stage's old counts too,
@@ -64,32 +59,32 @@ fn Runs.add(
 // The position just after each uncounted period at which a fault showed, alone or with the
 // uncounted periods before it. The search then begins afresh, so one fault can't be found again
 // later.
-pub fn ends(periods: [Period], since: Moment, method: Method, standard: Standard) -> List<Int> {
+pub fn ends(trial: Trial, method: Method) -> List<Int> {
   claim every end in result {
-    0 < end <= periods.size
-      and periods[end - 1].span.to > since
-      and not counts_toward(periods[end - 1], since, method)
+    0 < end <= trial.periods.size
+      and trial.periods[end - 1].span.to > trial.since
+      and not counts_toward(trial.periods[end - 1], trial.since, method)
   }
 
-  claim every at, period in periods {
-    if is_fault_alone(period, periods, since, method, standard) { result.has(at + 1) }
+  claim every at, period in trial.periods {
+    if is_fault_alone(period, trial, method) { result.has(at + 1) }
   }
 
-  counted = evidence.tally(periods, since, (method, :stable))
-  var nearest = first_old_counts(periods, since, method)
+  counted = evidence.tally(trial.periods, trial.since, (method, :stable))
+  var nearest = first_old_counts(trial.periods, trial.since, method)
   var found = List<Int>(), open = Runs {}
-  for at, period in periods {
+  for at, period in trial.periods {
     invariant every i in 0..at {
-      if is_fault_alone(periods[i], periods, since, method, standard) { found.has(i + 1) }
+      if is_fault_alone(trial.periods[i], trial, method) { found.has(i + 1) }
     }
 
-    if period.span.to <= since { continue }
+    if period.span.to <= trial.since { continue }
     stable = reported(period, (method, :stable))
     if stable.sign_ins() > 0 { nearest = stable }
-    if counts_toward(period, since, method) { continue }
+    if counts_toward(period, trial.since, method) { continue }
 
     sample = Sample { stable, update: reported(period, (method, :update)) }
-    if open.add(sample, period.set_aside.has(method), counted, nearest, standard) {
+    if open.add(sample, period.set_aside.has(method), counted, nearest, trial.standard) {
       found.push(at + 1)
       open = Runs {}
     }

@@ -2,8 +2,9 @@
 // days can still hold a stage that passes here, and status.stet puts them all together.
 import ./evidence { Sample, parts_per_failure, waited }
 import ./intervals { Comparison }
-import ./period { Method, Period }
-import ./plan { Stage, Standard }
+import ./period { Method }
+import ./plan { Standard }
+import ./trial { Trial }
 
 // With fewer failures than this, one person who mistypes a PIN could end a rollout.
 pub const fewest_failures_to_retreat = 5
@@ -72,7 +73,8 @@ pub fn is_within_both_ways(sample: Sample, standard: Standard) -> Bool {
   risk(sample, standard) == :within and is_within_like_with_like(sample, standard)
 }
 
-pub fn examine(sample: Sample, method: Method, stage: Stage, standard: Standard) -> Finding {
+pub fn examine(sample: Sample, method: Method, trial: Trial) -> Finding {
+  Trial { stage, standard, .. } = trial
   Finding {
     method,
     minimum: stage.minimum(method),
@@ -85,46 +87,41 @@ pub fn examine(sample: Sample, method: Method, stage: Stage, standard: Standard)
 
 // Every method has its own minimum of successes on the update, and is inside the tolerance both in
 // total and like with like.
-pub spec fn has_passed(periods: [Period], since: Moment, stage: Stage, standard: Standard) -> Bool {
-  waited(periods, since, :card) >= stage.card
-    and waited(periods, since, :phone) >= stage.phone
-    and waited(periods, since, :app) >= stage.app
-    and every method: Method {
-      is_within_both_ways(evidence.sample(periods, since, method), standard)
-    }
+pub spec fn has_passed(trial: Trial) -> Bool {
+  waited(trial.periods, trial.since, :card) >= trial.stage.card
+    and waited(trial.periods, trial.since, :phone) >= trial.stage.phone
+    and waited(trial.periods, trial.since, :app) >= trial.stage.app
+    and every method: Method { is_within_both_ways(trial.sample(method), trial.standard) }
 }
 
-// Judges a stage that began at `since`. It isn't told the time, so time alone can't pass a stage.
-pub fn assess(periods: [Period], since: Moment, stage: Stage, standard: Standard) -> Assessment {
-  claim (result.verdict == :widen) == has_passed(periods, since, stage, standard)
+// Judges a stage's totals. It isn't told the time, so time alone can't pass a stage.
+pub fn assess(trial: Trial) -> Assessment {
+  claim (result.verdict == :widen) == has_passed(trial)
 
   // One method is enough for a retreat, and it doesn't wait for any minimum.
-  claim (result.verdict == :retreat) == any method: Method {
-    risk(evidence.sample(periods, since, method), standard) == :beyond
-  }
+  claim (result.verdict == :retreat)
+    == any method: Method { risk(trial.sample(method), trial.standard) == :beyond }
 
   // Nobody is moved to an update that their way of signing in has never worked on.
   claim if result.verdict == :widen {
     every method: Method {
-      any period in periods { evidence.reported(period, (method, :update)).successes > 0 }
+      any period in trial.periods { evidence.reported(period, (method, :update)).successes > 0 }
     }
   }
 
   // Each method has one finding, made from its own counts and its own minimum.
   claim result.findings.map(it => it.method) == Method.all
   claim every it in result.findings {
-    it.sample == evidence.sample(periods, since, it.method)
-      and it.minimum == stage.minimum(it.method)
-      and it.risk == risk(it.sample, standard)
-      and it.is_within_like_with_like == is_within_like_with_like(it.sample, standard)
+    it.sample == trial.sample(it.method)
+      and it.minimum == trial.stage.minimum(it.method)
+      and it.risk == risk(it.sample, trial.standard)
+      and it.is_within_like_with_like == is_within_like_with_like(it.sample, trial.standard)
   }
 
-  proof evidence.a_wait_needs_a_success(periods, since, :card)
-  proof evidence.a_wait_needs_a_success(periods, since, :phone)
-  proof evidence.a_wait_needs_a_success(periods, since, :app)
-  findings = Method.all.map(method => {
-    examine(evidence.sample(periods, since, method), method, stage, standard)
-  })
+  proof evidence.a_wait_needs_a_success(trial.periods, trial.since, :card)
+  proof evidence.a_wait_needs_a_success(trial.periods, trial.since, :phone)
+  proof evidence.a_wait_needs_a_success(trial.periods, trial.since, :app)
+  findings = Method.all.map(method => examine(trial.sample(method), method, trial))
 
   Assessment { findings, verdict: conclude(findings) }
 }

@@ -1,12 +1,15 @@
 import ./evidence { Tally }
 import ./helpers { card_hour, hour, hours, ledger_of, old_cards_down, reading, traffic }
-import ./period { Reading, Version }
+import ./period { Period, Reading, Version }
+import ./plan { Stage }
 
 const stage = Stage { share: 10, card: 1000, phone: 2000, app: 3000 }
 const standard = Standard { tolerance: 1, confidence: :ninety_five }
 
+fn trial_of(periods: [Period]) -> Trial { Trial { periods, since: hour(0), stage, standard } }
+
 fn verdict_on(readings: [Reading]) -> Verdict {
-  assess(ledger_of(readings).periods, hour(0), stage, standard).verdict
+  assess(trial_of(ledger_of(readings).periods)).verdict
 }
 
 test "a stage passes at exactly its minimums" {
@@ -45,7 +48,7 @@ test "a retreat needs five failures, but no minimum" {
 test "a version with no sign-ins leaves a method unclear, however well the other did" {
   silent = reading(hours(0, 1), (:phone, each(Version.all)), 0, 0)
   periods = ledger_of([silent] + traffic(hours(0, 1), 9000, 9000, 9000)).periods
-  found = assess(periods, hour(0), stage, standard)
+  found = assess(trial_of(periods))
   expect found.findings.map(it => it.risk) == [:within, :unsure, :within] and found.verdict == :hold
 }
 
@@ -77,6 +80,6 @@ test "like with like agrees with a plain model" (counts: List<(u8, u8, u8, u8)>)
     excess += F64(new_bad) - (F64(new_good) + F64(new_bad)) * old_rate
   }
 
-  card = assess(ledger_of(readings).periods, hour(0), stage, standard).findings[0]
+  card = assess(trial_of(ledger_of(readings).periods)).findings[0]
   expect card.is_within_like_with_like == (excess <= attempts * 0.01 + 1e-9)
 }

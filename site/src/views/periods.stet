@@ -4,6 +4,7 @@ import extra/data_table
 import ../desk
 import ../rules/evidence { counts_toward }
 import ../rules/period { Cell, Method, Period, all_cells }
+import ../rules/rollout { Running }
 import ../words
 
 data Row { from: Moment, standing: Text, period: Period }
@@ -12,9 +13,9 @@ Row is fields.Fields
 const counted = "Counted"
 const missing_data = "Missing data"
 
-fn standing(period: Period, stage_start: Moment?) -> Text {
+fn standing(period: Period, running: Running?) -> Text {
   if not period.is_complete() { return missing_data }
-  since = stage_start else return "No stage running"
+  since = running?.since else return "No stage running"
   if period.span.from < since { return "Began before stage" }
   match Method.all.count(it => counts_toward(period, since, it)) {
     0 => "Not counted"
@@ -40,11 +41,7 @@ fn columns() -> List<data_table.Column> {
 
 pub view Periods() {
   live rows = desk.periods.map(period => {
-    Row {
-      from: period.span.from,
-      standing: standing(period, desk.rollout.running()?.since),
-      period,
-    }
+    Row { from: period.span.from, standing: standing(period, desk.rollout.running()), period }
   })
 
   live table =

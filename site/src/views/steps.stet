@@ -2,7 +2,7 @@
 import widgets/toasts
 import ../desk
 import ../rules/evidence
-import ../rules/period { Method, Period }
+import ../rules/period { Method, Period, ended_by }
 import ../rules/rollout { Step }
 import ../words
 
@@ -37,7 +37,7 @@ fn title(step: Step, previous: Step?) -> Text {
 }
 
 fn grounds(periods: [Period], since: Moment, until: Moment) -> Text {
-  ended = periods.filter(it => it.span.to <= until)
+  ended = ended_by(periods, until)
   parts = Method.all.map(method => {
     update = evidence.sample(ended, since, method).update
     "{method.name} {update.failures.with_commas()} of {update.sign_ins().with_commas()}"
