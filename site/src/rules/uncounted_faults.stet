@@ -20,14 +20,18 @@ pub spec fn is_fault_alone(period: Period, trial: Trial, method: Method) -> Bool
         and risk(Sample { stable: counted.plus(stable), update }, trial.standard) == :beyond))
 }
 
+// The old counts that a run of periods is held against: just its own, or also its own plus the
+// stage's, in which case either is enough.
+type Against = own_alone | stage_too(counted: Tally)
+
 // The uncounted periods since the last fault. `usual` are held against the stage's old counts too,
 // and `aside` only against their own. `risen` are the latest in a row, of either kind, that each
 // failed more than is tolerated. Mixing in any others would hold an outage's failures against the
 // old counts of a time when there was none.
 data Runs { usual: List<Sample> = [], aside: List<Sample> = [], risen: List<Sample> = [] }
 
-// Adds a period, and says whether a fault shows at it. `nearest` is its own old counts, if it has
-// any.
+// Adds a period, and says whether a fault shows at it. `counted` is the stage's old counts, and
+// `nearest` is the period's own, or those of the nearest period that has any.
 fn Runs.add(
   edit self,
   sample: Sample,
@@ -44,16 +48,16 @@ fn Runs.add(
 
   if not is_set_aside or sample.stable.sign_ins() == 0 {
     @usual.push(sample)
-    if ends_in_fault(@usual, counted, nearest, standard) { return true }
+    if ends_in_fault(@usual, :stage_too(counted), nearest, standard) { return true }
   }
 
   if is_set_aside {
     @aside.push(sample)
-    if ends_in_fault(@aside, Tally {}, nearest, standard) { return true }
+    if ends_in_fault(@aside, :own_alone, nearest, standard) { return true }
   }
 
   is_mixed = not @usual.is_empty() and not @aside.is_empty()
-  is_mixed and sample.update.sign_ins() > 0 and ends_in_fault(@risen, Tally {}, nearest, standard)
+  is_mixed and sample.update.sign_ins() > 0 and ends_in_fault(@risen, :own_alone, nearest, standard)
 }
 
 // The position just after each uncounted period at which a fault showed, alone or with the
@@ -104,11 +108,12 @@ fn first_old_counts(periods: [Period], since: Moment, method: Method) -> Tally {
 
 // Tries the last sample, then the last two, and so on for as long as they fail more than is
 // tolerated. So healthy ones before a fault can't hide it, and a healthy one is never its end.
-fn ends_in_fault(samples: [Sample], counted: Tally, nearest: Tally, standard: Standard) -> Bool {
+fn ends_in_fault(samples: [Sample], against: Against, nearest: Tally, standard: Standard) -> Bool {
   spec is_last_a_fault = samples.last() is some(last)
     and (risk(Sample { stable: last.stable, update: last.update }, standard) == :beyond
-      or risk(Sample { stable: counted.plus(last.stable), update: last.update }, standard)
-        == :beyond)
+      or (against is :stage_too(counted)
+        and risk(Sample { stable: counted.plus(last.stable), update: last.update }, standard)
+          == :beyond))
   claim if is_last_a_fault { result }
 
   var stable = Tally {}, update = Tally {}
@@ -122,11 +127,17 @@ fn ends_in_fault(samples: [Sample], counted: Tally, nearest: Tally, standard: St
     stable = stable.plus(sample.stable)
     update = update.plus(sample.update)
 
-    // The stage's old counts are many, but an outage among them would excuse anything.
-    pooled = Sample { stable: counted.plus(stable), update }
-    local = Sample { stable: if stable.sign_ins() > 0 { stable } else { nearest }, update }
-    if risk(pooled, standard) == :beyond or risk(local, standard) == :beyond { return true }
-    if not (has_risen(pooled, standard) or has_risen(local, standard)) { return false }
+    // The stage's old counts are many, but an outage among them would excuse anything. So the run's
+    // own are always tried.
+    own = Sample { stable: if stable.sign_ins() > 0 { stable } else { nearest }, update }
+    if risk(own, standard) == :beyond { return true }
+    if against is :stage_too(counted) {
+      pooled = Sample { stable: counted.plus(stable), update }
+      if risk(pooled, standard) == :beyond { return true }
+      if has_risen(pooled, standard) { continue }
+    }
+
+    if not has_risen(own, standard) { return false }
   }
 
   false
