@@ -2,6 +2,7 @@ import time
 import ./ledger { Ledger }
 import ./outage { Outage }
 import ./period { Cell, Count, Counts, Method, Period, Reading, Span, all_cells }
+import ./report
 
 // Hours from midnight in Tallinn on Monday 11 January 2027.
 pub fn hour(hours: Int) -> Moment {
@@ -59,3 +60,12 @@ pub fn card_hour(at: Int, stable: (Count, Count), update: (Count, Count)) -> Lis
 
 // This makes any update look good in the totals.
 pub fn old_cards_down(at: Int) -> List<Reading> { card_hour(at, (0, 1_000_000), (0, 0)) }
+
+// What is read of a report at the end of 11 January, and why any of its lines is refused.
+pub fn readings_in(text: Str) -> List<Reading> {
+  report.parse(text, hour(24)).lines.map(it => it.reading)
+}
+
+pub fn refusals_in(text: Str) -> List<Text> {
+  report.parse(text, hour(24)).mistakes.map(it => "{it.number}: {it.explanation}")
+}

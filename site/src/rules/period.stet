@@ -10,12 +10,20 @@ pub table Method | label: Str | product: Str {
 
 pub Method is Json
 
+pub fn Method.named(text: Str) -> Method? {
+  Method.all.first_where(it => [it.label, it.product].any(name => text.equals_no_case_ascii(name)))
+}
+
 pub table Version | label: Str {
   stable          | "old"
   update          | "new"
 }
 
 pub Version is Json
+
+pub fn Version.named(text: Str) -> Version? {
+  Version.all.first_where(it => text.equals_no_case_ascii(it.label))
+}
 
 // The limit is far above a country's sign-ins, and keeps every total inside an Int.
 pub type Count = Int where 0 <= it <= 1_000_000_000

@@ -1,6 +1,6 @@
 // The text that the operator pastes: one line for each method and version in each period.
 import csv
-import unicode
+import ./headers { Column, Header, Kind, is_under_bad_header, separator_in }
 import ./period { Count, Counts, Method, Reading, Span, Version }
 import ./tallinn
 
@@ -18,13 +18,9 @@ pub data Report {
   needs_header: Bool = false,
 }
 
-// This is their order in a report that has no header.
-type Column = from | to | method | version | successes | failures
-
 const words_for_missing: List<Text> = ["", "-", "–", "—", "?", "na", "n/a", "null"]
 
-// The last good header's names, and the line of a bad one if that has come since.
-data Header { names: List<Text>, bad_line: Int? = none }
+type Fate = skipped | read(Reading) | refused(explanation: Text)
 
 data BadLine { explanation: Text }
 
@@ -39,8 +35,7 @@ pub fn parse(text: Str, now: Moment) -> Report {
   }
 
   separator = separator_in(text)
-  var header = Header { names: Column.all.map(it => it.name) }
-  var report = Report {}
+  var header = Header.usual(), report = Report {}
   for index, line in text.lines() {
     invariant (header.bad_line is not none) == is_under_bad_header(all, index, separator)
     invariant every it in report.lines {
@@ -48,23 +43,21 @@ pub fn parse(text: Str, now: Moment) -> Report {
     }
 
     number = index + 1
-    {
-      cells = header.read(number, line, separator)
-      if cells.all(it => it.is_empty()) { continue }
-      if header.bad_line is some(above) {
-        report.needs_header = true
-        fail BadLine { explanation: "It's under the header on line {above}, which can't be read." }
-      }
+    kind = headers.kind_of(line, separator)
+    header.move_to(number, kind)
+    if kind is :row(_) and header.bad_line is not none { report.needs_header = true }
+    match fate_of(kind, header, now) {
+      :skipped => {}
+      :read(reading) => report.lines.push(Line { number, reading })
+      :refused(explanation) => {
+        report.mistakes.push(Mistake { number, explanation })
+        clue = clue_in(line, separator, header)
 
-      report.lines.push(Line { number, reading: parse_row(header.names, cells, now) })
-    } catch e {
-      report.mistakes.push(Mistake { number, explanation: e.explanation })
-      clue = clue_in(line, separator, header.names)
-
-      // A title or a total has none of these. Under a bad header, no column can be trusted.
-      if clue != Clue {} or has_date_or_time(line) {
-        is_below = header.bad_line is some(above) and above < number
-        report.clues.push(if is_below { Clue {} } else { clue })
+        // A title or a total has none of these. Under a bad header, no column can be trusted.
+        if clue != Clue {} or has_date_or_time(line) {
+          is_below = header.bad_line is some(above) and above < number
+          report.clues.push(if is_below { Clue {} } else { clue })
+        }
       }
     }
   }
@@ -72,88 +65,26 @@ pub fn parse(text: Str, now: Moment) -> Report {
   report
 }
 
-// Whether the nearest header at or above a line is a bad one.
-spec fn is_under_bad_header(lines: [Str], number: Int, separator: csv.Separator) -> Bool {
-  1 <= number <= lines.size
-    and (is_bad_header(lines[number - 1], separator)
-      else is_under_bad_header(lines, number - 1, separator))
-}
+fn fate_of(kind: Kind, header: Header, now: Moment) -> Fate {
+  claim if result is :read(_) { header.bad_line is none }
 
-// Whether a header fails to give each of the six names once. It's none for any other line.
-spec fn is_bad_header(line: Str, separator: csv.Separator) -> Bool? {
-  cells = split(line, separator) catch _ {
-    return if has_letters_but_no_digit(line) { true } else { none }
-  }
-
-  names = cells.map(it => it.lower_ascii())
-  if not has_letters_but_no_digit(line) and not names_columns(names) { return none }
-  any column: Column { names.count(it => it == column.name) != 1 }
-}
-
-// Takes in a line that's a header, and gives the cells of any other.
-fn Header.read(edit self, number: Int, line: Str, separator: csv.Separator) -> List<Text> {
-  claim (@bad_line is not none) == (is_bad_header(line, separator) else (old @bad_line is not none))
-
-  // A header is bad until it has been read, since even splitting it may fail.
-  is_words = has_letters_but_no_digit(line)
-  if is_words { @bad_line = number }
-  cells = split(line, separator)
-  names = cells.map(it => it.lower_ascii())
-  if not is_words and not names_columns(names) { return cells }
-
-  @bad_line = number
-  check_header(names)
-  self = Header { names }
-  []
-}
-
-// If the guess would split none of the counts, a title or a bad header has misled it.
-fn separator_in(text: Str) -> csv.Separator {
-  guess = csv.guess_separator(text)
-  counts = text.lines().filter(it => not it.is_blank() and not has_letters_but_no_digit(it))
-  if counts.is_empty() or counts.any(it => it.has(guess)) { return guess }
-  csv.guess_separator(counts.join("\n"))
-}
-
-fn split(line: Str, separator: csv.Separator) -> List<Text> {
-  rows = csv.rows(line, separator) catch _ { fail BadLine { explanation: "A quote is misplaced." } }
-  cells = rows.first() else return []
-  cells.map(it => unicode.trim(it))
-}
-
-// Such a line may only be a title, but there's no telling that from a header that's mistyped.
-fn has_letters_but_no_digit(line: Str) -> Bool {
-  not line.chars.any(unicode.is_digit) and line.chars.any(unicode.is_letter)
-}
-
-// A header with a digit in it is known by the counts' two names, or by having more cells than a
-// title, and no method, count or time.
-fn names_columns(names: [Text]) -> Bool {
-  if names.has(Column.successes.name) and names.has(Column.failures.name) { return true }
-  names.count(it => not it.is_empty()) >= 5 and not names.any(it => is_data(it))
-}
-
-fn is_data(cell: Str) -> Bool {
-  if method_named(cell) is not none or cell.to_int() is not none { return true }
-  _ = tallinn.parse(cell) catch _ { return false }
-  true
-}
-
-fn check_header(header: [Text]) {
-  column = Column.all.first_where(it => header.count(name => name == it.name) != 1) else return
-  fail BadLine {
-    explanation: "It's taken for a header, but doesn't have exactly one column named “{column.name}”.",
+  match kind {
+    :blank | :good_header(_) => :skipped
+    :bad_header(explanation) | :garbled(explanation) => :refused(explanation)
+    :row(_) if header.bad_line is some(above) =>
+      :refused("It's under the header on line {above}, which can't be read.")
+    :row(cells) => Fate.read(parse_row(header, cells, now)) catch e { :refused(e.explanation) }
   }
 }
 
-fn parse_row(header: [Text], cells: [Text], now: Moment) -> Reading {
+fn parse_row(header: Header, cells: [Text], now: Moment) -> Reading {
   // An extra cell is usually the comma in a number such as 1,200, which shifts the counts along.
-  if cells.size != header.size {
+  if cells.size != header.names.size {
     found = cells.size.with_noun("column", "columns")
-    fail BadLine { explanation: "It has {found}, and should have {header.size}." }
+    fail BadLine { explanation: "It has {found}, and should have {header.names.size}." }
   }
 
-  row = Map.of(Column.all, column => (column, cells[column.place_in(header)]))
+  row = Map.of(Column.all, column => (column, cells[header.place_of(column)]))
   Reading {
     span: parse_span(row[:from], row[:to], now),
     cell: (parse_method(row[:method]), parse_version(row[:version])),
@@ -161,21 +92,17 @@ fn parse_row(header: [Text], cells: [Text], now: Moment) -> Reading {
   }
 }
 
-fn clue_in(line: Str, separator: csv.Separator, header: [Text]) -> Clue {
-  cells = split(line, separator) catch _ { return Clue {} }
+fn clue_in(line: Str, separator: csv.Separator, header: Header) -> Clue {
+  cells = headers.split(line, separator) else return Clue {}
 
   // With this many cells, two lines may have run together.
-  if cells.size >= 2 * header.size - 1 { return Clue {} }
-  row = Map.of(Column.all, column => (column, cells.get(column.place_in(header)) else ""))
+  if cells.size >= 2 * header.names.size - 1 { return Clue {} }
+  row = Map.of(Column.all, column => (column, cells.get(header.place_of(column)) else ""))
   Clue {
     span: span_between(row[:from], row[:to]),
-    method: method_named(row[:method]),
-    version: version_named(row[:version]),
+    method: Method.named(row[:method]),
+    version: Version.named(row[:version]),
   }
-}
-
-fn Column.place_in(self, header: [Text]) -> Int {
-  header.find(@name) else panic("a header names every column")
 }
 
 fn span_between(start: Str, end: Str) -> Span? {
@@ -213,20 +140,12 @@ fn parse_time(text: Str) -> Moment {
   tallinn.parse(text) catch e { fail BadLine { explanation: "“{text}” {e.explanation}." } }
 }
 
-fn method_named(text: Str) -> Method? {
-  Method.all.first_where(it => [it.label, it.product].any(name => text.equals_no_case_ascii(name)))
-}
-
 fn parse_method(text: Str) -> Method {
-  method_named(text) else fail BadLine { explanation: "“{text}” isn't card, phone or app." }
-}
-
-fn version_named(text: Str) -> Version? {
-  Version.all.first_where(it => text.equals_no_case_ascii(it.label))
+  Method.named(text) else fail BadLine { explanation: "“{text}” isn't card, phone or app." }
 }
 
 fn parse_version(text: Str) -> Version {
-  version_named(text) else fail BadLine { explanation: "“{text}” isn't old or new." }
+  Version.named(text) else fail BadLine { explanation: "“{text}” isn't old or new." }
 }
 
 // One count without the other gives no failure rate, so the pair is missing.
