@@ -67,5 +67,5 @@ pub fn readings_in(text: Str) -> List<Reading> {
 }
 
 pub fn refusals_in(text: Str) -> List<Text> {
-  report.parse(text, hour(24)).mistakes.map(it => "{it.number}: {it.explanation}")
+  report.parse(text, hour(24)).refused.map(it => "{it.number}: {it.explanation}")
 }

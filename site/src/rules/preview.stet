@@ -1,7 +1,8 @@
 // What pasting a report would do, which is found by pasting it into a copy of the ledger.
-import ./ledger { Ledger }
+import ./ledger { Ledger, Outcome }
 import ./period { Reading, Span }
-import ./report { Clue, Mistake }
+import ./refusals { RefusedLine }
+import ./report { Line }
 import ./zeros
 
 // `readings` is what to paste: the report's own lines, and then those that are taken as zero.
@@ -17,7 +18,7 @@ pub data Preview {
   unrepeated: Int,
   periods: Int,
   incomplete: Int,
-  refused: List<Mistake>,
+  refused: List<RefusedLine>,
   needs_header: Bool,
 }
 
@@ -35,7 +36,9 @@ pub fn of(ledger: Ledger, text: Str, now: Moment, leaves_out_zeros: Bool = false
 
   // No zero hides a line that couldn't be read.
   claim every zero in result.readings[own.size..] {
-    every clue in report.parse(text, now).clues { not zeros.may_be(clue, zero) }
+    every it in report.parse(text, now).refused {
+      if it.clue is some(clue) { not refusals.may_be(clue, zero) }
+    }
   }
 
   // A report that leaves out a period's known sign-ins gives that period no zeros.
@@ -54,26 +57,12 @@ pub fn of(ledger: Ledger, text: Str, now: Moment, leaves_out_zeros: Bool = false
   readings = parsed.lines.map(it => it.reading)
   var trial = copy ledger
   outcomes = trial.paste(readings)
-  var refused = copy parsed.mistakes, clues = copy parsed.clues
-  for i, outcome in outcomes {
-    invariant clues.size <= refused.size
-    invariant every it in parsed.clues { clues.has(it) }
-
-    explanation = match outcome {
-      :conflicting => "Different counts were pasted before. To correct them, remove the period."
-      :overlapping => "It overlaps another period, so some sign-ins would be counted twice."
-      :added | :blank | :repeated => continue
-    }
-
-    refused.push(Mistake { number: parsed.lines[i].number, explanation })
-    Reading { span, cell, .. } = readings[i]
-    clues.push(Clue { span, method: cell.0, version: cell.1 })
-  }
-
+  refused = parsed.refused + clashes(parsed.lines, outcomes)
+  clues = refused.filter_map(it => it.clue)
   gaps: List<Reading> = if leaves_out_zeros { zeros.left_out(trial, readings) } else { [] }
 
   // A line that was refused isn't left out, and a zero in its place would hide its failures.
-  omitted = gaps.filter(gap => not clues.any(clue => zeros.may_be(clue, gap)))
+  omitted = gaps.filter(gap => not clues.any(clue => refusals.may_be(clue, gap)))
   partial = if omitted.is_empty() { Set<Span>() } else { zeros.unrepeated(ledger, readings) }
   taken = omitted.filter(gap => not partial.has(gap.span))
   _ = trial.paste(taken)
@@ -92,4 +81,13 @@ pub fn of(ledger: Ledger, text: Str, now: Moment, leaves_out_zeros: Bool = false
     refused: refused.sorted_by(it => it.number),
     needs_header: parsed.needs_header,
   }
+}
+
+fn clashes(lines: [Line], outcomes: [Outcome]) -> List<RefusedLine> {
+  var found = List<RefusedLine>()
+  for i, line in lines {
+    if refusals.for_clash(line.number, line.reading, outcomes[i]) is some(it) { found.push(it) }
+  }
+
+  found
 }

@@ -1,20 +1,15 @@
 // The text that the operator pastes: one line for each method and version in each period.
-import csv
 import ./headers { Column, Header, Kind, is_under_bad_header, separator_in }
 import ./period { Count, Counts, Method, Reading, Span, Version }
+import ./refusals { RefusedLine }
 import ./tallinn
 
 pub data Line { number: Int, reading: Reading }
-pub data Mistake { key number: Int, explanation: Text }
-
-// What can be told of a refused line. A part that's none couldn't be read, so it may be anything.
-pub data Clue { span: Span? = none, method: Method? = none, version: Version? = none }
 
 // `needs_header` is whether any line was refused for the header above it.
 pub data Report {
   lines: List<Line> = [],
-  mistakes: List<Mistake> = [],
-  clues: List<Clue> = [],
+  refused: List<RefusedLine> = [],
   needs_header: Bool = false,
 }
 
@@ -27,8 +22,6 @@ data BadLine { explanation: Text }
 // A mistake in a line of counts doesn't hold up the others. One in a header stops every line under
 // it, since a guess at their order could take failures for successes.
 pub fn parse(text: Str, now: Moment) -> Report {
-  claim result.clues.size <= result.mistakes.size
-
   spec all = text.lines()
   claim every it in result.lines {
     1 <= it.number <= all.size and not is_under_bad_header(all, it.number, separator_in(text))
@@ -50,14 +43,8 @@ pub fn parse(text: Str, now: Moment) -> Report {
       :skipped => {}
       :read(reading) => report.lines.push(Line { number, reading })
       :refused(explanation) => {
-        report.mistakes.push(Mistake { number, explanation })
-        clue = clue_in(line, separator, header)
-
-        // A title or a total has none of these. Under a bad header, no column can be trusted.
-        if clue != Clue {} or has_date_or_time(line) {
-          is_below = header.bad_line is some(above) and above < number
-          report.clues.push(if is_below { Clue {} } else { clue })
-        }
+        clue = refusals.clue_in(number, line, separator, header)
+        report.refused.push(RefusedLine { number, explanation, clue })
       }
     }
   }
@@ -90,34 +77,6 @@ fn parse_row(header: Header, cells: [Text], now: Moment) -> Reading {
     cell: (parse_method(row[:method]), parse_version(row[:version])),
     counts: parse_counts(row[:successes], row[:failures]),
   }
-}
-
-fn clue_in(line: Str, separator: csv.Separator, header: Header) -> Clue {
-  cells = headers.split(line, separator) else return Clue {}
-
-  // With this many cells, two lines may have run together.
-  if cells.size >= 2 * header.names.size - 1 { return Clue {} }
-  row = Map.of(Column.all, column => (column, cells.get(header.place_of(column)) else ""))
-  Clue {
-    span: span_between(row[:from], row[:to]),
-    method: Method.named(row[:method]),
-    version: Version.named(row[:version]),
-  }
-}
-
-fn span_between(start: Str, end: Str) -> Span? {
-  (from, to) = (tallinn.parse(start), tallinn.parse(end)) catch _ { return none }
-  if from < to { Span { from, to } } else { none }
-}
-
-fn has_date_or_time(line: Str) -> Bool {
-  for i in 2..line.size {
-    if line[i - 2].is_digit() and line[i - 1] is '-' | '.' | '/' | ':' and line[i].is_digit() {
-      return true
-    }
-  }
-
-  false
 }
 
 fn parse_span(start: Str, end: Str, now: Moment) -> Span {

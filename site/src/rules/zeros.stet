@@ -1,7 +1,6 @@
 // The lines that a report leaves out because nobody signed in.
 import ./ledger { Ledger }
 import ./period { Counts, Period, Reading, Span, all_cells }
-import ./report { Clue }
 
 const no_sign_ins = Counts { successes: 0, failures: 0 }
 
@@ -100,16 +99,4 @@ fn zeros_for(period: Period) -> List<Reading> {
   all_cells
     .filter(cell => not period.cells.has(cell))
     .map(cell => Reading { span: period.span, cell, counts: no_sign_ins })
-}
-
-// Whether nothing that could be read of a refused line tells it apart from this one.
-pub fn may_be(clue: Clue, reading: Reading) -> Bool {
-  claim result
-    == ((if clue.span is some(it) { it.from < reading.span.to and reading.span.from < it.to })
-      and (if clue.method is some(it) { it == reading.cell.0 })
-      and (if clue.version is some(it) { it == reading.cell.1 }))
-
-  if clue.span is some(span) and not span.overlaps(reading.span) { return false }
-  (clue.method is none or clue.method == reading.cell.0)
-    and (clue.version is none or clue.version == reading.cell.1)
 }

@@ -7,7 +7,7 @@ import ../rules/preview { Preview }
 import ../rules/report
 import ../rules/traffic
 
-const most_mistakes_shown = 5
+const most_refusals_shown = 5
 
 pub view PasteDialog(edit text: Text, on.close) {
   live effect =
@@ -72,7 +72,7 @@ pub view PasteDialog(edit text: Text, on.close) {
 }
 
 view Effect(effect: Preview) {
-  live shown = min(effect.refused.size, most_mistakes_shown)
+  live shown = min(effect.refused.size, most_refusals_shown)
 
   <ul id="effect">
     <li class="status" class.success={effect.added > 0}>"{lines(effect.added)} of new counts"</li>
@@ -112,8 +112,8 @@ view Effect(effect: Preview) {
     </p>
   }
   <ul id="refused">
-    for mistake in effect.refused[..@shown] {
-      <li>"Line {mistake.number}: {mistake.explanation}"</li>
+    for line in effect.refused[..@shown] {
+      <li>"Line {line.number}: {line.explanation}"</li>
     }
     if effect.refused.size > @shown { <li>"…and {effect.refused.size - @shown} more."</li> }
   </ul>
