@@ -11,7 +11,7 @@ with test_tabs
 
 const eleven_seen = "11 lines seen before, which won't count again"
 
-const one_unrepeated =
+const one_in_partial_report =
   "1 line left missing, since this report doesn't repeat all of the period's earlier counts"
 
 test "unticked, a period that leaves out a line has missing data" {
@@ -152,7 +152,7 @@ test "when one of two blank lines comes late, the other isn't taken as zero" {
   expect effect(tab) == [
     "1 line of new counts",
     "0 lines taken as zero",
-    one_unrepeated,
+    one_in_partial_report,
     "1 period with missing data, which won't count yet",
   ]
 
@@ -185,7 +185,7 @@ test "a known period gets its zero from the whole report, and not from a part of
     "0 lines of new counts",
     "3 lines seen before, which won't count again",
     "0 lines taken as zero",
-    one_unrepeated,
+    one_in_partial_report,
   ]
 
   expect tab.is_disabled("Add the counts")
@@ -208,7 +208,7 @@ test "one report may give a zero to one period, and leave a gap in others for ea
     "1 line seen before, which won't count again",
     "1 line taken as zero",
     "1 line left missing, which may be among those refused",
-    one_unrepeated,
+    one_in_partial_report,
     "1 period with missing data, which won't count yet",
     "1 line refused",
   ]

@@ -12,40 +12,40 @@ fn card_zero(span: Span) -> Reading { reading(span, (:card, :update), 0, 0) }
 
 fn ticked(ledger: Ledger, text: Str) -> Preview { of(ledger, text, now, leaves_out_zeros: true) }
 
-fn Preview.zeros(self) -> List<Reading> { @readings[@readings.size - @taken_as_zero..] }
+fn Preview.pasted_zeros(self) -> List<Reading> { @readings[@readings.size - @zeros.taken.size..] }
 
 test "a line that's left out is a zero only if the report is said to leave them out" {
   lines = short(hours(9, 10))
   plain = of(Ledger(), report.write(lines), now)
   expect plain.readings == lines
-  expect (plain.added, plain.taken_as_zero, plain.periods, plain.incomplete) == (5, 0, 1, 1)
+  expect (plain.added, plain.zeros.taken.size, plain.periods, plain.incomplete) == (5, 0, 1, 1)
 
   filled = ticked(Ledger(), report.write(lines))
   expect filled.readings == lines + [card_zero(hours(9, 10))]
-  expect (filled.added, filled.taken_as_zero, filled.periods, filled.incomplete) == (5, 1, 1, 0)
+  expect (filled.added, filled.zeros.taken.size, filled.periods, filled.incomplete) == (5, 1, 1, 0)
 }
 
 test "zeros go only into the report's own periods, whatever the order of its lines" {
   ledger = ledger_of(short(hours(7, 8)) + short(hours(8, 9)))
   lines = (short(hours(8, 9)) + short(hours(10, 11))).sorted_by(it => it.cell.0.name).reversed()
-  expect ticked(ledger, report.write(lines)).zeros()
+  expect ticked(ledger, report.write(lines)).pasted_zeros()
     == [card_zero(hours(8, 9)), card_zero(hours(10, 11))]
 }
 
 test "a blank line isn't left out" {
   blank = Reading { ..card_zero(hours(9, 10)), counts: none }
   effect = ticked(Ledger(), report.write(short(hours(9, 10)) + [blank]))
-  expect (effect.taken_as_zero, effect.incomplete) == (0, 1)
+  expect (effect.zeros.taken.size, effect.incomplete) == (0, 1)
 }
 
 test "a period that overlaps another gets no zeros, and no more complaints" {
   effect = ticked(ledger_of(short(hours(9, 11))), report.write(short(hours(9, 10))))
-  expect (effect.taken_as_zero, effect.periods, effect.refused.size) == (0, 0, 5)
+  expect (effect.zeros.taken.size, effect.periods, effect.refused.size) == (0, 0, 5)
 }
 
 test "an empty report has no zeros" {
   effect = ticked(ledger_of(short(hours(9, 10))), each("", report.write([])))
-  expect (effect.taken_as_zero, effect.periods) == (0, 0)
+  expect (effect.zeros.taken.size, effect.periods) == (0, 0)
 }
 
 const nine_to_ten = "2027-01-11 09:00,2027-01-11 10:00"
@@ -53,7 +53,7 @@ const nine_to_ten = "2027-01-11 09:00,2027-01-11 10:00"
 // Two hours that have no line for new card, and then one that's refused.
 fn with_refused(line: Str) -> Preview {
   effect = ticked(Ledger(), report.write(short(hours(8, 9)) + short(hours(9, 10))) + line)
-  expect not effect.refused.is_empty() and effect.taken_as_zero + effect.held_back == 2
+  expect not effect.refused.is_empty() and effect.zeros.taken.size + effect.zeros.maybe_refused == 2
   effect
 }
 
@@ -68,7 +68,7 @@ test "a refused line isn't taken as zero, and other periods' lines still are" {
     "2027-01-11 09:00,2027-01-11 09:30,card,new,10,900",
     "2027-01-11 09:00,2027-11-11 10:00,card,new,10,900",
   )
-  expect with_refused(line).zeros() == [card_zero(hours(8, 9))]
+  expect with_refused(line).pasted_zeros() == [card_zero(hours(8, 9))]
 }
 
 test "a refused line whose period can't be told holds back a zero in every period" {
@@ -86,7 +86,7 @@ test "a refused line whose period can't be told holds back a zero in every perio
     "Sign-ins\n,,card,new,10,900",
     ",,card,new,,",
   )
-  expect with_refused(line).zeros() == []
+  expect with_refused(line).pasted_zeros() == []
 }
 
 test "a refused line holds back no zero that it can't stand for" {
@@ -102,12 +102,12 @@ test "a refused line holds back no zero that it can't stand for" {
     "2027-01-11 07:00,2027-01-11 08:00,card,new,x,2",
     "2027-01-11 10:00,2027-01-12 01:00,card,new,1,2",
   )
-  expect with_refused(line).held_back == 0
+  expect with_refused(line).zeros.maybe_refused == 0
 }
 
 test "a refused line is read by its header" {
   header = "version,method,to,from,failures,successes\n"
-  expect with_refused("{header}new,card,2027-01-11 10:00,2027-01-11 09:00,900,x").zeros()
+  expect with_refused("{header}new,card,2027-01-11 10:00,2027-01-11 09:00,900,x").pasted_zeros()
     == [card_zero(hours(8, 9))]
 }
 
@@ -124,7 +124,7 @@ test "a slip that gets a line refused never turns its counts into zeros" (at: Pl
   }
 
   effect = ticked(Ledger(), report.write(short(hours(9, 10))) + line[..i] + typed + line[i + 1..])
-  if not effect.refused.is_empty() { expect effect.zeros() == [] }
+  if not effect.refused.is_empty() { expect effect.pasted_zeros() == [] }
 }
 
 // What the page has for a line, and what a later report has for it.
@@ -158,7 +158,8 @@ test "a period gets its zeros exactly when the report repeats its known sign-ins
   // The hour before is new, so it gets its zero whatever becomes of this one.
   effect = ticked(ledger_of(known), report.write(short(hours(8, 9)) + given))
   if given.is_empty() { gaps.clear() }
-  expect effect.held_back + effect.unrepeated == if is_whole { 0 } else { gaps.size }
+  expect effect.zeros.maybe_refused + effect.zeros.in_partial_report
+    == if is_whole { 0 } else { gaps.size }
   if not is_whole { gaps.clear() }
-  expect effect.zeros() == [card_zero(hours(8, 9))] + gaps
+  expect effect.pasted_zeros() == [card_zero(hours(8, 9))] + gaps
 }

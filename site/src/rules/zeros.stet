@@ -1,16 +1,40 @@
 // The lines that a report leaves out because nobody signed in.
 import ./ledger { Ledger }
 import ./period { Counts, Period, Reading, Span, all_cells }
+import ./refusals { RefusedLine }
 
 const no_sign_ins = Counts { successes: 0, failures: 0 }
+
+// What becomes of the lines that a report leaves out. Those that aren't taken as zero stay missing,
+// either since they may be among those refused, or since the report has only part of their period.
+pub data Zeros { taken: List<Reading> = [], maybe_refused: Int = 0, in_partial_report: Int = 0 }
+
+// `before` and `after` are the ledger on either side of pasting the report's own readings.
+pub fn choose(before: Ledger, after: Ledger, readings: [Reading], refused: [RefusedLine]) -> Zeros {
+  gaps = left_out(after, readings)
+
+  // A line that was refused isn't left out, and a zero in its place would hide its failures.
+  clues = refused.filter_map(it => it.clue)
+  unrefused = gaps.filter(gap => not clues.any(clue => refusals.may_be(clue, gap)))
+
+  // Finding these goes through the whole ledger, so it's only done if there's a zero to give.
+  partial = if unrefused.is_empty() { Set<Span>() } else { partly_reported(before, readings) }
+  taken = unrefused.filter(gap => not partial.has(gap.span))
+  Zeros {
+    maybe_refused: gaps.size - unrefused.size,
+    in_partial_report: unrefused.size - taken.size,
+    taken,
+  }
+}
 
 // Whether a reading is 0/0 for a gap in one of a report's periods, and the report has no line
 // there.
 pub spec fn is_left_out(zero: Reading, ledger: Ledger, readings: [Reading]) -> Bool {
-  is_omitted(zero, readings) and any period in ledger.periods { fills_gap(zero, period) }
+  has_period_but_no_line(zero, readings)
+    and any period in ledger.periods { fills_gap(zero, period) }
 }
 
-spec fn is_omitted(zero: Reading, readings: [Reading]) -> Bool {
+spec fn has_period_but_no_line(zero: Reading, readings: [Reading]) -> Bool {
   (any it in readings { it.span == zero.span })
     and every it in readings { it.span != zero.span or it.cell != zero.cell }
 }
@@ -23,7 +47,7 @@ spec fn fills_gap(zero: Reading, period: Period) -> Bool {
 
 // Whether a report repeats every count that the ledger has for a period, other than 0/0. If not,
 // it's only a part of that period's report, and what it leaves out needn't be zero.
-pub spec fn is_repeated(span: Span, ledger: Ledger, readings: [Reading]) -> Bool {
+pub spec fn repeats_known_counts(span: Span, ledger: Ledger, readings: [Reading]) -> Bool {
   every known: Reading {
     if known.span == span and ledger.holds(known) {
       known.counts == Counts { successes: 0, failures: 0 } or readings.has(known)
@@ -32,8 +56,10 @@ pub spec fn is_repeated(span: Span, ledger: Ledger, readings: [Reading]) -> Bool
 }
 
 // The periods of which a report is only a part. It hasn't been pasted into `ledger` yet.
-pub fn unrepeated(ledger: Ledger, readings: [Reading]) -> Set<Span> {
-  claim every span: Span { result.has(span) != is_repeated(span, ledger, readings) }
+fn partly_reported(ledger: Ledger, readings: [Reading]) -> Set<Span> {
+  claim every span: Span {
+    result.has(span) != repeats_known_counts(span, ledger, readings)
+  }
 
   given = Set.of(readings)
   var found = Set<Span>()
@@ -67,7 +93,7 @@ fn is_all_given(period: Period, given: Set<Reading>) -> Bool {
 
 // A zero for each gap in the report's periods that it has no line for, not even a blank one. The
 // report has been pasted into `ledger` already, so a period that was refused isn't there.
-pub fn left_out(ledger: Ledger, readings: [Reading]) -> List<Reading> {
+fn left_out(ledger: Ledger, readings: [Reading]) -> List<Reading> {
   claim every zero: Reading { result.has(zero) == is_left_out(zero, ledger, readings) }
 
   spans = Set.of(readings.map(it => it.span))

@@ -76,22 +76,22 @@ view Effect(effect: Preview) {
 
   <ul id="effect">
     <li class="status" class.success={effect.added > 0}>"{lines(effect.added)} of new counts"</li>
-    if effect.repeated > 0 {
-      <li class="status">"{lines(effect.repeated)} seen before, which won't count again"</li>
+    if effect.seen_before > 0 {
+      <li class="status">"{lines(effect.seen_before)} seen before, which won't count again"</li>
     }
     if desk.leaves_out_zeros {
-      <li class="status" class.success={effect.taken_as_zero > 0}>
-        "{lines(effect.taken_as_zero)} taken as zero"
+      <li class="status" class.success={effect.zeros.taken.size > 0}>
+        "{lines(effect.zeros.taken.size)} taken as zero"
       </li>
     }
-    if effect.held_back > 0 {
+    if effect.zeros.maybe_refused > 0 {
       <li class="status warning">
-        "{lines(effect.held_back)} left missing, which may be among those refused"
+        "{lines(effect.zeros.maybe_refused)} left missing, which may be among those refused"
       </li>
     }
-    if effect.unrepeated > 0 {
+    if effect.zeros.in_partial_report > 0 {
       <li class="status warning">
-        "{lines(effect.unrepeated)} left missing, since this report doesn't repeat all of the "
+        "{lines(effect.zeros.in_partial_report)} left missing, since this report doesn't repeat all of the "
         "period's earlier counts"
       </li>
     }
