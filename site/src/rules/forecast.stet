@@ -7,6 +7,7 @@ import ./intervals
 import ./outage { Outage }
 import ./period { Method, Period, Span }
 import ./plan { Share, Standard }
+import ./state { State }
 import ./tallinn
 import ./traffic { Pattern }
 import ./trial { Trial }
@@ -160,24 +161,15 @@ fn settles(sample: Sample, standard: Standard, sign_ins: Int) -> Bool {
   rise.high <= standard.limit() or (rise.low > standard.limit() and has_enough_failures)
 }
 
-// While the method is worsening, `recount` is the finding on its sign-ins since the fault.
-pub fn outlook(
-  trial: Trial,
-  finding: Finding,
-  recount: Finding? = none,
-  is_stale: Bool = false,
-  outages: [Outage] = [],
-) -> Outlook {
+pub fn outlook(trial: Trial, finding: Finding, state: State, outages: [Outage]) -> Outlook {
   Trial { periods, since, stage, standard } = trial
   method = finding.method
   pattern = traffic.learn(periods, method)
   usual = usual_sample(pattern.stable, stage.share)
-  (awaited, aim) = if recount is some(it) and finding.risk != :beyond {
-    (it, goal_after_fault(finding, it, standard, usual))
-  } else if is_stale and finding.passes() {
-    (finding, Goal.refresh)
-  } else {
-    (finding, goal(finding, standard, usual))
+  (awaited, aim) = match state {
+    :worsening(recount) => (recount, goal_after_fault(finding, recount, standard, usual))
+    :stale => (finding, Goal.refresh)
+    else => (finding, goal(finding, standard, usual))
   }
 
   so_far = awaited.sample.update

@@ -8,10 +8,14 @@ import ./plan { Stage }
 const stage = Stage { share: 10, card: 1000, phone: 1000, app: 1000 }
 const standard = Standard { tolerance: 1.0, confidence: :ninety_five }
 
+fn outlook_for(trial: Trial, finding: Finding, worsening: [Finding] = []) -> Outlook {
+  outlook(trial, finding, State(finding, worsening, []), [])
+}
+
 fn outlooks(readings: [Reading], since: Int) -> List<Outlook> {
   periods = ledger_of(readings).periods
   trial = Trial { periods, since: hour(since), stage, standard }
-  verdict.assess(trial).findings.map(finding => outlook(trial, finding))
+  verdict.assess(trial).findings.map(finding => outlook_for(trial, finding))
 }
 
 // The card's goal with these counts on the update, when the old version has never failed.
@@ -45,7 +49,7 @@ test "the wait is for successes, whether the failures were seen in the stage or 
   old_card = reading(hours(0, 1), (:card, :stable), 720, 180)
   periods = ledger_of([old_card] + whole_period(hours(0, 1), 80, 20)).periods
   trial = Trial { periods, since: hour(since), stage, standard: loose }
-  found = outlook(trial, verdict.assess(trial).findings[0])
+  found = outlook_for(trial, verdict.assess(trial).findings[0])
   expect found.arrival == hour(since + 13) and found.path.last()?.sign_ins == 1040.0
 }
 
@@ -103,7 +107,7 @@ test "with steady traffic, the forecast is the end of the period with which the 
   trial = Trial { periods: ledger.periods, since, stage, standard }
   card = verdict.assess(trial).findings[0]
   if card.passes() { return }
-  promised = outlook(trial, card).arrival
+  promised = outlook_for(trial, card).arrival
 
   while end < since or assessed(ledger, since, stage, standard).verdict != :widen {
     _ = ledger.paste(steady(Span { from: end, to: end + 1m * length }, sign_ins))
@@ -165,9 +169,9 @@ test "if both versions go on failing at the old rate, a method passes just when 
   trial = Trial { periods: ledger.periods, since, stage: planned, standard: strict }
   card = verdict.assess(trial).findings[0]
   if card.passes() { return }
-  recount = faults.worsening(trial).first()
-  expect (recount is not none) == (beginning == :after_uncounted_fault)
-  promised = outlook(trial, card, recount: copy recount).arrival
+  worsening = faults.worsening(trial)
+  expect worsening.is_empty() != (beginning == :after_uncounted_fault)
+  promised = outlook_for(trial, card, worsening: worsening).arrival
 
   while not assessed(ledger, since, planned, strict).findings[0].passes() {
     _ = ledger.paste(split_hour(end, share, successes, failures))
@@ -196,7 +200,7 @@ test "an interval that's inside the tolerance already adds nothing to the goal" 
   trial = Trial { periods, since: hour(0), stage, standard }
   card = verdict.assess(trial).findings[0]
   if not verdict.is_within_both_ways(card.sample, standard) { return }
-  expect outlook(trial, card).goal == :pass(stage.card + failures)
+  expect outlook_for(trial, card).goal == :pass(stage.card + failures)
 }
 
 // The interval at 5% on both versions, with a tenth on the update, was worked out separately.

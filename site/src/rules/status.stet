@@ -5,16 +5,19 @@ import ./forecast { Opening, Outlook }
 import ./freshness
 import ./period { Method }
 import ./rollout { Rollout, Running }
+import ./state { State }
 import ./tallinn
 import ./verdict { Assessment, Finding, Verdict }
 
 // `advice` is the assessment's verdict, except that a stage that has passed holds on a closed day,
-// during an outage, and while a method is worsening or stale.
+// during an outage, and while a method is worsening or stale. `states` and `outlooks` are in the
+// order of the assessment's findings.
 pub data Status {
   running: Running,
   reported_until: Moment,
   assessment: Assessment,
   advice: Verdict,
+  states: List<State>,
   outlooks: List<Outlook>,
   opening: Opening?,
   with_uncounted_fault: List<Method>,
@@ -75,15 +78,9 @@ pub fn of(rollout: Rollout, now: Moment) -> Status? {
     and worsening.is_empty()
     and stale.is_empty()
     and rollout.calendar.is_open(tallinn.date(now))
-  outlooks = assessment.findings.map(it => {
-    recount = worsening.first_where(other => other.method == it.method)
-    found = forecast.outlook(
-      trial,
-      it,
-      recount: recount,
-      is_stale: stale.has(it.method),
-      outages: rollout.outages,
-    )
+  states = assessment.findings.map(it => State(it, worsening, stale))
+  outlooks = List.filled_by(states.size, i => {
+    found = forecast.outlook(trial, assessment.findings[i], states[i], rollout.outages)
 
     // There's no telling when an outage will end.
     if is_in_outage { Outlook { method: found.method, goal: found.goal } } else { found }
@@ -95,6 +92,7 @@ pub fn of(rollout: Rollout, now: Moment) -> Status? {
     reported_until: forecast.reported_until(periods, running.since),
     assessment,
     advice: if assessment.verdict == :widen and not may_step { :hold } else { assessment.verdict },
+    states,
     outlooks,
     opening: if ready is some(moment) { forecast.opening(rollout.calendar, moment) } else { none },
     with_uncounted_fault: if worsening.is_empty() {

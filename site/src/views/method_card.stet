@@ -4,15 +4,15 @@ import ../desk
 import ../rules/evidence { Tally }
 import ../rules/forecast { Outlook }
 import ../rules/intervals { Interval }
+import ../rules/state { State }
 import ../rules/verdict { Finding }
 import ../words
 import ./rise_plot { RisePlot }
 
-// While the method is worsening, `recount` is the finding on its sign-ins since the fault.
 pub view MethodCard(
   finding: Finding,
+  state: State,
   outlook: Outlook,
-  recount: Finding?,
   set_aside: Int,
   is_in_outage: Bool,
 ) {
@@ -26,11 +26,7 @@ pub view MethodCard(
         :app => <Icon name={icons.smartphone}/>
       }
       <h3>"{finding.method.label} "<small class="muted">{finding.method.product}</small></h3>
-      <Badge
-        finding={finding}
-        is_worsening={recount is not none}
-        is_stale={outlook.goal == :refresh}
-      />
+      <Badge state={state}/>
     </header>
     <div>
       <small class="muted">"Successful on the new version"</small>
@@ -40,7 +36,7 @@ pub view MethodCard(
       <div class="gauge">
         <div style.width="{min(@successes * 100 / finding.minimum, 100)}%"></div>
       </div>
-      <p class="outlook muted">{expectation(outlook, finding, recount, is_in_outage, desk.now)}</p>
+      <p class="outlook muted">{expectation(outlook, finding, state, is_in_outage, desk.now)}</p>
       if not desk.rollout.outages.is_empty() {
         <p class="set-aside muted">
           "{set_aside.with_noun("period is", "periods are")} set aside in this stage."
@@ -59,19 +55,14 @@ pub view MethodCard(
   </article>
 }
 
-view Badge(finding: Finding, is_worsening: Bool, is_stale: Bool) {
-  if finding.risk == :beyond {
-    <span class="badge danger">"Failing"</span>
-  } else if is_worsening {
-    <span class="badge danger">"Worsening"</span>
-  } else if is_stale {
-    <span class="badge warning">"Stale"</span>
-  } else if finding.passes() {
-    <span class="badge success">"Passed"</span>
-  } else if finding.shortfall() > 0 {
-    <span class="badge warning">"Waiting"</span>
-  } else {
-    <span class="badge warning">"Unclear"</span>
+view Badge(state: State) {
+  match state {
+    :failing => <span class="badge danger">"Failing"</span>
+    :worsening(_) => <span class="badge danger">"Worsening"</span>
+    :waiting => <span class="badge warning">"Waiting"</span>
+    :unclear => <span class="badge warning">"Unclear"</span>
+    :stale => <span class="badge warning">"Stale"</span>
+    :passed => <span class="badge success">"Passed"</span>
   }
 }
 
@@ -89,11 +80,11 @@ view Rate(version: Str, tally: Tally, rate: Interval) {
 fn expectation(
   outlook: Outlook,
   finding: Finding,
-  recount: Finding?,
+  state: State,
   is_in_outage: Bool,
   now: Moment,
 ) -> Text {
-  if finding.risk == :beyond { return "The whole interval is over your tolerance." }
+  if state is :failing { return "The whole interval is over your tolerance." }
   timing = match outlook.arrival {
     some(arrival) if arrival <= now => "That's due by now."
     some(arrival) => "Expect that by {words.moment(arrival)}."
@@ -101,8 +92,8 @@ fn expectation(
     none => "There's too little traffic to say when."
   }
 
-  if recount is some(it) {
-    state = if it.shortfall() == 0 {
+  if state is :worsening(it) {
+    so_far = if it.shortfall() == 0 {
       "Since its fault, its failures could still be too high."
     } else {
       "Its count began again after a fault.\nIt needs {it.shortfall().with_commas()} more."
@@ -116,7 +107,7 @@ fn expectation(
       timing
     }
 
-    return "{state}\n{prospect}"
+    return "{so_far}\n{prospect}"
   }
 
   match outlook.goal {

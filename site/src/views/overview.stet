@@ -11,8 +11,8 @@ pub view Overview() {
       for i, finding in status.assessment.findings {
         <MethodCard
           finding={finding}
+          state={status.states[i]}
           outlook={status.outlooks[i]}
-          recount={status.worsening.first_where(it => it.method == finding.method)}
           set_aside={evidence.set_aside(desk.periods, status.running.since, finding.method).size}
           is_in_outage={status.is_in_outage}
         />
