@@ -16,6 +16,10 @@ pub fn Tally.plus(self, other: Tally) -> Tally {
   Tally { successes: @successes + other.successes, failures: @failures + other.failures }
 }
 
+pub fn Tally.times(self, factor: Int) -> Tally {
+  Tally { successes: @successes * factor, failures: @failures * factor }
+}
+
 fn Tally.minus(self, other: Tally) -> Tally {
   Tally { successes: @successes - other.successes, failures: @failures - other.failures }
 }

@@ -2,23 +2,17 @@
 // A forecast is only advice. It never decides whether a stage has passed.
 import time { Date }
 import ./calendar { Calendar, Closure }
-import ./evidence { Sample, Tally, parts_per_failure }
-import ./intervals
+import ./evidence { Sample }
+import ./goal { Goal }
 import ./outage { Outage }
 import ./period { Method, Period, Span }
-import ./plan { Share, Standard }
 import ./state { State }
 import ./tallinn
 import ./traffic { Pattern }
 import ./trial { Trial }
-import ./verdict { Finding, fewest_failures_to_retreat }
+import ./verdict { Finding }
 
 pub const horizon_days = 90
-
-// How many attempts on the update will settle a method, if its failure rates stay as they are. To
-// pass, it needs its minimum of successes too. One that has passed but is stale has to `refresh`,
-// which takes one success.
-pub type Goal = reached | refresh | pass(Int) | retreat(Int) | too_close
 
 pub data Point { at: Moment, sign_ins: F64 }
 
@@ -40,147 +34,22 @@ data Pace { share: F64, success_rate: F64 }
 // The periods that are still to come: one after another, from `start`.
 data Schedule { start: Moment, length: Duration }
 
-// `usual` stands in for the finding's sample until both versions have had a sign-in.
-pub fn goal(finding: Finding, standard: Standard, usual: Sample) -> Goal {
-  if finding.passes() { return :reached }
-
-  is_short = finding.shortfall() > 0
-  fewest = finding.sample.update.sign_ins() + finding.shortfall()
-  rise = finding.comparison?.rise else {
-    return if is_short { goal_before_counts(fewest, usual, standard) } else { :too_close }
-  }
-
-  // It lacks only its minimum.
-  if verdict.is_within_both_ways(finding.sample, standard) {
-    return if success_rate(finding.sample.update) == 0.0 { :too_close } else { :pass(fewest) }
-  }
-
-  is_early = is_too_early_to_tell(finding)
-  expected = if is_early { with_equal_rates(finding.sample) } else { finding.sample }
-  settled = fewest_from(finding.sample.update.sign_ins(), it => settles(expected, standard, it))
-    else return :too_close
-
-  if not is_early and rise.estimate > standard.limit() { return :retreat(settled) }
-  if not is_early and not finding.is_within_like_with_like { return :too_close }
-  if success_rate(finding.sample.update) == 0.0 { return :too_close }
-  :pass(max(settled, fewest))
-}
-
-fn goal_before_counts(fewest: Int, usual: Sample, standard: Standard) -> Goal {
-  // With no old rate to go by, only the minimum is known.
-  if usual.stable.sign_ins() == 0 { return :pass(fewest) }
-  settled = fewest_from(fewest, it => settles(usual, standard, it)) else return :too_close
-  :pass(settled)
-}
-
-// Both versions failing at the old one's rate, each with its planned share of the sign-ins.
-fn usual_sample(stable: Tally, share: Share) -> Sample {
-  Sample { stable: scaled(stable, F64(100 - share)), update: scaled(stable, F64(share)) }
-}
-
-// A night's few failures say little about where the rate will settle. So before the minimum, the
-// update is expected to fail as often as the old version, unless it's plainly worse.
-fn is_too_early_to_tell(finding: Finding) -> Bool {
-  rise = finding.comparison?.rise else return true
-  is_worse = rise.low > 0.0 and finding.sample.update.failures >= fewest_failures_to_retreat
-  finding.shortfall() > 0 and not is_worse
-}
-
-// A worsening method's goal counts from its fault. The stage's totals have to pass too, which can
-// take longer, since they have the fault in them.
-fn goal_after_fault(finding: Finding, recount: Finding, standard: Standard, usual: Sample) -> Goal {
-  own = goal(recount, standard, usual)
-  :pass(attempts) = own else return own
-  if finding.comparison is none or verdict.is_within_both_ways(finding.sample, standard) {
-    return own
-  }
-
-  trend = if is_too_early_to_tell(recount) {
-    with_equal_rates(finding.sample)
-  } else {
-    recount.sample
-  }
-
-  more = fewest_from(0, it => {
-    verdict.is_within_both_ways(extended(finding.sample, trend, it), standard)
-  }) else return :too_close
-
-  :pass(max(attempts, recount.sample.update.sign_ins() + more))
-}
-
-// A sample after this many more attempts on the update, if both versions go on as in `trend`.
-fn extended(sample: Sample, trend: Sample, attempts: Int) -> Sample {
-  scale = F64(attempts) / F64(trend.update.sign_ins())
-  old_rate = parts_per_failure * trend.stable.failures / trend.stable.sign_ins()
-  Sample {
-    stable: sample.stable.plus(scaled(trend.stable, scale)),
-    update: sample.update.plus(scaled(trend.update, scale)),
-    expected: sample.expected + old_rate * attempts,
-  }
-}
-
-fn scaled(tally: Tally, scale: F64) -> Tally {
-  // Both counts stop together, well inside an Int, so that their rate is kept.
-  factor = min(scale, 1e18 / F64(tally.sign_ins()))
-  Tally {
-    successes: (F64(tally.successes) * factor).round().to_int() else panic("it's under 1e18"),
-    failures: (F64(tally.failures) * factor).round().to_int() else panic("it's under 1e18"),
-  }
-}
-
-// The counts are made a thousand times larger, so that rounding hardly moves the rate.
-fn with_equal_rates(sample: Sample) -> Sample {
-  stable = Tally {
-    successes: sample.stable.successes * 1000,
-    failures: sample.stable.failures * 1000,
-  }
-
-  sign_ins = sample.update.sign_ins() * 1000
-  rate = F64(stable.failures) / F64(stable.sign_ins())
-  failures = (F64(sign_ins) * rate).round().to_int_clamped(0, sign_ins)
-  Sample { stable, update: Tally { successes: sign_ins - failures, failures } }
-}
-
-// The fewest attempts that are enough, if a billion more would be.
-fn fewest_from(so_far: Int, is_enough: fn(Int) -> Bool) -> Int? {
-  var low = so_far, high = so_far + 1_000_000_000
-  if not is_enough(high) { return none }
-  while low < high {
-    middle = low + (high - low) / 2
-    if is_enough(middle) { high = middle } else { low = middle + 1 }
-  }
-
-  high
-}
-
-// Whether the interval would lie on one side of the tolerance.
-fn settles(sample: Sample, standard: Standard, sign_ins: Int) -> Bool {
-  scale = F64(sign_ins) / F64(sample.update.sign_ins())
-  rise = intervals.compare(sample, standard.confidence, scale: scale)?.rise else return false
-  has_enough_failures = F64(sample.update.failures) * scale >= F64(fewest_failures_to_retreat)
-  rise.high <= standard.limit() or (rise.low > standard.limit() and has_enough_failures)
-}
-
 pub fn outlook(trial: Trial, finding: Finding, state: State, outages: [Outage]) -> Outlook {
-  Trial { periods, since, stage, standard } = trial
+  Trial { periods, since, stage, .. } = trial
   method = finding.method
   pattern = traffic.learn(periods, method)
-  usual = usual_sample(pattern.stable, stage.share)
-  (awaited, aim) = match state {
-    :worsening(recount) => (recount, goal_after_fault(finding, recount, standard, usual))
-    :stale => (finding, Goal.refresh)
-    else => (finding, goal(finding, standard, usual))
-  }
+  aim = Goal(finding, state, trial, pattern.stable)
+  awaited = if state is :worsening(recount) { recount } else { finding }
 
   so_far = awaited.sample.update
   need = match aim {
-    :pass(attempts) => Need {
+    :minimum(attempts) | :interval(attempts) => Need {
       attempts: attempts - so_far.sign_ins(),
       successes: awaited.shortfall(),
     }
     :refresh => Need { attempts: 0, successes: 1 }
     :retreat(attempts) => Need { attempts: attempts - so_far.sign_ins(), successes: 0 }
-    :reached | :too_close => return Outlook { method, goal: aim }
+    :reached | :blocked(_) => return Outlook { method, goal: aim }
   }
 
   planned = F64(stage.share) / 100.0
@@ -188,7 +57,7 @@ pub fn outlook(trial: Trial, finding: Finding, state: State, outages: [Outage]) 
     share: real_share(awaited.sample, planned)
       else real_share(finding.sample, planned)
       else planned,
-    success_rate: success_rate(so_far) else success_rate(pattern.total) else 1.0,
+    success_rate: traffic.success_rate(so_far) else traffic.success_rate(pattern.total) else 1.0,
   }
 
   start = Point {
@@ -235,11 +104,6 @@ fn Schedule.set_aside_by(self, outage: Outage) -> Span? {
 fn real_share(sample: Sample, planned: F64) -> F64? {
   total = F64(sample.stable.sign_ins() + sample.update.sign_ins())
   if total * planned >= 50.0 { F64(sample.update.sign_ins()) / total } else { none }
-}
-
-// It's none until there have been 50 attempts, since fewer say little.
-fn success_rate(tally: Tally) -> F64? {
-  if tally.sign_ins() >= 50 { F64(tally.successes) / F64(tally.sign_ins()) } else { none }
 }
 
 // The successes that are expected, and the end of the period in which the need is met, if that
@@ -303,8 +167,8 @@ pub fn ready_at(outlooks: [Outlook], now: Moment) -> Moment? {
   for it in outlooks {
     match it.goal {
       :reached => {}
-      :refresh | :pass(_) => latest = max(latest, try it.arrival)
-      :retreat(_) | :too_close => return none
+      :refresh | :minimum(_) | :interval(_) => latest = max(latest, try it.arrival)
+      :retreat(_) | :blocked(_) => return none
     }
   }
 

@@ -1,9 +1,10 @@
 import ./calendar { Blackout }
 import ./faults
-import ./helpers { hour, hours, january, ledger_of, reading, whole_period }
+import ./goal { Obstacle }
+import ./helpers { card_hour, hour, hours, january, ledger_of, reading, whole_period }
 import ./ledger { Ledger }
 import ./period { Count, Reading, Span }
-import ./plan { Stage }
+import ./plan { Stage, Standard }
 
 const stage = Stage { share: 10, card: 1000, phone: 1000, app: 1000 }
 const standard = Standard { tolerance: 1.0, confidence: :ninety_five }
@@ -56,19 +57,35 @@ test "the wait is for successes, whether the failures were seen in the stage or 
 test "nothing is promised with no reports, or for a method that nobody uses" {
   expect ready_at(outlooks([], 0), hour(0)) is none
   found = outlooks(helpers.traffic(hours(0, 1), 0, 5000, 5000), 0)
-  expect found.map(it => it.goal) == [:pass(1000), :reached, :reached]
+  expect found.map(it => it.goal) == [:minimum(1000), :reached, :reached]
   expect ready_at(found, hour(1)) is none
 }
 
 // Wilson's interval leaves a limit L once n ≥ z²L(1 − L) / (p − L)², which is 0.03803 / (p − L)².
 test "the goal is as many sign-ins as the interval needs, if that's over the minimum" {
-  expect card_goal(992, 8) == :pass(9508)
+  expect card_goal(992, 8) == :interval(9508)
   expect card_goal(988, 12) == :retreat(9508)
-  expect card_goal(990, 10) == :too_close
-  expect card_goal(100, 0) == :pass(1000)
+  expect card_goal(990, 10) == :blocked(:too_close)
+  expect card_goal(100, 0) == :minimum(1000)
 }
 
-test "one early failure doesn't forecast a retreat" { expect card_goal(2, 1) == :pass(1001) }
+test "a goal that's blocked says by what" {
+  (stable, update, obstacle) = each(
+    ((0, 0), (1000, 0), Obstacle.nothing_to_compare),
+    ((0, 9000), (0, 900), Obstacle.every_attempt_failed),
+  )
+  expect outlooks(card_hour(0, stable, update), 0)[0].goal == :blocked(obstacle)
+}
+
+// The first hour's old failures flatter the totals, and the update wasn't there for them.
+test "like with like blocks a goal, whether or not the interval is inside the tolerance" {
+  (old_failures, obstacle) =
+    each((9000, Obstacle.over_like_with_like), (150, Obstacle.unclear_and_over_like_with_like))
+  readings = card_hour(0, (0, old_failures), (0, 0)) + card_hour(1, (9000, 0), (1000, 20))
+  expect outlooks(readings, 0)[0].goal == :blocked(obstacle)
+}
+
+test "one early failure doesn't forecast a retreat" { expect card_goal(2, 1) == :minimum(1001) }
 
 // With both versions failing 5% of the time, the limit is 6%, and n ≥ z² × 0.06 × 0.94 / 0.01².
 // With just one failure the interval is inside the tolerance already, which leaves the minimum.
@@ -76,7 +93,7 @@ test "a night's chance failures don't move what the interval needs" {
   failures = each(1, 2, 5, 6, 9)
   night = reading(hours(0, 1), (:card, :update), 100 - failures, failures)
   expect outlooks([night] + whole_period(hours(0, 1), 950_000_000, 50_000_000), 0)[0].goal
-    == :pass(if failures == 1 { 1001 } else { 2167 })
+    == if failures == 1 { Goal.minimum(1001) } else { Goal.interval(2167) }
 }
 
 type Minutes = Int where 5 <= it <= 3000
@@ -200,7 +217,7 @@ test "an interval that's inside the tolerance already adds nothing to the goal" 
   trial = Trial { periods, since: hour(0), stage, standard }
   card = verdict.assess(trial).findings[0]
   if not verdict.is_within_both_ways(card.sample, standard) { return }
-  expect outlook_for(trial, card).goal == :pass(stage.card + failures)
+  expect outlook_for(trial, card).goal == :minimum(stage.card + failures)
 }
 
 // The interval at 5% on both versions, with a tenth on the update, was worked out separately.
@@ -210,5 +227,5 @@ test "until both versions have counts, the goal goes by the old rate in the lear
   before = [reading(hours(0, 1), (:card, :stable), 950, 50)] + whole_period(hours(0, 1), 0, 700)
   quiet = whole_period(hours(2, 3), 0, 0)
   found = outlooks(too_old + before + incomplete + quiet[..each(0, 6)], 2)
-  expect found[0].goal == :pass(2345)
+  expect found[0].goal == :interval(2345)
 }

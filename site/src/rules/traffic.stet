@@ -73,6 +73,11 @@ fn slot_of(moment: Moment) -> Int {
   Int(local.time.hour) + (if local.date.weekday() > 5 { 24 } else { 0 })
 }
 
+// It's none until there have been 50 attempts, since fewer say little.
+pub fn success_rate(tally: Tally) -> F64? {
+  if tally.sign_ins() >= 50 { F64(tally.successes) / F64(tally.sign_ins()) } else { none }
+}
+
 pub fn start_of_hour(moment: Moment) -> Moment {
   moment - Duration.from_ms(moment.ms().floor_mod(1h.ms()))
 }

@@ -234,7 +234,7 @@ fn arrival(status: Status, now: Moment) -> (Text, Text) {
 }
 
 fn obstacle(status: Status) -> Text {
-  doubtful = status.outlooks.filter(it => it.goal is :retreat(_) | :too_close).map(it => it.method)
+  doubtful = status.outlooks.filter(it => it.goal is :retreat(_) | :blocked(_)).map(it => it.method)
   if doubtful.is_empty() {
     return "Too few sign-ins have been reported to forecast from."
   }

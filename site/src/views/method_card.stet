@@ -17,6 +17,7 @@ pub view MethodCard(
   is_in_outage: Bool,
 ) {
   live successes = finding.sample.update.successes
+  live timing = timing_of(outlook, is_in_outage, desk.now)
 
   <article id="method-{finding.method.name}" class="card by-{finding.method.name}">
     <header>
@@ -36,7 +37,7 @@ pub view MethodCard(
       <div class="gauge">
         <div style.width="{min(@successes * 100 / finding.minimum, 100)}%"></div>
       </div>
-      <p class="outlook muted">{expectation(outlook, finding, state, is_in_outage, desk.now)}</p>
+      <p class="outlook muted">{expectation(outlook, finding, state, @timing, desk.now)}</p>
       if not desk.rollout.outages.is_empty() {
         <p class="set-aside muted">
           "{set_aside.with_noun("period is", "periods are")} set aside in this stage."
@@ -77,48 +78,47 @@ view Rate(version: Str, tally: Tally, rate: Interval) {
   </div>
 }
 
-fn expectation(
-  outlook: Outlook,
-  finding: Finding,
-  state: State,
-  is_in_outage: Bool,
-  now: Moment,
-) -> Text {
+fn expectation(outlook: Outlook, finding: Finding, state: State, timing: Str, now: Moment) -> Text {
   if state is :failing { return "The whole interval is over your tolerance." }
-  timing = match outlook.arrival {
-    some(arrival) if arrival <= now => "That's due by now."
-    some(arrival) => "Expect that by {words.moment(arrival)}."
-    none if is_in_outage => "There's no date during an outage."
-    none => "There's too little traffic to say when."
-  }
-
-  if state is :worsening(it) {
-    so_far = if it.shortfall() == 0 {
-      "Since its fault, its failures could still be too high."
-    } else {
-      "Its count began again after a fault.\nIt needs {it.shortfall().with_commas()} more."
-    }
-
-    prospect = if outlook.goal is not :pass(_) {
-      "At these failure rates, it won't pass."
-    } else if outlook.arrival is some(arrival) and arrival > now {
-      "It should pass by {words.moment(arrival)}."
-    } else {
-      timing
-    }
-
-    return "{so_far}\n{prospect}"
+  if state is :worsening(recount) {
+    return "{since_fault(recount)}\n{prospect(outlook, timing, now)}"
   }
 
   match outlook.goal {
     :reached => "The stage's totals are inside your tolerance."
     :refresh => "It needs a successful sign-in within the age limit.\n{timing}"
-    :pass(goal) if goal == finding.sample.update.sign_ins() + finding.shortfall() =>
-      "It needs {finding.shortfall().with_commas()} more.\n{timing}"
-    :pass(goal) => "The interval needs about {goal.with_commas()} attempts.\n{timing}"
+    :minimum(_) => "It needs {finding.shortfall().with_commas()} more.\n{timing}"
+    :interval(goal) => "The interval needs about {goal.with_commas()} attempts.\n{timing}"
     :retreat(goal) => "It's on course for a retreat at {goal.with_commas()} attempts.\n{timing}"
-    :too_close if finding.risk == :within and not finding.is_within_like_with_like =>
+    :blocked(:over_like_with_like) =>
       "Like with like, period by period, its failures are over your tolerance."
-    :too_close => "More sign-ins like these won't settle it."
+    :blocked(_) => "More sign-ins like these won't settle it."
   }
+}
+
+fn timing_of(outlook: Outlook, is_in_outage: Bool, now: Moment) -> Text {
+  match outlook.arrival {
+    some(arrival) if arrival <= now => "That's due by now."
+    some(arrival) => "Expect that by {words.moment(arrival)}."
+    none if is_in_outage => "There's no date during an outage."
+    none => "There's too little traffic to say when."
+  }
+}
+
+fn since_fault(recount: Finding) -> Text {
+  if recount.shortfall() == 0 {
+    return "Since its fault, its failures could still be too high."
+  }
+
+  "Its count began again after a fault.\nIt needs {recount.shortfall().with_commas()} more."
+}
+
+// Whether a worsening method will pass, and when.
+fn prospect(outlook: Outlook, timing: Str, now: Moment) -> Text {
+  if outlook.goal.attempts_to_pass() is none { return "At these failure rates, it won't pass." }
+  if outlook.arrival is some(arrival) and arrival > now {
+    return "It should pass by {words.moment(arrival)}."
+  }
+
+  timing
 }
