@@ -5,10 +5,12 @@ import ./calendar { Calendar, Closure }
 import ./evidence { Sample }
 import ./goal { Goal }
 import ./outage { Outage }
-import ./period { Method, Period, Span }
+import ./period { Method }
+import ./plan { Share }
+import ./schedule { Schedule, reported_until }
 import ./state { State }
 import ./tallinn
-import ./traffic { Pattern }
+import ./traffic { Pattern, success_rate }
 import ./trial { Trial }
 import ./verdict { Finding }
 
@@ -31,72 +33,48 @@ data Need { attempts: Int, successes: Int }
 // The share of all attempts that are on the update, and the share of those that succeed.
 data Pace { share: F64, success_rate: F64 }
 
-// The periods that are still to come: one after another, from `start`.
-data Schedule { start: Moment, length: Duration }
-
 pub fn outlook(trial: Trial, finding: Finding, state: State, outages: [Outage]) -> Outlook {
-  Trial { periods, since, stage, .. } = trial
+  Trial { periods, since, .. } = trial
   method = finding.method
   pattern = traffic.learn(periods, method)
   aim = Goal(finding, state, trial, pattern.stable)
+
+  // A worsening method is forecast from its sign-ins since the fault.
   awaited = if state is :worsening(recount) { recount } else { finding }
-
-  so_far = awaited.sample.update
-  need = match aim {
-    :minimum(attempts) | :interval(attempts) => Need {
-      attempts: attempts - so_far.sign_ins(),
-      successes: awaited.shortfall(),
-    }
-    :refresh => Need { attempts: 0, successes: 1 }
-    :retreat(attempts) => Need { attempts: attempts - so_far.sign_ins(), successes: 0 }
-    :reached | :blocked(_) => return Outlook { method, goal: aim }
-  }
-
-  planned = F64(stage.share) / 100.0
-  pace = Pace {
-    share: real_share(awaited.sample, planned)
-      else real_share(finding.sample, planned)
-      else planned,
-    success_rate: traffic.success_rate(so_far) else traffic.success_rate(pattern.total) else 1.0,
-  }
-
+  need = need_for(aim, awaited) else return Outlook { method, goal: aim }
+  pace = pace_of(awaited, finding, pattern, trial.stage.share)
   start = Point {
     at: reported_until(periods, since),
     sign_ins: F64(finding.sample.update.successes),
   }
 
-  coming = schedule(periods, since)
-  idle = outages.filter(it => it.methods.has(method)).filter_map(it => coming.set_aside_by(it))
-  (path, arrival) = project(pattern, pace, coming, idle, start, need)
+  (path, arrival) = project(pattern, pace, Schedule(periods, since, method, outages), start, need)
   Outlook { method, goal: aim, path, arrival, is_rough: not pattern.has_seen_every_hour() }
 }
 
-// The forecast takes over where the reports end, which may be well before now.
-pub fn reported_until(periods: [Period], since: Moment) -> Moment {
-  max(periods.last()?.span.to else since, since)
+// It's none if there's nothing to wait for.
+fn need_for(aim: Goal, awaited: Finding) -> Need? {
+  so_far = awaited.sample.update.sign_ins()
+  match aim {
+    :minimum(attempts) | :interval(attempts) => Need {
+      attempts: attempts - so_far,
+      successes: awaited.shortfall(),
+    }
+    :refresh => Need { attempts: 0, successes: 1 }
+    :retreat(attempts) => Need { attempts: attempts - so_far, successes: 0 }
+    :reached | :blocked(_) => none
+  }
 }
 
-// Periods go on from the latest one, each as long as the latest complete one. Those that begin
-// before the stage will add nothing, so the schedule starts after them.
-fn schedule(periods: [Period], since: Moment) -> Schedule {
-  span = periods.last_where(it => it.is_complete())?.span
-    else return Schedule { start: reported_until(periods, since), length: 1h }
-  coming = Schedule { start: periods[periods.size - 1].span.to, length: span.to - span.from }
-  Schedule { ..coming, start: coming.boundary_from(since) }
-}
-
-// The first start or end of a period that isn't before `at`.
-fn Schedule.boundary_from(self, at: Moment) -> Moment {
-  if at <= @start { return @start }
-  @start + @length * (at - @start).ms().ceil_div(max(@length.ms(), 1))
-}
-
-// The coming periods that an outage overlaps, if it has ended.
-fn Schedule.set_aside_by(self, outage: Outage) -> Span? {
-  end = try outage.to
-  if end <= @start { return none }
-  first_end = @boundary_from(max(outage.from, @start) + 1ms)
-  Span { from: first_end - @length, to: @boundary_from(end) }
+// Each figure comes from the sign-ins that are awaited, or from wider ones while those are too few.
+fn pace_of(awaited: Finding, whole_stage: Finding, pattern: Pattern, share: Share) -> Pace {
+  planned = F64(share) / 100.0
+  Pace {
+    share: real_share(awaited.sample, planned)
+      else real_share(whole_stage.sample, planned)
+      else planned,
+    success_rate: success_rate(awaited.sample.update) else success_rate(pattern.total) else 1.0,
+  }
 }
 
 // A share of the users needn't make the same share of the sign-ins, so the real share is used as
@@ -107,12 +85,11 @@ fn real_share(sample: Sample, planned: F64) -> F64? {
 }
 
 // The successes that are expected, and the end of the period in which the need is met, if that
-// happens within the horizon. The `idle` periods add nothing.
+// happens within the horizon.
 fn project(
   pattern: Pattern,
   pace: Pace,
   coming: Schedule,
-  idle: [Span],
   start: Point,
   need: Need,
 ) -> (List<Point>, Moment?) {
@@ -124,7 +101,7 @@ fn project(
   if point.at > start.at { path.push(point) }
   var arrival: Moment? = none
   while point.at < (arrival else start.at + 24h * horizon_days) {
-    if idle.first_where(it => it.from <= point.at < it.to) is some(skipped) {
+    if coming.idle.first_where(it => it.from <= point.at < it.to) is some(skipped) {
       point.at = skipped.to
       path.push(point)
       continue
@@ -132,7 +109,8 @@ fn project(
 
     hourly = pattern.rate(point.at) * pace.share
     hour_end = traffic.start_of_hour(point.at) + 1h
-    step_end = idle.map(it => it.from).filter(it => point.at < it < hour_end).min() else hour_end
+    step_end =
+      coming.idle.map(it => it.from).filter(it => point.at < it < hour_end).min() else hour_end
     if arrival is none and hourly * traffic.in_hours(step_end - point.at) >= missing {
       wait_ms = (missing / hourly * F64(1h.ms())).to_int_clamped(1, 1h.ms())
       arrival = coming.boundary_from(point.at + Duration.from_ms(wait_ms))

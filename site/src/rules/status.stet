@@ -5,6 +5,7 @@ import ./forecast { Opening, Outlook }
 import ./freshness
 import ./period { Method }
 import ./rollout { Rollout, Running }
+import ./schedule
 import ./state { State }
 import ./tallinn
 import ./verdict { Assessment, Finding, Verdict }
@@ -89,7 +90,7 @@ pub fn of(rollout: Rollout, now: Moment) -> Status? {
   ready = if is_in_outage { none } else { forecast.ready_at(outlooks, now) }
   Status {
     running,
-    reported_until: forecast.reported_until(periods, running.since),
+    reported_until: schedule.reported_until(periods, running.since),
     assessment,
     advice: if assessment.verdict == :widen and not may_step { :hold } else { assessment.verdict },
     states,

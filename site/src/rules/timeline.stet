@@ -2,6 +2,7 @@
 import ./evidence { counts_toward, reported }
 import ./forecast { Point }
 import ./period { Method, Period, Span }
+import ./schedule
 import ./status { Status }
 import ./tallinn
 import ./traffic
@@ -25,7 +26,7 @@ pub fn progress(periods: [Period], since: Moment, method: Method) -> List<Point>
     points.push(point)
   }
 
-  end = forecast.reported_until(periods, since)
+  end = schedule.reported_until(periods, since)
   if end > point.at { points.push(Point { ..point, at: end }) }
   points
 }
@@ -40,7 +41,7 @@ pub fn gaps(periods: [Period], since: Moment) -> List<Span> {
     from = period.span.to
   }
 
-  end = forecast.reported_until(periods, since)
+  end = schedule.reported_until(periods, since)
   if from < end { found.push(Span { from, to: end }) }
   found
 }
