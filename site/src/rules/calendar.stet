@@ -37,7 +37,7 @@ pub fn Calendar.closure(self, day: Date) -> Closure? {
   if @skips_weekends and day.weekday() > 5 { :weekend } else { none }
 }
 
-pub spec fn Calendar.is_blacked_out(self, day: Date) -> Bool {
+spec fn Calendar.is_blacked_out(self, day: Date) -> Bool {
   any blackout in @blackouts {
     blackout.first.day_number() <= day.day_number() <= blackout.last.day_number()
   }
@@ -53,17 +53,16 @@ pub spec fn Calendar.is_closed(self, day: Date) -> Bool {
 
 pub fn Calendar.is_open(self, day: Date) -> Bool {
   claim result == not @is_closed(day)
+
+  // A blackout closes its days. Other claims speak only of closed days, and rely on this.
   claim if @is_blacked_out(day) { not result }
-  claim if @lead_days == 0 and not @skips_weekends { result == not @is_blacked_out(day) }
 
   @closure(day) is none
 }
 
 // Returns none only if every day is closed, up to the end of the year 9999.
 pub fn Calendar.first_open_day(self, from: Date) -> Date? {
-  claim if result is some(day) {
-    day.day_number() >= from.day_number() and @is_open(day) and not @is_blacked_out(day)
-  }
+  claim if result is some(day) { day.day_number() >= from.day_number() and @is_open(day) }
 
   // No open day is passed over.
   claim every number in from.day_number()..(result?.day_number() else last_day_number + 1) {

@@ -157,8 +157,6 @@ pub fn ready_at(outlooks: [Outlook], now: Moment) -> Moment? {
 pub data Opening { ready: Moment, day: Date, detour: Closure? }
 
 pub fn opening(calendar: Calendar, ready: Moment) -> Opening? {
-  claim if result is some(found) { not calendar.is_blacked_out(found.day) }
-
   // The day is the first open one once the evidence is ready, and there's one if any day is open.
   spec earliest = tallinn.date(ready).day_number()
   claim if result is some(found) {

@@ -189,7 +189,6 @@ pub fn Rollout.start(edit self, at: Moment, now: Moment) {
     old @audience() == :nobody and @audience() == :share(@plan.stages[0].share)
   }
 
-  claim if succeeds { not @calendar.is_blacked_out(tallinn.date(at)) }
   claim if succeeds {
     @is_one_step_on(old self, Step { at, to: :share(@plan.stages[0].share) })
   }
@@ -216,7 +215,6 @@ pub fn Rollout.widen(edit self, at: Moment, now: Moment) {
   }
 
   claim if succeeds and old @trial(@periods()) is some(it) { faults.has_minimum_since_faults(it) }
-  claim if succeeds { not @calendar.is_blacked_out(tallinn.date(at)) }
   claim if succeeds { @is_clear_of_outages(at) and @is_clear_of_outages(now) }
   claim if succeeds {
     @is_one_step_on(old self, Step { at, to: old @next_audience() })

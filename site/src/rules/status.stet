@@ -30,7 +30,7 @@ pub data Status {
 pub fn of(rollout: Rollout, now: Moment) -> Status? {
   claim result?.running == rollout.running()
   claim if result is some(status) and status.advice == :widen {
-    not rollout.calendar.is_blacked_out(tallinn.date(now)) and every method: Method {
+    every method: Method {
       waited(rollout.periods(), status.running.since, method)
         >= status.running.stage.minimum(method)
     }
