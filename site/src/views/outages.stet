@@ -1,12 +1,11 @@
 // The times when a provider was down, and the forms that mark and end one.
 import icons { Icon }
-import widgets/dialog
 import ../desk
 import ../rules/outage { Flaw, Outage }
 import ../rules/period { Method }
-import ../rules/tallinn
 import ../rules/typing { BadEntry, OutageEntry }
 import ../words
+import ./time_dialog { TimeDialog }
 
 pub view Outages(edit entry: OutageEntry) {
   var ending: Outage? = none
@@ -107,16 +106,9 @@ view NewOutage(edit entry: OutageEntry) {
 }
 
 view EndDialog(outage: Outage, on.close) {
-  var time = tallinn.write(desk.now)
   var problem: Text? = none
 
-  fn record() {
-    at = tallinn.parse(@time.trim()) catch e {
-      @problem = "“{@time}” {e.explanation}."
-      return
-    }
-
-    desk.check_clock()
+  fn record(at: Moment) {
     now = desk.now
     chosen = copy outage
     desk.change(it => it.end_outage(chosen, at, now)) catch e {
@@ -127,18 +119,17 @@ view EndDialog(outage: Outage, on.close) {
     on.close()
   }
 
-  <dialog.Dialog aria-label="End an outage" on.close={on.close()}>
-    <form on.submit={record()}>
-      <h2>"End “{outage.reason}”"</h2>
-      <p>"It began on {words.moment(outage.from)}."</p>
-      <label>"When it ended, in Tallinn time" <input value={edit @time}/></label>
-      if @problem is some(problem) { <p class="alert danger" role="alert">{problem}</p> }
-      <footer>
-        <button type="button" on.click={on.close()}>"Cancel"</button>
-        <button class="primary">"End the outage"</button>
-      </footer>
-    </form>
-  </dialog.Dialog>
+  <TimeDialog
+    name="End an outage"
+    question="When it ended"
+    accept="End the outage"
+    problem={edit @problem}
+    on.time={record(value)}
+    on.close={on.close()}
+  >
+    <h2>"End “{outage.reason}”"</h2>
+    <p>"It began on {words.moment(outage.from)}."</p>
+  </TimeDialog>
 }
 
 fn remove(outage: Outage) {

@@ -1,9 +1,9 @@
 // Records a step. The page moves no users itself, so it asks when the operator did.
-import widgets/dialog
 import ../desk
 import ../rules/rollout { Rollout }
 import ../rules/tallinn
 import ../words
+import ./time_dialog { TimeDialog }
 
 pub type Move = start | widen | retreat
 
@@ -26,16 +26,9 @@ pub fn may_make(move: Move) -> Bool {
 }
 
 pub view StepDialog(move: Move, on.close) {
-  var time = tallinn.write(desk.now)
   var problem: Text? = none
 
-  fn record() {
-    at = tallinn.parse(@time.trim()) catch e {
-      @problem = "“{@time}” {e.explanation}."
-      return
-    }
-
-    desk.check_clock()
+  fn record(at: Moment) {
     now = desk.now
     chosen = move
     desk.change(it => match chosen {
@@ -50,23 +43,22 @@ pub view StepDialog(move: Move, on.close) {
     on.close()
   }
 
-  <dialog.Dialog aria-label="Record a step" on.close={on.close()}>
-    <form on.submit={record()}>
-      <h2>{label(move, desk.rollout)}</h2>
-      <p>
-        if may_make(move) {
-          "Make the change in your own deployment tool, and record it here. "
-        } else {
-          <strong>"Don't make this change now, since the board is against it. "</strong>
-        }
-        "A stage only counts the periods that begin at or after its step."
-      </p>
-      <label>"When, in Tallinn time" <input value={edit @time}/></label>
-      if @problem is some(problem) { <p class="alert danger" role="alert">{problem}</p> }
-      <footer>
-        <button type="button" on.click={on.close()}>"Cancel"</button>
-        <button class="primary">"Record the step"</button>
-      </footer>
-    </form>
-  </dialog.Dialog>
+  <TimeDialog
+    name="Record a step"
+    question="When"
+    accept="Record the step"
+    problem={edit @problem}
+    on.time={record(value)}
+    on.close={on.close()}
+  >
+    <h2>{label(move, desk.rollout)}</h2>
+    <p>
+      if may_make(move) {
+        "Make the change in your own deployment tool, and record it here. "
+      } else {
+        <strong>"Don't make this change now, since the board is against it. "</strong>
+      }
+      "A stage only counts the periods that begin at or after its step."
+    </p>
+  </TimeDialog>
 }
