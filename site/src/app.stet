@@ -34,33 +34,31 @@ table Section | label: Str {
   plan        | "Plan"
 }
 
-// allow(old-index): the two items of `typed` never move.
+type Which = my_rollout | practice
+
 view Page() {
   var section = Section.overview
   var is_pasting = false
 
-  // The forms come and go, so what's typed in them is kept here: the real rollout's, then
-  // Practice's.
-  var typed =
-    List.filled(2, Typing { plan: PlanEntry(Draft(desk.rollout.name, desk.rollout.plan)) })
-  live open = if desk.is_practicing { 1 } else { 0 }
+  // The forms come and go, so what's typed in them is kept here, apart for each rollout.
+  var typed = Map.of(Which.all, which => (which, nothing_typed(desk.rollout)))
+  live shown = if desk.is_practicing { Which.practice } else { Which.my_rollout }
 
-  // A reload opens Overview, which may be too short for the old scroll position, and Stet keeps
-  // pulling the page back until it gets there. So the page opens with room to spare, for a moment.
-  var is_opening = true
+  // This makes the page very tall for a moment after it loads. app.css says why.
+  var has_spare_room = true
 
-  task finish_opening {
+  task give_up_spare_room {
     await sleep(0s)
-    @is_opening = false
+    @has_spare_room = false
   }
 
   task guard_typing {
-    run while not @typed[0].is_empty()
+    run while not @typed[:my_rollout].is_empty()
 
     await router.ask_before_leaving("Leave without saving what you've typed?")
   }
 
-  <div class="shell" class.opening={@is_opening}>
+  <div class="shell" class.spare-room={@has_spare_room}>
     <TopBar/>
     <main class="flow">
       if desk.is_practicing { <PracticeBar/> }
@@ -88,7 +86,7 @@ view Page() {
       <Track/>
       <Board
         on.mark={
-          @typed[@open].outage.fill_in(value)
+          @typed[@shown].outage.fill_in(value)
           @section = :outages
           Window.focus("outage-reason")
         }
@@ -107,22 +105,26 @@ view Page() {
         match @section {
           :overview => <Overview/>
           :periods => <Periods/>
-          :outages => <Outages entry={edit @typed[@open].outage}/>
+          :outages => <Outages entry={edit @typed[@shown].outage}/>
           :steps => <Steps/>
           :plan => {}
         }
         // The plan is only hidden, so that its form keeps up with the saved plan.
         <div class="planning" hidden={@section != :plan}>
-          <PlanForm entry={edit @typed[@open].plan}/>
-          <Blackouts entry={edit @typed[@open].blackout}/>
+          <PlanForm entry={edit @typed[@shown].plan}/>
+          <Blackouts entry={edit @typed[@shown].blackout}/>
         </div>
       </tabs.Panel>
     </main>
     if @is_pasting {
-      <PasteDialog text={edit @typed[@open].report} on.close={@is_pasting = false}/>
+      <PasteDialog text={edit @typed[@shown].report} on.close={@is_pasting = false}/>
     }
     <dialog.ConfirmDialog/>
     <toasts.ToastList/>
     <tooltips.Tooltips/>
   </div>
+}
+
+fn nothing_typed(rollout: Rollout) -> Typing {
+  Typing { plan: PlanEntry(Draft(rollout.name, rollout.plan)) }
 }
