@@ -6,7 +6,8 @@ import time { Date }
 pub data Blackout is Json { reason: Text, first: Date, last: Date }
   where first.day_number() <= last.day_number()
 
-pub type LeadDays = Int where 0 <= it <= 30, "Choose from 0 to 30 days."
+pub type LeadDays = Int where 0 <= it <= 30
+pub const lead_days_range = "0 to 30"
 
 // `lead_days` keeps steps off the days just before a blackout too, so that there's time to see a
 // problem and retreat before it matters most.

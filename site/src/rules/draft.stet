@@ -16,10 +16,10 @@ pub data Draft {
 pub table Flaw | explanation: Str {
   blank_field  | "Fill in every field."
   same_share   | "Give each stage a different share of users."
-  share        | "A stage has from 1% to 99% of users."
-  minimum      | "A minimum is from 1 to a billion sign-ins."
-  tolerance    | "The tolerated rise is from 0.01 to 50 percentage points."
-  age_limit    | "The age limit is from 1 to 720 whole hours."
+  share        | "A stage has from {plan.share_range}."
+  minimum      | "A minimum is from {plan.minimum_range}."
+  tolerance    | "The tolerated rise is from {plan.tolerance_range}."
+  age_limit    | "The age limit is from {plan.age_limit_range}."
 }
 
 pub fn Draft.new(name: Str, from: Plan) -> Draft {

@@ -3,15 +3,22 @@ import json { Json }
 import ./intervals { Confidence }
 import ./period { Method }
 
+// Each number's range has its words beside it, from which the form's hints and refusals are made.
+
 // A stage's share of users, in percent. Some always stay on the old version, to compare with.
-pub type Share = Int where 1 <= it <= 99, "A stage has from 1% to 99% of users."
-pub type Minimum = Int where 1 <= it <= 1_000_000_000, "A minimum is from 1 to a billion sign-ins."
+pub type Share = Int where 1 <= it <= 99
+pub const share_range = "1% to 99% of users"
+
+pub type Minimum = Int where 1 <= it <= 1_000_000_000
+pub const minimum_range = "1 to a billion sign-ins"
 
 // How many hours after its period's end a sign-in still speaks for the present.
-pub type AgeLimit = Int where 1 <= it <= 720, "Choose from 1 to 720 whole hours."
+pub type AgeLimit = Int where 1 <= it <= 720
+pub const age_limit_range = "1 to 720 whole hours"
 
 pub type Points = Decimal(2)
-pub type Tolerance = Points where 0.01 <= it <= 50, "Choose from 0.01 to 50 points."
+pub type Tolerance = Points where 0.01 <= it <= 50
+pub const tolerance_range = "0.01 to 50 percentage points"
 
 pub data Stage is Json { share: Share, card: Minimum, phone: Minimum, app: Minimum }
 

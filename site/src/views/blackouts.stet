@@ -2,7 +2,7 @@
 import icons { Icon }
 import widgets/toasts
 import ../desk
-import ../rules/calendar { Blackout, LeadDays }
+import ../rules/calendar { Blackout, LeadDays, lead_days_range }
 import ../rules/typing { BlackoutEntry }
 import ../words
 
@@ -39,7 +39,7 @@ pub view Blackouts(edit entry: BlackoutEntry) {
         value={@lead_days}
         on.change={set_lead_days(value)}
       />
-      <small>"From 0 to 30 whole days."</small>
+      <small>"From {lead_days_range} whole days."</small>
     </label>
     <label>
       <input
@@ -91,7 +91,7 @@ view NewBlackout(edit entry: BlackoutEntry) {
 
 fn set_lead_days(typed: Int) {
   days = LeadDays.of(typed) else {
-    toasts.show("Keep from 0 to 30 days clear before each blackout.", kind: :error)
+    toasts.show("Keep from {lead_days_range} days clear before each blackout.", kind: :error)
     return
   }
 

@@ -4,6 +4,7 @@ import icons { Icon }
 import ../desk
 import ../rules/draft { Draft, Flaw }
 import ../rules/intervals { Confidence }
+import ../rules/plan
 import ../rules/rollout { Refusal }
 import ../rules/typing { PlanEntry }
 import ../words
@@ -56,7 +57,7 @@ pub view PlanForm(edit entry: PlanEntry) {
           inputmode="decimal"
           value={edit @entry.form.tolerance}
         />
-        <small>"From 0.01 to 50 percentage points. At 1.5, a rate of 2% may become 3.5%."</small>
+        <small>"From {plan.tolerance_range}. At 1.5, a rate of 2% may become 3.5%."</small>
       </label>
       <label>
         "Confidence"
@@ -73,7 +74,7 @@ pub view PlanForm(edit entry: PlanEntry) {
           value={edit @entry.form.age_limit}
         />
         <small>
-          "From 1 to 720 whole hours. To widen, each method needs a successful sign-in this recent."
+          "From {plan.age_limit_range}. To widen, each method needs a successful sign-in this recent."
         </small>
       </label>
     </div>
