@@ -132,6 +132,7 @@ fn recount_after_uncounted(trial: Trial, method: Method) -> Finding? {
 
 // No fault of either kind is cleared by time alone.
 pub spec fn has_minimum_since_faults(trial: Trial) -> Bool {
+  opaque
   has_minimum_since_counted(trial) and has_minimum_since_uncounted(trial)
 }
 
@@ -163,7 +164,7 @@ spec fn method_has_minimum_since_uncounted(trial: Trial, method: Method) -> Bool
 
 // That covers any period that's set aside and whose own counts would have the update withdrawn.
 pub proof fn an_outage_excuses_no_harm(trial: Trial, at: Int, method: Method) {
-  require has_minimum_since_uncounted(trial)
+  require has_minimum_since_faults(trial)
   require 0 <= at < trial.periods.size and trial.periods[at].span.to > trial.since
   require trial.periods[at].set_aside.has(method)
 

@@ -48,7 +48,8 @@ fn harmed_in(rollout: Rollout, past: Past) -> List<Method> {
 fn harmed(trial: Trial) -> List<Method> {
   claim every method: Method {
     result.has(method)
-      == (verdict.risk(trial.sample(method), trial.standard) == :beyond
+      == (verdict.risk(evidence.sample(trial.periods, trial.since, method), trial.standard)
+          == :beyond
         or faults.worsening(trial).any(it => it.method == method))
   }
 

@@ -226,7 +226,20 @@ pub fn Rollout.widen(edit self, at: Moment, now: Moment) {
       and @may_widen(@periods(), now))
 
   @check_time(at, now)
-  @check_advice(@periods(), at, now)
+  periods = @periods()
+
+  // The claims make trials of their own, and take a long search without these.
+  spec then = periods.filter(it => it.span.to <= at)
+  prove identical(@trial(@periods()), @trial(periods))
+  prove identical(@trial(@periods().filter(it => it.span.to <= at)), @trial(then))
+  prove @may_widen(@periods(), now) == @may_widen(periods, now)
+  prove @may_widen(@periods().filter(it => it.span.to <= at), at) == @may_widen(then, at)
+
+  @check_advice(periods, at, now)
+  prove if @trial(@periods()) is some(it) {
+    faults.worsening(it).is_empty() and faults.has_minimum_since_faults(it)
+  }
+
   @steps.push(Step { at, to: @next_audience() })
 }
 

@@ -73,6 +73,14 @@ pub fn of(rollout: Rollout, now: Moment) -> Status? {
   trial = try rollout.trial(periods)
   assessment = verdict.assess(trial)
   worsening = faults.worsening(trial)
+
+  // The claim on faults follows from this, and takes a long search without it.
+  prove identical(rollout.trial(rollout.periods()), trial)
+  prove if worsening.is_empty() { faults.has_minimum_since_faults(trial) }
+  prove if rollout.trial(rollout.periods()) is some(it) and worsening.is_empty() {
+    faults.worsening(it).is_empty() and faults.has_minimum_since_faults(it)
+  }
+
   stale = freshness.stale(trial, rollout.plan.age_limit, now)
   is_in_outage = rollout.outages.any(it => it.is_going_on(now))
   may_step = not is_in_outage

@@ -91,7 +91,9 @@ pub spec fn has_passed(trial: Trial) -> Bool {
   waited(trial.periods, trial.since, :card) >= trial.stage.card
     and waited(trial.periods, trial.since, :phone) >= trial.stage.phone
     and waited(trial.periods, trial.since, :app) >= trial.stage.app
-    and every method: Method { is_within_both_ways(trial.sample(method), trial.standard) }
+    and every method: Method {
+      is_within_both_ways(evidence.sample(trial.periods, trial.since, method), trial.standard)
+    }
 }
 
 // Judges a stage's totals. It isn't told the time, so time alone can't pass a stage.
@@ -99,8 +101,9 @@ pub fn assess(trial: Trial) -> Assessment {
   claim (result.verdict == :widen) == has_passed(trial)
 
   // One method is enough for a retreat, and it doesn't wait for any minimum.
-  claim (result.verdict == :retreat)
-    == any method: Method { risk(trial.sample(method), trial.standard) == :beyond }
+  claim (result.verdict == :retreat) == any method: Method {
+    risk(evidence.sample(trial.periods, trial.since, method), trial.standard) == :beyond
+  }
 
   // Nobody is moved to an update that their way of signing in has never worked on.
   claim if result.verdict == :widen {
@@ -112,7 +115,7 @@ pub fn assess(trial: Trial) -> Assessment {
   // Each method has one finding, made from its own counts and its own minimum.
   claim result.findings.map(it => it.method) == Method.all
   claim every it in result.findings {
-    it.sample == trial.sample(it.method)
+    it.sample == evidence.sample(trial.periods, trial.since, it.method)
       and it.minimum == trial.stage.minimum(it.method)
       and it.risk == risk(it.sample, trial.standard)
       and it.is_within_like_with_like == is_within_like_with_like(it.sample, trial.standard)
@@ -121,7 +124,9 @@ pub fn assess(trial: Trial) -> Assessment {
   proof evidence.a_wait_needs_a_success(trial.periods, trial.since, :card)
   proof evidence.a_wait_needs_a_success(trial.periods, trial.since, :phone)
   proof evidence.a_wait_needs_a_success(trial.periods, trial.since, :app)
-  findings = Method.all.map(method => examine(trial.sample(method), method, trial))
+  findings = Method.all.map(
+    method => examine(evidence.sample(trial.periods, trial.since, method), method, trial)
+  )
 
   Assessment { findings, verdict: conclude(findings) }
 }

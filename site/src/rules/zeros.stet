@@ -11,6 +11,15 @@ pub data Zeros { taken: List<Reading> = [], maybe_refused: Int = 0, in_partial_r
 
 // `before` and `after` are the ledger on either side of pasting the report's own readings.
 pub fn choose(before: Ledger, after: Ledger, readings: [Reading], refused: [RefusedLine]) -> Zeros {
+  claim every zero: Reading {
+    result.taken.has(zero)
+      == (is_left_out(zero, after, readings)
+        and repeats_known_counts(zero.span, before, readings)
+        and every it in refused {
+          if it.clue is some(clue) { not refusals.may_be(clue, zero) }
+        })
+  }
+
   gaps = left_out(after, readings)
 
   // A line that was refused isn't left out, and a zero in its place would hide its failures.
