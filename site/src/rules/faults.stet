@@ -25,13 +25,6 @@ pub fn worsening(trial: Trial) -> List<Finding> {
   var found = List<Finding>()
   for i, method in Method.all {
     invariant every other: Method {
-      found.any(it => it.method == other)
-        == (Int(other) < i
-          and ((recount_after_counted(trial, other) is some(it) and not it.passes())
-            or recount_after_uncounted(trial, other) is not none))
-    }
-
-    invariant every other: Method {
       if found.is_empty() and Int(other) < i { method_has_minimum_since_uncounted(trial, other) }
     }
 

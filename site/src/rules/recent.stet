@@ -62,12 +62,10 @@ fn starts_by_count(periods: [Period], method: Method) -> List<Int> {
   for last, period in periods {
     invariant 0 <= start <= last and total == total_ms(periods[start..last], method)
     invariant start == 0 or total >= length.ms()
-    invariant every i, it in starts { is_start_by_count(periods, method, it, i) }
 
     total += counted_ms(period, method)
     while start < last and total - counted_ms(periods[start], method) >= length.ms() {
       invariant 0 <= start <= last and total == total_ms(periods[start..last + 1], method)
-      invariant start == 0 or total >= length.ms()
 
       total -= counted_ms(periods[start], method)
       start += 1

@@ -31,9 +31,6 @@ pub fn parse(text: Str, now: Moment) -> Report {
   var header = Header.usual(), report = Report {}
   for index, line in text.lines() {
     invariant (header.bad_line is not none) == is_under_bad_header(all, index, separator)
-    invariant every it in report.lines {
-      1 <= it.number <= all.size and not is_under_bad_header(all, it.number, separator)
-    }
 
     number = index + 1
     kind = headers.kind_of(line, separator)

@@ -230,7 +230,6 @@ pub fn Rollout.widen(edit self, at: Moment, now: Moment) {
 
   // The claims make trials of their own, and take a long search without these.
   spec then = periods.filter(it => it.span.to <= at)
-  prove identical(@trial(@periods()), @trial(periods))
   prove identical(@trial(@periods().filter(it => it.span.to <= at)), @trial(then))
   prove @may_widen(@periods(), now) == @may_widen(periods, now)
   prove @may_widen(@periods().filter(it => it.span.to <= at), at) == @may_widen(then, at)

@@ -74,9 +74,8 @@ pub fn of(rollout: Rollout, now: Moment) -> Status? {
   assessment = verdict.assess(trial)
   worsening = faults.worsening(trial)
 
-  // The claim on faults follows from this, and takes a long search without it.
+  // The claims make a trial of their own, and take a long search without these.
   prove identical(rollout.trial(rollout.periods()), trial)
-  prove if worsening.is_empty() { faults.has_minimum_since_faults(trial) }
   prove if rollout.trial(rollout.periods()) is some(it) and worsening.is_empty() {
     faults.worsening(it).is_empty() and faults.has_minimum_since_faults(it)
   }

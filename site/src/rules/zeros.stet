@@ -117,13 +117,7 @@ fn gaps_in(periods: [Period]) -> List<Reading> {
   }
 
   var found = List<Reading>()
-  for at, period in periods {
-    invariant every zero: Reading {
-      found.has(zero) == any i in 0..at { fills_gap(zero, periods[i]) }
-    }
-
-    found.append(zeros_for(period))
-  }
+  for period in periods { found.append(zeros_for(period)) }
 
   found
 }
