@@ -154,8 +154,8 @@ view NextStep(opening: Opening?) {
 fn reason(status: Status) -> Text {
   findings = status.assessment.findings
   if status.advice == :retreat {
-    harmed = findings.filter(it => it.risk == :beyond).map(it => it.method)
-    return "Failures of {words.methods(harmed)} sign-ins have risen by more than you tolerate."
+    failing = findings.filter(it => it.risk == :beyond).map(it => it.method)
+    return "Failures of {words.methods(failing)} sign-ins have risen by more than you tolerate."
   }
 
   if status.advice == :widen {
